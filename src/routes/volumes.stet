@@ -1,0 +1,49 @@
+// The routes that add, list and remove a press's volumes.
+import json { Json }
+import server/http { Created, Reply, Request, Response, SignedIn }
+import server/private_rows { Private }
+import server/verbs { Verbs }
+import /src/access
+import /src/state { database }
+import /src/volume { Title, Volume }
+
+pub fn add_routes(edit router: http.Router<Text>) {
+  router.read("GET /volumes", list)
+  router.write("POST /volumes", create)
+  router.write("DELETE /volumes/:id", delete)
+}
+
+data Listed is Json { id: Text, title: Text }
+data Listing is Json { volumes: List<Listed> }
+
+fn list(caller: SignedIn<Text>, request: Request) -> Listing {
+  database.read(request, state => {
+    viewer = access.viewer_for(caller)
+    var volumes = List<Listed>()
+    for row in state.volumes.all().under(viewer.press()) {
+      volumes.push(Listed { id: row.key().1, title: viewer.open(row.value()).title })
+    }
+
+    Listing { volumes }
+  })
+}
+
+data NewVolume is Json { title: Title }
+
+fn create(caller: SignedIn<Text>, request: Request, new: NewVolume) -> Response {
+  database.write(request, caller, (state, tx) => {
+    viewer = access.writer_for(tx)
+    id = tx.new_id()
+    state.volumes.insert(viewer.key(id), Private(viewer.press(), Volume { title: new.title }))
+    Created(Listed { id, title: new.title }).respond()
+  })
+}
+
+fn delete(caller: SignedIn<Text>, request: Request, id: Str) -> Response {
+  database.write(request, caller, (state, tx) => {
+    viewer = access.writer_for(tx)
+    _ = viewer.volume(state, id)
+    state.volumes.remove(viewer.key(id))
+    http.empty(204)
+  })
+}

@@ -1,0 +1,16 @@
+// Helpers for the tests that run the real server on a simulated network, disk and clock.
+import server/scenarios { TestClient, anonymous, as_user }
+
+pub fn sign_up(name: Str) -> TestClient { enter("/join", name) }
+
+pub fn log_in(name: Str) -> TestClient { enter("/login", name) }
+
+fn enter(path: Str, name: Str) -> TestClient {
+  as_user(name).with_login(anonymous().post(path, "name={name}&password={name}+password", :form))
+}
+
+// Returns the new volume's path.
+pub fn add_volume(press: TestClient) -> Text {
+  id = press.post("/volumes", `{"title":"Writing Cairo"}`).text_at("id")
+  "/volumes/{id}"
+}
