@@ -1,0 +1,191 @@
+// The press's house style: which spellings are the same name, and which prefixes it ignores for
+// sorting.
+import json { Json }
+import ./words { Token }
+
+pub type Name = Text
+  where it.size <= 200 and not words.fold(it).is_empty(),
+    "must have a letter, and at most 200 bytes"
+
+// "al-" is a prefix only before a hyphen, and "El" is one before a space too. So a press can list
+// "as-" without losing the English word.
+pub type Prefix = Text where it.size <= 20 and is_prefix(it), "must be one word, such as al- or El"
+
+fn is_prefix(text: Str) -> Bool {
+  [word] = words.tokens(text.trim_suffix("-")) else return false
+  word.kind is :word and not words.fold(word.text).is_empty()
+}
+
+// Spellings of one name. Without `print`, they're only compared, and not respelled.
+pub data Equivalents { print: Name? = none, spellings: List<Name> }
+
+// The style as the press writes it.
+pub data Sheet { equivalents: List<Equivalents> = [], ignored_prefixes: List<Prefix> = [] }
+pub Sheet is Json
+
+// The same, ready for looking names up.
+pub type Style {
+  prefixes: Set<Text> = Set(),
+  groups: List<Group> = [],
+  group_of: Map<Text, Size> = Map(),  // by a spelling's folded letters
+  longest_spelling: Size = 0,
+}
+
+data Group { print: Text?, standard: List<Word> }
+
+// A spelling is listed in two groups, whose positions these are.
+pub data Overlap { first: Size, second: Size }
+
+pub fn Style.new(sheet: Sheet) -> Style {
+  var style = Style {}
+  for prefix in sheet.ignored_prefixes {
+    style.prefixes.add(words.fold(prefix) + if prefix.ends_with("-") { "-" } else { "" })
+  }
+
+  for at, listed in sheet.equivalents {
+    var spellings = listed.spellings
+    if listed.print is some(print) { spellings.insert(0, print) }
+    for spelling in spellings {
+      letters = words.fold(spelling)
+      style.longest_spelling = max(style.longest_spelling, letters.size)
+      first = style.group_of.get_or_insert(letters, at)
+      if first != at { fail Overlap { first, second: at } }
+    }
+
+    standard = if spellings.first() is some(first) { words_of(first) } else { [] }
+    style.groups.push(Group { print: listed.print.map(print => words.tidy(print)), standard })
+  }
+
+  style
+}
+
+// What comes between a word and the next.
+pub type Joint = hyphen | space | other
+
+// A word of a name. Its offsets take in a quote at either end, which stands for ayn or hamza.
+pub data Word { letters: Text, joint: Joint, start: Size, end: Size }
+
+fn words_of(name: Str) -> List<Word> { words_in(words.tokens(name)) }
+
+pub fn words_in(tokens: [Token]) -> List<Word> {
+  var found = List<Word>()
+  for at, token in tokens {
+    if token.kind is not :word and token.text != "&" { continue }
+
+    first = if at > 0 and tokens[at - 1].is_quote() { at - 1 } else { at }
+    last = if at + 1 < tokens.size and tokens[at + 1].is_quote() { at + 1 } else { at }
+    joint: Joint = match tokens.get(last + 1) {
+      some(next) if next.is_hyphen() => :hyphen
+      some(next) if next.kind is :space => :space
+      _ => :other
+    }
+
+    letters: Text = if token.text == "&" { "and" } else { words.fold(token.text) }
+    found.push(Word { letters, joint, start: tokens[first].start, end: tokens[last].end })
+  }
+
+  found
+}
+
+fn Style.starts_with_prefix(self, name: [Word]) -> Bool {
+  [word, _, ..] = name else return false
+  match word.joint {
+    :hyphen => @prefixes.has(word.letters) or @prefixes.has("{word.letters}-")
+    :space => @prefixes.has(word.letters)
+    :other => false
+  }
+}
+
+pub fn Style.has_prefix(self, name: Str) -> Bool { @starts_with_prefix(words_of(name)) }
+
+// Finds the longest listed spelling that `name` begins with. Returns its number of words, and the
+// position of its group.
+fn Style.spelling_at(self, name: [Word]) -> (Size, Size)? {
+  var letters = "", longest: (Size, Size)? = none
+  for at, word in name {
+    letters.add(word.letters)
+    if letters.size > @longest_spelling { break }
+    if @group_of.get(letters) is some(group) { longest = (at + 1, group) }
+    if word.joint is :other { break }
+  }
+
+  longest
+}
+
+// Two names have the same key if they differ only in equivalent spellings, ignored prefixes, case,
+// accents and punctuation.
+pub fn Style.key(self, name: Str) -> Text { @key_of_words(words_of(name)) }
+
+pub fn Style.key_of_words(self, name: [Word]) -> Text {
+  var standard = List<Word>(), at = 0
+  while at < name.size {
+    if @spelling_at(name[at..]) is some((count, group)) {
+      standard.extend(@groups[group].standard)
+      at += count
+      standard[standard.size - 1].joint = name[at - 1].joint
+    } else {
+      standard.push(name[at])
+      at += 1
+    }
+  }
+
+  var key = ""
+  for i, word in standard {
+    if not @starts_with_prefix(standard[i..]) { key.add(word.letters) }
+  }
+
+  key
+}
+
+// Sorts a name or a title letter by letter, from its first word that isn't an ignored prefix.
+pub fn Style.sort_key(self, name: Str) -> Text {
+  all_words = words_of(name)
+  var first = 0
+  while @starts_with_prefix(all_words[first..]) { first += 1 }
+
+  letters_of(all_words[first..])
+}
+
+// Returns `name` in the press's spelling. A spelling that would lose a prefix isn't used.
+pub fn Style.respell(self, name: Str) -> Text {
+  all_words = words_of(name)
+  var printed = "", copied = 0, at = 0
+  while at < all_words.size {
+    (count, group) = @spelling_at(all_words[at..]) else {
+      at += 1
+      continue
+    }
+
+    if @groups[group].print is some(print) {
+      if @drops_prefix(all_words[at..], count, @groups[group].standard) {
+        at += 1
+        continue
+      }
+
+      printed.add(between(name, copied, max(copied, all_words[at].start)))
+      printed.add(print)
+      copied = all_words[at + count - 1].end
+    }
+
+    at += count
+  }
+
+  words.tidy(printed + between(name, copied, name.size))
+}
+
+// Whether a prefix would be lost by printing `standard` for the first `count` words of `name`. One
+// that's only closed up, as in ElBaradei, is still there.
+fn Style.drops_prefix(self, name: [Word], count: Size, standard: [Word]) -> Bool {
+  if not @starts_with_prefix(name) { return false }
+
+  is_closed_up = letters_of(name[..count]) == letters_of(standard)
+  is_other_prefix =
+    count == 1 and @prefixes.any(prefix => prefix.trim_suffix("-") == letters_of(standard))
+  not (@starts_with_prefix(standard) or is_closed_up or is_other_prefix)
+}
+
+fn letters_of(name: [Word]) -> Text { name.map(word => word.letters).join("") }
+
+fn between(name: Str, start: Int, end: Int) -> Str {
+  name.slice(start, end) else panic("a word is made of whole characters")
+}

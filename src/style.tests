@@ -1,0 +1,67 @@
+import ./samples { house, style_of }
+
+test "equivalent spellings have one key" {
+  style = house()
+  expect style.key(each("Maḥfūẓ", "MAHFOUDH", "Mahfuz")) == style.key("Mahfouz")
+  expect style.key(each("El-Gabarti", "El Gabarti", "Jabartī")) == style.key("al-Jabarti")
+  expect style.key(each("Abdelrahman", "‘Abd al-Raḥmān")) == style.key("Abdurrahman")
+  expect style.key("Mohamed Hussein") == style.key("Muḥammad Ḥusayn")
+}
+
+test "other names have other keys" {
+  style = house()
+  expect style.key("Mahfuzi") != style.key("Mahfuz")
+  expect style.key("Alami") != style.key("Ami")
+  expect style.key("as Said") != style.key("Said")
+  expect Style {}.key("Mahfuz") != Style {}.key("Mahfouz")
+}
+
+test "only a prefix at the start is ignored for sorting" {
+  style = house()
+  expect style.sort_key("al-Jabartī") == "jabarti"
+  expect style.sort_key("El Saadawi") == "saadawi"
+  expect style.sort_key("ʿAbd al-Malik") == "abdalmalik"
+  expect style.sort_key("El") == "el"
+}
+
+test "a name is printed in the press's spelling" {
+  style = house()
+  expect style.respell(" Najīb  Maḥfūẓ ") == "Naguib Mahfouz"
+  expect style.respell("El-Gabarti") == "El-Jabarti"
+  expect style.respell("'Abdel-Rahman Hussein") == "ʿAbd al-Rahman Husayn"
+  expect style.respell("Mohamed Ṣabrī") == "Mohamed Ṣabrī"
+}
+
+test "no spelling of the press's drops a prefix" {
+  sheet = `
+    {"ignored_prefixes": ["al-", "el-"], "equivalents": [
+      {"print": "Jabarti", "spellings": ["al-Gabarti", "Gabarti"]},
+      {"print": "ElBaradei", "spellings": []},
+      {"print": "al-Sayyid", "spellings": ["El-Sayed"]}]}
+    `
+  style = style_of(sheet)
+  expect style.respell("al-Gabarti") == "al-Jabarti"
+  expect style.respell("El-Baradei") == "ElBaradei"
+  expect style.respell("El-Sayed") == "al-Sayyid"
+}
+
+test "a press can print one prefix for another, which leaves initials alone" {
+  style = style_of(
+    `{"ignored_prefixes": ["al-", "el-"], "equivalents": [{"print": "al", "spellings": ["el"]}]}`
+  )
+  expect style.respell("El-Masri") == "al-Masri"
+  expect style.respell("E. L. Doctorow") == "E. L. Doctorow"
+  expect style.key("El-Masri") == style.key("Masri")
+}
+
+test "a spelling can't be in two groups" {
+  sheet = json.decode<Sheet>(
+    `{"equivalents": [{"spellings": ["Saʿid", "Saeed"]}, {"spellings": ["Said"]}]}`
+  )
+  expect Style(sheet) fails Overlap { first: 0, second: 1 }
+}
+
+test "any name can be respelled, and keeps its key" (name: Text) {
+  style = house()
+  expect style.key(style.respell(name)) == style.key(name)
+}

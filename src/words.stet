@@ -1,0 +1,73 @@
+// Splits text into words, in a way that suits transliterated Arabic, and folds them for comparing.
+import text_search
+import unicode
+
+pub type Kind = word | space | sign
+
+// A word, a run of white space, or one other character. `start` and `end` are byte offsets.
+pub data Token { kind: Kind, text: Str, start: Size, end: Size }
+
+// These are typed for ayn and hamza, and also as quotation marks.
+pub fn is_quote(c: Char) -> Bool { c is '\'' | '`' | '‘' | '’' | '´' }
+
+pub fn Token.is_quote(self) -> Bool { @kind is :sign and @text.char_list().any(is_quote) }
+
+pub fn Token.is_hyphen(self) -> Bool { @text is "-" | "\u{2010}" | "\u{2011}" }
+
+// A quote or an invisible character is part of a word only between two letters, as in Sa'id. The
+// possessive in "Said's" is three tokens.
+pub fn tokens(text: Str) -> List<Token> {
+  var found = List<Token>(), start: Size = 0, end: Size = 0
+  chars = text.char_list()
+  var kind = kind_at(chars, 0) else return found
+  for at, c in chars {
+    end += c.utf8_size()
+    next = kind_at(chars, at + 1)
+    if next == kind and kind is not :sign { continue }
+
+    part = text.slice(start, end) else panic("a token is made of whole characters")
+    found.push(Token { kind, text: part, start, end })
+    start = end
+    kind = next else break
+  }
+
+  found
+}
+
+fn kind_at(chars: [Char], at: Int) -> Kind? {
+  c = try chars.get(at)
+  is_invisible = Int(c) >= 128 and unicode.is_default_ignorable(c)
+  if is_in_word(chars, at) { return :word }
+  if (is_quote(c) or is_invisible) and joins_letters(chars, at) { return :word }
+  if c.is_space() or is_invisible { :space } else { :sign }
+}
+
+fn joins_letters(chars: [Char], at: Int) -> Bool {
+  is_possessive = is_quote(chars[at]) and chars.get(at + 1) == 's' and not is_in_word(chars, at + 2)
+  is_in_word(chars, at - 1)
+    and is_in_word(chars, at + 1)
+    and not chars[at - 1].is_digit()
+    and not is_possessive
+}
+
+fn is_in_word(chars: [Char], at: Int) -> Bool {
+  c = chars.get(at) else return false
+  unicode.is_letter(c)
+    or unicode.is_digit(c)
+    or unicode.category(c) is :nonspacing_mark | :spacing_mark
+}
+
+// Returns just the letters and digits of `text`, in lower case and without accents, ayn or hamza.
+pub fn fold(text: Str) -> Text {
+  plain = if text.is_ascii() { text.lower_ascii() } else { text_search.fold(unicode.nfkd(text)) }
+  var folded = ""
+  for c in plain.chars {
+    is_letter = unicode.is_letter(c) and unicode.category(c) is not :modifier_letter
+    if is_letter or unicode.is_digit(c) { folded.push_char(c) }
+  }
+
+  folded
+}
+
+// Returns `text` on one line, with single spaces and none at either end.
+pub fn tidy(text: Str) -> Text { unicode.words(text).join(" ") }
