@@ -5,7 +5,7 @@ import error
 import server/http
 import server/private_rows { Private, Reader }
 import server/saved_state { Tx }
-import ./state { State }
+import ./state { SavedSheet, State }
 import ./volume { Volume }
 
 // Who is asking. The field is private, so that handlers can't read a row themselves.
@@ -38,4 +38,8 @@ pub fn Viewer.open<T: Copy + Owned>(self, stored: Private<T>) -> T {
 
 pub fn Viewer.volume(self, state: State, id: Str) -> Volume {
   @open(error.found(state.volumes.get(@key(id))))
+}
+
+pub fn Viewer.saved_sheet(self, state: State) -> SavedSheet {
+  @open(state.sheets.get(@press()) else return SavedSheet {})
 }

@@ -4,9 +4,7 @@ import server/access_test { Customer }
 import server/request_search
 import server/scenarios { Reply, TestClient, anonymous, day, kill, start, wait }
 import server/two_worlds
-import ./scenes { add_volume, log_in, sign_up }
-
-fn with_server(scenario: fn()) { scenarios.run(main, scenario) }
+import ./scenes { add_volume, log_in, sign_up, with_server }
 
 test "a volume survives a crash" with scenarios {
   with_server(() => {

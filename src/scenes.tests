@@ -1,5 +1,8 @@
 // Helpers for the tests that run the real server on a simulated network, disk and clock.
 import server/scenarios { TestClient, anonymous, as_user }
+import ./main
+
+pub fn with_server(scene: fn()) { scenarios.run(main.main, scene) }
 
 pub fn sign_up(name: Str) -> TestClient { enter("/join", name) }
 

@@ -3,10 +3,17 @@
 import server/private_rows { Private }
 import server/saved_state { Tx }
 import server/store
+import ./style { Sheet }
 import ./volume { Volume }
 
+pub data SavedSheet { sheet: Sheet = Sheet {}, changes: Int = 0 }
+
 // Every key begins with the press's id, which is that of the member who signed up for it.
-pub type State { pub volumes: store.Table<(Text, Text), Private<Volume>> = store.Table() }
+pub type State {
+  pub sheets: store.Table<Text, Private<SavedSheet>> = store.Table(),
+  pub volumes: store.Table<(Text, Text), Private<Volume>> = store.Table(),
+}
+
 pub State is store.Tables
 
 pub const database = saved_state.Database<State>.new()
@@ -15,7 +22,8 @@ const max_volumes = 500
 
 // Deletes all that a removed member stored. The library calls it as that member.
 pub fn State.remove_member(edit self, edit tx: Tx, _member_id: Str) {
-  State { volumes: _ } = self  // A new table won't compile until it's listed here.
+  State { sheets: _, volumes: _ } = self  // A new table won't compile until it's listed here.
+  @sheets.remove(tx.user_id)
   _ = @volumes.remove_range(:under(tx.user_id))
 }
 
@@ -24,11 +32,13 @@ pub State is saved_state.Stored {
 
   // This runs after every change. If a rule is broken, nothing is saved.
   fn rules(before: State, after: State, edit tx: Tx) {
-    State { volumes } = after  // A new table won't compile until it's listed here.
+    State { sheets, volumes } = after  // A new table won't compile until it's listed here.
     press = tx.user_id
 
-    only_own_rows =
-      volumes.all_changes(before.volumes, (key, _, row) => is_own(press, key.0, row?.owner))
+    only_own_rows = sheets.all_changes(
+      before.sheets,
+      (key, _, row) => is_own(press, key, row?.owner),
+    ) and volumes.all_changes(before.volumes, (key, _, row) => is_own(press, key.0, row?.owner))
     tx.guard_rule("a press can change only its own rows", only_own_rows)
 
     tx.guard_rule(

@@ -19,6 +19,7 @@ test "a press can change only its own rows" {
   expect is_allowed("ann", state => state.volumes.remove(("ann", "0")))
   expect not is_allowed("bo", state => state.volumes.remove(("ann", "0")))
   expect not is_allowed("bo", state => add_volume(edit state, "ann", 1))
+  expect not is_allowed("bo", state => state.sheets.put("ann", Private("bo", SavedSheet {})))
 
   planted = Private("ann", Volume { title: "Cairo" })
   expect not is_allowed("bo", state => state.volumes.insert(("bo", "1"), planted))
@@ -32,6 +33,8 @@ test "a press has at most 500 volumes" {
 test "a removed member's rows are deleted, and nobody else's are" {
   var state = State {}, tx = saved_state.fake_tx("ann", Moment.epoch())
   for press in ["ann", "bo"] { add_volume(edit state, press, 0) }
+  state.sheets.put("ann", Private("ann", SavedSheet {}))
   state.remove_member(edit tx, "ann")
   expect state.volumes.size() == 1 and state.volumes.has(("bo", "0"))
+  expect state.sheets.size() == 0
 }
