@@ -6,7 +6,7 @@ import server/http
 import server/private_rows { Private, Reader }
 import server/saved_state { Tx }
 import ./state { SavedSheet, State }
-import ./volume { Volume }
+import ./volume { Chapter, Volume }
 
 // Who is asking. The field is private, so that handlers can't read a row themselves.
 pub check Viewer { reader: Reader }
@@ -28,6 +28,10 @@ pub fn Viewer.press(self) -> Str { @reader.owner }
 
 pub fn Viewer.key(self, volume_id: Str) -> (Text, Text) { (@press(), volume_id) }
 
+pub fn Viewer.chapter_key(self, volume_id: Str, number: Int) -> (Text, Text, Int) {
+  (@press(), volume_id, number)
+}
+
 // Another press's row gets 404, as if it didn't exist.
 pub fn Viewer.open<T: Copy + Owned>(self, stored: Private<T>) -> T {
   claim if succeeds { stored.owner == @reader.owner }
@@ -42,4 +46,20 @@ pub fn Viewer.volume(self, state: State, id: Str) -> Volume {
 
 pub fn Viewer.saved_sheet(self, state: State) -> SavedSheet {
   @open(state.sheets.get(@press()) else return SavedSheet {})
+}
+
+pub fn Viewer.find_chapter(self, state: State, id: Str, number: Int) -> Chapter? {
+  @open(try state.chapters.get(@chapter_key(id, number)))
+}
+
+pub fn Viewer.chapter(self, state: State, id: Str, number: Int) -> Chapter {
+  error.found(@find_chapter(state, id, number))
+}
+
+// Returns a volume's chapters by their numbers, in order.
+pub fn Viewer.chapters(self, state: State, id: Str) -> Map<Int, Chapter> {
+  var chapters = Map<Int, Chapter>()
+  for row in state.chapters.all().under(@key(id)) { chapters[row.key().2] = @open(row.value()) }
+
+  chapters
 }

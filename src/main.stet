@@ -12,6 +12,7 @@ import server/private_rows
 import server/saved_state
 import ./access
 import ./routes/accounts
+import ./routes/chapters
 import ./routes/house_style
 import ./routes/volumes
 import ./state { database }
@@ -24,6 +25,7 @@ fn add_routes(edit router: http.Router<Text>) {
   accounts.add_routes(edit router)
   house_style.add_routes(edit router)
   volumes.add_routes(edit router)
+  chapters.add_routes(edit router)
   router.health("/healthz", () => true)
 }
 

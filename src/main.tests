@@ -4,6 +4,7 @@ import server/access_test { Customer }
 import server/request_search
 import server/scenarios { Reply, TestClient, anonymous, day, kill, start, wait }
 import server/two_worlds
+import ./samples { book, manuscript }
 import ./scenes { add_volume, log_in, sign_up, with_server }
 
 test "a volume survives a crash" with scenarios {
@@ -50,6 +51,8 @@ test "whatever fails, an acknowledged volume is kept and a retry doesn't save it
 // send that route one here.
 fn set_up_customer(name: Str) -> Customer {
   (owner, spare) = (sign_up(name), log_in(name))
+  chapter = manuscript("(Mahfuz 1956) {name}", [book("Mahfuz", "1956", "Walks of {name}")])
+  expect owner.put("{add_volume(owner)}/chapters/1", chapter).status() == 200
   Customer { people: [owner], leavers: [(spare, spare.new_request("POST", "/logout", ""))] }
 }
 

@@ -1,6 +1,8 @@
 // Sample data for the tests.
 import json
+import ./reference { Person, Reference }
 import ./style { Sheet, Style }
+import ./volume { Manuscript }
 
 pub const sheet_json = `
   {"equivalents": [
@@ -18,3 +20,19 @@ pub fn style_of(sheet: Str) -> Style {
 }
 
 pub fn house() -> Style { style_of(sheet_json) }
+
+// `names` is like "Mahfuz, Najib; Said".
+pub fn people(names: Str) -> List<Person> {
+  names.split(';').map(name => {
+    (family, given) = name.cut(',')
+    Person { family: family.trim(), given: (given else "").trim() }
+  })
+}
+
+pub fn book(authors: Str, year: Str, title: Str) -> Reference {
+  Reference { authors: people(authors), year, title }
+}
+
+pub fn manuscript(text: Str, references: [Reference]) -> Text {
+  json.encode(Manuscript { title: "A Chapter", text, references })
+}

@@ -4,7 +4,7 @@ import server/private_rows { Private }
 import server/saved_state { Tx }
 import server/store
 import ./style { Sheet }
-import ./volume { Volume }
+import ./volume { Chapter, Volume }
 
 pub data SavedSheet { sheet: Sheet = Sheet {}, changes: Int = 0 }
 
@@ -12,6 +12,7 @@ pub data SavedSheet { sheet: Sheet = Sheet {}, changes: Int = 0 }
 pub type State {
   pub sheets: store.Table<Text, Private<SavedSheet>> = store.Table(),
   pub volumes: store.Table<(Text, Text), Private<Volume>> = store.Table(),
+  pub chapters: store.Table<(Text, Text, Int), Private<Chapter>> = store.Table(),
 }
 
 pub State is store.Tables
@@ -22,9 +23,11 @@ const max_volumes = 500
 
 // Deletes all that a removed member stored. The library calls it as that member.
 pub fn State.remove_member(edit self, edit tx: Tx, _member_id: Str) {
-  State { sheets: _, volumes: _ } = self  // A new table won't compile until it's listed here.
+  // A new table won't compile until it's listed here.
+  State { sheets: _, volumes: _, chapters: _ } = self
   @sheets.remove(tx.user_id)
   _ = @volumes.remove_range(:under(tx.user_id))
+  _ = @chapters.remove_range(:under(tx.user_id))
 }
 
 pub State is saved_state.Stored {
@@ -32,13 +35,16 @@ pub State is saved_state.Stored {
 
   // This runs after every change. If a rule is broken, nothing is saved.
   fn rules(before: State, after: State, edit tx: Tx) {
-    State { sheets, volumes } = after  // A new table won't compile until it's listed here.
+    // A new table won't compile until it's listed here.
+    State { sheets, volumes, chapters } = after
     press = tx.user_id
 
     only_own_rows = sheets.all_changes(
       before.sheets,
       (key, _, row) => is_own(press, key, row?.owner),
-    ) and volumes.all_changes(before.volumes, (key, _, row) => is_own(press, key.0, row?.owner))
+    )
+      and volumes.all_changes(before.volumes, (key, _, row) => is_own(press, key.0, row?.owner))
+      and chapters.all_changes(before.chapters, (key, _, row) => is_own(press, key.0, row?.owner))
     tx.guard_rule("a press can change only its own rows", only_own_rows)
 
     tx.guard_rule(

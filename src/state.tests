@@ -15,11 +15,17 @@ fn add_volume(edit state: State, press: Str, number: Int) {
   state.volumes.put((press, "{number}"), Private(press, Volume { title: "Cairo" }))
 }
 
+fn add_chapter(edit state: State, press: Str) {
+  chapter = Chapter { title: "One", author: "", text: "", references: [], bytes: 0 }
+  state.chapters.put((press, "0", 1), Private(press, chapter))
+}
+
 test "a press can change only its own rows" {
   expect is_allowed("ann", state => state.volumes.remove(("ann", "0")))
   expect not is_allowed("bo", state => state.volumes.remove(("ann", "0")))
   expect not is_allowed("bo", state => add_volume(edit state, "ann", 1))
   expect not is_allowed("bo", state => state.sheets.put("ann", Private("bo", SavedSheet {})))
+  expect not is_allowed("bo", state => add_chapter(edit state, "ann"))
 
   planted = Private("ann", Volume { title: "Cairo" })
   expect not is_allowed("bo", state => state.volumes.insert(("bo", "1"), planted))
@@ -34,7 +40,8 @@ test "a removed member's rows are deleted, and nobody else's are" {
   var state = State {}, tx = saved_state.fake_tx("ann", Moment.epoch())
   for press in ["ann", "bo"] { add_volume(edit state, press, 0) }
   state.sheets.put("ann", Private("ann", SavedSheet {}))
+  add_chapter(edit state, "ann")
   state.remove_member(edit tx, "ann")
   expect state.volumes.size() == 1 and state.volumes.has(("bo", "0"))
-  expect state.sheets.size() == 0
+  expect state.sheets.size() == 0 and state.chapters.size() == 0
 }

@@ -1,5 +1,68 @@
-// An edited volume, as it's stored.
+// An edited volume and its chapters, as they're stored.
+import json { Json }
+import ./reference { Detail, Listed, Reference, Title }
 
-pub type Title = Text where not it.is_blank() and it.size <= 1_000, "must have 1 to 1,000 bytes"
+pub type ChapterNumber = Int where 1 <= it <= 200
+pub type ChapterText = Text where it.size <= 1_000_000, "must have at most 1,000,000 bytes"
+pub type References = List<Reference> where it.size <= 2_000, "must have at most 2,000 items"
 
-pub data Volume { title: Title }
+// A chapter as its author sent it.
+pub data Manuscript { title: Title, author: Detail = "", text: ChapterText, references: References }
+pub Manuscript is Json
+
+pub data Chapter { title: Text, author: Text, text: Text, references: List<Listed>, bytes: Int }
+
+// Chapters are rows of their own, since they're large. This has their totals, for the quotas.
+pub data Volume {
+  title: Title,
+  changes: Int = 0,
+  last_reference_id: Int = 0,
+  reference_count: Int = 0,
+  bytes: Int = 0,
+}
+
+// Returns the chapter to store in place of `earlier`, if there was one.
+pub fn Volume.receive(edit self, manuscript: Manuscript, earlier: Chapter?) -> Chapter {
+  var before = List<Listed>()
+  if earlier is some(chapter) { before = chapter.references }
+
+  chapter = Chapter {
+    title: manuscript.title,
+    author: manuscript.author,
+    text: manuscript.text,
+    references: with_ids(manuscript.references, before, edit @last_reference_id),
+    bytes: json.encode(manuscript).size,
+  }
+
+  @changes += 1
+  @reference_count += chapter.references.size - before.size
+  @bytes += chapter.bytes - (earlier?.bytes else 0)
+  chapter
+}
+
+pub fn Volume.withdraw(edit self, chapter: Chapter) {
+  @changes += 1
+  @reference_count -= chapter.references.size
+  @bytes -= chapter.bytes
+}
+
+// A reference keeps its id only while it's unchanged, so a ruling is never applied to a reference
+// that the editor didn't see.
+fn with_ids(references: [Reference], before: [Listed], edit last_id: Int) -> List<Listed> {
+  claim result.map(listed => listed.reference) == references
+  claim every listed in result { before.has(listed) or old last_id < listed.id <= last_id }
+
+  var found = List<Listed>(), used = Set<Int>()
+  for reference in references {
+    if before.first_where(listed => not used.has(listed.id) and listed.reference == reference)
+        is some(same) {
+      used.add(same.id)
+      found.push(same)
+    } else {
+      last_id += 1
+      found.push(Listed { id: last_id, reference })
+    }
+  }
+
+  found
+}

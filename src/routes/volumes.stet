@@ -4,12 +4,14 @@ import server/http { Created, Reply, Request, Response, SignedIn }
 import server/private_rows { Private }
 import server/verbs { Verbs }
 import /src/access
+import /src/reference { Title }
 import /src/state { database }
-import /src/volume { Title, Volume }
+import /src/volume { Volume }
 
 pub fn add_routes(edit router: http.Router<Text>) {
   router.read("GET /volumes", list)
   router.write("POST /volumes", create)
+  router.read("GET /volumes/:id", show)
   router.write("DELETE /volumes/:id", delete)
 }
 
@@ -25,6 +27,23 @@ fn list(caller: SignedIn<Text>, request: Request) -> Listing {
     }
 
     Listing { volumes }
+  })
+}
+
+data Heading { number: Int, title: Text, author: Text, reference_count: Int }
+data Contents is Json { title: Text, chapters: List<Heading> }
+
+fn show(caller: SignedIn<Text>, request: Request, id: Str) -> Contents {
+  database.read(request, state => {
+    viewer = access.viewer_for(caller)
+    chapters = viewer.chapters(state, id).map((number, chapter) => Heading {
+      number,
+      title: chapter.title,
+      author: chapter.author,
+      reference_count: chapter.references.size,
+    })
+
+    Contents { title: viewer.volume(state, id).title, chapters }
   })
 }
 
@@ -44,6 +63,7 @@ fn delete(caller: SignedIn<Text>, request: Request, id: Str) -> Response {
     viewer = access.writer_for(tx)
     _ = viewer.volume(state, id)
     state.volumes.remove(viewer.key(id))
+    _ = state.chapters.remove_range(:under(viewer.key(id)))
     http.empty(204)
   })
 }

@@ -1,0 +1,86 @@
+// The year of a reference or a citation, with the letter that tells an author's works apart.
+import ./words { Token }
+
+// `year` is "1956", a span such as "1956–57" or "1377/1958", "n.d." or "forthcoming". Sorting those
+// as text puts the last two after any year.
+pub data Date { year: Text, letter: Text = "" }
+
+pub fn Date.text(self) -> Text {
+  if @letter.is_empty() or @is_numeric() { @year + @letter } else { "{@year}-{@letter}" }
+}
+
+pub fn Date.is_numeric(self) -> Bool { @year.get(0) is some(first) and first.is_digit() }
+
+// Reads a date that's the whole of `text`.
+pub fn parse(text: Str) -> Date? {
+  tokens = words.tokens(text)
+  (date, count) = try date_at(tokens)
+  if count == tokens.size and is_letters(date.letter) { date } else { none }
+}
+
+// Reads the date that `tokens` begin with, and says how many of them it takes.
+pub fn date_at(tokens: [Token]) -> (Date, Size)? {
+  first = try tokens.first()
+  if first.kind is not :word { return none }
+  if first.text.equals_no_case_ascii("forthcoming") { return undated("forthcoming", tokens, 1) }
+  if tokens is [n, dot, d, last, ..]
+      and n.text == "n"
+      and dot.text == "."
+      and d.text == "d"
+      and last.text == "." {
+    return undated("n.d.", tokens, 4)
+  }
+
+  (digits, letter) = try split_number(first.text)
+  if digits.size != 4 or not ("1000" <= digits <= "2099") { return none }
+
+  if tokens is [_, link, next, ..] and (is_dash(link) or link.text == "/") {
+    sign = if link.text == "/" { "/" } else { "–" }
+    if letter.is_empty() and split_number(next.text) is some((end, end_letter)) {
+      return (Date { year: "{digits}{sign}{end}", letter: end_letter }, 3)
+    }
+
+    // "1956a–c" cites several works. Read whole, it matches no reference, so the editor is asked.
+    if not letter.is_empty() and next.text.size == 1 and is_letters(next.text) {
+      return (Date { year: digits, letter: "{letter}{sign}{next.text}" }, 3)
+    }
+  }
+
+  (Date { year: digits, letter }, 1)
+}
+
+// Reads the letter, if any, after the first `count` tokens, as in "n.d.-a" or "n.d.a".
+fn undated(year: Str, tokens: [Token], count: Size) -> (Date, Size) {
+  at = if tokens.get(count) is some(next) and is_dash(next) { count + 1 } else { count }
+  if tokens.get(at) is some(letter) and is_letters(letter.text) {
+    return (Date { year, letter: letter.text }, at + 1)
+  }
+
+  (Date { year }, count)
+}
+
+fn split_number(word: Str) -> (Text, Text)? {
+  at = word.bytes.find_where(byte => not byte.is_digit()) else word.size
+  (digits, letter) = (try word.slice(0, at), (try word.slice(at, word.size)).lower_ascii())
+  if 1 <= at <= 4 and is_letters(letter) { (digits, letter) } else { none }
+}
+
+fn is_letters(text: Str) -> Bool { text.size <= 3 and text.bytes.all(byte => byte is 'a'..='z') }
+
+fn is_dash(token: Token) -> Bool { token.is_hyphen() or token.text == "–" }
+
+expect parse("1956") == Date { year: "1956" }
+expect parse("1956B") == Date { year: "1956", letter: "b" }
+expect parse("1956-57a") == Date { year: "1956–57", letter: "a" }
+expect parse("1377/1958") == Date { year: "1377/1958" }
+expect parse("n.d.a") == Date { year: "n.d.", letter: "a" }
+expect parse("Forthcoming") == Date { year: "forthcoming" }
+
+test "other texts aren't dates" {
+  expect parse(each("", "56", "19560", "3000", "1956 ", "1956a-c", "1956.", "n.d", "1956é")) is none
+}
+
+test "a date reads back as it's printed" {
+  date = Date { year: each("1956", "1956–57", "n.d.", "forthcoming"), letter: each("", "a", "ab") }
+  expect parse(date.text()) == date
+}
