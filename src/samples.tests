@@ -1,6 +1,6 @@
 // Sample data for the tests.
 import json
-import ./reference { Person, Reference }
+import ./reference { Listed, Person, Reference }
 import ./style { Sheet, Style }
 import ./volume { Manuscript }
 
@@ -35,4 +35,9 @@ pub fn book(authors: Str, year: Str, title: Str) -> Reference {
 
 pub fn manuscript(text: Str, references: [Reference]) -> Text {
   json.encode(Manuscript { title: "A Chapter", text, references })
+}
+
+// Gives the references ids from 1.
+pub fn numbered(references: [Reference]) -> List<Listed> {
+  List.filled_by(references.size, i => Listed { id: i + 1, reference: references[i] })
 }

@@ -1,0 +1,133 @@
+// Finds references that may be the same work. It only proposes, and merges nothing.
+import graph { UnionFind }
+import json { Json }
+import ./editions { Edition, edition_of, family_keys, numbering }
+import ./reference { Listed, Reference }
+import ./style { Style, words_in }
+import ./words
+
+pub data Findings {
+  // Each has the ids of references with one first author, one edition and similar titles.
+  proposals: List<List<Int>>,
+  // Each has those of one author's title, in more than one edition or translation.
+  kept_apart: List<List<Int>>,
+}
+
+data Candidate { id: Int, author: Text, title: Text, edition: Edition }
+
+pub fn find(references: [Listed], style: Style) -> Findings {
+  var by_edition = Map<(Text, Edition), List<Candidate>>()
+  var by_title = Map<(Text, Text), List<Candidate>>()
+  for listed in references {
+    candidate = Candidate {
+      id: listed.id,
+      author: style.key(listed.reference.authors[0].family),
+      title: skeleton(listed.reference.title, style),
+      edition: edition_of(listed.reference, style),
+    }
+
+    by_edition.get_or_insert((candidate.author, candidate.edition), []).push(candidate)
+    by_title.get_or_insert((candidate.author, candidate.title), []).push(candidate)
+  }
+
+  var findings = Findings { proposals: [], kept_apart: [] }
+  for _, candidates in by_edition { findings.proposals.append(with_similar_titles(candidates)) }
+
+  for _, candidates in by_title {
+    if candidates.any(other => other.edition != candidates[0].edition) {
+      findings.kept_apart.push(candidates.map(candidate => candidate.id))
+    }
+  }
+
+  findings
+}
+
+fn with_similar_titles(candidates: [Candidate]) -> List<List<Int>> {
+  var sets = UnionFind()
+  for i, candidate in candidates {
+    for j in 0..i {
+      if is_similar(candidate.title, candidates[j].title) { _ = sets.union(i, j) }
+    }
+  }
+
+  var groups = Map<Size, List<Int>>()
+  for i, candidate in candidates { groups.get_or_insert(sets.find(i), []).push(candidate.id) }
+
+  groups.values().filter(ids => ids.size > 1)
+}
+
+// Returns the consonants of a title, without its subtitle or articles. Transliterations of Arabic
+// differ mostly in their vowels, in doubled letters, and in q or k and j or g.
+fn skeleton(title: Str, style: Style) -> Text {
+  main_words = words_in(words.tokens(title.cut(':').0))
+  kept = main_words.filter(word => word.letters is not "the" | "a" | "an" | "and")
+  var consonants = "", last = ' '
+  for c in style.key_of_words(kept).chars {
+    sound: Char = match c {
+      'q' => 'k'
+      'j' => 'g'
+      else => c
+    }
+
+    is_vowel = c is 'a' | 'e' | 'i' | 'o' | 'u' | 'w' | 'y'
+    if not is_vowel and (sound != last or c.is_digit()) { consonants.push_char(sound) }
+    last = sound
+  }
+
+  consonants
+}
+
+// Allows one slip in a title of six consonants, and two in one of twelve or more.
+fn is_similar(a: Str, b: Str) -> Bool { is_within(a, b, min(min(a.size, b.size) / 6, 2)) }
+
+// Whether `edits` insertions, removals or replacements can turn `a` into `b`.
+fn is_within(a: [u8], b: [u8], edits: Int) -> Bool {
+  if (a.size - b.size).abs() > edits { return false }
+
+  var same = 0
+  while same < a.size and same < b.size and a[same] == b[same] { same += 1 }
+  if same == a.size or same == b.size { return true }
+  if edits == 0 { return false }
+
+  is_within(a[same + 1..], b[same + 1..], edits - 1)
+    or is_within(a[same + 1..], b[same..], edits - 1)
+    or is_within(a[same..], b[same + 1..], edits - 1)
+}
+
+pub type Aspect =
+  | authors
+  | year
+  | title
+  | container
+  | volume
+  | pages
+  | edition
+  | editors
+  | translators
+  | language
+  | place
+  | publisher
+
+pub Aspect is Json
+
+// What the editor should look at before she calls these references the same.
+pub fn differences(references: [Reference], style: Style) -> List<Aspect> {
+  Aspect.all.filter(aspect => Set.of(references.map(each => aspect.of(each, style))).size > 1)
+}
+
+fn Aspect.of(self, reference: Reference, style: Style) -> Text {
+  match self {
+    :authors => reference.authors.map(a => "{style.key(a.family)},{style.key(a.given)}").join(";")
+    :year => reference.date().year
+    :title => words.fold(reference.title)
+    :container => words.fold(reference.container)
+    :volume => numbering(reference.volume)
+    :pages => numbering(reference.pages)
+    :edition => edition_of(reference, style).edition
+    :editors => family_keys(reference.editors, style).join(";")
+    :translators => family_keys(reference.translators, style).join(";")
+    :language => words.fold(reference.language)
+    :place => words.fold(reference.place)
+    :publisher => words.fold(reference.publisher)
+  }
+}

@@ -1,0 +1,63 @@
+import ./samples { book, house, numbered, people }
+
+fn proposed(references: [Reference]) -> Text { "{find(numbered(references), house()).proposals}" }
+
+test "one work is proposed across spellings of its author and its title" {
+  references = [
+    book("Maḥfūẓ, Najīb", "1956a", "Bayna al-Qaṣrayn"),
+    book("Said, Edward", "1978", "Orientalism: Western Conceptions of the Orient"),
+    book("Mahfouz, N.", "1956", "Bein El Kasrein"),
+    book("Mahfouz, Naguib", "1956b", "Qasr al-Shawq"),
+    book("Said, E.", "1978", "Orientalsim"),
+    book("Mahfoudh", "1956", "Bain al-Qasrain: Riwaya"),
+  ]
+
+  expect proposed(references) == "[[1, 3, 6], [2, 5]]"
+}
+
+test "names are the same only by the press's equivalents" {
+  expect proposed([book("Haykal", "1914", "Zaynab"), book("Heikal", "1914", "Zaynab")]) == "[]"
+}
+
+test "another edition or translation is kept apart" {
+  walk = book("Mahfouz", "1990", "Palace Walk")
+  (other, aspect) = each(
+    (Reference { ..walk, year: "2001" }, Aspect.year),
+    (Reference { ..walk, edition: "2nd" }, Aspect.edition),
+    (Reference { ..walk, translators: people("Hutchins") }, Aspect.translators),
+    (Reference { ..walk, language: "French" }, Aspect.language),
+    (Reference { ..walk, editors: people("Allen") }, Aspect.editors),
+    (Reference { ..walk, volume: "2" }, Aspect.volume),
+  )
+
+  findings = find(numbered([walk, other, walk]), house())
+  expect "{findings.proposals}" == "[[1, 3]]" and "{findings.kept_apart}" == "[[1, 2, 3]]"
+  expect differences([walk, other], house()) == [aspect]
+}
+
+test "one edition is proposed however it's written" {
+  walk = book("Mahfouz", "1990", "Palace Walk")
+  first = Reference { ..walk, edition: "First edition", publisher: "Doubleday" }
+  expect proposed([walk, first]) == "[[1, 2]]"
+  expect differences([walk, first], house()) == [:publisher]
+
+  second = Reference { ..walk, edition: "2nd ed.", translators: people("Hussein, T.") }
+  same = Reference { ..walk, edition: "2", translators: people("Ḥusayn, Ṭāhā") }
+  expect proposed([second, same]) == "[[1, 2]]"
+}
+
+fn plain_distance(a: [u8], b: [u8]) -> Int {
+  if a.is_empty() or b.is_empty() { return a.size + b.size }
+
+  replaced = plain_distance(a[1..], b[1..]) + if a[0] == b[0] { 0 } else { 1 }
+  min(replaced, 1 + min(plain_distance(a[1..], b), plain_distance(a, b[1..])))
+}
+
+type Short = List<u8> where it.size <= 6
+
+test "is_within agrees with the plain edit distance" (a: Short, b: Short) {
+  (left, right) = (a.map(byte => byte % 3), b.map(byte => byte % 3))
+  for edits in 0..=2 {
+    expect is_within(left, right, edits) == (plain_distance(left, right) <= edits)
+  }
+}
