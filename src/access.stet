@@ -5,7 +5,9 @@ import error
 import server/http
 import server/private_rows { Private, Reader }
 import server/saved_state { Tx }
+import ./review { Draft }
 import ./state { SavedSheet, State }
+import ./style { Style }
 import ./volume { Chapter, Volume }
 
 // Who is asking. The field is private, so that handlers can't read a row themselves.
@@ -62,4 +64,14 @@ pub fn Viewer.chapters(self, state: State, id: Str) -> Map<Int, Chapter> {
   for row in state.chapters.all().under(@key(id)) { chapters[row.key().2] = @open(row.value()) }
 
   chapters
+}
+
+pub fn Viewer.draft(self, state: State, id: Str) -> Draft {
+  (volume, saved) = (@volume(state, id), @saved_sheet(state))
+  Draft {
+    revision: volume.changes + saved.changes,
+    chapters: @chapters(state, id),
+    rulings: volume.rulings,
+    style: Style(saved.sheet) catch _ { panic("a sheet is checked before it's saved") },
+  }
 }

@@ -52,7 +52,13 @@ test "whatever fails, an acknowledged volume is kept and a retry doesn't save it
 fn set_up_customer(name: Str) -> Customer {
   (owner, spare) = (sign_up(name), log_in(name))
   chapter = manuscript("(Mahfuz 1956) {name}", [book("Mahfuz", "1956", "Walks of {name}")])
-  expect owner.put("{add_volume(owner)}/chapters/1", chapter).status() == 200
+  volume = add_volume(owner)
+  for number in 1..=2 {
+    expect owner.put("{volume}/chapters/{number}", chapter).status() == 200
+  }
+
+  expect owner.post("{volume}/rulings", `{"works":[[1],[2]],"across_editions":true}`).status()
+    == 204
   Customer { people: [owner], leavers: [(spare, spare.new_request("POST", "/logout", ""))] }
 }
 

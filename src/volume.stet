@@ -1,6 +1,7 @@
 // An edited volume and its chapters, as they're stored.
 import json { Json }
 import ./reference { Detail, Listed, Reference, Title }
+import ./rulings { Rulings }
 
 pub type ChapterNumber = Int where 1 <= it <= 200
 pub type ChapterText = Text where it.size <= 1_000_000, "must have at most 1,000,000 bytes"
@@ -15,6 +16,7 @@ pub data Chapter { title: Text, author: Text, text: Text, references: List<Liste
 // Chapters are rows of their own, since they're large. This has their totals, for the quotas.
 pub data Volume {
   title: Title,
+  rulings: Rulings = Rulings(),
   changes: Int = 0,
   last_reference_id: Int = 0,
   reference_count: Int = 0,
@@ -34,6 +36,7 @@ pub fn Volume.receive(edit self, manuscript: Manuscript, earlier: Chapter?) -> C
     bytes: json.encode(manuscript).size,
   }
 
+  @rulings.forget(ids_of(before).difference(ids_of(chapter.references)))
   @changes += 1
   @reference_count += chapter.references.size - before.size
   @bytes += chapter.bytes - (earlier?.bytes else 0)
@@ -41,10 +44,13 @@ pub fn Volume.receive(edit self, manuscript: Manuscript, earlier: Chapter?) -> C
 }
 
 pub fn Volume.withdraw(edit self, chapter: Chapter) {
+  @rulings.forget(ids_of(chapter.references))
   @changes += 1
   @reference_count -= chapter.references.size
   @bytes -= chapter.bytes
 }
+
+fn ids_of(references: [Listed]) -> Set<Int> { Set.of(references.map(listed => listed.id)) }
 
 // A reference keeps its id only while it's unchanged, so a ruling is never applied to a reference
 // that the editor didn't see.

@@ -1,0 +1,77 @@
+// The copy editor's rulings on duplicates. Nothing else makes two references one entry.
+import json { Json }
+import server/store
+import ./editions { Edition }
+
+// Sorts some references into works. Those in one list are the same work, which is printed as the
+// first of them gives it, and those in different lists are different works.
+pub data Ruling { works: List<List<Int>>, across_editions: Bool = false }
+pub Ruling is Json
+
+pub type Refusal = unknown(Int) | repeated(Int) | other_edition(Int) | left_out(Int)
+
+// The latest ruling that named a reference, and the reference that's printed for it.
+data Verdict { ruling: Int, kept: Int }
+
+pub type Rulings { verdicts: Map<Int, Verdict> = Map(), count: Int = 0 }
+  // Merges don't chain, so two references can't become one by way of a third.
+  claim every _, verdict in @verdicts { @verdicts.get(verdict.kept)?.kept == verdict.kept }
+
+pub Rulings is store.Row
+pub Rulings is Equal
+
+pub fn Rulings.new() -> Rulings {
+  claim every id: Int { result.kept_for(id) == id }
+
+  Rulings {}
+}
+
+// The id of the reference that's printed for this one. It's its own, unless it has been merged.
+pub fn Rulings.kept_for(self, id: Int) -> Int { @verdicts.get(id)?.kept else id }
+
+// Whether the editor has ruled on all of these references together.
+pub fn Rulings.cover(self, ids: [Int]) -> Bool {
+  ids.all(
+    id => @verdicts.get(id) is some(verdict) and verdict.ruling == @verdicts.get(ids[0])?.ruling
+  )
+}
+
+// Replaces what was ruled about the references that `ruling` names. `editions` has the edition of
+// each of those that exists.
+pub fn Rulings.record(edit self, ruling: Ruling, editions: Map<Int, Edition>) {
+  kept_by_id = ruling.kept_by_id()
+  for id, kept in kept_by_id {
+    if not editions.has(id) { fail Refusal.unknown(id) }
+    if not ruling.across_editions and editions.get(id) != editions.get(kept) {
+      fail Refusal.other_edition(id)
+    }
+  }
+
+  // A merged work has to be named whole, or part of it would move or be left behind unseen.
+  for id, verdict in @verdicts {
+    if kept_by_id.has(verdict.kept) and not kept_by_id.has(id) { fail Refusal.left_out(id) }
+    if kept_by_id.has(id) and not kept_by_id.has(verdict.kept) {
+      fail Refusal.left_out(verdict.kept)
+    }
+  }
+
+  @count += 1
+  for id, kept in kept_by_id { @verdicts[id] = Verdict { ruling: @count, kept } }
+}
+
+fn Ruling.kept_by_id(self) -> Map<Int, Int> {
+  var kept_by_id = Map<Int, Int>()
+  for work in @works {
+    for id in work {
+      if kept_by_id.has(id) { fail Refusal.repeated(id) }
+      kept_by_id[id] = work[0]
+    }
+  }
+
+  kept_by_id
+}
+
+// Drops what was ruled about references that are gone, and about those that were merged into them.
+pub fn Rulings.forget(edit self, gone: Set<Int>) {
+  @verdicts.retain((id, verdict) => not gone.has(id) and not gone.has(verdict.kept))
+}
