@@ -1,0 +1,108 @@
+// Gives each work a label, such as "Mahfouz 1956a", that no other work has.
+import unicode
+import ./dates { Date }
+import ./style { Style }
+import ./words
+import ./work { Spelled, Work }
+
+// `given` is empty unless it's needed to tell the first author from a namesake.
+pub data Label { given: Text, families: Text, date: Date }
+
+pub fn Label.names(self) -> Text {
+  if @given.is_empty() { @families } else { "{@given} {@families}" }
+}
+
+pub fn Label.text(self) -> Text { "{@names()} {@date.text()}" }
+
+// Returns "A", "A and B" or "A et al.".
+fn families(authors: [Spelled]) -> Text {
+  match authors {
+    [only] => only.family
+    [first, second] => "{first.family} and {second.family}"
+    _ => "{authors[0].family} et al."
+  }
+}
+
+// `works` are in the bibliography's order, which their letters follow.
+pub fn for_works(works: [Work], style: Style) -> List<Label> {
+  var labels = works.map(work => Label {
+    given: "",
+    families: families(work.authors),
+    date: Date { year: work.reference.date().year },
+  })
+
+  var clashes = Map<Text, List<Size>>()
+  for at, label in labels { clashes.get_or_insert(label.key(style), []).push(at) }
+  for _, positions in clashes {
+    given_names = telling_apart(positions.map(at => works[at].authors[0].given), style)
+    for i, at in positions { labels[at].given = given_names[i] }
+  }
+
+  places = places_among_equals(labels.map(label => label.key(style)))
+  for at, place in places { labels[at].date.letter = letters(place) }
+
+  labels
+}
+
+// Labels with one key would look like one author's in one year.
+fn Label.key(self, style: Style) -> Text { "{style.key(@names())} {@date.year}" }
+
+// Takes the given names of authors who share a family name and a year, and returns what to cite
+// each of them by. Those who may be one person, such as "N." and "Naguib", get the same.
+fn telling_apart(given_names: [Text], style: Style) -> List<Text> {
+  nothing: List<Text> = List.filled(given_names.size, "")
+  var by_initial = Map<Char, List<Text>>()
+  for given in given_names {
+    by_initial.get_or_insert(initial(given) else return nothing, []).push(given)
+  }
+
+  var cited_as = Map<Text, Text>()
+  for first, namesakes in by_initial {
+    is_clear = are_clearly_named(namesakes, style)
+    for given in namesakes {
+      cited_as[given] = if is_clear { given } else { "{unicode.upper_char(first)}." }
+    }
+  }
+
+  if Set.of(cited_as.values()).size == 1 { return nothing }
+  given_names.map(given => cited_as.get(given) else panic("each name has an initial"))
+}
+
+pub fn initial(given: Str) -> Char? { words.fold(given).char_list().first() }
+
+// Whether each of these given names is spelled out, and none is the start of a longer one.
+fn are_clearly_named(given_names: [Text], style: Style) -> Bool {
+  keys = Set.of(given_names.map(given => style.key(given))).keys().sorted()
+  for i in 1..keys.size {
+    if keys[i].starts_with(keys[i - 1]) { return false }
+  }
+
+  given_names.all(given => words.fold(given.cut('.').0.cut(' ').0).char_count() > 1)
+}
+
+// Returns 0 for a key that's there only once. Equal keys are numbered from 1.
+fn places_among_equals(keys: [Text]) -> List<Int> {
+  var counts = Map<Text, Int>(), places = List<Int>()
+  for key in keys {
+    place = (counts.get(key) else 0) + 1
+    counts[key] = place
+    places.push(place)
+  }
+
+  for at, key in keys {
+    if counts.get(key) == 1 { places[at] = 0 }
+  }
+
+  places
+}
+
+// Returns "" for 0, and then "a" to "z", "aa", "ab" and so on.
+fn letters(place: Int) -> Text {
+  if place <= 0 { return "" }
+
+  var text = letters((place - 1) / 26)
+  text.push(u8(97 + (place - 1) % 26))
+  text
+}
+
+expect [0, 1, 26, 27, 52, 703].map(place => letters(place)).join(",") == ",a,z,aa,az,aaa"
