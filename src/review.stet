@@ -1,5 +1,6 @@
 // What the copy editor sees before she commits a volume.
 import json { Json }
+import ./bibliography { Bibliography, Entry }
 import ./duplicates { Aspect }
 import ./reference { Listed, Reference }
 import ./rulings { Rulings }
@@ -16,10 +17,18 @@ pub fn Draft.references(self) -> List<Listed> {
   references
 }
 
+pub fn Draft.bibliography(self) -> Bibliography { Bibliography(@references(), @rulings, @style) }
+
 pub data Located { id: Int, chapter: Int, reference: Reference }
 pub data Comparison { is_ruled: Bool, differences: List<Aspect>, references: List<Located> }
 
-pub data Review { revision: Int, proposals: List<Comparison>, kept_apart: List<Comparison> }
+pub data Review {
+  revision: Int,
+  proposals: List<Comparison>,
+  kept_apart: List<Comparison>,
+  bibliography: List<Entry>,
+}
+
 pub Review is Json
 
 pub fn Draft.review(self) -> Review {
@@ -35,6 +44,7 @@ pub fn Draft.review(self) -> Review {
     revision: @revision,
     proposals: findings.proposals.map(ids => @compare(ids, located)),
     kept_apart: findings.kept_apart.map(ids => @compare(ids, located)),
+    bibliography: @bibliography().entries,
   }
 }
 

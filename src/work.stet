@@ -1,14 +1,81 @@
-// A work as the bibliography gives it.
-import ./reference { Reference }
+// A work as the bibliography gives it, with one spelling for each person.
+import ./reference { Listed, Person, Reference }
+import ./rulings { Rulings }
+import ./style { Style }
 
 // A name in the press's spelling, which may be longer than a `Person`'s limits allow.
 pub data Spelled { family: Text, given: Text }
 
-// `reference` is the one that the editor kept, and `cited_as` has the ids of all that are this work.
+// `reference` is the one that the editor kept, and `cited_as` has the ids of all that are this
+// work.
 pub data Work {
   authors: List<Spelled>,
   editors: List<Spelled> = [],
   translators: List<Spelled> = [],
   reference: Reference,
   cited_as: List<Int> = [],
+}
+
+// Returns a work for each reference that hasn't been merged into another.
+pub fn gather(references: [Listed], rulings: Rulings, style: Style) -> List<Work> {
+  var merged = Map<Int, List<Listed>>()
+  for listed in references {
+    merged.get_or_insert(rulings.kept_for(listed.id), []).push(listed)
+  }
+
+  var spellings = Spellings {}
+  for id, members in merged {
+    for member in members { spellings.learn(kept(id, members), member.reference, style) }
+  }
+
+  merged.map((id, members) => {
+    reference = kept(id, members)
+    Work {
+      authors: spellings.of(reference.authors, style),
+      editors: spellings.of(reference.editors, style),
+      translators: spellings.of(reference.translators, style),
+      reference,
+      cited_as: members.map(member => member.id),
+    }
+  })
+}
+
+fn kept(id: Int, members: [Listed]) -> read Reference {
+  at = members.find_where(member => member.id == id)
+    else panic("a ruling goes when its kept reference does")
+  members[at].reference
+}
+
+// People are the same if the keys of both their names are.
+type Spellings { people: Map<(Text, Text), Person> = Map() }
+
+fn identity(person: Person, style: Style) -> (Text, Text) {
+  (style.key(person.family), style.key(person.given))
+}
+
+// A person is spelled as in the first work to name them, except that a prefix is never lost. So it
+// may come from a later work, or from a reference that was `merged` into the `kept` one.
+fn Spellings.learn(edit self, kept: Reference, merged: Reference, style: Style) {
+  for (people, others) in [
+    (kept.authors[..], merged.authors[..]),
+    (kept.editors[..], merged.editors[..]),
+    (kept.translators[..], merged.translators[..]),
+  ] {
+    for at, person in people {
+      edit known = @people.get_or_insert(identity(person, style), person)
+      other = others.get(at) else continue
+      if style.has_prefix(other.family)
+          and not style.has_prefix(known.family)
+          and style.key(other.family) == style.key(known.family) {
+        known.family = other.family
+      }
+    }
+  }
+}
+
+fn Spellings.of(self, people: [Person], style: Style) -> List<Spelled> {
+  people.map(person => {
+    known = @people.get(identity(person, style)) else panic("each kept person has been learned")
+    Spelled { family: style.respell(known.family), given: style.respell(known.given) }
+  })
 }

@@ -19,6 +19,7 @@ test "a proposal follows the press's style, and opens again when a chapter adds 
 
     expect ann.post("{volume}/rulings", `{"works":[[1,2]]}`).status() == 204
     expect ann.get("{volume}/review").json_at("proposals.0.is_ruled") == "true"
+    expect ann.get("{volume}/review").json_at("bibliography.0.references") == "[1,2]"
 
     _ = ann.put("{volume}/chapters/3", manuscript("", [book("Mahfoudh", "1956", "Palace Walk")]))
     expect ann.get("{volume}/review").json_at("proposals.0.is_ruled") == "false"
