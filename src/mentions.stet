@@ -1,0 +1,182 @@
+// Recognizes the names that come before a year, among those in one chapter's reference list.
+import unicode
+import ./dates { Date }
+import ./prose { ends_in, is_space, without_last }
+import ./reference { Listed, Person }
+import ./style { Style, Word, words_in }
+import ./words { Token }
+
+const max_name_words = 24
+const max_given_words = 6
+
+// One way to cite a reference, such as "Said and Amin" or "Said et al.".
+pub data Citable { id: Int, families: Text, given: Text, date: Date }
+
+pub type NameIndex { style: Style, by_key: Map<Text, List<Citable>> = Map() }
+
+pub fn NameIndex.new(references: [Listed], style: Style) -> NameIndex {
+  var index = NameIndex { style }
+  for listed in references {
+    (authors, date) = (listed.reference.authors, listed.reference.date())
+    for families in ways_to_cite(authors) {
+      citable = Citable { id: listed.id, families, given: authors[0].given, date }
+      index.by_key.get_or_insert(style.key(families), []).push(citable)
+    }
+  }
+
+  index
+}
+
+fn ways_to_cite(authors: [Person]) -> List<Text> {
+  names: List<Text> = authors.map(author => words.tidy(author.family))
+  if names.size == 1 { return names }
+
+  in_full = "{names[..names.size - 1].join(", ")} and {names[names.size - 1]}"
+  if names.size == 2 { return [in_full] }
+  [in_full, "{names[0]} et al.", "{names[0]} and others", "{names[0]}, {names[1]}, et al."]
+}
+
+// Family names at `start..end` in a chapter's text, and the references that they could cite.
+pub data Mention { start: Size, end: Size, citables: List<Citable> }
+
+// Finds the longest listed names that `tokens` end with, so "Abu Zayd" is never read as "Zayd".
+pub fn NameIndex.mention_ending(self, tokens: [Token]) -> Mention? {
+  window = tokens[start_of_names(tokens, max_name_words)..]
+  name = words_in(window)
+  for at, word in name {
+    if at > 0 and name[at - 1].joint is :hyphen { continue }
+
+    citables = @by_key.get(@style.key_of_words(name[at..])) else continue
+    written = window.filter(token => token.start >= word.start)
+    listed = citables[0].families
+    if prose.has_capital(listed) and not written.any(token => prose.has_capital(token.text)) {
+      continue
+    }
+
+    return trimmed(written, citables)
+  }
+
+  none
+}
+
+// A quote at either end belongs to the name only if the list has an ayn or a hamza there, and a
+// full stop only if it has one, as in "et al.". Any other full stop ends a sentence.
+fn trimmed(written: [Token], citables: [Citable]) -> Mention? {
+  var name = written
+  if name[0].is_quote() and not citables.any(each => is_ayn(each.families.char_list().first())) {
+    name = name[1..]
+  }
+
+  if not citables.any(each => is_ayn(each.families.char_list().last())) {
+    name = without_last(name, token => token.is_quote())
+  }
+
+  last = name[name.size - 1]
+  if last.text == "." and not citables.any(each => each.families.ends_with(".")) { return none }
+  Mention { start: name[0].start, end: last.end, citables }
+}
+
+fn is_ayn(end_of_name: Char?) -> Bool {
+  end_of_name is some(c) and (words.is_quote(c) or unicode.category(c) is :modifier_letter)
+}
+
+// Goes back over at most `max_words` words, and the signs that names have between them.
+fn start_of_names(tokens: [Token], max_words: Int) -> Size {
+  var count = 0
+  for at, token in reverse tokens {
+    if token.kind is :word { count += 1 }
+    is_in_names = token.kind is :word
+      or is_space(token)
+      or token.is_hyphen()
+      or token.is_quote()
+      or token.text is "," | "." | "&"
+    if count > max_words or not is_in_names { return at + 1 }
+  }
+
+  0
+}
+
+// Words from `start` on that fit an author's given name. They're sure to be it unless they say more
+// than the list does: "Taha" fits "T.", and so does "Tellingly".
+pub data Given { start: Size, is_sure: Bool }
+
+// `before` is the tokens before the family name.
+pub fn NameIndex.given_ending(self, before: [Token], given: Str) -> Given? {
+  tokens = without_last(before, is_space)
+  listed = words_in(words.tokens(given))
+  if listed.is_empty()
+      or not ends_in(
+        without_dot_of_initial(tokens),
+        token => token.kind is :word or token.is_quote(),
+      ) {
+    return none
+  }
+
+  window = tokens[start_of_names(tokens, max_given_words)..]
+  written = words_in(window)
+  var unsure: Given? = none
+  for at, word in written {
+    spelled = window.filter(token => token.start >= word.start)
+    if not is_run_of_names(spelled) { continue }
+    if @abbreviates(written[at..], listed) { return Given { start: word.start, is_sure: true } }
+    if @abbreviates(listed[..1], written[at..]) {
+      unsure = Given { start: word.start, is_sure: false }
+    }
+  }
+
+  unsure
+}
+
+// Whether `short` is `full`, or its first words, or their initials.
+fn NameIndex.abbreviates(self, short: [Word], full: [Word]) -> Bool {
+  if @style.key_of_words(short) == @style.key_of_words(full) { return true }
+  if short.size > full.size { return false }
+
+  for at, word in short {
+    is_initial = word.letters.char_count() == 1 and full[at].letters.starts_with(word.letters)
+    if not is_initial and @style.key_of_words([word]) != @style.key_of_words([full[at]]) {
+      return false
+    }
+  }
+
+  true
+}
+
+// Whether `tokens` are like "Naguib", "E. W." or "ʿAbd al-Rahman".
+fn is_run_of_names(tokens: [Token]) -> Bool {
+  for at, token in tokens {
+    next = tokens.get(at + 1)
+    is_name = match token.kind {
+      :word => prose.may_be_name(token)
+        or (prose.is_initial(token) and next?.text == ".")
+        or (at > 0 and next is some(sign) and sign.is_hyphen())
+      :sign => token.text is not "," | "&"
+        and (token.text != "." or ends_in(tokens[..at], prose.is_initial))
+      :space => true
+    }
+
+    if not is_name { return false }
+  }
+
+  true
+}
+
+fn without_dot_of_initial(tokens: [Token]) -> [Token] {
+  shorter = without_last(tokens, token => token.text == ".")
+  if ends_in(shorter, prose.is_initial) { shorter } else { tokens }
+}
+
+// Whether `before`, which a mention follows, ends with what may be more of its first name.
+pub fn has_more_of_name(before: [Token]) -> Bool {
+  tokens = without_dot_of_initial(without_last(before, is_space))
+  ends_in(tokens, token => prose.may_be_name(token) or prose.is_initial(token))
+}
+
+// Whether it ends with what may be another author, as in "Allen and".
+pub fn has_coauthor(before: [Token]) -> Bool {
+  tokens = without_last(before, is_space)
+  if not ends_in(tokens, prose.is_and) { return false }
+
+  earlier = without_last(tokens[..tokens.size - 1], is_space)
+  ends_in(without_last(earlier, token => token.text == ","), prose.may_be_name)
+}
