@@ -11,11 +11,14 @@ pub fn Date.text(self) -> Text {
 
 pub fn Date.is_numeric(self) -> Bool { @year.get(0) is some(first) and first.is_digit() }
 
+// Whether it's like "1956a–c", which no one label can replace.
+pub fn Date.cites_several(self) -> Bool { not is_letters(@letter) }
+
 // Reads a date that's the whole of `text`.
 pub fn parse(text: Str) -> Date? {
   tokens = words.tokens(text)
   (date, count) = try date_at(tokens)
-  if count == tokens.size and is_letters(date.letter) { date } else { none }
+  if count == tokens.size and not date.cites_several() { date } else { none }
 }
 
 // Reads the date that `tokens` begin with, and says how many of them it takes.
@@ -40,7 +43,6 @@ pub fn date_at(tokens: [Token]) -> (Date, Size)? {
       return (Date { year: "{digits}{sign}{end}", letter: end_letter }, 3)
     }
 
-    // "1956a–c" cites several works. Read whole, it matches no reference, so the editor is asked.
     if not letter.is_empty() and next.text.size == 1 and is_letters(next.text) {
       return (Date { year: digits, letter: "{letter}{sign}{next.text}" }, 3)
     }

@@ -1,0 +1,303 @@
+// Finds the author and year citations in a chapter's text.
+//
+// A citation that's missed would keep a letter that now means another work. So any year that might
+// be a citation is reported, with a doubt unless it's plain which reference it cites.
+import json { Json }
+import ./dates { Date }
+import ./mentions { Citable, Mention, NameIndex }
+import ./prose { ends_in, is_space, without_last }
+import ./reference { Listed }
+import ./style { Style }
+import ./words { Token }
+
+pub type Doubt =
+  | not_listed    // The chapter's list has no such author and year.
+  | ambiguous     // The list has several, or has the year with another letter.
+  | more_names    // The words before it may be part of its names.
+  | no_names      // It's a year by itself.
+  | year_or_page  // It follows a citation, as in "(Mahfuz 1956, 1957)".
+  | may_be_prose  // It may be an ordinary date, as in "Mahfuz's 1956 novel".
+
+pub Doubt is Json
+
+// Byte offsets in a chapter's text.
+pub data Span { start: Size, end: Size }
+
+// A citation that's `continued` leaves out its names because the one before it has them.
+pub type Names = written(Written) | continued | missing
+
+// `given` is where the first author's given name starts, if it comes before the family names.
+pub data Written { families: Span, given: mentions.Given? }
+
+// `candidates` has the ids of the chapter's references that it may cite.
+pub data Citation { names: Names, date: Span, candidates: List<Int>, doubt: Doubt? }
+  where doubt is not none or candidates.size == 1
+
+pub fn find(text: Str, references: [Listed], style: Style) -> List<Citation> {
+  tokens = words.tokens(text)
+  var reader = Reader { index: NameIndex(references, style) }
+  for listed in references {
+    reader.by_year.get_or_insert(listed.reference.date().year, []).push(listed.id)
+  }
+
+  var at = 0
+  while at < tokens.size { at = reader.read(tokens, at) }
+
+  reader.found
+}
+
+type Reader {
+  index: NameIndex,
+  by_year: Map<Text, List<Int>> = Map(),
+  found: List<Citation> = [],
+  open_brackets: Int = 0,
+  after_date: Size = 0,  // the token after the last date, before which no names are looked for
+  series: Series? = none,
+}
+
+// The last citation, for as long as only page numbers have followed it. `end` is the next token.
+data Series { citables: List<Citable>, date: Date, end: Size }
+
+// A date in the text, with the tokens on either side of it.
+data Place { before: [Token], date: Date, span: Span, after: [Token] }
+
+// Reads what starts at `tokens[at]`, and returns the position after it.
+fn Reader.read(edit self, tokens: [Token], at: Size) -> Size {
+  if original_date_size(tokens[at..]) is some(size) {
+    if edit @series is some(series) and at <= series.end + 1 {
+      series.end = at + size
+      return at + size
+    }
+
+    if tokens.get(at + size + 1) is not none
+        and dates.date_at(tokens[at + size + 1..]) is not none {
+      return at + size
+    }
+  }
+
+  (date, size) = dates.date_at(tokens[at..]) else @bare_letter(tokens, at) else {
+    @pass(tokens[at])
+    return at + 1
+  }
+
+  span = Span { start: tokens[at].start, end: tokens[at + size - 1].end }
+  place = Place { before: tokens[@after_date..at], date, span, after: tokens[at + size..] }
+  @after_date = at + size
+  (citation, citables) =
+    @citation_at(place, tokens[(@series?.end else at)..at]) else return at + size
+  @found.push(citation)
+  @series = Series { citables, date, end: at + size }
+  at + size
+}
+
+fn Reader.pass(edit self, token: Token) {
+  ends_paragraph = token.kind is :space and not is_space(token)
+  if prose.is_opening(token) { @open_brackets += 1 }
+  if token.text is ")" | "]" and @open_brackets > 0 { @open_brackets -= 1 }
+  if ends_paragraph { @open_brackets = 0 }
+  if ends_paragraph or not prose.is_in_locator(token) { @series = none }
+}
+
+// The number of tokens in the "[1956]" of "Mahfuz [1956] 1990" or "Mahfuz 1990 [1956]".
+fn original_date_size(tokens: [Token]) -> Size? {
+  if tokens.first()?.text != "[" { return none }
+
+  (date, size) = try dates.date_at(tokens[1..])
+  if date.letter.is_empty() and tokens.get(size + 1)?.text == "]" { size + 2 } else { none }
+}
+
+// Reads the b in "1956a, b". Later letters than h may be page numbers, such as v, unless they're
+// listed.
+fn Reader.bare_letter(self, tokens: [Token], at: Size) -> (Date, Size)? {
+  series = try @series
+  letter = tokens[at].text
+  if series.date.letter.is_empty() or letter.size != 1 or at > series.end + 4 { return none }
+
+  date = Date { year: series.date.year, letter }
+  is_letter = letter[0] is 'a'..='h' or series.citables.any(citable => citable.date == date)
+  between = tokens[series.end..at]
+  is_next = between.all(token => is_space(token) or token.text is "," | ";" or prose.is_and(token))
+    and not between.all(is_space)
+  if not is_letter or not is_next { return none }
+
+  match tokens[at + 1..].first_items(3)
+      .filter(token => not is_space(token))
+      .map(token => token.text)[..] {
+    ["-" | "–" | "/", ..] => (Date { ..date, letter: "{letter}–" }, 1)
+    [] | ["."] | [")" | "]" | "," | ";" | ":" | "and" | "&", ..] => (date, 1)
+    // This ends a sentence, unlike "e.g." or "c. 1900".
+    [".", next] if prose.has_capital(next) => (date, 1)
+    _ => none
+  }
+}
+
+// Returns the citation, if this may be one, and the references with its names.
+fn Reader.citation_at(self, place: Place, since_last: [Token]) -> (Citation, List<Citable>)? {
+  if @series is some(series) and link_after(since_last) is some(link) {
+    return (try @continued(place, series.citables, link), series.citables)
+  }
+
+  names = without_gap(place.before)
+  if @index.mention_ending(names) is some(mention) {
+    return (try @named(place, names, mention), mention.citables)
+  }
+
+  (try @unnamed(place, names), [])
+}
+
+// What the tokens between a citation and a number make of that number.
+type Link = year | year_or_page | page
+
+fn link_after(since_last: [Token]) -> Link? {
+  tokens = without_last(since_last, is_space)
+  last = try tokens.last()
+  has_pages = tokens.any(token => token.kind is :word and not prose.is_and(token))
+  match last.text {
+    ";" | "see" | "also" => :year
+    "and" | "&" => if has_pages { :year_or_page } else { :year }
+    "," | "/" => :year_or_page
+    ":" | "–" | "-" => :page
+    _ if ends_in(without_last(tokens, token => token.text == "."), prose.is_page_word) => :page
+    _ => none
+  }
+}
+
+// Leaves out what comes between names and their year, as in "Said's (" or "Said, [1978] ".
+fn without_gap(before: [Token]) -> [Token] {
+  var tokens = without_last(before, is_space)
+  for size in [3, 5] {
+    if original_date_size(tokens.last_items(size)) == size {
+      tokens = without_last(tokens[..tokens.size - size], is_space)
+    }
+  }
+
+  tokens = without_last(without_last(tokens, prose.is_opening), is_space)
+  tokens = without_last(tokens, token => token.text == ",")
+  if tokens is [.., quote, s] and quote.is_quote() and s.text == "s" {
+    tokens = tokens[..tokens.size - 2]
+  }
+
+  stem = without_last(tokens, token => token.is_quote() or token.text == ".")
+  if ends_in(stem, token => token.kind is :word) { tokens } else { [] }
+}
+
+// `citables` are those of the citation that this date follows.
+fn Reader.continued(self, place: Place, citables: [Citable], link: Link) -> Citation? {
+  (candidates, doubt) = if citables.is_empty() {
+    @of_year(place.date)
+  } else {
+    narrowed(citables, place.date)
+  }
+
+  is_number = place.date.is_numeric() and place.date.letter.is_empty()
+  may_be_page = link is :page or (link is :year_or_page and is_number)
+  is_unlikely_year = candidates.is_empty() and (link is :page or place.date.year < "1800")
+  if may_be_page and (is_unlikely_year or (link is :page and is_number)) { return none }
+
+  Citation {
+    names: :continued,
+    date: place.span,
+    candidates,
+    doubt: if may_be_page { :year_or_page } else { doubt else @doubt_of_prose(place) },
+  }
+}
+
+fn Reader.doubt_of_prose(self, place: Place) -> Doubt? {
+  if place.date.letter.is_empty() and @open_brackets == 0 and place.runs_on() {
+    :may_be_prose
+  } else {
+    none
+  }
+}
+
+fn Reader.named(self, place: Place, names: [Token], mention: Mention) -> Citation? {
+  before = names.filter(token => token.end <= mention.start)
+  in_year = mention.citables.filter(citable => citable.date.year == place.date.year)
+  givens = in_year.map(citable => @index.given_ending(before, citable.given))
+  given = givens.filter_map(each => each).min_by(each => (not each.is_sure, each.start))
+
+  // A given name rules out namesakes only if it's sure to be one.
+  var citables = List<Citable>()
+  for at, citable in in_year {
+    if given?.is_sure != true or givens[at] is not none or citable.given.is_blank() {
+      citables.push(citable)
+    }
+  }
+
+  (candidates, doubt) = narrowed(citables, place.date)
+  is_after_month = ends_in(names, prose.is_month) and @open_brackets == 0
+  if candidates.is_empty() and (is_after_month or place.is_period()) { return none }
+
+  before_names = before.filter(token => token.end <= (given?.start else mention.start))
+  has_more_names =
+    mentions.has_coauthor(before_names) or (given is none and mentions.has_more_of_name(before))
+  doubt_of_names: Doubt? = if has_more_names {
+    :more_names
+  } else if is_after_month {
+    :may_be_prose
+  } else {
+    none
+  }
+
+  Citation {
+    names: :written(Written { families: Span { start: mention.start, end: mention.end }, given }),
+    date: place.span,
+    candidates,
+    doubt: doubt else doubt_of_names else @doubt_of_prose(place),
+  }
+}
+
+// Returns the references of this year, or just the one that has this letter.
+fn narrowed(citables: [Citable], date: Date) -> (List<Int>, Doubt?) {
+  in_year = citables.filter(citable => citable.date.year == date.year)
+  exact = in_year.filter(citable => citable.date.letter == date.letter)
+  if in_year.is_empty() or date.cites_several() { return ([], :not_listed) }
+  if exact is [only] and (in_year.size == 1 or not date.letter.is_empty()) {
+    return ([only.id], none)
+  }
+
+  (in_year.map(citable => citable.id), :ambiguous)
+}
+
+// A year that no listed names come before.
+fn Reader.unnamed(self, place: Place, names: [Token]) -> Citation? {
+  (candidates, doubt) = @of_year(place.date)
+  is_lettered = not place.date.letter.is_empty() and not place.is_decade()
+  is_after_name = ends_in(names, prose.may_be_name) or names is [.., al, _] and al.text == "al"
+  is_just_date = place.is_decade()
+    or (candidates.is_empty() and place.is_period())
+    or (not place.opens_bracket()
+      and ends_in(without_last(names, token => token.text == "."), prose.comes_before_dates))
+  may_cite = is_after_name or @open_brackets > 0 or place.date.year == "n.d."
+  if not is_lettered and (is_just_date or not may_cite) { return none }
+
+  // Names are added to a year by itself, which would be wrong right after other names.
+  if is_after_name and not place.opens_bracket() {
+    return Citation { names: :missing, date: place.span, candidates: [], doubt: :not_listed }
+  }
+
+  Citation { names: :missing, date: place.span, candidates, doubt }
+}
+
+// Returns any author's references of this year.
+fn Reader.of_year(self, date: Date) -> (List<Int>, Doubt?) {
+  if not date.cites_several() and @by_year.get(date.year) is some(ids) {
+    (ids, :no_names)
+  } else {
+    ([], :not_listed)
+  }
+}
+
+fn Place.opens_bracket(self) -> Bool { ends_in(@before, prose.is_opening) }
+
+fn Place.is_decade(self) -> Bool { @date.letter == "s" and @date.year.ends_with("0") }
+
+// Whether it's like "1950s", or a life's "(1911–2006)".
+fn Place.is_period(self) -> Bool {
+  @is_decade() or (@date.year.contains("–") and @opens_bracket())
+}
+
+// Whether a sentence goes on from it, as in "1956 was".
+fn Place.runs_on(self) -> Bool {
+  @after is [space, word, ..] and is_space(space) and word.kind is :word
+}
