@@ -66,12 +66,16 @@ pub fn Viewer.chapters(self, state: State, id: Str) -> Map<Int, Chapter> {
   chapters
 }
 
+pub fn Viewer.style(self, state: State) -> Style {
+  Style(@saved_sheet(state).sheet) catch _ { panic("a sheet is checked before it's saved") }
+}
+
 pub fn Viewer.draft(self, state: State, id: Str) -> Draft {
-  (volume, saved) = (@volume(state, id), @saved_sheet(state))
+  volume = @volume(state, id)
   Draft {
-    revision: volume.changes + saved.changes,
+    revision: volume.changes + @saved_sheet(state).changes,
     chapters: @chapters(state, id),
     rulings: volume.rulings,
-    style: Style(saved.sheet) catch _ { panic("a sheet is checked before it's saved") },
+    style: @style(state),
   }
 }

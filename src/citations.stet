@@ -33,6 +33,11 @@ pub data Written { families: Span, given: mentions.Given? }
 pub data Citation { names: Names, date: Span, candidates: List<Int>, doubt: Doubt? }
   where doubt is not none or candidates.size == 1
 
+// Where its family names start, or else its year.
+pub fn Citation.start(self) -> Size {
+  if @names is :written(names) { names.families.start } else { @date.start }
+}
+
 pub fn find(text: Str, references: [Listed], style: Style) -> List<Citation> {
   tokens = words.tokens(text)
   var reader = Reader { index: NameIndex(references, style) }

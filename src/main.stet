@@ -14,6 +14,7 @@ import ./access
 import ./routes/accounts
 import ./routes/chapters
 import ./routes/house_style
+import ./routes/queries
 import ./routes/reviews
 import ./routes/volumes
 import ./state { database }
@@ -28,6 +29,7 @@ fn add_routes(edit router: http.Router<Text>) {
   volumes.add_routes(edit router)
   chapters.add_routes(edit router)
   reviews.add_routes(edit router)
+  queries.add_routes(edit router)
   router.health("/healthz", () => true)
 }
 

@@ -59,6 +59,8 @@ fn set_up_customer(name: Str) -> Customer {
 
   expect owner.post("{volume}/rulings", `{"works":[[1],[2]],"across_editions":true}`).status()
     == 204
+  answers = `{"version":1,"cites":[{"at":8,"reference":1}]}`
+  expect owner.post("{volume}/chapters/1/answers", answers).status() == 204
   Customer { people: [owner], leavers: [(spare, spare.new_request("POST", "/logout", ""))] }
 }
 

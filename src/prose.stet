@@ -4,27 +4,40 @@ import ./words { Token }
 
 fn word_set(list: Str) -> Set<Text> { Set.of(list.words().map(word => copy word)) }
 
-const months = word_set("january february march april may june july august september october november december")
+const months =
+  word_set("january february march april may june july august september october november december")
 
-const before_dates = word_set("in by since from to after before until till between around about during circa ca c b d r of the ad ah spring summer autumn fall winter")
+const before_dates = word_set(
+  "in by since from to after before until till between around about during circa ca c b d r of the ad ah spring summer autumn fall winter"
+)
 
 // These often have a capital just before a name, and aren't part of it.
-const openers = word_set("see cf compare also as for and but yet so thus both like unlike following while whereas although though when where if because even only here there now then however indeed similarly later on with per what unless neither")
+const openers = word_set(
+  "see cf compare also as for and but yet so thus both like unlike following while whereas although though when where if because even only here there now then however indeed similarly later on with per what unless neither"
+)
 
 // These may come between a citation's year and its next one.
-const in_locators = word_set("p pp f ff n nn no ch chap chaps vol fol col fig esp passim and see also")
+const in_locators =
+  word_set("p pp f ff n nn no ch chap chaps vol fol col fig esp passim and see also")
 
 pub fn is_month(token: Token) -> Bool { months.has(words.fold(token.text)) }
 
 // Whether a year that follows this word is only a date, as in "since 1952".
-pub fn comes_before_dates(token: Token) -> Bool { is_month(token) or before_dates.has(words.fold(token.text)) }
+pub fn comes_before_dates(token: Token) -> Bool {
+  is_month(token) or before_dates.has(words.fold(token.text))
+}
 
 pub fn has_capital(text: Str) -> Bool { text.char_list().any(unicode.is_upper) }
 
-pub fn is_initial(token: Token) -> Bool { token.kind is :word and token.text.char_count() == 1 and has_capital(token.text) }
+pub fn is_initial(token: Token) -> Bool {
+  token.kind is :word and token.text.char_count() == 1 and has_capital(token.text)
+}
 
 pub fn may_be_name(token: Token) -> Bool {
-  token.kind is :word and has_capital(token.text) and not comes_before_dates(token) and not openers.has(words.fold(token.text))
+  token.kind is :word
+    and has_capital(token.text)
+    and not comes_before_dates(token)
+    and not openers.has(words.fold(token.text))
 }
 
 pub fn is_and(token: Token) -> Bool { token.text is "and" | "&" }
@@ -36,7 +49,8 @@ pub fn is_in_locator(token: Token) -> Bool {
   match token.kind {
     :space => true
     :sign => token.is_hyphen() or token.text is "," | ":" | ";" | "." | "–" | "/" | "&"
-    :word => token.text[0].is_digit() or is_page_word(token) or token.text.trim_chars(roman).is_empty()
+    :word =>
+      token.text[0].is_digit() or is_page_word(token) or token.text.trim_chars(roman).is_empty()
   }
 }
 
@@ -47,7 +61,9 @@ pub fn without_last(tokens: [Token], test: fn(Token) -> Bool) -> [Token] {
   if ends_in(tokens, test) { tokens[..tokens.size - 1] } else { tokens }
 }
 
-pub fn ends_in(tokens: [Token], test: fn(Token) -> Bool) -> Bool { tokens.last() is some(last) and test(last) }
+pub fn ends_in(tokens: [Token], test: fn(Token) -> Bool) -> Bool {
+  tokens.last() is some(last) and test(last)
+}
 
 // A space that doesn't end a paragraph.
 pub fn is_space(token: Token) -> Bool { token.kind is :space and token.text.count("\n") <= 1 }

@@ -1,11 +1,13 @@
 // What the copy editor sees before she commits a volume.
 import json { Json }
 import ./bibliography { Bibliography, Entry }
+import ./citations { Doubt }
 import ./duplicates { Aspect }
 import ./reference { Listed, Reference }
 import ./rulings { Rulings }
 import ./style { Style }
 import ./volume { Chapter }
+import ./words { between }
 
 // All that a volume's merge depends on. `revision` rises whenever any of it changes.
 pub data Draft { revision: Int, chapters: Map<Int, Chapter>, rulings: Rulings, style: Style }
@@ -26,6 +28,8 @@ pub data Review {
   revision: Int,
   proposals: List<Comparison>,
   kept_apart: List<Comparison>,
+  queries: List<ShownCitation>,
+  uncited: List<Int>,
   bibliography: List<Entry>,
 }
 
@@ -39,11 +43,17 @@ pub fn Draft.review(self) -> Review {
     }
   }
 
+  var shown = List<ShownCitation>()
+  for number, chapter in @chapters { shown.append(citations_in(number, chapter, @style)) }
+
+  cited = Set.of(shown.filter_map(citation => citation.reference))
   findings = duplicates.find(@references(), @style)
   Review {
     revision: @revision,
     proposals: findings.proposals.map(ids => @compare(ids, located)),
     kept_apart: findings.kept_apart.map(ids => @compare(ids, located)),
+    queries: shown.filter(citation => citation.doubt is not none),
+    uncited: located.keys().filter(id => not cited.has(id)),
     bibliography: @bibliography().entries,
   }
 }
@@ -56,4 +66,39 @@ fn Draft.compare(self, ids: [Int], located: Map<Int, Located>) -> Comparison {
     differences: duplicates.differences(references.map(each => each.reference), @style),
     references,
   }
+}
+
+// It has a `doubt` while it's a query, and then a `reference`, unless it's no citation after all.
+pub data ShownCitation {
+  chapter: Int,
+  version: Int,
+  at: Int,
+  written: Text,
+  context: Text,
+  candidates: List<Int>,
+  doubt: Doubt?,
+  reference: Int?,
+}
+
+pub ShownCitation is Json
+
+const context_bytes = 60
+
+pub fn citations_in(number: Int, chapter: Chapter, style: Style) -> List<ShownCitation> {
+  chapter.citations(style).map(citation => {
+    (text, start, end) = (chapter.text[..], citation.start(), citation.date.end)
+    (before, after) = (between(text, 0, start), between(text, end, text.size))
+    written = between(text, start, end)
+    reading = chapter.reading(citation)
+    ShownCitation {
+      chapter: number,
+      version: chapter.version,
+      at: citation.date.start,
+      written,
+      context: "{before.last_bytes(context_bytes)}{written}{after.first_bytes(context_bytes)}",
+      candidates: citation.candidates,
+      doubt: if reading is :open(doubt) { doubt } else { none },
+      reference: if reading is :cites(id) { id } else { none },
+    }
+  })
 }

@@ -16,7 +16,7 @@ fn add_volume(edit state: State, press: Str, number: Int) {
 }
 
 fn add_chapter(edit state: State, press: Str) {
-  chapter = Chapter { title: "One", author: "", text: "", references: [], bytes: 0 }
+  chapter = Chapter { title: "One", author: "", text: "", references: [], bytes: 0, version: 1 }
   state.chapters.put((press, "0", 1), Private(press, chapter))
 }
 

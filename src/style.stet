@@ -1,7 +1,7 @@
 // The press's house style: which spellings are the same name, and which prefixes it ignores for
 // sorting.
 import json { Json }
-import ./words { Token }
+import ./words { Token, between }
 
 pub type Name = Text
   where it.size <= 200 and not words.fold(it).is_empty(),
@@ -185,7 +185,3 @@ fn Style.drops_prefix(self, name: [Word], count: Size, standard: [Word]) -> Bool
 }
 
 fn letters_of(name: [Word]) -> Text { name.map(word => word.letters).join("") }
-
-fn between(name: Str, start: Int, end: Int) -> Str {
-  name.slice(start, end) else panic("a word is made of whole characters")
-}

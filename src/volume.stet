@@ -1,7 +1,10 @@
 // An edited volume and its chapters, as they're stored.
 import json { Json }
+import ./answers { Answer, Reading }
+import ./citations { Citation }
 import ./reference { Detail, Listed, Reference, Title }
 import ./rulings { Rulings }
+import ./style { Style }
 
 pub type ChapterNumber = Int where 1 <= it <= 200
 pub type ChapterText = Text where it.size <= 1_000_000, "must have at most 1,000,000 bytes"
@@ -11,7 +14,23 @@ pub type References = List<Reference> where it.size <= 2_000, "must have at most
 pub data Manuscript { title: Title, author: Detail = "", text: ChapterText, references: References }
 pub Manuscript is Json
 
-pub data Chapter { title: Text, author: Text, text: Text, references: List<Listed>, bytes: Int }
+pub data Chapter {
+  title: Text,
+  author: Text,
+  text: Text,
+  references: List<Listed>,
+  bytes: Int,
+  version: Int,                       // changes when the text does
+  answers: Map<Int, Answer> = Map(),  // by the offset of a citation's year
+}
+
+pub fn Chapter.citations(self, style: Style) -> List<Citation> {
+  citations.find(@text, @references, style)
+}
+
+pub fn Chapter.reading(self, citation: Citation) -> Reading {
+  answers.reading(citation, @answers.get(citation.date.start))
+}
 
 // Chapters are rows of their own, since they're large. This has their totals, for the quotas.
 pub data Volume {
@@ -28,16 +47,22 @@ pub fn Volume.receive(edit self, manuscript: Manuscript, earlier: Chapter?) -> C
   var before = List<Listed>()
   if earlier is some(chapter) { before = chapter.references }
 
-  chapter = Chapter {
+  @changes += 1
+  var chapter = Chapter {
     title: manuscript.title,
     author: manuscript.author,
     text: manuscript.text,
     references: with_ids(manuscript.references, before, edit @last_reference_id),
     bytes: json.encode(manuscript).size,
+    version: @changes,
+  }
+
+  if earlier is some(same) and same.text == chapter.text {
+    chapter.version = same.version
+    chapter.answers = same.answers
   }
 
   @rulings.forget(ids_of(before).difference(ids_of(chapter.references)))
-  @changes += 1
   @reference_count += chapter.references.size - before.size
   @bytes += chapter.bytes - (earlier?.bytes else 0)
   chapter

@@ -25,7 +25,7 @@ pub fn tokens(text: Str) -> List<Token> {
     next = kind_at(chars, at + 1)
     if next == kind and kind is not :sign { continue }
 
-    part = text.slice(start, end) else panic("a token is made of whole characters")
+    part = between(text, start, end)
     found.push(Token { kind, text: part, start, end })
     start = end
     kind = next else break
@@ -71,3 +71,8 @@ pub fn fold(text: Str) -> Text {
 
 // Returns `text` on one line, with single spaces and none at either end.
 pub fn tidy(text: Str) -> Text { unicode.words(text).join(" ") }
+
+// Returns the text between two offsets, which have to be those of tokens.
+pub fn between(text: Str, start: Int, end: Int) -> Str {
+  text.slice(start, end) else panic("tokens are made of whole characters")
+}

@@ -1,0 +1,81 @@
+// The routes by which the copy editor sees a chapter's citations, and answers queries about them.
+import error
+import json { Json }
+import server/http { Request, Response, SignedIn }
+import server/private_rows { Private }
+import server/verbs { Verbs }
+import /src/access
+import /src/answers { Answer }
+import /src/review { ShownCitation }
+import /src/state { database }
+import /src/volume { ChapterNumber }
+
+pub fn add_routes(edit router: http.Router<Text>) {
+  router.with(http.Options { max_body: 500_000, cpu: 5s }, group => {
+    group.read("GET /volumes/:id/chapters/:number/citations", list)
+    group.write("POST /volumes/:id/chapters/:number/answers", answer)
+  })
+}
+
+data Listing is Json { citations: List<ShownCitation> }
+
+fn list(caller: SignedIn<Text>, request: Request, id: Str, number: ChapterNumber) -> Listing {
+  database.read(request, state => {
+    viewer = access.viewer_for(caller)
+    chapter = viewer.chapter(state, id, number)
+    Listing { citations: review.citations_in(number, chapter, viewer.style(state)) }
+  })
+}
+
+data Choice { at: Int, reference: Int }
+
+// `version` is that of the chapter's text, without which an offset could name another citation.
+data Answers is Json { version: Int, cites: List<Choice> = [], not_citations: List<Int> = [] }
+
+fn answer(
+  caller: SignedIn<Text>,
+  request: Request,
+  id: Str,
+  number: ChapterNumber,
+  sent: Answers,
+) -> Response {
+  database.write(request, caller, (state, tx) => {
+    viewer = access.writer_for(tx)
+    var volume = viewer.volume(state, id), chapter = viewer.chapter(state, id, number)
+    if sent.version != chapter.version {
+      fail error.conflict("the chapter's text has changed", code: "stale_version")
+    }
+
+    var unanswered: Map<Int, List<Int>> = Map.of(
+      chapter.citations(viewer.style(state)),
+      each => (Int(each.date.start), each.candidates),
+    )
+    for choice in sent.cites {
+      chapter.answers[choice.at] = checked(edit unanswered, choice.at, choice.reference)
+    }
+
+    for at in sent.not_citations { chapter.answers[at] = checked(edit unanswered, at, none) }
+
+    volume.changes += 1
+    state.chapters.put(viewer.chapter_key(id, number), Private(viewer.press(), chapter))
+    state.volumes.put(viewer.key(id), Private(viewer.press(), volume))
+    http.empty(204)
+  })
+}
+
+// `unanswered` has the candidates of each citation that this request hasn't yet answered.
+fn checked(edit unanswered: Map<Int, List<Int>>, at: Int, reference: Int?) -> Answer {
+  candidates = unanswered.swap_remove(at) else fail error.conflict(
+    "there's no citation at {at}, or it's answered twice",
+    code: "unknown_citation",
+  )
+
+  if reference is some(chosen) and not candidates.has(chosen) {
+    fail error.conflict(
+      "the citation at {at} can't be to reference {chosen}",
+      code: "not_a_candidate",
+    )
+  }
+
+  Answer { reference, candidates }
+}
