@@ -1,0 +1,90 @@
+// Rewrites a chapter's citations with the bibliography's labels.
+import json { Json }
+import unicode
+import ./bibliography { Bibliography }
+import ./citations { Citation, Written }
+import ./labels { Label }
+import ./prose
+import ./splice { Replacement, splice }
+import ./style { Style }
+import ./volume { Chapter }
+import ./words { between }
+
+// `at` is the offset of its year in the author's text, and `label` is that of its entry.
+pub data Rewritten { at: Int, was: Text, reference: Int, label: Text }
+
+pub data Revised { title: Text, author: Text, text: Text, citations: List<Rewritten> }
+pub Revised is Json
+
+pub data OpenQuery {}
+
+pub fn revise(chapter: Chapter, bibliography: Bibliography, style: Style) -> Revised {
+  first_families =
+    Map.of(chapter.references, listed => (listed.id, style.key(listed.reference.authors[0].family)))
+  var replacements = List<Replacement>(), rewritten = List<Rewritten>()
+
+  // The names that a reader would take a year without any to belong to.
+  var names_in_force = ""
+  for citation in chapter.citations(style) {
+    if citation.names is not :continued { names_in_force = "" }
+
+    id = match chapter.reading(citation) {
+      :cites(cited) => cited
+      :not_a_citation => continue
+      :open(_) => fail OpenQuery {}
+    }
+
+    label = bibliography.label_for(id)
+    if citation.names is :written(written) {
+      first_family = first_families.get(id) else panic("a chapter cites its own references")
+      is_same_author = style.key(label.families).starts_with(first_family)
+      replacements.push(new_names(chapter.text, written, label, is_same_author))
+      names_in_force = label.names()
+    }
+
+    date = if names_in_force == label.names() { label.date.text() } else { label.text() }
+    replacements.push(Replacement {
+      start: citation.date.start,
+      end: citation.date.end,
+      text: date,
+    })
+
+    names_in_force = label.names()
+
+    was = between(chapter.text, citation.start(), citation.date.end)
+    rewritten.push(Rewritten { at: citation.date.start, was, reference: id, label: label.text() })
+  }
+
+  text = splice(chapter.text, replacements)
+  Revised { title: chapter.title, author: chapter.author, text, citations: rewritten }
+}
+
+// A given name in the prose stays, unless the label has its own or begins with another author.
+fn new_names(text: Str, written: Written, label: Label, is_same_author: Bool) -> Replacement {
+  var start = written.families.start
+  if written.given is some(given) and not (is_same_author and label.given.is_empty()) {
+    is_repeated = words.fold(between(text, given.start, start)) == words.fold(label.given)
+    if given.is_sure or is_repeated { start = given.start }
+  }
+
+  names = label.names()
+  Replacement {
+    start,
+    end: written.families.end,
+    text: if starts_sentence(text, start) { capitalized(names) } else { names },
+  }
+}
+
+// "Al-Jabarti" keeps its capital there, though the bibliography has "al-Jabarti".
+fn starts_sentence(text: Str, at: Size) -> Bool {
+  before = between(text, 0, at).trim_chars(spaces)
+  is_after_stop = before.is_empty() or [".", "?", "!", "\n"].any(stop => before.ends_with(stop))
+  is_after_stop and prose.has_capital(unicode.first_graphemes(between(text, at, text.size), 1))
+}
+
+const spaces = ascii_set(" \t")
+
+fn capitalized(names: Str) -> Text {
+  first = unicode.first_graphemes(names, 1)
+  unicode.upper(first) + names.trim_prefix(first)
+}
