@@ -46,6 +46,16 @@ pub fn Viewer.volume(self, state: State, id: Str) -> Volume {
   @open(error.found(state.volumes.get(@key(id))))
 }
 
+pub fn Viewer.is_committed(self, state: State, id: Str) -> Bool { state.merges.has(@key(id)) }
+
+pub fn Viewer.volume_to_edit(self, state: State, id: Str) -> Volume {
+  if @is_committed(state, id) {
+    fail error.conflict("the volume is committed, so reopen it first", code: "committed")
+  }
+
+  @volume(state, id)
+}
+
 pub fn Viewer.saved_sheet(self, state: State) -> SavedSheet {
   @open(state.sheets.get(@press()) else return SavedSheet {})
 }
@@ -70,12 +80,16 @@ pub fn Viewer.style(self, state: State) -> Style {
   Style(@saved_sheet(state).sheet) catch _ { panic("a sheet is checked before it's saved") }
 }
 
+// Both counts only rise, so their sum never returns to an earlier value.
+pub fn Viewer.revision(self, state: State, id: Str) -> Int {
+  @volume(state, id).changes + @saved_sheet(state).changes
+}
+
 pub fn Viewer.draft(self, state: State, id: Str) -> Draft {
-  volume = @volume(state, id)
   Draft {
-    revision: volume.changes + @saved_sheet(state).changes,
+    revision: @revision(state, id),
     chapters: @chapters(state, id),
-    rulings: volume.rulings,
+    rulings: @volume(state, id).rulings,
     style: @style(state),
   }
 }

@@ -14,6 +14,7 @@ import ./access
 import ./routes/accounts
 import ./routes/chapters
 import ./routes/house_style
+import ./routes/merges
 import ./routes/queries
 import ./routes/reviews
 import ./routes/volumes
@@ -30,6 +31,7 @@ fn add_routes(edit router: http.Router<Text>) {
   chapters.add_routes(edit router)
   reviews.add_routes(edit router)
   queries.add_routes(edit router)
+  merges.add_routes(edit router)
   router.health("/healthz", () => true)
 }
 

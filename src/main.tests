@@ -1,4 +1,5 @@
 // These tests run the real server on a simulated network, disk and clock.
+import json
 import tasks
 import server/access_test { Customer }
 import server/request_search
@@ -47,20 +48,32 @@ test "whatever fails, an acknowledged volume is kept and a retry doesn't save it
   })
 }
 
+fn add_ruled_volume(owner: TestClient, name: Str) -> Text {
+  chapter = manuscript("(Mahfuz 1956) {name} (1952)", [book("Mahfuz", "1956", "Walks of {name}")])
+  volume = add_volume(owner)
+  expect owner.put("{volume}/chapters/1", chapter).status() == 200
+  expect owner.put("{volume}/chapters/2", chapter.replace("(1952)", "")).status() == 200
+
+  answers = json.object().put("version", 1).put("not_citations", [16 + name.size]).finish()
+  for (path, body) in [
+    ("rulings", `{"works":[[1],[2]],"across_editions":true}`),
+    ("chapters/1/answers", `{"version":1,"cites":[{"at":8,"reference":1}]}`),
+    ("chapters/1/answers", answers[..]),
+  ] {
+    expect owner.post("{volume}/{path}", body).status() == 204
+  }
+
+  volume
+}
+
 // The next three tests find each route by themselves. If one of them can't make a request work,
 // send that route one here.
 fn set_up_customer(name: Str) -> Customer {
   (owner, spare) = (sign_up(name), log_in(name))
-  chapter = manuscript("(Mahfuz 1956) {name}", [book("Mahfuz", "1956", "Walks of {name}")])
-  volume = add_volume(owner)
-  for number in 1..=2 {
-    expect owner.put("{volume}/chapters/{number}", chapter).status() == 200
-  }
-
-  expect owner.post("{volume}/rulings", `{"works":[[1],[2]],"across_editions":true}`).status()
-    == 204
-  answers = `{"version":1,"cites":[{"at":8,"reference":1}]}`
-  expect owner.post("{volume}/chapters/1/answers", answers).status() == 204
+  _ = add_ruled_volume(owner, name)
+  volume = add_ruled_volume(owner, name)
+  approval = json.object().put("revision", owner.get("{volume}/review").int_at("revision")).finish()
+  expect owner.post("{volume}/merge", approval).status() == 201
   Customer { people: [owner], leavers: [(spare, spare.new_request("POST", "/logout", ""))] }
 }
 

@@ -26,6 +26,7 @@ pub data Comparison { is_ruled: Bool, differences: List<Aspect>, references: Lis
 
 pub data Review {
   revision: Int,
+  is_ready: Bool,
   proposals: List<Comparison>,
   kept_apart: List<Comparison>,
   queries: List<ShownCitation>,
@@ -48,11 +49,14 @@ pub fn Draft.review(self) -> Review {
 
   cited = Set.of(shown.filter_map(citation => citation.reference))
   findings = duplicates.find(@references(), @style)
+  proposals = findings.proposals.map(ids => @compare(ids, located))
+  queries = shown.filter(citation => citation.doubt is not none)
   Review {
     revision: @revision,
-    proposals: findings.proposals.map(ids => @compare(ids, located)),
+    is_ready: queries.is_empty() and proposals.all(proposal => proposal.is_ruled),
+    proposals,
     kept_apart: findings.kept_apart.map(ids => @compare(ids, located)),
-    queries: shown.filter(citation => citation.doubt is not none),
+    queries,
     uncited: located.keys().filter(id => not cited.has(id)),
     bibliography: @bibliography().entries,
   }

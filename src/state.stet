@@ -1,18 +1,33 @@
 // The stored data, and the rules that it follows. Rows are kept in memory, and each change is
 // synced to a log on disk before its response is sent.
+import json { Json }
 import server/private_rows { Private }
 import server/saved_state { Tx }
 import server/store
+import ./bibliography { Entry }
+import ./rewrite { Revised }
 import ./style { Sheet }
 import ./volume { Chapter, Volume }
 
 pub data SavedSheet { sheet: Sheet = Sheet {}, changes: Int = 0 }
+
+// A merge's revised chapters are rows of their own, whose numbers are in `chapters`.
+pub data Committed {
+  revision: Int,
+  committed_at: Moment,
+  chapters: List<Int>,
+  bibliography: List<Entry>,
+}
+
+pub Committed is Json
 
 // Every key begins with the press's id, which is that of the member who signed up for it.
 pub type State {
   pub sheets: store.Table<Text, Private<SavedSheet>> = store.Table(),
   pub volumes: store.Table<(Text, Text), Private<Volume>> = store.Table(),
   pub chapters: store.Table<(Text, Text, Int), Private<Chapter>> = store.Table(),
+  pub merges: store.Table<(Text, Text), Private<Committed>> = store.Table(),
+  pub revised: store.Table<(Text, Text, Int), Private<Revised>> = store.Table(),
 }
 
 pub State is store.Tables
@@ -24,10 +39,17 @@ const max_volumes = 500
 // Deletes all that a removed member stored. The library calls it as that member.
 pub fn State.remove_member(edit self, edit tx: Tx, _member_id: Str) {
   // A new table won't compile until it's listed here.
-  State { sheets: _, volumes: _, chapters: _ } = self
+  State { sheets: _, volumes: _, chapters: _, merges: _, revised: _ } = self
   @sheets.remove(tx.user_id)
   _ = @volumes.remove_range(:under(tx.user_id))
   _ = @chapters.remove_range(:under(tx.user_id))
+  _ = @merges.remove_range(:under(tx.user_id))
+  _ = @revised.remove_range(:under(tx.user_id))
+}
+
+pub fn State.remove_merge(edit self, volume_key: (Text, Text)) {
+  @merges.remove(volume_key)
+  _ = @revised.remove_range(:under(volume_key))
 }
 
 pub State is saved_state.Stored {
@@ -36,7 +58,7 @@ pub State is saved_state.Stored {
   // This runs after every change. If a rule is broken, nothing is saved.
   fn rules(before: State, after: State, edit tx: Tx) {
     // A new table won't compile until it's listed here.
-    State { sheets, volumes, chapters } = after
+    State { sheets, volumes, chapters, merges, revised } = after
     press = tx.user_id
 
     only_own_rows = sheets.all_changes(
@@ -45,7 +67,24 @@ pub State is saved_state.Stored {
     )
       and volumes.all_changes(before.volumes, (key, _, row) => is_own(press, key.0, row?.owner))
       and chapters.all_changes(before.chapters, (key, _, row) => is_own(press, key.0, row?.owner))
+      and merges.all_changes(before.merges, (key, _, row) => is_own(press, key.0, row?.owner))
+      and revised.all_changes(before.revised, (key, _, row) => is_own(press, key.0, row?.owner))
     tx.guard_rule("a press can change only its own rows", only_own_rows)
+
+    commits_hold = volumes.all_changes(
+      before.volumes,
+      (key, _, _) => may_change(before, after, key),
+    )
+      and merges.all_changes(before.merges, (key, _, _) => may_change(before, after, key))
+      and chapters.all_changes(
+        before.chapters,
+        (key, _, _) => may_change(before, after, (key.0, key.1)),
+      )
+      and revised.all_changes(
+        before.revised,
+        (key, _, _) => may_change(before, after, (key.0, key.1)),
+      )
+    tx.guard_rule("nothing in a volume changes while it stays committed", commits_hold)
 
     tx.guard_rule(
       "a press has at most 500 volumes",
@@ -58,4 +97,8 @@ pub State is saved_state.Stored {
 // A row that has just been removed has no `owner`.
 fn is_own(press: Str, filed_under: Str, owner: Str?) -> Bool {
   filed_under == press and (owner else press) == press
+}
+
+fn may_change(before: State, after: State, volume_key: (Text, Text)) -> Bool {
+  not (before.merges.has(volume_key) and after.merges.has(volume_key))
 }

@@ -46,7 +46,7 @@ fn save(
 ) -> Response {
   database.write(request, caller, (state, tx) => {
     viewer = access.writer_for(tx)
-    var volume = viewer.volume(state, id)
+    var volume = viewer.volume_to_edit(state, id)
     chapter = volume.receive(manuscript, viewer.find_chapter(state, id, number))
     saved = Saved { reference_ids: chapter.references.map(listed => listed.id) }
     state.chapters.put(viewer.chapter_key(id, number), Private(viewer.press(), chapter))
@@ -73,7 +73,7 @@ fn check_quotas(state: State, viewer: Viewer, volume: Volume) {
 fn delete(caller: SignedIn<Text>, request: Request, id: Str, number: ChapterNumber) -> Response {
   database.write(request, caller, (state, tx) => {
     viewer = access.writer_for(tx)
-    var volume = viewer.volume(state, id)
+    var volume = viewer.volume_to_edit(state, id)
     volume.withdraw(viewer.chapter(state, id, number))
     state.chapters.remove(viewer.chapter_key(id, number))
     state.volumes.put(viewer.key(id), Private(viewer.press(), volume))

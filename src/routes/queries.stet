@@ -41,7 +41,7 @@ fn answer(
 ) -> Response {
   database.write(request, caller, (state, tx) => {
     viewer = access.writer_for(tx)
-    var volume = viewer.volume(state, id), chapter = viewer.chapter(state, id, number)
+    var volume = viewer.volume_to_edit(state, id), chapter = viewer.chapter(state, id, number)
     if sent.version != chapter.version {
       fail error.conflict("the chapter's text has changed", code: "stale_version")
     }

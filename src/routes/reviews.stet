@@ -37,7 +37,7 @@ fn rule_on_duplicates(
       }
     }
 
-    var volume = viewer.volume(state, id)
+    var volume = viewer.volume_to_edit(state, id)
     volume.rulings.record(ruling, editions) catch refusal { fail explain(refusal) }
     volume.changes += 1
     state.volumes.put(viewer.key(id), Private(viewer.press(), volume))

@@ -31,7 +31,7 @@ fn list(caller: SignedIn<Text>, request: Request) -> Listing {
 }
 
 data Heading { number: Int, title: Text, author: Text, reference_count: Int }
-data Contents is Json { title: Text, chapters: List<Heading> }
+data Contents is Json { title: Text, is_committed: Bool, chapters: List<Heading> }
 
 fn show(caller: SignedIn<Text>, request: Request, id: Str) -> Contents {
   database.read(request, state => {
@@ -43,7 +43,11 @@ fn show(caller: SignedIn<Text>, request: Request, id: Str) -> Contents {
       reference_count: chapter.references.size,
     })
 
-    Contents { title: viewer.volume(state, id).title, chapters }
+    Contents {
+      title: viewer.volume(state, id).title,
+      is_committed: viewer.is_committed(state, id),
+      chapters,
+    }
   })
 }
 
@@ -64,6 +68,7 @@ fn delete(caller: SignedIn<Text>, request: Request, id: Str) -> Response {
     _ = viewer.volume(state, id)
     state.volumes.remove(viewer.key(id))
     _ = state.chapters.remove_range(:under(viewer.key(id)))
+    state.remove_merge(viewer.key(id))
     http.empty(204)
   })
 }

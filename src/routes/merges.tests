@@ -1,0 +1,156 @@
+import tasks
+import server/scenarios { TestClient, power_loss, start }
+import /src/samples { book, manuscript, sheet_json }
+import /src/scenes { add_volume, sign_up, with_server }
+
+with scenarios
+
+// Returns the path of a volume whose references 1 and 2 are one work.
+fn with_chapters(press: TestClient) -> Text {
+  volume = add_volume(press)
+  _ = press.put("/style", sheet_json)
+  first = manuscript("(Mahfuz 1956, 12)", [book("Mahfuz", "1956", "Palace Walk")])
+  works = [book("Mahfoudh", "1956a", "Palace Walk"), book("Mahfoudh", "1956b", "Essays")]
+  _ = press.put("{volume}/chapters/1", first)
+  _ = press.put("{volume}/chapters/2", manuscript("Mahfoudh (1956a: 3; 1956b)", works))
+  volume
+}
+
+fn ready_volume(press: TestClient) -> Text {
+  volume = with_chapters(press)
+  expect press.post("{volume}/rulings", `{"works":[[1,2]]}`).status() == 204
+  volume
+}
+
+fn approval(press: TestClient, volume: Str) -> Text {
+  json.object().put("revision", press.get("{volume}/review").int_at("revision")).finish()
+}
+
+fn commit_now(press: TestClient, volume: Str) -> scenarios.Reply {
+  press.post("{volume}/merge", approval(press, volume))
+}
+
+fn expect_merged(press: TestClient, volume: Str) {
+  merged = press.get("{volume}/merge")
+  expect merged.int_at("bibliography.size") == 2
+  expect merged.text_at("bibliography.1.text") == "Mahfouz. 1956b. Palace Walk."
+  expect press.get("{volume}/merge/chapters/1").text_at("text") == "(Mahfouz 1956b, 12)"
+  expect press.get("{volume}/merge/chapters/2").text_at("text") == "Mahfouz (1956b: 3; 1956a)"
+}
+
+test "a committed merge outlasts a power failure and a change of style" {
+  with_server(() => {
+    ann = sign_up("ann")
+    volume = ready_volume(ann)
+    expect ann.get("{volume}/merge").status() == 404
+    expect commit_now(ann, volume).status() == 201
+    expect ann.put("/style", "\{}").status() == 204
+
+    power_loss()
+    start([])
+    expect_merged(ann, volume)
+  })
+}
+
+test "a merge waits for every ruling and answer" {
+  with_server(() => {
+    ann = sign_up("ann")
+    volume = with_chapters(ann)
+    expect commit_now(ann, volume).text_at("error") == "open_proposal"
+
+    _ = ann.post("{volume}/rulings", `{"works":[[1],[2]]}`)
+    _ = ann.put("{volume}/chapters/3", manuscript("(Smith 1990)", []))
+    expect ann.get("{volume}/review").json_at("is_ready") == "false"
+    expect commit_now(ann, volume).text_at("error") == "open_query"
+
+    _ = ann.delete("{volume}/chapters/3")
+    expect ann.get("{volume}/review").json_at("is_ready") == "true"
+    expect commit_now(ann, volume).int_at("entry_count") == 3
+  })
+}
+
+// Makes one of the changes that a merge depends on.
+fn change(press: TestClient, volume: Str, which: Int) -> scenarios.Reply {
+  match which {
+    0 => press.put("{volume}/chapters/3", manuscript("", []))
+    1 => press.delete("{volume}/chapters/2")
+    2 => press.post("{volume}/rulings", `{"works":[[1],[2]]}`)
+    3 => press.post("{volume}/chapters/1/answers", `{"version":1,"not_citations":[8]}`)
+    _ => press.put("/style", "\{}")
+  }
+}
+
+test "any change since the review stops a commit" {
+  which = each(0..5)
+  with_server(() => {
+    ann = sign_up("ann")
+    volume = ready_volume(ann)
+    approved = approval(ann, volume)
+    expect change(ann, volume, which).status() is 200 | 204
+    expect ann.post("{volume}/merge", approved).text_at("error") == "stale_revision"
+  })
+}
+
+test "a committed volume takes no changes until it's reopened, with its rulings" {
+  with_server(() => {
+    ann = sign_up("ann")
+    volume = ready_volume(ann)
+    approved = approval(ann, volume)
+    expect ann.post("{volume}/merge", approved).status() == 201
+    for which in 0..4 {
+      expect change(ann, volume, which).text_at("error") == "committed"
+    }
+
+    expect commit_now(ann, volume).text_at("error") == "committed"
+
+    expect ann.delete("{volume}/merge").status() == 204
+    expect ann.get("{volume}/merge/chapters/1").status() == 404
+    expect ann.post("{volume}/merge", approved).text_at("error") == "stale_revision"
+    expect commit_now(ann, volume).status() == 201
+    expect_merged(ann, volume)
+
+    expect ann.delete(volume).status() == 204
+    expect ann.get("{volume}/merge").status() == 404
+      and ann.get("{volume}/merge/chapters/1").status() == 404
+  })
+}
+
+test "of two commits and a new ruling at once, just one succeeds" {
+  with_server(() => {
+    ann = sign_up("ann")
+    volume = ready_volume(ann)
+    approved = approval(ann, volume)
+    statuses = simulate(only: [], () => tasks.map_index(3, i => {
+      if i == 2 {
+        change(ann, volume, 2).status()
+      } else {
+        ann.post("{volume}/merge", approved).status()
+      }
+    }))
+
+    expect statuses.count(status => status == 409) == 2
+    if statuses.has(201) {
+      expect_merged(ann, volume)
+    } else {
+      expect ann.get("{volume}/merge").status() == 404
+    }
+  })
+}
+
+test "whatever fails, a merge is saved whole or not at all, and a retry finishes it" {
+  with_server(() => {
+    ann = sign_up("ann")
+    volume = ready_volume(ann)
+    (approved, retrying) = (approval(ann, volume), ann.with_header("idempotency-key", "once"))
+    reply = simulate(() => retrying.post("{volume}/merge", approved))
+
+    if reply.end is :status(201) or ann.get("{volume}/merge").status() == 200 {
+      expect_merged(ann, volume)
+    } else {
+      expect ann.get("{volume}/merge/chapters/1").status() == 404
+    }
+
+    expect retrying.post("{volume}/merge", approved).status() == 201
+    expect_merged(ann, volume)
+  })
+}
