@@ -11,7 +11,7 @@ import /src/state { database }
 import /src/volume { ChapterNumber }
 
 pub fn add_routes(edit router: http.Router<Text>) {
-  router.with(http.Options { max_body: 500_000, cpu: 5s }, group => {
+  router.with(http.Options { max_body: 500_000, cpu: 2s }, group => {
     group.read("GET /volumes/:id/chapters/:number/citations", list)
     group.write("POST /volumes/:id/chapters/:number/answers", answer)
   })
@@ -39,17 +39,23 @@ fn answer(
   number: ChapterNumber,
   sent: Answers,
 ) -> Response {
+  // Finding the citations takes too long to make other writers wait for it. If their candidates
+  // change before the write, the answers lapse, as they would if that happened after it.
+  (version, candidates): (Int, Map<Int, List<Int>>) = database.read(request, state => {
+    viewer = access.viewer_for(caller)
+    chapter = viewer.chapter(state, id, number)
+    found = chapter.citations(viewer.style(state))
+    (chapter.version, Map.of(found, each => (Int(each.date.start), each.candidates)))
+  })
+
   database.write(request, caller, (state, tx) => {
     viewer = access.writer_for(tx)
     var volume = viewer.volume_to_edit(state, id), chapter = viewer.chapter(state, id, number)
-    if sent.version != chapter.version {
+    if sent.version != version or sent.version != chapter.version {
       fail error.conflict("the chapter's text has changed", code: "stale_version")
     }
 
-    var unanswered: Map<Int, List<Int>> = Map.of(
-      chapter.citations(viewer.style(state)),
-      each => (Int(each.date.start), each.candidates),
-    )
+    var unanswered = copy candidates
     for choice in sent.cites {
       chapter.answers[choice.at] = checked(edit unanswered, choice.at, choice.reference)
     }
