@@ -30,6 +30,8 @@ pub fn Bibliography.new(references: [Listed], rulings: Rulings, style: Style) ->
     })
   }
 
+  printed_labels = Set.of(bibliography.entries.map(entry => entry.label))
+  if printed_labels.size != works.size { panic("two entries have the same label") }
   bibliography
 }
 

@@ -82,6 +82,9 @@ fn is_similar(a: Str, b: Str) -> Bool { is_within(a, b, min(min(a.size, b.size) 
 
 // Whether `edits` insertions, removals or replacements can turn `a` into `b`.
 fn is_within(a: [u8], b: [u8], edits: Int) -> Bool {
+  claim terminates
+  decreases a.size + b.size
+
   if (a.size - b.size).abs() > edits { return false }
 
   var same = 0
@@ -89,6 +92,7 @@ fn is_within(a: [u8], b: [u8], edits: Int) -> Bool {
   if same == a.size or same == b.size { return true }
   if edits == 0 { return false }
 
+  // allow(deep-input): each call has one edit less, and `is_similar` allows two at most.
   is_within(a[same + 1..], b[same + 1..], edits - 1)
     or is_within(a[same + 1..], b[same..], edits - 1)
     or is_within(a[same..], b[same + 1..], edits - 1)

@@ -82,27 +82,53 @@ fn are_clearly_named(given_names: [Text], style: Style) -> Bool {
 
 // Returns 0 for a key that's there only once. Equal keys are numbered from 1.
 fn places_among_equals(keys: [Text]) -> List<Int> {
+  claim result.size == keys.size
+  claim every i in 0..keys.size {
+    every j in 0..i {
+      if keys[j] == keys[i] { 0 < result[j] < result[i] }
+    }
+  }
+
+  claim every i in 0..keys.size { (result[i] == 0) == (keys.count(key => key == keys[i]) == 1) }
+
   var counts = Map<Text, Int>(), places = List<Int>()
-  for key in keys {
+  for at, key in keys {
+    invariant places.size == at
+    invariant every other: Text {
+      (counts.get(other) else 0) == keys[..at].count(each => each == other)
+    }
+
+    invariant every i in 0..at { 0 < places[i] <= (counts.get(keys[i]) else 0) }
+    invariant every i in 0..at {
+      every j in 0..i {
+        if keys[j] == keys[i] { places[j] < places[i] }
+      }
+    }
+
     place = (counts.get(key) else 0) + 1
     counts[key] = place
     places.push(place)
   }
 
-  for at, key in keys {
-    if counts.get(key) == 1 { places[at] = 0 }
-  }
-
-  places
+  List.filled_by(keys.size, at => if counts.get(keys[at]) == 1 { 0 } else { places[at] })
 }
 
 // Returns "" for 0, and then "a" to "z", "aa", "ab" and so on.
 fn letters(place: Int) -> Text {
+  claim terminates
+  claim if place >= 0 { place_of(result.bytes) == place }
+
   if place <= 0 { return "" }
 
+  // allow(deep-input): each call divides by 26.
   var text = letters((place - 1) / 26)
   text.push(u8(97 + (place - 1) % 26))
   text
+}
+
+spec fn place_of(letters: [u8]) -> Int {
+  last = letters.last() else return 0
+  place_of(letters[..letters.size - 1]) * 26 + Int(last) - 96
 }
 
 expect [0, 1, 26, 27, 52, 703].map(place => letters(place)).join(",") == ",a,z,aa,az,aaa"

@@ -10,6 +10,16 @@ pub data Merge { bibliography: List<Entry>, chapters: Map<Int, Revised> }
 pub type Unfinished = proposal(Int) | query_in_chapter(Int)
 
 pub fn merge(draft: Draft) -> Merge {
+  claim if succeeds {
+    every ids in duplicates.find(draft.references(), draft.style).proposals {
+      draft.rulings.cover(ids)
+    }
+  }
+
+  claim if succeeds {
+    every number, _ in draft.chapters { result.chapters.has(number) }
+  }
+
   for ids in duplicates.find(draft.references(), draft.style).proposals {
     if not draft.rulings.cover(ids) { fail Unfinished.proposal(ids[0]) }
   }

@@ -39,27 +39,82 @@ pub fn Rulings.cover(self, ids: [Int]) -> Bool {
 // Replaces what was ruled about the references that `ruling` names. `editions` has the edition of
 // each of those that exists.
 pub fn Rulings.record(edit self, ruling: Ruling, editions: Map<Int, Edition>) {
+  claim if fails { identical(self, old self) }
+  claim if succeeds {
+    every work in ruling.works {
+      every id in work { @kept_for(id) == work[0] }
+    }
+  }
+
+  // A reference that the ruling doesn't name stays as it was.
+  claim every id: Int { @kept_for(id) == (old self).kept_for(id) or ruling.names(id) }
+
+  // Nobody's citation is turned into one of another edition unless the editor says so.
+  claim if succeeds and not ruling.across_editions {
+    every id: Int {
+      @kept_for(id) == (old self).kept_for(id)
+        or (editions.has(id) and editions.get(id) == editions.get(@kept_for(id)))
+    }
+  }
+
   kept_by_id = ruling.kept_by_id()
+  check_editions(kept_by_id, editions, ruling.across_editions)
+  check_works_are_whole(kept_by_id, @verdicts)
+  @count += 1
+  overrule(edit @verdicts, kept_by_id, @count)
+}
+
+fn check_editions(kept_by_id: Map<Int, Int>, editions: Map<Int, Edition>, may_differ: Bool) {
+  claim succeeds == every id, kept in kept_by_id {
+    editions.has(id) and (may_differ or editions.get(id) == editions.get(kept))
+  }
+
   for id, kept in kept_by_id {
     if not editions.has(id) { fail Refusal.unknown(id) }
-    if not ruling.across_editions and editions.get(id) != editions.get(kept) {
-      fail Refusal.other_edition(id)
+    if not may_differ and editions.get(id) != editions.get(kept) { fail Refusal.other_edition(id) }
+  }
+}
+
+// A merged work has to be named whole, or part of it would move or be left behind unseen.
+fn check_works_are_whole(kept_by_id: Map<Int, Int>, verdicts: Map<Int, Verdict>) {
+  claim succeeds
+    == every id, verdict in verdicts { kept_by_id.has(id) == kept_by_id.has(verdict.kept) }
+
+  for id, verdict in verdicts {
+    if kept_by_id.has(id) != kept_by_id.has(verdict.kept) {
+      fail Refusal.left_out(if kept_by_id.has(id) { verdict.kept } else { id })
     }
   }
+}
 
-  // A merged work has to be named whole, or part of it would move or be left behind unseen.
-  for id, verdict in @verdicts {
-    if kept_by_id.has(verdict.kept) and not kept_by_id.has(id) { fail Refusal.left_out(id) }
-    if kept_by_id.has(id) and not kept_by_id.has(verdict.kept) {
-      fail Refusal.left_out(verdict.kept)
-    }
+fn overrule(edit verdicts: Map<Int, Verdict>, kept_by_id: Map<Int, Int>, ruling: Int) {
+  claim every id: Int {
+    verdicts.get(id)
+      == if kept_by_id.get(id) is some(kept) {
+        some(Verdict { ruling, kept })
+      } else {
+        (old verdicts).get(id)
+      }
   }
 
-  @count += 1
-  for id, kept in kept_by_id { @verdicts[id] = Verdict { ruling: @count, kept } }
+  for id, kept in kept_by_id { verdicts[id] = Verdict { ruling, kept } }
+}
+
+spec fn Ruling.names(self, id: Int) -> Bool {
+  any work in @works { work.has(id) }
 }
 
 fn Ruling.kept_by_id(self) -> Map<Int, Int> {
+  claim if succeeds {
+    every work in @works {
+      every id in work { result.get(id) == work[0] }
+    }
+  }
+
+  claim if succeeds {
+    every id, kept in result { @names(id) and result.get(kept) == kept }
+  }
+
   var kept_by_id = Map<Int, Int>()
   for work in @works {
     for id in work {
@@ -73,5 +128,10 @@ fn Ruling.kept_by_id(self) -> Map<Int, Int> {
 
 // Drops what was ruled about references that are gone, and about those that were merged into them.
 pub fn Rulings.forget(edit self, gone: Set<Int>) {
+  claim every id: Int {
+    @kept_for(id) == id
+      or (@kept_for(id) == (old self).kept_for(id) and not gone.has(@kept_for(id)))
+  }
+
   @verdicts.retain((id, verdict) => not gone.has(id) and not gone.has(verdict.kept))
 }

@@ -5,12 +5,27 @@ import ./words { between }
 pub data Replacement { start: Size, end: Size, text: Text }
 
 pub fn splice(text: Str, replacements: [Replacement]) -> Text {
+  claim result.bytes == up_to(text.bytes, replacements) + text.bytes[end_of(replacements)..]
+
   var spliced = "", copied: Size = 0
-  for replacement in replacements {
+  for at, replacement in replacements {
+    invariant copied == end_of(replacements[..at])
+    invariant spliced.bytes == up_to(text.bytes, replacements[..at])
+
     spliced.add(between(text, copied, replacement.start))
     spliced.add(replacement.text)
     copied = replacement.end
   }
 
   spliced + between(text, copied, text.size)
+}
+
+spec fn end_of(replacements: [Replacement]) -> Int { replacements.last()?.end else 0 }
+
+// The new text up to the end of the last replacement. Before each one comes all of the old text
+// since the one before it.
+spec fn up_to(text: [u8], replacements: [Replacement]) -> [u8] {
+  last = replacements.last() else return []
+  earlier = replacements[..replacements.size - 1]
+  up_to(text, earlier) + (text.slice(end_of(earlier), last.start) else []) + last.text.bytes
 }

@@ -69,11 +69,12 @@ pub State is saved_state.Stored {
       and chapters.all_changes(before.chapters, (key, _, row) => is_own(press, key.0, row?.owner))
       and merges.all_changes(before.merges, (key, _, row) => is_own(press, key.0, row?.owner))
       and revised.all_changes(before.revised, (key, _, row) => is_own(press, key.0, row?.owner))
-    tx.guard_rule("a press can change only its own rows", only_own_rows)
+    kept_only_own_rows = tx.keeps_rule("a press can change only its own rows", only_own_rows)
+    proved require kept_only_own_rows
 
     commits_hold = volumes.all_changes(
       before.volumes,
-      (key, _, _) => may_change(before, after, key),
+      (key, was, _) => was is none or may_change(before, after, key),
     )
       and merges.all_changes(before.merges, (key, _, _) => may_change(before, after, key))
       and chapters.all_changes(
@@ -84,7 +85,9 @@ pub State is saved_state.Stored {
         before.revised,
         (key, _, _) => may_change(before, after, (key.0, key.1)),
       )
-    tx.guard_rule("nothing in a volume changes while it stays committed", commits_hold)
+    kept_commits_hold =
+      tx.keeps_rule("nothing in a volume changes while it stays committed", commits_hold)
+    proved require kept_commits_hold
 
     tx.guard_rule(
       "a press has at most 500 volumes",
