@@ -77,12 +77,22 @@ fn new_names(text: Str, written: Written, label: Label, is_same_author: Bool) ->
 
 // "Al-Jabarti" keeps its capital there, though the bibliography has "al-Jabarti".
 fn starts_sentence(text: Str, at: Size) -> Bool {
-  before = between(text, 0, at).trim_chars(spaces)
-  is_after_stop = before.is_empty() or [".", "?", "!", "\n"].any(stop => before.ends_with(stop))
-  is_after_stop and prose.has_capital(unicode.first_graphemes(between(text, at, text.size), 1))
-}
+  if not prose.has_capital(unicode.first_graphemes(between(text, at, text.size), 1)) {
+    return false
+  }
 
-const spaces = ascii_set(" \t")
+  before = words.tokens(between(text, 0, at).last_bytes(40))
+  if prose.ends_in(before, token => token.kind is :space and not prose.is_space(token)) {
+    return true
+  }
+
+  match prose.without_last(before, prose.is_space) {
+    [] => true
+    // A full stop after one or two letters ends an initial, or something like "cf.".
+    [.., word, stop] if stop.text == "." => word.kind is not :word or word.text.char_count() > 2
+    [.., stop] => stop.text is "?" | "!"
+  }
+}
 
 fn capitalized(names: Str) -> Text {
   first = unicode.first_graphemes(names, 1)

@@ -54,8 +54,11 @@ test "a chapter's own letters give way to the volume's, and its pages stay" {
 }
 
 test "a prefix is printed in full, with a capital at the start of a sentence" {
-  expect revised("So. Al-Gabarti (1880) and (Gabarti 1880)")
-    == "So. Al-Jabarti (1880) and (al-Jabarti 1880)"
+  expect revised("Yes. Al-Gabarti (1880) and (Gabarti 1880)")
+    == "Yes. Al-Jabarti (1880) and (al-Jabarti 1880)"
+  before = each("cf. ", "as\n", "(e.g. ")
+  expect revised("{before}Gabarti 1880.") == "{before}al-Jabarti 1880."
+  expect revised("Cairo\n\nGabarti (1880)") == "Cairo\n\nAl-Jabarti (1880)"
 }
 
 test "a namesake in another chapter adds the given name, once" {
