@@ -116,6 +116,7 @@ fn places_among_equals(keys: [Text]) -> List<Int> {
 // Returns "" for 0, and then "a" to "z", "aa", "ab" and so on.
 fn letters(place: Int) -> Text {
   claim terminates
+  claim result.is_empty() == (place <= 0)
   claim if place >= 0 { place_of(result.bytes) == place }
 
   if place <= 0 { return "" }

@@ -31,6 +31,13 @@ pub fn Rulings.kept_for(self, id: Int) -> Int { @verdicts.get(id)?.kept else id 
 
 // Whether the editor has ruled on all of these references together.
 pub fn Rulings.cover(self, ids: [Int]) -> Bool {
+  claim if result {
+    every id in ids {
+      @verdicts.has(id)
+        and every other in ids { @verdicts.get(other)?.ruling == @verdicts.get(id)?.ruling }
+    }
+  }
+
   ids.all(
     id => @verdicts.get(id) is some(verdict) and verdict.ruling == @verdicts.get(ids[0])?.ruling
   )

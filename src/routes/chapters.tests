@@ -1,3 +1,4 @@
+import server/saved_state
 import server/scenarios
 import /src/samples { book, manuscript }
 import /src/scenes { add_volume, sign_up, with_server }
@@ -63,4 +64,20 @@ test "a volume's chapters go with it" {
     expect ann.delete(volume).status() == 204
     expect ann.get("{volume}/chapters/2").status() == 404
   })
+}
+
+test "a volume and a press each have a quota of bytes" {
+  viewer = access.writer_for(saved_state.fake_tx("ann", Moment.epoch()))
+  var state = State {}
+  full = Volume { title: "Cairo", bytes: 12_000_000 }
+  for id in 0..20 { state.volumes.put(viewer.key("{id}"), Private("ann", full)) }
+
+  check_quotas(state, viewer, full)
+  expect check_quotas(state, viewer, Volume { ..full, bytes: 12_000_001 }) fails error.Error {
+    code: "volume_full",
+    ..,
+  }
+
+  state.volumes.put(viewer.key("20"), Private("ann", full))
+  expect check_quotas(state, viewer, full) fails error.Error { code: "press_full", .. }
 }
