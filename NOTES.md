@@ -19,3 +19,35 @@
 5. A name prefix that's ignored for sorting is still printed in full.
 6. What's committed is what the editor reviewed, and it stays so until she reopens the volume.
 7. Nobody sees or changes another press's work.
+
+## Other rules
+- References are proposed as duplicates if they have one first author's family name, one edition and
+  similar titles. Subtitles, articles, vowels and a slip or two in a title don't count.
+- An edition is a year, an edition statement, translators and a language, and for a whole book its
+  editors and volume too. A detail that only one reference gives is a difference, but no edition
+  statement is the same as "1st".
+- Even identical references stay apart until the editor merges them.
+- A later ruling replaces an earlier one for the references that it names. It has to name all of a
+  merged work or none of it.
+- When a chapter is sent again, its unchanged references keep their ids and rulings. Those that were
+  merged into a changed one stand alone again.
+- Answers to queries are dropped when the chapter's text changes, and one lapses when its
+  candidates change.
+- Entries are sorted letter by letter: by authors, then year, then title without "The", "A", "An" or
+  an ignored prefix. Letters follow that order. Uncited references are printed too.
+- A person is spelled one way throughout, with a prefix if any of their references has one. A house
+  spelling that would drop a prefix isn't used. "N." and "Naguib" are printed as they were given.
+- Authors who share a family name and a year are cited with their given names, as in "Taha Husayn
+  1926". If they may be one person, they get letters instead.
+- Three or more authors are cited as "A et al.".
+- A citation's names and year become its entry's. Its punctuation stays, and so does a given name
+  before it, unless the label has its own or begins with another author.
+- A year by itself gets its names when it's rewritten, unless it follows a citation with those names.
+- Outside brackets, a plain year is a possible citation only after a listed name, a capitalized word
+  or another citation. Years are 1000 to 2099, in Western digits.
+- "Ibid." and names without a year are left alone.
+- A number after a citation's colon, "p." or dash is a page. After a comma the editor is asked, unless
+  it's under 1800 and the author has no listed work of that year.
+- A change to the style affects every open volume, and no committed one.
+- Text that's nothing but citations, or thousands of works by one author in one year, can be within
+  the quotas and still pass a request's memory or time limit. That request fails and saves nothing.

@@ -1,3 +1,122 @@
 # Edited volume bibliography merge
 
-An HTTP service that merges the reference lists of a book's chapters into one bibliography. See SPEC.md.
+An HTTP service that merges the reference lists of a book's chapters into one sorted bibliography.
+It compares references by the press's own name equivalents, proposes duplicates for the copy editor
+to rule on, and rewrites every author and year citation to match.
+
+`stet build` writes the server to tmp/main. It listens on `HOST`:`PORT` (127.0.0.1:8080), and keeps
+its data in the folder `DATA` (data). Anyone who can reach it can sign up, and one account is one press.
+
+## A merge from start to finish
+
+```sh
+url=http://127.0.0.1:8080
+token=$(curl -s $url/join --json '{"name": "press", "password": "a long password"}' | jq -r .token)
+api() { curl -s -X "$1" "$url$2" -H "Authorization: Bearer $token" ${3:+--json "$3"}; }
+
+api PUT /style '{"ignored_prefixes": ["al-", "el-"], "equivalents": [
+  {"print": "Mahfouz", "spellings": ["Mahfuz"]}, {"print": "Jabarti", "spellings": ["Gabarti"]}]}'
+volume=/volumes/$(api POST /volumes '{"title": "Writing Cairo"}' | jq -r .id)
+
+api PUT $volume/chapters/1 '{"title": "Streets",
+  "text": "The alley is a world (Maḥfūẓ 1957, 12–14; al-Gabarti 1880, 3).",
+  "references": [
+    {"authors": [{"family": "Maḥfūẓ", "given": "Naguib"}], "year": "1957", "title": "Qaṣr al-Shawq"},
+    {"authors": [{"family": "al-Gabarti"}], "year": "1880", "title": "ʿAjaʾib al-Athar"}]}'
+api PUT $volume/chapters/2 '{"title": "Houses",
+  "text": "Mahfouz (1957a: 40; 1957b) wrote after Suez (1956).",
+  "references": [
+    {"authors": [{"family": "Mahfouz", "given": "Naguib"}], "year": "1957a", "title": "al-Sukkariyya"},
+    {"authors": [{"family": "Mahfouz", "given": "Naguib"}], "year": "1957b", "title": "Kasr el-Shok"}]}'
+
+api GET $volume/review | jq   # It proposes references 1 and 4, and asks about "(1956)".
+api POST $volume/rulings '{"works": [[1, 4]]}'
+api POST $volume/chapters/2/answers '{"version": 2, "not_citations": [45]}'
+
+api POST $volume/merge "$(api GET $volume/review | jq '{revision}')"
+api GET $volume/merge | jq -r '.bibliography[].text'
+for n in 1 2; do api GET $volume/merge/chapters/$n | jq -r .text; done
+```
+```text
+al-Jabarti. 1880. ʿAjaʾib al-Athar.
+Mahfouz, Naguib. 1957a. Qaṣr al-Shawq.
+Mahfouz, Naguib. 1957b. al-Sukkariyya.
+The alley is a world (Mahfouz 1957a, 12–14; al-Jabarti 1880, 3).
+Mahfouz (1957b: 40; 1957a) wrote after Suez (1956).
+```
+
+## Routes
+
+| Route | What it does |
+|-|-|
+| `POST /join`, `/login`, `/logout`, `DELETE /me` | Accounts. The first two take `name` and `password`, and return a `token` |
+| `GET`, `PUT /style` | The press's `equivalents` and `ignored_prefixes` |
+| `GET`, `POST /volumes`; `GET`, `DELETE /volumes/:id` | Its volumes |
+| `GET`, `PUT`, `DELETE /volumes/:id/chapters/:number` | A chapter's `title`, `author`, plain `text` and `references` |
+| `GET /volumes/:id/review` | The `revision`, whether it `is_ready`, `proposals`, editions that are `kept_apart`, `queries` about citations, `uncited` references, and the `bibliography` so far |
+| `POST /volumes/:id/rulings` | Rules on duplicates |
+| `GET /volumes/:id/chapters/:number/citations` | Every citation that was found, and what it's taken to cite |
+| `POST /volumes/:id/chapters/:number/answers` | Answers queries |
+| `POST /volumes/:id/merge` | Commits the reviewed `revision`, once nothing is open |
+| `GET /volumes/:id/merge`, `/volumes/:id/merge/chapters/:number` | The bibliography, and a revised chapter with a list of its citations |
+| `DELETE /volumes/:id/merge` | Discards those and reopens the volume, with its rulings and answers |
+
+An error is `{"error": code, "message": …}`. A write can be retried safely with an `Idempotency-Key` header.
+
+**The style.** Case, accents, hyphens, ayn and hamza never count when names are compared. A group of
+equivalents with `print` is printed so wherever it's part of a name. Leave `print` out to only
+compare them, as for Said and Saeed, where Edward Said has to keep his spelling. The prefix `al-`
+needs its hyphen, and `El` also matches before a space.
+
+**A reference** has `authors` (each with `family`, and perhaps `given`), `year` and `title`. The year
+has the chapter's own letter, and is like `1956`, `1956a`, `1956-57`, `1377/1958`, `n.d.` or
+`forthcoming`. It may also have `edition`, `translators`, `editors`, `language`, `volume`,
+`container`, `pages`, `place`, `publisher` and `note`.
+
+**A ruling** sorts reference ids into works. `{"works": [[1, 4], [7]]}` says that 1 and 4 are one
+work, printed as 1, and that 7 is another. It settles each proposal whose references it all names,
+and may name others too. Merging different editions or translations takes `"across_editions": true`.
+
+**A query** is a possible citation with a `doubt`: `not_listed`, `ambiguous`, `more_names`,
+`no_names`, `year_or_page` or `may_be_prose`. Answer it by its `version` and `at`, as in
+`{"version": 2, "cites": [{"at": 9, "reference": 3}], "not_citations": [45]}`. The reference has to be
+one of its `candidates`. If none is right, correct the chapter or the style.
+
+**Quotas.** A chapter has up to 1 MB of text and 2,000 references. A volume has up to 200 chapters,
+10,000 references and 12 MB, and one that large takes about two seconds to review or commit. A press
+has up to 500 volumes and 250 MB of chapters.
+
+## What's proved, and what's tested
+
+Proved:
+- A ruling changes only the references that it names, and merges different editions only with
+  `across_editions`. Merges never chain. Telling editions apart is only tested.
+- A citation in doubt is taken to cite a reference only if the editor chose that one from its
+  candidates. Finding citations, their candidates and their doubts is only tested.
+- A merge succeeds only if every proposal has a ruling. Finding the proposals is only tested.
+- Labels that clash are numbered differently, different numbers make different letters, and a label
+  that doesn't clash has none. Deciding which clash, and adding the letters to them, is only tested.
+- Rewriting copies exactly all the text outside the spans that it replaces. That those spans are just
+  names and years, and never a page, is only tested.
+- No route changes another press's rows, or a volume that stays committed, and a row's contents are
+  opened only for the press that owns it. This trusts sign-in and the store.
+
+Checked on every call: no two entries have the same label.
+
+Only tested, besides those jobs: that each rewritten citation leads to the work that was cited (on
+generated books, and on the largest volume), sorting, prefixes, respelling and printing, that an open
+query or a stale review stops a commit, and that a commit survives crashes and races.
+
+## The code
+
+src/routes/ has the handlers, state.stet the tables and their rules, and access.stet who may read
+them. The rest is pure:
+
+| Job | Modules |
+|-|-|
+| Names and dates | words, style, dates |
+| What's stored | reference, volume, rulings, answers |
+| Duplicates | editions, duplicates |
+| The bibliography | work, labels, printing, bibliography |
+| Citations | prose, mentions, citations, rewrite, splice |
+| A whole volume | review, merge |
