@@ -1,6 +1,6 @@
 // A prefix is printed once, wherever a reference list or a chapter's text has put it.
-import ./drafts { draft_of, entries, revised_text }
-import ./reference { Reference }
+import ./drafts { draft_of, entries, plain_sheet, revised_text }
+import ./reference { Person, Reference }
 import ./samples { book }
 
 fn ajaib(authors: Str) -> Reference { book(authors, "1880", "Ajaib") }
@@ -43,4 +43,106 @@ test "a given name's prefix is printed once" {
   (listed, written) = each(("al-Tayyib", "al-Tayyib"), ("Tayyib", "Al-Tayyib"))
   list = [book("Salih, {listed}", "1966", "Season"), book("Salih, Fakhri", "1966", "Essays")]
   expect revised_text(draft_of("as {written} Salih (1966)", list)) == "as {written} Salih (1966)"
+}
+
+table Prefix | text: Str {
+  bare       | ""
+  al         | "al-"
+  el         | "El-"
+  no_break   | "al\u{2011}"
+}
+
+table Someone | family: Str | variant: Str | given: Str {
+  jabarti     | "Jabarti"   | "Gabarti"    | "Abd al-Rahman"
+  alami       | "Alami"     | "ʿAlamī"     | "Musa"
+  aqqad       | "ʿAqqad"    | "Aqqad"      | ""
+  hakim       | "Hakim"     | "Ḥakīm"      | "Jamal"
+}
+
+type Position = on_family | after_given | both
+data Listing { who: Someone, prefix: Prefix, position: Position }
+
+fn Listing.person(self, is_usual: Bool) -> Person {
+  (prefix, position) = (@prefix.text, if is_usual { Position.on_family } else { @position })
+  Person {
+    family: if position is :after_given { @who.family } else { "{prefix}{@who.family}" },
+    given: if position is :on_family { @who.given } else { "{@who.given} {prefix}" },
+  }
+}
+
+type Listings = List<Listing> where it.size <= 2
+data Item { author: Listing, coauthors: Listings, editors: Listings, translators: Listings }
+type Items = List<Item> where it.size <= 6
+
+// What the editor is shown, and the book that she gets, if she merges each proposal.
+fn outcome(items: [Item], is_usual: Bool) -> Text {
+  list = items.map(item => Reference {
+    authors: [item.author.person(is_usual)] + item.coauthors.map(each => each.person(is_usual)),
+    editors: item.editors.map(each => each.person(is_usual)),
+    translators: item.translators.map(each => each.person(is_usual)),
+    year: "1880",
+    title: "Ajaib",
+  })
+
+  review = draft_of("", list).review()
+  works = review.proposals.map(proposal => proposal.references.map(each => each.id))
+  differences = (review.proposals + review.kept_apart).map(each => each.differences)
+  "{works} {differences} {draft_of("", list, works: works).bibliography().entries}"
+}
+
+test "it makes no difference where a list puts anyone's prefix" (items: Items) {
+  expect outcome(items, is_usual: false) == outcome(items, is_usual: true)
+}
+
+// One author's prefix in the chapter's list, and in its text.
+data Use { listed: Prefix, position: Position, written: Prefix }
+type Uses = List<Use> where 1 <= it.size <= 3
+
+fn cited_as(names: [Text]) -> Text {
+  if names.size > 2 { "{names[0]} et al." } else { names.join(" and ") }
+}
+
+test "each name in a citation has its entry's prefix, or else its own, and no other" (
+  uses: Uses,
+  first: Someone,
+  is_reordered: Bool,
+) {
+  var listed = List<Person>(), written = List<Text>(), printed = List<Text>()
+  for at, use in uses {
+    who = Someone.all[(Int(first) + at) % Someone.all.size]
+    listed.push(Listing { who, prefix: use.listed, position: use.position }.person(false))
+    written.push("{use.written.text}{who.variant}")
+    printed.push(
+      "{if use.listed is :bare { use.written.text } else { use.listed.text }}{who.family}"
+    )
+  }
+
+  // The entry is another chapter's reference, which may have its authors in another order.
+  kept = if is_reordered { listed.reversed() } else { listed }
+  if is_reordered { printed.reverse() }
+
+  in_full = if written is [a, b, c] { "{a}, {b} and {c}" } else { written.join(" & ") }
+  draft = draft_of(
+    "as {in_full} (1880, 3)",
+    [Reference { authors: listed, year: "1880", title: "Ajaib" }],
+    [Reference { authors: kept, year: "1880", title: "Ajaib" }],
+    works: [[2, 1]],
+  )
+
+  expect revised_text(draft) == "as {cited_as(printed)} (1880, 3)"
+}
+
+test "whatever the house spelling, a name that has a prefix is printed with just one" {
+  print = each("Jabarti", "al-Jabarti", "AlJabarti", "Eljabarti")
+  sheet = plain_sheet.replace("Jabarti", print)
+  (listed, written) = each(
+    ("al-Gabarti", "al-Gabarti"),
+    ("Gabarti", "al-Gabarti"),
+    ("al-Gabarti", "Gabarti"),
+    ("Gabarti, al-", "Gabarti"),
+  )
+
+  expected = if print == "Jabarti" { "al-Jabarti" } else { print }
+  expect revised_text(draft_of("({written} 1880)", [ajaib(listed)], sheet: sheet))
+    == "({expected} 1880)"
 }
