@@ -66,7 +66,9 @@ An error is `{"error": code, "message": …}`. A write can be retried safely wit
 **The style.** Case, accents, hyphens, ayn and hamza never count when names are compared. A group of
 equivalents with `print` is printed so wherever it's part of a name. Leave `print` out to only
 compare them, as for Said and Saeed, where Edward Said has to keep his spelling. The prefix `al-`
-needs its hyphen, and `El` also matches before a space.
+needs its hyphen, and `El` also matches before a space. An ignored prefix that ends a given name,
+with its hyphen, belongs to the family name: "Jabarti, Abd al-Rahman al-" is compared, sorted,
+labelled and printed as "al-Jabarti, Abd al-Rahman". The stored chapter shows what was sent.
 
 **A reference** has `authors` (each with `family`, and perhaps `given`), `year` and `title`. The year
 has the chapter's own letter, and is like `1956`, `1956a`, `1956-57`, `1377/1958`, `n.d.` or

@@ -21,7 +21,7 @@ pub fn find(references: [Listed], style: Style) -> Findings {
   for listed in references {
     candidate = Candidate {
       id: listed.id,
-      author: style.key(listed.reference.authors[0].family),
+      author: listed.reference.authors[0].family_key(style),
       title: skeleton(listed.reference.title, style),
       edition: edition_of(listed.reference, style),
     }
@@ -121,7 +121,10 @@ pub fn differences(references: [Reference], style: Style) -> List<Aspect> {
 
 fn Aspect.of(self, reference: Reference, style: Style) -> Text {
   match self {
-    :authors => reference.authors.map(a => "{style.key(a.family)},{style.key(a.given)}").join(";")
+    :authors => reference.authors
+      .map(author => author.filed(style))
+      .map(name => "{style.key(name.family)},{style.key(name.given)}")
+      .join(";")
     :year => reference.date().year
     :title => words.fold(reference.title)
     :container => words.fold(reference.container)

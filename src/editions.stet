@@ -29,7 +29,7 @@ pub fn edition_of(reference: Reference, style: Style) -> Edition {
 }
 
 pub fn family_keys(people: [Person], style: Style) -> List<Text> {
-  people.map(person => style.key(person.family))
+  people.map(person => person.family_key(style))
 }
 
 const ordinals: List<Text> = [

@@ -2,8 +2,8 @@
 import unicode
 import ./dates { Date }
 import ./prose { ends_in, is_space, without_last }
-import ./reference { Listed, Person }
-import ./style { Style, Word, words_in }
+import ./reference { Listed }
+import ./style { FiledName, Style, Word, words_in }
 import ./words { Token }
 
 const max_name_words = 24
@@ -17,7 +17,8 @@ pub type NameIndex { style: Style, by_key: Map<Text, List<Citable>> = Map() }
 pub fn NameIndex.new(references: [Listed], style: Style) -> NameIndex {
   var index = NameIndex { style }
   for listed in references {
-    (authors, date) = (listed.reference.authors, listed.reference.date())
+    authors = listed.reference.authors.map(author => author.filed(style))
+    date = listed.reference.date()
     for families in ways_to_cite(authors) {
       citable = Citable { id: listed.id, families, given: authors[0].given, date }
       index.by_key.get_or_insert(style.key(families), []).push(citable)
@@ -27,7 +28,7 @@ pub fn NameIndex.new(references: [Listed], style: Style) -> NameIndex {
   index
 }
 
-fn ways_to_cite(authors: [Person]) -> List<Text> {
+fn ways_to_cite(authors: [FiledName]) -> List<Text> {
   names: List<Text> = authors.map(author => words.tidy(author.family))
   if names.size == 1 { return names }
 

@@ -24,6 +24,11 @@ test "a catalogue's form of a name merges with the usual one" {
   expect entries(draft) == "al-Jabarti, Abd al-Rahman. 1880. Ajaib."
 }
 
+test "a family name of the greatest length still gets its prefix" {
+  family = "J".repeat(200)
+  expect revised_text(draft_of("({family} 1880)", [ajaib("{family}, al-")])) == "(al-{family} 1880)"
+}
+
 test "a citation keeps a prefix that its entry lacks" {
   draft = draft_of("(al-Gabarti 1880, 3) and (Gabarti 1880, 4)", [ajaib("Jabarti, Abd al-Rahman")])
   expect revised_text(draft) == "(al-Jabarti 1880, 3) and (Jabarti 1880, 4)"

@@ -1,7 +1,7 @@
 // One item of a chapter author's reference list.
 import json { Json }
 import ./dates { Date }
-import ./style { Name }
+import ./style { FiledName, Name, Style }
 
 pub type Title = Text where not it.is_blank() and it.size <= 1_000, "must have 1 to 1,000 bytes"
 pub type Detail = Text where it.size <= 1_000, "must have at most 1,000 bytes"
@@ -11,8 +11,12 @@ pub type Year = Text
   where it.size <= 20 and dates.parse(it) is not none,
     "must be like 1956, 1956a, 1956-57, 1377/1958, n.d. or forthcoming"
 
-// An organization has only `family`.
+// A name as it was sent. Compare or print only its `filed` form. An organization has only `family`.
 pub data Person { family: Name, given: GivenName = "" }
+
+pub fn Person.filed(self, style: Style) -> FiledName { style.filed(@family, @given) }
+
+pub fn Person.family_key(self, style: Style) -> Text { style.key(@filed(style).family) }
 
 pub type Authors = List<Person> where 1 <= it.size <= 100, "must have 1 to 100 names"
 pub type People = List<Person> where it.size <= 100, "must have at most 100 names"

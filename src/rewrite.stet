@@ -20,7 +20,7 @@ pub data OpenQuery {}
 
 pub fn revise(chapter: Chapter, bibliography: Bibliography, style: Style) -> Revised {
   first_families =
-    Map.of(chapter.references, listed => (listed.id, style.key(listed.reference.authors[0].family)))
+    Map.of(chapter.references, listed => (listed.id, listed.reference.authors[0].family_key(style)))
   var replacements = List<Replacement>(), rewritten = List<Rewritten>()
 
   // The names that a reader would take a year without any to belong to.

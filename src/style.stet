@@ -1,6 +1,7 @@
 // The press's house style: which spellings are the same name, and which prefixes it ignores for
 // sorting.
 import json { Json }
+import unicode
 import ./words { Token, between }
 
 pub type Name = Text
@@ -87,8 +88,7 @@ pub fn words_in(tokens: [Token]) -> List<Word> {
   found
 }
 
-fn Style.starts_with_prefix(self, name: [Word]) -> Bool {
-  [word, _, ..] = name else return false
+fn Style.is_prefix(self, word: Word) -> Bool {
   match word.joint {
     :hyphen => @prefixes.has(word.letters) or @prefixes.has("{word.letters}-")
     :space => @prefixes.has(word.letters)
@@ -96,7 +96,33 @@ fn Style.starts_with_prefix(self, name: [Word]) -> Bool {
   }
 }
 
+fn Style.starts_with_prefix(self, name: [Word]) -> Bool { name.size > 1 and @is_prefix(name[0]) }
+
 pub fn Style.has_prefix(self, name: Str) -> Bool { @starts_with_prefix(words_of(name)) }
+
+// Whether `name` begins with an ignored prefix's letters as a word, even without their hyphen.
+fn Style.shows_prefix(self, name: [Word]) -> Bool {
+  name is [first, _, ..] and @is_prefix(Word { ..first, joint: :hyphen })
+}
+
+// A person's name as it's compared, sorted and printed.
+pub data FiledName { family: Text, given: Text }
+
+// Catalogues list al-Jabarti as "Jabarti, Abd al-Rahman al-". That prefix is the family name's.
+pub fn Style.filed(self, family: Str, given: Str) -> FiledName {
+  tokens = words.tokens(unicode.trim(given))
+  if tokens is [.., letters, hyphen] and hyphen.is_hyphen()
+      and words_in(tokens.last_items(2)).any(word => @is_prefix(word)) {
+    prefix: Text = if @shows_prefix(words_of(family)) { "" } else { letters.text + hyphen.text }
+    rest = between(unicode.trim(given), 0, letters.start)
+    return FiledName {
+      family: prefix + unicode.trim(family),
+      given: unicode.trim_where(rest, c => c.is_space() or c == ','),
+    }
+  }
+
+  FiledName { family, given }
+}
 
 // Finds the longest listed spelling that `name` begins with. Returns its number of words, and the
 // position of its group.

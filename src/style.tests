@@ -24,6 +24,21 @@ test "only a prefix at the start is ignored for sorting" {
   expect style.sort_key("El") == "el"
 }
 
+test "only an ignored prefix with its hyphen moves from the end of a given name" {
+  (family, given, filed) = each(
+    ("Saadawi", "Nawal, El- ", "El-Saadawi|Nawal"),
+    ("Al Jabarti", "A. al-", "Al Jabarti|A."),
+    ("El Jabarti", "A. al-", "El Jabarti|A."),
+    ("Saadawi", "Nawal El", "Saadawi|Nawal El"),
+    ("Hakim", "Jamal-", "Hakim|Jamal-"),
+    ("Din", "Nur ad-", "Din|Nur ad-"),
+    ("Din", "Nur -", "Din|Nur -"),
+  )
+
+  name = house().filed(family, given)
+  expect "{name.family}|{name.given}" == filed
+}
+
 test "a name is printed in the press's spelling" {
   style = house()
   expect style.respell(" Najīb  Maḥfūẓ ") == "Naguib Mahfouz"

@@ -1,7 +1,7 @@
 // A work as the bibliography gives it, with one spelling for each person.
 import ./reference { Listed, Person, Reference }
 import ./rulings { Rulings }
-import ./style { Style }
+import ./style { FiledName, Style }
 
 // A name in the press's spelling, which may be longer than a `Person`'s limits allow.
 pub data Spelled { family: Text, given: Text }
@@ -47,10 +47,10 @@ fn kept(id: Int, members: [Listed]) -> read Reference {
 }
 
 // People are the same if the keys of both their names are.
-type Spellings { people: Map<(Text, Text), Person> = Map() }
+type Spellings { people: Map<(Text, Text), FiledName> = Map() }
 
-fn identity(person: Person, style: Style) -> (Text, Text) {
-  (style.key(person.family), style.key(person.given))
+fn identity(name: FiledName, style: Style) -> (Text, Text) {
+  (style.key(name.family), style.key(name.given))
 }
 
 // A person is spelled as in the first work to name them, except that a prefix is never lost. So it
@@ -62,8 +62,9 @@ fn Spellings.learn(edit self, kept: Reference, merged: Reference, style: Style) 
     (kept.translators[..], merged.translators[..]),
   ] {
     for at, person in people {
-      edit known = @people.get_or_insert(identity(person, style), person)
-      other = others.get(at) else continue
+      name = person.filed(style)
+      edit known = @people.get_or_insert(identity(name, style), name)
+      other = (others.get(at) else continue).filed(style)
       if style.has_prefix(other.family)
           and not style.has_prefix(known.family)
           and style.key(other.family) == style.key(known.family) {
@@ -75,7 +76,7 @@ fn Spellings.learn(edit self, kept: Reference, merged: Reference, style: Style) 
 
 fn Spellings.of(self, people: [Person], style: Style) -> List<Spelled> {
   people.map(person => {
-    known = @people.get(identity(person, style)) else panic("each kept person has been learned")
+    known = @people.get(identity(person.filed(style), style)) else panic("each kept person has been learned")
     Spelled { family: style.respell(known.family), given: style.respell(known.given) }
   })
 }

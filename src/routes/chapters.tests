@@ -1,6 +1,6 @@
 import server/saved_state
 import server/scenarios
-import /src/samples { book, manuscript }
+import /src/samples { book, manuscript, sheet_json }
 import /src/scenes { add_volume, sign_up, with_server }
 
 with scenarios
@@ -18,6 +18,18 @@ test "a chapter that's sent again keeps the ids of just its unchanged references
 
     expect ann.delete(path).status() == 204 and ann.get(path).status() == 404
     expect ann.put(path, manuscript("", [walk])).json_at("reference_ids") == "[5]"
+  })
+}
+
+test "a chapter shows a name as it was sent, though its entry has the prefix first" {
+  with_server(() => {
+    ann = sign_up("ann")
+    volume = add_volume(ann)
+    _ = ann.put("/style", sheet_json)
+    _ = ann.put("{volume}/chapters/1", manuscript("", [book("Jabarti, A. al-", "1880", "Ajaib")]))
+    expect ann.get("{volume}/review").text_at("bibliography.0.text") == "al-Jabarti, A. 1880. Ajaib."
+    expect ann.get("{volume}/chapters/1").json_at("references.0.reference.authors")
+      == `[{"family":"Jabarti","given":"A. al-"}]`
   })
 }
 
