@@ -16,7 +16,8 @@
 3. Page numbers, and all else in a chapter but a citation's names and year, stay as they were.
 4. No references are merged unless the editor says so, and different editions or translations only
    if she says so knowing that they differ.
-5. A name prefix that's ignored for sorting is still printed in full.
+5. A name prefix that's ignored for sorting is still printed in full. Rewriting never drops or doubles
+   a prefix on a name that it prints.
 6. What's committed is what the editor reviewed, and it stays so until she reopens the volume.
 7. Nobody sees or changes another press's work.
 
@@ -36,7 +37,12 @@
 - Entries are sorted letter by letter: by authors, then year, then title without "The", "A", "An" or
   an ignored prefix. Letters follow that order. Uncited references are printed too.
 - A person is spelled one way throughout, with a prefix if any of their references has one. A house
-  spelling that would drop a prefix isn't used. "N." and "Naguib" are printed as they were given.
+  spelling that would drop a prefix isn't used, and one that has a prefix replaces the name's own.
+  "N." and "Naguib" are printed as they were given.
+- Where an entry's name has no prefix, a citation keeps the one that its author wrote, as written. The
+  entry and its label don't change. The prefix stays with its own name, even if the entry has its
+  authors in another order, or spells the name with other vowels. It isn't added to one that's closed
+  up, as in "ElBaradei". Inside a name, as in "Abu al-Fadl", the entry's spelling is used.
 - Authors who share a family name and a year are cited with their given names, as in "Taha Husayn
   1926". If they may be one person, they get letters instead.
 - Three or more authors are cited as "A et al.".

@@ -120,5 +120,5 @@ them. The rest is pure:
 | What's stored | reference, volume, rulings, answers |
 | Duplicates | editions, duplicates |
 | The bibliography | work, labels, printing, bibliography |
-| Citations | prose, mentions, citations, rewrite, splice |
+| Citations | prose, mentions, citations, prefixes, rewrite, splice |
 | A whole volume | review, merge |

@@ -38,6 +38,12 @@ pub fn Citation.start(self) -> Size {
   if @names is :written(names) { names.families.start } else { @date.start }
 }
 
+// Its family names as they're written in the chapter's `text`, if it has any.
+pub fn Citation.families(self, text: Str) -> Str {
+  :written(names) = @names else return ""
+  words.between(text, names.families.start, names.families.end)
+}
+
 pub fn find(text: Str, references: [Listed], style: Style) -> List<Citation> {
   tokens = words.tokens(text)
   var reader = Reader { index: NameIndex(references, style) }

@@ -56,25 +56,11 @@ fn with_similar_titles(candidates: [Candidate]) -> List<List<Int>> {
   groups.values().filter(ids => ids.size > 1)
 }
 
-// Returns the consonants of a title, without its subtitle or articles. Transliterations of Arabic
-// differ mostly in their vowels, in doubled letters, and in q or k and j or g.
+// Returns the consonants of a title, without its subtitle or articles.
 fn skeleton(title: Str, style: Style) -> Text {
   main_words = words_in(words.tokens(title.cut(':').0))
   kept = main_words.filter(word => word.letters is not "the" | "a" | "an" | "and")
-  var consonants = "", last = ' '
-  for c in style.key_of_words(kept).chars {
-    sound: Char = match c {
-      'q' => 'k'
-      'j' => 'g'
-      else => c
-    }
-
-    is_vowel = c is 'a' | 'e' | 'i' | 'o' | 'u' | 'w' | 'y'
-    if not is_vowel and (sound != last or c.is_digit()) { consonants.push_char(sound) }
-    last = sound
-  }
-
-  consonants
+  words.consonants(style.key_of_words(kept))
 }
 
 // Allows one slip in a title of six consonants, and two in one of twelve or more.

@@ -3,34 +3,33 @@ import unicode
 import ./dates { Date }
 import ./style { Style }
 import ./words
-import ./work { Spelled, Work }
+import ./work { Work }
 
-// `given` is empty unless it's needed to tell the first author from a namesake.
-pub data Label { given: Text, families: Text, date: Date }
+// `given` is empty unless it's needed to tell the first author from a namesake. `families` has just
+// the names that are printed.
+pub data Label { given: Text, families: List<Text>, has_others: Bool, date: Date }
 
+// Returns "A", "A and B" or "A et al.".
 pub fn Label.names(self) -> Text {
-  if @given.is_empty() { @families } else { "{@given} {@families}" }
+  families = @families.join(" and ") + if @has_others { " et al." } else { "" }
+  if @given.is_empty() { families } else { "{@given} {families}" }
 }
 
 pub fn Label.text(self) -> Text { "{@names()} {@date.text()}" }
 
-// Returns "A", "A and B" or "A et al.".
-fn families(authors: [Spelled]) -> Text {
-  match authors {
-    [only] => only.family
-    [first, second] => "{first.family} and {second.family}"
-    _ => "{authors[0].family} et al."
+fn short_label(work: Work) -> Label {
+  has_others = work.authors.size > 2
+  Label {
+    given: "",
+    families: work.authors.first_items(if has_others { 1 } else { 2 }).map(author => author.family),
+    has_others,
+    date: Date { year: work.reference.date().year },
   }
 }
 
 // `works` are in the bibliography's order, which their letters follow.
 pub fn for_works(works: [Work], style: Style) -> List<Label> {
-  var labels = works.map(work => Label {
-    given: "",
-    families: families(work.authors),
-    date: Date { year: work.reference.date().year },
-  })
-
+  var labels = works.map(work => short_label(work))
   var clashes = Map<Text, List<Size>>()
   for at, label in labels { clashes.get_or_insert(label.key(style), []).push(at) }
   for _, positions in clashes {

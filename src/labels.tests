@@ -1,4 +1,5 @@
 import ./samples { book, house }
+import ./work { Spelled }
 
 // Each work is of 1956, unless its names end in a question mark.
 fn labeled(authors: [Str]) -> Text {

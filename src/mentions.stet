@@ -117,10 +117,10 @@ pub fn NameIndex.given_ending(self, before: [Token], given: Str) -> Given? {
   written = words_in(window)
   var unsure: Given? = none
   for at, word in written {
-    spelled = window.filter(token => token.start >= word.start)
-    if not is_run_of_names(spelled) { continue }
+    stem = @style.stem(written[at..])
+    if not is_run_of_names(window.filter(token => token.start >= stem[0].start)) { continue }
     if @abbreviates(written[at..], listed) { return Given { start: word.start, is_sure: true } }
-    if @abbreviates(listed[..1], written[at..]) {
+    if @abbreviates(@style.stem(listed)[..1], stem) {
       unsure = Given { start: word.start, is_sure: false }
     }
   }

@@ -1,6 +1,5 @@
-// A prefix is printed once, wherever a reference list or a chapter's text has put it.
 import ./drafts { draft_of, entries, plain_sheet, revised_text }
-import ./reference { Person, Reference }
+import ./reference { Reference }
 import ./samples { book }
 
 fn ajaib(authors: Str) -> Reference { book(authors, "1880", "Ajaib") }
@@ -48,6 +47,24 @@ test "a given name's prefix is printed once" {
   (listed, written) = each(("al-Tayyib", "al-Tayyib"), ("Tayyib", "Al-Tayyib"))
   list = [book("Salih, {listed}", "1966", "Season"), book("Salih, Fakhri", "1966", "Essays")]
   expect revised_text(draft_of("as {written} Salih (1966)", list)) == "as {written} Salih (1966)"
+}
+
+test "a written prefix follows its name into another spelling, and never onto another name" {
+  (kept, expected) =
+    each(("Hakim", "al-Hakim"), ("Philipp", "Philipp"), ("Zaki; Hakeem", "Zaki and al-Hakeem"))
+  draft = draft_of("(al-Hakeem 1880)", [ajaib("Hakeem")], [ajaib(kept)], works: [[2, 1]])
+  expect revised_text(draft) == "({expected} 1880)"
+}
+
+test "a name that only begins with a prefix's letters keeps the written prefix" {
+  family = each("Allam", "Alami", "Ali", "Elias")
+  expect revised_text(draft_of("(al-{family} 1880)", [ajaib(family)])) == "(al-{family} 1880)"
+}
+
+test "a written prefix goes after a label's given name, and on names that a further year gets" {
+  list = [book("Hakim, Tawfiq", "1933", "Return"), book("Hakim, Tawfiq", "1937", "Diary")]
+  draft = draft_of("(El-Hakim 1933; 1937)", list, [book("Hakim, Yusuf", "1937", "Syria")])
+  expect revised_text(draft) == "(El-Hakim 1933; Tawfiq El-Hakim 1937)"
 }
 
 table Prefix | text: Str {

@@ -4,6 +4,7 @@ import unicode
 import ./bibliography { Bibliography }
 import ./citations { Citation, Written }
 import ./labels { Label }
+import ./prefixes
 import ./prose
 import ./splice { Replacement, splice }
 import ./style { Style }
@@ -19,14 +20,17 @@ pub Revised is Json
 pub data OpenQuery {}
 
 pub fn revise(chapter: Chapter, bibliography: Bibliography, style: Style) -> Revised {
-  first_families =
-    Map.of(chapter.references, listed => (listed.id, listed.reference.authors[0].family_key(style)))
+  authors_by_id = Map.of(chapter.references, listed => (listed.id, listed.reference.authors))
   var replacements = List<Replacement>(), rewritten = List<Rewritten>()
 
   // The names that a reader would take a year without any to belong to.
   var names_in_force = ""
+  var families = ""  // as they were last written
   for citation in chapter.citations(style) {
-    if citation.names is not :continued { names_in_force = "" }
+    if citation.names is not :continued {
+      names_in_force = ""
+      families = citation.families(chapter.text)
+    }
 
     id = match chapter.reading(citation) {
       :cites(cited) => cited
@@ -35,14 +39,15 @@ pub fn revise(chapter: Chapter, bibliography: Bibliography, style: Style) -> Rev
     }
 
     label = bibliography.label_for(id)
+    authors = authors_by_id.get(id) else panic("a chapter cites its own references")
+    printed = prefixes.kept_in(label, families, authors, style)
     if citation.names is :written(written) {
-      first_family = first_families.get(id) else panic("a chapter cites its own references")
-      is_same_author = style.key(label.families).starts_with(first_family)
-      replacements.push(new_names(chapter.text, written, label, is_same_author))
+      is_same_author = style.key(label.families[0]).starts_with(authors[0].family_key(style))
+      replacements.push(new_names(chapter.text, written, printed, is_same_author, style))
       names_in_force = label.names()
     }
 
-    date = if names_in_force == label.names() { label.date.text() } else { label.text() }
+    date = if names_in_force == label.names() { label.date.text() } else { printed.text() }
     replacements.push(Replacement {
       start: citation.date.start,
       end: citation.date.end,
@@ -60,11 +65,22 @@ pub fn revise(chapter: Chapter, bibliography: Bibliography, style: Style) -> Rev
 }
 
 // A given name in the prose stays, unless the label has its own or begins with another author.
-fn new_names(text: Str, written: Written, label: Label, is_same_author: Bool) -> Replacement {
+fn new_names(
+  text: Str,
+  written: Written,
+  take label: Label,
+  is_same_author: Bool,
+  style: Style,
+) -> Replacement {
   var start = written.families.start
   if written.given is some(given) and not (is_same_author and label.given.is_empty()) {
-    is_repeated = words.fold(between(text, given.start, start)) == words.fold(label.given)
-    if given.is_sure or is_repeated { start = given.start }
+    name = between(text, given.start, start)
+    if given.is_sure or words.fold(name) == words.fold(label.given) {
+      start = given.start
+      if style.key(label.given).starts_with(style.key(name)) {
+        label.given = style.with_prefix_of(name, label.given)
+      }
+    }
   }
 
   names = label.names()

@@ -100,9 +100,34 @@ fn Style.starts_with_prefix(self, name: [Word]) -> Bool { name.size > 1 and @is_
 
 pub fn Style.has_prefix(self, name: Str) -> Bool { @starts_with_prefix(words_of(name)) }
 
-// Whether `name` begins with an ignored prefix's letters as a word, even without their hyphen.
-fn Style.shows_prefix(self, name: [Word]) -> Bool {
-  name is [first, _, ..] and @is_prefix(Word { ..first, joint: :hyphen })
+// Returns `name` from its first word that isn't an ignored prefix.
+pub fn Style.stem(self, name: [Word]) -> [Word] {
+  var first = 0
+  while @starts_with_prefix(name[first..]) { first += 1 }
+
+  name[first..]
+}
+
+// Whether a reader would see a prefix on `name`, which is a spelling of `stem`. It may lack its
+// hyphen, or be closed up as in ElBaradei.
+fn Style.shows_prefix(self, name: Str, stem: [Word]) -> Bool {
+  if words_of(name) is [first, _, ..] and @is_prefix(Word { ..first, joint: :hyphen }) {
+    return true
+  }
+
+  letters = words.fold(name)
+  @prefixes.any(prefix => {
+    letters.strip_prefix(prefix.trim_suffix("-")) is some(rest)
+      and words.are_alike(rest, letters_of(stem))
+  })
+}
+
+// Returns `name` with the prefix that another spelling of it was `written` with, unless it has one.
+pub fn Style.with_prefix_of(self, written: Str, name: Str) -> Text {
+  all_words = words_of(written)
+  stem = @stem(all_words)
+  if stem.size == all_words.size or @shows_prefix(name, stem) { return name }
+  between(written, 0, stem[0].start) + name
 }
 
 // A person's name as it's compared, sorted and printed.
@@ -110,18 +135,17 @@ pub data FiledName { family: Text, given: Text }
 
 // Catalogues list al-Jabarti as "Jabarti, Abd al-Rahman al-". That prefix is the family name's.
 pub fn Style.filed(self, family: Str, given: Str) -> FiledName {
-  tokens = words.tokens(unicode.trim(given))
-  if tokens is [.., letters, hyphen] and hyphen.is_hyphen()
-      and words_in(tokens.last_items(2)).any(word => @is_prefix(word)) {
-    prefix: Text = if @shows_prefix(words_of(family)) { "" } else { letters.text + hyphen.text }
-    rest = between(unicode.trim(given), 0, letters.start)
-    return FiledName {
-      family: prefix + unicode.trim(family),
-      given: unicode.trim_where(rest, c => c.is_space() or c == ','),
-    }
+  last = words_of(given).last() else return FiledName { family, given }
+  prefix = unicode.trim(between(given, last.start, given.size))
+  if not @is_prefix(last) or not (words.tokens(prefix) is [_, sign] and sign.is_hyphen()) {
+    return FiledName { family, given }
   }
 
-  FiledName { family, given }
+  stem = unicode.trim(family)
+  FiledName {
+    family: @with_prefix_of(prefix + stem, stem),
+    given: unicode.trim_where(between(given, 0, last.start), c => c.is_space() or c == ','),
+  }
 }
 
 // Finds the longest listed spelling that `name` begins with. Returns its number of words, and the
@@ -164,15 +188,10 @@ pub fn Style.key_of_words(self, name: [Word]) -> Text {
 }
 
 // Sorts a name or a title letter by letter, from its first word that isn't an ignored prefix.
-pub fn Style.sort_key(self, name: Str) -> Text {
-  all_words = words_of(name)
-  var first = 0
-  while @starts_with_prefix(all_words[first..]) { first += 1 }
+pub fn Style.sort_key(self, name: Str) -> Text { letters_of(@stem(words_of(name))) }
 
-  letters_of(all_words[first..])
-}
-
-// Returns `name` in the press's spelling. A spelling that would lose a prefix isn't used.
+// Returns `name` in the press's spelling. A spelling that would lose a prefix isn't used, and one
+// that has a prefix replaces the name's own.
 pub fn Style.respell(self, name: Str) -> Text {
   all_words = words_of(name)
   var printed = "", copied = 0, at = 0
@@ -189,6 +208,12 @@ pub fn Style.respell(self, name: Str) -> Text {
       }
 
       printed.add(between(name, copied, max(copied, all_words[at].start)))
+      if words_of(printed).last() is some(last)
+          and @is_prefix(last)
+          and @shows_prefix(print, all_words[at..at + count]) {
+        printed.truncate(last.start)
+      }
+
       printed.add(print)
       copied = all_words[at + count - 1].end
     }

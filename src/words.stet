@@ -69,6 +69,32 @@ pub fn fold(text: Str) -> Text {
   folded
 }
 
+// Transliterations of Arabic differ mostly in their vowels, in doubled letters, and in q or k and j
+// or g. Returns `folded` without those differences.
+pub fn consonants(folded: Str) -> Text {
+  var found = "", last = ' '
+  for c in folded.chars {
+    sound: Char = match c {
+      'q' => 'k'
+      'j' => 'g'
+      else => c
+    }
+
+    if not is_vowel(c) and (sound != last or c.is_digit()) { found.push_char(sound) }
+    last = sound
+  }
+
+  found
+}
+
+fn is_vowel(c: Char) -> Bool { c is 'a' | 'e' | 'i' | 'o' | 'u' | 'w' | 'y' }
+
+// Whether two folded names may be transliterations of one, as Hakim and Hakeem are.
+pub fn are_alike(a: Str, b: Str) -> Bool {
+  consonants(a) == consonants(b)
+    and a.char_list().first_items(1).any(is_vowel) == b.char_list().first_items(1).any(is_vowel)
+}
+
 // Returns `text` on one line, with single spaces and none at either end.
 pub fn tidy(text: Str) -> Text { unicode.words(text).join(" ") }
 

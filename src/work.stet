@@ -76,7 +76,8 @@ fn Spellings.learn(edit self, kept: Reference, merged: Reference, style: Style) 
 
 fn Spellings.of(self, people: [Person], style: Style) -> List<Spelled> {
   people.map(person => {
-    known = @people.get(identity(person.filed(style), style)) else panic("each kept person has been learned")
+    known = @people.get(identity(person.filed(style), style))
+      else panic("each kept person has been learned")
     Spelled { family: style.respell(known.family), given: style.respell(known.given) }
   })
 }

@@ -27,7 +27,8 @@ test "a chapter shows a name as it was sent, though its entry has the prefix fir
     volume = add_volume(ann)
     _ = ann.put("/style", sheet_json)
     _ = ann.put("{volume}/chapters/1", manuscript("", [book("Jabarti, A. al-", "1880", "Ajaib")]))
-    expect ann.get("{volume}/review").text_at("bibliography.0.text") == "al-Jabarti, A. 1880. Ajaib."
+    expect ann.get("{volume}/review").text_at("bibliography.0.text")
+      == "al-Jabarti, A. 1880. Ajaib."
     expect ann.get("{volume}/chapters/1").json_at("references.0.reference.authors")
       == `[{"family":"Jabarti","given":"A. al-"}]`
   })

@@ -1,0 +1,49 @@
+// Keeps the prefixes that a chapter's author wrote, on names whose entry has none.
+import ./labels { Label }
+import ./reference { Person }
+import ./style { Style, words_in }
+import ./words { between }
+
+// Returns `label` as a citation prints it, whose family names were `written` so. `authors` are
+// those of the chapter's own reference, and the entry may have others, or another order.
+pub fn kept_in(take label: Label, written: Str, authors: [Person], style: Style) -> Label {
+  if label.families.all(family => style.has_prefix(family)) { return label }
+
+  listed = authors.map(author => author.family_key(style))
+  printed = label.families.map(family => style.key(family))
+  names = each_name(written, listed, style)
+  for at in 0..printed.size {
+    if listed_as(at, printed, listed) is some(position) and names.get(position) is some(name) {
+      label.families[at] = style.with_prefix_of(name, label.families[at])
+    }
+  }
+
+  label
+}
+
+// Splits names such as "Amin & al-Hakim" by their `keys`. Those that "et al." hides are left out.
+fn each_name(written: Str, keys: [Text], style: Style) -> List<Str> {
+  all_words = words_in(words.tokens(written))
+  var names = List<Str>(), first = 0
+  for last, word in all_words {
+    if first == last and word.letters == "and" {
+      first += 1
+    } else if keys.get(names.size) == style.key_of_words(all_words[first..=last]) {
+      names.push(between(written, all_words[first].start, word.end))
+      first = last + 1
+    }
+  }
+
+  names
+}
+
+// Finds the name `printed[at]` among the `listed` ones. The editor may have merged two spellings of
+// it that the style doesn't have.
+fn listed_as(at: Size, printed: [Text], listed: [Text]) -> Size? {
+  other = listed.get(at) else return listed.find(printed[at])
+  is_same = other == printed[at]
+    or (not printed.has(other)
+      and not listed.has(printed[at])
+      and words.are_alike(other, printed[at]))
+  if is_same { at } else { listed.find(printed[at]) }
+}
