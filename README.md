@@ -84,6 +84,13 @@ and may name others too. Merging different editions or translations takes `"acro
 `{"version": 2, "cites": [{"at": 9, "reference": 3}], "not_citations": [45]}`. The reference has to be
 one of its `candidates`. If none is right, correct the chapter or the style.
 
+**Capitals.** Names that were written with a capital begin with one at the start of a paragraph (after
+a blank line), and after a full stop, question mark or exclamation mark. Closing quotation marks,
+closing brackets and note marks, such as "[1]", "¹" or "†", may come between. The only exception is
+the full stop of an initial, or of one of these, in capitals or not: cf., e.g., i.e., viz., vs., ed.,
+eds., Dr., Mr., Mrs., Ms. and Prof. That list is the limit: any other abbreviation is taken to end a
+sentence. Elsewhere, even after an opening bracket or quotation mark, the entry's spelling is used.
+
 **Quotas.** A chapter has up to 1 MB of text and 2,000 references. A volume has up to 200 chapters,
 10,000 references and 12 MB, and one that large takes about two seconds to review or commit. A press
 has up to 500 volumes and 250 MB of chapters.
@@ -120,5 +127,5 @@ them. The rest is pure:
 | What's stored | reference, volume, rulings, answers |
 | Duplicates | editions, duplicates |
 | The bibliography | work, labels, printing, bibliography |
-| Citations | prose, mentions, citations, prefixes, rewrite, splice |
+| Citations | prose, mentions, citations, prefixes, sentences, rewrite, splice |
 | A whole volume | review, merge |

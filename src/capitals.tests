@@ -38,6 +38,7 @@ table Ending | text: Str            | is_break: Bool {
   comma      | "He left,"           | false
   colon      | "He said:"           | false
   year       | "al-Jabarti (1880)"  | false
+  plain_note | "He left.12"         | true
   decimal    | "In table 2.1"       | false
   initial    | "So says A."         | false
   with_ayn   | "So says ʿA."        | false

@@ -1,5 +1,4 @@
 // Recognizes the names that come before a year, among those in one chapter's reference list.
-import unicode
 import ./dates { Date }
 import ./prose { ends_in, is_space, without_last }
 import ./reference { Listed }
@@ -77,9 +76,7 @@ fn trimmed(written: [Token], citables: [Citable]) -> Mention? {
   Mention { start: name[0].start, end: last.end, citables }
 }
 
-fn is_ayn(end_of_name: Char?) -> Bool {
-  end_of_name is some(c) and (words.is_quote(c) or unicode.category(c) is :modifier_letter)
-}
+fn is_ayn(end_of_name: Char?) -> Bool { end_of_name is some(c) and words.is_ayn(c) }
 
 // Goes back over at most `max_words` words, and the signs that names have between them.
 fn start_of_names(tokens: [Token], max_words: Int) -> Size {

@@ -29,8 +29,9 @@ pub fn comes_before_dates(token: Token) -> Bool {
 
 pub fn has_capital(text: Str) -> Bool { text.char_list().any(unicode.is_upper) }
 
+// It may have an ayn or an accent, as in "ʿA".
 pub fn is_initial(token: Token) -> Bool {
-  token.kind is :word and token.text.char_count() == 1 and has_capital(token.text)
+  token.kind is :word and has_capital(token.text) and words.fold(token.text).char_count() == 1
 }
 
 pub fn may_be_name(token: Token) -> Bool {
@@ -49,12 +50,13 @@ pub fn is_in_locator(token: Token) -> Bool {
   match token.kind {
     :space => true
     :sign => token.is_hyphen() or token.text is "," | ":" | ";" | "." | "–" | "/" | "&"
-    :word =>
-      token.text[0].is_digit() or is_page_word(token) or token.text.trim_chars(roman).is_empty()
+    :word => token.text[0].is_digit() or is_page_word(token) or is_roman(token)
   }
 }
 
 const roman = ascii_set("ivxlc")
+
+pub fn is_roman(token: Token) -> Bool { token.text.trim_chars(roman).is_empty() }
 
 // Returns `tokens` without its last one, if that passes the test.
 pub fn without_last(tokens: [Token], test: fn(Token) -> Bool) -> [Token] {

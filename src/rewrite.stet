@@ -6,6 +6,7 @@ import ./citations { Citation, Written }
 import ./labels { Label }
 import ./prefixes
 import ./prose
+import ./sentences
 import ./splice { Replacement, splice }
 import ./style { Style }
 import ./volume { Chapter }
@@ -43,7 +44,9 @@ pub fn revise(chapter: Chapter, bibliography: Bibliography, style: Style) -> Rev
     printed = prefixes.kept_in(label, families, authors, style)
     if citation.names is :written(written) {
       is_same_author = style.key(label.families[0]).starts_with(authors[0].family_key(style))
-      replacements.push(new_names(chapter.text, written, printed, is_same_author, style))
+      var names = new_names(chapter.text, written, printed, is_same_author, style)
+      keep_capital(edit names, chapter.text, replacements.last()?.start else 0)
+      replacements.push(names)
       names_in_force = label.names()
     }
 
@@ -83,34 +86,23 @@ fn new_names(
     }
   }
 
-  names = label.names()
-  Replacement {
-    start,
-    end: written.families.end,
-    text: if starts_sentence(text, start) { capitalized(names) } else { names },
+  Replacement { start, end: written.families.end, text: label.names() }
+}
+
+// "Al-Jabarti" keeps its capital at the start of a sentence, though the bibliography has
+// "al-Jabarti". `since` is the start of the text, or of the last year that was rewritten.
+fn keep_capital(edit names: Replacement, text: Str, since: Size) {
+  (ayn, letter) = first_letter(names.text)
+  was = first_letter(between(text, names.start, names.end)).1
+  if prose.has_capital(was)
+      and not prose.has_capital(letter)
+      and sentences.starts_after(words.tokens(between(text, since, names.start))) {
+    names.text = ayn + unicode.upper(letter) + names.text.trim_prefix(ayn + letter)
   }
 }
 
-// "Al-Jabarti" keeps its capital there, though the bibliography has "al-Jabarti".
-fn starts_sentence(text: Str, at: Size) -> Bool {
-  if not prose.has_capital(unicode.first_graphemes(between(text, at, text.size), 1)) {
-    return false
-  }
-
-  before = words.tokens(between(text, 0, at).last_bytes(40))
-  if prose.ends_in(before, token => token.kind is :space and not prose.is_space(token)) {
-    return true
-  }
-
-  match prose.without_last(before, prose.is_space) {
-    [] => true
-    // A full stop after one or two letters ends an initial, or something like "cf.".
-    [.., word, stop] if stop.text == "." => word.kind is not :word or word.text.char_count() > 2
-    [.., stop] => stop.text is "?" | "!"
-  }
-}
-
-fn capitalized(names: Str) -> Text {
-  first = unicode.first_graphemes(names, 1)
-  unicode.upper(first) + names.trim_prefix(first)
+// Returns it with any ayn that comes before it.
+fn first_letter(names: Str) -> (Str, Str) {
+  (ayn, rest) = unicode.split_prefix_where(names, words.is_ayn)
+  (ayn, unicode.first_graphemes(rest, 1))
 }

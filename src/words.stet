@@ -10,6 +10,9 @@ pub data Token { kind: Kind, text: Str, start: Size, end: Size }
 // These are typed for ayn and hamza, and also as quotation marks.
 pub fn is_quote(c: Char) -> Bool { c is '\'' | '`' | '‘' | '’' | '´' }
 
+// Whether it may stand for ayn or hamza.
+pub fn is_ayn(c: Char) -> Bool { is_quote(c) or unicode.category(c) is :modifier_letter }
+
 pub fn Token.is_quote(self) -> Bool { @kind is :sign and @text.char_list().any(is_quote) }
 
 pub fn Token.is_hyphen(self) -> Bool { @text is "-" | "\u{2010}" | "\u{2011}" }
