@@ -1,6 +1,7 @@
 import ./drafts { answered, draft_of, queries, revised_text }
 import ./reference { Reference }
 import ./samples { book }
+import ./words
 
 fn orientalism() -> Reference { book("Said, Edward", "1978", "Orientalism") }
 
@@ -29,4 +30,68 @@ test "a year isn't given names that already stand in its brackets" {
   draft =
     draft_of("(Said, *Orientalism*, 1978, 4). Said calls it a stage (1978, 63).", [orientalism()])
   expect queries(draft) == "not_listed []; no_names [1]"
+}
+
+// What an author may put between a family name and a year.
+table Filler  | text: Str {
+  initial     | ", E."
+  initials    | ", E. W."
+  given       | ", Edward"
+  wrong_given | ", Q."
+  editor      | ", ed."
+  editors     | " (eds.)"
+  title       | ", *Orientalism*"
+  chapter     | ", Epilogue"
+  prose       | " on the war"
+  possessive  | "’s essay"
+  aside       | " [the critic]"
+  other_year  | ", 1967"
+  comma       | ","
+}
+
+table Subject | listed: Str               | written: Str | name: Str {
+  sole        | "Said, Edward W."         | "Said"       | "Said"
+  initialed   | "Said, E."                | "Saʿīd"      | "Said"
+  no_given    | "Said"                    | "Said"       | "Said"
+  coauthored  | "Said, Edward; Barsamian" | "Said"       | "Said"
+  prefixed    | "Jabarti, Edward al-"     | "El-Gabarti" | "Jabarti"
+  two_words   | "Abu Zayd, Edward"        | "Abu-Zayd"   | "Zayd"
+  lower_case  | "hooks, Edward"           | "hooks"      | "hooks"
+}
+
+type Fillers = List<Filler> where it.size <= 4
+
+test "whatever the editor answers, a citation names its author once and keeps its pages" (
+  subject: Subject,
+  fillers: Fillers,
+  is_nested: Bool,
+) {
+  between = fillers.map(filler => filler.text).join("")
+  (year, end) = if is_nested { ("[1978: 12–14]", ": 12–14]).") } else { ("1978, 4", ", 4).") }
+  list = [book(subject.listed, "1978", "Orientalism"), book("Amin", "1967", "War")]
+  var draft = draft_of("It is so (see {subject.written}{between} {year}).", list)
+
+  // She says that 1967 is no citation, and that 1978 is the book, if she's offered that.
+  while draft.review().queries.first() is some(query) {
+    is_book = query.written.ends_with("1978")
+    if is_book and query.candidates.is_empty() {
+      expect query.doubt == :not_listed
+      return
+    }
+
+    draft = answered(draft, [if is_book { 1 } else { none }])
+  }
+
+  text = revised_text(draft)
+  expect words.fold(text).count(words.fold(subject.name)) == 1
+  expect text.starts_with("It is so (see ") and text.ends_with("1978{end}")
+}
+
+test "each form of a sole author's names becomes the label's, with no query" {
+  given = each("", ", Taha", ", T.", ",\nṬ", ", T.H.", ", Ṭāhā H.")
+  gap = each(" ", ", ", ", ed. ", " ed., ", " (ed.) ", ", eds. [1925] ", " (Ed.), ")
+  list = [book("Husayn, Taha Husni", "1926", "Poetry")]
+  draft = draft_of("(see Husayn{given}{gap}1926: 7)", list, [husayns()[1]])
+  expect queries(draft) == ""
+  expect revised_text(draft) == "(see Taha Husni Husayn{gap}1926: 7)"
 }
