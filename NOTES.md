@@ -14,6 +14,7 @@
 2. That entry is the work that the chapter's author cited. Where that's in doubt, the editor is
    asked, and the merge waits for her answer.
 3. Page numbers, and all else in a chapter but a citation's names and year, stay as they were.
+   Rewriting never names an author twice in one citation.
 4. No references are merged unless the editor says so, and different editions or translations only
    if she says so knowing that they differ.
 5. A name prefix that's ignored for sorting is still printed in full. Rewriting never drops or doubles
@@ -49,6 +50,8 @@
 - A citation's names and year become its entry's. Its punctuation stays, and so does a given name
   before it, unless the label has its own or begins with another author.
 - A year by itself gets its names when it's rewritten, unless it follows a citation with those names.
+  A name stands in "the same brackets" as a year in inner ones too, as in "(Said, *Orientalism*
+  [1978])", and what the editor has dismissed doesn't count as a citation between them.
 - Outside brackets, a plain year is a possible citation only after a listed name, a capitalized word
   or another citation. Years are 1000 to 2099, in Western digits.
 - "Ibid." and names without a year are left alone.

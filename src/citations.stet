@@ -11,7 +11,7 @@ import ./style { Style }
 import ./words { Token }
 
 pub type Doubt =
-  | not_listed    // The chapter's list has no such author and year.
+  | not_listed    // The chapter's list has no such author and year, or its form isn't known.
   | ambiguous     // The list has several, or has the year with another letter.
   | more_names    // The words before it may be part of its names.
   | no_names      // It's a year by itself.
@@ -44,7 +44,13 @@ pub fn Citation.families(self, text: Str) -> Str {
   words.between(text, names.families.start, names.families.end)
 }
 
-pub fn find(text: Str, references: [Listed], style: Style) -> List<Citation> {
+// `is_dismissed` says whether the editor has answered that something is no citation.
+pub fn find(
+  text: Str,
+  references: [Listed],
+  style: Style,
+  is_dismissed: fn(Citation) -> Bool,
+) -> List<Citation> {
   tokens = words.tokens(text)
   var reader = Reader { index: NameIndex(references, style) }
   for listed in references {
@@ -52,7 +58,7 @@ pub fn find(text: Str, references: [Listed], style: Style) -> List<Citation> {
   }
 
   var at = 0
-  while at < tokens.size { at = reader.read(tokens, at) }
+  while at < tokens.size { at = reader.read(tokens, at, is_dismissed) }
 
   reader.found
 }
@@ -64,7 +70,12 @@ type Reader {
   open_brackets: Int = 0,
   after_date: Size = 0,  // the token after the last date, before which no names are looked for
   series: Series? = none,
+  clause: Clause = Clause { unread: 0 },
 }
+
+// What has been in brackets since they opened, or since the last semicolon or citation. `named` has
+// the references whose first family name stands there, before the token `unread`.
+data Clause { unread: Size, named: Set<Int> = Set() }
 
 // The last citation, for as long as only page numbers have followed it. `end` is the next token.
 data Series { citables: List<Citable>, date: Date, end: Size }
@@ -73,7 +84,7 @@ data Series { citables: List<Citable>, date: Date, end: Size }
 data Place { before: [Token], date: Date, span: Span, after: [Token] }
 
 // Reads what starts at `tokens[at]`, and returns the position after it.
-fn Reader.read(edit self, tokens: [Token], at: Size) -> Size {
+fn Reader.read(edit self, tokens: [Token], at: Size, is_dismissed: fn(Citation) -> Bool) -> Size {
   if original_date_size(tokens[at..]) is some(size) {
     if edit @series is some(series) and at <= series.end + 1 {
       series.end = at + size
@@ -87,22 +98,43 @@ fn Reader.read(edit self, tokens: [Token], at: Size) -> Size {
   }
 
   (date, size) = dates.date_at(tokens[at..]) else @bare_letter(tokens, at) else {
-    @pass(tokens[at])
+    @pass(tokens[at], at)
     return at + 1
   }
 
   span = Span { start: tokens[at].start, end: tokens[at + size - 1].end }
   place = Place { before: tokens[@after_date..at], date, span, after: tokens[at + size..] }
   @after_date = at + size
-  (citation, citables) =
+  (possible, citables) =
     @citation_at(place, tokens[(@series?.end else at)..at]) else return at + size
+  var citation = possible
+  if not is_dismissed(citation) and @would_repeat_name(citation, tokens[..at]) {
+    citation = Citation { ..citation, candidates: [], doubt: :not_listed }
+  }
+
+  if not is_dismissed(citation) { @clause = Clause { unread: at + size } }
   @found.push(citation)
   @series = Series { citables, date, end: at + size }
   at + size
 }
 
-fn Reader.pass(edit self, token: Token) {
+// Whether adding names to this year could name an author twice, as in "(Said, Orientalism, 1978)".
+fn Reader.would_repeat_name(edit self, citation: Citation, before: [Token]) -> Bool {
+  if citation.names is :written(_) or citation.candidates.is_empty() or @open_brackets == 0 {
+    return false
+  }
+
+  @clause.named.extend(@index.first_authors_in(before[@clause.unread..]))
+  @clause.unread = before.size
+  citation.candidates.any(id => @clause.named.has(id))
+}
+
+fn Reader.pass(edit self, token: Token, at: Size) {
   ends_paragraph = token.kind is :space and not is_space(token)
+  if token.text == ";" or (prose.is_opening(token) and @open_brackets == 0) {
+    @clause = Clause { unread: at + 1 }
+  }
+
   if prose.is_opening(token) { @open_brackets += 1 }
   if token.text is ")" | "]" and @open_brackets > 0 { @open_brackets -= 1 }
   if ends_paragraph { @open_brackets = 0 }

@@ -16,7 +16,7 @@ fn listed() -> List<Listed> {
 
 // Gives each citation's candidates, and any doubt.
 fn cited(text: Str) -> Text {
-  find(text, listed(), house())
+  find(text, listed(), house(), _ => false)
     .map(citation => {
       ids = citation.candidates.map(id => "{id}").join("/")
       if citation.doubt is some(doubt) { "{ids}?{doubt.name}" } else { ids }
@@ -90,6 +90,33 @@ test "a citation of what isn't listed is still found" {
   expect cited(text) == "?not_listed"
 }
 
+test "a year can't be given a name that stands in its brackets" {
+  text = each(
+    "(Said, *Orientalism*, 1978)",
+    "(see Saʿīd's preface, 1978: 4)",
+    "(Said, *Orientalism* [1978], 4)",
+    "(Hussein, *Poetry*, 1926)",
+    "(El-Gabarti, *Chronicle*, n.d.)",
+    "(Nour and his friends, 1377/1958)",
+    "(Said, writing in 1977, as cited, 1978)",
+  )
+
+  expect cited(text) == "?not_listed"
+}
+
+test "a name that stands elsewhere leaves a year its candidates" {
+  text = each(
+    "Said (*Orientalism*, 1978)",
+    "(Said) and (the book, 1978)",
+    "(so Said; the book, 1978)",
+    "(as he said, 1978)",
+    "(against Mahfuz, the book, 1978)",
+  )
+
+  expect cited(text) == "4?no_names"
+  expect cited("(Said 1978, and again, 1978)") == "4 4?no_names"
+}
+
 test "ordinary dates aren't citations" {
   text = each(
     "In 1956, he said 1978 would do.",
@@ -125,7 +152,7 @@ test "in any text, citations come in order and don't overlap" (pieces: List<(Pie
   text =
     pieces.map(((piece, is_spaced)) => "{piece.text}{if is_spaced { " " } else { "" }}").join("")
   var end = 0
-  for citation in find(text, listed(), house()) {
+  for citation in find(text, listed(), house(), _ => false) {
     if citation.names is :written(names) {
       expect end <= (names.given?.start else end) <= names.families.start < names.families.end
       end = names.families.end

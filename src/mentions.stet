@@ -11,7 +11,12 @@ const max_given_words = 6
 // One way to cite a reference, such as "Said and Amin" or "Said et al.".
 pub data Citable { id: Int, families: Text, given: Text, date: Date }
 
-pub type NameIndex { style: Style, by_key: Map<Text, List<Citable>> = Map() }
+pub type NameIndex {
+  style: Style,
+  by_key: Map<Text, List<Citable>> = Map(),
+  by_first_family: Map<Text, List<Citable>> = Map(),
+  last_words: Set<Text> = Set(),  // of the first family names
+}
 
 pub fn NameIndex.new(references: [Listed], style: Style) -> NameIndex {
   var index = NameIndex { style }
@@ -22,6 +27,12 @@ pub fn NameIndex.new(references: [Listed], style: Style) -> NameIndex {
       citable = Citable { id: listed.id, families, given: authors[0].given, date }
       index.by_key.get_or_insert(style.key(families), []).push(citable)
     }
+
+    first = Citable { id: listed.id, families: authors[0].family, given: authors[0].given, date }
+    index.by_first_family.get_or_insert(style.key(first.families), []).push(first)
+    index.last_words.extend(
+      words_in(words.tokens(first.families)).last_items(1).map(word => word.letters)
+    )
   }
 
   index
@@ -39,14 +50,31 @@ fn ways_to_cite(authors: [FiledName]) -> List<Text> {
 // Family names at `start..end` in a chapter's text, and the references that they could cite.
 pub data Mention { start: Size, end: Size, citables: List<Citable> }
 
-// Finds the longest listed names that `tokens` end with, so "Abu Zayd" is never read as "Zayd".
-pub fn NameIndex.mention_ending(self, tokens: [Token]) -> Mention? {
+pub fn NameIndex.mention_ending(self, tokens: [Token]) -> Mention? { @ending(tokens, @by_key) }
+
+// Returns the ids of the references whose first family name stands anywhere in `tokens`.
+pub fn NameIndex.first_authors_in(self, tokens: [Token]) -> List<Int> {
+  var ids = List<Int>()
+  for at, token in tokens {
+    // A bracket that's never closed holds a whole paragraph, so most words have to be cheap.
+    may_end_name = token.kind is :word
+      and (prose.has_capital(token.text) or @last_words.has(words.fold(token.text)))
+    if may_end_name and @ending(tokens[..=at], @by_first_family) is some(mention) {
+      ids.extend(mention.citables.map(citable => citable.id))
+    }
+  }
+
+  ids
+}
+
+// Finds the longest of these names that `tokens` end with, so "Abu Zayd" is never read as "Zayd".
+fn NameIndex.ending(self, tokens: [Token], by_key: Map<Text, List<Citable>>) -> Mention? {
   window = tokens[start_of_names(tokens, max_name_words)..]
   name = words_in(window)
   for at, word in name {
     if at > 0 and name[at - 1].joint is :hyphen { continue }
 
-    citables = @by_key.get(@style.key_of_words(name[at..])) else continue
+    citables = by_key.get(@style.key_of_words(name[at..])) else continue
     written = window.filter(token => token.start >= word.start)
     listed = citables[0].families
     if prose.has_capital(listed) and not written.any(token => prose.has_capital(token.text)) {

@@ -32,6 +32,13 @@ test "a year isn't given names that already stand in its brackets" {
   expect queries(draft) == "not_listed []; no_names [1]"
 }
 
+test "a date that the editor dismisses doesn't hide the name before it" {
+  draft = draft_of("(Said on the war, 1967, 1978)", [orientalism(), book("Amin", "1967", "War")])
+  expect queries(draft) == "no_names [2]; year_or_page [1]"
+  expect queries(answered(draft, [none, 1])) == "not_listed []"
+  expect revised_text(answered(draft, [none, none])) == "(Said on the war, 1967, 1978)"
+}
+
 // What an author may put between a family name and a year.
 table Filler  | text: Str {
   initial     | ", E."

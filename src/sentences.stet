@@ -30,10 +30,9 @@ pub fn starts_after(tokens: [Token]) -> Bool {
 
 // `tokens` end with a full stop.
 fn ends_in_abbreviation(tokens: [Token]) -> Bool {
-  ends_in(tokens[..tokens.size - 1], prose.is_initial)
-    or [2, 4].any(size => {
-      abbreviations.has(tokens.last_items(size).map(token => token.text).join("").lower_ascii())
-    })
+  ends_in(tokens[..tokens.size - 1], prose.is_initial) or [2, 4].any(size => {
+    abbreviations.has(tokens.last_items(size).map(token => token.text).join("").lower_ascii())
+  })
 }
 
 // The number of tokens in a note mark that `tokens` end with, as in "left.[1]" or "left.¹".

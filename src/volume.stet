@@ -25,7 +25,7 @@ pub data Chapter {
 }
 
 pub fn Chapter.citations(self, style: Style) -> List<Citation> {
-  citations.find(@text, @references, style)
+  citations.find(@text, @references, style, citation => @reading(citation) is :not_a_citation)
 }
 
 pub fn Chapter.reading(self, citation: Citation) -> Reading {
