@@ -84,6 +84,9 @@ and may name others too. Merging different editions or translations takes `"acro
 `{"version": 2, "cites": [{"at": 9, "reference": 3}], "not_citations": [45]}`. The reference has to be
 one of its `candidates`. If none is right, correct the chapter or the style.
 
+**Citations.** Inside brackets or out, "ed." or "eds." may stand between a citation's names and its
+year, and stays as written.
+
 A year by itself gets its names when it's rewritten. If a candidate's first family name already stands
 earlier in the same brackets, since the last semicolon or citation, as in "(Said, *Orientalism*,
 1978)", that would name the author twice. It's a `not_listed` query with no candidates, so correct the

@@ -136,7 +136,7 @@ fn Reader.pass(edit self, token: Token, at: Size) {
   }
 
   if prose.is_opening(token) { @open_brackets += 1 }
-  if token.text is ")" | "]" and @open_brackets > 0 { @open_brackets -= 1 }
+  if prose.is_closing(token) and @open_brackets > 0 { @open_brackets -= 1 }
   if ends_paragraph { @open_brackets = 0 }
   if ends_paragraph or not prose.is_in_locator(token) { @series = none }
 }
@@ -180,7 +180,7 @@ fn Reader.citation_at(self, place: Place, since_last: [Token]) -> (Citation, Lis
     return (try @continued(place, series.citables, link), series.citables)
   }
 
-  names = without_gap(place.before)
+  names = ending_in_word(without_editor(without_gap(place.before)))
   if @index.mention_ending(names) is some(mention) {
     return (try @named(place, names, mention), mention.citables)
   }
@@ -220,6 +220,22 @@ fn without_gap(before: [Token]) -> [Token] {
     tokens = tokens[..tokens.size - 2]
   }
 
+  tokens
+}
+
+// Leaves out the ", ed." of "Said, ed." or the " (eds.)" of "Said and Amin (eds.)".
+fn without_editor(tokens: [Token]) -> [Token] {
+  match tokens {
+    [.., word, stop] if prose.is_editor(word, stop) => without_gap(tokens[..tokens.size - 2])
+    [.., opening, word, stop, closing]
+      if prose.is_opening(opening) and prose.is_editor(word, stop) and prose.is_closing(closing) =>
+        without_gap(tokens[..tokens.size - 3])
+    _ => tokens
+  }
+}
+
+// Returns nothing unless `tokens` end as names do.
+fn ending_in_word(tokens: [Token]) -> [Token] {
   stem = without_last(tokens, token => token.is_quote() or token.text == ".")
   if ends_in(stem, token => token.kind is :word) { tokens } else { [] }
 }
@@ -310,7 +326,10 @@ fn Reader.unnamed(self, place: Place, names: [Token]) -> Citation? {
   is_just_date = place.is_decade()
     or (candidates.is_empty() and place.is_period())
     or (not place.opens_bracket()
-      and ends_in(without_last(names, token => token.text == "."), prose.comes_before_dates))
+      and ends_in(
+        without_last(without_gap(place.before), token => token.text == "."),
+        prose.comes_before_dates,
+      ))
   may_cite = is_after_name or @open_brackets > 0 or place.date.year == "n.d."
   if not is_lettered and (is_just_date or not may_cite) { return none }
 

@@ -35,12 +35,19 @@ test "a citation is found in each of its usual forms" {
     "(Said [1977] 1978, 3)",
     "Said ([1977] 1978)",
     "(Said 1978 [1977])",
+    "(Said, ed. 1978)",
+    "See Said, ed., 1978, 12.",
+    "Said, ed. (1978)",
+    "Said (ed. 1978)",
+    "Said (ed.) (1978)",
   )
 
   expect cited(text) == "4"
 }
 
 expect cited("(Maḥfūẓ 1956b, 3; El-Gabarti n.d.; Nour et al. 1377/1958)") == "2 7 8"
+expect cited("(Nour et al., eds. 1377/1958)") == "8"
+expect cited("(2nd ed. 1978) (in the ed. 1978)") == "4?no_names 4?no_names"
 expect cited("Said (1978) and Mahfouz (1957)") == "4 3"
 expect cited("Taha Hussein (1926) and (A. Husayn 1926)") == "5 6"
 
@@ -85,8 +92,15 @@ test "a citation that isn't plain has a doubt" {
 }
 
 test "a citation of what isn't listed is still found" {
-  text =
-    each("(Said 1979)", "Smith (1990)", "See Smith et al. 1990.", "(Sayd 1978)", "(hooks 1990)")
+  text = each(
+    "(Said 1979)",
+    "Smith (1990)",
+    "See Smith et al. 1990.",
+    "(Sayd 1978)",
+    "(hooks 1990)",
+    "(Smith, ed. 1978)",
+    "See Smith, ed. 1990.",
+  )
   expect cited(text) == "?not_listed"
 }
 

@@ -43,6 +43,10 @@ pub fn may_be_name(token: Token) -> Bool {
 
 pub fn is_and(token: Token) -> Bool { token.text is "and" | "&" }
 
+pub fn is_editor(word: Token, stop: Token) -> Bool {
+  stop.text == "." and word.text.lower_ascii() is "ed" | "eds"
+}
+
 pub fn is_page_word(token: Token) -> Bool { in_locators.has(words.fold(token.text)) }
 
 // Whether this may be part of something like ", pp. xii, 12–14 n. 3; ".
@@ -71,3 +75,5 @@ pub fn ends_in(tokens: [Token], test: fn(Token) -> Bool) -> Bool {
 pub fn is_space(token: Token) -> Bool { token.kind is :space and token.text.count("\n") <= 1 }
 
 pub fn is_opening(token: Token) -> Bool { token.text is "(" | "[" }
+
+pub fn is_closing(token: Token) -> Bool { token.text is ")" | "]" }
