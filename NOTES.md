@@ -1,13 +1,9 @@
 # Notes
 
 ## Open questions
-- **May the editor merge different editions by hand?** SPEC.md only says "never automatically". For
-  now she may, but her ruling has to say so outright.
-- **Is another publisher in the same year another edition?** "AUC Press" and "American University in
-  Cairo Press" can't be told from two publishers. For now the pair is proposed, with the difference
-  named, and the editor decides.
-- **Do several people at the press need their own logins?** For now one account is one press, with
-  one house style.
+- **Does "(Said, Edward 1978)" fit a list that has only "Said, E."?** So would "(Said, Epilogue 1978)",
+  whose word would be lost. For now the editor is asked (`more_names`), and the word gives way if she
+  chooses the reference. A word of the work's title is never taken for a given name in this way.
 
 ## Rules that must always hold
 1. Every rewritten citation identifies exactly one entry in the bibliography.
@@ -28,6 +24,8 @@
 - An edition is a year, an edition statement, translators and a language, and for a whole book its
   editors and volume too. A detail that only one reference gives is a difference, but no edition
   statement is the same as "1st".
+- Another publisher in the same year isn't another edition. The pair is proposed, with the difference
+  named.
 - Even identical references stay apart until the editor merges them.
 - A later ruling replaces an earlier one for the references that it names. It has to name all of a
   merged work or none of it.
@@ -49,6 +47,8 @@
 - Three or more authors are cited as "A et al.".
 - A citation's names and year become its entry's. Its punctuation stays, and so does a given name
   before it, unless the label has its own or begins with another author.
+- In "(Said, Amin 1978)", if the editor chooses a work by Amin, "Said," stays. She's also asked about
+  "Said, E." after what may be a coauthor, as in "(Allen, R. and Said, E. 1978)".
 - A year by itself gets its names when it's rewritten, unless it follows a citation with those names.
   A name stands in "the same brackets" as a year in inner ones too, as in "(Said, *Orientalism*
   [1978])", and what the editor has dismissed doesn't count as a citation between them.

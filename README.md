@@ -85,7 +85,10 @@ and may name others too. Merging different editions or translations takes `"acro
 one of its `candidates`. If none is right, correct the chapter or the style.
 
 **Citations.** Inside brackets or out, "ed." or "eds." may stand between a citation's names and its
-year, and stays as written.
+year, and stays as written. Inside brackets, a sole author's family name, a comma, and a given name or
+initials that fit the listed one, as in "(Said, E. 1978)", are that author's names, and all of that
+gives way to the label's. The given name tells namesakes apart. If it could also be the family name of
+another author in the chapter's list, the query is `ambiguous`.
 
 A year by itself gets its names when it's rewritten. If a candidate's first family name already stands
 earlier in the same brackets, since the last semicolon or citation, as in "(Said, *Orientalism*,

@@ -4,7 +4,7 @@
 // be a citation is reported, with a doubt unless it's plain which reference it cites.
 import json { Json }
 import ./dates { Date }
-import ./mentions { Citable, Mention, NameIndex }
+import ./mentions { Citable, Inverted, Mention, NameIndex }
 import ./prose { ends_in, is_space, without_last }
 import ./reference { Listed }
 import ./style { Style }
@@ -27,21 +27,29 @@ pub data Span { start: Size, end: Size }
 pub type Names = written(Written) | continued | missing
 
 // `given` is where the first author's given name starts, if it comes before the family names.
-pub data Written { families: Span, given: mentions.Given? }
+// `given_after` is the "E." of "(Said, E. 1978)".
+pub data Written { families: Span, given: mentions.Given? = none, given_after: Span? = none }
+
+// "(Said, Amin 1978)" may cite Amin Said, or else Amin. This is the second reading.
+pub data Rival { names: Names, candidates: List<Int> }
 
 // `candidates` has the ids of the chapter's references that it may cite.
-pub data Citation { names: Names, date: Span, candidates: List<Int>, doubt: Doubt? }
-  where doubt is not none or candidates.size == 1
+pub data Citation {
+  names: Names,
+  date: Span,
+  candidates: List<Int>,
+  doubt: Doubt?,
+  rival: Rival? = none,
+} where doubt is not none or candidates.size == 1
 
 // Where its family names start, or else its year.
 pub fn Citation.start(self) -> Size {
   if @names is :written(names) { names.families.start } else { @date.start }
 }
 
-// Its family names as they're written in the chapter's `text`, if it has any.
-pub fn Citation.families(self, text: Str) -> Str {
-  :written(names) = @names else return ""
-  words.between(text, names.families.start, names.families.end)
+// Its names, if it cites this reference.
+pub fn Citation.names_for(self, id: Int) -> Names {
+  if @rival is some(rival) and rival.candidates.has(id) { rival.names } else { @names }
 }
 
 // `is_dismissed` says whether the editor has answered that something is no citation.
@@ -180,12 +188,22 @@ fn Reader.citation_at(self, place: Place, since_last: [Token]) -> (Citation, Lis
     return (try @continued(place, series.citables, link), series.citables)
   }
 
-  names = ending_in_word(without_editor(without_gap(place.before)))
+  lead = without_editor(without_gap(place.before))
+  if @is_open_before(place.before[lead.size..]) and @index.inverted_ending(lead) is some(inverted) {
+    return @named_inverted(place, lead, inverted)
+  }
+
+  names = ending_in_word(lead)
   if @index.mention_ending(names) is some(mention) {
     return (try @named(place, names, mention), mention.citables)
   }
 
   (try @unnamed(place, names), [])
+}
+
+// Whether a bracket was open before `gap`, which has just been read.
+fn Reader.is_open_before(self, gap: [Token]) -> Bool {
+  @open_brackets > gap.count(prose.is_opening) - gap.count(prose.is_closing)
 }
 
 // What the tokens between a citation and a number make of that number.
@@ -304,6 +322,46 @@ fn Reader.named(self, place: Place, names: [Token], mention: Mention) -> Citatio
     candidates,
     doubt: doubt else doubt_of_names else @doubt_of_prose(place),
   }
+}
+
+// Returns the citation, and the references that a further year may cite.
+fn Reader.named_inverted(
+  self,
+  place: Place,
+  names: [Token],
+  inverted: Inverted,
+) -> (Citation, List<Citable>)? {
+  family = inverted.family
+  (candidates, doubt) = narrowed(family.citables, place.date)
+  if candidates.is_empty() and place.is_period() { return none }
+
+  written = Written {
+    families: Span { start: family.start, end: family.end },
+    given_after: Span { start: inverted.given_start, end: inverted.given_end },
+  }
+
+  is_plain = candidates.any(id => inverted.plain.has(id))
+    and not mentions.has_inverted_coauthor(names.filter(token => token.end <= family.start))
+  citation = Citation {
+    names: :written(written),
+    date: place.span,
+    candidates,
+    doubt: doubt else (if is_plain { none } else { :more_names }),
+  }
+
+  rival = @rival(place, names, candidates)
+  if rival is none and not inverted.may_be_family { return (citation, family.citables) }
+
+  either = (candidates + (rival?.candidates else [])).sorted()
+  doubt_of_either: Doubt = if either.is_empty() { :not_listed } else { :ambiguous }
+  (Citation { ..citation, candidates: either, doubt: doubt_of_either, rival }, [])
+}
+
+// Reads the end of `names` as family names, if that cites anything but the `known` references.
+fn Reader.rival(self, place: Place, names: [Token], known: [Int]) -> Rival? {
+  citation = try @named(place, names, try @index.mention_ending(ending_in_word(names)))
+  candidates = citation.candidates.filter(id => not known.has(id))
+  if candidates.is_empty() { none } else { Rival { names: citation.names, candidates } }
 }
 
 // Returns the references of this year, or just the one that has this letter.

@@ -104,6 +104,18 @@ test "a citation of what isn't listed is still found" {
   expect cited(text) == "?not_listed"
 }
 
+test "a given name after the family name counts only inside brackets, and only if it fits" {
+  expect cited(each("(Said, E. 1978)", "(see Said, Edward W. (1978))", "[Said, E., ed., 1978]"))
+    == "4"
+  expect cited("(Hussein, T. 1926; Mahfuz, Naguib 1956b; 1957)") == "5 2 3"
+  expect cited(each("Said, E. (1978)", "Said, E., ed. (1978)")) == "4?no_names"
+  expect cited(each("(Said, A. 1978)", "(Said, e. 1978)", "(Said, Edward. 1978)")) == "?not_listed"
+  expect cited(each("(Said, E. 1957)", "(Said, E. and Amin, S. 1978)")) == "?not_listed"
+  expect cited(each("(Allen, R. and Said, E. 1978)", "(Allen, R., Said, E. 1978)"))
+    == "4?more_names"
+  expect cited("(Mahfuz, N. 1956)") == "1/2?ambiguous"
+}
+
 test "a year can't be given a name that stands in its brackets" {
   text = each(
     "(Said, *Orientalism*, 1978)",
@@ -147,6 +159,10 @@ test "ordinary dates aren't citations" {
 table Piece | text: Str {
   name      | "Mahfuz"
   given     | "Najib"
+  inverted  | "(Mahfuz, N."
+  editor    | "ed."
+  prefix    | "al-"
+  semicolon | ";"
   et_al     | "Nour et al."
   year      | "1957"
   lettered  | "1956a"
@@ -170,6 +186,10 @@ test "in any text, citations come in order and don't overlap" (pieces: List<(Pie
     if citation.names is :written(names) {
       expect end <= (names.given?.start else end) <= names.families.start < names.families.end
       end = names.families.end
+      if names.given_after is some(given) {
+        expect end < given.start < given.end
+        end = given.end
+      }
     }
 
     expect end <= citation.date.start < citation.date.end <= text.size

@@ -9,26 +9,39 @@ const max_name_words = 24
 const max_given_words = 6
 
 // One way to cite a reference, such as "Said and Amin" or "Said et al.".
-pub data Citable { id: Int, families: Text, given: Text, date: Date }
+pub data Citable { id: Int, families: Text, given: Text, date: Date, is_sole: Bool }
 
 pub type NameIndex {
   style: Style,
   by_key: Map<Text, List<Citable>> = Map(),
   by_first_family: Map<Text, List<Citable>> = Map(),
-  last_words: Set<Text> = Set(),  // of the first family names
+  last_words: Set<Text> = Set(),                   // of the first family names
+  givens_by_family: Map<Text, Set<Text>> = Map(),  // of all the authors, as keys
+  titles: Map<Int, Text> = Map(),
 }
 
 pub fn NameIndex.new(references: [Listed], style: Style) -> NameIndex {
   var index = NameIndex { style }
   for listed in references {
     authors = listed.reference.authors.map(author => author.filed(style))
-    date = listed.reference.date()
-    for families in ways_to_cite(authors) {
-      citable = Citable { id: listed.id, families, given: authors[0].given, date }
-      index.by_key.get_or_insert(style.key(families), []).push(citable)
+    first = Citable {
+      id: listed.id,
+      families: authors[0].family,
+      given: authors[0].given,
+      date: listed.reference.date(),
+      is_sole: authors.size == 1,
     }
 
-    first = Citable { id: listed.id, families: authors[0].family, given: authors[0].given, date }
+    for families in ways_to_cite(authors) {
+      index.by_key.get_or_insert(style.key(families), []).push(Citable { ..first, families })
+    }
+
+    for author in authors {
+      index.givens_by_family.get_or_insert(style.key(author.family), Set())
+        .add(style.key(author.given))
+    }
+
+    index.titles[listed.id] = listed.reference.title
     index.by_first_family.get_or_insert(style.key(first.families), []).push(first)
     index.last_words.extend(
       words_in(words.tokens(first.families)).last_items(1).map(word => word.letters)
@@ -139,18 +152,90 @@ pub fn NameIndex.given_ending(self, before: [Token], given: Str) -> Given? {
   }
 
   window = tokens[start_of_names(tokens, max_given_words)..]
-  written = words_in(window)
   var unsure: Given? = none
-  for at, word in written {
-    stem = @style.stem(written[at..])
-    if not is_run_of_names(window.filter(token => token.start >= stem[0].start)) { continue }
-    if @abbreviates(written[at..], listed) { return Given { start: word.start, is_sure: true } }
-    if @abbreviates(@style.stem(listed)[..1], stem) {
-      unsure = Given { start: word.start, is_sure: false }
-    }
+  for word in words_in(window) {
+    found = @fit(window.filter(token => token.start >= word.start), listed) else continue
+    if found.is_sure { return found }
+    unsure = found
   }
 
   unsure
+}
+
+// Tries all of `tokens` as the `listed` given name.
+fn NameIndex.fit(self, tokens: [Token], listed: [Word]) -> Given? {
+  written = words_in(tokens)
+  stem = @style.stem(written)
+  (start, stem_start) = ((try written.first()).start, stem[0].start)
+  if not is_run_of_names(tokens.filter(token => token.start >= stem_start)) { return none }
+  if @abbreviates(written, listed) { return Given { start, is_sure: true } }
+  if @abbreviates(@style.stem(listed)[..1], stem) { Given { start, is_sure: false } } else { none }
+}
+
+// A sole author's names as a list gives them, as in "Said, E.". `family` has just the references
+// that the given name doesn't rule out, and `plain` has the ids of those that it plainly fits.
+pub data Inverted {
+  family: Mention,
+  given_start: Size,
+  given_end: Size,
+  plain: List<Int>,
+  may_be_family: Bool,  // The given name is also another author's family name.
+}
+
+pub fn NameIndex.inverted_ending(self, tokens: [Token]) -> Inverted? {
+  window = start_of_names(tokens, max_given_words + 1)
+  comma = window + (try tokens[window..].find_last_where(token => token.text == ","))
+  written = tokens[comma + 1..]
+  given = without_dot_of_initial(written)
+  if not given.any(token => prose.has_capital(token.text))
+      or ends_in(given, token => token.text == ".") {
+    return none
+  }
+
+  family = try @mention_ending(tokens[..comma])
+  name = @style.filed(family.citables[0].families, written.map(token => token.text).join(""))
+  var citables = List<Citable>(), plain = List<Int>()
+  for citable in family.citables.filter(each => each.is_sole) {
+    if citable.given.is_blank() {
+      citables.push(citable)
+    } else if @fit_after_family(name.given, citable) is some(fit) {
+      citables.push(citable)
+      if fit is :plain { plain.push(citable.id) }
+    }
+  }
+
+  if citables.all(citable => citable.given.is_blank()) { return none }
+
+  key = @style.key(name.given)
+  Inverted {
+    family: Mention { ..family, citables },
+    given_start: words_in(written)[0].start,
+    given_end: written[written.size - 1].end,
+    plain,
+    may_be_family: @givens_by_family.get(key) is some(givens)
+      and (key != @style.key(name.family) or givens.any(other => other != key)),
+  }
+}
+
+type Fit = plain | possible
+
+// These words will give way to the label's, so one that the list doesn't have is only a possible
+// fit, and none if it's in the title: "Said, E." may be cited as "Said, Edward" or "Said, Essays".
+fn NameIndex.fit_after_family(self, given: Str, citable: Citable) -> Fit? {
+  if @style.key(given) == @style.key(citable.given) { return :plain }
+
+  (tokens, listed) = (words.tokens(given), words_in(words.tokens(citable.given)))
+  if listed.is_empty() { return none }
+  if (try @fit(tokens, listed)).is_sure { return :plain }
+
+  added = words_in(tokens).filter(word => {
+    word.letters.char_count() > 1 and not listed.any(each => @abbreviates([word], [each]))
+  })
+
+  title = @titles.get(citable.id) else panic("each reference has a title")
+  in_title = words_in(words.tokens(title)).map(word => word.letters)
+  if added.is_empty() { return :plain }
+  if added.all(word => in_title.has(word.letters)) { none } else { :possible }
 }
 
 // Whether `short` is `full`, or its first words, or their initials.
@@ -205,4 +290,10 @@ pub fn has_coauthor(before: [Token]) -> Bool {
 
   earlier = without_last(tokens[..tokens.size - 1], is_space)
   ends_in(without_last(earlier, token => token.text == ","), prose.may_be_name)
+}
+
+// Whether it ends with what may be another author, as in "Allen, R., &" or "Allen, Roger,".
+pub fn has_inverted_coauthor(before: [Token]) -> Bool {
+  tokens = without_last(without_last(without_last(before, is_space), prose.is_and), is_space)
+  has_more_of_name(without_last(tokens, token => token.text == ","))
 }

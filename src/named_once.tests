@@ -32,6 +32,56 @@ test "a year isn't given names that already stand in its brackets" {
   expect queries(draft) == "not_listed []; no_names [1]"
 }
 
+test "a given name rules out a namesake's years, for a further year too" {
+  list = husayns() + [book("Husayn, Ahmad", "1930", "Hope")]
+  expect queries(draft_of("(Husayn, T. 1930) (Husayn, T. 1926; 1930)", list))
+    == "not_listed []; not_listed []"
+  expect queries(draft_of("(Husayn, T. 1926)", list + [book("Husayn", "1926", "Days")]))
+    == "ambiguous [1, 4]"
+}
+
+test "the editor is asked if a given name may be another author's family name" {
+  said = book("Said, Amin", "1978", "Revolt")
+  draft = draft_of(
+    "(Said, Ameen 1978, 4)",
+    [said, book("Amin, Samir", "1978", "Nation")],
+    sheet: `{"equivalents": [{"print": "Amin", "spellings": ["Ameen"]}]}`,
+  )
+  expect queries(draft) == "ambiguous [1, 2]"
+  expect revised_text(answered(draft, [1])) == "(Said 1978, 4)"
+  expect revised_text(answered(draft, [2])) == "(Said, Amin 1978, 4)"
+
+  other = book(each("Amin, Samir", "Zaki; Amin"), "1990", "Nation")
+  expect queries(draft_of("(Said, Amin 1978)", [said, other])) == "ambiguous [1]"
+  expect queries(draft_of("(Said, Amin 1978)", [said], [other])) == ""
+}
+
+test "any given name that's listed gives way" {
+  (listed, written, label) = each(
+    ("Mahmud, Mahmud", "Mahmud, Mahmud ", "Mahmud"),
+    ("Ziadeh, May", "Ziadeh, May ", "Ziadeh"),
+    ("Allen, Roger", "Allen, R. ", "Allen"),
+    ("Said, Edward", "Said,E.", "Said"),
+    ("Sartre, Jean-Paul", "Sartre, J.-P. ", "Sartre"),
+    ("Salih, al-Tayyib", "Salih, al-Tayyib ", "Salih"),
+    ("Jabarti, ʿAbd al-Rahman al-", "Gabarti, ʿA. ", "al-Jabarti"),
+    ("Jabarti, Abd al-Rahman al-", "Gabarti, Abd al-Rahman al- ", "al-Jabarti"),
+    ("Jabarti, Abd al-Rahman", "Gabarti, A. el- ", "el-Jabarti"),
+    ("Jabarti, Abd al-Rahman", "al-Gabarti, A. al- ", "al-Jabarti"),
+  )
+
+  expect revised_text(draft_of("({written}1978: 4)", [book(listed, "1978", "Essays")]))
+    == "({label} 1978: 4)"
+}
+
+test "a word that only an initial fits isn't removed unasked, and a title never is" {
+  list = [book("Said, E.", "1978", "The Empire")]
+  draft = draft_of("(Said, Edward 1978)", list)
+  expect queries(draft) == "more_names [1]"
+  expect revised_text(answered(draft, [1])) == "(Said 1978)"
+  expect queries(draft_of("(Said, Empire, 1978)", list)) == "not_listed []"
+}
+
 test "a date that the editor dismisses doesn't hide the name before it" {
   draft = draft_of("(Said on the war, 1967, 1978)", [orientalism(), book("Amin", "1967", "War")])
   expect queries(draft) == "no_names [2]; year_or_page [1]"

@@ -8,7 +8,7 @@ import ./prefixes
 import ./prose
 import ./sentences
 import ./splice { Replacement, splice }
-import ./style { Style }
+import ./style { FiledName, Style }
 import ./volume { Chapter }
 import ./words { between }
 
@@ -30,7 +30,7 @@ pub fn revise(chapter: Chapter, bibliography: Bibliography, style: Style) -> Rev
   for citation in chapter.citations(style) {
     if citation.names is not :continued {
       names_in_force = ""
-      families = citation.families(chapter.text)
+      families = ""
     }
 
     id = match chapter.reading(citation) {
@@ -41,8 +41,13 @@ pub fn revise(chapter: Chapter, bibliography: Bibliography, style: Style) -> Rev
 
     label = bibliography.label_for(id)
     authors = authors_by_id.get(id) else panic("a chapter cites its own references")
+    cited_names = citation.names_for(id)
+    if cited_names is :written(written) {
+      families = written_name(chapter.text, written, style).family
+    }
+
     printed = prefixes.kept_in(label, families, authors, style)
-    if citation.names is :written(written) {
+    if cited_names is :written(written) {
       is_same_author = style.key(label.families[0]).starts_with(authors[0].family_key(style))
       var names = new_names(chapter.text, written, printed, is_same_author, style)
       keep_capital(edit names, chapter.text, replacements.last()?.start else 0)
@@ -67,7 +72,14 @@ pub fn revise(chapter: Chapter, bibliography: Bibliography, style: Style) -> Rev
   Revised { title: chapter.title, author: chapter.author, text, citations: rewritten }
 }
 
-// A given name in the prose stays, unless the label has its own or begins with another author.
+// The family names as they were written, with the prefix of "(Jabarti, A. al- 1880)".
+fn written_name(text: Str, written: Written, style: Style) -> FiledName {
+  given = if written.given_after is some(span) { between(text, span.start, span.end) } else { "" }
+  style.filed(between(text, written.families.start, written.families.end), given)
+}
+
+// A given name before the family names stays, unless the label has its own or begins with another
+// author. One after them always gives way.
 fn new_names(
   text: Str,
   written: Written,
@@ -75,18 +87,25 @@ fn new_names(
   is_same_author: Bool,
   style: Style,
 ) -> Replacement {
-  var start = written.families.start
+  var start = written.families.start, replaced_given = written_name(text, written, style).given
   if written.given is some(given) and not (is_same_author and label.given.is_empty()) {
     name = between(text, given.start, start)
     if given.is_sure or words.fold(name) == words.fold(label.given) {
       start = given.start
-      if style.key(label.given).starts_with(style.key(name)) {
-        label.given = style.with_prefix_of(name, label.given)
-      }
+      replaced_given = name
     }
   }
 
-  Replacement { start, end: written.families.end, text: label.names() }
+  if style.key(label.given).starts_with(style.key(replaced_given)) {
+    label.given = style.with_prefix_of(replaced_given, label.given)
+  }
+
+  after = written.given_after
+    else return Replacement { start, end: written.families.end, text: label.names() }
+
+  // In "(Said, E.1978)", only the initial's full stop kept the name apart from its year.
+  is_closed_up = not words.fold(between(text, after.end, text.size).first_bytes(1)).is_empty()
+  Replacement { start, end: after.end, text: label.names() + if is_closed_up { " " } else { "" } }
 }
 
 // "Al-Jabarti" keeps its capital at the start of a sentence, though the bibliography has
