@@ -152,3 +152,26 @@ test "each form of a sole author's names becomes the label's, with no query" {
   expect queries(draft) == ""
   expect revised_text(draft) == "(see Taha Husni Husayn{gap}1926: 7)"
 }
+
+test "a given name before the family name isn't printed beside the label's own" {
+  (listed, kept, written) = each(
+    ("Taha", "Taha", "Taha H. Husayn"),
+    ("Taha", "Taha", "Taha Husni Husayn"),
+    ("T.", "T.", "T. H. Husayn"),
+    ("T.", "Taha", "T. H. Husayn"),
+    ("T.", "Taha Husni", "Taha Husayn"),
+    ("Taha", "Taha", "Taha Husayn, T."),
+  )
+
+  others = [book("Husayn, {kept}", "1926", "Poetry"), husayns()[1]]
+  var draft =
+    draft_of("(see {written} 1926)", [book("Husayn, {listed}", "1926", "Poetry")], others, [[2, 1]])
+  if queries(draft) != "" { draft = answered(draft, [1]) }
+  expect revised_text(draft) == "(see {kept} Husayn 1926)"
+}
+
+test "a word that only begins with the listed initial stays" {
+  draft =
+    draft_of("Tellingly Husayn (1926)", [book("Husayn, T.", "1926", "Poetry")], [husayns()[1]])
+  expect revised_text(draft) == "Tellingly T. Husayn (1926)"
+}
