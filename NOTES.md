@@ -4,6 +4,9 @@
 - **Does "(Said, Edward 1978)" fit a list that has only "Said, E."?** So would "(Said, Epilogue 1978)",
   whose word would be lost. For now the editor is asked (`more_names`), and the word gives way if she
   chooses the reference. A word of the work's title is never taken for a given name in this way.
+- **Should she be asked about "Taha Husayn (1926)" where the list has only "T."?** "Taha" can't be told
+  from "Tellingly", so for now it stays. If a namesake makes the label "T. Husayn", the text reads
+  "Taha T. Husayn (1926)".
 
 ## Rules that must always hold
 1. Every rewritten citation identifies exactly one entry in the bibliography.

@@ -335,13 +335,15 @@ fn Reader.named_inverted(
   (candidates, doubt) = narrowed(family.citables, place.date)
   if candidates.is_empty() and place.is_period() { return none }
 
+  before = names.filter(token => token.end <= family.start)
   written = Written {
     families: Span { start: family.start, end: family.end },
+    given: family.citables.filter_map(each => @index.given_ending(before, each.given)).first(),
     given_after: Span { start: inverted.given_start, end: inverted.given_end },
   }
 
-  is_plain = candidates.any(id => inverted.plain.has(id))
-    and not mentions.has_inverted_coauthor(names.filter(token => token.end <= family.start))
+  is_plain =
+    candidates.any(id => inverted.plain.has(id)) and not mentions.has_inverted_coauthor(before)
   citation = Citation {
     names: :written(written),
     date: place.span,

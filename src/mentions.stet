@@ -136,8 +136,9 @@ fn start_of_names(tokens: [Token], max_words: Int) -> Size {
 }
 
 // Words from `start` on that fit an author's given name. They're sure to be it unless they say more
-// than the list does: "Taha" fits "T.", and so does "Tellingly".
-pub data Given { start: Size, is_sure: Bool }
+// than the list does. They may even be prose if they spell out its initial: "Taha" fits "T.", and
+// so does "Tellingly".
+pub data Given { start: Size, is_sure: Bool, may_be_prose: Bool = false }
 
 // `before` is the tokens before the family name.
 pub fn NameIndex.given_ending(self, before: [Token], given: Str) -> Given? {
@@ -169,7 +170,14 @@ fn NameIndex.fit(self, tokens: [Token], listed: [Word]) -> Given? {
   (start, stem_start) = ((try written.first()).start, stem[0].start)
   if not is_run_of_names(tokens.filter(token => token.start >= stem_start)) { return none }
   if @abbreviates(written, listed) { return Given { start, is_sure: true } }
-  if @abbreviates(@style.stem(listed)[..1], stem) { Given { start, is_sure: false } } else { none }
+
+  first = @style.stem(listed)[..1]
+  if not @abbreviates(first, stem) { return none }
+  Given {
+    start,
+    is_sure: false,
+    may_be_prose: first[0].letters.char_count() == 1 and stem[0].letters.char_count() > 1,
+  }
 }
 
 // A sole author's names as a list gives them, as in "Said, E.". `family` has just the references

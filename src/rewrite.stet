@@ -90,7 +90,8 @@ fn new_names(
   var start = written.families.start, replaced_given = written_name(text, written, style).given
   if written.given is some(given) and not (is_same_author and label.given.is_empty()) {
     name = between(text, given.start, start)
-    if given.is_sure or words.fold(name) == words.fold(label.given) {
+    is_repeated = words.fold(label.given).starts_with(words.fold(name))
+    if is_repeated or not given.may_be_prose {
       start = given.start
       replaced_given = name
     }
