@@ -15,7 +15,7 @@ pub type NameIndex {
   style: Style,
   by_key: Map<Text, List<Citable>> = Map(),
   by_first_family: Map<Text, List<Citable>> = Map(),
-  last_words: Set<Text> = Set(),                   // of the first family names
+  family_words: Set<Text> = Set(),  // of the first family names
   givens_by_family: Map<Text, Set<Text>> = Map(),  // of all the authors, as keys
   titles: Map<Int, Text> = Map(),
 }
@@ -43,9 +43,7 @@ pub fn NameIndex.new(references: [Listed], style: Style) -> NameIndex {
 
     index.titles[listed.id] = listed.reference.title
     index.by_first_family.get_or_insert(style.key(first.families), []).push(first)
-    index.last_words.extend(
-      words_in(words.tokens(first.families)).last_items(1).map(word => word.letters)
-    )
+    for word in words_in(words.tokens(first.families)) { index.family_words.add(word.letters) }
   }
 
   index
@@ -67,12 +65,15 @@ pub fn NameIndex.mention_ending(self, tokens: [Token]) -> Mention? { @ending(tok
 
 // Returns the ids of the references whose first family name stands anywhere in `tokens`.
 pub fn NameIndex.first_authors_in(self, tokens: [Token]) -> List<Int> {
-  var ids = List<Int>()
+  var ids = List<Int>(), start: Size = 0
   for at, token in tokens {
-    // A bracket that's never closed holds a whole paragraph, so most words have to be cheap.
-    may_end_name = token.kind is :word
-      and (prose.has_capital(token.text) or @last_words.has(words.fold(token.text)))
-    if may_end_name and @ending(tokens[..=at], @by_first_family) is some(mention) {
+    if token.kind is not :word { continue }
+
+    // A bracket that's never closed holds a whole paragraph, so ordinary words have to be cheap.
+    // Only a short one, such as "el" or "ibn", may be inside a name that's listed without it.
+    if not prose.has_capital(token.text) and not @family_words.has(words.fold(token.text)) {
+      if token.text.char_count() > 3 { start = at + 1 }
+    } else if @ending(tokens[start..=at], @by_first_family) is some(mention) {
       ids.extend(mention.citables.map(citable => citable.id))
     }
   }
