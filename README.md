@@ -90,7 +90,7 @@ initials that fit the listed one, as in "(Said, E. 1978)", are that author's nam
 gives way to the label's. The given name tells namesakes apart. If it could also be the family name of
 another author in the chapter's list, the query is `ambiguous`.
 
-A year by itself gets its names when it's rewritten. If a candidate's first family name already stands
+A year by itself gets its names when it's rewritten. But if a candidate's first family name already stands
 earlier in the same brackets, since the last semicolon or citation, as in "(Said, *Orientalism*,
 1978)", that would name the author twice. It's a `not_listed` query with no candidates, so correct the
 chapter.
@@ -124,7 +124,8 @@ Proved:
 Checked on every call: no two entries have the same label.
 
 Only tested, besides those jobs: that each rewritten citation leads to the work that was cited (on
-generated books, and on the largest volume), sorting, prefixes, respelling and printing, that an open
+generated books, and on the largest volume), sorting, respelling and printing, that no prefix is
+dropped or doubled, where a capital is kept, that no author is named twice in a citation, that an open
 query or a stale review stops a commit, and that a commit survives crashes and races.
 
 ## The code
