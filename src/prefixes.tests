@@ -61,6 +61,25 @@ test "a name that only begins with a prefix's letters keeps the written prefix" 
   expect revised_text(draft_of("(al-{family} 1880)", [ajaib(family)])) == "(al-{family} 1880)"
 }
 
+test "a written prefix inside a name stays too, unless the entry has it in another form" {
+  sheet = `
+    {"ignored_prefixes": ["al-"], "equivalents": [
+      {"spellings": ["Abd al-Rahman", "Abdel Rahman", "Abd ar-Rahman", "Abdurrahman"]},
+      {"spellings": ["al-Shafii", "ash-Shafii"]}]}
+    `
+  (listed, written, expected) = each(
+    ("Ibn Athir", "Ibn al-Athīr", "Ibn al-Athir"),
+    ("al-Sayyid Marsot", "Sayyid al-Marsot", "al-Sayyid al-Marsot"),
+    ("Abdel Rahman", "Abd al-Rahman", "Abdel Rahman"),
+    ("Abd ar-Rahman", "Abd al-Rahman", "Abd ar-Rahman"),
+    ("Abdurrahman", "Abd al-Rahman", "Abdurrahman"),
+    ("ash-Shafii", "al-Shafii", "ash-Shafii"),
+  )
+
+  expect revised_text(draft_of("({written} 1880)", [ajaib(listed)], sheet: sheet))
+    == "({expected} 1880)"
+}
+
 test "a written prefix goes after a label's given name, and on names that a further year gets" {
   list = [book("Hakim, Tawfiq", "1933", "Return"), book("Hakim, Tawfiq", "1937", "Diary")]
   draft = draft_of("(El-Hakim 1933; 1937)", list, [book("Hakim, Yusuf", "1937", "Syria")])
