@@ -44,7 +44,7 @@
 - Where an entry's name has no prefix, a citation keeps the one that its author wrote, as written. The
   entry and its label don't change. The prefix stays with its own name, even if the entry has its
   authors in another order, or spells the name with other vowels. It isn't added to one that's closed
-  up, as in "ElBaradei". Inside a name, as in "Abu al-Fadl", the entry's spelling is used.
+  up, as in "ElBaradei". One inside a name, as in "Ibn al-Athir", is kept in the same way.
 - Authors who share a family name and a year are cited with their given names, as in "Taha Husayn
   1926". If they may be one person, they get letters instead.
 - Three or more authors are cited as "A et al.".

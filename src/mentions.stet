@@ -15,7 +15,7 @@ pub type NameIndex {
   style: Style,
   by_key: Map<Text, List<Citable>> = Map(),
   by_first_family: Map<Text, List<Citable>> = Map(),
-  family_words: Set<Text> = Set(),  // of the first family names
+  family_words: Set<Text> = Set(),                 // of the first family names
   givens_by_family: Map<Text, Set<Text>> = Map(),  // of all the authors, as keys
   titles: Map<Int, Text> = Map(),
 }

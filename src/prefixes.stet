@@ -1,17 +1,19 @@
-// Keeps the prefixes that a chapter's author wrote, on names whose entry has none.
+// Keeps the prefixes that a chapter's author wrote, where the entry has none.
 import ./labels { Label }
 import ./reference { Person }
-import ./style { Style, words_in }
+import ./style { Style, Word, words_in }
 import ./words { between }
 
 // Returns `label` as a citation prints it, whose family names were `written` so. `authors` are
 // those of the chapter's own reference, and the entry may have others, or another order.
 pub fn kept_in(take label: Label, written: Str, authors: [Person], style: Style) -> Label {
-  if label.families.all(family => style.has_prefix(family)) { return label }
+  all_words = words_in(words.tokens(written))
+  last_prefix = all_words.find_last_where(word => style.is_prefix(word)) else return label
+  if last_prefix == 0 and label.families.all(family => style.has_prefix(family)) { return label }
 
   listed = authors.map(author => author.family_key(style))
   printed = label.families.map(family => style.key(family))
-  names = each_name(written, listed, style)
+  names = each_name(written, all_words, listed, style)
   for at in 0..printed.size {
     if listed_as(at, printed, listed) is some(position) and names.get(position) is some(name) {
       label.families[at] = style.with_prefix_of(name, label.families[at])
@@ -22,8 +24,7 @@ pub fn kept_in(take label: Label, written: Str, authors: [Person], style: Style)
 }
 
 // Splits names such as "Amin & al-Hakim" by their `keys`. Those that "et al." hides are left out.
-fn each_name(written: Str, keys: [Text], style: Style) -> List<Str> {
-  all_words = words_in(words.tokens(written))
+fn each_name(written: Str, all_words: [Word], keys: [Text], style: Style) -> List<Str> {
   var names = List<Str>(), first = 0
   for last, word in all_words {
     if first == last and word.letters == "and" {

@@ -88,7 +88,7 @@ pub fn words_in(tokens: [Token]) -> List<Word> {
   found
 }
 
-fn Style.is_prefix(self, word: Word) -> Bool {
+pub fn Style.is_prefix(self, word: Word) -> Bool {
   match word.joint {
     :hyphen => @prefixes.has(word.letters) or @prefixes.has("{word.letters}-")
     :space => @prefixes.has(word.letters)
@@ -109,25 +109,39 @@ pub fn Style.stem(self, name: [Word]) -> [Word] {
 }
 
 // Whether a reader would see a prefix on `name`, which is a spelling of `stem`. It may lack its
-// hyphen, or be closed up as in ElBaradei.
-fn Style.shows_prefix(self, name: Str, stem: [Word]) -> Bool {
-  if words_of(name) is [first, _, ..] and @is_prefix(Word { ..first, joint: :hyphen }) {
-    return true
+// hyphen, be another one as in ash-Shafii, or be closed up as in ElBaradei.
+fn Style.shows_prefix(self, name: [Word], stem: [Word]) -> Bool {
+  bare = letters_of(stem)
+  if name is [first, _, ..] {
+    if @is_prefix(Word { ..first, joint: :hyphen }) { return true }
+    if first.joint is :hyphen and words.are_alike(letters_of(name[1..]), bare) { return true }
   }
 
-  letters = words.fold(name)
+  letters = letters_of(name)
   @prefixes.any(prefix => {
-    letters.strip_prefix(prefix.trim_suffix("-")) is some(rest)
-      and words.are_alike(rest, letters_of(stem))
+    letters.strip_prefix(prefix.trim_suffix("-")) is some(rest) and words.are_alike(rest, bare)
   })
 }
 
-// Returns `name` with the prefix that another spelling of it was `written` with, unless it has one.
+// Returns `name` with any prefixes that it lacks, and that another spelling of it was `written`
+// with. Those inside it, as in "Ibn al-Athir", are kept for as long as the two agree word by word.
 pub fn Style.with_prefix_of(self, written: Str, name: Str) -> Text {
-  all_words = words_of(written)
-  stem = @stem(all_words)
-  if stem.size == all_words.size or @shows_prefix(name, stem) { return name }
-  between(written, 0, stem[0].start) + name
+  (written_words, name_words) = (words_of(written), words_of(name))
+  var from = written_words[..], to = name_words[..], printed = "", copied = 0
+  while not from.is_empty() and not to.is_empty() {
+    (stem, own_stem) = (@stem(from), @stem(to))
+    if stem.size < from.size and not @shows_prefix(to, stem) {
+      printed.add(between(name, copied, to[0].start))
+      printed.add(between(written, from[0].start, stem[0].start))
+      copied = to[0].start
+    }
+
+    if stem.size == 1 or @key_of_words(stem[..1]) != @key_of_words(own_stem[..1]) { break }
+    from = stem[1..]
+    to = own_stem[1..]
+  }
+
+  printed + between(name, copied, name.size)
 }
 
 // A person's name as it's compared, sorted and printed.
@@ -210,7 +224,7 @@ pub fn Style.respell(self, name: Str) -> Text {
       printed.add(between(name, copied, max(copied, all_words[at].start)))
       if words_of(printed).last() is some(last)
           and @is_prefix(last)
-          and @shows_prefix(print, all_words[at..at + count]) {
+          and @shows_prefix(@groups[group].standard, all_words[at..at + count]) {
         printed.truncate(last.start)
       }
 
