@@ -1,0 +1,133 @@
+// Merges drawn books, with an editor who knows what each author meant, and reads what comes out
+// without the code that finds citations or makes labels.
+import ./answers { Answer }
+import ./bibliography { Entry }
+import ./editions { edition_of }
+import ./merge { merge }
+import ./review { Draft, ShownCitation }
+import ./rewrite { Revised }
+import ./rulings { Ruling }
+import ./samples { house }
+import ./volume { Chapter, Volume }
+import ./writer { Plan, Written, is_family }
+import ./words
+
+// A chapter, and the ids that its references were given.
+pub data Sent { written: Written, ids: List<Int> }
+
+// The reference that's meant by the year at this offset. It's none for a page or a plain date.
+pub fn Sent.meant(self, at: Int) -> Int? {
+  slot = try @written.slots.first_where(slot => slot.at == at)
+  @ids[try @written.works.find(slot.work)]
+}
+
+// The editor's answer, which has to be among those that she's offered.
+pub fn Sent.answer(self, query: ShownCitation) -> Int? {
+  id = try @meant(query.at)
+  expect query.candidates.has(id)
+  id
+}
+
+// Each citation has to have the label of the entry for the work that was meant, and the rest of the
+// text has to be as it was.
+pub fn expect_revised(sent: Sent, revised: Revised, entries: [Entry]) {
+  expect revised.citations.size == sent.written.slots.size
+
+  var text = "", last_names = ""
+  for at, slot in sent.written.slots {
+    id = sent.meant(slot.at) else panic("each cited work is listed")
+    [entry] = entries.filter(each => each.references.has(id)) else panic("{id} isn't in one entry")
+    expect entry.text.contains(slot.work.mark())
+    listed = revised.citations[at]
+    expect (listed.at, listed.reference, listed.label) == (slot.at, id, entry.label)
+
+    (names, year) = split(entry.label)
+    text.add(slot.before)
+    if slot.names != "" {
+      if is_family(names.cut(' ').0) { text.add(slot.given) }
+      text.add("{names}{slot.gap}{year}")
+    } else {
+      text.add(if slot.is_further and names == last_names { year } else { entry.label })
+    }
+
+    last_names = names
+  }
+
+  expect revised.text == text + sent.written.ending
+}
+
+// Someone who has only the printed bibliography has to find each label's own entry, and no other.
+pub fn expect_labels_lead_to_entries(entries: [Entry]) {
+  for entry in entries {
+    expect entries.filter(other => fits(entry.label, other.text)) == [entry]
+  }
+}
+
+fn fits(label: Str, printed: Str) -> Bool {
+  (names, year) = split(label)
+  (authors, some(_)) = printed.cut_text(". {year.trim_suffix(".")}. ") else return false
+  parts = authors.words().map(word => word.trim_chars(","))
+  families: Text = match parts.filter(is_family)[..] {
+    [only] => only
+    [first, second] => "{first} and {second}"
+    _ => "{parts[0]} et al."
+  }
+
+  given = (names.strip_suffix(families) else return false).trim()
+  given == ""
+    or (not is_family(given.cut(' ').0)
+      and parts.get(1) is some(listed)
+      and words.fold(listed).starts_with(words.fold(given)))
+}
+
+fn split(label: Str) -> (Str, Str) {
+  (names, year) = label.cut_last(' ')
+  (names, year else panic("a label has a year"))
+}
+
+// The editor has merged the references that are one work, and answered nothing.
+fn ruled_draft(written: [Written]) -> (Draft, List<Sent>) {
+  var volume = Volume { title: "A Book" }, chapters = Map<Int, Chapter>(), sent = List<Sent>()
+  for number, each in written {
+    chapter = volume.receive(each.manuscript, none)
+    sent.push(Sent { written: each, ids: chapter.references.map(listed => listed.id) })
+    chapters[number] = chapter
+  }
+
+  var draft = Draft { revision: 1, chapters, rulings: volume.rulings, style: house() }
+  listed = draft.references()
+  works =
+    listed.group_by(each => each.reference.publisher).map((_, same) => same.map(each => each.id))
+  editions = Map.of(listed, each => (each.id, edition_of(each.reference, draft.style)))
+  draft.rulings.record(Ruling { works }, editions)
+  (draft, sent)
+}
+
+fn expect_book(plans: [Plan]) {
+  (ruled, sent) = ruled_draft(plans.map(plan => plan.write()))
+  var draft = ruled
+  queries = draft.review().queries
+  for query in queries {
+    expect merge(draft) fails :query_in_chapter(number) and number == query.chapter
+    edit chapter = draft.chapters.get(query.chapter) else panic("a query is in a chapter")
+    reference = sent[query.chapter].answer(query)
+    chapter.answers[query.at] = Answer { reference, candidates: query.candidates }
+  }
+
+  (review, merged) = (draft.review(), merge(draft))
+  expect review.is_ready and merged.bibliography == review.bibliography
+  marks = Set.of(sent.flat_map(each => each.written.works.map(work => work.mark())))
+  expect merged.bibliography.size == marks.size and merged.chapters.size == plans.size
+  expect_labels_lead_to_entries(merged.bibliography)
+  for number, revised in merged.chapters {
+    expect_revised(sent[number], revised, merged.bibliography)
+  }
+}
+
+type Plans = List<Plan> where 1 <= it.size <= 3
+
+test "in a drawn book, each citation leads to the work that was meant, and all else stays" (
+  plans: Plans,
+) {
+  expect_book(plans)
+}
