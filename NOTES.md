@@ -55,6 +55,9 @@
 - A year by itself gets its names when it's rewritten, unless it follows a citation with those names.
   A name stands in "the same brackets" as a year in inner ones too, as in "(Said, *Orientalism*
   [1978])", and what the editor has dismissed doesn't count as a citation between them.
+- The editor is asked about a further year if she has dismissed the citation whose names it follows
+  (`no_names`), or if its reference doesn't fit the given name before them, as when the 1930 of "Taha
+  Husayn (1926; 1930)" is listed only for Ahmad (`more_names`).
 - Outside brackets, a plain year is a possible citation only after a listed name, a capitalized word
   or another citation. Years are 1000 to 2099, in Western digits.
 - "Ibid." and names without a year are left alone.

@@ -2,14 +2,15 @@
 // without the code that finds citations or makes labels.
 import ./answers { Answer }
 import ./bibliography { Entry }
+import ./drafts { answered, draft_of, queries, revised_text }
 import ./editions { edition_of }
 import ./merge { merge }
 import ./review { Draft, ShownCitation }
 import ./rewrite { Revised }
 import ./rulings { Ruling }
-import ./samples { house }
+import ./samples { book, house }
 import ./volume { Chapter, Volume }
-import ./writer { Plan, Written, is_family }
+import ./writer { Plan, Team, Written, Year, is_family }
 import ./words
 
 // A chapter, and the ids that its references were given.
@@ -103,15 +104,18 @@ fn ruled_draft(written: [Written]) -> (Draft, List<Sent>) {
   (draft, sent)
 }
 
+fn give_answer(edit draft: Draft, query: ShownCitation, reference: Int?) {
+  edit chapter = draft.chapters.get(query.chapter) else panic("a query is in a chapter")
+  chapter.answers[query.at] = Answer { reference, candidates: query.candidates }
+}
+
 fn expect_book(plans: [Plan]) {
   (ruled, sent) = ruled_draft(plans.map(plan => plan.write()))
   var draft = ruled
-  queries = draft.review().queries
-  for query in queries {
+  open = draft.review().queries
+  for query in open {
     expect merge(draft) fails :query_in_chapter(number) and number == query.chapter
-    edit chapter = draft.chapters.get(query.chapter) else panic("a query is in a chapter")
-    reference = sent[query.chapter].answer(query)
-    chapter.answers[query.at] = Answer { reference, candidates: query.candidates }
+    give_answer(edit draft, query, sent[query.chapter].answer(query))
   }
 
   (review, merged) = (draft.review(), merge(draft))
@@ -130,4 +134,59 @@ test "in a drawn book, each citation leads to the work that was meant, and all e
   plans: Plans,
 ) {
   expect_book(plans)
+}
+
+test "a work that its author forgot to list isn't taken for another" (
+  plan: Plan,
+  team: Team,
+  year: Year?,
+) {
+  written = plan.write().without(work => work.team == team and work.year == (year else work.year))
+  (ruled, sent) = ruled_draft([written])
+
+  // The editor dismisses whatever she isn't offered the right reference for.
+  var draft = ruled
+  while draft.review().queries.first() is some(query) {
+    meant = sent[0].meant(query.at)
+    give_answer(
+      edit draft,
+      query,
+      if meant is some(id) and query.candidates.has(id) { id } else { none },
+    )
+  }
+
+  for _, revised in merge(draft).chapters {
+    for citation in revised.citations {
+      slot =
+        written.slots.first_where(slot => slot.at == citation.at) else panic("a page was rewritten")
+      cited = written.works[citation.reference - 1]
+      expect cited == slot.work or (not written.works.has(slot.work) and slot.could_mean(cited))
+    }
+  }
+}
+
+test "the editor is asked about a further year if she has dismissed the names before it" {
+  list = [book("Said, Edward", "1978", "Orientalism")]
+  draft = draft_of("(Allen and Said 1975; 1978; 1978)", list)
+  expect queries(draft) == "not_listed []"
+  expect queries(answered(draft, [none])) == "no_names [1]; no_names [1]"
+  expect revised_text(answered(answered(draft, [none]), [none, none]))
+    == "(Allen and Said 1975; 1978; 1978)"
+
+  // A page that she dismisses leaves the names in force.
+  expect queries(answered(draft_of("(Said 1978, 1957; 1978)", list), [none])) == ""
+}
+
+test "a further year isn't given to a namesake unasked" {
+  list = [
+    book(each("Husayn, Taha", "Husayn, T."), "1926", "Poetry"),
+    book("Husayn, Ahmad", "1930", "Hope"),
+  ]
+  expect queries(
+    draft_of(each("Taha Husayn (1926; 1930)", "(T. Husayn 1926; 1926, 4; 1930)"), list)
+  ) == "more_names [2]"
+  expect queries(draft_of("Taha Husayn (1926; 1930)", [
+    list[0],
+    book(each("Husayn", "Husayn, T.", "Husayn, Taha"), "1930", "Hope"),
+  ])) == ""
 }

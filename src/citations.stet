@@ -86,7 +86,10 @@ type Reader {
 data Clause { unread: Size, named: Set<Int> = Set() }
 
 // The last citation, for as long as only page numbers have followed it. `end` is the next token.
-data Series { citables: List<Citable>, date: Date, end: Size }
+data Series { citables: List<Citable>, date: Date, end: Size, head: Head }
+
+// The citation that began a series. `given` is any given name that it has before its family names.
+data Head { given: Text, is_dismissed: Bool }
 
 // A date in the text, with the tokens on either side of it.
 data Place { before: [Token], date: Date, span: Span, after: [Token] }
@@ -121,9 +124,24 @@ fn Reader.read(edit self, tokens: [Token], at: Size, is_dismissed: fn(Citation) 
   }
 
   if not is_dismissed(citation) { @clause = Clause { unread: at + size } }
+  head = if citation.names is :continued and @series is some(series) {
+    series.head
+  } else {
+    Head { given: given_name(citation, place.before), is_dismissed: is_dismissed(citation) }
+  }
+
   @found.push(citation)
-  @series = Series { citables, date, end: at + size }
+  @series = Series { citables, date, end: at + size, head }
   at + size
+}
+
+fn given_name(citation: Citation, before: [Token]) -> Text {
+  :written(names) = citation.names else return ""
+  given = names.given else return ""
+  before
+    .filter(token => given.start <= token.start < names.families.start)
+    .map(token => token.text)
+    .join("")
 }
 
 // Whether adding names to this year could name an author twice, as in "(Said, Orientalism, 1978)".
@@ -185,7 +203,7 @@ fn Reader.bare_letter(self, tokens: [Token], at: Size) -> (Date, Size)? {
 // Returns the citation, if this may be one, and the references with its names.
 fn Reader.citation_at(self, place: Place, since_last: [Token]) -> (Citation, List<Citable>)? {
   if @series is some(series) and link_after(since_last) is some(link) {
-    return (try @continued(place, series.citables, link), series.citables)
+    return (try @continued(place, series, link), series.citables)
   }
 
   lead = without_editor(without_gap(place.before))
@@ -258,12 +276,11 @@ fn ending_in_word(tokens: [Token]) -> [Token] {
   if ends_in(stem, token => token.kind is :word) { tokens } else { [] }
 }
 
-// `citables` are those of the citation that this date follows.
-fn Reader.continued(self, place: Place, citables: [Citable], link: Link) -> Citation? {
-  (candidates, doubt) = if citables.is_empty() {
+fn Reader.continued(self, place: Place, series: Series, link: Link) -> Citation? {
+  (candidates, doubt) = if series.citables.is_empty() {
     @of_year(place.date)
   } else {
-    narrowed(citables, place.date)
+    narrowed(series.citables, place.date)
   }
 
   is_number = place.date.is_numeric() and place.date.letter.is_empty()
@@ -275,8 +292,23 @@ fn Reader.continued(self, place: Place, citables: [Citable], link: Link) -> Cita
     names: :continued,
     date: place.span,
     candidates,
-    doubt: if may_be_page { :year_or_page } else { doubt else @doubt_of_prose(place) },
+    doubt: if may_be_page {
+      :year_or_page
+    } else {
+      doubt else @doubt_of_head(series, candidates) else @doubt_of_prose(place)
+    },
   }
+}
+
+// A further year can't rest on names that the editor has dismissed, or on a namesake's.
+fn Reader.doubt_of_head(self, series: Series, candidates: [Int]) -> Doubt? {
+  if series.head.is_dismissed { return :no_names }
+  if series.head.given.is_empty() { return none }
+
+  listed = (try series.citables.first_where(citable => candidates.has(citable.id))).given
+  fits =
+    listed.is_blank() or @index.given_ending(words.tokens(series.head.given), listed) is not none
+  if fits { none } else { :more_names }
 }
 
 fn Reader.doubt_of_prose(self, place: Place) -> Doubt? {

@@ -14,25 +14,34 @@ pub fn is_family(word: Str) -> Bool {
   Writer.all.any(writer => word == writer.family or word == writer.other_family)
 }
 
-pub type Team = mahfouz | taha | ahmad | jabarti | pair | namesakes_pair | turned_pair | trio | other_trio
+pub type Team =
+  | mahfouz
+  | taha
+  | ahmad
+  | jabarti
+  | pair
+  | namesakes_pair
+  | turned_pair
+  | trio
+  | other_trio
 
 table writers(team: Team) -> List<Writer> {
-  :mahfouz => [:mahfouz]
-  :taha => [:taha]
-  :ahmad => [:ahmad]
-  :jabarti => [:jabarti]
-  :pair => [:taha, :mahfouz]
+  :mahfouz        => [:mahfouz]
+  :taha           => [:taha]
+  :ahmad          => [:ahmad]
+  :jabarti        => [:jabarti]
+  :pair           => [:taha, :mahfouz]
   :namesakes_pair => [:ahmad, :mahfouz]
-  :turned_pair => [:mahfouz, :taha]
-  :trio => [:mahfouz, :jabarti, :taha]
-  :other_trio => [:mahfouz, :ahmad, :jabarti]
+  :turned_pair    => [:mahfouz, :taha]
+  :trio           => [:mahfouz, :jabarti, :taha]
+  :other_trio     => [:mahfouz, :ahmad, :jabarti]
 }
 
 pub table Year | text: Text {
-  usual | "1956"
-  next | "1957"
-  early | "1204"
-  undated | "n.d."
+  usual        | "1956"
+  next         | "1957"
+  early        | "1204"
+  undated      | "n.d."
 }
 
 pub type Title = walks | streets
@@ -44,29 +53,29 @@ pub fn Truth.mark(self) -> Text {
   "<{@team.name} {@year.name} {@title.name} {@is_second_edition}>"
 }
 
-pub table Pages | text: Text {
-  whole | ""
-  page | ", 12"
-  range | ": 12–14"
-  roman | ", xii"
-  note | ", 12 n. 3"
-  like_year | ", 1957"
+pub table Pages   | text: Text {
+  whole           | ""
+  page            | ", 12"
+  range           | ": 12–14"
+  roman           | ", xii"
+  note            | ", 12 n. 3"
+  like_year       | ", 1957"
   like_early_year | ", 1204"
-  like_span | ", 1956–57"
-  after_colon | ": 1956"
-  after_p | ", p. 1957"
-  after_page | ", pp. 12, 1956"
-  after_and | ": 12 and 1957"
-  following | ", 1956ff."
+  like_span       | ", 1956–57"
+  after_colon     | ": 1956"
+  after_p         | ", p. 1957"
+  after_page      | ", pp. 12, 1956"
+  after_and       | ": 12 and 1957"
+  following       | ", 1956ff."
 }
 
 // What comes before a further year. `letter` is as in "1956a, b", where that can be written.
 pub table Link | text: Text {
-  semicolon | "; "
-  comma | ", "
-  both | " and "
-  also | "; see also "
-  letter | ", "
+  semicolon    | "; "
+  comma        | ", "
+  both         | " and "
+  also         | "; see also "
+  letter       | ", "
 }
 
 pub type Naming = family | with_given | with_initial | inverted | in_full | ampersand
@@ -96,6 +105,7 @@ pub data Slot {
   year: Text,
   at: Int = 0,
   is_further: Bool,
+  has_given: Bool,  // whether its series says which Husayn is meant
   work: Truth,
 }
 
@@ -136,13 +146,17 @@ fn Plan.add_sentence(self, sentence: Sentence, edit slots: List<Slot>, edit pros
 
   for position, series in sentence.cited {
     prose.add(if position == 0 { opening } else { between })
+    has_given = series.naming is :with_given | :with_initial
     for at, cite in series.cites {
       work = series.work(cite)
-      var slot = Slot { before: prose, year: @date(work), is_further: at > 0, work }
+      var slot = Slot { before: prose, year: @date(work), is_further: at > 0, has_given, work }
       if at > 0 {
         slot.before.add(cite.link.text)
         last = series.cites[at - 1]
-        if cite.link is :letter and last.pages is :whole and last.year == cite.year and @letter(work) != "" {
+        if cite.link is :letter
+            and last.pages is :whole
+            and last.year == cite.year
+            and @letter(work) != "" {
           slot.year = @letter(work)
         }
       } else if sentence.form is not :without_names {
@@ -161,7 +175,12 @@ fn Plan.add_sentence(self, sentence: Sentence, edit slots: List<Slot>, edit pros
 }
 
 fn Series.work(self, cite: Cite) -> Truth {
-  Truth { team: @team, year: cite.year, title: cite.title, is_second_edition: cite.is_second_edition }
+  Truth {
+    team: @team,
+    year: cite.year,
+    title: cite.title,
+    is_second_edition: cite.is_second_edition,
+  }
 }
 
 // Returns any given name that comes first, with its space, and then the other names.
@@ -226,4 +245,29 @@ fn Plan.reference(self, work: Truth) -> Reference {
     edition: if work.is_second_edition { "2nd" } else { "" },
     publisher: work.mark(),
   }
+}
+
+// The same chapter, if its author forgot to list some works.
+pub fn Written.without(self, is_forgotten: fn(Truth) -> Bool) -> Written {
+  var works = List<Truth>(), references = List<Reference>()
+  for at, work in @works {
+    if is_forgotten(work) { continue }
+    works.push(work)
+    references.push(@manuscript.references[at])
+  }
+
+  Written { ..self, works, manuscript: Manuscript { ..@manuscript, references } }
+}
+
+// Whether what's written here would be just the same for `other`, but for any letter.
+pub fn Slot.could_mean(self, other: Truth) -> Bool {
+  is_alike = short_names(other.team) == short_names(@work.team)
+  other.year == @work.year
+    and is_alike
+    and (not @has_given or writers(other.team)[0] == writers(@work.team)[0])
+}
+
+fn short_names(team: Team) -> List<Text> {
+  families = writers(team).map(writer => writer.family)
+  if families.size > 2 { [families[0], "et al."] } else { families }
 }
