@@ -1,6 +1,7 @@
 // Gives each work a label, such as "Mahfouz 1956a", that no other work has.
 import unicode
 import ./dates { Date }
+import ./reference { Person }
 import ./style { Style }
 import ./words
 import ./work { Work }
@@ -16,6 +17,25 @@ pub fn Label.names(self) -> Text {
 }
 
 pub fn Label.text(self) -> Text { "{@names()} {@date.text()}" }
+
+// Whether it begins with the first of `authors`. A merged reference may have had another order.
+pub fn Label.has_first_author(self, authors: [Person], style: Style) -> Bool {
+  printed = @families.map(family => style.key(family))
+  listed = authors.map(author => author.family_key(style))
+  position = listed_as(0, printed, listed) else return printed[0].starts_with(listed[0])
+  position == 0
+}
+
+// Finds the name `printed[at]` among the `listed` ones. The editor may have merged two spellings of
+// it that the style doesn't have.
+pub fn listed_as(at: Size, printed: [Text], listed: [Text]) -> Size? {
+  other = listed.get(at) else return listed.find(printed[at])
+  is_same = other == printed[at]
+    or (not printed.has(other)
+      and not listed.has(printed[at])
+      and words.are_alike(other, printed[at]))
+  if is_same { at } else { listed.find(printed[at]) }
+}
 
 fn short_label(work: Work) -> Label {
   has_others = work.authors.size > 2

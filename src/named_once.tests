@@ -170,6 +170,17 @@ test "a given name before the family name isn't printed beside the label's own" 
   expect revised_text(draft) == "(see {kept} Husayn 1926)"
 }
 
+test "a given name stays before its own author, however the entry spells him, and before no other" {
+  (kept, text) = each(
+    ("Mahfouz, Naguib; Mahfuzi", "by Naguib Mahfouz and Mahfuzi (1957)"),
+    ("Mahfuzi; Mahfuz, Naguib", "by Mahfuzi and Mahfuz (1957)"),
+  )
+
+  (own, other) = (book("Mahfuz, Naguib; Mahfuzi", "1957", "Talks"), book(kept, "1957", "Talks"))
+  expect revised_text(draft_of("by Naguib Mahfuz and Mahfuzi (1957)", [own], [other], [[2, 1]]))
+    == text
+}
+
 test "a word that only begins with the listed initial stays" {
   draft =
     draft_of("Tellingly Husayn (1926)", [book("Husayn, T.", "1926", "Poetry")], [husayns()[1]])

@@ -1,5 +1,5 @@
 // Keeps the prefixes that a chapter's author wrote, where the entry has none.
-import ./labels { Label }
+import ./labels { Label, listed_as }
 import ./reference { Person }
 import ./style { Style, Word, words_in }
 import ./words { between }
@@ -36,15 +36,4 @@ fn each_name(written: Str, all_words: [Word], keys: [Text], style: Style) -> Lis
   }
 
   names
-}
-
-// Finds the name `printed[at]` among the `listed` ones. The editor may have merged two spellings of
-// it that the style doesn't have.
-fn listed_as(at: Size, printed: [Text], listed: [Text]) -> Size? {
-  other = listed.get(at) else return listed.find(printed[at])
-  is_same = other == printed[at]
-    or (not printed.has(other)
-      and not listed.has(printed[at])
-      and words.are_alike(other, printed[at]))
-  if is_same { at } else { listed.find(printed[at]) }
 }

@@ -48,7 +48,7 @@ pub fn revise(chapter: Chapter, bibliography: Bibliography, style: Style) -> Rev
 
     printed = prefixes.kept_in(label, families, authors, style)
     if cited_names is :written(written) {
-      is_same_author = style.key(label.families[0]).starts_with(authors[0].family_key(style))
+      is_same_author = written.given is not none and label.has_first_author(authors, style)
       var names = new_names(chapter.text, written, printed, is_same_author, style)
       keep_capital(edit names, chapter.text, replacements.last()?.start else 0)
       replacements.push(names)
