@@ -13,30 +13,96 @@ pub data Entry { label: Text, text: Text, references: List<Int> }
 pub Entry is Json
 
 pub type Bibliography { pub readonly entries: List<Entry>, labels: Map<Int, Label> }
-
-pub fn Bibliography.new(references: [Listed], rulings: Rulings, style: Style) -> Bibliography {
-  var keyed = work.gather(references, rulings, style).map(each => (sort_key(each, style), each))
-  keyed.sort_with((a, b) => a.0 < b.0)
-  works = keyed.map(pair => pair.1)
-
-  var bibliography = Bibliography { entries: [], labels: Map() }
-  for at, label in labels.for_works(works, style) {
-    for id in works[at].cited_as { bibliography.labels[id] = label }
-
-    bibliography.entries.push(Entry {
-      label: label.text(),
-      text: printing.entry(works[at], label.date),
-      references: works[at].cited_as,
-    })
+  // The label that a reference is cited by is that of its own entry.
+  claim every entry in @entries {
+    every id in entry.references {
+      @labels.get(id) is some(label) and label.text() == entry.label
+    }
   }
 
-  printed_labels = Set.of(bibliography.entries.map(entry => entry.label))
+pub fn Bibliography.new(references: [Listed], rulings: Rulings, style: Style) -> Bibliography {
+  claim result.is_from(references, rulings)
+
+  // An entry is printed from the reference that the editor kept, with its label's year and letter.
+  claim every entry in result.entries {
+    any printed in work.gather(references, rulings, style) {
+      printed.cited_as == entry.references
+        and result.labels.get(printed.id) is some(label)
+        and entry.text == printing.entry(printed, label.date)
+    }
+  }
+
+  works = in_order(work.gather(references, rulings, style), style)
+  prove every each in works { each.is_from(references, rulings) }
+  prove every i in 0..works.size {
+    every j in 0..i { works[i].id != works[j].id }
+  }
+
+  prove every listed in references {
+    any each in works { each.cited_as.has(listed.id) }
+  }
+
+  given = labels.for_works(works, style)
+  entries = List.filled_by(works.size, at => Entry {
+    label: given[at].text(),
+    text: printing.entry(works[at], given[at].date),
+    references: works[at].cited_as,
+  })
+
+  printed_labels = Set.of(entries.map(entry => entry.label))
   if printed_labels.size != works.size { panic("two entries have the same label") }
-  bibliography
+  Bibliography { entries, labels: by_reference(works, given) }
+}
+
+fn by_reference(works: [Work], given: [Label]) -> Map<Int, Label> {
+  proved require every i in 0..works.size {
+    every j in 0..i {
+      every id in works[i].cited_as { not works[j].cited_as.has(id) }
+    }
+  }
+
+  require given.size == works.size
+  claim every at, each in works {
+    every id in each.cited_as { result.get(id) == given[at] }
+  }
+
+  var found = Map<Int, Label>()
+  for at, each in works {
+    for id in each.cited_as { found[id] = given[at] }
+  }
+
+  found
+}
+
+// Each reference is in just one entry, and two share one exactly if the editor has merged them.
+pub spec fn Bibliography.is_from(self, references: [Listed], rulings: Rulings) -> Bool {
+  every listed in references {
+    any entry in @entries { entry.references.has(listed.id) }
+  }
+    and every entry in @entries {
+      not entry.references.is_empty() and every id in entry.references {
+        any listed in references { listed.id == id }
+      }
+    }
+    and every i, entry in @entries {
+      every j, other in @entries {
+        every a in entry.references {
+          every b in other.references { (i == j) == (rulings.kept_for(a) == rulings.kept_for(b)) }
+        }
+      }
+    }
 }
 
 pub fn Bibliography.label_for(self, reference_id: Int) -> Label {
   @labels.get(reference_id) else panic("each of the volume's references has an entry")
+}
+
+fn in_order(works: [Work], style: Style) -> List<Work> {
+  claim is_permutation(result, works)
+
+  var keyed = works.map(each => (sort_key(each, style), each))
+  keyed.sort_with((a, b) => a.0 < b.0)
+  keyed.map(pair => pair.1)
 }
 
 // By authors, then by year, and then by title without its article.

@@ -49,6 +49,8 @@ fn short_label(work: Work) -> Label {
 
 // `works` are in the bibliography's order, which their letters follow.
 pub fn for_works(works: [Work], style: Style) -> List<Label> {
+  claim result.size == works.size
+
   var labels = works.map(work => short_label(work))
   var clashes = Map<Text, List<Size>>()
   for at, label in labels { clashes.get_or_insert(label.key(style), []).push(at) }

@@ -18,11 +18,15 @@ import ./routes/merges
 import ./routes/queries
 import ./routes/reviews
 import ./routes/volumes
+import ./rulings
 import ./state { database }
 
 // A saved row can only be read for the press that owns it. That takes this claim and those in
 // access.stet. It trusts sign-in, and doesn't follow a row's contents once they've been read.
 claim never uses private_rows.read_as except [access.viewer_for, access.writer_for]
+
+// Only the editor's own ruling can merge references.
+claim never uses rulings.Rulings.record except [reviews.rule_on_duplicates]
 
 fn add_routes(edit router: http.Router<Text>) {
   accounts.add_routes(edit router)

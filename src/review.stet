@@ -13,6 +13,14 @@ import ./words { between }
 pub data Draft { revision: Int, chapters: Map<Int, Chapter>, rulings: Rulings, style: Style }
 
 pub fn Draft.references(self) -> List<Listed> {
+  claim every _, chapter in @chapters {
+    every listed in chapter.references { result.has(listed) }
+  }
+
+  claim every listed in result {
+    any _, chapter in @chapters { chapter.references.has(listed) }
+  }
+
   var references = List<Listed>()
   for _, chapter in @chapters { references.extend(chapter.references) }
 

@@ -44,6 +44,15 @@ pub data Volume {
 
 // Returns the chapter to store in place of `earlier`, if there was one.
 pub fn Volume.receive(edit self, manuscript: Manuscript, earlier: Chapter?) -> Chapter {
+  // Sending a chapter merges nothing, and no answer outlasts the text that it was about.
+  claim every id: Int {
+    @rulings.kept_for(id) == id or @rulings.kept_for(id) == (old @rulings).kept_for(id)
+  }
+
+  claim result.answers.is_empty() or (earlier is some(same) and same.text == result.text)
+  claim result.text == manuscript.text
+  claim result.references.map(listed => listed.reference) == manuscript.references
+
   var before = List<Listed>()
   if earlier is some(chapter) { before = chapter.references }
 
@@ -69,6 +78,10 @@ pub fn Volume.receive(edit self, manuscript: Manuscript, earlier: Chapter?) -> C
 }
 
 pub fn Volume.withdraw(edit self, chapter: Chapter) {
+  claim every id: Int {
+    @rulings.kept_for(id) == id or @rulings.kept_for(id) == (old @rulings).kept_for(id)
+  }
+
   @rulings.forget(ids_of(chapter.references))
   @changes += 1
   @reference_count -= chapter.references.size

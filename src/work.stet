@@ -6,9 +6,10 @@ import ./style { FiledName, Style }
 // A name in the press's spelling, which may be longer than a `Person`'s limits allow.
 pub data Spelled { family: Text, given: Text }
 
-// `reference` is the one that the editor kept, and `cited_as` has the ids of all that are this
-// work.
+// `id` and `reference` are those of the one that the editor kept, and `cited_as` has the ids of all
+// that are this work.
 pub data Work {
+  id: Int = 0,
   authors: List<Spelled>,
   editors: List<Spelled> = [],
   translators: List<Spelled> = [],
@@ -18,11 +19,16 @@ pub data Work {
 
 // Returns a work for each reference that hasn't been merged into another.
 pub fn gather(references: [Listed], rulings: Rulings, style: Style) -> List<Work> {
-  var merged = Map<Int, List<Listed>>()
-  for listed in references {
-    merged.get_or_insert(rulings.kept_for(listed.id), []).push(listed)
+  claim every listed in references {
+    any work in result { work.cited_as.has(listed.id) }
   }
 
+  claim every work in result { work.is_from(references, rulings) }
+  claim every i in 0..result.size {
+    every j in 0..i { result[i].id != result[j].id }
+  }
+
+  merged = references.group_by(listed => rulings.kept_for(listed.id))
   var spellings = Spellings {}
   for id, members in merged {
     for member in members { spellings.learn(kept(id, members), member.reference, style) }
@@ -31,6 +37,7 @@ pub fn gather(references: [Listed], rulings: Rulings, style: Style) -> List<Work
   merged.map((id, members) => {
     reference = kept(id, members)
     Work {
+      id,
       authors: spellings.of(reference.authors, style),
       editors: spellings.of(reference.editors, style),
       translators: spellings.of(reference.translators, style),
@@ -40,7 +47,18 @@ pub fn gather(references: [Listed], rulings: Rulings, style: Style) -> List<Work
   })
 }
 
+// It's one of the `references`, and stands for just those that the editor has merged into that one.
+pub spec fn Work.is_from(self, references: [Listed], rulings: Rulings) -> Bool {
+  @cited_as.has(@id)
+    and any listed in references { listed.id == @id and listed.reference == @reference }
+    and every id in @cited_as {
+      rulings.kept_for(id) == @id and any listed in references { listed.id == id }
+    }
+}
+
 fn kept(id: Int, members: [Listed]) -> read Reference {
+  claim any member in members { member.id == id and member.reference == result }
+
   at = members.find_where(member => member.id == id)
     else panic("a ruling goes when its kept reference does")
   members[at].reference
