@@ -13,6 +13,10 @@ pub data Entry { label: Text, text: Text, references: List<Int> }
 pub Entry is Json
 
 pub type Bibliography { pub readonly entries: List<Entry>, labels: Map<Int, Label> }
+  // No two entries have the same label.
+  claim every i in 0..@entries.size {
+    every j in 0..i { @entries[i].label != @entries[j].label }
+  }
   // The label that a reference is cited by is that of its own entry.
   claim every entry in @entries {
     every id in entry.references {
@@ -23,11 +27,13 @@ pub type Bibliography { pub readonly entries: List<Entry>, labels: Map<Int, Labe
 pub fn Bibliography.new(references: [Listed], rulings: Rulings, style: Style) -> Bibliography {
   claim result.is_from(references, rulings)
 
-  // An entry is printed from the reference that the editor kept, with its label's year and letter.
+  // An entry is printed from the reference that the editor kept. Its label has that one's family
+  // names, and the year and letter that are printed.
   claim every entry in result.entries {
     any printed in work.gather(references, rulings, style) {
       printed.cited_as == entry.references
         and result.labels.get(printed.id) is some(label)
+        and label.is_for(printed)
         and entry.text == printing.entry(printed, label.date)
     }
   }
@@ -49,8 +55,6 @@ pub fn Bibliography.new(references: [Listed], rulings: Rulings, style: Style) ->
     references: works[at].cited_as,
   })
 
-  printed_labels = Set.of(entries.map(entry => entry.label))
-  if printed_labels.size != works.size { panic("two entries have the same label") }
   Bibliography { entries, labels: by_reference(works, given) }
 }
 

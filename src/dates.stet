@@ -14,8 +14,29 @@ pub fn Date.is_numeric(self) -> Bool { @year.get(0) is some(first) and first.is_
 // Whether it's like "1956a–c", which no one label can replace.
 pub fn Date.cites_several(self) -> Bool { not is_letters(@letter) }
 
+// A year has no space, and it's plain where it ends and a letter would begin.
+pub spec fn is_year(year: [u8]) -> Bool {
+  not year.has(' ')
+    and year.size > 0
+    and if year[0].is_digit() { year[year.size - 1].is_digit() } else { not year.has('-') }
+}
+
+pub spec fn is_lettering(letter: [u8]) -> Bool {
+  every byte in letter { 'a' <= byte <= 'z' }
+}
+
+// No two dates are printed alike.
+pub proof fn text_tells_apart(a: Date, b: Date) {
+  require is_year(a.year.bytes), is_lettering(a.letter.bytes)
+  require is_year(b.year.bytes), is_lettering(b.letter.bytes)
+  claim not a.text().bytes.has(' ') and not b.text().bytes.has(' ')
+  claim if a.text() == b.text() { a == b }
+}
+
 // Reads a date that's the whole of `text`.
 pub fn parse(text: Str) -> Date? {
+  claim if result is some(date) { is_year(date.year.bytes) }
+
   tokens = words.tokens(text)
   (date, count) = try date_at(tokens)
   if count == tokens.size and not date.cites_several() { date } else { none }
@@ -23,6 +44,8 @@ pub fn parse(text: Str) -> Date? {
 
 // Reads the date that `tokens` begin with, and says how many of them it takes.
 pub fn date_at(tokens: [Token]) -> (Date, Size)? {
+  claim if result is some((date, _)) { is_year(date.year.bytes) }
+
   first = try tokens.first()
   if first.kind is not :word { return none }
   if first.text.equals_no_case_ascii("forthcoming") { return undated("forthcoming", tokens, 1) }
@@ -62,6 +85,10 @@ fn undated(year: Str, tokens: [Token], count: Size) -> (Date, Size) {
 }
 
 fn split_number(word: Str) -> (Text, Text)? {
+  claim if result is some((digits, _)) {
+    digits.size > 0 and every byte in digits.bytes { byte.is_digit() }
+  }
+
   at = word.bytes.find_where(byte => not byte.is_digit()) else word.size
   (digits, letter) = (try word.slice(0, at), (try word.slice(at, word.size)).lower_ascii())
   if 1 <= at <= 4 and is_letters(letter) { (digits, letter) } else { none }

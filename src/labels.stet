@@ -50,6 +50,32 @@ fn short_label(work: Work) -> Label {
 // `works` are in the bibliography's order, which their letters follow.
 pub fn for_works(works: [Work], style: Style) -> List<Label> {
   claim result.size == works.size
+  claim every i in 0..result.size {
+    every j in 0..i { result[i].text() != result[j].text() }
+  }
+
+  claim every at, label in result {
+    label.is_for(works[at]) and label.date.year == works[at].reference.date().year
+  }
+
+  lettered(named(works, style), style)
+}
+
+// It has the family names of the work's one or two authors, or else the first and "et al.".
+pub spec fn Label.is_for(self, work: Work) -> Bool {
+  @has_others == (work.authors.size > 2)
+    and @families.size == (if @has_others { 1 } else { work.authors.size })
+    and every at, family in @families { family == work.authors[at].family }
+}
+
+// Returns the labels without their letters.
+fn named(works: [Work], style: Style) -> List<Label> {
+  claim result.size == works.size
+  claim every at, label in result {
+    label.is_for(works[at])
+      and label.date.year == works[at].reference.date().year
+      and dates.is_year(label.date.year.bytes)
+  }
 
   var labels = works.map(work => short_label(work))
   var clashes = Map<Text, List<Size>>()
@@ -59,10 +85,48 @@ pub fn for_works(works: [Work], style: Style) -> List<Label> {
     for i, at in positions { labels[at].given = given_names[i] }
   }
 
-  places = places_among_equals(labels.map(label => label.key(style)))
-  for at, place in places { labels[at].date.letter = letters(place) }
-
   labels
+}
+
+fn lettered(labels: [Label], style: Style) -> List<Label> {
+  proved require every label in labels { dates.is_year(label.date.year.bytes) }
+  claim result.size == labels.size
+  claim every i in 0..result.size {
+    every j in 0..i { result[i].text() != result[j].text() }
+  }
+
+  claim every at, label in result {
+    label == Label { ..labels[at], date: Date { ..label.date, year: labels[at].date.year } }
+  }
+
+  // A label has a letter only if another has the same names and year.
+  claim every at, label in result {
+    label.date.letter.is_empty()
+      == (labels.map(each => each.key(style)).count(key => key == labels[at].key(style)) == 1)
+  }
+
+  keys = labels.map(label => label.key(style))
+  places = places_among_equals(keys)
+  found = List.filled_by(labels.size, at => Label {
+    ..labels[at],
+    date: Date { year: labels[at].date.year, letter: letters(places[at]) },
+  })
+
+  prove every i in 0..found.size {
+    every j in 0..i { found[i].text() != found[j].text() }
+  } by {
+    text_tells_apart(found[i], found[j])
+  }
+
+  found
+}
+
+proof fn text_tells_apart(a: Label, b: Label) {
+  require dates.is_year(a.date.year.bytes), dates.is_lettering(a.date.letter.bytes)
+  require dates.is_year(b.date.year.bytes), dates.is_lettering(b.date.letter.bytes)
+  claim if a.text() == b.text() { a.names() == b.names() and a.date == b.date }
+
+  dates.text_tells_apart(a.date, b.date)
 }
 
 // Labels with one key would look like one author's in one year.
@@ -137,7 +201,7 @@ fn places_among_equals(keys: [Text]) -> List<Int> {
 // Returns "" for 0, and then "a" to "z", "aa", "ab" and so on.
 fn letters(place: Int) -> Text {
   claim terminates
-  claim result.is_empty() == (place <= 0)
+  claim result.is_empty() == (place <= 0) and dates.is_lettering(result.bytes)
   claim if place >= 0 { place_of(result.bytes) == place }
 
   if place <= 0 { return "" }

@@ -39,7 +39,11 @@ pub data Reference {
 
 pub Reference is Json
 
-pub fn Reference.date(self) -> Date { dates.parse(@year) else panic("a Year is a date") }
+pub fn Reference.date(self) -> Date {
+  claim dates.is_year(result.year.bytes)
+
+  dates.parse(@year) else panic("a Year is a date")
+}
 
 // A reference and its id, which no other reference in the volume has ever had.
 pub data Listed { id: Int, reference: Reference }
