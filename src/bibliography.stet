@@ -23,6 +23,9 @@ pub type Bibliography { pub readonly entries: List<Entry>, labels: Map<Int, Labe
       @labels.get(id) is some(label) and label.text() == entry.label
     }
   }
+  claim every id, _ in @labels {
+    any entry in @entries { entry.references.has(id) }
+  }
 
 pub fn Bibliography.new(references: [Listed], rulings: Rulings, style: Style) -> Bibliography {
   claim result.is_from(references, rulings)
@@ -70,6 +73,10 @@ fn by_reference(works: [Work], given: [Label]) -> Map<Int, Label> {
     every id in each.cited_as { result.get(id) == given[at] }
   }
 
+  claim every id, _ in result {
+    any each in works { each.cited_as.has(id) }
+  }
+
   var found = Map<Int, Label>()
   for at, each in works {
     for id in each.cited_as { found[id] = given[at] }
@@ -98,6 +105,10 @@ pub spec fn Bibliography.is_from(self, references: [Listed], rulings: Rulings) -
 }
 
 pub fn Bibliography.label_for(self, reference_id: Int) -> Label {
+  claim if result.text() returns text {
+    any entry in @entries { entry.references.has(reference_id) and entry.label == text }
+  }
+
   @labels.get(reference_id) else panic("each of the volume's references has an entry")
 }
 

@@ -7,6 +7,8 @@ import ./words { between }
 // Returns `label` as a citation prints it, whose family names were `written` so. `authors` are
 // those of the chapter's own reference, and the entry may have others, or another order.
 pub fn kept_in(take label: Label, written: Str, authors: [Person], style: Style) -> Label {
+  claim is_kept_in(result, old label, style) and result.given == (old label).given
+
   all_words = words_in(words.tokens(written))
   last_prefix = all_words.find_last_where(word => style.is_prefix(word)) else return label
   if last_prefix == 0 and label.families.all(family => style.has_prefix(family)) { return label }
@@ -15,12 +17,29 @@ pub fn kept_in(take label: Label, written: Str, authors: [Person], style: Style)
   printed = label.families.map(family => style.key(family))
   names = each_name(written, all_words, listed, style)
   for at in 0..printed.size {
+    invariant is_kept_in(label, old label, style) and label.given == (old label).given
+    invariant every later in at..printed.size {
+      label.families[later] == (old label).families[later]
+    }
+
     if listed_as(at, printed, listed) is some(position) and names.get(position) is some(name) {
       label.families[at] = style.with_prefix_of(name, label.families[at])
     }
   }
 
   label
+}
+
+// `printed` is `label`, but for the prefixes that its names have been given.
+pub spec fn is_kept_in(printed: Label, label: Label, style: Style) -> Bool {
+  (printed.date, printed.has_others, printed.families.size)
+      == (label.date, label.has_others, label.families.size)
+    and is_prefixed(printed.given, label.given, style)
+    and every at, family in printed.families { is_prefixed(family, label.families[at], style) }
+}
+
+pub spec fn is_prefixed(printed: Str, name: Str, style: Style) -> Bool {
+  printed == name or any written: Text { printed == style.with_prefix_of(written, name) }
 }
 
 // Splits names such as "Amin & al-Hakim" by their `keys`. Those that "et al." hides are left out.

@@ -1,4 +1,5 @@
 import ./answers { Answer }
+import ./changes { OpenQuery }
 import ./editions { edition_of }
 import ./reference { Reference }
 import ./rulings { Ruling, Rulings }

@@ -2,10 +2,10 @@
 import ./words { between }
 
 // `start` and `end` are byte offsets.
-pub data Replacement { start: Size, end: Size, text: Text }
+pub data Replacement { start: Size, end: Size, text: Text } where start <= end
 
 pub fn splice(text: Str, replacements: [Replacement]) -> Text {
-  claim result.bytes == up_to(text.bytes, replacements) + text.bytes[end_of(replacements)..]
+  claim is_spliced(result.bytes, text.bytes, replacements)
 
   var spliced = "", copied: Size = 0
   for at, replacement in replacements {
@@ -18,6 +18,13 @@ pub fn splice(text: Str, replacements: [Replacement]) -> Text {
   }
 
   spliced + between(text, copied, text.size)
+}
+
+// The replacements are in order and apart, and `spliced` has all of the text around them.
+pub spec fn is_spliced(spliced: [u8], text: [u8], replacements: [Replacement]) -> Bool {
+  every i in 1..replacements.size { replacements[i - 1].end <= replacements[i].start }
+    and end_of(replacements) <= text.size
+    and spliced == up_to(text, replacements) + text[end_of(replacements)..]
 }
 
 spec fn end_of(replacements: [Replacement]) -> Int { replacements.last()?.end else 0 }

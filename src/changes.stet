@@ -1,0 +1,205 @@
+// Works out what replaces each citation's names and year.
+import unicode
+import ./bibliography { Bibliography }
+import ./citations { Citation, Span, Written }
+import ./labels { Label }
+import ./prefixes
+import ./prose
+import ./sentences
+import ./splice { Replacement }
+import ./style { FiledName, Style }
+import ./volume { Chapter }
+import ./words { between }
+
+// `printed` is the label of the reference's entry, with any prefixes that the chapter's author
+// wrote. `names` is none if he wrote no names, and then `year` may bring them.
+pub data Change { reference: Int, printed: Label, names: Replacement?, year: Replacement }
+
+pub data OpenQuery {}
+
+// Returns a change for each of `found`, or none for one that the editor has dismissed.
+pub fn plan(
+  chapter: Chapter,
+  found: [Citation],
+  bibliography: Bibliography,
+  style: Style,
+) -> List<Change?> {
+  claim succeeds == every citation in found { chapter.reading(citation) is not :open(_) }
+  claim if succeeds { result.size == found.size }
+  claim if succeeds {
+    every at, planned in result {
+      is_right(planned, chapter, found[..at], found[at], bibliography, style)
+    }
+  }
+
+  authors_by_id = Map.of(chapter.references, listed => (listed.id, listed.reference.authors))
+  var planned = List<Change?>(), last_year: Size = 0
+
+  // The reference whose names a reader would take a year without any to have.
+  var in_force: Int? = none
+  var families = ""  // as they were last written
+  for at, citation in found {
+    invariant planned.size == at and in_force == cited_last(chapter, found[..at])
+    invariant every i, each in planned {
+      is_right(each, chapter, found[..i], found[i], bibliography, style)
+    }
+
+    if citation.names is not :continued {
+      in_force = none
+      families = ""
+    }
+
+    id = match chapter.reading(citation) {
+      :cites(cited) => cited
+      :not_a_citation => {
+        planned.push(none)
+        continue
+      }
+      :open(_) => fail OpenQuery {}
+    }
+
+    label = bibliography.label_for(id)
+    authors = authors_by_id.get(id) else panic("a chapter cites its own references")
+    var names: Replacement? = none
+    cited_names = citation.names_for(id)
+    if cited_names is :written(written) {
+      families = written_name(chapter.text, written, style).family
+    }
+
+    var printed = prefixes.kept_in(label, families, authors, style)
+    if cited_names is :written(written) {
+      is_same_author = written.given is not none and label.has_first_author(authors, style)
+      names = new_names(chapter.text, written, edit printed, is_same_author, last_year, style)
+    }
+
+    has_names = names is not none
+      or (in_force is some(last) and bibliography.label_for(last).names() == label.names())
+    year = Replacement {
+      start: citation.date.start,
+      end: citation.date.end,
+      text: if has_names { label.date.text() } else { printed.text() },
+    }
+
+    planned.push(Change { reference: id, printed, names, year })
+    in_force = id
+    last_year = citation.date.start
+  }
+
+  planned
+}
+
+// What has to become of a citation that comes after the `earlier` ones.
+pub spec fn is_right(
+  planned: Change?,
+  chapter: Chapter,
+  earlier: [Citation],
+  citation: Citation,
+  bibliography: Bibliography,
+  style: Style,
+) -> Bool {
+  :cites(id) = chapter.reading(citation) else return planned is none
+  change = planned else return false
+  label = bibliography.label_for(id)
+  follows_its_names = citation.names is :continued
+    and cited_last(chapter, earlier) is some(last)
+    and bibliography.label_for(last).names() == label.names()
+
+  change.reference == id
+    and (change.year.start, change.year.end) == (citation.date.start, citation.date.end)
+    and prefixes.is_kept_in(change.printed, label, style)
+    and if citation.names_for(id) is :written(written) {
+      change.names is some(names)
+        and spans_names(names, written)
+        and prints_names(names.text, change.printed)
+        and change.year.text == label.date.text()
+    } else {
+      change.names is none
+        and change.year.text
+          == if follows_its_names { label.date.text() } else { change.printed.text() }
+    }
+}
+
+// The reference that was cited last, if only further years that were dismissed have come since.
+spec fn cited_last(chapter: Chapter, citations: [Citation]) -> Int? {
+  last = citations.last() else return none
+  if chapter.reading(last) is :cites(id) { return id }
+  if last.names is :continued { cited_last(chapter, citations[..citations.size - 1]) } else { none }
+}
+
+spec fn prints_names(text: Str, label: Label) -> Bool {
+  text == label.names()
+    or text == label.names() + " "
+    or text == capitalized(label.names())
+    or text == capitalized(label.names()) + " "
+}
+
+spec fn spans_names(names: Replacement, written: Written) -> Bool {
+  (names.start == written.families.start or names.start == written.given?.start)
+    and names.end == (written.given_after?.end else written.families.end)
+}
+
+// The family names as they were written, with the prefix of "(Jabarti, A. al- 1880)".
+fn written_name(text: Str, written: Written, style: Style) -> FiledName {
+  given = if written.given_after is some(span) { between(text, span.start, span.end) } else { "" }
+  style.filed(between(text, written.families.start, written.families.end), given)
+}
+
+// A given name before the family names stays, unless the label has its own or begins with another
+// author. One after them always gives way. The label's own takes any prefix that was written on it.
+fn new_names(
+  text: Str,
+  written: Written,
+  edit label: Label,
+  is_same_author: Bool,
+  since: Size,
+  style: Style,
+) -> Replacement {
+  claim spans_names(result, written) and prints_names(result.text, label)
+  claim label == Label { ..old label, given: label.given }
+  claim prefixes.is_prefixed(label.given, old label.given, style)
+
+  var start = written.families.start, replaced_given = written_name(text, written, style).given
+  if written.given is some(given) and not (is_same_author and label.given.is_empty()) {
+    name = between(text, given.start, start)
+    is_repeated = words.fold(label.given).starts_with(words.fold(name))
+    if is_repeated or not given.may_be_prose {
+      start = given.start
+      replaced_given = name
+    }
+  }
+
+  if style.key(label.given).starts_with(style.key(replaced_given)) {
+    label.given = style.with_prefix_of(replaced_given, label.given)
+  }
+
+  end = written.given_after?.end else written.families.end
+  var names = label.names()
+  if needs_capital(names, text, Span { start, end }, since) { names = capitalized(names) }
+
+  // In "(Said, E.1978)", only the initial's full stop kept the name apart from its year.
+  if written.given_after is not none
+      and not words.fold(between(text, end, text.size).first_bytes(1)).is_empty() {
+    names.add(" ")
+  }
+
+  Replacement { start, end, text: names }
+}
+
+// "Al-Jabarti" keeps its capital at the start of a sentence, though the bibliography has
+// "al-Jabarti". `since` is the start of the text, or of the last year that was rewritten.
+fn needs_capital(names: Str, text: Str, replaced: Span, since: Size) -> Bool {
+  prose.has_capital(first_letter(between(text, replaced.start, replaced.end)).1)
+    and not prose.has_capital(first_letter(names).1)
+    and sentences.starts_after(words.tokens(between(text, since, replaced.start)))
+}
+
+fn capitalized(names: Str) -> Text {
+  (ayn, letter) = first_letter(names)
+  ayn + unicode.upper(letter) + names.trim_prefix(ayn + letter)
+}
+
+// Returns it with any ayn that comes before it.
+fn first_letter(names: Str) -> (Str, Str) {
+  (ayn, rest) = unicode.split_prefix_where(names, words.is_ayn)
+  (ayn, unicode.first_graphemes(rest, 1))
+}
