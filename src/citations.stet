@@ -400,6 +400,15 @@ fn Reader.rival(self, place: Place, names: [Token], known: [Int]) -> Rival? {
 
 // Returns the references of this year, or just the one that has this letter.
 fn narrowed(citables: [Citable], date: Date) -> (List<Int>, Doubt?) {
+  // There's a doubt unless one reference has just this date. If the date has no letter, no other
+  // may have its year.
+  claim if result.1 is none {
+    citables.filter(citable => citable.date == date).map(citable => citable.id) == result.0
+      and result.0.size == 1
+      and (not date.letter.is_empty()
+        or citables.count(citable => citable.date.year == date.year) == 1)
+  }
+
   in_year = citables.filter(citable => citable.date.year == date.year)
   exact = in_year.filter(citable => citable.date.letter == date.letter)
   if in_year.is_empty() or date.cites_several() { return ([], :not_listed) }

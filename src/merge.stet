@@ -10,14 +10,29 @@ pub data Merge { bibliography: List<Entry>, chapters: Map<Int, Revised> }
 pub type Unfinished = proposal(Int) | query_in_chapter(Int)
 
 pub fn merge(draft: Draft) -> Merge {
+  claim succeeds == draft.is_settled()
+  claim if succeeds { result.bibliography == draft.bibliography().entries }
   claim if succeeds {
-    every ids in duplicates.find(draft.references(), draft.style).proposals {
-      draft.rulings.cover(ids)
-    }
+    every number: Int { result.chapters.has(number) == draft.chapters.has(number) }
   }
 
   claim if succeeds {
-    every number, _ in draft.chapters { result.chapters.has(number) }
+    every number, chapter in draft.chapters {
+      rewrite.revise(chapter, draft.bibliography(), draft.style) returns revised
+        and result.chapters.get(number) == revised
+    }
+  }
+
+  // Whoever looks a citation's label up finds one entry, and it's for the reference that was cited.
+  claim if succeeds {
+    every _, chapter in result.chapters {
+      every citation in chapter.citations {
+        any entry in result.bibliography { entry.label == citation.label }
+          and every entry in result.bibliography {
+            (entry.label == citation.label) == entry.references.has(citation.reference)
+          }
+      }
+    }
   }
 
   for ids in duplicates.find(draft.references(), draft.style).proposals {
@@ -27,6 +42,20 @@ pub fn merge(draft: Draft) -> Merge {
   bibliography = draft.bibliography()
   var chapters = Map<Int, Revised>()
   for number, chapter in draft.chapters {
+    invariant every done, was in draft.chapters {
+      _rest.has(done)
+        or (rewrite.revise(was, bibliography, draft.style) returns revised
+          and chapters.get(done) == revised)
+    }
+
+    invariant every _, revised in chapters {
+      every citation in revised.citations {
+        any entry in bibliography.entries {
+          entry.references.has(citation.reference) and entry.label == citation.label
+        }
+      }
+    }
+
     chapters[number] = rewrite.revise(chapter, bibliography, draft.style) catch _ {
       fail Unfinished.query_in_chapter(number)
     }

@@ -27,7 +27,17 @@ pub fn Draft.references(self) -> List<Listed> {
   references
 }
 
-pub fn Draft.bibliography(self) -> Bibliography { Bibliography(@references(), @rulings, @style) }
+pub fn Draft.bibliography(self) -> Bibliography {
+  claim result.is_from(@references(), @rulings)
+
+  Bibliography(@references(), @rulings, @style)
+}
+
+// Every proposal has a ruling, and every query an answer.
+pub spec fn Draft.is_settled(self) -> Bool {
+  every ids in duplicates.find(@references(), @style).proposals { @rulings.cover(ids) }
+    and every _, chapter in @chapters { chapter.is_answered(@style) }
+}
 
 pub data Located { id: Int, chapter: Int, reference: Reference }
 pub data Comparison { is_ruled: Bool, differences: List<Aspect>, references: List<Located> }
@@ -45,16 +55,10 @@ pub data Review {
 pub Review is Json
 
 pub fn Draft.review(self) -> Review {
-  var located = Map<Int, Located>()
-  for number, chapter in @chapters {
-    for listed in chapter.references {
-      located[listed.id] = Located { id: listed.id, chapter: number, reference: listed.reference }
-    }
-  }
+  claim result.is_ready == @is_settled()
+  claim result.revision == @revision and result.bibliography == @bibliography().entries
 
-  var shown = List<ShownCitation>()
-  for number, chapter in @chapters { shown.append(citations_in(number, chapter, @style)) }
-
+  (located, shown) = (@located(), @citations())
   cited = Set.of(shown.filter_map(citation => citation.reference))
   findings = duplicates.find(@references(), @style)
   proposals = findings.proposals.map(ids => @compare(ids, located))
@@ -70,7 +74,30 @@ pub fn Draft.review(self) -> Review {
   }
 }
 
+fn Draft.located(self) -> Map<Int, Located> {
+  var located = Map<Int, Located>()
+  for number, chapter in @chapters {
+    for listed in chapter.references {
+      located[listed.id] = Located { id: listed.id, chapter: number, reference: listed.reference }
+    }
+  }
+
+  located
+}
+
+fn Draft.citations(self) -> List<ShownCitation> {
+  claim result.all(shown => shown.doubt is none)
+    == every _, chapter in @chapters { chapter.is_answered(@style) }
+
+  var shown = List<ShownCitation>()
+  for number, chapter in @chapters { shown.append(citations_in(number, chapter, @style)) }
+
+  shown
+}
+
 fn Draft.compare(self, ids: [Int], located: Map<Int, Located>) -> Comparison {
+  claim result.is_ruled == @rulings.cover(ids)
+
   references: List<Located> =
     ids.map(id => located.get(id) else panic("a finding names the volume's references"))
   Comparison {
@@ -97,6 +124,18 @@ pub ShownCitation is Json
 const context_bytes = 60
 
 pub fn citations_in(number: Int, chapter: Chapter, style: Style) -> List<ShownCitation> {
+  claim result.size == chapter.citations(style).size
+  claim result.all(shown => shown.doubt is none) == chapter.is_answered(style)
+
+  // She's shown just what the merge will take each citation to be.
+  claim every at, citation in chapter.citations(style) {
+    result[at].at == citation.date.start and match chapter.reading(citation) {
+      :cites(id) => result[at].doubt is none and result[at].reference == id
+      :not_a_citation => result[at].doubt is none and result[at].reference is none
+      :open(doubt) => result[at].doubt == doubt
+    }
+  }
+
   chapter.citations(style).map(citation => {
     (text, start, end) = (chapter.text[..], citation.start(), citation.date.end)
     (before, after) = (between(text, 0, start), between(text, end, text.size))

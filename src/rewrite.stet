@@ -14,8 +14,7 @@ pub data Revised { title: Text, author: Text, text: Text, citations: List<Rewrit
 pub Revised is Json
 
 pub fn revise(chapter: Chapter, bibliography: Bibliography, style: Style) -> Revised {
-  claim succeeds
-    == every citation in chapter.citations(style) { chapter.reading(citation) is not :open(_) }
+  claim succeeds == chapter.is_answered(style)
 
   // The text has the planned changes, and no others.
   claim if succeeds {

@@ -32,6 +32,11 @@ pub fn Chapter.reading(self, citation: Citation) -> Reading {
   answers.reading(citation, @answers.get(citation.date.start))
 }
 
+// It has no open query.
+pub spec fn Chapter.is_answered(self, style: Style) -> Bool {
+  every citation in @citations(style) { @reading(citation) is not :open(_) }
+}
+
 // Chapters are rows of their own, since they're large. This has their totals, for the quotas.
 pub data Volume {
   title: Title,
