@@ -42,6 +42,11 @@ pub fn Viewer.open<T: Copy + Owned>(self, stored: Private<T>) -> T {
   row
 }
 
+// For the rules, which can't fail. It's none if there's no row, or it's another press's.
+pub fn Viewer.peek<T: Copy + Owned, R>(self, stored: Private<T>?, field: fn(T) -> R) -> R? {
+  field(try (try stored).read(@reader))
+}
+
 pub fn Viewer.volume(self, state: State, id: Str) -> Volume {
   @open(error.found(state.volumes.get(@key(id))))
 }

@@ -4,14 +4,18 @@ import ./duplicates
 import ./review { Draft }
 import ./rewrite { Revised }
 
-pub data Merge { bibliography: List<Entry>, chapters: Map<Int, Revised> }
+// `revision` is that of the draft which it was made from.
+pub data Merge { revision: Int, bibliography: List<Entry>, chapters: Map<Int, Revised> }
 
 // What's still waiting for the editor.
 pub type Unfinished = proposal(Int) | query_in_chapter(Int)
 
 pub fn merge(draft: Draft) -> Merge {
   claim succeeds == draft.is_settled()
-  claim if succeeds { result.bibliography == draft.bibliography().entries }
+  claim if succeeds {
+    result.revision == draft.revision and result.bibliography == draft.bibliography().entries
+  }
+
   claim if succeeds {
     every number: Int { result.chapters.has(number) == draft.chapters.has(number) }
   }
@@ -61,5 +65,5 @@ pub fn merge(draft: Draft) -> Merge {
     }
   }
 
-  Merge { bibliography: bibliography.entries, chapters }
+  Merge { revision: draft.revision, bibliography: bibliography.entries, chapters }
 }

@@ -4,6 +4,7 @@ import json { Json }
 import server/private_rows { Private }
 import server/saved_state { Tx }
 import server/store
+import ./access { Viewer }
 import ./bibliography { Entry }
 import ./rewrite { Revised }
 import ./style { Sheet }
@@ -89,6 +90,42 @@ pub State is saved_state.Stored {
       tx.keeps_rule("nothing in a volume changes while it stays committed", commits_hold)
     proved require kept_commits_hold
 
+    // With these two, a revision stands for one state of a volume and the style, so a merge that
+    // was worked out at an earlier one can't be saved.
+    viewer = access.writer_for(tx)
+    revisions_rise = volumes.all_changes(
+      before.volumes,
+      (key, _, _) => counts_change(viewer, before, after, key),
+    )
+      and chapters.all_changes(
+        before.chapters,
+        (key, _, _) => counts_change(viewer, before, after, (key.0, key.1)),
+      )
+      and merges.all_changes(
+        before.merges,
+        (key, _, row) => row is not none or counts_change(viewer, before, after, key),
+      )
+      and sheets.all_changes(before.sheets, (key, _, row) => if row is none {
+        volumes.count_under(key) == 0
+      } else {
+        style_changes(viewer, after) > style_changes(viewer, before)
+      })
+
+    kept_revisions_rise =
+      tx.keeps_rule("each edit or reopening raises the revision", revisions_rise)
+    proved require kept_revisions_rise
+
+    commits_are_current = merges.all_changes(
+      before.merges,
+      (key, _, row) => row is none
+        or (viewer.peek(row, committed => committed.revision) is some(saved)
+          and revision(viewer, before, key) == saved
+          and revision(viewer, after, key) == saved),
+    )
+    kept_commits_are_current =
+      tx.keeps_rule("a merge is saved only at the volume's revision", commits_are_current)
+    proved require kept_commits_are_current
+
     tx.guard_rule(
       "a press has at most 500 volumes",
       volumes.count_under(press) <= max_volumes,
@@ -104,4 +141,23 @@ fn is_own(press: Str, filed_under: Str, owner: Str?) -> Bool {
 
 fn may_change(before: State, after: State, volume_key: (Text, Text)) -> Bool {
   not (before.merges.has(volume_key) and after.merges.has(volume_key))
+}
+
+// Whether the volume's count of changes rises, unless it's being added or deleted.
+fn counts_change(viewer: Viewer, before: State, after: State, volume_key: (Text, Text)) -> Bool {
+  was = volume_changes(viewer, before, volume_key) else return true
+  now = volume_changes(viewer, after, volume_key) else return true
+  now > was
+}
+
+fn volume_changes(viewer: Viewer, state: State, volume_key: (Text, Text)) -> Int? {
+  viewer.peek(state.volumes.get(volume_key), volume => volume.changes)
+}
+
+fn style_changes(viewer: Viewer, state: State) -> Int {
+  viewer.peek(state.sheets.get(viewer.press()), saved => saved.changes) else 0
+}
+
+fn revision(viewer: Viewer, state: State, volume_key: (Text, Text)) -> i128? {
+  i128(try volume_changes(viewer, state, volume_key)) + style_changes(viewer, state)
 }

@@ -55,7 +55,7 @@ pub fn Volume.receive(edit self, manuscript: Manuscript, earlier: Chapter?) -> C
   }
 
   claim result.answers.is_empty() or (earlier is some(same) and same.text == result.text)
-  claim result.text == manuscript.text
+  claim result.text == manuscript.text and @changes == old @changes + 1
   claim result.references.map(listed => listed.reference) == manuscript.references
 
   var before = List<Listed>()

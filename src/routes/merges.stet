@@ -4,10 +4,10 @@ import json { Json }
 import server/http { Created, Reply, Request, Response, SignedIn }
 import server/private_rows { Private }
 import server/verbs { Verbs }
-import /src/access
+import /src/access { Viewer }
 import /src/merge { Merge, Unfinished }
 import /src/rewrite { Revised }
-import /src/state { Committed, database }
+import /src/state { Committed, State, database }
 import /src/volume { ChapterNumber }
 
 pub fn add_routes(edit router: http.Router<Text>) {
@@ -38,31 +38,58 @@ fn commit(caller: SignedIn<Text>, request: Request, id: Str, approval: Approval)
   })
 
   database.write(request, caller, (state, tx) => {
-    viewer = access.writer_for(tx)
-    _ = viewer.volume_to_edit(state, id)
-    merged = prepared else fail stale()
-    if viewer.revision(state, id) != approval.revision { fail stale() }
-
-    for number, chapter in merged.chapters {
-      state.revised.put(viewer.chapter_key(id, number), Private(viewer.press(), chapter))
-    }
-
-    committed = Committed {
-      revision: approval.revision,
-      committed_at: tx.now,
-      chapters: merged.chapters.keys(),
-      bibliography: merged.bibliography,
-    }
-
-    receipt = Receipt {
-      revision: approval.revision,
-      entry_count: merged.bibliography.size,
-      chapters: committed.chapters,
-    }
-
-    state.merges.insert(viewer.key(id), Private(viewer.press(), committed))
-    Created(receipt).respond()
+    Created(save(edit state, access.writer_for(tx), id, approval, prepared, tx.now)).respond()
   })
+}
+
+fn save(
+  edit state: State,
+  viewer: Viewer,
+  id: Str,
+  approval: Approval,
+  prepared: Merge?,
+  now: Moment,
+) -> Receipt {
+  // What she approved, what was merged and what's stored are all one revision.
+  claim if succeeds {
+    prepared?.revision == approval.revision and viewer.revision(old state, id) == approval.revision
+  }
+
+  claim if succeeds {
+    prepared is some(merged)
+      and viewer.peek(state.merges.row(viewer.key(id)), committed => committed.bibliography)
+        == merged.bibliography
+      and every number, chapter in merged.chapters {
+        viewer.peek(state.revised.row(viewer.chapter_key(id, number)), revised => revised)
+          == chapter
+      }
+  }
+
+  _ = viewer.volume_to_edit(state, id)
+  merged = prepared else fail stale()
+  if merged.revision != approval.revision or viewer.revision(state, id) != approval.revision {
+    fail stale()
+  }
+
+  for number, chapter in merged.chapters {
+    state.revised.put(viewer.chapter_key(id, number), Private(viewer.press(), chapter))
+  }
+
+  committed = Committed {
+    revision: merged.revision,
+    committed_at: now,
+    chapters: merged.chapters.keys(),
+    bibliography: merged.bibliography,
+  }
+
+  receipt = Receipt {
+    revision: merged.revision,
+    entry_count: merged.bibliography.size,
+    chapters: committed.chapters,
+  }
+
+  state.merges.insert(viewer.key(id), Private(viewer.press(), committed))
+  receipt
 }
 
 fn stale() -> error.Error {
