@@ -137,6 +137,29 @@ test "of two commits and a new ruling at once, just one succeeds" {
   })
 }
 
+test "a change that races with a commit is never in the book" {
+  which = each(0..5)
+  with_server(() => {
+    ann = sign_up("ann")
+    volume = ready_volume(ann)
+    approved = approval(ann, volume)
+    replies = simulate(only: [], () => tasks.map_index(2, i => {
+      if i == 0 { ann.post("{volume}/merge", approved) } else { change(ann, volume, which) }
+    }))
+
+    if replies[0].status() == 201 {
+      expect_merged(ann, volume)
+      expect ann.get("{volume}/merge").json_at("chapters") == "[1,2]"
+
+      // Only the style can still change, since it's the whole press's.
+      expect replies[1].status() == if which == 4 { 204 } else { 409 }
+    } else {
+      expect replies[0].text_at("error") == "stale_revision" and replies[1].status() is 200 | 204
+      expect ann.get("{volume}/merge").status() == 404
+    }
+  })
+}
+
 test "whatever fails, a merge is saved whole or not at all, and a retry finishes it" {
   with_server(() => {
     ann = sign_up("ann")
