@@ -10,7 +10,7 @@ import ./rewrite { Revised }
 import ./rulings { Ruling }
 import ./samples { book, house }
 import ./volume { Chapter, Volume }
-import ./writer { Plan, Team, Written, Year, is_family }
+import ./writer { Plan, Team, Truth, Written, Year, is_family }
 import ./words
 
 // A chapter, and the ids that its references were given.
@@ -86,6 +86,40 @@ fn split(label: Str) -> (Str, Str) {
   (names, year else panic("a label has a year"))
 }
 
+// Entries go by authors without their prefixes, then by year, and then by title.
+fn expect_sorted(entries: [Entry], works: [Truth]) {
+  keys = entries.map(entry => {
+    work = works.first_where(each => entry.text.contains(each.mark()))
+      else panic("each entry has a mark")
+    authors = entry.text.cut_text(". {work.year.text}").0
+    (authors.trim_prefix("al-").first_bytes(1), authors, work.year.text[..], work.title.name)
+  })
+
+  for i, key in keys {
+    for earlier in keys[..i] {
+      expect earlier.0 <= key.0 and (earlier.1 != key.1 or earlier <= key)
+    }
+  }
+}
+
+// Labels that share their names and year have letters from a, in order, and no other has one.
+fn expect_letters(entries: [Entry]) {
+  for stem, alike in entries.group_by(entry => without_letter(entry.label)) {
+    for at, entry in alike {
+      letter = entry.label.trim_prefix(stem).trim_prefix("-")
+      expect letter == if alike.size == 1 { "" } else { "{Char(u8(97 + at))}" }
+    }
+  }
+}
+
+fn without_letter(label: Str) -> Text {
+  if label[label.size - 1].is_letter() {
+    label.first_bytes(label.size - 1).trim_suffix("-")
+  } else {
+    label
+  }
+}
+
 // The editor has merged the references that are one work, and answered nothing.
 fn ruled_draft(written: [Written]) -> (Draft, List<Sent>) {
   var volume = Volume { title: "A Book" }, chapters = Map<Int, Chapter>(), sent = List<Sent>()
@@ -123,6 +157,8 @@ fn expect_book(plans: [Plan]) {
   marks = Set.of(sent.flat_map(each => each.written.works.map(work => work.mark())))
   expect merged.bibliography.size == marks.size and merged.chapters.size == plans.size
   expect_labels_lead_to_entries(merged.bibliography)
+  expect_sorted(merged.bibliography, sent.flat_map(each => each.written.works))
+  expect_letters(merged.bibliography)
   for number, revised in merged.chapters {
     expect_revised(sent[number], revised, merged.bibliography)
   }
