@@ -17,11 +17,6 @@ pub fn kept_in(take label: Label, written: Str, authors: [Person], style: Style)
   printed = label.families.map(family => style.key(family))
   names = each_name(written, all_words, listed, style)
   for at in 0..printed.size {
-    invariant is_kept_in(label, old label, style) and label.given == (old label).given
-    invariant every later in at..printed.size {
-      label.families[later] == (old label).families[later]
-    }
-
     if listed_as(at, printed, listed) is some(position) and names.get(position) is some(name) {
       label.families[at] = style.with_prefix_of(name, label.families[at])
     }

@@ -9,6 +9,7 @@ pub fn splice(text: Str, replacements: [Replacement]) -> Text {
 
   var spliced = "", copied: Size = 0
   for at, replacement in replacements {
+    // All of the old text before `copied` has been kept or replaced.
     invariant copied == end_of(replacements[..at])
     invariant spliced.bytes == up_to(text.bytes, replacements[..at])
 
