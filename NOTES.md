@@ -7,6 +7,9 @@
 - **Should she be asked about "Taha Husayn (1926)" where the list has only "T."?** "Taha" can't be told
   from "Tellingly", so for now it stays. If a namesake makes the label "T. Husayn", the text reads
   "Taha T. Husayn (1926)".
+- **Should a merge lapse if the style later tells its translators or editors apart?** She may have
+  merged two references while the style took their translators for one person. For now they stay
+  merged if that equivalent is removed, though she never said `across_editions`.
 
 ## Rules that must always hold
 1. Every rewritten citation identifies exactly one entry in the bibliography.

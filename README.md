@@ -108,25 +108,50 @@ has up to 500 volumes and 250 MB of chapters.
 
 ## What's proved, and what's tested
 
-Proved:
+A proof covers the requests that finish. One that panics or passes a limit fails, and saves nothing.
+
+Proved of the bibliography:
+- Each reference is in exactly one entry. Two share an entry exactly if they've been merged, and only
+  the route for rulings can merge them. That no two references get one id is only tested.
 - A ruling changes only the references that it names, and merges different editions only with
   `across_editions`. Merges never chain. Telling editions apart is only tested.
+- An entry is printed from the reference that the editor kept, and its label is made from the same
+  work's family names and year. Respelling, printing and sorting are only tested.
+- No two entries have the same label. A label has a letter exactly if it clashes with another. Deciding
+  which names clash, adding given names and the order of the letters are only tested.
+
+Proved of the citations that are found. Finding them, with their candidates and doubts, is only tested,
+and so is that what's found as names or a year is never a page or prose:
 - A citation in doubt is taken to cite a reference only if the editor chose that one from its
-  candidates. Finding citations, their candidates and their doubts is only tested.
-- A merge succeeds only if every proposal has a ruling. Finding the proposals is only tested.
-- Labels that clash are numbered differently, different numbers make different letters, and a label
-  that doesn't clash has none. Deciding which clash, and adding the letters to them, is only tested.
-- Rewriting copies exactly all the text outside the spans that it replaces. That those spans are just
-  names and years, and never a page, is only tested.
+  candidates. No answer outlasts a change to its chapter's text.
+- Each citation gets the year and letter of its own reference's entry, and that entry's names. A year
+  goes without names only if it continues a citation that has the same ones. The names may be given a
+  prefix or a capital, and those two steps are only tested, as is which given name stays before them.
+- Only the spans that were found as names or a year are replaced, and all other text is copied exactly.
+  What the editor has dismissed is left alone.
+- Each label in a revised chapter's list of citations is that of exactly one entry, which has the
+  reference that was cited.
+
+Proved of a commit:
+- A merge succeeds exactly if the review says `is_ready`, which is when every proposal has a ruling and
+  no query is open. Its bibliography is the review's. Finding the proposals is only tested.
+- No route edits or reopens a volume, or changes the style, without raising the revision, and none
+  saves a merge at any revision but the current one. A commit saves the bibliography and chapters that
+  were merged at the revision which the editor approved. This trusts that a volume's id is never used
+  again. Reading a volume's chapters from the store, and serving the saved book, are only tested.
 - No route changes another press's rows, or a volume that stays committed, and a row's contents are
   opened only for the press that owns it. This trusts sign-in and the store.
 
-Checked on every call: no two entries have the same label.
+Checked on every change: the quotas.
 
-Only tested, besides those jobs: that each rewritten citation leads to the work that was cited (on
-generated books, and on the largest volume), sorting, respelling and printing, that no prefix is
-dropped or doubled, where a capital is kept, that no author is named twice in a citation, that an open
-query or a stale review stops a commit, and that a commit survives crashes and races.
+Only tested, besides those jobs: that no prefix is dropped or doubled, that no author is named twice in
+a citation, that rulings and answers outlast reopening, and that a commit survives crashes and races.
+These tests check that a citation leads to the work that its author meant:
+- src/books.tests draws books with coauthors, namesakes, further years, pages that look like years,
+  queries and works that aren't listed.
+- src/editing.tests follows such a book on the server, through resending, ruling, answering, changing
+  the style, committing and reopening, and reads what comes out.
+- src/merge.tests draws longer and plainer books, and test/largest_volume.py has the largest.
 
 ## The code
 
@@ -139,5 +164,5 @@ them. The rest is pure:
 | What's stored | reference, volume, rulings, answers |
 | Duplicates | editions, duplicates |
 | The bibliography | work, labels, printing, bibliography |
-| Citations | prose, mentions, citations, prefixes, sentences, rewrite, splice |
+| Citations | prose, mentions, citations, prefixes, sentences, changes, rewrite, splice |
 | A whole volume | review, merge |
