@@ -117,8 +117,8 @@ Proved of the bibliography:
   `across_editions`. Merges never chain. Telling editions apart is only tested.
 - An entry is printed from the reference that the editor kept, and its label is made from the same
   work's family names and year. Respelling, printing and sorting are only tested.
-- No two entries have the same label. A label has a letter exactly if it clashes with another. Deciding
-  which names clash, adding given names and the order of the letters are only tested.
+- No two entries have the same label. The step that adds letters gives them to just the labels that
+  clash. Deciding which names clash, adding given names and the letters' order are only tested.
 
 Proved of the citations that are found. Finding them, with their candidates and doubts, is only tested,
 and so is that what's found as names or a year is never a page or prose:
@@ -142,7 +142,7 @@ Proved of a commit:
 - No route changes another press's rows, or a volume that stays committed, and a row's contents are
   opened only for the press that owns it. This trusts sign-in and the store.
 
-Checked on every change: the quotas.
+Checked at run time: the quotas.
 
 Only tested, besides those jobs: that no prefix is dropped or doubled, that no author is named twice in
 a citation, that rulings and answers outlast reopening, and that a commit survives crashes and races.

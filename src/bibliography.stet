@@ -37,6 +37,7 @@ pub fn Bibliography.new(references: [Listed], rulings: Rulings, style: Style) ->
       printed.cited_as == entry.references
         and result.labels.get(printed.id) is some(label)
         and label.is_for(printed)
+        and label.date.year == printed.reference.date().year
         and entry.text == printing.entry(printed, label.date)
     }
   }
