@@ -55,6 +55,10 @@
   before it, unless the label has its own or begins with another author.
 - In "(Said, Amin 1978)", if the editor chooses a work by Amin, "Said," stays. She's also asked about
   "Said, E." after what may be a coauthor, as in "(Allen, R. and Said, E. 1978)".
+- She's asked (`more_names`) if the names may be just the end of a joint work's of that year, whose
+  first author stands within some 25 words, as in "(Said/Amin 1978)". To cite that work, she corrects
+  the chapter. She's also asked if a given name rules out a namesake and another name comes before it.
+- Two names aren't read as coauthors across a full stop or ", and", as in "by Said, and Amin (1978)".
 - A year by itself gets its names when it's rewritten, unless it follows a citation with those names.
   A name stands in "the same brackets" as a year in inner ones too, as in "(Said, *Orientalism*
   [1978])", and what the editor has dismissed doesn't count as a citation between them.

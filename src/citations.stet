@@ -326,11 +326,11 @@ fn Reader.named(self, place: Place, names: [Token], mention: Mention) -> Citatio
   given = givens.filter_map(each => each).min_by(each => (not each.is_sure, each.start))
 
   // A given name rules out namesakes only if it's sure to be one.
-  var citables = List<Citable>()
+  var citables = List<Citable>(), fitting = Set<Int>()
   for at, citable in in_year {
-    if given?.is_sure != true or givens[at] is not none or citable.given.is_blank() {
-      citables.push(citable)
-    }
+    fits = given is none or givens[at] is not none or citable.given.is_blank()
+    if fits { fitting.add(citable.id) }
+    if fits or given?.is_sure != true { citables.push(citable) }
   }
 
   (candidates, doubt) = narrowed(citables, place.date)
@@ -338,8 +338,10 @@ fn Reader.named(self, place: Place, names: [Token], mention: Mention) -> Citatio
   if candidates.is_empty() and (is_after_month or place.is_period()) { return none }
 
   before_names = before.filter(token => token.end <= (given?.start else mention.start))
-  has_more_names =
-    mentions.has_coauthor(before_names) or (given is none and mentions.has_more_of_name(before))
+  has_more_names = not candidates.any(id => fitting.has(id))
+    or mentions.has_coauthor(before_names)
+    or @index.may_end_joint_work(before, mention, place.date.year)
+    or ((given is none or citables.size < in_year.size) and mentions.has_more_of_name(before_names))
   doubt_of_names: Doubt? = if has_more_names {
     :more_names
   } else if is_after_month {
@@ -374,8 +376,9 @@ fn Reader.named_inverted(
     given_after: Span { start: inverted.given_start, end: inverted.given_end },
   }
 
-  is_plain =
-    candidates.any(id => inverted.plain.has(id)) and not mentions.has_inverted_coauthor(before)
+  is_plain = candidates.any(id => inverted.plain.has(id))
+    and not mentions.has_inverted_coauthor(before)
+    and not @index.may_end_joint_work(before, family, place.date.year)
   citation = Citation {
     names: :written(written),
     date: place.span,

@@ -7,9 +7,17 @@ import ./words { Token }
 
 const max_name_words = 24
 const max_given_words = 6
+const near_tokens = 60  // about 25 words
 
 // One way to cite a reference, such as "Said and Amin" or "Said et al.".
-pub data Citable { id: Int, families: Text, given: Text, date: Date, is_sole: Bool }
+pub data Citable {
+  id: Int,
+  families: Text,
+  first_family: Text,
+  given: Text,
+  date: Date,
+  is_sole: Bool,
+}
 
 pub type NameIndex {
   style: Style,
@@ -18,6 +26,7 @@ pub type NameIndex {
   family_words: Set<Text> = Set(),                 // of the first family names
   givens_by_family: Map<Text, Set<Text>> = Map(),  // of all the authors, as keys
   titles: Map<Int, Text> = Map(),
+  by_coauthor: Map<(Text, Text), Set<Int>> = Map(),  // by a later author's key, and the year
 }
 
 pub fn NameIndex.new(references: [Listed], style: Style) -> NameIndex {
@@ -27,6 +36,7 @@ pub fn NameIndex.new(references: [Listed], style: Style) -> NameIndex {
     first = Citable {
       id: listed.id,
       families: authors[0].family,
+      first_family: authors[0].family,
       given: authors[0].given,
       date: listed.reference.date(),
       is_sole: authors.size == 1,
@@ -39,6 +49,11 @@ pub fn NameIndex.new(references: [Listed], style: Style) -> NameIndex {
     for author in authors {
       index.givens_by_family.get_or_insert(style.key(author.family), Set())
         .add(style.key(author.given))
+    }
+
+    for author in authors[1..] {
+      index.by_coauthor.get_or_insert((style.key(author.family), first.date.year), Set())
+        .add(listed.id)
     }
 
     index.titles[listed.id] = listed.reference.title
@@ -81,6 +96,13 @@ pub fn NameIndex.first_authors_in(self, tokens: [Token]) -> List<Int> {
   ids
 }
 
+// Whether `mention` may be just the end of a joint work's names, which `before` has the first of.
+// Authors are joined in too many ways to list, as in "Said/Amin" and "Said, E., with S. Amin".
+pub fn NameIndex.may_end_joint_work(self, before: [Token], mention: Mention, year: Str) -> Bool {
+  joint = @by_coauthor.get((@style.key(mention.citables[0].first_family), year)) else return false
+  @first_authors_in(before.last_items(near_tokens)).any(id => joint.has(id))
+}
+
 // Finds the longest of these names that `tokens` end with, so "Abu Zayd" is never read as "Zayd".
 fn NameIndex.ending(self, tokens: [Token], by_key: Map<Text, List<Citable>>) -> Mention? {
   window = tokens[start_of_names(tokens, max_name_words)..]
@@ -95,10 +117,28 @@ fn NameIndex.ending(self, tokens: [Token], by_key: Map<Text, List<Citable>>) -> 
       continue
     }
 
+    if has_break(written, listed) { continue }
     return trimmed(written, citables)
   }
 
   none
+}
+
+// Whether a sentence or a clause may end among the `written` names, as in "Said. And Amin" and
+// "Said, and Amin", where the `listed` ones have no such sign.
+fn has_break(written: [Token], listed: Str) -> Bool {
+  for at, token in written {
+    [space, next, ..] = written[at + 1..] else break
+    is_break = match token.text {
+      "." => not ends_in(written[..at], prose.is_initial)
+      "," => prose.is_and(next)
+      else => false
+    }
+
+    if is_break and is_space(space) and not listed.contains(token.text) { return true }
+  }
+
+  false
 }
 
 // A quote at either end belongs to the name only if the list has an ayn or a hamza there, and a
