@@ -24,3 +24,48 @@ test "a further letter is asked about if it may be a word" {
 test "a letter that stands apart from its year is replaced with it" {
   expect revised_text(lettered("(Mahfuz 1956{each(" a", "-a", "(a)")}: 4)")) == "(Mahfuz 1956c: 4)"
 }
+
+table Pages | text: Str {
+  whole     | ""
+  page      | ", 12"
+  range     | ": 12–14"
+  prefixed  | ", pp. xii, 12"
+}
+
+table Link  | text: Str {
+  comma     | ", "
+  tight     | ","
+  semicolon | "; "
+  both      | " and "
+  serial    | ", and "
+  ampersand | " & "
+  either    | " or "
+  plus      | "+"
+  slash     | "/ "
+  also      | "; see also "
+}
+
+table Ending | text: Str {
+  nothing    | ""
+  bracket    | ")"
+  stop       | ".)"
+  sentence   | ". It is so."
+  quote      | ". “It is so.”"
+  note       | ".¹ It is so."
+  page       | ", 14)"
+  bare_page  | " 14)"
+  words      | " for this)"
+  question   | "?"
+}
+
+test "whatever stands around a further letter, it leads to its work in the book" (
+  pages: Pages,
+  link: Link,
+  ending: Ending,
+  is_in_brackets: Bool,
+) {
+  before = "{if is_in_brackets { "(" } else { "See " }}Mahfuz 1956b{pages.text}{link.text}"
+  var draft = lettered("{before}a{ending.text}")
+  if queries(draft) != "" { draft = answered(draft, [1]) }
+  expect revised_text(draft) == "{before}1956c{ending.text}"
+}
