@@ -67,6 +67,9 @@
   Husayn (1926; 1930)" is listed only for Ahmad (`more_names`).
 - Outside brackets, a plain year is a possible citation only after a listed name, a capitalized word
   or another citation. Years are 1000 to 2099, in Western digits.
+- A letter by itself, as in "1956a, b", is a further year. If the list has it, but pages come before it
+  or words after it, she's asked (`may_be_prose`), so also in "1956b, a novel". A listed letter may be
+  set apart from its year, as in "1956 a", "1956-a" and "1956(a)".
 - "Ibid." and names without a year are left alone.
 - A number after a citation's colon, "p." or dash is a page. After a comma the editor is asked, unless
   it's under 1800 and the author has no listed work of that year.

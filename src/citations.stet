@@ -62,7 +62,9 @@ pub fn find(
   tokens = words.tokens(text)
   var reader = Reader { index: NameIndex(references, style) }
   for listed in references {
-    reader.by_year.get_or_insert(listed.reference.date().year, []).push(listed.id)
+    date = listed.reference.date()
+    reader.by_year.get_or_insert(date.year, []).push(listed.id)
+    reader.listed_dates.add(date)
   }
 
   var at = 0
@@ -74,6 +76,7 @@ pub fn find(
 type Reader {
   index: NameIndex,
   by_year: Map<Text, List<Int>> = Map(),
+  listed_dates: Set<Date> = Set(),
   found: List<Citation> = [],
   open_brackets: Int = 0,
   after_date: Size = 0,  // the token after the last date, before which no names are looked for
@@ -91,8 +94,11 @@ data Series { citables: List<Citable>, date: Date, end: Size, head: Head }
 // The citation that began a series. `given` is any given name that it has before its family names.
 data Head { given: Text, is_dismissed: Bool }
 
+// A date that takes `size` tokens. One that's just a letter may be a word, as in "1956b, a novel".
+data Dated { date: Date, size: Size, may_be_word: Bool = false }
+
 // A date in the text, with the tokens on either side of it.
-data Place { before: [Token], date: Date, span: Span, after: [Token] }
+data Place { before: [Token], date: Date, span: Span, after: [Token], may_be_word: Bool }
 
 // Reads what starts at `tokens[at]`, and returns the position after it.
 fn Reader.read(edit self, tokens: [Token], at: Size, is_dismissed: fn(Citation) -> Bool) -> Size {
@@ -108,13 +114,21 @@ fn Reader.read(edit self, tokens: [Token], at: Size, is_dismissed: fn(Citation) 
     }
   }
 
-  (date, size) = dates.date_at(tokens[at..]) else @bare_letter(tokens, at) else {
+  dated = @year_at(tokens[at..]) else @bare_letter(tokens, at) else {
     @pass(tokens[at], at)
     return at + 1
   }
 
+  Dated { date, size, may_be_word } = dated
   span = Span { start: tokens[at].start, end: tokens[at + size - 1].end }
-  place = Place { before: tokens[@after_date..at], date, span, after: tokens[at + size..] }
+  place = Place {
+    before: tokens[@after_date..at],
+    date,
+    span,
+    after: tokens[at + size..],
+    may_be_word,
+  }
+
   @after_date = at + size
   (possible, citables) =
     @citation_at(place, tokens[(@series?.end else at)..at]) else return at + size
@@ -175,29 +189,65 @@ fn original_date_size(tokens: [Token]) -> Size? {
   if date.letter.is_empty() and tokens.get(size + 1)?.text == "]" { size + 2 } else { none }
 }
 
-// Reads the b in "1956a, b". Later letters than h may be page numbers, such as v, unless they're
-// listed.
-fn Reader.bare_letter(self, tokens: [Token], at: Size) -> (Date, Size)? {
-  series = try @series
-  letter = tokens[at].text
-  if series.date.letter.is_empty() or letter.size != 1 or at > series.end + 4 { return none }
+// Reads a year, with a listed letter that's set apart from it, as in "1956 a" or "1956(a)".
+fn Reader.year_at(self, tokens: [Token]) -> Dated? {
+  (date, size) = try dates.date_at(tokens)
+  (letter, count) = letter_apart(tokens[size..]) else return Dated { date, size }
+  lettered = Date { ..date, letter }
+  if date.letter.is_empty() and @listed_dates.has(lettered) {
+    Dated { date: lettered, size: size + count }
+  } else {
+    Dated { date, size }
+  }
+}
 
-  date = Date { year: series.date.year, letter }
-  is_letter = letter[0] is 'a'..='h' or series.citables.any(citable => citable.date == date)
-  between = tokens[series.end..at]
-  is_next = between.all(token => is_space(token) or token.text is "," | ";" or prose.is_and(token))
-    and not between.all(is_space)
-  if not is_letter or not is_next { return none }
-
-  match tokens[at + 1..].first_items(3)
-      .filter(token => not is_space(token))
-      .map(token => token.text)[..] {
-    ["-" | "–" | "/", ..] => (Date { ..date, letter: "{letter}–" }, 1)
-    [] | ["."] | [")" | "]" | "," | ";" | ":" | "and" | "&", ..] => (date, 1)
-    // This ends a sentence, unlike "e.g." or "c. 1900".
-    [".", next] if prose.has_capital(next) => (date, 1)
+// Returns what may be such a letter, and the number of tokens up to its end.
+fn letter_apart(after: [Token]) -> (Str, Size)? {
+  match after {
+    [opening, letter, closing, ..] if opening.text == "(" and closing.text == ")" =>
+      (letter.text, 3)
+    [gap, letter, ..] if (is_space(gap) or gap.is_hyphen()) and ends_letter(after[2..]) =>
+      (letter.text, 2)
     _ => none
   }
+}
+
+// Reads the b in "1956a, b". Later letters than h may be page numbers, such as v, unless they're
+// listed. A listed one is read wherever a further year could stand.
+fn Reader.bare_letter(self, tokens: [Token], at: Size) -> Dated? {
+  series = try @series
+  letter = tokens[at].text
+  if series.date.letter.is_empty() or letter.size != 1 or not letter[0].is_letter() { return none }
+
+  date = Date { year: series.date.year, letter }
+  (between, after) = (tokens[series.end..at], tokens[at + 1..])
+  if link_after(between) is none { return none }
+
+  is_listed = @listed_dates.has(date)
+  is_next = between.all(token => is_space(token) or token.text is "," | ";" or prose.is_and(token))
+  if is_next and (is_listed or letter[0] is 'a'..='h') {
+    if next_texts(after) is ["-" | "–" | "/", ..] {
+      return Dated { date: Date { ..date, letter: "{letter}–" }, size: 1 }
+    }
+
+    if ends_letter(after) { return Dated { date, size: 1 } }
+  }
+
+  if is_listed { Dated { date, size: 1, may_be_word: true } } else { none }
+}
+
+// Whether what comes `after` a letter shows that it's no word.
+fn ends_letter(after: [Token]) -> Bool {
+  match next_texts(after)[..] {
+    [] | ["."] | [")" | "]" | "," | ";" | ":" | "and" | "&", ..] => true
+    // This ends a sentence, unlike "e.g." or "c. 1900".
+    [".", next] => prose.has_capital(next)
+    _ => false
+  }
+}
+
+fn next_texts(after: [Token]) -> List<Str> {
+  after.first_items(3).filter(token => not is_space(token)).map(token => token.text)
 }
 
 // Returns the citation, if this may be one, and the references with its names.
@@ -234,7 +284,7 @@ fn link_after(since_last: [Token]) -> Link? {
   match last.text {
     ";" | "see" | "also" => :year
     "and" | "&" => if has_pages { :year_or_page } else { :year }
-    "," | "/" => :year_or_page
+    "," | "/" | "+" | "or" => :year_or_page
     ":" | "–" | "-" => :page
     _ if ends_in(without_last(tokens, token => token.text == "."), prose.is_page_word) => :page
     _ => none
@@ -312,7 +362,8 @@ fn Reader.doubt_of_head(self, series: Series, candidates: [Int]) -> Doubt? {
 }
 
 fn Reader.doubt_of_prose(self, place: Place) -> Doubt? {
-  if place.date.letter.is_empty() and @open_brackets == 0 and place.runs_on() {
+  if place.may_be_word
+      or (place.date.letter.is_empty() and @open_brackets == 0 and place.runs_on()) {
     :may_be_prose
   } else {
     none

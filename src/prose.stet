@@ -53,8 +53,9 @@ pub fn is_page_word(token: Token) -> Bool { in_locators.has(words.fold(token.tex
 pub fn is_in_locator(token: Token) -> Bool {
   match token.kind {
     :space => true
-    :sign => token.is_hyphen() or token.text is "," | ":" | ";" | "." | "–" | "/" | "&"
-    :word => token.text[0].is_digit() or is_page_word(token) or is_roman(token)
+    :sign => token.is_hyphen() or token.text is "," | ":" | ";" | "." | "–" | "/" | "&" | "+"
+    :word =>
+      token.text[0].is_digit() or token.text == "or" or is_page_word(token) or is_roman(token)
   }
 }
 
