@@ -1,5 +1,6 @@
 // A citation that's missed keeps its chapter's letter, which may mean another work in the book.
 import ./drafts { answered, draft_of, queries, revised_text }
+import ./reference { Reference }
 import ./review { Draft }
 import ./samples { book }
 
@@ -68,4 +69,40 @@ test "whatever stands around a further letter, it leads to its work in the book"
   var draft = lettered("{before}a{ending.text}")
   if queries(draft) != "" { draft = answered(draft, [1]) }
   expect revised_text(draft) == "{before}1956c{ending.text}"
+}
+
+// Each work of the chapter's will need a letter, since another chapter has one of the same year.
+fn crowded(text: Str, list: [Reference]) -> Draft {
+  draft_of(text, list, list.map(each => Reference { ..each, title: "Another" }))
+}
+
+test "a citation of a listed work isn't taken for an ordinary date" {
+  list = [
+    book("Allen, Roger", "1990", "The Arab Spring"),
+    book("Hutchins, W.; Badawi, R.", "1991", "Talks"),
+    book("Lane", "1863-1893", "Lexicon"),
+  ]
+  text = each(
+    "See Allen, R. 1990, 4.",
+    "See Allen, *The Arab Spring*, 1990, 4.",
+    "(Allen, The Arab Spring, 1990, 4)",
+    "(Hutchins, W. and Badawi, R. 1991, 4)",
+    "(Smith, R. 1992)",
+    "Lane (1863–93, 12) says so.",
+    "It is in the Lexicon (1863–93, 12).",
+  )
+
+  expect queries(crowded(text, list)) == "not_listed []"
+}
+
+test "a further year isn't taken for a page" {
+  list = [book("Said", "1978", "Orientalism"), book("Said", "1993", "Culture")]
+  expect revised_text(crowded("(Said 1978. See 1993)", list)) == "(Said 1978b. See 1993b)"
+  expect queries(crowded("(Said 1978; esp. 1993)", list)) == "year_or_page [2]"
+}
+
+test "n.d. may be written in other ways" {
+  text = "(Jabarti {each("n. d.", "n.d", "N.d.", "nd")}, 4)"
+  expect revised_text(crowded(text, [book("Jabarti", "n.d.", "Chronicle")]))
+    == "(Jabarti n.d.-b, 4)"
 }
