@@ -106,3 +106,54 @@ test "n.d. may be written in other ways" {
   expect revised_text(crowded(text, [book("Jabarti", "n.d.", "Chronicle")]))
     == "(Jabarti n.d.-b, 4)"
 }
+
+table Between | text: Str {
+  initial     | ", R."
+  initials    | ", B. D."
+  italic      | ", *The Fall*,"
+  quoted      | ", “Cairo and after,”"
+  plain_title | ", The Arab Spring,"
+  lower_title | ", Cairo at night,"
+  others      | " *et al.*"
+  colon       | ":"
+  comma       | ","
+}
+
+table Year | listed: Str   | written: Str {
+  plain    | "1990"        | "1990"
+  short    | "1863-1893"   | "1863–93"
+  long     | "1863-93"     | "1863–1893"
+  undated  | "n.d."        | "n.d."
+  spaced   | "n.d."        | "n. d."
+  promised | "forthcoming" | "Forthcoming"
+}
+
+// Some are words for pages or seasons too.
+table Family | text: Str {
+  usual      | "Allen"
+  page_word  | "Fig"
+  link_word  | "See"
+  season     | "Winter"
+}
+
+type Form = unbracketed | bracketed | narrative | after_another
+type Betweens = List<Between> where it.size <= 2
+
+test "a listed year after its author's name is rewritten, or else queried" (
+  family: Family,
+  betweens: Betweens,
+  year: Year,
+  form: Form,
+) {
+  names = family.text + betweens.map(between => between.text).join("")
+  text: Text = match form {
+    :unbracketed => "It is in {names} {year.written}, 4."
+    :bracketed => "It is so ({names} {year.written}, 4)."
+    :narrative => "It is in {names} ({year.written}, 4)."
+    :after_another => "It is so (Said 1978; {names} {year.written}, 4)."
+  }
+
+  list = [book("{family.text}, Roger", year.listed, "Essays"), book("Said", "1978", "Orientalism")]
+  review = draft_of(text, list).review()
+  expect review.queries.size == 1 or not review.uncited.has(1)
+}
