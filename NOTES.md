@@ -66,13 +66,17 @@
   (`no_names`), or if its reference doesn't fit the given name before them, as when the 1930 of "Taha
   Husayn (1926; 1930)" is listed only for Ahmad (`more_names`).
 - Outside brackets, a plain year is a possible citation only after a listed name, a capitalized word
-  or another citation. Years are 1000 to 2099, in Western digits.
+  or another citation, or within some 25 words of the first author of a work of that year, as in "See
+  Said, *Orientalism*, 1978". After a word such as "in" or "July" it's a date, unless a comma follows
+  that word and such an author is near. Years are 1000 to 2099, in Western digits.
+- A span in brackets, as in "Mahfuz (1911–2006)", is a period. But if it starts when a listed span or
+  one of that author's works does, she's asked. The text may have "n.d." as "n. d.", "N.d.", "n.d" or "nd".
 - A letter by itself, as in "1956a, b", is a further year. If the list has it, but pages come before it
   or words after it, she's asked (`may_be_prose`), so also in "1956b, a novel". A listed letter may be
   set apart from its year, as in "1956 a", "1956-a" and "1956(a)".
 - "Ibid." and names without a year are left alone.
-- A number after a citation's colon, "p." or dash is a page. After a comma the editor is asked, unless
-  it's under 1800 and the author has no listed work of that year.
+- A number after a citation's colon, "p." or dash is a page. After a comma, "or" or "esp." the editor
+  is asked, unless it's under 1800 and the author has no listed work of that year.
 - A change to the style affects every open volume, and no committed one.
 - Text that's nothing but citations, or thousands of works by one author in one year, can be within
   the quotas and still pass a request's memory or time limit. That request fails and saves nothing.

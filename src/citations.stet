@@ -7,6 +7,7 @@ import ./dates { Date }
 import ./mentions { Citable, Inverted, Mention, NameIndex }
 import ./prose { ends_in, is_space, without_last }
 import ./reference { Listed }
+import ./sentences
 import ./style { Style }
 import ./words { Token }
 
@@ -65,6 +66,7 @@ pub fn find(
     date = listed.reference.date()
     reader.by_year.get_or_insert(date.year, []).push(listed.id)
     reader.listed_dates.add(date)
+    if date.is_span() { reader.span_starts.add(date.first_year()) }
   }
 
   var at = 0
@@ -77,9 +79,11 @@ type Reader {
   index: NameIndex,
   by_year: Map<Text, List<Int>> = Map(),
   listed_dates: Set<Date> = Set(),
+  span_starts: Set<Text> = Set(),  // the first year of each listed span
   found: List<Citation> = [],
   open_brackets: Int = 0,
-  after_date: Size = 0,  // the token after the last date, before which no names are looked for
+  after_date: Size = 0,   // the token after the last date, before which no names are looked for
+  after_named: Size = 0,  // the token after the last citation that had names
   series: Series? = none,
   clause: Clause = Clause { unread: 0 },
 }
@@ -97,8 +101,16 @@ data Head { given: Text, is_dismissed: Bool }
 // A date that takes `size` tokens. One that's just a letter may be a word, as in "1956b, a novel".
 data Dated { date: Date, size: Size, may_be_word: Bool = false }
 
-// A date in the text, with the tokens on either side of it.
-data Place { before: [Token], date: Date, span: Span, after: [Token], may_be_word: Bool }
+// A date in the text, with the tokens on either side of it. `before` goes back to the last date,
+// and `since_named` to the last citation that had names, since a title may have a date in it.
+data Place {
+  before: [Token],
+  since_named: [Token],
+  date: Date,
+  span: Span,
+  after: [Token],
+  may_be_word: Bool,
+}
 
 // Reads what starts at `tokens[at]`, and returns the position after it.
 fn Reader.read(edit self, tokens: [Token], at: Size, is_dismissed: fn(Citation) -> Bool) -> Size {
@@ -123,6 +135,7 @@ fn Reader.read(edit self, tokens: [Token], at: Size, is_dismissed: fn(Citation) 
   span = Span { start: tokens[at].start, end: tokens[at + size - 1].end }
   place = Place {
     before: tokens[@after_date..at],
+    since_named: tokens[@after_named..at],
     date,
     span,
     after: tokens[at + size..],
@@ -144,6 +157,7 @@ fn Reader.read(edit self, tokens: [Token], at: Size, is_dismissed: fn(Citation) 
     Head { given: given_name(citation, place.before), is_dismissed: is_dismissed(citation) }
   }
 
+  if citation.names is :written(_) { @after_named = at + size }
   @found.push(citation)
   @series = Series { citables, date, end: at + size, head }
   at + size
@@ -164,7 +178,7 @@ fn Reader.would_repeat_name(edit self, citation: Citation, before: [Token]) -> B
     return false
   }
 
-  @clause.named.extend(@index.first_authors_in(before[@clause.unread..]))
+  @clause.named.extend(@index.first_authors_in(before[@clause.unread..]).map(each => each.id))
   @clause.unread = before.size
   citation.candidates.any(id => @clause.named.has(id))
 }
@@ -178,7 +192,10 @@ fn Reader.pass(edit self, token: Token, at: Size) {
   if prose.is_opening(token) { @open_brackets += 1 }
   if prose.is_closing(token) and @open_brackets > 0 { @open_brackets -= 1 }
   if ends_paragraph { @open_brackets = 0 }
-  if ends_paragraph or not prose.is_in_locator(token) { @series = none }
+  if @series is not none
+      and (ends_paragraph or not prose.is_in_locator(token) or @index.is_family_word(token)) {
+    @series = none
+  }
 }
 
 // The number of tokens in the "[1956]" of "Mahfuz [1956] 1990" or "Mahfuz 1990 [1956]".
@@ -191,7 +208,7 @@ fn original_date_size(tokens: [Token]) -> Size? {
 
 // Reads a year, with a listed letter that's set apart from it, as in "1956 a" or "1956(a)".
 fn Reader.year_at(self, tokens: [Token]) -> Dated? {
-  (date, size) = try dates.date_at(tokens)
+  (date, size) = try dates.cited_at(tokens)
   (letter, count) = letter_apart(tokens[size..]) else return Dated { date, size }
   lettered = Date { ..date, letter }
   if date.letter.is_empty() and @listed_dates.has(lettered) {
@@ -281,12 +298,14 @@ fn link_after(since_last: [Token]) -> Link? {
   tokens = without_last(since_last, is_space)
   last = try tokens.last()
   has_pages = tokens.any(token => token.kind is :word and not prose.is_and(token))
-  match last.text {
+  word = without_last(tokens, token => token.text == ".")
+  match last.text.lower_ascii() {
     ";" | "see" | "also" => :year
     "and" | "&" => if has_pages { :year_or_page } else { :year }
     "," | "/" | "+" | "or" => :year_or_page
     ":" | "–" | "-" => :page
-    _ if ends_in(without_last(tokens, token => token.text == "."), prose.is_page_word) => :page
+    _ if ends_in(word, token => token.text.lower_ascii() == "esp") => :year_or_page
+    _ if ends_in(word, prose.is_page_word) => :page
     _ => none
   }
 }
@@ -386,7 +405,9 @@ fn Reader.named(self, place: Place, names: [Token], mention: Mention) -> Citatio
 
   (candidates, doubt) = narrowed(citables, place.date)
   is_after_month = ends_in(names, prose.is_month) and @open_brackets == 0
-  if candidates.is_empty() and (is_after_month or place.is_period()) { return none }
+  if candidates.is_empty() and (is_after_month or @is_period(place, mention.citables)) {
+    return none
+  }
 
   before_names = before.filter(token => token.end <= (given?.start else mention.start))
   has_more_names = not candidates.any(id => fitting.has(id))
@@ -418,7 +439,7 @@ fn Reader.named_inverted(
 ) -> (Citation, List<Citable>)? {
   family = inverted.family
   (candidates, doubt) = narrowed(family.citables, place.date)
-  if candidates.is_empty() and place.is_period() { return none }
+  if candidates.is_empty() and @is_period(place, family.citables) { return none }
 
   before = names.filter(token => token.end <= family.start)
   written = Written {
@@ -478,22 +499,40 @@ fn Reader.unnamed(self, place: Place, names: [Token]) -> Citation? {
   (candidates, doubt) = @of_year(place.date)
   is_lettered = not place.date.letter.is_empty() and not place.is_decade()
   is_after_name = ends_in(names, prose.may_be_name) or names is [.., al, _] and al.text == "al"
-  is_just_date = place.is_decade()
-    or (candidates.is_empty() and place.is_period())
-    or (not place.opens_bracket()
-      and ends_in(
-        without_last(without_gap(place.before), token => token.text == "."),
-        prose.comes_before_dates,
-      ))
-  may_cite = is_after_name or @open_brackets > 0 or place.date.year == "n.d."
-  if not is_lettered and (is_just_date or not may_cite) { return none }
+  if not is_lettered {
+    if place.is_decade() or (candidates.is_empty() and @is_period(place, [])) { return none }
 
-  // Names are added to a year by itself, which would be wrong right after other names.
-  if is_after_name and not place.opens_bracket() {
-    return Citation { names: :missing, date: place.span, candidates: [], doubt: :not_listed }
+    is_dated = not place.opens_bracket() and prose.leads_to_date(without_gap(place.before))
+    may_cite = is_after_name or @open_brackets > 0 or place.date.year == "n.d."
+    if is_dated or not may_cite {
+      // A title may come between an author and his year, as in "Allen, The Arab Spring, 1990".
+      may_follow_title = not is_dated or place.follows_comma()
+      return if may_follow_title and @is_near_author(place) { unlisted(place) } else { none }
+    }
   }
 
+  // Names are added to a year by itself, which would be wrong right after other names.
+  if is_after_name and not place.opens_bracket() { return unlisted(place) }
   Citation { names: :missing, date: place.span, candidates, doubt }
+}
+
+fn unlisted(place: Place) -> Citation {
+  Citation { names: :missing, date: place.span, candidates: [], doubt: :not_listed }
+}
+
+// Whether the first author of a work of about this date stands shortly before it.
+fn Reader.is_near_author(self, place: Place) -> Bool {
+  if place.runs_on() and sentences.starts_after(place.before) { return false }
+  @index.has_author_of(place.date, place.since_named)
+}
+
+// Whether it's like "1950s", or a life's "(1911–2006)". A span that starts when a listed span does,
+// or in the year of one of the `named` works, may be that work's date in another form.
+fn Reader.is_period(self, place: Place, named: [Citable]) -> Bool {
+  start = place.date.first_year()
+  may_be_listed =
+    @span_starts.has(start) or named.any(citable => citable.date.first_year() == start)
+  place.is_decade() or (place.date.is_span() and place.opens_bracket() and not may_be_listed)
 }
 
 // Returns any author's references of this year.
@@ -509,9 +548,8 @@ fn Place.opens_bracket(self) -> Bool { ends_in(@before, prose.is_opening) }
 
 fn Place.is_decade(self) -> Bool { @date.letter == "s" and @date.year.ends_with("0") }
 
-// Whether it's like "1950s", or a life's "(1911–2006)".
-fn Place.is_period(self) -> Bool {
-  @is_decade() or (@date.year.contains("–") and @opens_bracket())
+fn Place.follows_comma(self) -> Bool {
+  ends_in(without_last(@before, is_space), token => token.text == ",")
 }
 
 // Whether a sentence goes on from it, as in "1956 was".

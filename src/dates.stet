@@ -11,6 +11,10 @@ pub fn Date.text(self) -> Text {
 
 pub fn Date.is_numeric(self) -> Bool { @year.get(0) is some(first) and first.is_digit() }
 
+pub fn Date.is_span(self) -> Bool { @year.contains("–") }
+
+pub fn Date.first_year(self) -> Str { @year.first_bytes(4) }
+
 // Whether it's like "1956a–c", which no one label can replace.
 pub fn Date.cites_several(self) -> Bool { not is_letters(@letter) }
 
@@ -72,6 +76,21 @@ pub fn date_at(tokens: [Token]) -> (Date, Size)? {
   }
 
   (Date { year: digits, letter }, 1)
+}
+
+const other_undated: List<Text> = ["n. d.", "N. d.", "N.d.", "n.d", "nd"]
+
+// The same for a chapter's text, which may write "n.d." in other ways.
+pub fn cited_at(tokens: [Token]) -> (Date, Size)? {
+  if date_at(tokens) is some(found) { return found }
+  if (try tokens.first()).text is not "n" | "N" | "nd" { return none }
+
+  for size in reverse 1..=min(tokens.size, 5) {
+    written = tokens[..size].map(token => token.text).join("")
+    if other_undated.has(written) { return undated("n.d.", tokens, size) }
+  }
+
+  none
 }
 
 // Reads the letter, if any, after the first `count` tokens, as in "n.d.-a" or "n.d.a".

@@ -26,6 +26,7 @@ pub type NameIndex {
   family_words: Set<Text> = Set(),                 // of the first family names
   givens_by_family: Map<Text, Set<Text>> = Map(),  // of all the authors, as keys
   titles: Map<Int, Text> = Map(),
+  first_years: Set<Text> = Set(),
   by_coauthor: Map<(Text, Text), Set<Int>> = Map(),  // by a later author's key, and the year
 }
 
@@ -56,6 +57,7 @@ pub fn NameIndex.new(references: [Listed], style: Style) -> NameIndex {
         .add(listed.id)
     }
 
+    index.first_years.add(first.date.first_year())
     index.titles[listed.id] = listed.reference.title
     index.by_first_family.get_or_insert(style.key(first.families), []).push(first)
     for word in words_in(words.tokens(first.families)) { index.family_words.add(word.letters) }
@@ -78,9 +80,14 @@ pub data Mention { start: Size, end: Size, citables: List<Citable> }
 
 pub fn NameIndex.mention_ending(self, tokens: [Token]) -> Mention? { @ending(tokens, @by_key) }
 
-// Returns the ids of the references whose first family name stands anywhere in `tokens`.
-pub fn NameIndex.first_authors_in(self, tokens: [Token]) -> List<Int> {
-  var ids = List<Int>(), start: Size = 0
+// An author may have a name such as "Fig" or "See".
+pub fn NameIndex.is_family_word(self, token: Token) -> Bool {
+  prose.has_capital(token.text) and @family_words.has(words.fold(token.text))
+}
+
+// Returns the references whose first family name stands anywhere in `tokens`.
+pub fn NameIndex.first_authors_in(self, tokens: [Token]) -> List<Citable> {
+  var found = List<Citable>(), start: Size = 0
   for at, token in tokens {
     if token.kind is not :word { continue }
 
@@ -89,18 +96,25 @@ pub fn NameIndex.first_authors_in(self, tokens: [Token]) -> List<Int> {
     if not prose.has_capital(token.text) and not @family_words.has(words.fold(token.text)) {
       if token.text.char_count() > 3 { start = at + 1 }
     } else if @ending(tokens[start..=at], @by_first_family) is some(mention) {
-      ids.extend(mention.citables.map(citable => citable.id))
+      found.extend(mention.citables)
     }
   }
 
-  ids
+  found
 }
 
 // Whether `mention` may be just the end of a joint work's names, which `before` has the first of.
 // Authors are joined in too many ways to list, as in "Said/Amin" and "Said, E., with S. Amin".
 pub fn NameIndex.may_end_joint_work(self, before: [Token], mention: Mention, year: Str) -> Bool {
   joint = @by_coauthor.get((@style.key(mention.citables[0].first_family), year)) else return false
-  @first_authors_in(before.last_items(near_tokens)).any(id => joint.has(id))
+  @first_authors_in(before.last_items(near_tokens)).any(citable => joint.has(citable.id))
+}
+
+// Whether the first author of a work that starts in the same year stands near the end of `before`.
+pub fn NameIndex.has_author_of(self, date: Date, before: [Token]) -> Bool {
+  @first_years.has(date.first_year())
+    and @first_authors_in(before.last_items(near_tokens))
+      .any(citable => citable.date.first_year() == date.first_year())
 }
 
 // Finds the longest of these names that `tokens` end with, so "Abu Zayd" is never read as "Zayd".

@@ -22,8 +22,15 @@ const in_locators =
 
 pub fn is_month(token: Token) -> Bool { months.has(words.fold(token.text)) }
 
-// Whether a year that follows this word is only a date, as in "since 1952".
-pub fn comes_before_dates(token: Token) -> Bool {
+// Whether a year that follows `tokens` is only a date, as in "since 1952" or "d. 1932". The "D." of
+// "Said, D." is an initial, unlike that of "A.D.".
+pub fn leads_to_date(tokens: [Token]) -> Bool {
+  stem = without_last(tokens, token => token.text == ".")
+  if stem.last_items(3).map(token => token.text).join("") is "A.D" | "B.C" { return true }
+  ends_in(stem, token => comes_before_dates(token) and not is_initial(token))
+}
+
+fn comes_before_dates(token: Token) -> Bool {
   is_month(token) or before_dates.has(words.fold(token.text))
 }
 

@@ -114,6 +114,7 @@ table Between | text: Str {
   quoted      | ", “Cairo and after,”"
   plain_title | ", The Arab Spring,"
   lower_title | ", Cairo at night,"
+  dated_title | ", *Egypt since 1952*,"
   others      | " *et al.*"
   colon       | ":"
   comma       | ","
