@@ -226,3 +226,10 @@ test "a further year isn't given to a namesake unasked" {
     book(each("Husayn", "Husayn, T.", "Husayn, Taha"), "1930", "Hope"),
   ])) == ""
 }
+
+test "a number after a page that the editor has dismissed may be a page too" {
+  list = [book("Lane", "1863", "Lexicon"), book("Lane", "1860", "Manners")]
+  draft = draft_of("(Lane 1863, 1850 and 1860)", list, [book("Lane", "1860", "Nights")])
+  expect queries(answered(draft, [none])) == "year_or_page [2]"
+  expect revised_text(answered(answered(draft, [none]), [none])) == "(Lane 1863, 1850 and 1860)"
+}
