@@ -233,3 +233,39 @@ test "a number after a page that the editor has dismissed may be a page too" {
   expect queries(answered(draft, [none])) == "year_or_page [2]"
   expect revised_text(answered(answered(draft, [none]), [none])) == "(Lane 1863, 1850 and 1860)"
 }
+
+table PageLink | text: Str {
+  comma        | ", "
+  both         | " and "
+  serial       | ", and "
+  ampersand    | " & "
+  either       | " or "
+  slash        | "/"
+  dash         | " – "
+  note         | " n. 3, "
+  especially   | ", esp. "
+}
+
+table Page | text: Str {
+  low      | "12"
+  roman    | "xii"
+  early    | "1204"
+  unlisted | "1850"
+  listed   | "1860"
+  span     | "1860–62"
+}
+
+type Pages = List<(PageLink, Page)> where it.size <= 4
+
+test "any list of pages stays as it was, if the editor says that they're pages" (
+  first: Page,
+  further: Pages,
+) {
+  pages = first.text + further.map(((link, page)) => "{link.text}{page.text}").join("")
+  text = "(Lane 1863{each(", ", ": ", ", pp. ")}{pages})"
+  list = [book("Lane", "1863", "Lexicon"), book("Lane", "1860", "Manners")]
+  var draft = draft_of(text, list, [book("Lane", "1860", "Nights")])
+  while queries(draft) != "" { draft = answered(draft, [none]) }
+
+  expect revised_text(draft) == text
+}
