@@ -76,7 +76,8 @@
   set apart from its year, as in "1956 a", "1956-a" and "1956(a)".
 - "Ibid." and names without a year are left alone.
 - A number after a citation's colon, "p." or dash is a page. After a comma, "or" or "esp." the editor
-  is asked, unless it's under 1800 and the author has no listed work of that year.
+  is asked, unless it's under 1800 and the author has no listed work of that year. She's
+  also asked about one after "and" if a page comes before that, even a page that she has dismissed.
 - A change to the style affects every open volume, and no committed one.
 - Text that's nothing but citations, or thousands of works by one author in one year, can be within
   the quotas and still pass a request's memory or time limit. That request fails and saves nothing.

@@ -146,8 +146,7 @@ fn give_answer(edit draft: Draft, query: ShownCitation, reference: Int?) {
 fn expect_book(plans: [Plan]) {
   (ruled, sent) = ruled_draft(plans.map(plan => plan.write()))
   var draft = ruled
-  open = draft.review().queries
-  for query in open {
+  while draft.review().queries.first() is some(query) {
     expect merge(draft) fails :query_in_chapter(number) and number == query.chapter
     give_answer(edit draft, query, sent[query.chapter].answer(query))
   }

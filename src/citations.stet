@@ -159,7 +159,12 @@ fn Reader.read(edit self, tokens: [Token], at: Size, is_dismissed: fn(Citation) 
 
   if citation.names is :written(_) { @after_named = at + size }
   @found.push(citation)
-  @series = Series { citables, date, end: at + size, head }
+
+  // A further year that she has dismissed is one of the last citation's pages.
+  if citation.names is not :continued or not is_dismissed(citation) {
+    @series = Series { citables, date, end: at + size, head }
+  }
+
   at + size
 }
 

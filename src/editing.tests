@@ -179,7 +179,12 @@ fn Model.finish(edit self) {
     @rule(@same_works(@merged_into.keys().filter(id => marks.has(@mark(id)))))
   }
 
-  for query in open.queries { @answer(query) }
+  // Dismissing a page may raise a query about the number after it.
+  var queries = open.queries
+  while not queries.is_empty() {
+    for query in queries { @answer(query) }
+    queries = @review().queries
+  }
 
   @read_review()
   @commit()
