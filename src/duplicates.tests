@@ -1,3 +1,4 @@
+import ./drafts { draft_of }
 import ./samples { book, house, numbered, people }
 
 fn proposed(references: [Reference]) -> Text { "{find(numbered(references), house()).proposals}" }
@@ -60,4 +61,22 @@ test "is_within agrees with the plain edit distance" (a: Short, b: Short) {
   for edits in 0..=2 {
     expect is_within(left, right, edits) == (plain_distance(left, right) <= edits)
   }
+}
+
+test "translators who share only a family name make different translations" {
+  quran = book("Quran", "n.d.", "The Quran")
+  list = [
+    Reference { ..quran, translators: people("Ali, Abdullah Yusuf") },
+    Reference { ..quran, translators: people("Ali, Ahmed") },
+  ]
+
+  review = draft_of("", list).review()
+  expect review.proposals.is_empty()
+  expect review.kept_apart.map(each => each.differences) == [[Aspect.translators]]
+  expect draft_of("", list, works: [[1, 2]]) fails :other_edition(2)
+}
+
+test "a note that a merge would drop is named as a difference" {
+  whole = book("Ibn Khaldun", "1967", "The Muqaddimah")
+  expect "{differences([whole, Reference { ..whole, note: "Abridged" }], house())}" == "[note]"
 }
