@@ -1,5 +1,5 @@
 import ./drafts { draft_of }
-import ./samples { book, house, numbered, people }
+import ./samples { book, house, numbered, people, sheet_json }
 
 fn proposed(references: [Reference]) -> Text { "{find(numbered(references), house()).proposals}" }
 
@@ -79,4 +79,45 @@ test "translators who share only a family name make different translations" {
 test "a note that a merge would drop is named as a difference" {
   whole = book("Ibn Khaldun", "1967", "The Muqaddimah")
   expect "{differences([whole, Reference { ..whole, note: "Abridged" }], house())}" == "[note]"
+}
+
+// How a list may name a translator or an editor, and who that could be.
+table Credit | name: Str             | could_be: Str {
+  abdullah   | "Ali, Abdullah Yusuf" | "abdullah"
+  shorter    | "Ali, ʿAbdullāh"      | "abdullah"
+  initials   | "Ali, A. Y."          | "abdullah"
+  ahmed      | "Ali, Ahmed"          | "ahmed"
+  initial    | "Ali, A."             | "abdullah ahmed"
+  muhammad   | "Ali, Muhammad"       | "muhammad"
+  equivalent | "Ali, Mohamed"        | "muhammad"
+  family     | "Ali"                 | "abdullah ahmed muhammad"
+}
+
+type Credits = List<Credit> where 2 <= it.size <= 5
+
+fn may_be_one(credits: [Credit]) -> Bool {
+  credits[0].could_be.words().any(who => credits.all(credit => credit.could_be.contains(who)))
+}
+
+test "one proposal or one merge never has two people's translations or editions" (
+  credits: Credits,
+  are_editors: Bool,
+) {
+  quran = book("Quran", "n.d.", "The Quran")
+  list = credits.map(credit => if are_editors {
+    Reference { ..quran, editors: people(credit.name) }
+  } else {
+    Reference { ..quran, translators: people(credit.name) }
+  })
+
+  proposals = find(numbered(list), house()).proposals
+  for ids in proposals { expect may_be_one(ids.map(id => credits[id - 1])) }
+
+  all = List.filled_by(list.size, at => at + 1)
+  if not may_be_one(credits) {
+    expect draft_of("", list, works: [all], sheet: sheet_json) fails :other_edition(_)
+  } else {
+    expect proposals == [all]
+    expect draft_of("", list, works: [all], sheet: sheet_json) succeeds
+  }
 }
