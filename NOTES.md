@@ -30,7 +30,10 @@
 - An edition is a year, an edition statement, translators and a language, and for a whole book its
   editors and volume too. A detail that only one reference gives is a difference, but no edition
   statement is the same as "1st".
-- Another publisher in the same year isn't another edition. The pair is proposed, with the difference
+- Translators or editors with one family name are the same if their given names agree as far as both go,
+  as "A. Y." and "Abdullah" do. "A. Ali" or "Ali" is neither Ahmed nor Abdullah if the volume credits both
+  in that year.
+- Another publisher or note in the same year isn't another edition. The pair is proposed, with the difference
   named.
 - Even identical references stay apart until the editor merges them.
 - A later ruling replaces an earlier one for the references that it names. It has to name all of a

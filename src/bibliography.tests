@@ -1,4 +1,4 @@
-import ./editions { edition_of }
+import ./editions { editions_of }
 import ./reference { Reference }
 import ./rulings { Ruling }
 import ./samples { book, house, numbered, people }
@@ -6,10 +6,7 @@ import ./samples { book, house, numbered, people }
 fn printed(references: [Reference], works: [List<Int>] = []) -> Text {
   listed = numbered(references)
   var rulings = Rulings()
-  rulings.record(
-    Ruling { works },
-    Map.of(listed, each => (each.id, edition_of(each.reference, house()))),
-  )
+  rulings.record(Ruling { works }, editions_of(listed, house()))
   Bibliography(listed, rulings, house()).entries.map(entry => entry.text).join("\n")
 }
 

@@ -3,7 +3,7 @@
 import ./answers { Answer }
 import ./bibliography { Entry }
 import ./drafts { answered, draft_of, queries, revised_text }
-import ./editions { edition_of }
+import ./editions { editions_of }
 import ./merge { merge }
 import ./review { Draft, ShownCitation }
 import ./rewrite { Revised }
@@ -133,7 +133,7 @@ fn ruled_draft(written: [Written]) -> (Draft, List<Sent>) {
   listed = draft.references()
   works =
     listed.group_by(each => each.reference.publisher).map((_, same) => same.map(each => each.id))
-  editions = Map.of(listed, each => (each.id, edition_of(each.reference, draft.style)))
+  editions = editions_of(listed, draft.style)
   draft.rulings.record(Ruling { works }, editions)
   (draft, sent)
 }

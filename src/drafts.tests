@@ -1,6 +1,6 @@
 // Helpers for the tests that take a small volume from its manuscripts to its revised text.
 import ./answers { Answer }
-import ./editions { edition_of }
+import ./editions { editions_of }
 import ./merge { merge }
 import ./reference { Reference }
 import ./review { Draft }
@@ -27,7 +27,7 @@ pub fn draft_of(
   chapters[2] = volume.receive(Manuscript { title: "Two", text: "", references: other_list }, none)
 
   var draft = Draft { revision: 1, chapters, rulings: volume.rulings, style: style_of(sheet) }
-  editions = Map.of(draft.references(), each => (each.id, edition_of(each.reference, draft.style)))
+  editions = editions_of(draft.references(), draft.style)
   draft.rulings.record(Ruling { works }, editions)
   draft
 }

@@ -1,8 +1,8 @@
 // Finds references that may be the same work. It only proposes, and merges nothing.
 import graph { UnionFind }
 import json { Json }
-import ./editions { Edition, edition_of, family_keys, numbering }
-import ./reference { Listed, Reference }
+import ./editions { Edition, editions_of, numbering }
+import ./reference { Listed, Person, Reference }
 import ./style { Style, words_in }
 import ./words
 
@@ -18,12 +18,13 @@ data Candidate { id: Int, author: Text, title: Text, edition: Edition }
 pub fn find(references: [Listed], style: Style) -> Findings {
   var by_edition = Map<(Text, Edition), List<Candidate>>()
   var by_title = Map<(Text, Text), List<Candidate>>()
+  by_id = editions_of(references, style)
   for listed in references {
     candidate = Candidate {
       id: listed.id,
       author: listed.reference.authors[0].family_key(style),
       title: skeleton(listed.reference.title, style),
-      edition: edition_of(listed.reference, style),
+      edition: by_id.get(listed.id) else panic("each reference has an edition"),
     }
 
     by_edition.get_or_insert((candidate.author, candidate.edition), []).push(candidate)
@@ -97,6 +98,7 @@ pub type Aspect =
   | language
   | place
   | publisher
+  | note
 
 pub Aspect is Json
 
@@ -107,20 +109,25 @@ pub fn differences(references: [Reference], style: Style) -> List<Aspect> {
 
 fn Aspect.of(self, reference: Reference, style: Style) -> Text {
   match self {
-    :authors => reference.authors
-      .map(author => author.filed(style))
-      .map(name => "{style.key(name.family)},{style.key(name.given)}")
-      .join(";")
+    :authors => name_keys(reference.authors, style)
     :year => reference.date().year
     :title => words.fold(reference.title)
     :container => words.fold(reference.container)
     :volume => numbering(reference.volume)
     :pages => numbering(reference.pages)
-    :edition => edition_of(reference, style).edition
-    :editors => family_keys(reference.editors, style).join(";")
-    :translators => family_keys(reference.translators, style).join(";")
+    :edition => editions.statement(reference)
+    :editors => name_keys(reference.editors, style)
+    :translators => name_keys(reference.translators, style)
     :language => words.fold(reference.language)
     :place => words.fold(reference.place)
     :publisher => words.fold(reference.publisher)
+    :note => words.fold(reference.note)
   }
+}
+
+fn name_keys(people: [Person], style: Style) -> Text {
+  people
+    .map(person => person.filed(style))
+    .map(name => "{style.key(name.family)},{style.key(name.given)}")
+    .join(";")
 }

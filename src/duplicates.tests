@@ -85,7 +85,7 @@ test "a note that a merge would drop is named as a difference" {
 table Credit | name: Str             | could_be: Str {
   abdullah   | "Ali, Abdullah Yusuf" | "abdullah"
   shorter    | "Ali, ʿAbdullāh"      | "abdullah"
-  initials   | "Ali, A. Y."          | "abdullah"
+  initials   | "Ali, A. Y."          | "abdullah ahmed"
   ahmed      | "Ali, Ahmed"          | "ahmed"
   initial    | "Ali, A."             | "abdullah ahmed"
   muhammad   | "Ali, Muhammad"       | "muhammad"

@@ -1,6 +1,6 @@
 // What makes two references to a text different editions or translations, whose pages may differ.
-import ./reference { Person, Reference }
-import ./style { Style }
+import ./reference { Listed, Person, Reference }
+import ./style { Style, words_in }
 import ./words
 
 // A detail that one reference gives and another leaves out is a difference, since keeping two
@@ -12,24 +12,97 @@ pub data Edition {
   language: Text,
   editors: List<Text>,
   volume: Text,
+  namesakes: List<Size> = [],  // which person each of those translators and editors is
 }
 
-pub fn edition_of(reference: Reference, style: Style) -> Edition {
-  // An article's editors and volume describe its container, and authors often leave them out.
-  is_whole_book = reference.container.is_blank()
-  statement = numbering(reference.edition)
+// Returns each reference's edition, by its id. It takes all of a volume's references, since whether
+// "A. Ali" is Ahmed Ali depends on whether there's an Abdullah Ali too.
+pub fn editions_of(references: [Listed], style: Style) -> Map<Int, Edition> {
+  var editions = Map<Int, Edition>()
+  for edition, alike in references.group_by(listed => by_family_names(listed.reference, style)) {
+    credited = alike.map(listed => listed.reference.translators + own_editors(listed.reference))
+    numbers = List.filled_by(credited[0].size, place => {
+      numbered_people(credited.map(people => people[place].filed(style).given), style)
+    })
+
+    for at, listed in alike {
+      editions[listed.id] = Edition { ..edition, namesakes: numbers.map(each => each[at]) }
+    }
+  }
+
+  editions
+}
+
+fn by_family_names(reference: Reference, style: Style) -> Edition {
   Edition {
     year: reference.date().year,
-    edition: if statement == "1" { "" } else { statement },
+    edition: statement(reference),
     translators: family_keys(reference.translators, style),
     language: words.fold(reference.language),
-    editors: if is_whole_book { family_keys(reference.editors, style) } else { [] },
-    volume: if is_whole_book { numbering(reference.volume) } else { "" },
+    editors: family_keys(own_editors(reference), style),
+    volume: if is_whole_book(reference) { numbering(reference.volume) } else { "" },
   }
 }
 
-pub fn family_keys(people: [Person], style: Style) -> List<Text> {
+// An article's editors and volume describe its container, and authors often leave them out.
+fn is_whole_book(reference: Reference) -> Bool { reference.container.is_blank() }
+
+fn own_editors(reference: Reference) -> List<Person> {
+  if is_whole_book(reference) { reference.editors } else { [] }
+}
+
+// No edition statement is the same as "1st".
+pub fn statement(reference: Reference) -> Text {
+  number = numbering(reference.edition)
+  if number == "1" { "" } else { number }
+}
+
+fn family_keys(people: [Person], style: Style) -> List<Text> {
   people.map(person => person.family_key(style))
+}
+
+// Gives two of these given names one number if they fit each other, and fit all the same others.
+fn numbered_people(given_names: [Text], style: Style) -> List<Size> {
+  distinct = Set.of(given_names).keys()
+  names = distinct.map(given => Given(given, style))
+  var numbers = Map<List<Bool>, Size>(), by_name = Map<Text, Size>()
+  for at, name in names {
+    next = numbers.size
+    by_name[distinct[at]] = numbers.get_or_insert(names.map(other => name.fits(other)), next)
+  }
+
+  given_names.map(given => by_name.get(given) else panic("each name has been numbered"))
+}
+
+// A given name's key, and each of its words but the prefixes.
+data Given { key: Text, parts: List<Part> }
+data Part { letters: Text, key: Text }
+
+fn Given.new(given: Str, style: Style) -> Given {
+  parts = words_in(words.tokens(given))
+    .filter(word => word.joint is not :hyphen or not style.is_prefix(word))
+    .map(word => Part { letters: word.letters, key: style.key_of_words([word]) })
+  Given { key: style.key(given), parts }
+}
+
+// Whether they agree as far as both go, as "A. Y." and "Abdullah" do.
+fn Given.fits(self, other: Given) -> Bool {
+  if @key == other.key { return true }
+
+  for at, part in @parts {
+    theirs = other.parts.get(at) else break
+    if part.key != theirs.key
+        and not part.is_initial_of(theirs)
+        and not theirs.is_initial_of(part) {
+      return false
+    }
+  }
+
+  true
+}
+
+fn Part.is_initial_of(self, other: Part) -> Bool {
+  @letters.char_count() == 1 and other.letters.starts_with(@letters)
 }
 
 const ordinals: List<Text> = [

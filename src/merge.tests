@@ -1,6 +1,6 @@
 // Builds books whose true citations are known, merges them, and reads the result as a reader would,
 // without the code that finds citations.
-import ./editions { edition_of }
+import ./editions { editions_of }
 import ./reference { Reference }
 import ./rulings { Ruling }
 import ./samples { book, house }
@@ -63,10 +63,7 @@ fn ruled_draft(cites: [Cite]) -> Draft {
   listed = draft.references()
   works =
     listed.group_by(each => each.reference.publisher).map((_, same) => same.map(each => each.id))
-  draft.rulings.record(
-    Ruling { works },
-    Map.of(listed, each => (each.id, edition_of(each.reference, house()))),
-  )
+  draft.rulings.record(Ruling { works }, editions_of(listed, house()))
   draft
 }
 

@@ -1,6 +1,6 @@
 import ./answers { Answer }
 import ./changes { OpenQuery }
-import ./editions { edition_of }
+import ./editions { editions_of }
 import ./reference { Reference }
 import ./rulings { Ruling, Rulings }
 import ./samples { book, house, numbered }
@@ -23,10 +23,7 @@ fn references() -> List<Reference> {
 fn revised(text: Str, works: [List<Int>] = [[8, 5]], choices: [Int?] = []) -> Text {
   listed = numbered(references())
   var rulings = Rulings()
-  rulings.record(
-    Ruling { works },
-    Map.of(listed, each => (each.id, edition_of(each.reference, house()))),
-  )
+  rulings.record(Ruling { works }, editions_of(listed, house()))
 
   var chapter = Chapter {
     title: "",
@@ -80,10 +77,7 @@ test "a year gets names if it has none, or if those before it no longer fit" {
     book("Said; Amin", "1980", "Essays"),
   ])
   var rulings = Rulings()
-  rulings.record(
-    Ruling { works: [[3, 2]] },
-    Map.of(listed, each => (each.id, edition_of(each.reference, house()))),
-  )
+  rulings.record(Ruling { works: [[3, 2]] }, editions_of(listed, house()))
   chapter = Chapter {
     title: "",
     author: "",

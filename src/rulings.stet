@@ -44,7 +44,7 @@ pub fn Rulings.cover(self, ids: [Int]) -> Bool {
 }
 
 // Replaces what was ruled about the references that `ruling` names. `editions` has the edition of
-// each of those that exists.
+// each reference that exists.
 pub fn Rulings.record(edit self, ruling: Ruling, editions: Map<Int, Edition>) {
   claim if fails { identical(self, old self) }
   claim if succeeds {

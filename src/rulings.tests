@@ -1,15 +1,10 @@
-import ./editions { edition_of }
-import ./samples { book, house }
+import ./editions { editions_of }
+import ./samples { book, house, numbered }
 
 // References 1 to 4 are one edition, and 5 is another.
 fn Rulings.rule(edit self, works: [List<Int>], across_editions: Bool = false) {
-  var known = Map<Int, Edition>()
-  for id in 1..=5 {
-    known[id] =
-      edition_of(book("Said", if id == 5 { "2003" } else { "1978" }, "Orientalism"), house())
-  }
-
-  @record(Ruling { works, across_editions }, known)
+  known = ["1978", "1978", "1978", "1978", "2003"].map(year => book("Said", year, "Orientalism"))
+  @record(Ruling { works, across_editions }, editions_of(numbered(known), house()))
 }
 
 fn Rulings.kept(self) -> List<Int> { List.filled_by(5, i => @kept_for(i + 1)) }

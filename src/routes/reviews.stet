@@ -4,7 +4,7 @@ import server/http { Request, Response, SignedIn }
 import server/private_rows { Private }
 import server/verbs { Verbs }
 import /src/access
-import /src/editions { Edition, edition_of }
+import /src/editions { editions_of }
 import /src/review { Review }
 import /src/rulings { Refusal, Ruling }
 import /src/state { database }
@@ -29,14 +29,7 @@ fn rule_on_duplicates(
   database.write(request, caller, (state, tx) => {
     viewer = access.writer_for(tx)
     draft = viewer.draft(state, id)
-    named = Set.of(ruling.works.flat_map(work => work))
-    var editions = Map<Int, Edition>()
-    for listed in draft.references() {
-      if named.has(listed.id) {
-        editions[listed.id] = edition_of(listed.reference, draft.style)
-      }
-    }
-
+    editions = editions_of(draft.references(), draft.style)
     var volume = viewer.volume_to_edit(state, id)
     volume.rulings.record(ruling, editions) catch refusal { fail explain(refusal) }
     volume.changes += 1
