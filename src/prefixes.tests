@@ -187,3 +187,18 @@ test "whatever the house spelling, a name that has a prefix is printed with just
   expect revised_text(draft_of("({written} 1880)", [ajaib(listed)], sheet: sheet))
     == "({expected} 1880)"
 }
+
+test "the bibliography keeps a prefix inside a name, or on a given name" {
+  (first, second) = each(("Ibn Athir", "Ibn al-Athir"), ("Salih, Tayyib", "Salih, al-Tayyib"))
+  draft = draft_of("", [book(first, "1965", "One"), book(second, "1966", "Two")])
+  expect entries(draft) == "{second}. 1965. One.\n{second}. 1966. Two."
+}
+
+test "the bibliography keeps a prefix of a reference that was merged away" {
+  turned = draft_of("", [ajaib("Hakim; Amin"), ajaib("Amin; al-Hakim")], works: [[1, 2]])
+  expect entries(turned) == "al-Hakim and Amin. 1880. Ajaib."
+
+  list = [ajaib("Hakim, T."), ajaib("al-Hakim, Tawfiq"), book("Hakim, Tawfiq", "1937", "Diary")]
+  expect entries(draft_of("", list, works: [[1, 2]]))
+    == "al-Hakim, T. 1880. Ajaib.\nal-Hakim, Tawfiq. 1937. Diary."
+}
