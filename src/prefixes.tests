@@ -202,3 +202,36 @@ test "the bibliography keeps a prefix of a reference that was merged away" {
   expect entries(draft_of("", list, works: [[1, 2]]))
     == "al-Hakim, T. 1880. Ajaib.\nal-Hakim, Tawfiq. 1937. Diary."
 }
+
+// Which of a name's three places have "al-".
+data Places { first: Bool, inner: Bool, given: Bool }
+
+fn Places.name(self) -> Text {
+  al = [@first, @inner, @given].map(has => if has { "al-" } else { "" })
+  "{al[0]}Sayyid {al[1]}Marsot, {al[2]}Tayyib"
+}
+
+data Credit { places: Places, is_second_author: Bool, is_merged: Bool }
+type Credits = List<Credit> where 1 <= it.size <= 4
+
+test "a person is printed with each prefix that any reference gives, and no other" (
+  credits: Credits,
+) {
+  list = credits.map(credit => {
+    name = credit.places.name()
+    ajaib(if credit.is_second_author { "Amin; {name}" } else { "{name}; Amin" })
+  })
+
+  merged = List.filled_by(list.size, at => at + 1).filter(id => credits[id - 1].is_merged)
+  in_full = Places {
+    first: credits.any(credit => credit.places.first),
+    inner: credits.any(credit => credit.places.inner),
+    given: credits.any(credit => credit.places.given),
+  }
+
+  (family, some(given)) = in_full.name().cut_text(", ") else panic("it has a given name")
+  for entry in draft_of("", list, works: [merged]).bibliography().entries {
+    expect entry.text.starts_with("{family}, {given},")
+      or entry.text.starts_with("Amin and {given} {family}.")
+  }
+}
