@@ -44,7 +44,7 @@
   candidates change.
 - Entries are sorted letter by letter: by authors, then year, then title without "The", "A", "An" or
   an ignored prefix. Letters follow that order. Uncited references are printed too.
-- A person is spelled one way throughout, with a prefix if any of their references has one. A house
+- A person is spelled one way throughout, with each prefix that any of their references has. A house
   spelling that would drop a prefix isn't used, and one that has a prefix replaces the name's own.
   "N." and "Naguib" are printed as they were given.
 - Where an entry's name has no prefix, a citation keeps the one that its author wrote, as written. The

@@ -1,4 +1,5 @@
 // A work as the bibliography gives it, with one spelling for each person.
+import ./labels
 import ./reference { Listed, Person, Reference }
 import ./rulings { Rulings }
 import ./style { FiledName, Style }
@@ -30,8 +31,12 @@ pub fn gather(references: [Listed], rulings: Rulings, style: Style) -> List<Work
 
   merged = references.group_by(listed => rulings.kept_for(listed.id))
   var spellings = Spellings {}
+  for id, members in merged { spellings.learn(kept(id, members), style) }
+
   for id, members in merged {
-    for member in members { spellings.learn(kept(id, members), member.reference, style) }
+    for member in members {
+      spellings.keep_prefixes(kept(id, members), member.reference, style)
+    }
   }
 
   merged.map((id, members) => {
@@ -71,24 +76,43 @@ fn identity(name: FiledName, style: Style) -> (Text, Text) {
   (style.key(name.family), style.key(name.given))
 }
 
-// A person is spelled as in the first work to name them, except that a prefix is never lost. So it
-// may come from a later work, or from a reference that was `merged` into the `kept` one.
-fn Spellings.learn(edit self, kept: Reference, merged: Reference, style: Style) {
+// A person is spelled as in the first entry to name them.
+fn Spellings.learn(edit self, kept: Reference, style: Style) {
+  for person in kept.authors + kept.editors + kept.translators {
+    name = person.filed(style)
+    _ = @people.get_or_insert(identity(name, style), name)
+  }
+}
+
+// A prefix is never lost. It goes to the person whom `merged` names, and to whoever is printed in
+// their place in the `kept` reference, which may have other given names or another order.
+fn Spellings.keep_prefixes(edit self, kept: Reference, merged: Reference, style: Style) {
   for (people, others) in [
     (kept.authors[..], merged.authors[..]),
     (kept.editors[..], merged.editors[..]),
     (kept.translators[..], merged.translators[..]),
   ] {
-    for at, person in people {
-      name = person.filed(style)
-      edit known = @people.get_or_insert(identity(name, style), name)
-      other = (others.get(at) else continue).filed(style)
-      if style.has_prefix(other.family)
-          and not style.has_prefix(known.family)
-          and style.key(other.family) == style.key(known.family) {
-        known.family = other.family
+    printed = people.map(person => identity(person.filed(style), style))
+    names = others.map(person => person.filed(style))
+    listed = names.map(name => identity(name, style))
+    (printed_families, listed_families) = (printed.map(who => who.0), listed.map(who => who.0))
+    for at, name in names {
+      @add_prefixes(listed[at], name, style)
+      if not printed.has(listed[at])
+          and labels.listed_as(at, listed_families, printed_families) is some(position) {
+        @add_prefixes(printed[position], name, style)
       }
     }
+  }
+}
+
+fn Spellings.add_prefixes(edit self, who: (Text, Text), written: FiledName, style: Style) {
+  edit known = @people.get(who) else return
+  if known == written { return }
+
+  known.family = style.with_prefix_of(written.family, known.family)
+  if style.key(written.given) == who.1 {
+    known.given = style.with_prefix_of(written.given, known.given)
   }
 }
 
