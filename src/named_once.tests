@@ -186,3 +186,15 @@ test "a word that only begins with the listed initial stays" {
     draft_of("Tellingly Husayn (1926)", [book("Husayn, T.", "1926", "Poetry")], [husayns()[1]])
   expect revised_text(draft) == "Tellingly T. Husayn (1926)"
 }
+
+test "a prefix that lacks its hyphen isn't printed before the label's own" {
+  draft = draft_of("(al{each(" ", "–")}Jabarti 1880)", [book("al-Jabarti", "1880", "Ajaib")])
+  expect queries(draft) == "not_listed []"
+}
+
+test "a given name that the list doesn't have isn't printed beside the label's own" {
+  (listed, written) = each(("Mahfuz", "Naguib"), ("Mahfuz, Naguib", "Najib"))
+  others = [book("Mahfuz, Naguib", "1956", "Walk"), book("Mahfuz, Ahmad", "1956", "Hope")]
+  draft = draft_of("as {written} Mahfuz (1956)", [book(listed, "1956", "Walk")], others, [[2, 1]])
+  expect revised_text(answered(draft, [1])) == "as Naguib Mahfuz (1956)"
+}
