@@ -198,3 +198,43 @@ test "a given name that the list doesn't have isn't printed beside the label's o
   draft = draft_of("as {written} Mahfuz (1956)", [book(listed, "1956", "Walk")], others, [[2, 1]])
   expect revised_text(answered(draft, [1])) == "as Naguib Mahfuz (1956)"
 }
+
+table GivenName | printed: Str    | written: Str {
+  same          | "Tawfiq"        | "Tawfiq"
+  respelled     | "Tawfiq"        | "Tewfik"
+  initial       | "Tawfiq"        | "T."
+  first_of_two  | "Tawfiq Ismail" | "Tawfiq"
+  compound      | "Abd al-Rahman" | "Abdel Rahman"
+}
+
+table Article | text: Str {
+  bare        | ""
+  hyphen      | "al-"
+  space       | "al "
+  capital     | "El "
+  dash        | "al–"
+}
+
+test "a name that's rewritten is its label's and no more, and the prose before it stays" (
+  given: GivenName,
+  article: Article,
+  is_given_listed: Bool,
+) {
+  prose = each("See ", "So says Professor ", "It is just as ")
+  kept = book("al-Hakim, {given.printed}", "1933", "Return")
+  own = if is_given_listed { kept } else { book("Hakim", "1933", "Return") }
+  var draft = draft_of(
+    "{prose}{given.written} {article.text}Hakim 1933.",
+    [own],
+    [kept, book("al-Hakim, Yusuf", "1933", "Syria")],
+    [[2, 1]],
+  )
+
+  // Only a prefix that the style doesn't have may leave her with the chapter to correct.
+  if draft.review().queries is [query] {
+    if query.candidates.is_empty() and article is not :bare | :hyphen { return }
+    draft = answered(draft, [1])
+  }
+
+  expect revised_text(draft) == "{prose}{given.printed} al-Hakim 1933."
+}
