@@ -51,11 +51,14 @@
   entry and its label don't change. The prefix stays with its own name, even if the entry has its
   authors in another order, or spells the name with other vowels. It isn't added to one that's closed
   up, as in "ElBaradei". One inside a name, as in "Ibn al-Athir", is kept in the same way.
+- Where the style has only "al-", "al Jabarti" isn't read as a listed name, so she's asked, and can add
+  "al" to the style. "As", "an", "at" and "ad" before a space are taken for English words.
 - Authors who share a family name and a year are cited with their given names, as in "Taha Husayn
   1926". If they may be one person, they get letters instead.
 - Three or more authors are cited as "A et al.".
 - A citation's names and year become its entry's. Its punctuation stays, and so does a given name
-  before it, unless the label has its own or begins with another author.
+  before it, unless the label has its own or begins with another author. The label's own also replaces
+  one that the chapter's list lacks, if the two differ only as "Najib" and "Naguib" do.
 - In "(Said, Amin 1978)", if the editor chooses a work by Amin, "Said," stays. She's also asked about
   "Said, E." after what may be a coauthor, as in "(Allen, R. and Said, E. 1978)".
 - She's asked (`more_names`) if the names may be just the end of a joint work's of that year, whose

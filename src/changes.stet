@@ -134,7 +134,9 @@ spec fn prints_names(text: Str, label: Label) -> Bool {
 }
 
 spec fn spans_names(names: Replacement, written: Written) -> Bool {
-  (names.start == written.families.start or names.start == written.given?.start)
+  (names.start == written.families.start
+      or names.start == written.given?.start
+      or written.name_starts.has(names.start))
     and names.end == (written.given_after?.end else written.families.end)
 }
 
@@ -168,6 +170,15 @@ fn new_names(
     }
   }
 
+  for earlier in written.name_starts {
+    name = between(text, earlier, written.families.start)
+    if repeats(name, label.given) {
+      start = earlier
+      replaced_given = name
+      break
+    }
+  }
+
   if style.key(label.given).starts_with(style.key(replaced_given)) {
     label.given = style.with_prefix_of(replaced_given, label.given)
   }
@@ -183,6 +194,16 @@ fn new_names(
   }
 
   Replacement { start, end, text: names }
+}
+
+// Whether a `name` that the chapter's list doesn't have is the label's `given` one, in any
+// spelling.
+fn repeats(name: Str, given: Str) -> Bool {
+  (written, printed) = (words.fold(name), words.fold(given))
+  not printed.is_empty()
+    and (printed.starts_with(written)
+      or words.are_alike(written, printed)
+      or name.starts_with("{given} "))
 }
 
 // "Al-Jabarti" keeps its capital at the start of a sentence, though the bibliography has

@@ -28,8 +28,14 @@ pub data Span { start: Size, end: Size }
 pub type Names = written(Written) | continued | missing
 
 // `given` is where the first author's given name starts, if it comes before the family names.
-// `given_after` is the "E." of "(Said, E. 1978)".
-pub data Written { families: Span, given: mentions.Given? = none, given_after: Span? = none }
+// `given_after` is the "E." of "(Said, E. 1978)". `name_starts` has where other names before it
+// start, which may be a given name that the list doesn't have.
+pub data Written {
+  families: Span,
+  given: mentions.Given? = none,
+  given_after: Span? = none,
+  name_starts: List<Size> = [],
+}
 
 // "(Said, Amin 1978)" may cite Amin Said, or else Amin. This is the second reading.
 pub data Rival { names: Names, candidates: List<Int> }
@@ -428,7 +434,12 @@ fn Reader.named(self, place: Place, names: [Token], mention: Mention) -> Citatio
   }
 
   Citation {
-    names: :written(Written { families: Span { start: mention.start, end: mention.end }, given }),
+    names: :written(Written {
+      families: Span { start: mention.start, end: mention.end },
+      given,
+      name_starts: @index.name_starts(before)
+        .filter(start => start < (given?.start else mention.start)),
+    }),
     date: place.span,
     candidates,
     doubt: doubt else doubt_of_names else @doubt_of_prose(place),

@@ -78,7 +78,21 @@ fn ways_to_cite(authors: [FiledName]) -> List<Text> {
 // Family names at `start..end` in a chapter's text, and the references that they could cite.
 pub data Mention { start: Size, end: Size, citables: List<Citable> }
 
-pub fn NameIndex.mention_ending(self, tokens: [Token]) -> Mention? { @ending(tokens, @by_key) }
+pub fn NameIndex.mention_ending(self, tokens: [Token]) -> Mention? {
+  mention = try @ending(tokens, @by_key)
+  before = tokens[..tokens.partition_point(token => token.end <= mention.start)]
+  if @ends_in_loose_prefix(before, mention) { none } else { mention }
+}
+
+// The "al" of "al Jabarti" isn't the style's "al-", and would be left before the label's own.
+fn NameIndex.ends_in_loose_prefix(self, before: [Token], mention: Mention) -> Bool {
+  [.., last, gap] = before else return false
+  [word] = words_in([last]) else return false
+  (is_space(gap) or gap.text == "–")
+    and @style.is_prefix(Word { ..word, joint: :hyphen })
+    and not prose.is_english_too(last)
+    and not mention.citables.any(citable => words.fold(citable.given) == word.letters)
+}
 
 // An author may have a name such as "Fig" or "See".
 pub fn NameIndex.is_family_word(self, token: Token) -> Bool {
@@ -216,6 +230,23 @@ pub fn NameIndex.given_ending(self, before: [Token], given: Str) -> Given? {
   }
 
   unsure
+}
+
+// Returns where each run of names that `before` ends with starts, the longest first.
+pub fn NameIndex.name_starts(self, before: [Token]) -> List<Size> {
+  if not has_more_of_name(before) { return [] }
+
+  window = before[start_of_names(before, max_given_words)..]
+  found = words_in(window)
+  var starts = List<Size>()
+  for at, word in found {
+    stem_start = @style.stem(found[at..])[0].start
+    if is_run_of_names(window.filter(token => token.start >= stem_start)) {
+      starts.push(word.start)
+    }
+  }
+
+  starts
 }
 
 // Tries all of `tokens` as the `listed` given name.

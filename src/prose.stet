@@ -48,6 +48,11 @@ pub fn may_be_name(token: Token) -> Bool {
     and not openers.has(words.fold(token.text))
 }
 
+// A press may list these as prefixes, for names such as "as-Sadat".
+pub fn is_english_too(token: Token) -> Bool {
+  token.text.lower_ascii() is "as" | "an" | "at" | "ad"
+}
+
 pub fn is_and(token: Token) -> Bool { token.text is "and" | "&" }
 
 pub fn is_editor(word: Token, stop: Token) -> Bool {
