@@ -1,5 +1,7 @@
 // Rewriting leaves the signs around a citation, though a name or a date may have its own.
-import ./drafts { draft_of, revised_text }
+import ./drafts { answered, draft_of, queries, revised_text }
+import ./editions { editions_of }
+import ./rulings { Ruling }
 import ./samples { book }
 
 test "a sentence that ends in n.d. still has one full stop" {
@@ -15,4 +17,52 @@ test "a sentence that ends in n.d. still has one full stop" {
 test "a quotation mark isn't taken for a name's second ayn" {
   text = "He wrote, ‘ʿAbduh (1897) erred’."
   expect revised_text(draft_of(text, [book("ʿAbduh", "1897", "Risala")])) == text
+}
+
+table Name | text: Str {
+  plain    | "Said"
+  ayn      | "ʿAbduh"
+  hamza    | "Wafaʾ"
+}
+
+table Year | text: Str {
+  plain    | "1897"
+  undated  | "n.d."
+  lettered | "n.d.-a"
+}
+
+// A citation's name goes between `opening` and `middle`, and its year before `closing`.
+table Frame | opening: Str  | middle: Str | closing: Str {
+  bracketed | "It is so ("  | " "         | ")."
+  page      | "See "        | " "         | ", 4."
+  sentence  | "See "        | " "         | ". It is so."
+  line      | "See "        | " "         | ".\nIt is so."
+  paragraph | "See "        | " "         | ".\n\n“It is so.”"
+  last      | "See "        | " "         | "."
+  quoted    | "He wrote, ‘" | " ("        | ") erred’."
+  name_only | "See '"       | "' ("       | ")."
+}
+
+// As in print, the full stop of "n.d." also ends a sentence.
+fn Frame.around(self, name: Str, year: Str) -> Text {
+  "{@opening}{name}{@middle}{year}{@closing}".replace("..", ".")
+}
+
+test "a sentence is punctuated as if its author had written the label" (
+  frame: Frame,
+  name: Name,
+  year: Year,
+  other_year: Year,
+  is_merged: Bool,
+) {
+  list = [book(name.text, year.text, "Essays"), book(name.text, other_year.text, "Annals")]
+  var draft = draft_of(frame.around(name.text, year.text), list[..1], list[1..])
+  if is_merged {
+    ruling = Ruling { works: [[2, 1]], across_editions: true }
+    draft.rulings.record(ruling, editions_of(draft.references(), draft.style))
+  }
+
+  if queries(draft) != "" { draft = answered(draft, [1]) }
+  expect revised_text(draft)
+    == frame.around(name.text, draft.bibliography().label_for(1).date.text())
 }
