@@ -59,6 +59,7 @@
 - A citation's names and year become its entry's. Its punctuation stays, and so does a given name
   before it, unless the label has its own or begins with another author. The label's own also replaces
   one that the chapter's list lacks, if the two differ only as "Najib" and "Naguib" do.
+- Outside brackets, "n.d." shares its last full stop with a sentence that it ends.
 - In "(Said, Amin 1978)", if the editor chooses a work by Amin, "Said," stays. She's also asked about
   "Said, E." after what may be a coauthor, as in "(Allen, R. and Said, E. 1978)".
 - She's asked (`more_names`) if the names may be just the end of a joint work's of that year, whose

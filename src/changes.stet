@@ -76,7 +76,7 @@ pub fn plan(
       or (in_force is some(last) and bibliography.label_for(last).names() == label.names())
     year = Replacement {
       start: citation.date.start,
-      end: citation.date.end,
+      end: end_of_year(chapter.text, citation.date, label),
       text: if has_names { label.date.text() } else { printed.text() },
     }
 
@@ -105,7 +105,8 @@ pub spec fn is_right(
     and bibliography.label_for(last).names() == label.names()
 
   change.reference == id
-    and (change.year.start, change.year.end) == (citation.date.start, citation.date.end)
+    and change.year.start == citation.date.start
+    and ends_year(chapter.text, change.year.end, citation.date, label)
     and prefixes.is_kept_in(change.printed, label, style)
     and if citation.names_for(id) is :written(written) {
       change.names is some(names)
@@ -117,6 +118,21 @@ pub spec fn is_right(
         and change.year.text
           == if follows_its_names { label.date.text() } else { change.printed.text() }
     }
+}
+
+// Nothing after the year is replaced, but for a full stop that the new one ends in too.
+spec fn ends_year(text: Str, end: Size, year: Span, label: Label) -> Bool {
+  end == year.end
+    or (end == year.end + 1 and text.get(year.end) == '.' and label.date.text().ends_with("."))
+}
+
+// A sentence that now ends in "n.d." doesn't get a second full stop.
+fn end_of_year(text: Str, year: Span, label: Label) -> Size {
+  claim ends_year(text, result, year, label)
+
+  shares_stop =
+    label.date.text().ends_with(".") and text.get(year.end) == '.' and text.get(year.end - 1) != '.'
+  if shares_stop { year.end + 1 } else { year.end }
 }
 
 // The reference that was cited last, if only further years that were dismissed have come since.

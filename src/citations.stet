@@ -138,7 +138,11 @@ fn Reader.read(edit self, tokens: [Token], at: Size, is_dismissed: fn(Citation) 
   }
 
   Dated { date, size, may_be_word } = dated
-  span = Span { start: tokens[at].start, end: tokens[at + size - 1].end }
+  last = tokens[at + size - 1]
+
+  // Where "n.d." ends a sentence, its last full stop has to outlast it.
+  is_stop_shared = last.text == "." and @open_brackets == 0 and starts_sentence(tokens[at + size..])
+  span = Span { start: tokens[at].start, end: if is_stop_shared { last.start } else { last.end } }
   place = Place {
     before: tokens[@after_date..at],
     since_named: tokens[@after_named..at],
@@ -172,6 +176,12 @@ fn Reader.read(edit self, tokens: [Token], at: Size, is_dismissed: fn(Citation) 
   }
 
   at + size
+}
+
+// Whether a full stop before `after` would end a sentence.
+fn starts_sentence(after: [Token]) -> Bool {
+  [space, next, ..] = after else return after.all(token => token.kind is :space)
+  space.kind is :space and (not is_space(space) or prose.has_capital(next.text))
 }
 
 fn given_name(citation: Citation, before: [Token]) -> Text {

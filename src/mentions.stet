@@ -169,16 +169,22 @@ fn has_break(written: [Token], listed: Str) -> Bool {
   false
 }
 
-// A quote at either end belongs to the name only if the list has an ayn or a hamza there, and a
-// full stop only if it has one, as in "et al.". Any other full stop ends a sentence.
+// A quote at either end belongs to the name only if it stands for an ayn or a hamza that the list
+// has there, and a full stop only if the list has one, as in "et al.". Any other ends a sentence.
 fn trimmed(written: [Token], citables: [Citable]) -> Mention? {
   var name = written
-  if name[0].is_quote() and not citables.any(each => is_ayn(each.families.char_list().first())) {
+  if name is [quote, word, ..]
+      and quote.is_quote()
+      and (is_ayn(word.text.char_list().first())
+        or not citables.any(each => is_ayn(each.families.char_list().first()))) {
     name = name[1..]
   }
 
-  if not citables.any(each => is_ayn(each.families.char_list().last())) {
-    name = without_last(name, token => token.is_quote())
+  if name is [.., word, quote]
+      and quote.is_quote()
+      and (is_ayn(word.text.char_list().last())
+        or not citables.any(each => is_ayn(each.families.char_list().last()))) {
+    name = name[..name.size - 1]
   }
 
   last = name[name.size - 1]
