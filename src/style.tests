@@ -80,3 +80,14 @@ test "any name can be respelled, and keeps its key" (name: Text) {
   style = house()
   expect style.key(style.respell(name)) == style.key(name)
 }
+
+test "listing a name with its prefix doesn't part it from its other forms" {
+  style = style_of(
+    `{"ignored_prefixes": ["al-", "el-"], "equivalents": [{"print": "al-Jabarti", "spellings": ["al-Gabarti"]}]}`
+  )
+  expect style.key(each("el-Gabarti", "Gabarti")) == style.key("al-Gabarti")
+  expect style.respell("el-Gabarti") == "al-Jabarti"
+
+  // Without a prefix it may be someone else's name, such as a given name.
+  expect style.respell("Gabarti") == "Gabarti"
+}
