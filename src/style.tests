@@ -91,3 +91,37 @@ test "listing a name with its prefix doesn't part it from its other forms" {
   // Without a prefix it may be someone else's name, such as a given name.
   expect style.respell("Gabarti") == "Gabarti"
 }
+
+table Article | text: Str {
+  bare        | ""
+  al          | "al-"
+  el          | "El "
+}
+
+// One name, such as "al-Sayyid al-Gabarti", in either spelling and with any prefixes.
+data Form { first: Article, inner: Article, is_other_spelling: Bool }
+
+fn Form.text(self, is_compound: Bool) -> Text {
+  last = "{@inner.text}{if @is_other_spelling { "Gabarti" } else { "Jabarti" }}"
+  if is_compound { "{@first.text}Sayyid {last}" } else { last }
+}
+
+test "whichever prefixes the press lists a name with, all its forms have one key" (
+  print: Form,
+  listed: Form,
+  written: Form,
+  is_compound: Bool,
+) {
+  names = [
+    Form { ..print, is_other_spelling: false },
+    Form { ..listed, is_other_spelling: true },
+  ].map(form => form.text(is_compound))
+  style = Style(Sheet {
+    equivalents: [Equivalents { print: names[0], spellings: [names[1]] }],
+    ignored_prefixes: ["al-", "El"],
+  })
+
+  name = written.text(is_compound)
+  expect style.key(name) == style.key(names[0])
+  expect style.key(style.respell(name)) == style.key(name)
+}
