@@ -47,6 +47,8 @@
 - A person is spelled one way throughout, with each prefix that any of their references has. A house
   spelling that would drop a prefix isn't used, and one that has a prefix replaces the name's own.
   "N." and "Naguib" are printed as they were given.
+- An equivalent fits a name whichever prefixes either has. So "al-Gabarti" also covers "el-Gabarti" and
+  "Gabarti", but the last is only compared, and not respelled.
 - Where an entry's name has no prefix, a citation keeps the one that its author wrote, as written. The
   entry and its label don't change. The prefix stays with its own name, even if the entry has its
   authors in another order, or spells the name with other vowels. It isn't added to one that's closed

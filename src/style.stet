@@ -28,7 +28,8 @@ pub Sheet is Json
 pub type Style {
   prefixes: Set<Text> = Set(),
   groups: List<Group> = [],
-  group_of: Map<Text, Size> = Map(),  // by a spelling's folded letters
+  group_of: Map<Text, Size> = Map(),       // by a spelling's folded letters
+  group_of_bare: Map<Text, Size> = Map(),  // the same without its prefixes, if it has any
   longest_spelling: Size = 0,
 }
 
@@ -51,6 +52,11 @@ pub fn Style.new(sheet: Sheet) -> Style {
       style.longest_spelling = max(style.longest_spelling, letters.size)
       first = style.group_of.get_or_insert(letters, at)
       if first != at { fail Overlap { first, second: at } }
+
+      name = words_of(spelling)
+      if style.prefix_places(name).has(true) {
+        _ = style.group_of_bare.get_or_insert(style.bare_letters(name), at)
+      }
     }
 
     standard = if spellings.first() is some(first) { words_of(first) } else { [] }
@@ -97,6 +103,20 @@ pub fn Style.is_prefix(self, word: Word) -> Bool {
 }
 
 fn Style.starts_with_prefix(self, name: [Word]) -> Bool { name.size > 1 and @is_prefix(name[0]) }
+
+// Says of each word whether it's a prefix.
+fn Style.prefix_places(self, name: [Word]) -> List<Bool> {
+  List.filled_by(name.size, at => @starts_with_prefix(name[at..]))
+}
+
+fn Style.bare_letters(self, name: [Word]) -> Text {
+  var letters = ""
+  for at, word in name {
+    if not @starts_with_prefix(name[at..]) { letters.add(word.letters) }
+  }
+
+  letters
+}
 
 pub fn Style.has_prefix(self, name: Str) -> Bool { @starts_with_prefix(words_of(name)) }
 
@@ -176,6 +196,36 @@ fn Style.spelling_at(self, name: [Word]) -> (Size, Size)? {
   longest
 }
 
+// The same, whichever prefixes `name` and the listed spelling have.
+fn Style.form_at(self, name: [Word]) -> (Size, Size)? {
+  var letters = "", longest = @spelling_at(name)
+  for at, word in name {
+    if @starts_with_prefix(name[at..]) { continue }
+
+    letters.add(word.letters)
+    if letters.size > @longest_spelling { break }
+    if at >= (longest?.0 else 0)
+        and (@group_of.get(letters) else @group_of_bare.get(letters)) is some(group) {
+      longest = (at + 1, group)
+    }
+
+    if word.joint is :other { break }
+  }
+
+  longest
+}
+
+// A form that isn't listed is respelled only if it has prefixes just where the press's has them.
+fn Style.respelling_at(self, name: [Word]) -> (Size, Size)? {
+  (count, group) = try @form_at(name)
+  places = @prefix_places(name[..count])
+  if places.has(true) and places == @prefix_places(@groups[group].standard) {
+    (count, group)
+  } else {
+    @spelling_at(name)
+  }
+}
+
 // Two names have the same key if they differ only in equivalent spellings, ignored prefixes, case,
 // accents and punctuation.
 pub fn Style.key(self, name: Str) -> Text { @key_of_words(words_of(name)) }
@@ -183,7 +233,7 @@ pub fn Style.key(self, name: Str) -> Text { @key_of_words(words_of(name)) }
 pub fn Style.key_of_words(self, name: [Word]) -> Text {
   var standard = List<Word>(), at = 0
   while at < name.size {
-    if @spelling_at(name[at..]) is some((count, group)) {
+    if @form_at(name[at..]) is some((count, group)) {
       standard.extend(@groups[group].standard)
       at += count
       standard[standard.size - 1].joint = name[at - 1].joint
@@ -193,12 +243,7 @@ pub fn Style.key_of_words(self, name: [Word]) -> Text {
     }
   }
 
-  var key = ""
-  for i, word in standard {
-    if not @starts_with_prefix(standard[i..]) { key.add(word.letters) }
-  }
-
-  key
+  @bare_letters(standard)
 }
 
 // Sorts a name or a title letter by letter, from its first word that isn't an ignored prefix.
@@ -210,7 +255,7 @@ pub fn Style.respell(self, name: Str) -> Text {
   all_words = words_of(name)
   var printed = "", copied = 0, at = 0
   while at < all_words.size {
-    (count, group) = @spelling_at(all_words[at..]) else {
+    (count, group) = @respelling_at(all_words[at..]) else {
       at += 1
       continue
     }
