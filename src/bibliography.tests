@@ -86,3 +86,8 @@ test "every detail is printed" {
     Nour, A., B. Zaki, and C. Amin. 2001. Whose Cairo? Alif 21: 7–30.
     `
 }
+
+test "a title's article is ignored inside quotation marks too" {
+  references = [book("Said", "1978", "Islam"), book("Said", "1978", "“The Empire” Again")]
+  expect printed(references) == "Said. 1978a. “The Empire” Again.\nSaid. 1978b. Islam."
+}
