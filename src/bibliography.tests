@@ -91,3 +91,13 @@ test "a title's article is ignored inside quotation marks too" {
   references = [book("Said", "1978", "Islam"), book("Said", "1978", "“The Empire” Again")]
   expect printed(references) == "Said. 1978a. “The Empire” Again.\nSaid. 1978b. Islam."
 }
+
+test "a title is sorted by its first word that counts, whatever comes before that" {
+  opening = each("", " ", "“", "\"", "‘", "*", "[")
+  lead = each("", "The ", "the\u{a0}", "A ", "An\n", "al-", "The al-")
+  (early, late) = each(("Days", "Zaynab"), ("Banat", "Cairo"))
+  for titles in [["{opening}{lead}{early}", late], [early, "{opening}{lead}{late}"]] {
+    references = titles.reversed().map(title => book("Said", "1978", title))
+    expect printed(references).cut('\n').0.contains(early)
+  }
+}
