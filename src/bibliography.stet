@@ -4,8 +4,8 @@ import ./labels { Label }
 import ./printing
 import ./reference { Listed }
 import ./rulings { Rulings }
-import ./style { Style }
-import ./words
+import ./style { Style, words_in }
+import ./words { between }
 import ./work { Work }
 
 // `references` has the ids of all that were merged into this entry.
@@ -124,12 +124,11 @@ fn in_order(works: [Work], style: Style) -> List<Work> {
 // By authors, then by year, and then by title without its article.
 fn sort_key(listed: Work, style: Style) -> (List<(Text, Text)>, Text, Text) {
   authors = listed.authors.map(author => (style.sort_key(author.family), words.fold(author.given)))
-  title = listed.reference.title.trim()
-  (first_word, rest) = title.cut(' ')
-  is_article = first_word.lower_ascii() is "the" | "a" | "an"
-  (
-    authors,
-    listed.reference.date().year,
-    style.sort_key(if is_article { rest else title } else { title }),
-  )
+  (authors, listed.reference.date().year, style.sort_key(without_article(listed.reference.title)))
+}
+
+fn without_article(title: Str) -> Str {
+  [first, second, ..] = words_in(words.tokens(title)) else return title
+  is_article = first.joint is :space and first.letters is "the" | "a" | "an"
+  if is_article { between(title, second.start, title.size) } else { title }
 }
