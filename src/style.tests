@@ -125,3 +125,8 @@ test "whichever prefixes the press lists a name with, all its forms have one key
   expect style.key(name) == style.key(names[0])
   expect style.key(style.respell(name)) == style.key(name)
 }
+
+test "an equivalent may be a sign that stands for letters" {
+  style = style_of(`{"equivalents": [{"spellings": ["™", "TM", "Tamm"]}]}`)
+  expect style.key("TM") == style.key("Tamm")
+}
