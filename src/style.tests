@@ -130,3 +130,12 @@ test "an equivalent may be a sign that stands for letters" {
   style = style_of(`{"equivalents": [{"spellings": ["™", "TM", "Tamm"]}]}`)
   expect style.key("TM") == style.key("Tamm")
 }
+
+test "any one character that's accepted as a spelling can stand for its group" {
+  for code in 0..0x3400 {
+    sign = Char.of(u32(code)) else continue
+    first = Name.of("{sign}") else continue
+    style = Style(Sheet { equivalents: [Equivalents { spellings: [first, "Mahfuz", "Mahfouz"] }] })
+    expect style.key("Mahfuz") == style.key("Mahfouz") and style.key("Mahfuz") != ""
+  }
+}
