@@ -59,11 +59,20 @@ pub fn Style.new(sheet: Sheet) -> Style {
       }
     }
 
-    standard = if spellings.first() is some(first) { words_of(first) } else { [] }
+    standard = if spellings.first() is some(first) { standard_of(first) } else { [] }
     style.groups.push(Group { print: listed.print.map(print => words.tidy(print)), standard })
   }
 
   style
+}
+
+// A spelling such as "™" has letters, though it has no word.
+fn standard_of(spelling: Str) -> List<Word> {
+  claim not result.is_empty()
+
+  found = words_of(spelling)
+  if not found.is_empty() { return found }
+  [Word { letters: words.fold(spelling), joint: :other, start: 0, end: spelling.size }]
 }
 
 // What comes between a word and the next.
