@@ -31,11 +31,9 @@ pub fn Rulings.kept_for(self, id: Int) -> Int { @verdicts.get(id)?.kept else id 
 
 // Whether the editor has ruled on all of these references together.
 pub fn Rulings.cover(self, ids: [Int]) -> Bool {
-  claim if result {
-    every id in ids {
-      @verdicts.has(id)
-        and every other in ids { @verdicts.get(other)?.ruling == @verdicts.get(id)?.ruling }
-    }
+  claim result == every id in ids {
+    @verdicts.has(id)
+      and every other in ids { @verdicts.get(other)?.ruling == @verdicts.get(id)?.ruling }
   }
 
   ids.all(
@@ -138,6 +136,13 @@ pub fn Rulings.forget(edit self, gone: Set<Int>) {
   claim every id: Int {
     @kept_for(id) == id
       or (@kept_for(id) == (old self).kept_for(id) and not gone.has(@kept_for(id)))
+  }
+
+  // Nothing else is forgotten.
+  claim every id: Int {
+    gone.has(id)
+      or gone.has((old self).kept_for(id))
+      or @verdicts.get(id) == (old @verdicts).get(id)
   }
 
   @verdicts.retain((id, verdict) => not gone.has(id) and not gone.has(verdict.kept))
