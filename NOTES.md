@@ -9,7 +9,17 @@
   "Taha T. Husayn (1926)".
 - **Should a merge lapse if the style later tells its translators or editors apart?** She may have
   merged two references while the style took their translators for one person. For now they stay
-  merged if that equivalent is removed, though she never said `across_editions`.
+  merged if that equivalent is removed, though she never said `across_editions`. The review lists
+  them under `kept_apart` as ruled, and is ready. The other way is to store that flag with each ruling,
+  and ask again.
+- **Should a name that a list gives whole be matched to its inverted form?** If one chapter lists the
+  family name "Taha Husayn" and another "Husayn, Taha", they're two authors for now. The second's "Taha
+  Husayn (1926)" keeps its given name, and so reads like the first's label.
+- **Should names go before an original date?** For now a year that gets its names gets them right before
+  it, so "([1950] 1957)" becomes "([1950] Mahfouz 1957)" once she has answered.
+- **Should more be read as citations?** These are left as they are, with no query, and keep a letter that
+  may be stale: a year in Arabic digits, "Said1978", "N.D.", and the last letter of "1956A, B" or "1956a,
+  1957, b". A work that's cited only so is listed as `uncited`. Reading them would mean more queries.
 
 ## Rules that must always hold
 1. Every rewritten citation identifies exactly one entry in the bibliography.
@@ -33,8 +43,8 @@
 - Translators or editors with one family name are the same if their given names agree as far as both go,
   as "A. Y." and "Abdullah" do. "A. Ali" or "Ali" is neither Ahmed nor Abdullah if the volume credits both
   in that year.
-- Another publisher or note in the same year isn't another edition. The pair is proposed, with the difference
-  named.
+- Another publisher or note in the same year isn't another edition. The pair is proposed, with the
+  difference named.
 - Even identical references stay apart until the editor merges them.
 - A later ruling replaces an earlier one for the references that it names. It has to name all of a
   merged work or none of it.
@@ -79,14 +89,16 @@
   Said, *Orientalism*, 1978". After a word such as "in" or "July" it's a date, unless a comma follows
   that word and such an author is near. Years are 1000 to 2099, in Western digits.
 - A span in brackets, as in "Mahfuz (1911–2006)", is a period. But if it starts when a listed span or
-  one of that author's works does, she's asked. The text may have "n.d." as "n. d.", "N.d.", "n.d" or "nd".
+  one of that author's works does, she's asked.
+- The text may have "n.d." as "n. d.", "N.d.", "n.d" or "nd".
 - A letter by itself, as in "1956a, b", is a further year. If the list has it, but pages come before it
   or words after it, she's asked (`may_be_prose`), so also in "1956b, a novel". A listed letter may be
   set apart from its year, as in "1956 a", "1956-a" and "1956(a)".
 - "Ibid." and names without a year are left alone.
 - A number after a citation's colon, "p." or dash is a page. After a comma, "or" or "esp." the editor
-  is asked, unless it's under 1800 and the author has no listed work of that year. She's
-  also asked about one after "and" if a page comes before that, even a page that she has dismissed.
+  is asked, unless it's under 1800 and the author has no listed work of that year. She's also asked
+  about one after "and" if a page comes before that, even a page that she has dismissed.
 - A change to the style affects every open volume, and no committed one.
-- Text that's nothing but citations, or thousands of works by one author in one year, can be within
-  the quotas and still pass a request's memory or time limit. That request fails and saves nothing.
+- Text that's nothing but citations, or thousands of works or translators with one family name in one
+  year, can be within the quotas and still pass a request's memory or time limit. That request fails and
+  saves nothing.

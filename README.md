@@ -114,7 +114,8 @@ Proved of the bibliography:
 - Each reference is in exactly one entry. Two share an entry exactly if they've been merged, and only
   the route for rulings can merge them. That no two references get one id is only tested.
 - A ruling changes only the references that it names, and merges different editions only with
-  `across_editions`. Merges never chain. Telling editions apart is only tested.
+  `across_editions`. Merges never chain. Telling editions apart is only tested, and is done when she
+  rules, by the style of that time.
 - An entry is printed from the reference that the editor kept, and its label is made from the same
   work's family names and year. Respelling, printing and sorting are only tested.
 - No two entries have the same label. The step that adds letters gives them to just the labels that
@@ -123,12 +124,13 @@ Proved of the bibliography:
 Proved of the citations that are found. Finding them, with their candidates and doubts, is only tested,
 and so is that what's found as names or a year is never a page or prose:
 - A citation in doubt is taken to cite a reference only if the editor chose that one from its
-  candidates. No answer outlasts a change to its chapter's text.
+  candidates. No answer outlasts a change to its chapter's text. Storing her answers is only tested.
 - Each citation gets the year and letter of its own reference's entry, and that entry's names. A year
   goes without names only if it continues a citation that has the same ones. The names may be given a
   prefix or a capital, and those two steps are only tested, as is which given name stays before them.
-- Only the spans that were found as names or a year are replaced, and all other text is copied exactly.
-  What the editor has dismissed is left alone.
+- Only the spans that were found as names or a year are replaced, and all other text is copied exactly,
+  except that a new "n.d." may share a full stop that follows it. What the editor has dismissed is
+  left alone.
 - Each label in a revised chapter's list of citations is that of exactly one entry, which has the
   reference that was cited.
 
@@ -151,6 +153,8 @@ These tests check that a citation leads to the work that its author meant:
   queries and works that aren't listed.
 - src/editing.tests follows such a book on the server, through resending, ruling, answering, changing
   the style, committing and reopening, and reads what comes out.
+- src/whose_work.tests and src/stale_letters.tests draw unusual ways to write names, years and letters.
+  Each has to be read rightly or queried.
 - src/merge.tests draws longer and plainer books, and test/largest_volume.py has the largest.
 
 ## The code
