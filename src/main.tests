@@ -49,12 +49,14 @@ test "whatever fails, an acknowledged volume is kept and a retry doesn't save it
 }
 
 fn add_ruled_volume(owner: TestClient, name: Str) -> Text {
-  chapter = manuscript("(Mahfuz 1956) {name} (1952)", [book("Mahfuz", "1956", "Walks of {name}")])
+  chapter =
+    manuscript("(Mahfuz 1956) {name} (1952) (1953)", [book("Mahfuz", "1956", "Walks of {name}")])
   volume = add_volume(owner)
   expect owner.put("{volume}/chapters/1", chapter).status() == 200
-  expect owner.put("{volume}/chapters/2", chapter.replace("(1952)", "")).status() == 200
+  expect owner.put("{volume}/chapters/2", chapter.replace("(1952) (1953)", "")).status() == 200
 
-  answers = json.object().put("version", 1).put("not_citations", [16 + name.size]).finish()
+  answers =
+    json.object().put("version", 1).put("not_citations", [16 + name.size, 23 + name.size]).finish()
   for (path, body) in [
     ("rulings", `{"works":[[1],[2]],"across_editions":true}`),
     ("chapters/1/answers", `{"version":1,"cites":[{"at":8,"reference":1}]}`),
