@@ -1,8 +1,10 @@
 // One list may give a name whole, as "Taha Husayn", where another has "Husayn, Taha".
 import ./drafts { draft_of, entries, queries, revised_text }
+import ./duplicates
 import ./merge { merge }
+import ./reference { Reference }
 import ./review { Draft }
-import ./samples { book }
+import ./samples { book, house, numbered, sheet_json }
 
 const both_forms = "Taha Husayn (1926, 4) says so (Husayn 1926, 5)."
 
@@ -41,4 +43,74 @@ test "a whole name isn't taken for a namesake's" {
   expect proposed(draft).is_empty()
   expect draft.bibliography().entries.map(entry => entry.label)
     == ["Husayn 1926", "Taha Husayn 1926"]
+}
+
+// How a list may name an author, and who that could be.
+table Listing | name: Str                     | could_be: Str {
+  inverted    | "Husayn, Taha"                | "taha"
+  longer      | "Hussein, Taha H."            | "taha"
+  initial     | "Husayn, T."                  | "taha tawfiq"
+  namesake    | "Husayn, Tawfiq"              | "tawfiq"
+  other       | "Hussein, Ahmad"              | "ahmad"
+  family      | "Husayn"                      | "taha tawfiq ahmad"
+  whole       | "Taha Husayn"                 | "taha"
+  respelled   | "Ṭāhā Hussein"                | "taha"
+  initialed   | "A. Husayn"                   | "ahmad"
+  closed_up   | "Abuhusayn"                   | "abu"
+  prefixed    | "Salih, al-Tayyib"            | "tayyib"
+  bare        | "Salih, T."                   | "tayyib"
+  with_prefix | "al-Tayyib Salih"             | "tayyib"
+  catalogued  | "Jabarti, ʿAbd al-Rahman al-" | "jabarti"
+  compound    | "Abdel Rahman El Gabarti"     | "jabarti"
+  two_words   | "Abu Zayd, N. H."             | "nasr"
+  four_words  | "Nasr Hamid Abu-Zayd"         | "nasr"
+}
+
+fn Listing.may_be(self, other: Listing) -> Bool {
+  @could_be.words().any(who => other.could_be.words().has(who))
+}
+
+table Company | first: Str | last: Str {
+  alone       | ""         | ""
+  leading     | ""         | "; Amin"
+  second      | "Amin; "   | ""
+  with_others | ""         | "; Amin; Zaki"
+}
+
+type Listings = List<Listing> where 2 <= it.size <= 5
+
+test "works of one year have different letters if their authors may be one, and else none" (
+  listings: Listings,
+  company: Company,
+) {
+  list = listings.map(each => book("{company.first}{each.name}{company.last}", "1926", "Essays"))
+  bibliography = draft_of("", list, sheet: sheet_json).bibliography()
+  letters = List.filled_by(list.size, at => bibliography.label_for(at + 1).date.letter)
+  for at, listing in listings {
+    var is_alone = true
+    for other_at, other in listings {
+      if other_at == at or not listing.may_be(other) { continue }
+      expect letters[at] != letters[other_at]
+      is_alone = false
+    }
+
+    // Second authors aren't told apart by their given names.
+    if is_alone and company is not :second { expect letters[at] == "" }
+  }
+}
+
+test "two references are compared if their authors may be one, or have one family name" {
+  (first, second) = (each(Listing.all), each(Listing.all))
+  list = [book(first.name, "1926", "Essays"), book(second.name, "1926", "Essays")]
+  families = list.map(each => each.authors[0].family_key(house()))
+  expected: List<List<Int>> = if first.may_be(second) or families[0] == families[1] {
+    [[1, 2]]
+  } else {
+    []
+  }
+
+  expect duplicates.find(numbered(list), house()).proposals == expected
+
+  editions = [list[0], Reference { ..list[1], year: "1927" }]
+  expect duplicates.find(numbered(editions), house()).kept_apart == expected
 }
