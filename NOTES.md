@@ -12,9 +12,6 @@
   merged if that equivalent is removed, though she never said `across_editions`. The review lists
   them under `kept_apart` as ruled, and is ready. The other way is to store that flag with each ruling,
   and ask again.
-- **Should a name that a list gives whole be matched to its inverted form?** If one chapter lists the
-  family name "Taha Husayn" and another "Husayn, Taha", they're two authors for now. The second's "Taha
-  Husayn (1926)" keeps its given name, and so reads like the first's label.
 - **Should names go before an original date?** For now a year that gets its names gets them right before
   it, so "([1950] 1957)" becomes "([1950] Mahfouz 1957)" once she has answered.
 - **Should more be read as citations?** These are left as they are, with no query, and keep a letter that
@@ -22,7 +19,8 @@
   1957, b". A work that's cited only so is listed as `uncited`. Reading them would mean more queries.
 
 ## Rules that must always hold
-1. Every rewritten citation identifies exactly one entry in the bibliography.
+1. Every rewritten citation identifies exactly one entry in the bibliography. Two entries whose sole
+   authors may be one person never have the same year and letter.
 2. That entry is the work that the chapter's author cited. Where that's in doubt, the editor is
    asked, and the merge waits for her answer.
 3. Page numbers, and all else in a chapter but a citation's names and year, stay as they were.
@@ -37,6 +35,9 @@
 ## Other rules
 - References are proposed as duplicates if they have one first author's family name, one edition and
   similar titles. Subtitles, articles, vowels and a slip or two in a title don't count.
+- A name that's listed whole, as "Taha Husayn", may be another author if it ends in his family name, and
+  the rest fits his given name or initials, or he has none. Their references are compared as one
+  author's are. Each name is still sorted, labelled and printed as it's listed.
 - An edition is a year, an edition statement, translators and a language, and for a whole book its
   editors and volume too. A detail that only one reference gives is a difference, but no edition
   statement is the same as "1st".
@@ -66,7 +67,8 @@
 - Where the style has only "al-", "al Jabarti" isn't read as a listed name, so she's asked, and can add
   "al" to the style. "As", "an", "at" and "ad" before a space are taken for English words.
 - Authors who share a family name and a year are cited with their given names, as in "Taha Husayn
-  1926". If they may be one person, they get letters instead.
+  1926". If they may be one person, as "Husayn, T." and "Taha Husayn" may, their works of that year
+  share a run of letters. So do joint works, if that holds of each author whom their labels name.
 - Three or more authors are cited as "A et al.".
 - A citation's names and year become its entry's. Its punctuation stays, and so does a given name
   before it, unless the label has its own or begins with another author. The label's own also replaces

@@ -119,7 +119,8 @@ Proved of the bibliography:
 - An entry is printed from the reference that the editor kept, and its label is made from the same
   work's family names and year. Respelling, printing and sorting are only tested.
 - No two entries have the same label. The step that adds letters gives them to just the labels that
-  clash. Deciding which names clash, adding given names and the letters' order are only tested.
+  clash. Deciding which names clash or may be one person's, adding given names and the letters'
+  order are only tested.
 
 Proved of the citations that are found. Finding them, with their candidates and doubts, is only tested,
 and so is that what's found as names or a year is never a page or prose:
@@ -164,7 +165,7 @@ them. The rest is pure:
 
 | Job | Modules |
 |-|-|
-| Names and dates | words, style, dates |
+| Names and dates | words, style, persons, dates |
 | What's stored | reference, volume, rulings, answers |
 | Duplicates | editions, duplicates |
 | The bibliography | work, labels, printing, bibliography |

@@ -2,6 +2,7 @@
 import graph { UnionFind }
 import json { Json }
 import ./editions { Edition, editions_of, numbering }
+import ./persons { Author }
 import ./reference { Listed, Person, Reference }
 import ./style { Style, words_in }
 import ./words
@@ -13,41 +14,49 @@ pub data Findings {
   kept_apart: List<List<Int>>,
 }
 
-data Candidate { id: Int, author: Text, title: Text, edition: Edition }
+data Candidate { id: Int, author: read Author, title: Text, edition: Edition }
 
 pub fn find(references: [Listed], style: Style) -> Findings {
-  var by_edition = Map<(Text, Edition), List<Candidate>>()
-  var by_title = Map<(Text, Text), List<Candidate>>()
+  var by_edition = Map<(Size, Edition), List<Candidate>>()
+  var by_title = Map<(Size, Text), List<Candidate>>()
   by_id = editions_of(references, style)
-  for listed in references {
+  authors = references.map(listed => Author(listed.reference.authors[0], style))
+  circles = persons.circles(authors)
+  for at, listed in references {
     candidate = Candidate {
       id: listed.id,
-      author: listed.reference.authors[0].family_key(style),
+      author: authors[at],
       title: skeleton(listed.reference.title, style),
       edition: by_id.get(listed.id) else panic("each reference has an edition"),
     }
 
-    by_edition.get_or_insert((candidate.author, candidate.edition), []).push(candidate)
-    by_title.get_or_insert((candidate.author, candidate.title), []).push(candidate)
+    by_edition.get_or_insert((circles[at], candidate.edition), []).push(candidate)
+    by_title.get_or_insert((circles[at], candidate.title), []).push(candidate)
   }
 
   var findings = Findings { proposals: [], kept_apart: [] }
-  for _, candidates in by_edition { findings.proposals.append(with_similar_titles(candidates)) }
+  for _, candidates in by_edition { findings.proposals.append(alike(candidates)) }
 
   for _, candidates in by_title {
-    if candidates.any(other => other.edition != candidates[0].edition) {
-      findings.kept_apart.push(candidates.map(candidate => candidate.id))
+    if candidates.all(other => other.edition == candidates[0].edition) { continue }
+    for ids in alike(candidates) {
+      if ids.any(id => by_id.get(id) != by_id.get(ids[0])) { findings.kept_apart.push(ids) }
     }
   }
 
   findings
 }
 
-fn with_similar_titles(candidates: [Candidate]) -> List<List<Int>> {
+// Returns the ids of each group that has similar titles, and what may be one author.
+fn alike(candidates: [Candidate]) -> List<List<Int>> {
   var sets = UnionFind()
   for i, candidate in candidates {
-    for j in 0..i {
-      if is_similar(candidate.title, candidates[j].title) { _ = sets.union(i, j) }
+    for j, other in candidates[..i] {
+      if is_similar(candidate.title, other.title)
+          and (candidate.author.is_namesake(other.author)
+            or candidate.author.may_be(other.author)) {
+        _ = sets.union(i, j)
+      }
     }
   }
 

@@ -1,6 +1,7 @@
 // What makes two references to a text different editions or translations, whose pages may differ.
+import ./persons { Given }
 import ./reference { Listed, Person, Reference }
-import ./style { Style, words_in }
+import ./style { Style }
 import ./words
 
 // A detail that one reference gives and another leaves out is a difference, since keeping two
@@ -72,37 +73,6 @@ fn numbered_people(given_names: [Text], style: Style) -> List<Size> {
   }
 
   given_names.map(given => by_name.get(given) else panic("each name has been numbered"))
-}
-
-// A given name's key, and each of its words but the prefixes.
-data Given { key: Text, parts: List<Part> }
-data Part { letters: Text, key: Text }
-
-fn Given.new(given: Str, style: Style) -> Given {
-  parts = words_in(words.tokens(given))
-    .filter(word => word.joint is not :hyphen or not style.is_prefix(word))
-    .map(word => Part { letters: word.letters, key: style.key_of_words([word]) })
-  Given { key: style.key(given), parts }
-}
-
-// Whether they agree as far as both go, as "A. Y." and "Abdullah" do.
-fn Given.fits(self, other: Given) -> Bool {
-  if @key == other.key { return true }
-
-  for at, part in @parts {
-    theirs = other.parts.get(at) else break
-    if part.key != theirs.key
-        and not part.is_initial_of(theirs)
-        and not theirs.is_initial_of(part) {
-      return false
-    }
-  }
-
-  true
-}
-
-fn Part.is_initial_of(self, other: Part) -> Bool {
-  @letters.char_count() == 1 and other.letters.starts_with(@letters)
 }
 
 const ordinals: List<Text> = [

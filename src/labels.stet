@@ -1,6 +1,8 @@
 // Gives each work a label, such as "Mahfouz 1956a", that no other work has.
+import graph { UnionFind }
 import unicode
 import ./dates { Date }
+import ./persons { Author }
 import ./reference { Person }
 import ./style { Style }
 import ./words
@@ -58,7 +60,8 @@ pub fn for_works(works: [Work], style: Style) -> List<Label> {
     label.is_for(works[at]) and label.date.year == works[at].reference.date().year
   }
 
-  lettered(named(works, style), style)
+  labels = named(works, style)
+  lettered(labels, runs_of(works, labels, style), style)
 }
 
 // It has the family names of the work's one or two authors, or else the first and "et al.".
@@ -88,7 +91,44 @@ fn named(works: [Work], style: Style) -> List<Label> {
   labels
 }
 
-fn lettered(labels: [Label], style: Style) -> List<Label> {
+// Labels with one key share a run of letters, and so do those of one year whose authors may be the
+// same people. Returns the key that names each label's run, by the label's own key.
+fn runs_of(works: [Work], labels: [Label], style: Style) -> Map<Text, Text> {
+  keys = labels.map(label => label.key(style))
+  teams = List.filled_by(works.size, at => {
+    works[at].reference.authors[..labels[at].families.size].map(person => Author(person, style))
+  })
+
+  circles = persons.circles(teams.map(team => team[0]))
+  var sets = UnionFind(), first_with = Map<Text, Size>()
+  var comparable = Map<(Size, Text, Size, Bool), List<Size>>()
+  for at, label in labels {
+    _ = sets.union(at, first_with.get_or_insert(keys[at], at))
+    edit earlier =
+      comparable.get_or_insert((circles[at], label.date.year, teams[at].size, label.has_others), [])
+    for other in earlier {
+      if may_be_same(teams[at], teams[other]) { _ = sets.union(at, other) }
+    }
+
+    earlier.push(at)
+  }
+
+  Map.of_pairs(List.filled_by(keys.size, at => (keys[at], keys[sets.find(at)])))
+}
+
+fn may_be_same(team: [Author], other: [Author]) -> Bool {
+  for at, author in team {
+    if not author.may_be(other[at]) { return false }
+  }
+
+  true
+}
+
+fn Label.run(self, runs: Map<Text, Text>, style: Style) -> Text {
+  runs.get(@key(style)) else panic("each label has a run")
+}
+
+fn lettered(labels: [Label], runs: Map<Text, Text>, style: Style) -> List<Label> {
   proved require every label in labels { dates.is_year(label.date.year.bytes) }
   claim result.size == labels.size
   claim every i in 0..result.size {
@@ -99,13 +139,14 @@ fn lettered(labels: [Label], style: Style) -> List<Label> {
     label == Label { ..labels[at], date: Date { ..label.date, year: labels[at].date.year } }
   }
 
-  // A label has a letter only if another has the same names and year.
+  // A label has a letter only if another is in its run.
   claim every at, label in result {
     label.date.letter.is_empty()
-      == (labels.map(each => each.key(style)).count(key => key == labels[at].key(style)) == 1)
+      == (labels.map(each => each.run(runs, style)).count(run => run == labels[at].run(runs, style))
+        == 1)
   }
 
-  keys = labels.map(label => label.key(style))
+  keys = labels.map(label => label.run(runs, style))
   places = places_among_equals(keys)
   found = List.filled_by(labels.size, at => Label {
     ..labels[at],

@@ -45,6 +45,28 @@ test "a whole name isn't taken for a namesake's" {
     == ["Husayn 1926", "Taha Husayn 1926"]
 }
 
+test "an initial fits a whole name as it's listed, and as it's printed" {
+  sheet = `{"equivalents": [{"print": "Jamal", "spellings": ["Gamal"]}]}`
+  list = [
+    book("Hamdan, {each("G.", "J.")}", "1967", "Egypt"),
+    book("Gamal Hamdan", "1967", "Cairo"),
+  ]
+  expect draft_of("", list, sheet: sheet).bibliography().entries.map(entry => entry.label)
+    == ["Hamdan 1967a", "Jamal Hamdan 1967b"]
+}
+
+test "a whole name isn't compared with a namesake by way of another work" {
+  list = [
+    book("Husayn, Ahmad", "1926", "Poetry"),
+    book("Husayn, Taha", "1926", "The Days"),
+    book("Taha Husayn", "1926", "Poetry"),
+  ]
+  draft = draft_of("", list)
+  expect proposed(draft).is_empty()
+  expect draft.bibliography().entries.map(entry => entry.label)
+    == ["Ahmad Husayn 1926", "Taha Husayn 1926a", "Taha Husayn 1926b"]
+}
+
 // How a list may name an author, and who that could be.
 table Listing | name: Str                     | could_be: Str {
   inverted    | "Husayn, Taha"                | "taha"
