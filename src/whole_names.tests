@@ -136,3 +136,13 @@ test "two references are compared if their authors may be one, or have one famil
   editions = [list[0], Reference { ..list[1], year: "1927" }]
   expect duplicates.find(numbered(editions), house()).kept_apart == expected
 }
+
+test "merging a whole name with an inverted one loses no prefix" {
+  (inverted, whole) =
+    (book("Hakim, Tawfiq", "1933", "Return"), book("Tawfiq al-Hakim", "1933", "Return"))
+  expect entries(draft_of("", [inverted], [whole], [[1, 2]])) == "al-Hakim, Tawfiq. 1933. Return."
+
+  draft =
+    draft_of("(al-Hakim 1933)", [inverted], [book("Tawfiq Hakim", "1933", "Return")], [[2, 1]])
+  expect revised_text(draft) == "(Tawfiq al-Hakim 1933)"
+}
