@@ -146,3 +146,40 @@ test "merging a whole name with an inverted one loses no prefix" {
     draft_of("(al-Hakim 1933)", [inverted], [book("Tawfiq Hakim", "1933", "Return")], [[2, 1]])
   expect revised_text(draft) == "(Tawfiq al-Hakim 1933)"
 }
+
+data Form { is_whole: Bool, has_given_prefix: Bool, has_family_prefix: Bool }
+
+fn Form.family(self) -> Text {
+  if @has_family_prefix { "al-Salih" } else { "Salih" }
+}
+
+fn Form.name(self) -> Text {
+  given = if @has_given_prefix { "al-Tayyib" } else { "Tayyib" }
+  if @is_whole { "{given} {@family()}" } else { "{@family()}, {given}" }
+}
+
+// The names that it's cited by.
+fn Form.cited(self) -> Text {
+  if @is_whole { @name() } else { @family() }
+}
+
+test "a merged name keeps each prefix that's listed or cited, wherever the lists split it" (
+  kept: Form,
+  merged: Form,
+  is_cited_with_prefix: Bool,
+) {
+  written = Form { ..merged, has_family_prefix: is_cited_with_prefix }
+  (own, other) = (book(merged.name(), "1966", "Season"), book(kept.name(), "1966", "Season"))
+  draft = draft_of("({written.cited()} 1966)", [own], [other], [[2, 1]])
+
+  var printed = Form {
+    is_whole: kept.is_whole,
+    has_given_prefix: kept.has_given_prefix or merged.has_given_prefix,
+    has_family_prefix: kept.has_family_prefix or merged.has_family_prefix,
+  }
+
+  expect entries(draft) == "{printed.name()}. 1966. Season."
+
+  if is_cited_with_prefix { printed.has_family_prefix = true }
+  expect revised_text(draft) == "({printed.cited()} 1966)"
+}
