@@ -63,7 +63,8 @@
 - Where an entry's name has no prefix, a citation keeps the one that its author wrote, as written. The
   entry and its label don't change. The prefix stays with its own name, even if the entry has its
   authors in another order, or spells the name with other vowels. It isn't added to one that's closed
-  up, as in "ElBaradei". One inside a name, as in "Ibn al-Athir", is kept in the same way.
+  up, as in "ElBaradei". One inside a name, as in "Ibn al-Athir" or "Tawfiq al-Hakim", is kept in the
+  same way.
 - Where the style has only "al-", "al Jabarti" isn't read as a listed name, so she's asked, and can add
   "al" to the style. "As", "an", "at" and "ad" before a space are taken for English words.
 - Authors who share a family name and a year are cited with their given names, as in "Taha Husayn

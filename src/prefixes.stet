@@ -1,7 +1,7 @@
 // Keeps the prefixes that a chapter's author wrote, where the entry has none.
 import ./labels { Label, listed_as }
 import ./reference { Person }
-import ./style { Style, Word, words_in }
+import ./style { FiledName, Style, Word, words_in }
 import ./words { between }
 
 // Returns `label` as a citation prints it, whose family names were `written` so. `authors` are
@@ -11,7 +11,10 @@ pub fn kept_in(take label: Label, written: Str, authors: [Person], style: Style)
 
   all_words = words_in(words.tokens(written))
   last_prefix = all_words.find_last_where(word => style.is_prefix(word)) else return label
-  if last_prefix == 0 and label.families.all(family => style.has_prefix(family)) { return label }
+  if last_prefix == 0
+      and label.families.all(family => style.has_prefix(family) and not family.has(' ')) {
+    return label
+  }
 
   listed = authors.map(author => author.family_key(style))
   printed = label.families.map(family => style.key(family))
@@ -19,6 +22,10 @@ pub fn kept_in(take label: Label, written: Str, authors: [Person], style: Style)
   for at in 0..printed.size {
     if listed_as(at, printed, listed) is some(position) and names.get(position) is some(name) {
       label.families[at] = style.with_prefix_of(name, label.families[at])
+    } else if names.get(at) is some(name)
+        and style.split_like(FiledName { family: name, given: "" }, label.families[at])
+          is some(split) {
+      label.families[at] = style.with_prefix_of(split.family, label.families[at])
     }
   }
 

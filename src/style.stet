@@ -191,6 +191,32 @@ pub fn Style.filed(self, family: Str, given: Str) -> FiledName {
   }
 }
 
+// Where `family` starts in a longer name that ends in it, as "Taha Husayn" ends in "Husayn".
+pub fn Style.family_start(self, whole: Str, family: Str) -> Size? {
+  (name, key) = (words_of(whole), @key(family))
+  for at, word in name {
+    if @key_of_words(name[at..]) == key {
+      return if at == 0 { none } else { word.start }
+    }
+  }
+
+  none
+}
+
+// Returns `name` split in the same place as `family` is, if one of them is the other's whole name.
+pub fn Style.split_like(self, name: FiledName, family: Str) -> FiledName? {
+  if @family_start(name.family, family) is some(start) {
+    return FiledName {
+      family: between(name.family, start, name.family.size),
+      given: between(name.family, 0, start),
+    }
+  }
+
+  rest = between(family, 0, try @family_start(family, name.family))
+  given: Text = if @key(name.given) == @key(rest) { "{name.given} " } else { rest }
+  FiledName { family: given + name.family, given: "" }
+}
+
 // Finds the longest listed spelling that `name` begins with. Returns its number of words, and the
 // position of its group.
 fn Style.spelling_at(self, name: [Word]) -> (Size, Size)? {

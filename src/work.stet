@@ -98,9 +98,13 @@ fn Spellings.keep_prefixes(edit self, kept: Reference, merged: Reference, style:
     (printed_families, listed_families) = (printed.map(who => who.0), listed.map(who => who.0))
     for at, name in names {
       @add_prefixes(listed[at], name, style)
-      if not printed.has(listed[at])
-          and labels.listed_as(at, listed_families, printed_families) is some(position) {
+      if printed.has(listed[at]) { continue }
+
+      if labels.listed_as(at, listed_families, printed_families) is some(position) {
         @add_prefixes(printed[position], name, style)
+      } else if people.get(at) is some(person)
+          and style.split_like(name, person.filed(style).family) is some(split) {
+        @add_prefixes(printed[at], split, style)
       }
     }
   }
