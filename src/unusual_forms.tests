@@ -1,5 +1,6 @@
 // A year or a letter in an unusual form is queried if it fits a listed work, and never guessed at.
 import ./drafts { answered, draft_of, queries, revised_text }
+import ./reference { Reference }
 import ./review { Draft }
 import ./samples { book }
 
@@ -31,4 +32,76 @@ test "a year is asked about if it's closed up, in Arabic digits or N.D., and it'
   expect revised_text(answered(said(text), [1, 1, 2]))
     == "(Said 1978b, 4) (Said 1978b, ٥) (Said n.d., 6) (Said ١٩٥٢)"
   expect revised_text(answered(said(text), [none, none, none])) == text
+}
+
+// Each form is what its author wrote for the `usual` one. It begins with what follows his name.
+table Year        | text: Str              | usual: Str {
+  closed_up       | "1978"                 | " 1978"
+  closed_letter   | "1956b"                | " 1956b"
+  closed_span     | "1863-93"              | " 1863-93"
+  closed_arabic   | "١٩٧٨"                 | " 1978"
+  arabic          | " ١٩٧٨"                | " 1978"
+  persian         | ", ۱۹۷۸"               | ", 1978"
+  arabic_letter   | " ١٩٥٦b"               | " 1956b"
+  arabic_span     | " ١٨٦٣–٩٣"             | " 1863–93"
+  after_original  | " [1977] ١٩٧٨"         | " [1977] 1978"
+  arabic_original | " [١٩٧٧] ١٩٧٨"         | " [١٩٧٧] 1978"
+  arabic_further  | " 1956b; ١٩٧٨"         | " 1956b; 1978"
+  undated         | " N.D.-a"              | " n.d.-a"
+  undated_capital | " n.d.-A"              | " n.d.-a"
+  both_capitals   | " N.D.-A"              | " n.d.-a"
+  spaced_capital  | " 1956 B"              | " 1956b"
+  hyphen_capital  | " 1956-B"              | " 1956b"
+  capital_inside  | " 1956(B)"             | " 1956b"
+  further_capital | " 1956a, B"            | " 1956a, 1956b"
+  slash_capital   | " 1956A/B"             | " 1956a/1956b"
+  after_pages     | " 1956a: 4; B"         | " 1956a: 4; 1956b"
+  earlier_year    | " 1956a; 1978, b"      | " 1956a; 1978, 1956b"
+  earlier_capital | " 1956a; n.d.-a and B" | " 1956a; n.d.-a and 1956b"
+}
+
+table Names | listed: Str                 | text: Str {
+  sole      | "Said, Edward"              | "Said"
+  given     | "Said, Edward"              | "Edward Saʿīd"
+  prefixed  | "al-Jabarti"                | "el-Gabarti"
+  hamza     | "Wafaʾ"                     | "Wafaʾ"
+  page_word | "Fig"                       | "Fig"
+  joint     | "Said, Edward; Amin, Samir" | "Said & Amin"
+}
+
+table Frame   | opening: Str      | closing: Str {
+  bracketed   | "It is so ("      | ")."
+  pages       | "(see "           | ", ٥–٧)"
+  sentence    | "See "            | ". It is so."
+  after_other | "(Zaki 2001, 4; " | ": 12)"
+}
+
+// Every work's letter changes, since another chapter has one of the same year.
+fn crowded(text: Str, authors: Str) -> Draft {
+  list =
+    ["1978", "1956a", "1956b", "1863-93", "n.d.-a"].map(year => book(authors, year, "Of {year}"))
+  others = list.map(each => Reference { ..each, title: "Before {each.title}" })
+  draft_of(text, list + [book("Zaki", "2001", "Cairo")], others)
+}
+
+// Chooses each query's only candidate.
+fn chosen(draft: Draft) -> Draft {
+  answered(draft, draft.review().queries.map(query => some(query.candidates[0])))
+}
+
+test "an unusual form is asked about, and then comes out as the usual one would" {
+  (year, names, frame) = (each(Year.all), each(Names.all), each(Frame.all))
+  draft = crowded("{frame.opening}{names.text}{year.text}{frame.closing}", names.listed)
+  usual = crowded("{frame.opening}{names.text}{year.usual}{frame.closing}", names.listed)
+  [query] = draft.review().queries else panic("one query is expected, not: {queries(draft)}")
+  expect query.doubt == :may_be_prose and query.candidates.size == 1
+  expect revised_text(chosen(draft)) == revised_text(chosen(usual))
+}
+
+test "an unusual form isn't asked about if it fits only another author's work" {
+  (year, frame) = (each(Year.all), each(Frame.all))
+  list = ["1978", "1956b", "1863-93", "n.d.-a"].map(listed => book("Amin", listed, "Of {listed}"))
+  text = "{frame.opening}Said{year.text}{frame.closing}"
+  draft = draft_of(text, list + [book("Said", "1956a", "Essays")])
+  expect not queries(draft).contains("may_be_prose")
 }
