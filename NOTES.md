@@ -14,9 +14,6 @@
   and ask again.
 - **Should names go before an original date?** For now a year that gets its names gets them right before
   it, so "([1950] 1957)" becomes "([1950] Mahfouz 1957)" once she has answered.
-- **Should more be read as citations?** These are left as they are, with no query, and keep a letter that
-  may be stale: a year in Arabic digits, "Said1978", "N.D.", and the last letter of "1956A, B" or "1956a,
-  1957, b". A work that's cited only so is listed as `uncited`. Reading them would mean more queries.
 
 ## Rules that must always hold
 1. Every rewritten citation identifies exactly one entry in the bibliography. Two entries whose sole
@@ -90,13 +87,19 @@
 - Outside brackets, a plain year is a possible citation only after a listed name, a capitalized word
   or another citation, or within some 25 words of the first author of a work of that year, as in "See
   Said, *Orientalism*, 1978". After a word such as "in" or "July" it's a date, unless a comma follows
-  that word and such an author is near. Years are 1000 to 2099, in Western digits.
+  that word and such an author is near. Years are 1000 to 2099.
 - A span in brackets, as in "Mahfuz (1911–2006)", is a period. But if it starts when a listed span or
   one of that author's works does, she's asked.
 - The text may have "n.d." as "n. d.", "N.d.", "n.d" or "nd".
 - A letter by itself, as in "1956a, b", is a further year. If the list has it, but pages come before it
   or words after it, she's asked (`may_be_prose`), so also in "1956b, a novel". A listed letter may be
   set apart from its year, as in "1956 a", "1956-a" and "1956(a)".
+- A letter that's listed for the last year of its citation is that year's, so "1956a, b; 1957a, b" has
+  no query. A further year in Arabic digits or "N.D." counts as coming after the name.
+- "Said1978a" fits each of his listed works of 1978, if none has that letter.
+- A range in an unusual form, as in "1956A–C", is `not_listed`, as "1956a–c" is, since no one label can
+  replace it.
+- An unusual form that she dismisses may still be initials, as in "(Mahfouz 1956b; A. Husayn 1926)".
 - "Ibid." and names without a year are left alone.
 - A number after a citation's colon, "p." or dash is a page. After a comma, "or" or "esp." the editor
   is asked, unless it's under 1800 and the author has no listed work of that year. She's also asked

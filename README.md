@@ -95,6 +95,17 @@ earlier in the same brackets, since the last semicolon or citation, as in "(Said
 1978)", that would name the author twice. It's a `not_listed` query with no candidates, so correct the
 chapter.
 
+**Unusual forms.** Each of these is a `may_be_prose` query, if the chapter lists a work that it fits:
+- a year closed up to its author's name, as in "Said1978";
+- after the name, a year in Arabic or Persian digits, or "N.D." in capitals;
+- a capital letter by itself, wherever a small one would be read or queried, as in "1956A, B" or "1956 B";
+- a letter by itself after a further year, as in "1956a, 1957, b", that's listed for an earlier year of
+  that citation.
+
+Choose the work, and it's rewritten with the entry's own year, and a space after a closed-up name. Pages
+keep their digits. Dismiss it, and it stays. That list is the limit: any other form, or one that fits no
+listed work, is left as it is, and a work that's cited only so is listed as `uncited`.
+
 **Capitals.** Names that were written with a capital begin with one at the start of a paragraph (after
 a blank line), and after a full stop, question mark or exclamation mark. Closing quotation marks,
 closing brackets and note marks, such as "[1]", "¹" or "†", may come between. The only exception is
@@ -169,5 +180,5 @@ them. The rest is pure:
 | What's stored | reference, volume, rulings, answers |
 | Duplicates | editions, duplicates |
 | The bibliography | work, labels, printing, bibliography |
-| Citations | prose, mentions, citations, prefixes, sentences, changes, rewrite, splice |
+| Citations | prose, mentions, citations, unusual, prefixes, sentences, changes, rewrite, splice |
 | A whole volume | review, merge |

@@ -203,13 +203,21 @@ fn new_names(
   var names = label.names()
   if needs_capital(names, text, Span { start, end }, since) { names = capitalized(names) }
 
-  // In "(Said, E.1978)", only the initial's full stop kept the name apart from its year.
-  if written.given_after is not none
-      and not words.fold(between(text, end, text.size).first_bytes(1)).is_empty() {
-    names.add(" ")
-  }
+  if is_closed_up(text, written, end) { names.add(" ") }
 
   Replacement { start, end, text: names }
+}
+
+// Whether the names that `end` here would run into their year, as in "Said1978". In
+// "(Said, E.1978)", only the initial's full stop kept them apart.
+fn is_closed_up(text: Str, written: Written, end: Size) -> Bool {
+  (next, _) = text.decode_char(end) else return false
+  (unicode.is_letter(next) or unicode.is_digit(next))
+    and (written.given_after is not none
+      or prose.ends_in(
+        words.tokens(between(text, written.families.start, end)),
+        last => last.kind is :word,
+      ))
 }
 
 // Whether a `name` that the chapter's list doesn't have is the label's `given` one, in any

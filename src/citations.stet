@@ -2,6 +2,8 @@
 //
 // A citation that's missed would keep a letter that now means another work. So any year that might
 // be a citation is reported, with a doubt unless it's plain which reference it cites.
+part unusual
+
 import json { Json }
 import ./dates { Date }
 import ./mentions { Citable, Inverted, Mention, NameIndex }
@@ -71,7 +73,7 @@ pub fn find(
   for listed in references {
     date = listed.reference.date()
     reader.by_year.get_or_insert(date.year, []).push(listed.id)
-    reader.listed_dates.add(date)
+    reader.by_date.get_or_insert(date, []).push(listed.id)
     if date.is_span() { reader.span_starts.add(date.first_year()) }
   }
 
@@ -84,7 +86,7 @@ pub fn find(
 type Reader {
   index: NameIndex,
   by_year: Map<Text, List<Int>> = Map(),
-  listed_dates: Set<Date> = Set(),
+  by_date: Map<Date, List<Int>> = Map(),
   span_starts: Set<Text> = Set(),  // the first year of each listed span
   found: List<Citation> = [],
   open_brackets: Int = 0,
@@ -99,7 +101,14 @@ type Reader {
 data Clause { unread: Size, named: Set<Int> = Set() }
 
 // The last citation, for as long as only page numbers have followed it. `end` is the next token.
-data Series { citables: List<Citable>, date: Date, end: Size, head: Head }
+data Series {
+  citables: List<Citable>,
+  date: Date,
+  end: Size,
+  head: Head,
+  earlier_years: Set<Text>,
+  has_arabic_digits: Bool,  // and so its pages may have them too
+}
 
 // The citation that began a series. `given` is any given name that it has before its family names.
 data Head { given: Text, is_dismissed: Bool }
@@ -118,6 +127,9 @@ data Place {
   may_be_word: Bool,
 }
 
+// A possible citation, and the references with its names. A further letter goes with `dated.date`.
+data Found { citation: Citation, citables: List<Citable>, dated: Dated }
+
 // Reads what starts at `tokens[at]`, and returns the position after it.
 fn Reader.read(edit self, tokens: [Token], at: Size, is_dismissed: fn(Citation) -> Bool) -> Size {
   if original_date_size(tokens[at..]) is some(size) {
@@ -126,10 +138,20 @@ fn Reader.read(edit self, tokens: [Token], at: Size, is_dismissed: fn(Citation) 
       return at + size
     }
 
-    if tokens.get(at + size + 1) is not none
-        and dates.date_at(tokens[at + size + 1..]) is not none {
-      return at + size
+    if @starts_year(tokens, at + size + 1) { return at + size }
+  }
+
+  if (@unusual_year(tokens, at) else @unusual_letter(tokens, at)) is some(unusual) {
+    found = @checked(unusual, tokens[..at], is_dismissed)
+    if is_dismissed(found.citation) {
+      // It may be initials, as in "1956b; A. Husayn 1926", so it's left for the next names.
+      @found.push(found.citation)
+      if found.citation.names is not :continued { @series = none }
+    } else {
+      @add(found, tokens, at, is_dismissed: false)
     }
+
+    return at + found.dated.size
   }
 
   dated = @year_at(tokens[at..]) else @bare_letter(tokens, at) else {
@@ -137,45 +159,84 @@ fn Reader.read(edit self, tokens: [Token], at: Size, is_dismissed: fn(Citation) 
     return at + 1
   }
 
-  Dated { date, size, may_be_word } = dated
-  last = tokens[at + size - 1]
+  if @citation_at(@place(tokens, at, dated), @since_last(tokens, at))
+      is some((citation, citables)) {
+    found = @checked(Found { citation, citables, dated }, tokens[..at], is_dismissed)
+    @add(found, tokens, at, is_dismissed(found.citation))
+  } else {
+    @after_date = at + dated.size
+  }
+
+  at + dated.size
+}
+
+fn Reader.starts_year(self, tokens: [Token], at: Size) -> Bool {
+  first = tokens.get(at) else return false
+  dates.date_at(tokens[at..]) is not none
+    or @unusual_year(tokens, at)?.citation.date.start == first.start
+}
+
+fn Reader.place(self, tokens: [Token], at: Size, dated: Dated) -> Place {
+  (last, after) = (tokens[at + dated.size - 1], tokens[at + dated.size..])
 
   // Where "n.d." ends a sentence, its last full stop has to outlast it.
-  is_stop_shared = last.text == "." and @open_brackets == 0 and starts_sentence(tokens[at + size..])
-  span = Span { start: tokens[at].start, end: if is_stop_shared { last.start } else { last.end } }
-  place = Place {
+  is_stop_shared = last.text == "." and @open_brackets == 0 and starts_sentence(after)
+  Place {
     before: tokens[@after_date..at],
     since_named: tokens[@after_named..at],
-    date,
-    span,
-    after: tokens[at + size..],
-    may_be_word,
+    date: dated.date,
+    span: Span { start: tokens[at].start, end: if is_stop_shared { last.start } else { last.end } },
+    after,
+    may_be_word: dated.may_be_word,
+  }
+}
+
+fn Reader.since_last(self, tokens: [Token], at: Size) -> [Token] {
+  tokens[(@series?.end else at)..at]
+}
+
+// Takes away a year's candidates if its names already stand before it.
+fn Reader.checked(
+  edit self,
+  take found: Found,
+  before: [Token],
+  is_dismissed: fn(Citation) -> Bool,
+) -> Found {
+  if not is_dismissed(found.citation) and @would_repeat_name(found.citation, before) {
+    found.citation = Citation { ..found.citation, candidates: [], doubt: :not_listed }
   }
 
-  @after_date = at + size
-  (possible, citables) =
-    @citation_at(place, tokens[(@series?.end else at)..at]) else return at + size
-  var citation = possible
-  if not is_dismissed(citation) and @would_repeat_name(citation, tokens[..at]) {
-    citation = Citation { ..citation, candidates: [], doubt: :not_listed }
-  }
+  found
+}
 
-  if not is_dismissed(citation) { @clause = Clause { unread: at + size } }
-  head = if citation.names is :continued and @series is some(series) {
-    series.head
-  } else {
-    Head { given: given_name(citation, place.before), is_dismissed: is_dismissed(citation) }
-  }
-
-  if citation.names is :written(_) { @after_named = at + size }
+// Keeps a citation whose date starts in `tokens[at]`.
+fn Reader.add(edit self, found: Found, tokens: [Token], at: Size, is_dismissed: Bool) {
+  Found { citation, citables, dated } = found
+  (before, end) = (tokens[@after_date..at], at + dated.size)
+  @after_date = end
+  if not is_dismissed { @clause = Clause { unread: end } }
+  if citation.names is :written(_) { @after_named = end }
   @found.push(citation)
 
-  // A further year that she has dismissed is one of the last citation's pages.
-  if citation.names is not :continued or not is_dismissed(citation) {
-    @series = Series { citables, date, end: at + size, head }
+  has_arabic_digits =
+    dates.is_arabic_number(tokens[at].text.last_bytes(tokens[at].end - citation.date.start))
+  if citation.names is not :continued {
+    head = Head { given: given_name(citation, before), is_dismissed }
+    @series = Series {
+      citables,
+      date: dated.date,
+      end,
+      head,
+      earlier_years: Set(),
+      has_arabic_digits,
+    }
+  } else if not is_dismissed and edit @series is some(series) {
+    // A further year that she has dismissed is one of the last citation's pages.
+    series.earlier_years.add(series.date.year)
+    series.date = dated.date
+    series.end = end
+    if has_arabic_digits { series.has_arabic_digits = true }
   }
-
-  at + size
 }
 
 // Whether a full stop before `after` would end a sentence.
@@ -213,17 +274,18 @@ fn Reader.pass(edit self, token: Token, at: Size) {
   if prose.is_opening(token) { @open_brackets += 1 }
   if prose.is_closing(token) and @open_brackets > 0 { @open_brackets -= 1 }
   if ends_paragraph { @open_brackets = 0 }
-  if @series is not none
-      and (ends_paragraph or not prose.is_in_locator(token) or @index.is_family_word(token)) {
-    @series = none
-  }
+  series = @series else return
+  is_in_locator =
+    prose.is_in_locator(token) or (series.has_arabic_digits and dates.is_arabic_number(token.text))
+  if ends_paragraph or not is_in_locator or @index.is_family_word(token) { @series = none }
 }
 
 // The number of tokens in the "[1956]" of "Mahfuz [1956] 1990" or "Mahfuz 1990 [1956]".
 fn original_date_size(tokens: [Token]) -> Size? {
   if tokens.first()?.text != "[" { return none }
 
-  (date, size) = try dates.date_at(tokens[1..])
+  inside = tokens[1..].first_items(date_tokens)
+  (date, size) = try dates.date_at(words.with_texts(inside, dates.in_usual_form(inside)))
   if date.letter.is_empty() and tokens.get(size + 1)?.text == "]" { size + 2 } else { none }
 }
 
@@ -232,7 +294,7 @@ fn Reader.year_at(self, tokens: [Token]) -> Dated? {
   (date, size) = try dates.cited_at(tokens)
   (letter, count) = letter_apart(tokens[size..]) else return Dated { date, size }
   lettered = Date { ..date, letter }
-  if date.letter.is_empty() and @listed_dates.has(lettered) {
+  if date.letter.is_empty() and @by_date.has(lettered) {
     Dated { date: lettered, size: size + count }
   } else {
     Dated { date, size }
@@ -261,7 +323,7 @@ fn Reader.bare_letter(self, tokens: [Token], at: Size) -> Dated? {
   (between, after) = (tokens[series.end..at], tokens[at + 1..])
   if link_after(between) is none { return none }
 
-  is_listed = @listed_dates.has(date)
+  is_listed = @by_date.has(date)
   is_next = between.all(token => is_space(token) or token.text is "," | ";" or prose.is_and(token))
   if is_next and (is_listed or letter[0] is 'a'..='h') {
     if next_texts(after) is ["-" | "–" | "/", ..] {
@@ -294,6 +356,11 @@ fn Reader.citation_at(self, place: Place, since_last: [Token]) -> (Citation, Lis
     return (try @continued(place, series, link), series.citables)
   }
 
+  @named_at(place)
+}
+
+// The same, for a date that doesn't continue the last citation.
+fn Reader.named_at(self, place: Place) -> (Citation, List<Citable>)? {
   lead = without_editor(without_gap(place.before))
   if @is_open_before(place.before[lead.size..]) and @index.inverted_ending(lead) is some(inverted) {
     return @named_inverted(place, lead, inverted)

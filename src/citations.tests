@@ -168,6 +168,9 @@ table Piece | text: Str {
   lettered  | "1956a"
   undated   | "n.d."
   letter    | "b"
+  capital   | "B"
+  arabic    | "١٩٥٧"
+  shouted   | "N.D."
   space     | " "
   comma     | ","
   stop      | "."

@@ -93,6 +93,57 @@ pub fn cited_at(tokens: [Token]) -> (Date, Size)? {
   none
 }
 
+// Where a date may start in `word`, in any digits, and perhaps closed up to a name.
+pub fn start_in(word: Str) -> Size? {
+  if word is "n" | "N" | "nd" or word.equals_no_case_ascii("forthcoming") { return 0 }
+
+  var at: Size = 0
+  for c in word.chars {
+    if c.is_digit() or western_digit(c) is not none { return at }
+    at += c.utf8_size()
+  }
+
+  none
+}
+
+// Returns each token's text, with Western digits, and with "n.d." for an opening "N.D.".
+pub fn in_usual_form(tokens: [Token]) -> List<Text> {
+  var texts = tokens.map(token => {
+    var text = ""
+    for c in token.text.chars { text.push_char(western_digit(c) else c) }
+    text
+  })
+
+  if texts.first_items(4).join("") == "N.D." {
+    texts[0] = "n"
+    texts[2] = "d"
+  }
+
+  texts
+}
+
+// Whether it begins with an Arabic or a Persian digit.
+pub fn is_arabic_number(text: Str) -> Bool {
+  text.decode_char(0) is some((first, _)) and western_digit(first) is not none
+}
+
+fn western_digit(c: Char) -> Char? {
+  match c {
+    '٠'..='٩' => Char(u8(Int('0') + Int(c) - Int('٠')))
+    '۰'..='۹' => Char(u8(Int('0') + Int(c) - Int('۰')))
+    else => none
+  }
+}
+
+// Whether a letter ends or starts a range such as "A–C". `before` goes back to the last date.
+pub fn is_in_range(before: [Token], after: [Token]) -> Bool {
+  (before is [sign] and is_dash(sign))
+    or (after is [next, last, ..]
+      and is_dash(next)
+      and last.text.size == 1
+      and last.text[0].is_letter())
+}
+
 // Reads the letter, if any, after the first `count` tokens, as in "n.d.-a" or "n.d.a".
 fn undated(year: Str, tokens: [Token], count: Size) -> (Date, Size) {
   at = if tokens.get(count) is some(next) and is_dash(next) { count + 1 } else { count }

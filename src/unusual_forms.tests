@@ -78,10 +78,14 @@ table Frame   | opening: Str      | closing: Str {
 
 // Every work's letter changes, since another chapter has one of the same year.
 fn crowded(text: Str, authors: Str) -> Draft {
-  list =
-    ["1978", "1956a", "1956b", "1863-93", "n.d.-a"].map(year => book(authors, year, "Of {year}"))
-  others = list.map(each => Reference { ..each, title: "Before {each.title}" })
+  list = works_of(authors, ["1978", "1956a", "1956b", "1863-93", "n.d.-a"])
+  others = list.map(each => Reference { ..each, title: "About {each.title}" })
   draft_of(text, list + [book("Zaki", "2001", "Cairo")], others)
+}
+
+fn works_of(authors: Str, years: [Str]) -> List<Reference> {
+  titles = ["Cairo", "Letters", "Mirrors", "Notes", "Poems", "Walks"]
+  List.filled_by(years.size, at => book(authors, years[at], titles[at]))
 }
 
 // Chooses each query's only candidate.
@@ -100,8 +104,59 @@ test "an unusual form is asked about, and then comes out as the usual one would"
 
 test "an unusual form isn't asked about if it fits only another author's work" {
   (year, frame) = (each(Year.all), each(Frame.all))
-  list = ["1978", "1956b", "1863-93", "n.d.-a"].map(listed => book("Amin", listed, "Of {listed}"))
-  text = "{frame.opening}Said{year.text}{frame.closing}"
-  draft = draft_of(text, list + [book("Said", "1956a", "Essays")])
-  expect not queries(draft).contains("may_be_prose")
+  list = works_of("Amin", ["1978", "1956b", "1863-93", "n.d.-a"]) + works_of("Said", ["1956a"])
+  review = draft_of("{frame.opening}Said{year.text}{frame.closing}", list).review()
+  asked = review.queries.filter(query => query.doubt == :may_be_prose)
+
+  // These two have the year of his own work, though with another letter.
+  expected: List<List<Int>> = if year is :closed_letter | :arabic_letter { [[5]] } else { [] }
+  expect asked.map(query => query.candidates) == expected
+}
+
+test "the last year's own letter is read as before, and else each earlier year's is offered" {
+  list = works_of("Mahfouz", ["1956a", "1956b", "1956c", "1957a", "1957b", "1958"])
+  expect queries(draft_of("(Mahfouz 1956a, b; 1957a, b)", list)) == ""
+  expect queries(draft_of("(Mahfouz 1956a; 1957a, c)", list)) == "may_be_prose [3]"
+  expect queries(draft_of("(Mahfouz 1956a; 1957a; 1958, b, c, d)", list))
+    == "may_be_prose [2, 5]; may_be_prose [3]"
+  expect queries(draft_of("(Mahfouz 1956a) (Mahfouz 1958, b)", list)) == ""
+}
+
+test "a range of letters has no candidate in an unusual form either" {
+  text = each("(Mahfouz 1956A–B)", "(Mahfouz1956a–b)", "(Mahfouz 1956B, A–C)")
+  expect queries(mahfouz(text)) == "not_listed []"
+}
+
+test "what she dismisses may still be an author's initials" {
+  list = [
+    book("Mahfouz", "1956a", "Palace Walk"),
+    book("Mahfouz", "1956b", "Stories"),
+    book("Husayn, Ahmad", "1926", "Faith"),
+    book("Said, Nadia D.", "n.d.", "Notes"),
+    book("Said, Nadia D.", "1978", "Essays"),
+  ]
+  (text, expected) = each(
+    ("(Mahfouz 1956b; A. Husayn 1926)", "(Mahfouz 1956b; Ahmad Husayn 1926)"),
+    ("In 1956 A. Husayn (1926) spoke.", "In 1956 Ahmad Husayn (1926) spoke."),
+    ("(Said, N.D., 1978)", "(Said, 1978)"),
+  )
+
+  draft = draft_of(text, list, [book("Husayn, Taha", "1926", "Poetry")])
+  expect revised_text(answered(draft, [none])) == expected
+}
+
+test "pages in Arabic digits stay, and a further year may follow them" {
+  draft = said("(Said ١٩٧٨: ١٩٧٨, ٥; N.D.) Said N.D. It is so.")
+  expect revised_text(chosen(draft)) == "(Said 1978b: ١٩٧٨, ٥; n.d.) Said n.d. It is so."
+}
+
+test "a year that's closed up to a given name is set apart too" {
+  expect revised_text(chosen(said("(Said, {each("E1978", "Edward1978", "E.١٩٧٨")})")))
+    == "(Said 1978b)"
+}
+
+test "other forms are left alone" {
+  text =
+    each("(١٩٧٨)", "in ١٩٧٨", "(N.D.)", "(Said N. D.)", "he said1978", "(ISBN1978)", "(Said19780)")
+  expect revised_text(said(text)) == text
 }

@@ -17,6 +17,20 @@ pub fn Token.is_quote(self) -> Bool { @kind is :sign and @text.char_list().any(i
 
 pub fn Token.is_hyphen(self) -> Bool { @text is "-" | "\u{2010}" | "\u{2011}" }
 
+// Returns the part of a word before this offset, if there's any, and the rest.
+pub fn Token.split(self, at: Size) -> (Token?, Token) {
+  if at == 0 { return (none, self) }
+  (
+    Token { ..self, text: between(@text, 0, at), end: @start + at },
+    Token { ..self, text: between(@text, at, @text.size), start: @start + at },
+  )
+}
+
+// The same tokens at the same offsets, but to be read as `texts`.
+pub fn with_texts(tokens: [Token], texts: [Text]) -> List<Token> {
+  List.filled_by(tokens.size, at => Token { ..tokens[at], text: texts[at] })
+}
+
 // A quote or an invisible character is part of a word only between two letters, as in Sa'id. The
 // possessive in "Said's" is three tokens.
 pub fn tokens(text: Str) -> List<Token> {

@@ -1,0 +1,132 @@
+// Reads years and letters in the unusual forms that README.md lists. Each may well be something
+// else, so it counts only if it fits a listed work, and then it's a query.
+part of citations
+
+// No names reach further back than this.
+const name_tokens = 200
+
+// No date reaches further than this, with what shows where its letter ends.
+const date_tokens = 12
+
+// Reads a year such as "Said1978", "١٩٧٨", "N.D." or "1956 B".
+fn Reader.unusual_year(self, tokens: [Token], at: Size) -> Found? {
+  (name, first) = tokens[at].split(try dates.start_in(tokens[at].text))
+
+  // Most numbers are in Western digits, so those have to be cheap.
+  if name is none and first.text.is_ascii() and first.text != "N" {
+    dated = try @with_capital(tokens[at..].first_items(date_tokens))
+    return @fitting(tokens, at, name, dated, @ids_of(dated.date), needs_names: false)
+  }
+
+  written = [first] + tokens[at + 1..].first_items(date_tokens)
+  texts = dates.in_usual_form(written)
+  usual = words.with_texts(written, texts)
+  needs_names = name is not none or texts[0] != first.text
+  if @with_capital(usual) is some(dated)
+      and @fitting(tokens, at, name, dated, @ids_of(dated.date), needs_names) is some(found) {
+    return found
+  }
+
+  if not needs_names { return none }
+  dated = try @year_at(usual)
+  @fitting(tokens, at, name, dated, try @by_year.get(dated.date.year), needs_names)
+}
+
+// Reads a year with a capital that's set apart from it, where a small letter would be its own.
+fn Reader.with_capital(self, tokens: [Token]) -> Dated? {
+  (_, size) = try dates.cited_at(tokens)
+  capital = size + (try tokens[size..].first_items(2).find_where(is_capital))
+  small = tokens[capital].text.lower_ascii()
+  var changed = copy tokens
+  changed[capital].text = small
+  dated = try @year_at(changed)
+  if dated.size > capital and dated.date.letter == small { dated } else { none }
+}
+
+fn is_letter(token: Token) -> Bool { token.text.size == 1 and token.text[0].is_letter() }
+
+fn is_capital(token: Token) -> Bool { is_letter(token) and prose.has_capital(token.text) }
+
+// Reads the year in `tokens[at]` as a citation of one of the `listed` references. `name` is any
+// word that it's closed up to.
+fn Reader.fitting(
+  self,
+  tokens: [Token],
+  at: Size,
+  name: Token?,
+  dated: Dated,
+  listed: [Int],
+  needs_names: Bool,
+) -> Found? {
+  if listed.is_empty() { return none }
+
+  var before = copy tokens[@after_date..at].last_items(name_tokens)
+  var place = @place(tokens, at, dated)
+  if name is some(word) {
+    before.push(word)
+    place.span.start = word.end
+  }
+
+  place.before = before
+  if dated.date.cites_several() { place.date.letter = "" }
+  (citation, citables) =
+    try (if name is none { @citation_at(place, @since_last(tokens, at)) } else { @named_at(place) })
+  candidates = citation.candidates.filter(id => listed.has(id))
+  has_names = citation.names is :written(_) or not citables.is_empty()
+  if candidates.is_empty() or (needs_names and not has_names) { return none }
+  Found { citation: queried(citation, candidates, dated.date.cites_several()), citables, dated }
+}
+
+// Reads the B in "1956a, B", or the b in "1956a, 1957, b".
+fn Reader.unusual_letter(self, tokens: [Token], at: Size) -> Found? {
+  (series, token) = (try @series, tokens[at])
+  if not is_letter(token) { return none }
+
+  between = @since_last(tokens, at)
+  if link_after(between) is none { return none }
+
+  letter = token.text.lower_ascii()
+  var candidates = List<Int>()
+  if not series.date.letter.is_empty() {
+    candidates = @ids_in(series, Date { ..series.date, letter })
+  }
+
+  if candidates.is_empty() {
+    for year in series.earlier_years { candidates.append(@ids_in(series, Date { year, letter })) }
+  } else if not is_capital(token) {
+    return none
+  }
+
+  if candidates.is_empty() { return none }
+
+  is_range = dates.is_in_range(between, tokens[at + 1..])
+  citation = Citation {
+    names: :continued,
+    date: Span { start: token.start, end: token.end },
+    candidates,
+    doubt: :may_be_prose,
+  }
+
+  Found {
+    citation: queried(citation, candidates, is_range),
+    citables: series.citables,
+    dated: Dated { date: series.date, size: 1 },
+  }
+}
+
+// No one label can replace a range such as "1956A–C".
+fn queried(citation: Citation, candidates: [Int], is_range: Bool) -> Citation {
+  if is_range {
+    Citation { ..citation, candidates: [], doubt: :not_listed }
+  } else {
+    Citation { ..citation, candidates, doubt: :may_be_prose }
+  }
+}
+
+fn Reader.ids_of(self, date: Date) -> List<Int> { @by_date.get(date) else [] }
+
+// Those that have the series' names, if it has any.
+fn Reader.ids_in(self, series: Series, date: Date) -> List<Int> {
+  if series.citables.is_empty() { return @ids_of(date) }
+  series.citables.filter(citable => citable.date == date).map(citable => citable.id)
+}
