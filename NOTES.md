@@ -7,11 +7,6 @@
 - **Should she be asked about "Taha Husayn (1926)" where the list has only "T."?** "Taha" can't be told
   from "Tellingly", so for now it stays. If a namesake makes the label "T. Husayn", the text reads
   "Taha T. Husayn (1926)".
-- **Should a merge lapse if the style later tells its translators or editors apart?** She may have
-  merged two references while the style took their translators for one person. For now they stay
-  merged if that equivalent is removed, though she never said `across_editions`. The review lists
-  them under `kept_apart` as ruled, and is ready. The other way is to store that flag with each ruling,
-  and ask again.
 - **Should names go before an original date?** For now a year that gets its names gets them right before
   it, so "([1950] 1957)" becomes "([1950] Mahfouz 1957)" once she has answered.
 
@@ -23,7 +18,8 @@
 3. Page numbers, and all else in a chapter but a citation's names and year, stay as they were.
    Rewriting never names an author twice in one citation.
 4. No references are merged unless the editor says so, and different editions or translations only
-   if she says so knowing that they differ.
+   if she says so knowing that they differ. No book is committed with them in one entry, unless she
+   merged them with `across_editions`.
 5. A name prefix that's ignored for sorting is still printed in full. Rewriting never drops or doubles
    a prefix on a name that it prints.
 6. What's committed is what the editor reviewed, and it stays so until she reopens the volume.
@@ -46,6 +42,9 @@
 - Even identical references stay apart until the editor merges them.
 - A later ruling replaces an earlier one for the references that it names. It has to name all of a
   merged work or none of it.
+- A merge is also proposed again if a new chapter tells its translators or editors apart, as an
+  Abdullah Ali does for "A. Ali" and Ahmed. One that was stored before rulings kept `across_editions`
+  counts as ruled without it.
 - When a chapter is sent again, its unchanged references keep their ids and rulings. Those that were
   merged into a changed one stand alone again.
 - Answers to queries are dropped when the chapter's text changes, and one lapses when its

@@ -78,6 +78,9 @@ has the chapter's own letter, and is like `1956`, `1956a`, `1956-57`, `1377/1958
 **A ruling** sorts reference ids into works. `{"works": [[1, 4], [7]]}` says that 1 and 4 are one
 work, printed as 1, and that 7 is another. It settles each proposal whose references it all names,
 and may name others too. Merging different editions or translations takes `"across_editions": true`.
+If a work was merged without that, and its editions differ by the present style, it's an open proposal
+with all of its references. It stays merged, but the volume isn't ready until you rule on it again or
+the style makes them one edition again.
 
 **A query** is a possible citation with a `doubt`: `not_listed`, `ambiguous`, `more_names`,
 `no_names`, `year_or_page` or `may_be_prose`. Answer it by its `version` and `at`, as in
@@ -125,8 +128,9 @@ Proved of the bibliography:
 - Each reference is in exactly one entry. Two share an entry exactly if they've been merged, and only
   the route for rulings can merge them. That no two references get one id is only tested.
 - A ruling changes only the references that it names, and merges different editions only with
-  `across_editions`. Merges never chain. Telling editions apart is only tested, and is done when she
-  rules, by the style of that time.
+  `across_editions`. Merges never chain.
+- No book is committed with different editions or translations in one entry, by the style at the commit,
+  unless her ruling on them had `across_editions`. Telling editions apart is only tested.
 - An entry is printed from the reference that the editor kept, and its label is made from the same
   work's family names and year. Respelling, printing and sorting are only tested.
 - No two entries have the same label. The step that adds letters gives them to just the labels that
@@ -147,8 +151,9 @@ and so is that what's found as names or a year is never a page or prose:
   reference that was cited.
 
 Proved of a commit:
-- A merge succeeds exactly if the review says `is_ready`, which is when every proposal has a ruling and
-  no query is open. Its bibliography is the review's. Finding the proposals is only tested.
+- A merge succeeds exactly if the review says `is_ready`, which is when every proposal has a ruling, every
+  merge still holds and no query is open. Its bibliography is the review's. Finding the duplicates to
+  propose is only tested.
 - No route edits or reopens a volume, or changes the style, without raising the revision, and none
   saves a merge at any revision but the current one. A commit saves the bibliography and chapters that
   were merged at the revision which the editor approved. This trusts that a volume's id is never used

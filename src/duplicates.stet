@@ -12,11 +12,15 @@ pub data Findings {
   proposals: List<List<Int>>,
   // Each has those of one author's title, in more than one edition or translation.
   kept_apart: List<List<Int>>,
+  // Each reference's, by its id.
+  editions: Map<Int, Edition>,
 }
 
 data Candidate { id: Int, author: read Author, title: Text, edition: Edition }
 
 pub fn find(references: [Listed], style: Style) -> Findings {
+  claim result.editions == editions_of(references, style)
+
   var by_edition = Map<(Size, Edition), List<Candidate>>()
   var by_title = Map<(Size, Text), List<Candidate>>()
   by_id = editions_of(references, style)
@@ -34,17 +38,17 @@ pub fn find(references: [Listed], style: Style) -> Findings {
     by_title.get_or_insert((circles[at], candidate.title), []).push(candidate)
   }
 
-  var findings = Findings { proposals: [], kept_apart: [] }
-  for _, candidates in by_edition { findings.proposals.append(alike(candidates)) }
+  var proposals = List<List<Int>>(), kept_apart = List<List<Int>>()
+  for _, candidates in by_edition { proposals.append(alike(candidates)) }
 
   for _, candidates in by_title {
     if candidates.all(other => other.edition == candidates[0].edition) { continue }
     for ids in alike(candidates) {
-      if ids.any(id => by_id.get(id) != by_id.get(ids[0])) { findings.kept_apart.push(ids) }
+      if ids.any(id => by_id.get(id) != by_id.get(ids[0])) { kept_apart.push(ids) }
     }
   }
 
-  findings
+  Findings { proposals, kept_apart, editions: by_id }
 }
 
 // Returns the ids of each group that has similar titles, and what may be one author.

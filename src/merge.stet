@@ -1,6 +1,7 @@
 // Turns a volume that the editor has finished ruling on into its bibliography and revised chapters.
 import ./bibliography { Entry }
 import ./duplicates
+import ./editions { editions_of }
 import ./review { Draft }
 import ./rewrite { Revised }
 
@@ -39,8 +40,29 @@ pub fn merge(draft: Draft) -> Merge {
     }
   }
 
-  for ids in duplicates.find(draft.references(), draft.style).proposals {
+  // No entry has two editions or translations, unless the editor merged them across editions.
+  claim if succeeds {
+    every entry in result.bibliography {
+      every a in entry.references {
+        every b in entry.references {
+          draft.rulings.is_across_editions(a)
+            or draft.rulings.is_across_editions(b)
+            or editions_of(draft.references(), draft.style).get(a)
+              == editions_of(draft.references(), draft.style).get(b)
+        }
+      }
+    }
+  }
+
+  references = draft.references()
+  findings = duplicates.find(references, draft.style)
+  for ids in findings.proposals {
     if not draft.rulings.cover(ids) { fail Unfinished.proposal(ids[0]) }
+  }
+
+  if draft.rulings.lapsed(references.map(listed => listed.id), findings.editions).first()
+      is some(ids) {
+    fail Unfinished.proposal(ids[0])
   }
 
   bibliography = draft.bibliography()

@@ -3,6 +3,7 @@ import json { Json }
 import ./bibliography { Bibliography, Entry }
 import ./citations { Doubt }
 import ./duplicates { Aspect }
+import ./editions { editions_of }
 import ./reference { Listed, Reference }
 import ./rulings { Rulings }
 import ./style { Style }
@@ -33,9 +34,12 @@ pub fn Draft.bibliography(self) -> Bibliography {
   Bibliography(@references(), @rulings, @style)
 }
 
-// Every proposal has a ruling, and every query an answer.
+// Every proposal has a ruling, every merge still holds, and every query has an answer.
 pub spec fn Draft.is_settled(self) -> Bool {
   every ids in duplicates.find(@references(), @style).proposals { @rulings.cover(ids) }
+    and every listed in @references() {
+      @rulings.holds_for(listed.id, editions_of(@references(), @style))
+    }
     and every _, chapter in @chapters { chapter.is_answered(@style) }
 }
 
@@ -60,8 +64,11 @@ pub fn Draft.review(self) -> Review {
 
   (located, shown) = (@located(), @citations())
   cited = Set.of(shown.filter_map(citation => citation.reference))
-  findings = duplicates.find(@references(), @style)
+  references = @references()
+  findings = duplicates.find(references, @style)
+  lapsed = @rulings.lapsed(references.map(listed => listed.id), findings.editions)
   proposals = findings.proposals.map(ids => @compare(ids, located))
+    + lapsed.map(ids => Comparison { ..@compare(ids, located), is_ruled: false })
   queries = shown.filter(citation => citation.doubt is not none)
   Review {
     revision: @revision,

@@ -11,7 +11,7 @@ pub Ruling is Json
 pub type Refusal = unknown(Int) | repeated(Int) | other_edition(Int) | left_out(Int)
 
 // The latest ruling that named a reference, and the reference that's printed for it.
-data Verdict { ruling: Int, kept: Int }
+data Verdict { ruling: Int, kept: Int, across_editions: Bool = false }
 
 pub type Rulings { verdicts: Map<Int, Verdict> = Map(), count: Int = 0 }
   // Merges don't chain, so two references can't become one by way of a third.
@@ -28,6 +28,26 @@ pub fn Rulings.new() -> Rulings {
 
 // The id of the reference that's printed for this one. It's its own, unless it has been merged.
 pub fn Rulings.kept_for(self, id: Int) -> Int { @verdicts.get(id)?.kept else id }
+
+// Whether the latest ruling that named this reference said `across_editions`.
+pub fn Rulings.is_across_editions(self, id: Int) -> Bool {
+  @verdicts.get(id)?.across_editions else false
+}
+
+// It's the same edition as the reference that's printed for it, unless she said that it needn't be.
+pub fn Rulings.holds_for(self, id: Int, editions: Map<Int, Edition>) -> Bool {
+  @is_across_editions(id) or editions.get(id) == editions.get(@kept_for(id))
+}
+
+// Returns each merged work among `ids` whose editions have come to differ since she ruled on it.
+pub fn Rulings.lapsed(self, ids: [Int], editions: Map<Int, Edition>) -> List<List<Int>> {
+  claim result.is_empty() == every id in ids { @holds_for(id, editions) }
+
+  ids
+    .group_by(id => @kept_for(id))
+    .values()
+    .filter(work => work.any(id => not @holds_for(id, editions)))
+}
 
 // Whether the editor has ruled on all of these references together.
 pub fn Rulings.cover(self, ids: [Int]) -> Bool {
@@ -54,6 +74,14 @@ pub fn Rulings.record(edit self, ruling: Ruling, editions: Map<Int, Edition>) {
   // A reference that the ruling doesn't name stays as it was.
   claim every id: Int { @kept_for(id) == (old self).kept_for(id) or ruling.names(id) }
 
+  // Only her word lets a work have several editions, and a later ruling can take it back.
+  claim if succeeds {
+    every id: Int {
+      @is_across_editions(id)
+        == if ruling.names(id) { ruling.across_editions } else { (old self).is_across_editions(id) }
+    }
+  }
+
   // Nobody's citation is turned into one of another edition unless the editor says so.
   claim if succeeds and not ruling.across_editions {
     every id: Int {
@@ -66,7 +94,7 @@ pub fn Rulings.record(edit self, ruling: Ruling, editions: Map<Int, Edition>) {
   check_editions(kept_by_id, editions, ruling.across_editions)
   check_works_are_whole(kept_by_id, @verdicts)
   @count += 1
-  overrule(edit @verdicts, kept_by_id, @count)
+  overrule(edit @verdicts, kept_by_id, @count, ruling.across_editions)
 }
 
 fn check_editions(kept_by_id: Map<Int, Int>, editions: Map<Int, Edition>, may_differ: Bool) {
@@ -92,17 +120,22 @@ fn check_works_are_whole(kept_by_id: Map<Int, Int>, verdicts: Map<Int, Verdict>)
   }
 }
 
-fn overrule(edit verdicts: Map<Int, Verdict>, kept_by_id: Map<Int, Int>, ruling: Int) {
+fn overrule(
+  edit verdicts: Map<Int, Verdict>,
+  kept_by_id: Map<Int, Int>,
+  ruling: Int,
+  across_editions: Bool,
+) {
   claim every id: Int {
     verdicts.get(id)
       == if kept_by_id.get(id) is some(kept) {
-        some(Verdict { ruling, kept })
+        some(Verdict { ruling, kept, across_editions })
       } else {
         (old verdicts).get(id)
       }
   }
 
-  for id, kept in kept_by_id { verdicts[id] = Verdict { ruling, kept } }
+  for id, kept in kept_by_id { verdicts[id] = Verdict { ruling, kept, across_editions } }
 }
 
 spec fn Ruling.names(self, id: Int) -> Bool {
@@ -136,6 +169,10 @@ pub fn Rulings.forget(edit self, gone: Set<Int>) {
   claim every id: Int {
     @kept_for(id) == id
       or (@kept_for(id) == (old self).kept_for(id) and not gone.has(@kept_for(id)))
+  }
+
+  claim every id: Int {
+    (old self).is_across_editions(id) or not @is_across_editions(id)
   }
 
   // Nothing else is forgotten.
