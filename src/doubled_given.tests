@@ -2,6 +2,7 @@
 import ./drafts { answered, draft_of, queries, revised_text }
 import ./reference { Reference }
 import ./samples { book }
+import ./words
 
 fn poetry(author: Str) -> Reference { book(author, "1926", "Poetry") }
 
@@ -21,4 +22,47 @@ test "the editor is asked before the label's initial replaces a word" {
 test "a given name isn't doubled by a label that has it in a whole name" {
   draft = draft_of("Taha Husayn (1926)", [poetry("Husayn, T.")], [poetry("Taha Husayn")], [[2, 1]])
   expect revised_text(draft) == "Taha Husayn (1926)"
+}
+
+// A given name as a text, a list and a label may have it.
+table GivenName | written: Str   | initial: Str | spelled: Str {
+  plain         | "Tawfiq"       | "T."         | "Tawfiq"
+  respelled     | "Tewfik"       | "T."         | "Tawfiq"
+  accented      | "Ṭāhā"         | "T."         | "Taha"
+  two_names     | "Taha Husni"   | "T."         | "Taha"
+  with_initial  | "Taha H."      | "T."         | "Taha"
+  prefixed      | "al-Tayyib"    | "T."         | "Tayyib"
+  hyphenated    | "Jean-Paul"    | "J."         | "Jean-Paul"
+  compound      | "ʿAbd al-Aziz" | "A."         | "ʿAbd al-Aziz"
+}
+
+type Listed = by_initial | without_given
+type Kept = initial | spelled | whole_initial | whole_spelled
+
+table Lead | text: Str {
+  nothing  | ""
+  opener   | "Thus "
+  title    | "So says Professor "
+  bracket  | "It is so (see "
+}
+
+test "once she has answered, the label stands in place of the written name, and all else stays" {
+  (given, listed, kept, lead) =
+    (each(GivenName.all), each(Listed.all), each(Kept.all), each(Lead.all))
+  printed = if kept is :initial | :whole_initial { given.initial } else { given.spelled }
+  own = poetry(if listed is :by_initial { "Salih, {given.initial}" } else { "Salih" })
+  entry = poetry(if kept is :initial | :spelled { "Salih, {printed}" } else { "{printed} Salih" })
+  text = "{lead.text}{given.written} Salih (1926, 4)"
+  var draft = draft_of(text, [own], [entry, book("Salih, Fakhri", "1926", "Faith")], [[2, 1]])
+
+  // A word goes unasked only if the label has that very word.
+  if queries(draft) == "" {
+    expect words.fold(printed).ends_with(words.fold(given.written).trim_prefix("al"))
+  } else {
+    expect queries(draft) == "more_names [1]"
+    draft = answered(draft, [1])
+  }
+
+  name = if given is :prefixed and printed == "Tayyib" { given.written } else { printed }
+  expect revised_text(draft) == "{lead.text}{name} Salih (1926, 4)"
 }
