@@ -1,12 +1,6 @@
 # Notes
 
 ## Open questions
-- **Does "(Said, Edward 1978)" fit a list that has only "Said, E."?** So would "(Said, Epilogue 1978)",
-  whose word would be lost. For now the editor is asked (`more_names`), and the word gives way if she
-  chooses the reference. A word of the work's title is never taken for a given name in this way.
-- **Should she be asked about "Taha Husayn (1926)" where the list has only "T."?** "Taha" can't be told
-  from "Tellingly", so for now it stays. If a namesake makes the label "T. Husayn", the text reads
-  "Taha T. Husayn (1926)".
 - **Should names go before an original date?** For now a year that gets its names gets them right before
   it, so "([1950] 1957)" becomes "([1950] Mahfouz 1957)" once she has answered.
 
@@ -48,7 +42,7 @@
 - When a chapter is sent again, its unchanged references keep their ids and rulings. Those that were
   merged into a changed one stand alone again.
 - Answers to queries are dropped when the chapter's text changes, and one lapses when its
-  candidates change.
+  candidates change. It also lapses if a word would now give way to the label's initial.
 - Entries are sorted letter by letter: by authors, then year, then title without "The", "A", "An" or
   an ignored prefix. Letters follow that order. Uncited references are printed too.
 - A person is spelled one way throughout, with each prefix that any of their references has. A house
@@ -70,6 +64,14 @@
 - A citation's names and year become its entry's. Its punctuation stays, and so does a given name
   before it, unless the label has its own or begins with another author. The label's own also replaces
   one that the chapter's list lacks, if the two differ only as "Najib" and "Naguib" do.
+- The label's initial replaces the nearest word that begins with it, and the names after that, as in
+  "Muhammad Husayn Haykal" for "M.". A prefix, "ʿAbd" or "Abu" before that word goes too, but the
+  "Today" of "Today Taha Husayn" stays. She's asked first, with `more_names` in place of any other doubt.
+  She's also asked if the list has only "T.", and the label would put "Tawfiq" after "Tewfik".
+- The "Taha" of a label that's the whole name "Taha Husayn" counts as its given name, where a
+  reference to "Husayn" was merged into it.
+- "(Said, Edward 1978)" against a listed "E." is a query (`more_names`), and the word gives way if she
+  chooses the reference. A word of the work's title is never taken for a given name in this way.
 - Outside brackets, "n.d." shares its last full stop with a sentence that it ends.
 - In "(Said, Amin 1978)", if the editor chooses a work by Amin, "Said," stays. She's also asked about
   "Said, E." after what may be a coauthor, as in "(Allen, R. and Said, E. 1978)".

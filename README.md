@@ -98,6 +98,11 @@ earlier in the same brackets, since the last semicolon or citation, as in "(Said
 1978)", that would name the author twice. It's a `not_listed` query with no candidates, so correct the
 chapter.
 
+Where a namesake makes the label "T. Husayn", its initial isn't put after a capitalized word that begins
+with that letter, as in "Taha Husayn (1926)". That's a `more_names` query, and if you choose the work, the
+word gives way to the label. If the word is no name, as in "Tellingly Husayn (1926)", correct the chapter,
+say with a comma after it. Words such as "Thus" are taken for prose, and stay with no query.
+
 **Unusual forms.** Each of these is a `may_be_prose` query, if the chapter lists a work that it fits:
 - a year closed up to its author's name, as in "Said1978";
 - after the name, a year in Arabic or Persian digits, or "N.D." in capitals;
@@ -140,7 +145,8 @@ Proved of the bibliography:
 Proved of the citations that are found. Finding them, with their candidates and doubts, is only tested,
 and so is that what's found as names or a year is never a page or prose:
 - A citation in doubt is taken to cite a reference only if the editor chose that one from its
-  candidates. No answer outlasts a change to its chapter's text. Storing her answers is only tested.
+  candidates. No answer outlasts a change to its chapter's text. A word that's found to be at stake
+  gives way to the label only if it was so when she answered. Storing her answers is only tested.
 - Each citation gets the year and letter of its own reference's entry, and that entry's names. A year
   goes without names only if it continues a citation that has the same ones. The names may be given a
   prefix or a capital, and those two steps are only tested, as is which given name stays before them.
@@ -185,5 +191,5 @@ them. The rest is pure:
 | What's stored | reference, volume, rulings, answers |
 | Duplicates | editions, duplicates |
 | The bibliography | work, labels, printing, bibliography |
-| Citations | prose, mentions, citations, unusual, prefixes, sentences, changes, rewrite, splice |
+| Citations | prose, mentions, citations, unusual, given_names, prefixes, sentences, changes, rewrite, splice |
 | A whole volume | review, merge |

@@ -1,8 +1,7 @@
 // Merges drawn books, with an editor who knows what each author meant, and reads what comes out
 // without the code that finds citations or makes labels.
-import ./answers { Answer }
 import ./bibliography { Entry }
-import ./drafts { answered, draft_of, queries, revised_text }
+import ./drafts { answered, draft_of, give_answer, queries, revised_text }
 import ./editions { editions_of }
 import ./merge { merge }
 import ./review { Draft, ShownCitation }
@@ -136,11 +135,6 @@ fn ruled_draft(written: [Written]) -> (Draft, List<Sent>) {
   editions = editions_of(listed, draft.style)
   draft.rulings.record(Ruling { works }, editions)
   (draft, sent)
-}
-
-fn give_answer(edit draft: Draft, query: ShownCitation, reference: Int?) {
-  edit chapter = draft.chapters.get(query.chapter) else panic("a query is in a chapter")
-  chapter.answers[query.at] = Answer { reference, candidates: query.candidates }
 }
 
 fn expect_book(plans: [Plan]) {

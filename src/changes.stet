@@ -2,6 +2,7 @@
 import unicode
 import ./bibliography { Bibliography }
 import ./citations { Citation, Span, Written }
+import ./given_names
 import ./labels { Label }
 import ./prefixes
 import ./prose
@@ -37,7 +38,7 @@ pub fn plan(
 
   // The reference whose names a reader would take a year without any to have.
   var in_force: Int? = none
-  var families = ""  // as they were last written
+  var name = FiledName { family: "", given: "" }  // as it was last written
   for at, citation in found {
     invariant planned.size == at and in_force == cited_last(chapter, found[..at])
     invariant every i, each in planned {
@@ -46,7 +47,7 @@ pub fn plan(
 
     if citation.names is not :continued {
       in_force = none
-      families = ""
+      name = FiledName { family: "", given: "" }
     }
 
     id = match chapter.reading(citation) {
@@ -60,16 +61,17 @@ pub fn plan(
 
     label = bibliography.label_for(id)
     authors = authors_by_id.get(id) else panic("a chapter cites its own references")
-    var names: Replacement? = none
+    var names: Replacement? = none, start = citation.start()
     cited_names = citation.names_for(id)
     if cited_names is :written(written) {
-      families = written_name(chapter.text, written, style).family
+      start = citation.doubled_from(id)
+        else given_names.replaced_from(chapter.text, written, label, authors, style)
+      name = written_name(chapter.text, written, start, style)
     }
 
-    var printed = prefixes.kept_in(label, families, authors, style)
+    var printed = prefixes.kept_in(label, name, authors, style)
     if cited_names is :written(written) {
-      is_same_author = written.given is not none and label.has_first_author(authors, style)
-      names = new_names(chapter.text, written, edit printed, is_same_author, last_year, style)
+      names = new_names(chapter.text, written, start, name.given, edit printed, last_year, style)
     }
 
     has_names = names is not none
@@ -110,7 +112,7 @@ pub spec fn is_right(
     and prefixes.is_kept_in(change.printed, label, style)
     and if citation.names_for(id) is :written(written) {
       change.names is some(names)
-        and spans_names(names, written)
+        and spans_names(names, written, citation.doubled_from(id))
         and prints_names(names.text, change.printed)
         and change.year.text == label.date.text()
     } else {
@@ -149,51 +151,37 @@ spec fn prints_names(text: Str, label: Label) -> Bool {
     or text == capitalized(label.names()) + " "
 }
 
-spec fn spans_names(names: Replacement, written: Written) -> Bool {
+spec fn spans_names(names: Replacement, written: Written, doubled_from: Size?) -> Bool {
   (names.start == written.families.start
       or names.start == written.given?.start
+      or names.start == doubled_from
       or written.name_starts.has(names.start))
     and names.end == (written.given_after?.end else written.families.end)
 }
 
-// The family names as they were written, with the prefix of "(Jabarti, A. al- 1880)".
-fn written_name(text: Str, written: Written, style: Style) -> FiledName {
-  given = if written.given_after is some(span) { between(text, span.start, span.end) } else { "" }
-  style.filed(between(text, written.families.start, written.families.end), given)
+// The names that give way from `start` on, with the prefix of "(Jabarti, A. al- 1880)". A given
+// name after the family name always does.
+fn written_name(text: Str, written: Written, start: Size, style: Style) -> FiledName {
+  after = if written.given_after is some(span) { between(text, span.start, span.end) } else { "" }
+  var name = style.filed(between(text, written.families.start, written.families.end), after)
+  if start < written.families.start { name.given = between(text, start, written.families.start) }
+  name
 }
 
-// A given name before the family names stays, unless the label has its own or begins with another
-// author. One after them always gives way. The label's own takes any prefix that was written on it.
+// The label's own given name takes any prefix that was written on the one that it replaces.
 fn new_names(
   text: Str,
   written: Written,
+  start: Size,
+  replaced_given: Str,
   edit label: Label,
-  is_same_author: Bool,
   since: Size,
   style: Style,
 ) -> Replacement {
-  claim spans_names(result, written) and prints_names(result.text, label)
+  claim result.start == start and result.end == (written.given_after?.end else written.families.end)
+  claim prints_names(result.text, label)
   claim label == Label { ..old label, given: label.given }
   claim prefixes.is_prefixed(label.given, old label.given, style)
-
-  var start = written.families.start, replaced_given = written_name(text, written, style).given
-  if written.given is some(given) and not (is_same_author and label.given.is_empty()) {
-    name = between(text, given.start, start)
-    is_repeated = words.fold(label.given).starts_with(words.fold(name))
-    if is_repeated or not given.may_be_prose {
-      start = given.start
-      replaced_given = name
-    }
-  }
-
-  for earlier in written.name_starts {
-    name = between(text, earlier, written.families.start)
-    if repeats(name, label.given) {
-      start = earlier
-      replaced_given = name
-      break
-    }
-  }
 
   if style.key(label.given).starts_with(style.key(replaced_given)) {
     label.given = style.with_prefix_of(replaced_given, label.given)
@@ -218,16 +206,6 @@ fn is_closed_up(text: Str, written: Written, end: Size) -> Bool {
         words.tokens(between(text, written.families.start, end)),
         last => last.kind is :word,
       ))
-}
-
-// Whether a `name` that the chapter's list doesn't have is the label's `given` one, in any
-// spelling.
-fn repeats(name: Str, given: Str) -> Bool {
-  (written, printed) = (words.fold(name), words.fold(given))
-  not printed.is_empty()
-    and (printed.starts_with(written)
-      or words.are_alike(written, printed)
-      or name.starts_with("{given} "))
 }
 
 // "Al-Jabarti" keeps its capital at the start of a sentence, though the bibliography has

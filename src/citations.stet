@@ -39,6 +39,11 @@ pub data Written {
   name_starts: List<Size> = [],
 }
 
+pub fn Written.has_words_before(self) -> Bool { @given is not none or not @name_starts.is_empty() }
+
+// The label of this `reference` may double a given name that's written from `start` on.
+pub data Doubled { reference: Int, start: Size }
+
 // "(Said, Amin 1978)" may cite Amin Said, or else Amin. This is the second reading.
 pub data Rival { names: Names, candidates: List<Int> }
 
@@ -49,7 +54,8 @@ pub data Citation {
   candidates: List<Int>,
   doubt: Doubt?,
   rival: Rival? = none,
-} where doubt is not none or candidates.size == 1
+  doubled: List<Doubled> = [],
+} where doubt is not none or (candidates.size == 1 and doubled.is_empty())
 
 // Where its family names start, or else its year.
 pub fn Citation.start(self) -> Size {
@@ -59,6 +65,11 @@ pub fn Citation.start(self) -> Size {
 // Its names, if it cites this reference.
 pub fn Citation.names_for(self, id: Int) -> Names {
   if @rival is some(rival) and rival.candidates.has(id) { rival.names } else { @names }
+}
+
+// Where the words start that give way to this reference's label only if the editor chooses it.
+pub fn Citation.doubled_from(self, id: Int) -> Size? {
+  @doubled.first_where(each => each.reference == id)?.start
 }
 
 // `is_dismissed` says whether the editor has answered that something is no citation.

@@ -66,3 +66,41 @@ test "once she has answered, the label stands in place of the written name, and 
   name = if given is :prefixed and printed == "Tayyib" { given.written } else { printed }
   expect revised_text(draft) == "{lead.text}{name} Salih (1926, 4)"
 }
+
+test "just the nearest word with the label's initial gives way, and what follows it" {
+  (text, expected) = each(
+    ("Today Taha Husayn (1926)", "Today T. Husayn (1926)"),
+    ("Taha Husayn's 1926 book", "T. Husayn's 1926 book"),
+    ("(Taha Husayn1926)", "(T. Husayn 1926)"),
+    ("(Taha Husayn, T. 1926)", "(T. Husayn 1926)"),
+  )
+
+  draft = draft_of(text, [poetry("Husayn, T.")], [faith()])
+  expect queries(draft) == "more_names [1]"
+  expect revised_text(answered(draft, [1])) == expected
+  expect revised_text(answered(draft, [none])) == text
+}
+
+test "she isn't asked about a word before the author's own initial, or a comma" {
+  text =
+    each("Tellingly T. Husayn (1926)", "Tellingly, T. Husayn (1926)", "Tellingly, Husayn (1926)")
+  expect revised_text(draft_of(text, [poetry("Husayn, T.")], [faith()]))
+    .ends_with(" T. Husayn (1926)")
+}
+
+test "the word gives way only to the namesake whose initial it has" {
+  draft = draft_of("Taha Husayn (1926)", [poetry("Husayn, T."), faith()])
+  expect queries(draft) == "more_names [1, 2]"
+  expect revised_text(answered(draft, [1])) == "T. Husayn (1926)"
+  expect revised_text(answered(draft, [2])) == "Taha Ahmad Husayn (1926)"
+}
+
+test "a given name's prefix is kept by a label that has it in a whole name" {
+  draft = draft_of(
+    "as al-Tayyib Salih (1926)",
+    [poetry("Salih, Tayyib")],
+    [poetry("Tayyib Salih")],
+    [[2, 1]],
+  )
+  expect revised_text(draft) == "as al-Tayyib Salih (1926)"
+}

@@ -3,7 +3,7 @@ import ./answers { Answer }
 import ./editions { editions_of }
 import ./merge { merge }
 import ./reference { Reference }
-import ./review { Draft }
+import ./review { Draft, ShownCitation }
 import ./rulings { Ruling }
 import ./samples { style_of }
 import ./volume { Chapter, Manuscript, Volume }
@@ -35,12 +35,17 @@ pub fn draft_of(
 // Answers the open queries in order, with a reference or with none for what's no citation.
 pub fn answered(take draft: Draft, choices: [Int?]) -> Draft {
   open = draft.review().queries
-  edit chapter = draft.chapters.get(1) else panic("a draft has a first chapter")
-  for at, reference in choices {
-    chapter.answers[open[at].at] = Answer { reference, candidates: open[at].candidates }
-  }
+  for at, reference in choices { give_answer(edit draft, open[at], reference) }
 
   draft
+}
+
+pub fn give_answer(edit draft: Draft, query: ShownCitation, reference: Int?) {
+  found =
+    draft.citations_of(draft.chapters.get(query.chapter) else panic("a query is in a chapter"))
+  citation = found.first_where(each => each.date.start == query.at) else panic("a query is found")
+  edit chapter = draft.chapters.get(query.chapter) else panic("a query is in a chapter")
+  chapter.answers[query.at] = Answer.to(citation, reference)
 }
 
 // Gives each open query's doubt and candidates.

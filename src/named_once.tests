@@ -181,10 +181,10 @@ test "a given name stays before its own author, however the entry spells him, an
     == text
 }
 
-test "a word that only begins with the listed initial stays" {
-  draft =
-    draft_of("Tellingly Husayn (1926)", [book("Husayn, T.", "1926", "Poetry")], [husayns()[1]])
-  expect revised_text(draft) == "Tellingly T. Husayn (1926)"
+test "a word that only begins with the listed initial stays, unless the label has that initial" {
+  (text, list) = ("Tellingly Husayn (1926)", [book("Husayn, T.", "1926", "Poetry")])
+  expect revised_text(draft_of(text, list, husayns(), [[2, 1]])) == "Tellingly Taha Husayn (1926)"
+  expect queries(draft_of(text, list, [husayns()[1]])) == "more_names [1]"
 }
 
 test "a prefix that lacks its hyphen isn't printed before the label's own" {

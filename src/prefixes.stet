@@ -4,26 +4,26 @@ import ./reference { Person }
 import ./style { FiledName, Style, Word, words_in }
 import ./words { between }
 
-// Returns `label` as a citation prints it, whose family names were `written` so. `authors` are
+// Returns `label` as a citation prints it, whose names were `written` so. `authors` are
 // those of the chapter's own reference, and the entry may have others, or another order.
-pub fn kept_in(take label: Label, written: Str, authors: [Person], style: Style) -> Label {
+pub fn kept_in(take label: Label, written: FiledName, authors: [Person], style: Style) -> Label {
   claim is_kept_in(result, old label, style) and result.given == (old label).given
 
-  all_words = words_in(words.tokens(written))
-  last_prefix = all_words.find_last_where(word => style.is_prefix(word)) else return label
-  if last_prefix == 0
-      and label.families.all(family => style.has_prefix(family) and not family.has(' ')) {
-    return label
-  }
+  all_words = words_in(words.tokens(written.family))
+  last_prefix = all_words.find_last_where(word => style.is_prefix(word))
+  is_kept = last_prefix is none
+    or (last_prefix == 0
+      and label.families.all(family => style.has_prefix(family) and not family.has(' ')))
+  if is_kept and not style.has_prefix(written.given) { return label }
 
   listed = authors.map(author => author.family_key(style))
   printed = label.families.map(family => style.key(family))
-  names = each_name(written, all_words, listed, style)
+  names = each_name(written.family, all_words, listed, style)
   for at in 0..printed.size {
     if listed_as(at, printed, listed) is some(position) and names.get(position) is some(name) {
       label.families[at] = style.with_prefix_of(name, label.families[at])
     } else if names.get(at) is some(name)
-        and style.split_like(FiledName { family: name, given: "" }, label.families[at])
+        and style.split_like(FiledName { ..written, family: name }, label.families[at])
           is some(split) {
       label.families[at] = style.with_prefix_of(split.family, label.families[at])
     }

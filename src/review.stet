@@ -1,9 +1,10 @@
 // What the copy editor sees before she commits a volume.
 import json { Json }
 import ./bibliography { Bibliography, Entry }
-import ./citations { Doubt }
+import ./citations { Citation, Doubt }
 import ./duplicates { Aspect }
 import ./editions { editions_of }
+import ./given_names
 import ./reference { Listed, Reference }
 import ./rulings { Rulings }
 import ./style { Style }
@@ -40,7 +41,7 @@ pub spec fn Draft.is_settled(self) -> Bool {
     and every listed in @references() {
       @rulings.holds_for(listed.id, editions_of(@references(), @style))
     }
-    and every _, chapter in @chapters { chapter.is_answered(@style) }
+    and every _, chapter in @chapters { chapter.is_answered(@bibliography(), @style) }
 }
 
 pub data Located { id: Int, chapter: Int, reference: Reference }
@@ -62,7 +63,8 @@ pub fn Draft.review(self) -> Review {
   claim result.is_ready == @is_settled()
   claim result.revision == @revision and result.bibliography == @bibliography().entries
 
-  (located, shown) = (@located(), @citations())
+  bibliography = @bibliography()
+  (located, shown) = (@located(), @citations(bibliography))
   cited = Set.of(shown.filter_map(citation => citation.reference))
   references = @references()
   findings = duplicates.find(references, @style)
@@ -77,7 +79,7 @@ pub fn Draft.review(self) -> Review {
     kept_apart: findings.kept_apart.map(ids => @compare(ids, located)),
     queries,
     uncited: located.keys().filter(id => not cited.has(id)),
-    bibliography: @bibliography().entries,
+    bibliography: bibliography.entries,
   }
 }
 
@@ -92,14 +94,25 @@ fn Draft.located(self) -> Map<Int, Located> {
   located
 }
 
-fn Draft.citations(self) -> List<ShownCitation> {
+fn Draft.citations(self, bibliography: Bibliography) -> List<ShownCitation> {
   claim result.all(shown => shown.doubt is none)
-    == every _, chapter in @chapters { chapter.is_answered(@style) }
+    == every _, chapter in @chapters { chapter.is_answered(bibliography, @style) }
 
   var shown = List<ShownCitation>()
-  for number, chapter in @chapters { shown.append(citations_in(number, chapter, @style)) }
+  for number, chapter in @chapters {
+    shown.append(shown_in(number, chapter, chapter.citations(bibliography, @style)))
+  }
 
   shown
+}
+
+// One chapter's citations. It takes long to make the bibliography, so that's done only if need be.
+pub fn Draft.citations_of(self, chapter: Chapter) -> List<Citation> {
+  claim result == chapter.citations(@bibliography(), @style)
+
+  found = chapter.found(@style)
+  if not found.any(given_names.has_words_before) { return found }
+  given_names.with_doubts(found, chapter.text, chapter.references, @bibliography(), @style)
 }
 
 fn Draft.compare(self, ids: [Int], located: Map<Int, Located>) -> Comparison {
@@ -130,12 +143,13 @@ pub ShownCitation is Json
 
 const context_bytes = 60
 
-pub fn citations_in(number: Int, chapter: Chapter, style: Style) -> List<ShownCitation> {
-  claim result.size == chapter.citations(style).size
-  claim result.all(shown => shown.doubt is none) == chapter.is_answered(style)
+pub fn shown_in(number: Int, chapter: Chapter, found: [Citation]) -> List<ShownCitation> {
+  claim result.size == found.size
+  claim result.all(shown => shown.doubt is none)
+    == every citation in found { chapter.reading(citation) is not :open(_) }
 
   // She's shown just what the merge will take each citation to be.
-  claim every at, citation in chapter.citations(style) {
+  claim every at, citation in found {
     result[at].at == citation.date.start and match chapter.reading(citation) {
       :cites(id) => result[at].doubt is none and result[at].reference == id
       :not_a_citation => result[at].doubt is none and result[at].reference is none
@@ -143,7 +157,7 @@ pub fn citations_in(number: Int, chapter: Chapter, style: Style) -> List<ShownCi
     }
   }
 
-  chapter.citations(style).map(citation => {
+  found.map(citation => {
     (text, start, end) = (chapter.text[..], citation.start(), citation.date.end)
     (before, after) = (between(text, 0, start), between(text, end, text.size))
     written = between(text, start, end)

@@ -14,11 +14,16 @@ pub data Revised { title: Text, author: Text, text: Text, citations: List<Rewrit
 pub Revised is Json
 
 pub fn revise(chapter: Chapter, bibliography: Bibliography, style: Style) -> Revised {
-  claim succeeds == chapter.is_answered(style)
+  claim succeeds == chapter.is_answered(bibliography, style)
 
   // The text has the planned changes, and no others.
   claim if succeeds {
-    changes.plan(chapter, chapter.citations(style), bibliography, style) returns planned
+    changes.plan(
+      chapter,
+      chapter.citations(bibliography, style),
+      bibliography,
+      style,
+    ) returns planned
       and splice.is_spliced(
         result.text.bytes,
         chapter.text.bytes,
@@ -28,7 +33,7 @@ pub fn revise(chapter: Chapter, bibliography: Bibliography, style: Style) -> Rev
 
   // The list has each citation, with the label of its reference's entry.
   claim if succeeds {
-    every citation in chapter.citations(style) {
+    every citation in chapter.citations(bibliography, style) {
       if chapter.reading(citation) is :cites(id) {
         any listed in result.citations {
           listed.at == citation.date.start and listed.reference == id
@@ -45,7 +50,7 @@ pub fn revise(chapter: Chapter, bibliography: Bibliography, style: Style) -> Rev
     }
   }
 
-  found = chapter.citations(style)
+  found = chapter.citations(bibliography, style)
   planned = changes.plan(chapter, found, bibliography, style)
   var rewritten = List<Rewritten>()
   for at, citation in found {

@@ -34,15 +34,13 @@ fn revised(text: Str, works: [List<Int>] = [[8, 5]], choices: [Int?] = []) -> Te
     version: 1,
   }
 
-  queries = chapter.citations(house()).filter(citation => citation.doubt is not none)
+  bibliography = Bibliography(listed, rulings, house())
+  queries = chapter.citations(bibliography, house()).filter(citation => citation.doubt is not none)
   for at, reference in choices {
-    chapter.answers[queries[at].date.start] = Answer {
-      reference,
-      candidates: queries[at].candidates,
-    }
+    chapter.answers[queries[at].date.start] = Answer.to(queries[at], reference)
   }
 
-  revise(chapter, Bibliography(listed, rulings, house()), house()).text
+  revise(chapter, bibliography, house()).text
 }
 
 test "a chapter's own letters give way to the volume's, and its pages stay" {

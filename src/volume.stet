@@ -1,7 +1,9 @@
 // An edited volume and its chapters, as they're stored.
 import json { Json }
 import ./answers { Answer, Reading }
+import ./bibliography { Bibliography }
 import ./citations { Citation }
+import ./given_names
 import ./reference { Detail, Listed, Reference, Title }
 import ./rulings { Rulings }
 import ./style { Style }
@@ -24,7 +26,12 @@ pub data Chapter {
   answers: Map<Int, Answer> = Map(),  // by the offset of a citation's year
 }
 
-pub fn Chapter.citations(self, style: Style) -> List<Citation> {
+pub fn Chapter.citations(self, bibliography: Bibliography, style: Style) -> List<Citation> {
+  given_names.with_doubts(@found(style), @text, @references, bibliography, style)
+}
+
+// Its citations, without the doubts that depend on their labels.
+pub fn Chapter.found(self, style: Style) -> List<Citation> {
   citations.find(@text, @references, style, citation => @reading(citation) is :not_a_citation)
 }
 
@@ -33,8 +40,8 @@ pub fn Chapter.reading(self, citation: Citation) -> Reading {
 }
 
 // It has no open query.
-pub spec fn Chapter.is_answered(self, style: Style) -> Bool {
-  every citation in @citations(style) { @reading(citation) is not :open(_) }
+pub spec fn Chapter.is_answered(self, bibliography: Bibliography, style: Style) -> Bool {
+  every citation in @citations(bibliography, style) { @reading(citation) is not :open(_) }
 }
 
 // Chapters are rows of their own, since they're large. This has their totals, for the quotas.

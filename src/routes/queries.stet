@@ -6,6 +6,7 @@ import server/private_rows { Private }
 import server/verbs { Verbs }
 import /src/access
 import /src/answers { Answer }
+import /src/citations { Citation }
 import /src/review { ShownCitation }
 import /src/state { database }
 import /src/volume { ChapterNumber }
@@ -23,7 +24,8 @@ fn list(caller: SignedIn<Text>, request: Request, id: Str, number: ChapterNumber
   database.read(request, state => {
     viewer = access.viewer_for(caller)
     chapter = viewer.chapter(state, id, number)
-    Listing { citations: review.citations_in(number, chapter, viewer.style(state)) }
+    found = viewer.draft(state, id).citations_of(chapter)
+    Listing { citations: review.shown_in(number, chapter, found) }
   })
 }
 
@@ -41,11 +43,11 @@ fn answer(
 ) -> Response {
   // Finding the citations takes too long to make other writers wait for it. If their candidates
   // change before the write, the answers lapse, as they would if that happened after it.
-  (version, candidates): (Int, Map<Int, List<Int>>) = database.read(request, state => {
+  (version, citations): (Int, Map<Int, Citation>) = database.read(request, state => {
     viewer = access.viewer_for(caller)
     chapter = viewer.chapter(state, id, number)
-    found = chapter.citations(viewer.style(state))
-    (chapter.version, Map.of(found, each => (Int(each.date.start), each.candidates)))
+    found = viewer.draft(state, id).citations_of(chapter)
+    (chapter.version, Map.of(found, each => (Int(each.date.start), each)))
   })
 
   database.write(request, caller, (state, tx) => {
@@ -55,7 +57,7 @@ fn answer(
       fail error.conflict("the chapter's text has changed", code: "stale_version")
     }
 
-    var unanswered = copy candidates
+    var unanswered = copy citations
     for choice in sent.cites {
       chapter.answers[choice.at] = checked(edit unanswered, choice.at, choice.reference)
     }
@@ -69,19 +71,19 @@ fn answer(
   })
 }
 
-// `unanswered` has the candidates of each citation that this request hasn't yet answered.
-fn checked(edit unanswered: Map<Int, List<Int>>, at: Int, reference: Int?) -> Answer {
-  candidates = unanswered.swap_remove(at) else fail error.conflict(
+// `unanswered` has each citation that this request hasn't yet answered.
+fn checked(edit unanswered: Map<Int, Citation>, at: Int, reference: Int?) -> Answer {
+  citation = unanswered.swap_remove(at) else fail error.conflict(
     "there's no citation at {at}, or it's answered twice",
     code: "unknown_citation",
   )
 
-  if reference is some(chosen) and not candidates.has(chosen) {
+  if reference is some(chosen) and not citation.candidates.has(chosen) {
     fail error.conflict(
       "the citation at {at} can't be to reference {chosen}",
       code: "not_a_candidate",
     )
   }
 
-  Answer { reference, candidates }
+  Answer.to(citation, reference)
 }

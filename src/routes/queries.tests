@@ -73,3 +73,24 @@ test "answers last until the text or their candidates change" {
     expect ann.get("{volume}/review").int_at("queries.size") == 2
   })
 }
+
+test "an answer lapses when another chapter's namesake puts a word at stake" {
+  with_server(() => {
+    ann = sign_up("ann")
+    volume = add_volume(ann)
+    chapter = manuscript("Taha Husayn's 1926 book", [book("Husayn, T.", "1926", "Poetry")])
+    answer = `{"version":1,"cites":[{"at":14,"reference":1}]}`
+    _ = ann.put("{volume}/chapters/1", chapter)
+    _ = ann.post("{volume}/chapters/1/answers", answer)
+    expect ann.get("{volume}/review").json_at("is_ready") == "true"
+
+    _ = ann.put("{volume}/chapters/2", manuscript("", [book("Husayn, Ahmad", "1926", "Faith")]))
+    expect ann.get("{volume}/review").text_at("queries.0.doubt") == "more_names"
+    expect ann.get("{volume}/chapters/1/citations").text_at("citations.0.doubt") == "more_names"
+
+    _ = ann.post("{volume}/chapters/1/answers", answer)
+    revision = ann.get("{volume}/review").int_at("revision")
+    _ = ann.post("{volume}/merge", json.object().put("revision", revision).finish())
+    expect ann.get("{volume}/merge/chapters/1").text_at("text") == "T. Husayn's 1926 book"
+  })
+}

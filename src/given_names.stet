@@ -1,0 +1,120 @@
+// Decides which words before a citation's family names give way to its label.
+import ./citations { Citation, Doubled, Written }
+import ./bibliography { Bibliography }
+import ./labels { Label }
+import ./reference { Listed, Person }
+import ./style { Style, words_in }
+import ./words { between }
+
+// Returns where the label goes without asking. A given name stays, unless the label has its own or
+// begins with another author. `authors` are those of the chapter's own reference.
+pub fn replaced_from(
+  text: Str,
+  written: Written,
+  label: Label,
+  authors: [Person],
+  style: Style,
+) -> Size {
+  claim result == written.families.start
+    or result == written.given?.start
+    or written.name_starts.has(result)
+
+  end = written.families.start
+  if not written.has_words_before() { return end }
+
+  own = own_given(label, authors, style)
+  if written.name_starts.first_where(start => repeats(between(text, start, end), own))
+      is some(start) {
+    return start
+  }
+
+  given = written.given else return end
+  if own.is_empty() and label.has_first_author(authors, style) { return end }
+
+  is_repeated = words.fold(own).starts_with(words.fold(between(text, given.start, end)))
+  if is_repeated or not given.may_be_prose { given.start } else { end }
+}
+
+// The label's given name, which may be part of a name that's listed whole, as in "Taha Husayn".
+fn own_given(label: Label, authors: [Person], style: Style) -> Text {
+  if not label.given.is_empty() { return label.given }
+
+  start = style.family_start(label.families[0], authors[0].filed(style).family) else return ""
+  words.tidy(between(label.families[0], 0, start))
+}
+
+// Whether a `name` that the chapter's list doesn't have is the label's `given` one, in any
+// spelling.
+fn repeats(name: Str, given: Str) -> Bool {
+  (written, printed) = (words.fold(name), words.fold(given))
+  not printed.is_empty()
+    and (printed.starts_with(written)
+      or words.are_alike(written, printed)
+      or name.starts_with("{given} "))
+}
+
+// Whether the labels could change what `with_doubts` makes of this citation.
+pub fn has_words_before(citation: Citation) -> Bool {
+  citation.candidates.any(
+    id => citation.names_for(id) is :written(names) and names.has_words_before()
+  )
+}
+
+// Adds a doubt to each of `found` whose label might double a given name. "Taha" can't be told from
+// "Tellingly", so only the editor can let it give way to "T.".
+pub fn with_doubts(
+  take found: List<Citation>,
+  text: Str,
+  references: [Listed],
+  bibliography: Bibliography,
+  style: Style,
+) -> List<Citation> {
+  authors_by_id = Map.of(references, listed => (listed.id, listed.reference.authors))
+  for edit citation in found {
+    if not has_words_before(citation) { continue }
+
+    doubled = citation.candidates.filter_map(id => {
+      :written(written) = citation.names_for(id) else return none
+      authors = authors_by_id.get(id) else panic("a chapter cites its own references")
+      start = try doubled_from(text, written, bibliography.label_for(id), authors, style)
+      some(Doubled { reference: id, start })
+    })
+
+    if not doubled.is_empty() {
+      citation = Citation { ..citation, doubt: :more_names, doubled }
+    }
+  }
+
+  found
+}
+
+// Returns the start of the nearest word that would stay, though it may be the label's given name.
+fn doubled_from(
+  text: Str,
+  written: Written,
+  label: Label,
+  authors: [Person],
+  style: Style,
+) -> Size? {
+  end = written.families.start
+  if replaced_from(text, written, label, authors, style) != end { return none }
+
+  own = own_given(label, authors, style)
+  first = (try style.stem(words_in(words.tokens(own))).first()).letters
+  var starts = written.name_starts
+  if written.given is some(given) { starts.push(given.start) }
+
+  var at = try starts.find_last_where(start => {
+    name = between(text, start, end)
+    repeats(name, own) or (first.char_count() == 1 and words.fold(name).starts_with(first))
+  })
+
+  // The "al-" of "al-Tayyib" goes with it, and so does the "ʿAbd" of "ʿAbd Allah".
+  while at > 0
+      and words_in(words.tokens(between(text, starts[at - 1], starts[at]))) is [word]
+      and (word.joint is :hyphen or style.is_prefix(word) or word.letters is "abd" | "abu") {
+    at -= 1
+  }
+
+  starts[at]
+}
