@@ -66,3 +66,9 @@ test "a sentence is punctuated as if its author had written the label" (
   expect revised_text(draft)
     == frame.around(name.text, draft.bibliography().label_for(1).date.text())
 }
+
+test "a quotation mark before a given name stays" {
+  text = "He wrote, ‘Taha Husayn (1926) erred’."
+  list = [book("Husayn, Taha", "1926", "Poetry"), book("Husayn, Ahmad", "1926", "Faith")]
+  expect revised_text(draft_of(text, list)) == text
+}
