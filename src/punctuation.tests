@@ -72,3 +72,23 @@ test "a quotation mark before a given name stays" {
   list = [book("Husayn, Taha", "1926", "Poetry"), book("Husayn, Ahmad", "1926", "Faith")]
   expect revised_text(draft_of(text, list)) == text
 }
+
+// A given name as the text and the list have it, and as the label does.
+table GivenName | written: Str | listed: Str | printed: Str {
+  spelled       | "Taha"       | "Taha"      | "Taha"
+  initial       | "T."         | "Taha"      | "Taha"
+  by_initial    | "Taha"       | "T."        | "T."
+  unlisted      | "Tewfik"     | "Tawfiq"    | "Tawfiq"
+  ayn           | "ʿUmar"      | "ʿUmar"     | "ʿUmar"
+  typed_ayn     | "‘Umar"      | "ʿUmar"     | "ʿUmar"
+  ayn_initial   | "ʿUmar"      | "U."        | "U."
+}
+
+test "a given name is quoted as if its author had written the label" {
+  (given, mark) = (each(GivenName.all), each("", "‘", "'", "`", "“"))
+  list = [book("Husayn, {given.listed}", "1926", "Poetry")]
+  others = [book("Husayn, Ahmad", "1926", "Faith")]
+  var draft = draft_of("He wrote, {mark}{given.written} Husayn (1926) erred’.", list, others)
+  if queries(draft) != "" { draft = answered(draft, [1]) }
+  expect revised_text(draft) == "He wrote, {mark}{given.printed} Husayn (1926) erred’."
+}
