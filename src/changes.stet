@@ -2,7 +2,7 @@
 import unicode
 import ./bibliography { Bibliography }
 import ./citations { Citation, Span, Written }
-import ./given_names
+import ./given_names { is_start_of }
 import ./labels { Label }
 import ./prefixes
 import ./prose
@@ -66,6 +66,10 @@ pub fn plan(
     if cited_names is :written(written) {
       start = citation.doubled_from(id)
         else given_names.replaced_from(chapter.text, written, label, authors, style)
+      if start < written.families.start {
+        start = given_names.past_quotation(chapter.text, start, label, authors)
+      }
+
       name = written_name(chapter.text, written, start, style)
     }
 
@@ -112,7 +116,7 @@ pub spec fn is_right(
     and prefixes.is_kept_in(change.printed, label, style)
     and if citation.names_for(id) is :written(written) {
       change.names is some(names)
-        and spans_names(names, written, citation.doubled_from(id))
+        and spans_names(chapter.text, names, written, citation.doubled_from(id))
         and prints_names(names.text, change.printed)
         and change.year.text == label.date.text()
     } else {
@@ -151,11 +155,11 @@ spec fn prints_names(text: Str, label: Label) -> Bool {
     or text == capitalized(label.names()) + " "
 }
 
-spec fn spans_names(names: Replacement, written: Written, doubled_from: Size?) -> Bool {
+spec fn spans_names(text: Str, names: Replacement, written: Written, doubled_from: Size?) -> Bool {
   (names.start == written.families.start
-      or names.start == written.given?.start
-      or names.start == doubled_from
-      or written.name_starts.has(names.start))
+      or (written.given is some(given) and is_start_of(names.start, text, given.start))
+      or (doubled_from is some(start) and is_start_of(names.start, text, start))
+      or any earlier in written.name_starts { is_start_of(names.start, text, earlier) })
     and names.end == (written.given_after?.end else written.families.end)
 }
 

@@ -35,6 +35,29 @@ pub fn replaced_from(
   if is_repeated or not given.may_be_prose { given.start } else { end }
 }
 
+// Returns `start`, or the offset after a quotation mark that stands there. As before a family name,
+// it's an ayn only if the name has none of its own, and the list or the label has one.
+pub fn past_quotation(text: Str, start: Size, label: Label, authors: [Person]) -> Size {
+  claim is_start_of(result, text, start)
+
+  (mark, size) = text.decode_char(start) else return start
+  is_ayn = not starts_with_ayn(text, start + size)
+    and (starts_with_ayn(label.names(), 0) or starts_with_ayn(authors[0].given, 0))
+  if words.is_quote(mark) and not is_ayn { start + size } else { start }
+}
+
+// `at` is `start`, or else it leaves out a quote that stands there.
+pub spec fn is_start_of(at: Size, text: Str, start: Size) -> Bool {
+  at == start
+    or (text.decode_char(start) is some((mark, size))
+      and words.is_quote(mark)
+      and at == start + size)
+}
+
+fn starts_with_ayn(text: Str, at: Int) -> Bool {
+  text.decode_char(at) is some((first, _)) and words.is_ayn(first)
+}
+
 // The label's given name, which may be part of a name that's listed whole, as in "Taha Husayn".
 fn own_given(label: Label, authors: [Person], style: Style) -> Text {
   if not label.given.is_empty() { return label.given }
