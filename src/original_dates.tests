@@ -8,3 +8,25 @@ test "a year's names go before its original date" {
   expect queries(draft) == "no_names [1]"
   expect revised_text(answered(draft, [1])) == "He calls it a world (Mahfouz [1950] 1957, 4)."
 }
+
+// A year's names belong between `before` and `after`.
+table Frame | before: Str           | after: Str {
+  bracketed | "It is so ("          | ", 4)."
+  square    | "It is so ["          | "]."
+  see       | "It is so (see "      | ")."
+  further   | "(Said 1978, 12; "    | ": 4)"
+  after_old | "[1940] He says so (" | " [1951])."
+}
+
+test "a year that gets its names comes out as if its author had written them" {
+  frame = each(Frame.all)
+  original = each("", "[1950] ", "[1950]", "[1950]\n", "[1949–50] ", "[n.d.] ", "[١٩٥٠] ")
+  list = [book("al-Hakim", "1957", "Prison"), book("Said", "1978", "Orientalism")]
+  text = "{frame.before}{original}1957{frame.after}"
+  var draft = draft_of(text, list, [book("al-Hakim", "1957", "Essays")])
+  while draft.review().queries.first() is some(query) {
+    draft = answered(draft, [query.candidates.first()])
+  }
+
+  expect revised_text(draft) == "{frame.before}al-Hakim {original}1957b{frame.after}"
+}
