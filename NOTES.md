@@ -1,8 +1,7 @@
 # Notes
 
 ## Open questions
-- **Should names go before an original date?** For now a year that gets its names gets them right before
-  it, so "([1950] 1957)" becomes "([1950] Mahfouz 1957)" once she has answered.
+None.
 
 ## Rules that must always hold
 1. Every rewritten citation identifies exactly one entry in the bibliography. Two entries whose sole
@@ -80,6 +79,8 @@
   the chapter. She's also asked if a given name rules out a namesake and another name comes before it.
 - Two names aren't read as coauthors across a full stop or ", and", as in "by Said, and Amin (1978)".
 - A year by itself gets its names when it's rewritten, unless it follows a citation with those names.
+  They go before a year in square brackets that stands right before it, as in "Mahfouz [1950] 1957",
+  unless that one is a citation too.
   A name stands in "the same brackets" as a year in inner ones too, as in "(Said, *Orientalism*
   [1978])", and what the editor has dismissed doesn't count as a citation between them.
 - The editor is asked about a further year if she has dismissed the citation whose names it follows

@@ -93,10 +93,10 @@ initials that fit the listed one, as in "(Said, E. 1978)", are that author's nam
 gives way to the label's. The given name tells namesakes apart. If it could also be the family name of
 another author in the chapter's list, the query is `ambiguous`.
 
-A year by itself gets its names when it's rewritten. But if a candidate's first family name already stands
-earlier in the same brackets, since the last semicolon or citation, as in "(Said, *Orientalism*,
-1978)", that would name the author twice. It's a `not_listed` query with no candidates, so correct the
-chapter.
+A year by itself gets its names when it's rewritten, before any original date, as in "(Mahfouz [1950]
+1957)". But if a candidate's first family name already stands earlier in the same brackets, since the
+last semicolon or citation, as in "(Said, *Orientalism*, 1978)", that would name the author twice. It's
+a `not_listed` query with no candidates, so correct the chapter.
 
 Where a namesake makes the label "T. Husayn", its initial isn't put after a capitalized word that begins
 with that letter, as in "Taha Husayn (1926)". That's a `more_names` query, and if you choose the work, the

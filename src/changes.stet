@@ -13,7 +13,8 @@ import ./volume { Chapter }
 import ./words { between }
 
 // `printed` is the label of the reference's entry, with any prefixes that the chapter's author
-// wrote. `names` is none if he wrote no names, and then `year` may bring them.
+// wrote. `names` is none if he wrote no names, and then `year` may bring them, unless they have to
+// go before an original date.
 pub data Change { reference: Int, printed: Label, names: Replacement?, year: Replacement }
 
 pub data OpenQuery {}
@@ -80,10 +81,18 @@ pub fn plan(
 
     has_names = names is not none
       or (in_force is some(last) and bibliography.label_for(last).names() == label.names())
+    if not has_names and citation.original is some(before) {
+      names = Replacement {
+        start: before,
+        end: before,
+        text: spaced(printed, chapter.text, before),
+      }
+    }
+
     year = Replacement {
       start: citation.date.start,
       end: end_of_year(chapter.text, citation.date, label),
-      text: if has_names { label.date.text() } else { printed.text() },
+      text: if has_names or names is not none { label.date.text() } else { printed.text() },
     }
 
     planned.push(Change { reference: id, printed, names, year })
@@ -119,11 +128,24 @@ pub spec fn is_right(
         and spans_names(chapter.text, names, written, citation.doubled_from(id))
         and prints_names(names.text, change.printed)
         and change.year.text == label.date.text()
+    } else if not follows_its_names and citation.original is some(before) {
+      change.names is some(names)
+        and (names.start, names.end) == (before, before)
+        and (names.text == "{change.printed.names()} "
+          or names.text == " {change.printed.names()} ")
+        and change.year.text == label.date.text()
     } else {
       change.names is none
         and change.year.text
           == if follows_its_names { label.date.text() } else { change.printed.text() }
     }
+}
+
+// Returns the label's names, with the spaces that they need at this offset.
+fn spaced(label: Label, text: Str, at: Size) -> Text {
+  follows_word =
+    prose.ends_in(words.tokens(between(text, 0, at).last_bytes(4)), last => last.kind is :word)
+  if follows_word { " {label.names()} " } else { "{label.names()} " }
 }
 
 // Nothing after the year is replaced, but for a full stop that the new one ends in too.

@@ -47,13 +47,15 @@ pub data Doubled { reference: Int, start: Size }
 // "(Said, Amin 1978)" may cite Amin Said, or else Amin. This is the second reading.
 pub data Rival { names: Names, candidates: List<Int> }
 
-// `candidates` has the ids of the chapter's references that it may cite.
+// `candidates` has the ids of the chapter's references that it may cite. `original` is where the
+// "[1950]" of "[1950] 1957" starts.
 pub data Citation {
   names: Names,
   date: Span,
   candidates: List<Int>,
   doubt: Doubt?,
   rival: Rival? = none,
+  original: Size? = none,
   doubled: List<Doubled> = [],
 } where doubt is not none or (candidates.size == 1 and doubled.is_empty())
 
@@ -103,6 +105,7 @@ type Reader {
   open_brackets: Int = 0,
   after_date: Size = 0,   // the token after the last date, before which no names are looked for
   after_named: Size = 0,  // the token after the last citation that had names
+  after_cited: Size = 0,  // the token after the last citation that isn't dismissed
   series: Series? = none,
   clause: Clause = Clause { unread: 0 },
 }
@@ -225,9 +228,12 @@ fn Reader.add(edit self, found: Found, tokens: [Token], at: Size, is_dismissed: 
   Found { citation, citables, dated } = found
   (before, end) = (tokens[@after_date..at], at + dated.size)
   @after_date = end
-  if not is_dismissed { @clause = Clause { unread: end } }
+  @found.push(Citation { ..citation, original: original_ending(tokens[@after_cited..at]) })
   if citation.names is :written(_) { @after_named = end }
-  @found.push(citation)
+  if not is_dismissed {
+    @after_cited = end
+    @clause = Clause { unread: end }
+  }
 
   has_arabic_digits =
     dates.is_arabic_number(tokens[at].text.last_bytes(tokens[at].end - citation.date.start))
@@ -298,6 +304,13 @@ fn original_date_size(tokens: [Token]) -> Size? {
   inside = tokens[1..].first_items(date_tokens)
   (date, size) = try dates.date_at(words.with_texts(inside, dates.in_usual_form(inside)))
   if date.letter.is_empty() and tokens.get(size + 1)?.text == "]" { size + 2 } else { none }
+}
+
+// Where such a date starts, if `before` ends with one.
+fn original_ending(before: [Token]) -> Size? {
+  tokens = without_last(before, is_space).last_items(date_tokens)
+  date = tokens[try tokens.find_last_where(token => token.text == "[")..]
+  if original_date_size(date) == date.size { date[0].start } else { none }
 }
 
 // Reads a year, with a listed letter that's set apart from it, as in "1956 a" or "1956(a)".

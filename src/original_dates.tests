@@ -14,7 +14,7 @@ table Frame | before: Str           | after: Str {
   bracketed | "It is so ("          | ", 4)."
   square    | "It is so ["          | "]."
   see       | "It is so (see "      | ")."
-  further   | "(Said 1978, 12; "    | ": 4)"
+  further   | "(Said 1978; again, " | ": 4)"
   after_old | "[1940] He says so (" | " [1951])."
 }
 
@@ -29,4 +29,18 @@ test "a year that gets its names comes out as if its author had written them" {
   }
 
   expect revised_text(draft) == "{frame.before}al-Hakim {original}1957b{frame.after}"
+}
+
+test "names don't go before a year that's a citation itself, or run into a word" {
+  list = [book("Said", "1950", "Essays"), book("Mahfouz", "1957", "Sugar Street")]
+  expect revised_text(answered(draft_of("([1950]1957)", list), [1, 2]))
+    == "([Said 1950]Mahfouz 1957)"
+  expect revised_text(answered(draft_of("(see[1950] 1957)", list), [2]))
+    == "(see Mahfouz [1950] 1957)"
+}
+
+test "names go before an original date that follows another citation" {
+  list = [book("Said", "1978", "Orientalism"), book("Mahfouz", "1957", "Sugar Street")]
+  draft = draft_of("(Said 1978, 12; [1950] 1957)", list)
+  expect revised_text(answered(draft, [2])) == "(Said 1978, 12; Mahfouz [1950] 1957)"
 }
