@@ -301,8 +301,8 @@ fn Reader.pass(edit self, token: Token, at: Size) {
 fn original_date_size(tokens: [Token]) -> Size? {
   if tokens.first()?.text != "[" { return none }
 
-  inside = tokens[1..].first_items(date_tokens)
-  (date, size) = try dates.date_at(words.with_texts(inside, dates.in_usual_form(inside)))
+  (date, size) =
+    try (dates.date_at(tokens[1..]) else dates.arabic_at(tokens[1..].first_items(date_tokens)))
   if date.letter.is_empty() and tokens.get(size + 1)?.text == "]" { size + 2 } else { none }
 }
 

@@ -122,6 +122,12 @@ pub fn in_usual_form(tokens: [Token]) -> List<Text> {
   texts
 }
 
+// Reads a date as `date_at` does, if it's in Arabic or Persian digits.
+pub fn arabic_at(tokens: [Token]) -> (Date, Size)? {
+  if not is_arabic_number((try tokens.first()).text) { return none }
+  date_at(words.with_texts(tokens, in_usual_form(tokens)))
+}
+
 // Whether it begins with an Arabic or a Persian digit.
 pub fn is_arabic_number(text: Str) -> Bool {
   text.decode_char(0) is some((first, _)) and western_digit(first) is not none

@@ -24,8 +24,7 @@ pub fn find(references: [Listed], style: Style) -> Findings {
   var by_edition = Map<(Size, Edition), List<Candidate>>()
   var by_title = Map<(Size, Text), List<Candidate>>()
   by_id = editions_of(references, style)
-  authors = references.map(listed => Author(listed.reference.authors[0], style))
-  circles = persons.circles(authors)
+  authors = persons.authors_among(references.map(listed => listed.reference.authors[0]), style)
   for at, listed in references {
     candidate = Candidate {
       id: listed.id,
@@ -34,8 +33,8 @@ pub fn find(references: [Listed], style: Style) -> Findings {
       edition: by_id.get(listed.id) else panic("each reference has an edition"),
     }
 
-    by_edition.get_or_insert((circles[at], candidate.edition), []).push(candidate)
-    by_title.get_or_insert((circles[at], candidate.title), []).push(candidate)
+    by_edition.get_or_insert((authors[at].circle, candidate.edition), []).push(candidate)
+    by_title.get_or_insert((authors[at].circle, candidate.title), []).push(candidate)
   }
 
   var proposals = List<List<Int>>(), kept_apart = List<List<Int>>()

@@ -95,17 +95,15 @@ fn named(works: [Work], style: Style) -> List<Label> {
 // same people. Returns the key that names each label's run, by the label's own key.
 fn runs_of(works: [Work], labels: [Label], style: Style) -> Map<Text, Text> {
   keys = labels.map(label => label.key(style))
-  teams = List.filled_by(works.size, at => {
-    works[at].reference.authors[..labels[at].families.size].map(person => Author(person, style))
-  })
-
-  circles = persons.circles(teams.map(team => team[0]))
+  teams = teams_of(works, labels, style)
   var sets = UnionFind(), first_with = Map<Text, Size>()
   var comparable = Map<(Size, Text, Size, Bool), List<Size>>()
   for at, label in labels {
     _ = sets.union(at, first_with.get_or_insert(keys[at], at))
-    edit earlier =
-      comparable.get_or_insert((circles[at], label.date.year, teams[at].size, label.has_others), [])
+    edit earlier = comparable.get_or_insert(
+      (teams[at][0].circle, label.date.year, teams[at].size, label.has_others),
+      [],
+    )
     for other in earlier {
       if may_be_same(teams[at], teams[other]) { _ = sets.union(at, other) }
     }
@@ -114,6 +112,22 @@ fn runs_of(works: [Work], labels: [Label], style: Style) -> Map<Text, Text> {
   }
 
   Map.of_pairs(List.filled_by(keys.size, at => (keys[at], keys[sets.find(at)])))
+}
+
+// The authors whom each label names.
+fn teams_of(works: [Work], labels: [Label], style: Style) -> List<List<Author>> {
+  var people = List<Person>()
+  for at, label in labels {
+    people.extend(works[at].reference.authors[..label.families.size])
+  }
+
+  var authors = persons.authors_among(people, style), teams = List<List<Author>>()
+  for label in reverse labels {
+    teams.push(authors.split_off(authors.size - label.families.size))
+  }
+
+  teams.reverse()
+  teams
 }
 
 fn may_be_same(team: [Author], other: [Author]) -> Bool {

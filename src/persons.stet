@@ -36,36 +36,51 @@ fn Part.is_initial_of(self, other: Part) -> Bool {
 }
 
 // One way to read a name. `family` is a key. An initial may be that of the given name as it's
-// listed or as it's `printed`, since "Gamal" may become "Jamal".
-data Split { family: Text, given: Given, printed: Given }
+// listed, or as it's `respelled`, since "Gamal" may become "Jamal".
+data Split { family: Text, given: Given, respelled: Given? }
 
-fn Split.new(family: Str, given: Str, style: Style) -> Split {
-  Split {
-    family: style.key(family),
-    given: Given(given, style),
-    printed: Given(style.respell(given), style),
-  }
+fn Split.new(take family: Text, given: Str, style: Style) -> Split {
+  printed = style.respell(given)
+  respelled = if printed == given { none } else { some(Given(printed, style)) }
+  Split { family, given: Given(given, style), respelled }
 }
 
 fn Split.fits(self, other: Split) -> Bool {
-  @family == other.family and (@given.fits(other.given) or @printed.fits(other.printed))
+  if @family != other.family { return false }
+  if @given.fits(other.given) { return true }
+
+  (@respelled is not none or other.respelled is not none)
+    and (@respelled else @given).fits(other.respelled else other.given)
 }
 
-// A name that's `listed` whole, with no given name, may also be split before any of its words.
-pub type Author { listed: Split, splits: List<Split> }
+// A name that's `listed` whole, with no given name, also `splits` where another's family name ends
+// it. Namesakes, and any who may be one person, are in one `circle`, so no others need comparing.
+pub type Author { listed: Split, splits: List<Split> = [], pub readonly circle: Size = 0 }
 
-pub fn Author.new(person: Person, style: Style) -> Author {
-  name = person.filed(style)
-  var splits = List<Split>()
-  if words.fold(name.given).is_empty() {
-    for at, word in words_in(words.tokens(name.family)) {
-      if at == 0 { continue }
-      family = between(name.family, word.start, name.family.size)
-      splits.push(Split(family, between(name.family, 0, word.start), style))
+// Returns an author for each of `people`, who can be compared only with each other.
+pub fn authors_among(people: [Person], style: Style) -> List<Author> {
+  var authors = List<Author>(), first_with = Map<Text, Size>(), circles = UnionFind()
+  names = people.map(person => person.filed(style))
+  for at, name in names {
+    family = style.key(name.family)
+    _ = circles.union(at, first_with.get_or_insert(family, at))
+    authors.push(Author { listed: Split(family, name.given, style) })
+  }
+
+  for at, name in names {
+    if not words.fold(name.given).is_empty() { continue }
+
+    parts = words_in(words.tokens(name.family))
+    for start in 1..parts.size {
+      family = style.key_of_words(parts[start..])
+      _ = circles.union(at, first_with.get(family) else continue)
+      authors[at].splits.push(Split(family, between(name.family, 0, parts[start].start), style))
     }
   }
 
-  Author { listed: Split(name.family, name.given, style), splits }
+  for at, edit author in authors { author.circle = circles.find(at) }
+
+  authors
 }
 
 pub fn Author.is_namesake(self, other: Author) -> Bool { @listed.family == other.listed.family }
@@ -74,21 +89,4 @@ pub fn Author.may_be(self, other: Author) -> Bool {
   @listed.fits(other.listed)
     or @splits.any(split => split.fits(other.listed))
     or other.splits.any(split => split.fits(@listed))
-}
-
-// Gives each author a number, which is the same for namesakes and for any who may be one person. So
-// only those with one number need comparing.
-pub fn circles(authors: [Author]) -> List<Size> {
-  var sets = UnionFind(), first_with = Map<Text, Size>()
-  for at, author in authors {
-    _ = sets.union(at, first_with.get_or_insert(author.listed.family, at))
-  }
-
-  for at, author in authors {
-    for split in author.splits {
-      _ = sets.union(at, first_with.get(split.family) else continue)
-    }
-  }
-
-  List.filled_by(authors.size, at => sets.find(at))
 }
