@@ -19,7 +19,7 @@ pub data Findings {
 data Candidate { id: Int, author: read Author, title: Text, edition: Edition }
 
 pub fn find(references: [Listed], style: Style) -> Findings {
-  claim result.editions == editions_of(references, style)
+  claim identical(result.editions, editions_of(references, style))
 
   var by_edition = Map<(Size, Edition), List<Candidate>>()
   var by_title = Map<(Size, Text), List<Candidate>>()

@@ -92,6 +92,8 @@ pub fn with_doubts(
   bibliography: Bibliography,
   style: Style,
 ) -> List<Citation> {
+  claim (old found).any(citation => has_words_before(citation)) or result == old found
+
   authors_by_id = Map.of(references, listed => (listed.id, listed.reference.authors))
   for edit citation in found {
     if not has_words_before(citation) { continue }

@@ -108,10 +108,13 @@ fn Draft.citations(self, bibliography: Bibliography) -> List<ShownCitation> {
 
 // One chapter's citations. It takes long to make the bibliography, so that's done only if need be.
 pub fn Draft.citations_of(self, chapter: Chapter) -> List<Citation> {
-  claim result == chapter.citations(@bibliography(), @style)
+  claim if @bibliography() returns bibliography
+      and chapter.citations(bibliography, @style) returns all {
+    result == all
+  }
 
   found = chapter.found(@style)
-  if not found.any(given_names.has_words_before) { return found }
+  if not found.any(citation => given_names.has_words_before(citation)) { return found }
   given_names.with_doubts(found, chapter.text, chapter.references, @bibliography(), @style)
 }
 
