@@ -1,7 +1,9 @@
 # Notes
 
 ## Open questions
-None.
+- **Should she be asked if one chapter lists both forms of a name?** With "Husayn, Taha" and the whole
+  name "Taha Husayn" in one list and one year, "Taha Husayn (1926)" is for now taken to cite the second,
+  as the longest name that's listed.
 
 ## Rules that must always hold
 1. Every rewritten citation identifies exactly one entry in the bibliography. Two entries whose sole

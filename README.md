@@ -111,8 +111,8 @@ say with a comma after it. Words such as "Thus" are taken for prose, and stay wi
   that citation.
 
 Choose the work, and it's rewritten with the entry's own year, and a space after a closed-up name. Pages
-keep their digits. Dismiss it, and it stays. That list is the limit: any other form, or one that fits no
-listed work, is left as it is, and a work that's cited only so is listed as `uncited`.
+keep their digits. Dismiss it, and it stays. That list is the limit: any other such form, or one that
+fits no listed work, is left as it is, and a work that's cited only so is listed as `uncited`.
 
 **Capitals.** Names that were written with a capital begin with one at the start of a paragraph (after
 a blank line), and after a full stop, question mark or exclamation mark. Closing quotation marks,
@@ -151,8 +151,8 @@ and so is that what's found as names or a year is never a page or prose:
   goes without names only if it continues a citation that has the same ones. The names may be given a
   prefix or a capital, and those two steps are only tested, as is which given name stays before them.
 - Only the spans that were found as names or a year are replaced, and all other text is copied exactly,
-  except that a new "n.d." may share a full stop that follows it. What the editor has dismissed is
-  left alone.
+  except that a new "n.d." may share a full stop that follows it. Added names go before the year, or
+  before the original date that was found. What the editor has dismissed is left alone.
 - Each label in a revised chapter's list of citations is that of exactly one entry, which has the
   reference that was cited.
 
@@ -170,14 +170,15 @@ Proved of a commit:
 Checked at run time: the quotas.
 
 Only tested, besides those jobs: that no prefix is dropped or doubled, that no author is named twice in
-a citation, that rulings and answers outlast reopening, and that a commit survives crashes and races.
-These tests check that a citation leads to the work that its author meant:
+a citation, that authors who may be one person never share a year and letter, which references a merge's
+new proposal shows, that rulings and answers outlast reopening, and that a commit survives crashes and
+races. These tests check that a citation leads to the work that its author meant:
 - src/books.tests draws books with coauthors, namesakes, further years, pages that look like years,
   queries and works that aren't listed.
 - src/editing.tests follows such a book on the server, through resending, ruling, answering, changing
   the style, committing and reopening, and reads what comes out.
 - src/whose_work.tests and src/stale_letters.tests draw unusual ways to write names, years and letters.
-  Each has to be read rightly or queried.
+  Each has to be read rightly or queried. src/unusual_forms.tests tries the forms that are always queried.
 - src/merge.tests draws longer and plainer books, and test/largest_volume.py has the largest.
 
 ## The code
