@@ -101,13 +101,14 @@ table Company | first: Str | last: Str {
 
 type Listings = List<Listing> where 2 <= it.size <= 5
 
-test "works of one year have different letters if their authors may be one, and else none" (
+test "works of one year have different letters if their authors may be one, or are cited alike" (
   listings: Listings,
   company: Company,
 ) {
   list = listings.map(each => book("{company.first}{each.name}{company.last}", "1926", "Essays"))
   bibliography = draft_of("", list, sheet: sheet_json).bibliography()
   letters = List.filled_by(list.size, at => bibliography.label_for(at + 1).date.letter)
+  names = List.filled_by(list.size, at => house().key(bibliography.label_for(at + 1).names()))
   for at, listing in listings {
     var is_alone = true
     for other_at, other in listings {
@@ -116,8 +117,10 @@ test "works of one year have different letters if their authors may be one, and 
       is_alone = false
     }
 
-    // Second authors aren't told apart by their given names.
-    if is_alone and company is not :second { expect letters[at] == "" }
+    // Two people also need letters if they're cited alike, as by one initial.
+    if is_alone {
+      expect (letters[at] == "") == (names.count(each => each == names[at]) == 1)
+    }
   }
 }
 
