@@ -1,15 +1,17 @@
 # Notes
 
 ## Open questions
-- **Should she be asked if one chapter lists both forms of a name?** With "Husayn, Taha" and the whole
-  name "Taha Husayn" in one list and one year, "Taha Husayn (1926)" is for now taken to cite the second,
-  as the longest name that's listed.
+- **Should a whole name also cite the inverted one's other years?** With "Husayn, Taha" (1926) and the
+  whole name "Taha Husayn" (1929) in one list, "Taha Husayn (1926)" doesn't fit a work of each. It's
+  `not_listed`, as before, so she corrects the chapter.
+- **Should lists of people count toward a press's 250 MB?** For now only chapters do, and the largest
+  list is about 4 MB.
 
 ## Rules that must always hold
 1. Every rewritten citation identifies exactly one entry in the bibliography. Two entries whose sole
    authors may be one person never have the same year and letter.
-2. That entry is the work that the chapter's author cited. Where that's in doubt, the editor is
-   asked, and the merge waits for her answer.
+2. That entry is the work that the chapter's author cited, whatever the list of people says. Where
+   that's in doubt, the editor is asked, and the merge waits for her answer.
 3. Page numbers, and all else in a chapter but a citation's names and year, stay as they were.
    Rewriting never names an author twice in one citation.
 4. No references are merged unless the editor says so, and different editions or translations only
@@ -19,13 +21,26 @@
    a prefix on a name that it prints.
 6. What's committed is what the editor reviewed, and it stays so until she reopens the volume.
 7. Nobody sees or changes another press's work.
+8. The list of people changes a name only where she said so, and each person in it is printed one way
+   throughout the bibliography. It never merges anything.
 
 ## Other rules
 - References are proposed as duplicates if they have one first author's family name, one edition and
   similar titles. Subtitles, articles, vowels and a slip or two in a title don't count.
 - A name that's listed whole, as "Taha Husayn", may be another author if it ends in his family name, and
   the rest fits his given name or initials, or he has none. Their references are compared as one
-  author's are. Each name is still sorted, labelled and printed as it's listed.
+  author's are. Each name is still sorted, labelled and printed as it's listed, unless the list of
+  people covers it.
+- If one chapter lists both forms, "Taha Husayn (1926)" is `ambiguous` where each has a work of that
+  year, and so is a further year. A letter that only one of them has settles it.
+- A name that the list of people doesn't cover is printed just as it would be with no list.
+- A person's `print` takes a prefix from a word of a covered name that's the same by the style, or differs
+  only as "Najib" and "Naguib" do. So "el-Tahtaoui" gives one to "Tahtawi", and "al-Said" none to
+  "Adonis". Its own prefix stays. The name in its place in a merged reference gives one too.
+- A name that clashes for one chapter is nobody's there, even if someone has it without a chapter.
+- Each `print` counts toward a list's 10,000 names.
+- A proposal's `differences` go by the printed names, and its references are shown as they were sent.
+- A name in `similar_names` is shown as it was sent in the reference with the lowest id.
 - An edition is a year, an edition statement, translators and a language, and for a whole book its
   editors and volume too. A detail that only one reference gives is a difference, but no edition
   statement is the same as "1st".
@@ -69,8 +84,10 @@
   "Muhammad Husayn Haykal" for "M.". A prefix, "ʿAbd" or "Abu" before that word goes too, but the
   "Today" of "Today Taha Husayn" stays. She's asked first, with `more_names` in place of any other doubt.
   She's also asked if the list has only "T.", and the label would put "Tawfiq" after "Tewfik".
-- The "Taha" of a label that's the whole name "Taha Husayn" counts as its given name, where a
-  reference to "Husayn" was merged into it.
+- The "Taha" of a label that's the whole name "Taha Husayn" counts as its given name, where a merge or
+  the list of people gives that label to a reference to "Husayn" or "Hussein".
+- A given name doesn't stay if it would make the label read as another entry's, as "Najib" would before
+  "Mahfouz 1957" if the whole name "Najib Mahfouz" has that year too. She's asked first (`more_names`).
 - "(Said, Edward 1978)" against a listed "E." is a query (`more_names`), and the word gives way if she
   chooses the reference. A word of the work's title is never taken for a given name in this way.
 - Outside brackets, "n.d." shares its last full stop with a sentence that it ends.
