@@ -6,6 +6,7 @@ import server/http
 import server/private_rows { Private, Reader }
 import server/saved_state { Tx }
 import ./review { Draft }
+import ./roster { Roster }
 import ./state { SavedSheet, State }
 import ./style { Style }
 import ./volume { Chapter, Volume }
@@ -79,6 +80,11 @@ pub fn Viewer.chapters(self, state: State, id: Str) -> Map<Int, Chapter> {
   for row in state.chapters.all().under(@key(id)) { chapters[row.key().2] = @open(row.value()) }
 
   chapters
+}
+
+pub fn Viewer.roster(self, state: State, id: Str) -> Roster {
+  _ = @volume(state, id)
+  @open(state.rosters.get(@key(id)) else return Roster { people: [] })
 }
 
 pub fn Viewer.style(self, state: State) -> Style {

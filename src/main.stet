@@ -15,6 +15,7 @@ import ./routes/accounts
 import ./routes/chapters
 import ./routes/house_style
 import ./routes/merges
+import ./routes/people
 import ./routes/queries
 import ./routes/reviews
 import ./routes/volumes
@@ -33,6 +34,7 @@ fn add_routes(edit router: http.Router<Text>) {
   house_style.add_routes(edit router)
   volumes.add_routes(edit router)
   chapters.add_routes(edit router)
+  people.add_routes(edit router)
   reviews.add_routes(edit router)
   queries.add_routes(edit router)
   merges.add_routes(edit router)

@@ -5,7 +5,7 @@ import server/access_test { Customer }
 import server/request_search
 import server/scenarios { Reply, TestClient, anonymous, day, kill, start, wait }
 import server/two_worlds
-import ./samples { book, manuscript }
+import ./samples { book, manuscript, roster_of }
 import ./scenes { add_volume, log_in, sign_up, with_server }
 
 test "a volume survives a crash" with scenarios {
@@ -54,6 +54,9 @@ fn add_ruled_volume(owner: TestClient, name: Str) -> Text {
   volume = add_volume(owner)
   expect owner.put("{volume}/chapters/1", chapter).status() == 200
   expect owner.put("{volume}/chapters/2", chapter.replace("(1952) (1953)", "")).status() == 200
+
+  people = json.encode(roster_of(["Mahfouz, {name} = Mahfuz; Mahfoudh, N. @2"]))
+  expect owner.put("{volume}/people", people).status() == 204
 
   answers =
     json.object().put("version", 1).put("not_citations", [16 + name.size, 23 + name.size]).finish()

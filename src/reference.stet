@@ -18,6 +18,12 @@ pub fn Person.filed(self, style: Style) -> FiledName { style.filed(@family, @giv
 
 pub fn Person.family_key(self, style: Style) -> Text { style.key(@filed(style).family) }
 
+// Two names are the same by the style if they have the same identity.
+pub fn Person.identity(self, style: Style) -> (Text, Text) {
+  name = @filed(style)
+  (style.key(name.family), style.key(name.given))
+}
+
 pub type Authors = List<Person> where 1 <= it.size <= 100, "must have 1 to 100 names"
 pub type People = List<Person> where it.size <= 100, "must have at most 100 names"
 

@@ -1,6 +1,7 @@
 // Sample data for the tests.
 import json
 import ./reference { Listed, Person, Reference }
+import ./roster { Alias, Member, Print, Roster }
 import ./style { Sheet, Style }
 import ./volume { Manuscript }
 
@@ -27,6 +28,27 @@ pub fn people(names: Str) -> List<Person> {
     (family, given) = name.cut(',')
     Person { family: family.trim(), given: (given else "").trim() }
   })
+}
+
+// Each line is like "Mahfouz, Naguib = Mahfuz, N.; Mahfuz, Najib @3", whose last name has a
+// chapter.
+pub fn roster_of(lines: [Str]) -> Roster {
+  Roster {
+    people: lines.map(line => {
+      (print, others) = line.cut('=')
+      name = people(print)[0]
+      Member {
+        print: Print { family: name.family, given: name.given },
+        names: others.map(names => names.split(';').map(each => alias(each))),
+      }
+    }),
+  }
+}
+
+fn alias(written: Str) -> Alias {
+  (text, chapter) = written.cut('@')
+  name = people(text)[0]
+  Alias { family: name.family, given: name.given, chapter: chapter?.to_int() }
 }
 
 pub fn book(authors: Str, year: Str, title: Str) -> Reference {

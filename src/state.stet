@@ -7,6 +7,7 @@ import server/store
 import ./access { Viewer }
 import ./bibliography { Entry }
 import ./rewrite { Revised }
+import ./roster { Roster }
 import ./style { Sheet }
 import ./volume { Chapter, Volume }
 
@@ -29,6 +30,7 @@ pub type State {
   pub chapters: store.Table<(Text, Text, Int), Private<Chapter>> = store.Table(),
   pub merges: store.Table<(Text, Text), Private<Committed>> = store.Table(),
   pub revised: store.Table<(Text, Text, Int), Private<Revised>> = store.Table(),
+  pub rosters: store.Table<(Text, Text), Private<Roster>> = store.Table(),
 }
 
 pub State is store.Tables
@@ -40,12 +42,13 @@ const max_volumes = 500
 // Deletes all that a removed member stored. The library calls it as that member.
 pub fn State.remove_member(edit self, edit tx: Tx, _member_id: Str) {
   // A new table won't compile until it's listed here.
-  State { sheets: _, volumes: _, chapters: _, merges: _, revised: _ } = self
+  State { sheets: _, volumes: _, chapters: _, merges: _, revised: _, rosters: _ } = self
   @sheets.remove(tx.user_id)
   _ = @volumes.remove_range(:under(tx.user_id))
   _ = @chapters.remove_range(:under(tx.user_id))
   _ = @merges.remove_range(:under(tx.user_id))
   _ = @revised.remove_range(:under(tx.user_id))
+  _ = @rosters.remove_range(:under(tx.user_id))
 }
 
 pub fn State.remove_merge(edit self, volume_key: (Text, Text)) {
@@ -59,7 +62,7 @@ pub State is saved_state.Stored {
   // This runs after every change. If a rule is broken, nothing is saved.
   fn rules(before: State, after: State, edit tx: Tx) {
     // A new table won't compile until it's listed here.
-    State { sheets, volumes, chapters, merges, revised } = after
+    State { sheets, volumes, chapters, merges, revised, rosters } = after
     press = tx.user_id
 
     only_own_rows = sheets.all_changes(
@@ -70,6 +73,7 @@ pub State is saved_state.Stored {
       and chapters.all_changes(before.chapters, (key, _, row) => is_own(press, key.0, row?.owner))
       and merges.all_changes(before.merges, (key, _, row) => is_own(press, key.0, row?.owner))
       and revised.all_changes(before.revised, (key, _, row) => is_own(press, key.0, row?.owner))
+      and rosters.all_changes(before.rosters, (key, _, row) => is_own(press, key.0, row?.owner))
     kept_only_own_rows = tx.keeps_rule("a press can change only its own rows", only_own_rows)
     proved require kept_only_own_rows
 
@@ -86,6 +90,7 @@ pub State is saved_state.Stored {
         before.revised,
         (key, _, _) => may_change(before, after, (key.0, key.1)),
       )
+      and rosters.all_changes(before.rosters, (key, _, _) => may_change(before, after, key))
     kept_commits_hold =
       tx.keeps_rule("nothing in a volume changes while it stays committed", commits_hold)
     proved require kept_commits_hold
@@ -104,6 +109,10 @@ pub State is saved_state.Stored {
       and merges.all_changes(
         before.merges,
         (key, _, row) => row is not none or counts_change(viewer, before, after, key),
+      )
+      and rosters.all_changes(
+        before.rosters,
+        (key, _, _) => counts_change(viewer, before, after, key),
       )
       and sheets.all_changes(before.sheets, (key, _, row) => if row is none {
         volumes.count_under(key) == 0

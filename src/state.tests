@@ -37,12 +37,17 @@ fn add_chapter(edit state: State, press: Str) {
   state.chapters.put((press, "0", 1), Private(press, chapter))
 }
 
+fn add_roster(edit state: State, press: Str) {
+  state.rosters.put((press, "0"), Private(press, Roster { people: [] }))
+}
+
 test "a press can change only its own rows" {
   expect is_allowed("ann", state => state.volumes.remove(("ann", "0")))
   expect not is_allowed("bo", state => state.volumes.remove(("ann", "0")))
   expect not is_allowed("bo", state => add_volume(edit state, "ann", 1))
   expect not is_allowed("bo", state => state.sheets.put("ann", Private("bo", SavedSheet {})))
   expect not is_allowed("bo", state => add_chapter(edit state, "ann"))
+  expect not is_allowed("bo", state => add_roster(edit state, "ann"))
 
   planted = Private("ann", Volume { title: "Cairo" })
   expect not is_allowed("bo", state => state.volumes.insert(("bo", "1"), planted))
@@ -79,6 +84,7 @@ test "nothing in a volume changes while it stays committed" {
   expect broken(before, "ann", state => add_merge(edit state, 2)) == rule
   expect broken(before, "ann", state => add_revised(edit state, "other")) == rule
   expect broken(before, "ann", state => add_chapter(edit state, "ann")) == rule
+  expect broken(before, "ann", state => add_roster(edit state, "ann")) == rule
   expect broken(before, "ann", state => state.volumes.remove(("ann", "0"))) == rule
 }
 
@@ -102,6 +108,7 @@ test "each edit or reopening raises the revision" {
   renamed = Private("ann", Volume { title: "Giza", changes: 3 })
   restyled = Private("ann", SavedSheet { sheet: Sheet { ignored_prefixes: ["al-"] }, changes: 2 })
   expect broken(before, "ann", state => add_chapter(edit state, "ann")) == rule
+  expect broken(before, "ann", state => add_roster(edit state, "ann")) == rule
   expect broken(before, "ann", state => state.volumes.put(("ann", "0"), renamed)) == rule
   expect broken(before, "ann", state => set_changes(edit state, 2)) == rule
   expect broken(before, "ann", state => state.sheets.put("ann", restyled)) == rule
@@ -136,8 +143,9 @@ test "a removed member's rows are deleted, and nobody else's are" {
   state.sheets.put("ann", Private("ann", SavedSheet {}))
   add_chapter(edit state, "ann")
   add_merge(edit state, 1)
+  add_roster(edit state, "ann")
   state.remove_member(edit tx, "ann")
   expect state.volumes.size() == 1 and state.volumes.has(("bo", "0"))
   expect state.sheets.size() == 0 and state.chapters.size() == 0
-  expect state.merges.size() == 0 and state.revised.size() == 0
+  expect state.merges.size() == 0 and state.revised.size() == 0 and state.rosters.size() == 0
 }

@@ -76,12 +76,13 @@ fn change(press: TestClient, volume: Str, which: Int) -> scenarios.Reply {
     1 => press.delete("{volume}/chapters/2")
     2 => press.post("{volume}/rulings", `{"works":[[1],[2]]}`)
     3 => press.post("{volume}/chapters/1/answers", `{"version":1,"not_citations":[8]}`)
+    4 => press.put("{volume}/people", `{"people":[]}`)
     _ => press.put("/style", "\{}")
   }
 }
 
 test "any change since the review stops a commit" {
-  which = each(0..5)
+  which = each(0..6)
   with_server(() => {
     ann = sign_up("ann")
     volume = ready_volume(ann)
@@ -97,7 +98,7 @@ test "a committed volume takes no changes until it's reopened, with its rulings"
     volume = ready_volume(ann)
     approved = approval(ann, volume)
     expect ann.post("{volume}/merge", approved).status() == 201
-    for which in 0..4 {
+    for which in 0..5 {
       expect change(ann, volume, which).text_at("error") == "committed"
     }
 
@@ -138,7 +139,7 @@ test "of two commits and a new ruling at once, just one succeeds" {
 }
 
 test "a change that races with a commit is never in the book" {
-  which = each(0..5)
+  which = each(0..6)
   with_server(() => {
     ann = sign_up("ann")
     volume = ready_volume(ann)
@@ -152,7 +153,7 @@ test "a change that races with a commit is never in the book" {
       expect ann.get("{volume}/merge").json_at("chapters") == "[1,2]"
 
       // Only the style can still change, since it's the whole press's.
-      expect replies[1].status() == if which == 4 { 204 } else { 409 }
+      expect replies[1].status() == if which == 5 { 204 } else { 409 }
     } else {
       expect replies[0].text_at("error") == "stale_revision" and replies[1].status() is 200 | 204
       expect ann.get("{volume}/merge").status() == 404

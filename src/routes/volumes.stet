@@ -68,6 +68,7 @@ fn delete(caller: SignedIn<Text>, request: Request, id: Str) -> Response {
     _ = viewer.volume(state, id)
     state.volumes.remove(viewer.key(id))
     _ = state.chapters.remove_range(:under(viewer.key(id)))
+    state.rosters.remove(viewer.key(id))
     state.remove_merge(viewer.key(id))
     http.empty(204)
   })
