@@ -102,5 +102,6 @@ pub fn Viewer.draft(self, state: State, id: Str) -> Draft {
     chapters: @chapters(state, id),
     rulings: @volume(state, id).rulings,
     style: @style(state),
+    roster: @roster(state, id),
   }
 }

@@ -2,7 +2,9 @@
 import json { Json }
 import ./labels { Label }
 import ./printing
+import ./prints
 import ./reference { Listed }
+import ./roster { Cover }
 import ./rulings { Rulings }
 import ./style { Style, words_in }
 import ./words { between }
@@ -27,13 +29,18 @@ pub type Bibliography { pub readonly entries: List<Entry>, labels: Map<Int, Labe
     any entry in @entries { entry.references.has(id) }
   }
 
-pub fn Bibliography.new(references: [Listed], rulings: Rulings, style: Style) -> Bibliography {
+pub fn Bibliography.new(
+  references: [Listed],
+  rulings: Rulings,
+  style: Style,
+  cover: Cover = Cover(),
+) -> Bibliography {
   claim result.is_from(references, rulings)
 
   // An entry is printed from the reference that the editor kept. Its label has that one's family
   // names, and the year and letter that are printed.
   claim every entry in result.entries {
-    any printed in work.gather(references, rulings, style) {
+    any printed in prints.with_people(work.gather(references, rulings, style), cover, style) {
       printed.cited_as == entry.references
         and result.labels.get(printed.id) is some(label)
         and label.is_for(printed)
@@ -42,7 +49,7 @@ pub fn Bibliography.new(references: [Listed], rulings: Rulings, style: Style) ->
     }
   }
 
-  works = in_order(work.gather(references, rulings, style), style)
+  works = in_order(prints.with_people(work.gather(references, rulings, style), cover, style), style)
   prove every each in works { each.is_from(references, rulings) }
   prove every i in 0..works.size {
     every j in 0..i { works[i].id != works[j].id }

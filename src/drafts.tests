@@ -5,7 +5,7 @@ import ./merge { merge }
 import ./reference { Reference }
 import ./review { Draft, ShownCitation }
 import ./rulings { Ruling }
-import ./samples { style_of }
+import ./samples { roster_of, style_of }
 import ./volume { Chapter, Manuscript, Volume }
 
 pub const plain_sheet = `
@@ -22,14 +22,32 @@ pub fn draft_of(
   works: [List<Int>] = [],
   sheet: Str = plain_sheet,
 ) -> Draft {
-  var volume = Volume { title: "A Book" }, chapters = Map<Int, Chapter>()
-  chapters[1] = volume.receive(Manuscript { title: "One", text, references: list }, none)
-  chapters[2] = volume.receive(Manuscript { title: "Two", text: "", references: other_list }, none)
+  ruled(volume_of([(text, copy list), ("", copy other_list)], sheet), works)
+}
 
-  var draft = Draft { revision: 1, chapters, rulings: volume.rulings, style: style_of(sheet) }
+// Each of `chapters` is a text and its list. They're numbered from 1, and so are their references.
+pub fn volume_of(chapters: [(Str, List<Reference>)], sheet: Str = plain_sheet) -> Draft {
+  var volume = Volume { title: "A Book" }, received = Map<Int, Chapter>()
+  for at, (text, references) in chapters {
+    received[at + 1] = volume.receive(Manuscript { title: "A Chapter", text, references }, none)
+  }
+
+  Draft { revision: 1, chapters: received, rulings: volume.rulings, style: style_of(sheet) }
+}
+
+// `lines` are as `roster_of` reads them.
+pub fn with_list(draft: Draft, lines: [Str]) -> Draft {
+  Draft { ..draft, roster: roster_of(lines) }
+}
+
+pub fn ruled(take draft: Draft, works: [List<Int>]) -> Draft {
   editions = editions_of(draft.references(), draft.style)
   draft.rulings.record(Ruling { works }, editions)
   draft
+}
+
+pub fn proposed(draft: Draft) -> List<List<Int>> {
+  draft.review().proposals.map(proposal => proposal.references.map(each => each.id))
 }
 
 // Answers the open queries in order, with a reference or with none for what's no citation.
@@ -55,6 +73,10 @@ pub fn queries(draft: Draft) -> Text {
 
 pub fn revised_text(draft: Draft) -> Text {
   merge(draft).chapters.get(1)?.text else panic("a draft has a first chapter")
+}
+
+pub fn revised_texts(draft: Draft) -> List<Text> {
+  merge(draft).chapters.map((_, each) => each.text)
 }
 
 pub fn entries(draft: Draft) -> Text {

@@ -117,9 +117,7 @@ fn runs_of(works: [Work], labels: [Label], style: Style) -> Map<Text, Text> {
 // The authors whom each label names.
 fn teams_of(works: [Work], labels: [Label], style: Style) -> List<List<Author>> {
   var people = List<Person>()
-  for at, label in labels {
-    people.extend(works[at].reference.authors[..label.families.size])
-  }
+  for at, label in labels { people.extend(works[at].compared[..label.families.size]) }
 
   var authors = persons.authors_among(people, style), teams = List<List<Author>>()
   for label in reverse labels {

@@ -8,7 +8,7 @@ fn labeled(authors: [Str]) -> Text {
     reference = book(names.trim_suffix("?"), year, "Title")
     spelled =
       reference.authors.map(author => Spelled { family: author.family, given: author.given })
-    Work { authors: spelled, reference }
+    Work { authors: spelled, compared: reference.authors, reference }
   })
 
   for_works(works, house()).map(label => label.text()).join("; ")

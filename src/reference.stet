@@ -45,6 +45,8 @@ pub data Reference {
 
 pub Reference is Json
 
+pub fn Reference.names(self) -> List<Person> { @authors + @editors + @translators }
+
 pub fn Reference.date(self) -> Date {
   claim dates.is_year(result.year.bytes)
 

@@ -6,15 +6,23 @@ import ./duplicates { Aspect }
 import ./editions { editions_of }
 import ./given_names
 import ./reference { Listed, Reference }
+import ./roster { Cover, Roster }
 import ./rulings { Rulings }
 import ./style { Style }
 import ./volume { Chapter }
 import ./words { between }
 
 // All that a volume's merge depends on. `revision` rises whenever any of it changes.
-pub data Draft { revision: Int, chapters: Map<Int, Chapter>, rulings: Rulings, style: Style }
+pub data Draft {
+  revision: Int,
+  chapters: Map<Int, Chapter>,
+  rulings: Rulings,
+  style: Style,
+  roster: Roster = Roster { people: [] },
+}
 
-pub fn Draft.references(self) -> List<Listed> {
+// Its references as they were sent.
+pub fn Draft.listed(self) -> List<Listed> {
   claim every _, chapter in @chapters {
     every listed in chapter.references { result.has(listed) }
   }
@@ -29,10 +37,18 @@ pub fn Draft.references(self) -> List<Listed> {
   references
 }
 
-pub fn Draft.bibliography(self) -> Bibliography {
-  claim result.is_from(@references(), @rulings)
+fn Draft.cover(self) -> Cover { @roster.cover(@chapters, @style) }
 
-  Bibliography(@references(), @rulings, @style)
+// Its references as they're compared, with the names that the list of people prints.
+pub fn Draft.references(self) -> List<Listed> {
+  cover = @cover()
+  @listed().map(listed => cover.printed(listed))
+}
+
+pub fn Draft.bibliography(self) -> Bibliography {
+  claim result.is_from(@listed(), @rulings)
+
+  Bibliography(@listed(), @rulings, @style, @cover())
 }
 
 // Every proposal has a ruling, every merge still holds, and every query has an answer.
@@ -67,16 +83,17 @@ pub fn Draft.review(self) -> Review {
   (located, shown) = (@located(), @citations(bibliography))
   cited = Set.of(shown.filter_map(citation => citation.reference))
   references = @references()
+  printed = Map.of(references, listed => (listed.id, listed.reference))
   findings = duplicates.find(references, @style)
   lapsed = @rulings.lapsed(references.map(listed => listed.id), findings.editions)
-  proposals = findings.proposals.map(ids => @compare(ids, located))
-    + lapsed.map(ids => Comparison { ..@compare(ids, located), is_ruled: false })
+  proposals = findings.proposals.map(ids => @compare(ids, located, printed))
+    + lapsed.map(ids => Comparison { ..@compare(ids, located, printed), is_ruled: false })
   queries = shown.filter(citation => citation.doubt is not none)
   Review {
     revision: @revision,
     is_ready: queries.is_empty() and proposals.all(proposal => proposal.is_ruled),
     proposals,
-    kept_apart: findings.kept_apart.map(ids => @compare(ids, located)),
+    kept_apart: findings.kept_apart.map(ids => @compare(ids, located, printed)),
     queries,
     uncited: located.keys().filter(id => not cited.has(id)),
     bibliography: bibliography.entries,
@@ -118,14 +135,21 @@ pub fn Draft.citations_of(self, chapter: Chapter) -> List<Citation> {
   given_names.with_doubts(found, chapter.text, chapter.references, @bibliography(), @style)
 }
 
-fn Draft.compare(self, ids: [Int], located: Map<Int, Located>) -> Comparison {
+fn Draft.compare(
+  self,
+  ids: [Int],
+  located: Map<Int, Located>,
+  printed: Map<Int, Reference>,
+) -> Comparison {
   claim result.is_ruled == @rulings.cover(ids)
 
   references: List<Located> =
     ids.map(id => located.get(id) else panic("a finding names the volume's references"))
+  compared: List<Reference> =
+    ids.map(id => printed.get(id) else panic("a finding names the volume's references"))
   Comparison {
     is_ruled: @rulings.cover(ids),
-    differences: duplicates.differences(references.map(each => each.reference), @style),
+    differences: duplicates.differences(compared, @style),
     references,
   }
 }

@@ -1,8 +1,8 @@
 // A volume's list of people, in which the editor says which names are one person.
 import json { Json }
-import ./reference { GivenName, Person }
+import ./reference { GivenName, Listed, Person, Reference }
 import ./style { Name, Style }
-import ./volume { ChapterNumber }
+import ./volume { Chapter, ChapterNumber }
 
 // What's left out of a list stays none, so that it's returned as it was sent.
 pub data Print { family: Name, given: GivenName? = none }
@@ -17,9 +17,9 @@ pub type Members = List<Member>
 pub data Roster { people: Members }
 pub Roster is Json
 
-fn Member.aliases(self) -> List<Alias> {
-  [Alias { family: @print.family, given: @print.given }] + (@names else [])
-}
+fn Print.alias(self) -> Alias { Alias { family: @family, given: @given } }
+
+fn Member.aliases(self) -> List<Alias> { [@print.alias()] + (@names else []) }
 
 fn Alias.name(self) -> Person { Person { family: @family, given: @given else "" } }
 
@@ -46,4 +46,54 @@ fn Roster.holdings(self, style: Style) -> Map<Scope, Holding> {
 // Returns each name that several people have for one chapter, or without any.
 pub fn Roster.clashes(self, style: Style) -> List<Holding> {
   @holdings(style).values().filter(holding => holding.people.size > 1)
+}
+
+// Whose a name is in this chapter. One that clashes there is nobody's.
+fn holder(holdings: Map<Scope, Holding>, identity: (Text, Text), chapter: Int) -> Int? {
+  scope: Scope = (identity, if holdings.has((identity, chapter)) { chapter } else { none })
+  holding = try holdings.get(scope)
+  if holding.people is [only] { only } else { none }
+}
+
+// Who the names in a volume's references are. A person is a position in the list.
+pub type Cover {
+  pub readonly prints: List<Person> = [],
+  people: Map<(Int, Person), Int> = Map(),  // by a reference's id, and a name that it lists
+}
+
+pub fn Cover.new() -> Cover { Cover {} }
+
+pub fn Roster.cover(self, chapters: Map<Int, Chapter>, style: Style) -> Cover {
+  if @people.is_empty() { return Cover() }
+
+  holdings = @holdings(style)
+  var people = Map<(Int, Person), Int>()
+  for number, chapter in chapters {
+    for listed in chapter.references {
+      for name in listed.reference.names() {
+        people[(listed.id, name)] = holder(holdings, name.identity(style), number) else continue
+      }
+    }
+  }
+
+  Cover { prints: @people.map(member => member.print.alias().name()), people }
+}
+
+pub fn Cover.person(self, id: Int, name: Person) -> Int? { @people.get((id, name)) }
+
+pub fn Cover.printed_names(self, id: Int, names: [Person]) -> List<Person> {
+  names.map(name => if @person(id, name) is some(person) { @prints[person] } else { name })
+}
+
+// Returns the reference with each covered name's `print`.
+pub fn Cover.printed(self, listed: Listed) -> Listed {
+  Listed {
+    id: listed.id,
+    reference: Reference {
+      ..listed.reference,
+      authors: @printed_names(listed.id, listed.reference.authors),
+      editors: @printed_names(listed.id, listed.reference.editors),
+      translators: @printed_names(listed.id, listed.reference.translators),
+    },
+  }
 }

@@ -1,5 +1,5 @@
 // One list may give a name whole, as "Taha Husayn", where another has "Husayn, Taha".
-import ./drafts { draft_of, entries, queries, revised_text }
+import ./drafts { draft_of, entries, proposed, queries, revised_text }
 import ./duplicates
 import ./merge { merge }
 import ./reference { Reference }
@@ -15,10 +15,6 @@ fn with_whole_name(text: Str, author: Str, title: Str, works: [List<Int>] = []) 
   edit second = draft.chapters.get(2) else panic("a draft has a second chapter")
   second.text = "Taha Husayn (1926, 6) recalls it."
   draft
-}
-
-fn proposed(draft: Draft) -> List<List<Int>> {
-  draft.review().proposals.map(proposal => proposal.references.map(each => each.id))
 }
 
 test "a name that's listed whole shares its letters with the inverted one" {

@@ -7,13 +7,19 @@ import ./style { FiledName, Style }
 // A name in the press's spelling, which may be longer than a `Person`'s limits allow.
 pub data Spelled { family: Text, given: Text }
 
+pub fn Spelled.of(name: FiledName, style: Style) -> Spelled {
+  Spelled { family: style.respell(name.family), given: style.respell(name.given) }
+}
+
 // `id` and `reference` are those of the one that the editor kept, and `cited_as` has the ids of all
-// that are this work.
+// that are this work. `compared` has its authors as that reference or the list of people gives
+// them.
 pub data Work {
   id: Int = 0,
   authors: List<Spelled>,
   editors: List<Spelled> = [],
   translators: List<Spelled> = [],
+  compared: List<Person>,
   reference: Reference,
   cited_as: List<Int> = [],
 }
@@ -46,6 +52,7 @@ pub fn gather(references: [Listed], rulings: Rulings, style: Style) -> List<Work
       authors: spellings.of(reference.authors, style),
       editors: spellings.of(reference.editors, style),
       translators: spellings.of(reference.translators, style),
+      compared: reference.authors,
       reference,
       cited_as: members.map(member => member.id),
     }
@@ -78,7 +85,7 @@ fn identity(name: FiledName, style: Style) -> (Text, Text) {
 
 // A person is spelled as in the first entry to name them.
 fn Spellings.learn(edit self, kept: Reference, style: Style) {
-  for person in kept.authors + kept.editors + kept.translators {
+  for person in kept.names() {
     name = person.filed(style)
     _ = @people.get_or_insert(identity(name, style), name)
   }
@@ -124,6 +131,6 @@ fn Spellings.of(self, people: [Person], style: Style) -> List<Spelled> {
   people.map(person => {
     known = @people.get(identity(person.filed(style), style))
       else panic("each kept person has been learned")
-    Spelled { family: style.respell(known.family), given: style.respell(known.given) }
+    Spelled.of(known, style)
   })
 }

@@ -1,6 +1,7 @@
 import json
 import server/scenarios { Reply, TestClient, kill, start }
-import /src/samples { roster_of, sheet_json }
+import /src/reference { Reference }
+import /src/samples { book, manuscript, people, roster_of, sheet_json }
 import /src/scenes { add_volume, sign_up, with_server }
 
 with scenarios
@@ -66,9 +67,9 @@ test "a list that gives two people one name is refused, and the old one stays" {
 }
 
 // The first person has `count` names besides his `print`.
-fn crowd(people: Int, count: Int) -> Text {
+fn crowd(size: Int, count: Int) -> Text {
   names = List.filled(count, `{"family":"Said"}`).join(",")
-  members = List.filled_by(people, at => {
+  members = List.filled_by(size, at => {
     "\{\"print\":\{\"family\":\"Said {at}\"},\"names\":[{if at == 0 { names[..] } else { "" }}]}"
   })
 
@@ -83,5 +84,67 @@ test "a list has at most 2,000 people and 10,000 names" {
     expect ann.put(path, crowd(2_000, 8_001)).status() == 400
     expect ann.put(path, crowd(2_001, 0)).status() == 400
     expect ann.get(path).int_at("people.0.names.size") == 8_000
+  })
+}
+
+fn approval(press: TestClient, volume: Str) -> Text {
+  json.object().put("revision", press.get("{volume}/review").int_at("revision")).finish()
+}
+
+test "a list raises the revision, and outlasts resending, a restart, a commit and reopening" {
+  with_server(() => {
+    ann = sign_up("ann")
+    volume = add_volume(ann)
+    walk = book("Mahfuz, N.", "1956", "Palace Walk")
+    _ = ann.put("/style", sheet_json)
+    _ = ann.put("{volume}/chapters/1", manuscript("(Mahfuz 1956, 12)", [walk]))
+    earlier = approval(ann, volume)
+    expect ann.put("{volume}/people", mahfouz).status() == 204
+    expect ann.post("{volume}/merge", earlier).text_at("error") == "stale_revision"
+
+    list = [walk, book("Mahfuz, N.", "1961", "The Thief")]
+    expect ann.put("{volume}/chapters/1", manuscript("(Mahfuz 1956, 12)", list))
+        .json_at("reference_ids")
+      == "[1,2]"
+    kill()
+    start([])
+    expect ann.post("{volume}/merge", approval(ann, volume)).status() == 201
+    expect ann.get("{volume}/merge").text_at("bibliography.1.text")
+      == "Mahfouz, Naguib. 1961. The Thief."
+    expect ann.get("{volume}/chapters/1").json_at("references.1.reference.authors")
+      == `[{"family":"Mahfuz","given":"N."}]`
+
+    expect save_people(ann, volume, []).status() == 409
+    expect ann.get("{volume}/people").body == mahfouz
+    expect ann.delete("{volume}/merge").status() == 204
+    expect ann.get("{volume}/people").body == mahfouz
+  })
+}
+
+test "two translators are one edition for as long as the list makes them one person" {
+  with_server(() => {
+    ann = sign_up("ann")
+    volume = add_volume(ann)
+    novel = book("Mahfouz, Naguib", "1981", "Children of Gebelawi")
+    for at, name in ["Stewart, Philip", "Stuart, P."] {
+      translated = Reference { ..novel, translators: people(name) }
+      _ = ann.put("{volume}/chapters/{at + 1}", manuscript("", [translated]))
+    }
+
+    expect ann.get("{volume}/review").int_at("kept_apart.size") == 1
+    _ = save_people(ann, volume, ["Stewart, Philip = Stuart, P."])
+    one = ann.get("{volume}/review")
+    expect one.int_at("kept_apart.size") == 0 and one.json_at("proposals.0.differences") == "[]"
+    expect one.text_at("proposals.0.references.1.reference.translators.0.family") == "Stuart"
+
+    expect ann.post("{volume}/rulings", `{"works":[[2,1]]}`).status() == 204
+    expect ann.get("{volume}/review").text_at("bibliography.0.text")
+      == "Mahfouz, Naguib. 1981. Children of Gebelawi. Translated by Philip Stewart."
+
+    _ = save_people(ann, volume, [])
+    two = ann.get("{volume}/review")
+    expect two.json_at("proposals.0.is_ruled") == "false"
+    expect two.json_at("proposals.0.differences") == `["translators"]`
+    expect ann.post("{volume}/merge", approval(ann, volume)).text_at("error") == "open_proposal"
   })
 }

@@ -1,0 +1,105 @@
+// What a volume's list of people does to its bibliography and its citations.
+import ./drafts { entries, proposed, revised_texts, ruled, volume_of, with_list }
+import ./reference { Reference }
+import ./review { Draft }
+import ./samples { book, people }
+
+const sheet = `
+  {"ignored_prefixes": ["al-", "el-"], "equivalents": [{"print": "Mahfouz", "spellings": ["Mahfuz"]}]}
+  `
+
+fn three_runs() -> Draft {
+  volume_of(
+    [
+      (
+        "(Mahfuz 1956, 12; 1959)",
+        [
+          book("Mahfuz, N.", "1956", "Palace Walk"),
+          book("Mahfuz, N.", "1959", "Children of the Alley"),
+        ],
+      ),
+      (
+        "(Mahfouz 1947; 1957, 3)",
+        [
+          book("Mahfouz, Naguib", "1947", "Midaq Alley"),
+          book("Mahfouz, Naguib", "1957", "Sugar Street"),
+        ],
+      ),
+      ("Najib Mahfuz (1957, 40) agrees.", [book("Mahfuz, Najib", "1957", "Palace of Desire")]),
+    ],
+    sheet,
+  )
+}
+
+test "one person's works are printed, sorted and lettered in one run" {
+  draft = with_list(three_runs(), ["Mahfouz, Naguib = Mahfuz, N.; Mahfuz, Najib @3"])
+  expect entries(draft) == """
+    Mahfouz, Naguib. 1947. Midaq Alley.
+    Mahfouz, Naguib. 1956. Palace Walk.
+    Mahfouz, Naguib. 1957a. Palace of Desire.
+    Mahfouz, Naguib. 1957b. Sugar Street.
+    Mahfouz, Naguib. 1959. Children of the Alley.
+    """
+  expect revised_texts(draft)
+    == ["(Mahfouz 1956, 12; 1959)", "(Mahfouz 1947; 1957b, 3)", "Najib Mahfouz (1957a, 40) agrees."]
+}
+
+test "a name covers no other given name, and no other chapter" {
+  line = each("Mahfouz, N.", "Mahfouz, Naguib = Mahfuz, Najib @2", "Said, Edward = Mahfuz")
+  expect entries(with_list(three_runs(), [line])) == entries(three_runs())
+}
+
+fn one_book_twice() -> Draft {
+  volume_of([
+    ("", [book("al-Tahtawi, Rifaa", "1834", "Takhlis al-ibriz")]),
+    ("(el-Tahtaoui 1834, 9)", [book("el-Tahtaoui, R.", "1834", "Takhlis al-ibriz")]),
+  ])
+}
+
+test "the list raises a proposal, and merges nothing" {
+  expect proposed(one_book_twice()).is_empty()
+
+  draft = with_list(one_book_twice(), ["al-Tahtawi, Rifaa = el-Tahtaoui, R."])
+  expect proposed(draft) == [[1, 2]]
+  expect draft.review().bibliography.size == 2 and not draft.review().is_ready
+  expect entries(ruled(draft, [[2, 1]])) == "al-Tahtawi, Rifaa. 1834. Takhlis al-ibriz."
+  expect revised_texts(ruled(draft, [[2, 1]]))[1] == "(al-Tahtawi 1834, 9)"
+
+  apart = with_list(one_book_twice(), ["al-Tahtawi, Rifaa", "el-Tahtaoui, R."])
+  expect proposed(apart).is_empty() and entries(apart) == entries(one_book_twice())
+}
+
+test "a name with a chapter outranks the same one without" {
+  both = volume_of([
+    ("(Husayn 1926, 7)", [book("Husayn, T.", "1926", "Poetry")]),
+    ("(Husayn 1926, 7)", [book("Husayn, T.", "1926", "Faith")]),
+  ])
+
+  draft = with_list(both, ["Husayn, Taha = Husayn, T.", "Husayn, Tawfiq = Husayn, T. @2"])
+  expect entries(draft) == "Husayn, Taha. 1926. Poetry.\nHusayn, Tawfiq. 1926. Faith."
+  expect revised_texts(draft) == ["(Taha Husayn 1926, 7)", "(Tawfiq Husayn 1926, 7)"]
+
+  // A `print` isn't looked up again.
+  expect entries(with_list(both, ["Amin = Husayn, T.", "Zaki = Amin @1"]))
+    == "Amin. 1926a. Faith.\nAmin. 1926b. Poetry."
+}
+
+test "a print gets the house spelling, for a coauthor, an editor and a translator too" {
+  names = people("Naguib Mahfouz")
+  work = Reference {
+    ..book("Said; Naguib Mahfouz", "1978", "Talks"),
+    editors: names,
+    translators: names,
+  }
+
+  draft = with_list(volume_of([("", [work])], sheet), ["Mahfuz, N. = Naguib Mahfuz"])
+  expect entries(draft)
+    == "Said and N. Mahfouz. 1978. Talks. Edited by N. Mahfouz. Translated by N. Mahfouz."
+}
+
+test "letters go by who the printed names may be" {
+  list = [book("Hussein, T.", "1926", "Poetry"), book("Taha Husayn", "1926", "The Days")]
+  draft = with_list(volume_of([("", copy list)]), ["Husayn, Taha = Hussein, T."])
+  expect draft.bibliography().entries.map(entry => entry.label)
+    == ["Husayn 1926a", "Taha Husayn 1926b"]
+}
