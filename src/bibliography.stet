@@ -40,7 +40,12 @@ pub fn Bibliography.new(
   // An entry is printed from the reference that the editor kept. Its label has that one's family
   // names, and the year and letter that are printed.
   claim every entry in result.entries {
-    any printed in prints.with_people(work.gather(references, rulings, style), cover, style) {
+    any printed in prints.with_people(
+      work.gather(references, rulings, style),
+      references,
+      cover,
+      style,
+    ) {
       printed.cited_as == entry.references
         and result.labels.get(printed.id) is some(label)
         and label.is_for(printed)
@@ -49,7 +54,10 @@ pub fn Bibliography.new(
     }
   }
 
-  works = in_order(prints.with_people(work.gather(references, rulings, style), cover, style), style)
+  works = in_order(
+    prints.with_people(work.gather(references, rulings, style), references, cover, style),
+    style,
+  )
   prove every each in works { each.is_from(references, rulings) }
   prove every i in 0..works.size {
     every j in 0..i { works[i].id != works[j].id }

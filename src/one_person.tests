@@ -103,3 +103,48 @@ test "letters go by who the printed names may be" {
   expect draft.bibliography().entries.map(entry => entry.label)
     == ["Husayn 1926a", "Taha Husayn 1926b"]
 }
+
+fn whole_and_inverted() -> Draft {
+  volume_of([
+    ("(Tawfiq al-Hakim 1933, 5)", [book("Tawfiq al-Hakim", "1933", "Return of the Spirit")]),
+    (
+      "(Hakim 1933, 6)",
+      [
+        book("Hakim, T.", "1933", "People of the Cave"),
+        book("Idris, Yusuf", "1954", "Cheapest Nights"),
+      ],
+    ),
+  ])
+}
+
+test "a print takes the prefix of a whole name" {
+  draft = with_list(whole_and_inverted(), ["Hakim, Tawfiq = Tawfiq al-Hakim; Hakim, T."])
+  expect entries(draft) == """
+    al-Hakim, Tawfiq. 1933a. People of the Cave.
+    al-Hakim, Tawfiq. 1933b. Return of the Spirit.
+    Idris, Yusuf. 1954. Cheapest Nights.
+    """
+  expect revised_texts(draft) == ["(al-Hakim 1933b, 5)", "(al-Hakim 1933a, 6)"]
+}
+
+test "a merged reference's prefix is kept, whichever of the two is covered" {
+  both = volume_of([
+    ("", [book("Hakim, T.", "1933", "Return")]),
+    ("", [book("al-Hakim, Tewfik", "1933", "Return")]),
+  ])
+
+  merged = ruled(both, [[1, 2]])
+  expect entries(with_list(merged, ["Hakeem, Tawfiq = Hakim, T."]))
+    == "al-Hakeem, Tawfiq. 1933. Return."
+  expect entries(with_list(merged, ["Adonis = Hakim, Tewfik"])) == "al-Hakim, T. 1933. Return."
+}
+
+test "a coauthor's prefix stays his own" {
+  both = volume_of([
+    ("", [book("Hakim, T.; al-Hakim, Ali", "1933", "Talks")]),
+    ("", [book("al-Hakim, Ali; Hakim, T.", "1933", "Talks")]),
+  ])
+
+  expect entries(with_list(ruled(both, [[1, 2]]), ["Hakim, Tawfiq = Hakim, T."]))
+    == "Hakim, Tawfiq, and Ali al-Hakim. 1933. Talks."
+}

@@ -1,11 +1,13 @@
 // Prints each name that the list of people covers as its person's `print`.
-import ./reference { Person }
+import ./labels
+import ./lent_prefixes
+import ./reference { Listed, Person }
 import ./roster { Cover }
 import ./style { Style }
 import ./work { Spelled, Work }
 
-pub fn with_people(works: [Work], cover: Cover, style: Style) -> List<Work> {
-  printed = spelled(cover, style)
+pub fn with_people(works: [Work], references: [Listed], cover: Cover, style: Style) -> List<Work> {
+  printed = spelled(works, references, cover, style)
   works.map(work => Work {
     ..work,
     authors: renamed(work.authors, work.reference.authors, work.id, cover, printed),
@@ -29,6 +31,54 @@ fn renamed(
 }
 
 // Returns how each person is printed.
-fn spelled(cover: Cover, style: Style) -> List<Spelled> {
-  cover.prints.map(print => Spelled.of(print.filed(style), style))
+fn spelled(works: [Work], references: [Listed], cover: Cover, style: Style) -> List<Spelled> {
+  if cover.prints.is_empty() { return [] }
+
+  var known_as = Set<(Int, Person)>()
+  for listed in references {
+    for name in listed.reference.names() {
+      known_as.add((cover.person(listed.id, name) else continue, name))
+    }
+  }
+
+  by_id = Map.of(references, listed => (listed.id, listed))
+  for work in works {
+    kept = Listed { id: work.id, reference: work.reference }
+    for id in work.cited_as.filter(each => each != work.id) {
+      merged = by_id.get(id) else panic("a work is made of the volume's references")
+      known_as.extend(replaced(kept, merged, cover, style))
+    }
+  }
+
+  var names = cover.prints.map(print => print.filed(style))
+  for (person, name) in known_as {
+    names[person] = lent_prefixes.lent_to(names[person], name.filed(style), style)
+  }
+
+  names.map(name => Spelled.of(name, style))
+}
+
+// Returns each name of a `merged` reference that one of the `kept` one's people is printed in place
+// of, though it's not his.
+fn replaced(kept: Listed, merged: Listed, cover: Cover, style: Style) -> List<(Int, Person)> {
+  var found = List<(Int, Person)>()
+  for (people, others) in [
+    (kept.reference.authors[..], merged.reference.authors[..]),
+    (kept.reference.editors[..], merged.reference.editors[..]),
+    (kept.reference.translators[..], merged.reference.translators[..]),
+  ] {
+    printed = cover.printed_names(kept.id, people).map(name => name.identity(style))
+    listed = cover.printed_names(merged.id, others).map(name => name.identity(style))
+    (printed_families, listed_families) = (printed.map(who => who.0), listed.map(who => who.0))
+    for at, name in others {
+      if printed.has(listed[at]) { continue }
+
+      position = labels.listed_as(at, listed_families, printed_families) else at
+      if people.get(position) is some(own) and cover.person(kept.id, own) is some(person) {
+        found.push((person, name))
+      }
+    }
+  }
+
+  found
 }
