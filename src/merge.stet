@@ -9,7 +9,7 @@ import ./rewrite { Revised }
 pub data Merge { revision: Int, bibliography: List<Entry>, chapters: Map<Int, Revised> }
 
 // What's still waiting for the editor.
-pub type Unfinished = proposal(Int) | query_in_chapter(Int)
+pub type Unfinished = name_clash | proposal(Int) | query_in_chapter(Int)
 
 pub fn merge(draft: Draft) -> Merge {
   claim succeeds == draft.is_settled()
@@ -53,6 +53,8 @@ pub fn merge(draft: Draft) -> Merge {
       }
     }
   }
+
+  if not draft.roster.clashes(draft.style).is_empty() { fail Unfinished.name_clash }
 
   references = draft.references()
   findings = duplicates.find(references, draft.style)

@@ -148,3 +148,22 @@ test "a coauthor's prefix stays his own" {
   expect entries(with_list(ruled(both, [[1, 2]]), ["Hakim, Tawfiq = Hakim, T."]))
     == "Hakim, Tawfiq, and Ali al-Hakim. 1933. Talks."
 }
+
+test "a name that clashes for one chapter is nobody's there" {
+  both = volume_of(
+    [
+      ("", [book("Mahfuz, N.", "1956", "Palace Walk")]),
+      ("", [book("Mahfuz, N.", "1957", "Births")]),
+    ],
+    sheet,
+  )
+
+  draft = with_list(both, [
+    "Mahfouz, Naguib = Mahfuz, N.",
+    "Mahfouz, Nabil = Mahfuz, N. @2",
+    "Mahfouz, Nadia = Mahfouz, N. @2",
+  ])
+
+  expect entries(draft) == "Mahfouz, N. 1957. Births.\nMahfouz, Naguib. 1956. Palace Walk."
+  expect draft.review().name_clashes.map(clash => (clash.chapter, clash.people)) == [(2, [1, 2])]
+}

@@ -6,7 +6,7 @@ import ./duplicates { Aspect }
 import ./editions { editions_of }
 import ./given_names
 import ./reference { Listed, Reference }
-import ./roster { Cover, Roster }
+import ./roster { Cover, Holding, Roster }
 import ./rulings { Rulings }
 import ./style { Style }
 import ./volume { Chapter }
@@ -51,9 +51,11 @@ pub fn Draft.bibliography(self) -> Bibliography {
   Bibliography(@listed(), @rulings, @style, @cover())
 }
 
-// Every proposal has a ruling, every merge still holds, and every query has an answer.
+// No name clashes, every proposal has a ruling, every merge still holds, and every query has an
+// answer.
 pub spec fn Draft.is_settled(self) -> Bool {
-  every ids in duplicates.find(@references(), @style).proposals { @rulings.cover(ids) }
+  @roster.clashes(@style).is_empty()
+    and every ids in duplicates.find(@references(), @style).proposals { @rulings.cover(ids) }
     and every listed in @references() {
       @rulings.holds_for(listed.id, editions_of(@references(), @style))
     }
@@ -66,6 +68,7 @@ pub data Comparison { is_ruled: Bool, differences: List<Aspect>, references: Lis
 pub data Review {
   revision: Int,
   is_ready: Bool,
+  name_clashes: List<Holding>,
   proposals: List<Comparison>,
   kept_apart: List<Comparison>,
   queries: List<ShownCitation>,
@@ -89,9 +92,13 @@ pub fn Draft.review(self) -> Review {
   proposals = findings.proposals.map(ids => @compare(ids, located, printed))
     + lapsed.map(ids => Comparison { ..@compare(ids, located, printed), is_ruled: false })
   queries = shown.filter(citation => citation.doubt is not none)
+  name_clashes = @roster.clashes(@style)
   Review {
     revision: @revision,
-    is_ready: queries.is_empty() and proposals.all(proposal => proposal.is_ruled),
+    is_ready: name_clashes.is_empty()
+      and queries.is_empty()
+      and proposals.all(proposal => proposal.is_ruled),
+    name_clashes,
     proposals,
     kept_apart: findings.kept_apart.map(ids => @compare(ids, located, printed)),
     queries,

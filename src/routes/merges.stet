@@ -98,6 +98,7 @@ fn stale() -> error.Error {
 
 fn explain(unfinished: Unfinished) -> error.Error {
   match unfinished {
+    :name_clash => error.conflict("two people in the list share a name", code: "name_clash")
     :proposal(id) =>
       error.conflict("the proposal with reference {id} needs a ruling", code: "open_proposal")
     :query_in_chapter(number) =>

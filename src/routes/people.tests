@@ -148,3 +148,30 @@ test "two translators are one edition for as long as the list makes them one per
     expect ann.post("{volume}/merge", approval(ann, volume)).text_at("error") == "open_proposal"
   })
 }
+
+test "a name that a later style gives to two people is nobody's, and holds up the commit" {
+  with_server(() => {
+    ann = sign_up("ann")
+    volume = add_volume(ann)
+    list = [book("Said, E.", "1978", "Orientalism"), book("Saeed, E.", "1990", "Rivers")]
+    _ = ann.put("{volume}/chapters/1", manuscript("", list))
+    _ = save_people(ann, volume, ["Said, Edward = Said, E.", "Saeed, Ehsan = Saeed, E."])
+    apart = ann.get("{volume}/review")
+    expect apart.json_at("is_ready") == "true" and apart.json_at("name_clashes") == "[]"
+    expect apart.text_at("bibliography.0.text") == "Saeed, Ehsan. 1990. Rivers."
+    expect apart.text_at("bibliography.1.text") == "Said, Edward. 1978. Orientalism."
+
+    _ = ann.put("/style", `{"equivalents": [{"spellings": ["Said", "Saeed"]}]}`)
+    clashing = ann.get("{volume}/review")
+    expect clashing.json_at("name_clashes") == `[{"family":"Said","given":"E.","people":[0,1]}]`
+    expect clashing.json_at("is_ready") == "false"
+    expect clashing.text_at("bibliography.0.text") == "Said, E. 1978. Orientalism."
+    expect clashing.text_at("bibliography.1.text") == "Said, E. 1990. Rivers."
+    refused = ann.post("{volume}/merge", approval(ann, volume))
+    expect refused.status() == 409 and refused.text_at("error") == "name_clash"
+
+    _ = ann.put("/style", "\{}")
+    expect ann.get("{volume}/review").json_at("bibliography") == apart.json_at("bibliography")
+    expect ann.post("{volume}/merge", approval(ann, volume)).status() == 201
+  })
+}
