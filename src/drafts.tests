@@ -50,6 +50,15 @@ pub fn proposed(draft: Draft) -> List<List<Int>> {
   draft.review().proposals.map(proposal => proposal.references.map(each => each.id))
 }
 
+// Gives each group of similar names on a line.
+pub fn groups(draft: Draft) -> Text {
+  draft.review().similar_names
+    .map(
+      group => group.names.map(name => "{name.family}, {name.given} {name.references}").join("; ")
+    )
+    .join("\n")
+}
+
 // Answers the open queries in order, with a reference or with none for what's no citation.
 pub fn answered(take draft: Draft, choices: [Int?]) -> Draft {
   open = draft.review().queries

@@ -1,5 +1,5 @@
 // What a volume's list of people does to its bibliography and its citations.
-import ./drafts { entries, proposed, revised_texts, ruled, volume_of, with_list }
+import ./drafts { entries, groups, proposed, revised_texts, ruled, volume_of, with_list }
 import ./reference { Reference }
 import ./review { Draft }
 import ./samples { book, people }
@@ -32,7 +32,11 @@ fn three_runs() -> Draft {
 }
 
 test "one person's works are printed, sorted and lettered in one run" {
+  expect three_runs().review().is_ready
+  expect groups(three_runs()) == "Mahfuz, N. [1, 2]; Mahfouz, Naguib [3, 4]; Mahfuz, Najib [5]"
+
   draft = with_list(three_runs(), ["Mahfouz, Naguib = Mahfuz, N.; Mahfuz, Najib @3"])
+  expect groups(draft) == "" and with_list(draft, []).review() == three_runs().review()
   expect entries(draft) == """
     Mahfouz, Naguib. 1947. Midaq Alley.
     Mahfouz, Naguib. 1956. Palace Walk.
@@ -58,6 +62,7 @@ fn one_book_twice() -> Draft {
 
 test "the list raises a proposal, and merges nothing" {
   expect proposed(one_book_twice()).is_empty()
+  expect groups(one_book_twice()) == "al-Tahtawi, Rifaa [1]; el-Tahtaoui, R. [2]"
 
   draft = with_list(one_book_twice(), ["al-Tahtawi, Rifaa = el-Tahtaoui, R."])
   expect proposed(draft) == [[1, 2]]
@@ -67,6 +72,7 @@ test "the list raises a proposal, and merges nothing" {
 
   apart = with_list(one_book_twice(), ["al-Tahtawi, Rifaa", "el-Tahtaoui, R."])
   expect proposed(apart).is_empty() and entries(apart) == entries(one_book_twice())
+  expect groups(apart) == ""
 }
 
 test "a name with a chapter outranks the same one without" {
@@ -118,6 +124,8 @@ fn whole_and_inverted() -> Draft {
 }
 
 test "a print takes the prefix of a whole name" {
+  expect groups(whole_and_inverted()) == "Tawfiq al-Hakim,  [1]; Hakim, T. [2]"
+
   draft = with_list(whole_and_inverted(), ["Hakim, Tawfiq = Tawfiq al-Hakim; Hakim, T."])
   expect entries(draft) == """
     al-Hakim, Tawfiq. 1933a. People of the Cave.

@@ -31,13 +31,15 @@ pub fn Given.fits(self, other: Given) -> Bool {
   true
 }
 
+fn Part.initial(self) -> Text { @letters.char_list().first_items(1).map(c => "{c}").join("") }
+
 fn Part.is_initial_of(self, other: Part) -> Bool {
   @letters.char_count() == 1 and other.letters.starts_with(@letters)
 }
 
 // One way to read a name. `family` is a key. An initial may be that of the given name as it's
 // listed, or as it's `respelled`, since "Gamal" may become "Jamal".
-data Split { family: Text, given: Given, respelled: Given? }
+pub type Split { pub readonly family: Text, given: Given, respelled: Given? }
 
 fn Split.new(take family: Text, given: Str, style: Style) -> Split {
   printed = style.respell(given)
@@ -45,17 +47,43 @@ fn Split.new(take family: Text, given: Str, style: Style) -> Split {
   Split { family, given: Given(given, style), respelled }
 }
 
-fn Split.fits(self, other: Split) -> Bool {
-  if @family != other.family { return false }
+pub fn Split.fits(self, other: Split) -> Bool {
+  @family == other.family and @has_given_that_fits(other)
+}
+
+pub fn Split.has_given_that_fits(self, other: Split) -> Bool {
   if @given.fits(other.given) { return true }
 
   (@respelled is not none or other.respelled is not none)
     and (@respelled else @given).fits(other.respelled else other.given)
 }
 
+// If two given names fit, one of them has a clue that the other seeks. An initial seeks each name
+// that begins with it, and a blank name seeks "", which all have.
+pub fn Split.clues(self) -> Set<Text> {
+  var clues = @sought_clues()
+  clues.add("")
+  for given in [@given, @respelled else @given] {
+    if given.parts.first() is some(first) { clues.add(first.initial()) }
+  }
+
+  clues
+}
+
+pub fn Split.sought_clues(self) -> Set<Text> {
+  Set.of([@given, @respelled else @given].flat_map(given => {
+    first = given.parts.first() else return [copy ""]
+    [given.key, first.key, first.letters]
+  }))
+}
+
 // A name that's `listed` whole, with no given name, also `splits` where another's family name ends
 // it. Namesakes, and any who may be one person, are in one `circle`, so no others need comparing.
-pub type Author { listed: Split, splits: List<Split> = [], pub readonly circle: Size = 0 }
+pub type Author {
+  pub readonly listed: Split,
+  pub readonly splits: List<Split> = [],
+  pub readonly circle: Size = 0,
+}
 
 // Returns an author for each of `people`, who can be compared only with each other.
 pub fn authors_among(people: [Person], style: Style) -> List<Author> {

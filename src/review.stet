@@ -8,6 +8,7 @@ import ./given_names
 import ./reference { Listed, Reference }
 import ./roster { Cover, Holding, Roster }
 import ./rulings { Rulings }
+import ./similar_names
 import ./style { Style }
 import ./volume { Chapter }
 import ./words { between }
@@ -71,6 +72,7 @@ pub data Review {
   name_clashes: List<Holding>,
   proposals: List<Comparison>,
   kept_apart: List<Comparison>,
+  similar_names: List<similar_names.Group>,
   queries: List<ShownCitation>,
   uncited: List<Int>,
   bibliography: List<Entry>,
@@ -101,6 +103,7 @@ pub fn Draft.review(self) -> Review {
     name_clashes,
     proposals,
     kept_apart: findings.kept_apart.map(ids => @compare(ids, located, printed)),
+    similar_names: similar_names.find(@listed(), @cover(), @style),
     queries,
     uncited: located.keys().filter(id => not cited.has(id)),
     bibliography: bibliography.entries,

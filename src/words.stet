@@ -107,9 +107,12 @@ pub fn consonants(folded: Str) -> Text {
 fn is_vowel(c: Char) -> Bool { c is 'a' | 'e' | 'i' | 'o' | 'u' | 'w' | 'y' }
 
 // Whether two folded names may be transliterations of one, as Hakim and Hakeem are.
-pub fn are_alike(a: Str, b: Str) -> Bool {
-  consonants(a) == consonants(b)
-    and a.char_list().first_items(1).any(is_vowel) == b.char_list().first_items(1).any(is_vowel)
+pub fn are_alike(a: Str, b: Str) -> Bool { sound(a) == sound(b) }
+
+// Its consonants, after an "a" for any vowel that it begins with.
+pub fn sound(folded: Str) -> Text {
+  starts_with_vowel = folded.decode_char(0) is some((first, _)) and is_vowel(first)
+  if starts_with_vowel { "a" + consonants(folded) } else { consonants(folded) }
 }
 
 // Returns `text` on one line, with single spaces and none at either end.

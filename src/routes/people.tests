@@ -131,7 +131,12 @@ test "two translators are one edition for as long as the list makes them one per
       _ = ann.put("{volume}/chapters/{at + 1}", manuscript("", [translated]))
     }
 
-    expect ann.get("{volume}/review").int_at("kept_apart.size") == 1
+    listed = ann.get("{volume}/review")
+    expect listed.int_at("kept_apart.size") == 1
+    expect listed.json_at("similar_names")
+      == `[{"names":[{"family":"Stewart","given":"Philip","references":[1]},`
+        + `{"family":"Stuart","given":"P.","references":[2]}]}]`
+
     _ = save_people(ann, volume, ["Stewart, Philip = Stuart, P."])
     one = ann.get("{volume}/review")
     expect one.int_at("kept_apart.size") == 0 and one.json_at("proposals.0.differences") == "[]"
