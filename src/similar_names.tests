@@ -67,30 +67,29 @@ test "a group stays whole until every use of its names is covered" {
   expect groups(with_list(draft, ["Husayn, Taha = Husayn, T. @1", "Amin = Husayn, T. @2"])) == ""
 }
 
-// Names of one `sound` differ only as transliterations do, or are the same by the style.
-table Family | text: Str   | sound: Str {
-  hakim      | "Hakim"     | "hakim"
-  hakeem     | "al-Hakeem" | "hakim"
-  husayn     | "Husayn"    | "husayn"
-  hussein    | "Hussein"   | "husayn"
-  zayd       | "Zayd"      | "zayd"
-  abu_zayd   | "Abu Zayd"  | "abu zayd"
+table Family | text: Str {
+  hakim      | "Hakim"
+  hakeem     | "al-Hakeem"
+  husayn     | "Husayn"
+  hussein    | "Hussein"
+  zayd       | "Zayd"
+  abu_zayd   | "Abu Zayd"
 }
 
-table GivenName | text: Str       | sound: Str {
-  blank         | ""              | ""
-  t             | "T."            | "t"
-  t_h           | "T. H."         | "th"
-  taha          | "Taha"          | "th"
-  taha_m        | "Taha M."       | "thm"
-  tawfiq        | "Tawfiq"        | "tfk"
-  tewfik        | "Tewfik"        | "tfk"
-  tayyib        | "al-Tayyib"     | "tb"
-  a             | "A."            | "a"
-  compound      | "Abd al-Rahman" | "abd"
-  closed_up     | "Abdurrahman"   | "abd"
-  mohamed       | "Mohamed"       | "mhmd"
-  muhammad_ali  | "Muhammad Ali"  | "mhmdl"
+table GivenName | text: Str {
+  blank         | ""
+  t             | "T."
+  t_h           | "T. H."
+  taha          | "Taha"
+  taha_m        | "Taha M."
+  tawfiq        | "Tawfiq"
+  tewfik        | "Tewfik"
+  tayyib        | "al-Tayyib"
+  a             | "A."
+  compound      | "Abd al-Rahman"
+  closed_up     | "Abdurrahman"
+  mohamed       | "Mohamed"
+  muhammad_ali  | "Muhammad Ali"
 }
 
 data Drawn { family: Family, given: GivenName, is_whole: Bool }
@@ -100,21 +99,18 @@ fn Drawn.text(self) -> Text {
   if @is_whole { "{@given.text} {@family.text}" } else { "{@family.text}, {@given.text}" }
 }
 
-fn are_linked(a: Drawn, b: Drawn) -> Bool {
-  [first, second] = persons.authors_among(people("{a.text()};{b.text()}"), house())
-    else panic("there are two names")
-  (given, other) = (persons.Given(a.given.text, house()), persons.Given(b.given.text, house()))
-  if first.may_be(second) { return true }
-  if a.is_listed_whole() or b.is_listed_whole() {
-    return a.is_listed_whole()
-      and b.is_listed_whole()
-      and (a.family.sound, a.given.sound) == (b.family.sound, b.given.sound)
-  }
-
-  a.family.sound == b.family.sound and (given.fits(other) or a.given.sound == b.given.sound)
+fn differ_little(a: Str, b: Str) -> Bool {
+  forms = [a, b].map(name => [house().key(name), house().sort_key(name), words.fold(name)])
+  forms[0].any(first => forms[1].any(second => words.are_alike(first, second)))
 }
 
-fn Drawn.is_listed_whole(self) -> Bool { @is_whole and @given is not :blank }
+fn are_linked(first: Drawn, second: Drawn) -> Bool {
+  [a, b] = people("{first.text()};{second.text()}") else panic("there are two names")
+  authors = persons.authors_among([a, b], house())
+  fit = persons.Given(a.given, house()).fits(persons.Given(b.given, house()))
+  authors[0].may_be(authors[1])
+    or (differ_little(a.family, b.family) and (fit or differ_little(a.given, b.given)))
+}
 
 test "the groups are those that comparing each pair of names gives" (names: DrawnNames) {
   var sets = UnionFind()
