@@ -44,7 +44,8 @@ pub fn Written.has_words_before(self) -> Bool { @given is not none or not @name_
 // The label of this `reference` may double a given name that's written from `start` on.
 pub data Doubled { reference: Int, start: Size }
 
-// "(Said, Amin 1978)" may cite Amin Said, or else Amin. This is the second reading.
+// "(Said, Amin 1978)" may cite Amin Said, or else Amin, and "Taha Husayn" may be a whole name, or
+// else Husayn's. This is such a second reading.
 pub data Rival { names: Names, candidates: List<Int> }
 
 // `candidates` has the ids of the chapter's references that it may cite. `original` is where the
@@ -54,7 +55,7 @@ pub data Citation {
   date: Span,
   candidates: List<Int>,
   doubt: Doubt?,
-  rival: Rival? = none,
+  rivals: List<Rival> = [],
   original: Size? = none,
   doubled: List<Doubled> = [],
 } where doubt is not none or (candidates.size == 1 and doubled.is_empty())
@@ -66,7 +67,7 @@ pub fn Citation.start(self) -> Size {
 
 // Its names, if it cites this reference.
 pub fn Citation.names_for(self, id: Int) -> Names {
-  if @rival is some(rival) and rival.candidates.has(id) { rival.names } else { @names }
+  @rivals.first_where(rival => rival.candidates.has(id))?.names else @names
 }
 
 // Where the words start that give way to this reference's label only if the editor chooses it.
@@ -392,7 +393,7 @@ fn Reader.named_at(self, place: Place) -> (Citation, List<Citable>)? {
 
   names = ending_in_word(lead)
   if @index.mention_ending(names) is some(mention) {
-    return (try @named(place, names, mention), mention.citables)
+    return @named_either_way(place, names, mention)
   }
 
   (try @unnamed(place, names), [])
@@ -547,6 +548,41 @@ fn Reader.named(self, place: Place, names: [Token], mention: Mention) -> Citatio
   }
 }
 
+// A list may have "Husayn, Taha" beside the whole name "Taha Husayn". Returns the citation, and the
+// references that a further year may cite.
+fn Reader.named_either_way(
+  self,
+  place: Place,
+  names: [Token],
+  mention: Mention,
+) -> (Citation, List<Citable>)? {
+  citation = try @named(place, names, mention)
+  inner = @index.mentions_within(names, mention)
+  if inner.is_empty() { return (citation, mention.citables) }
+
+  citables = (mention.citables + inner.flat_map(each => each.citables)).sorted_by(each => each.id)
+  others = inner
+    .filter_map(each => @named(place, names, each))
+    .filter(other => not other.candidates.is_empty())
+  if others.is_empty() { return (citation, citables) }
+
+  // A letter may tell them apart.
+  (fitting, doubt) = narrowed(citables, place.date)
+  readings = [citation] + others
+  if doubt is none and readings.first_where(each => each.candidates == fitting) is some(only) {
+    return (only, citables)
+  }
+
+  either = Citation {
+    ..citation,
+    candidates: readings.flat_map(each => each.candidates).sorted(),
+    doubt: :ambiguous,
+    rivals: others.map(other => Rival { names: other.names, candidates: other.candidates }),
+  }
+
+  (either, citables)
+}
+
 // Returns the citation, and the references that a further year may cite.
 fn Reader.named_inverted(
   self,
@@ -580,7 +616,8 @@ fn Reader.named_inverted(
 
   either = (candidates + (rival?.candidates else [])).sorted()
   doubt_of_either: Doubt = if either.is_empty() { :not_listed } else { :ambiguous }
-  (Citation { ..citation, candidates: either, doubt: doubt_of_either, rival }, [])
+  rivals: List<Rival> = if rival is some(only) { [only] } else { [] }
+  (Citation { ..citation, candidates: either, doubt: doubt_of_either, rivals }, [])
 }
 
 // Reads the end of `names` as family names, if that cites anything but the `known` references.

@@ -94,6 +94,33 @@ fn NameIndex.ends_in_loose_prefix(self, before: [Token], mention: Mention) -> Bo
     and not mention.citables.any(citable => words.fold(citable.given) == word.letters)
 }
 
+// Returns each listed name that a `whole` one ends in, as "Taha Husayn" ends in "Husayn", with the
+// references that its first words fit. Only those of the whole name's years could be mistaken.
+pub fn NameIndex.mentions_within(self, tokens: [Token], whole: Mention) -> List<Mention> {
+  first = whole.citables.first_where(citable => citable.given.is_blank()) else return []
+  written = tokens[tokens.partition_point(token => token.end <= whole.start)..]
+  name = words_in(written)
+  var found = List<Mention>()
+  for at in 1..name.size {
+    if name[at - 1].joint is :hyphen or @style.is_prefix(name[at - 1]) { continue }
+
+    listed = @by_key.get(@style.key_of_words(name[at..])) else continue
+    start = tokens.partition_point(token => token.end <= name[at].start)
+    citables = listed.filter(citable => {
+      whole.citables.any(each => each.given.is_blank() and each.date.year == citable.date.year)
+        and citable.is_sole == first.is_sole
+        and @style.family_start(first.first_family, citable.first_family) is not none
+        and (citable.given.is_blank() or @given_ending(tokens[..start], citable.given) is not none)
+    })
+
+    if not citables.is_empty() and trimmed(tokens[start..], citables) is some(mention) {
+      found.push(mention)
+    }
+  }
+
+  found
+}
+
 // An author may have a name such as "Fig" or "See".
 pub fn NameIndex.is_family_word(self, token: Token) -> Bool {
   prose.has_capital(token.text) and @family_words.has(words.fold(token.text))

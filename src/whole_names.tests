@@ -1,5 +1,5 @@
 // One list may give a name whole, as "Taha Husayn", where another has "Husayn, Taha".
-import ./drafts { draft_of, entries, proposed, queries, revised_text }
+import ./drafts { answered, draft_of, entries, proposed, queries, revised_text, ruled }
 import ./duplicates
 import ./merge { merge }
 import ./reference { Reference }
@@ -61,6 +61,56 @@ test "a whole name isn't compared with a namesake by way of another work" {
   expect proposed(draft).is_empty()
   expect draft.bibliography().entries.map(entry => entry.label)
     == ["Ahmad Husayn 1926", "Taha Husayn 1926a", "Taha Husayn 1926b"]
+}
+
+test "the editor is asked if a citation fits both forms of a name in one list" {
+  author = each("Husayn, Taha", "Husayn, T.", "Husayn")
+  list = [book(author, "1926", "On Pre-Islamic Poetry"), book("Taha Husayn", "1926", "The Days")]
+  draft = draft_of("Taha Husayn (1926, 4) says so.", list)
+  expect queries(draft) == "ambiguous [1, 2]"
+  expect revised_text(answered(draft, [1])) == "Taha Husayn (1926a, 4) says so."
+  expect revised_text(answered(draft, [2])) == "Taha Husayn (1926b, 4) says so."
+}
+
+test "she's asked wherever the names are split, and about a joint work or a further year" {
+  (text, inverted, whole) = each(
+    ("(Tawfiq al-Hakim 1926)", "Hakim, Tawfiq al-", "Tawfiq Hakim"),
+    ("(al-Tayyib Salih 1926)", "Salih, Tayyib", "al-Tayyib Salih"),
+    ("Nasr Hamid Abu Zayd (1926)", "Abu Zayd, N. H.", "Nasr Hamid Abu Zayd"),
+    ("Taha Husayn and Amin (1926)", "Husayn, Taha; Amin", "Taha Husayn; Amin"),
+    ("Taha Husayn et al. (1926)", "Husayn, Taha; Amin; Zaki", "Taha Husayn; Nour; Zaki"),
+    ("Taha Husayn (1929; 1926)", "Husayn, Taha", "Taha Husayn"),
+  )
+
+  list = [
+    book(inverted, "1926", "Poetry"),
+    book(whole, "1926", "Talks"),
+    book(whole, "1929", "Days"),
+  ]
+  expect queries(draft_of(text, list)) == "ambiguous [1, 2]"
+}
+
+test "each of three ways to split a name keeps its own given name" {
+  list =
+    ["Abu Zayd, Nasr", "Nasr Abu Zayd", "Zayd, Nasr Abu"].map(name => book(name, "1990", "Text"))
+  draft = ruled(draft_of("Nasr Abu Zayd (1990)", list), [[1], [2], [3]])
+  expect queries(draft) == "ambiguous [1, 2, 3]"
+  id = each(1, 2, 3)
+  expect revised_text(answered(draft, [id])) == "Nasr Abu Zayd (1990{["a", "b", "c"][id - 1]})"
+}
+
+test "she isn't asked if a citation fits a work of just one form" {
+  (text, inverted, year, whole_year, cited) = each(
+    ("Taha Husayn (1926)", "Husayn, Ahmad", "1926", "1926", 2),
+    ("Taha Husayn (1926)", "Husayn, Taha", "1929", "1926", 2),
+    ("(Husayn 1926)", "Husayn, Taha", "1926", "1926", 1),
+    ("Taha Husayn (1926a)", "Husayn, Taha", "1926a", "1926b", 1),
+    ("Taha Husayn (1926b)", "Husayn, Taha", "1926a", "1926b", 2),
+  )
+
+  list = [book(inverted, year, "Poetry"), book("Taha Husayn", whole_year, "The Days")]
+  draft = draft_of(text, list)
+  expect queries(draft) == "" and draft.review().uncited == [3 - cited]
 }
 
 // How a list may name an author, and who that could be.
