@@ -1,5 +1,5 @@
 // A label's given name isn't printed after the one that a chapter's author wrote.
-import ./drafts { answered, draft_of, queries, revised_text }
+import ./drafts { answered, draft_of, queries, revised_text, with_list }
 import ./reference { Reference }
 import ./samples { book }
 import ./words
@@ -103,4 +103,33 @@ test "a given name's prefix is kept by a label that has it in a whole name" {
     [[2, 1]],
   )
   expect revised_text(draft) == "as al-Tayyib Salih (1926)"
+}
+
+test "a word of a person's print isn't doubled, however the chapter spells or splits the name" {
+  (text, listed, print, asked, expected) = each(
+    ("Taha Hussein (1926)", "Hussein, T.", "Taha Husayn", "", "Taha Husayn (1926)"),
+    ("Taha Hussein (1926)", "Hussein", "Taha Husayn", "more_names [1]", "Taha Husayn (1926)"),
+    ("Taha Hussein (1926)", "Hussein, T.", "T. Husayn", "more_names [1]", "T. Husayn (1926)"),
+    (
+      "Tewfik Hakeem (1926)",
+      "Hakeem, T.",
+      "Tawfiq al-Hakim",
+      "more_names [1]",
+      "Tawfiq al-Hakim (1926)",
+    ),
+    ("Husayn Taha (1926)", "Taha, H.", "Husayn, Taha", "", "Husayn (1926)"),
+    (
+      "Nasr Abu Zayd (1926)",
+      "Zayd, N.",
+      "Abu Zayd, Nasr",
+      "more_names [1]",
+      "Nasr Abu Zayd (1926)",
+    ),
+    ("Ali Said (1926)", "Said, Ali Ahmad", "Adonis", "", "Adonis (1926)"),
+    ("Tellingly Hussein (1926)", "Hussein, T.", "Taha Husayn", "", "Tellingly Taha Husayn (1926)"),
+  )
+
+  draft = with_list(draft_of(text, [poetry(listed)]), ["{print} = {listed}"])
+  expect queries(draft) == asked
+  expect revised_text(if asked == "" { draft } else { answered(draft, [1]) }) == expected
 }

@@ -62,8 +62,19 @@ fn starts_with_ayn(text: Str, at: Int) -> Bool {
 fn own_given(label: Label, authors: [Person], style: Style) -> Text {
   if not label.given.is_empty() { return label.given }
 
-  start = style.family_start(label.families[0], authors[0].filed(style).family) else return ""
-  words.tidy(between(label.families[0], 0, start))
+  first = label.families[0]
+  if style.family_start(first, authors[0].filed(style).family) is some(start) {
+    return words.tidy(between(first, 0, start))
+  }
+
+  if label.has_first_author(authors, style) { return "" }
+
+  // It's another spelling or another name, so any word but its last may be a given name. So may its
+  // only word, if the chapter's list has the two names the wrong way round.
+  name = words_in(words.tokens(first))
+  last = name.find_last_where(word => not style.is_prefix(word)) else return ""
+  before = name[..last].last_where(word => not style.is_prefix(word)) else return first
+  between(first, 0, before.end)
 }
 
 // Whether a `name` that the chapter's list doesn't have is the label's `given` one, in any
@@ -127,7 +138,11 @@ fn doubled_from(
   own = own_given(label, authors, style)
   first = (try style.stem(words_in(words.tokens(own))).first()).letters
   var starts = written.name_starts
-  if written.given is some(given) { starts.push(given.start) }
+  if written.given is some(given) {
+    // The "Abu" of "Nasr Abu Zayd" may be the label's, though "Nasr Abu" fits the listed "N.".
+    inner = words_in(words.tokens(between(text, given.start, end)))
+    starts.extend(inner.map(word => given.start + word.start))
+  }
 
   var at = try starts.find_last_where(start => {
     name = between(text, start, end)
