@@ -1,5 +1,6 @@
 // Builds the volume's one bibliography from its chapters' references and the editor's rulings.
 import json { Json }
+import ./dates { Date }
 import ./labels { Label }
 import ./printing
 import ./prints
@@ -14,7 +15,11 @@ import ./work { Work }
 pub data Entry { label: Text, text: Text, references: List<Int> }
 pub Entry is Json
 
-pub type Bibliography { pub readonly entries: List<Entry>, labels: Map<Int, Label> }
+pub type Bibliography {
+  pub readonly entries: List<Entry>,
+  labels: Map<Int, Label>,
+  dates: Map<Text, Set<Date>>,  // by the key of their labels' names
+}
   // No two entries have the same label.
   claim every i in 0..@entries.size {
     every j in 0..i { @entries[i].label != @entries[j].label }
@@ -74,7 +79,16 @@ pub fn Bibliography.new(
     references: works[at].cited_as,
   })
 
-  Bibliography { entries, labels: by_reference(works, given) }
+  Bibliography { entries, labels: by_reference(works, given), dates: by_names(given, style) }
+}
+
+fn by_names(given: [Label], style: Style) -> Map<Text, Set<Date>> {
+  var found = Map<Text, Set<Date>>()
+  for label in given {
+    found.get_or_insert(style.key(label.names()), Set()).add(label.date)
+  }
+
+  found
 }
 
 fn by_reference(works: [Work], given: [Label]) -> Map<Int, Label> {
@@ -126,6 +140,15 @@ pub fn Bibliography.label_for(self, reference_id: Int) -> Label {
   }
 
   @labels.get(reference_id) else panic("each of the volume's references has an entry")
+}
+
+// Whether a `name` before this label's would make another entry's label, with any date that they
+// have. A further year may follow, so it needn't be this label's own.
+pub fn Bibliography.is_mistakable(self, name: Str, label: Label, style: Style) -> Bool {
+  key = style.key(name + label.names())
+  others = @dates.get(key) else return false
+  own = style.key(label.names())
+  key != own and others.has_any(@dates.get(own) else panic("it's an entry's label"))
 }
 
 fn in_order(works: [Work], style: Style) -> List<Work> {

@@ -41,7 +41,8 @@ pub data Written {
 
 pub fn Written.has_words_before(self) -> Bool { @given is not none or not @name_starts.is_empty() }
 
-// The label of this `reference` may double a given name that's written from `start` on.
+// The label of this `reference` may double a given name that's written from `start` on, or read as
+// another entry's after it.
 pub data Doubled { reference: Int, start: Size }
 
 // "(Said, Amin 1978)" may cite Amin Said, or else Amin, and "Taha Husayn" may be a whole name, or

@@ -94,8 +94,8 @@ pub fn has_words_before(citation: Citation) -> Bool {
   )
 }
 
-// Adds a doubt to each of `found` whose label might double a given name. "Taha" can't be told from
-// "Tellingly", so only the editor can let it give way to "T.".
+// Adds a doubt to each of `found` whose label might double a given name, or read as another's after
+// one. "Taha" can't be told from "Tellingly", so only the editor can let it give way to "T.".
 pub fn with_doubts(
   take found: List<Citation>,
   text: Str,
@@ -112,7 +112,9 @@ pub fn with_doubts(
     doubled = citation.candidates.filter_map(id => {
       :written(written) = citation.names_for(id) else return none
       authors = authors_by_id.get(id) else panic("a chapter cites its own references")
-      start = try doubled_from(text, written, bibliography.label_for(id), authors, style)
+      label = bibliography.label_for(id)
+      start = try (doubled_from(text, written, label, authors, style)
+        else misleading_from(text, written, label, authors, bibliography, style))
       some(Doubled { reference: id, start })
     })
 
@@ -157,4 +159,22 @@ fn doubled_from(
   }
 
   starts[at]
+}
+
+// Returns the start of any words that would stay, though they'd lead a reader to another entry.
+fn misleading_from(
+  text: Str,
+  written: Written,
+  label: Label,
+  authors: [Person],
+  bibliography: Bibliography,
+  style: Style,
+) -> Size? {
+  end = replaced_from(text, written, label, authors, style)
+  var starts = written.name_starts
+  if written.given is some(given) { starts.push(given.start) }
+
+  starts.first_where(
+    start => start < end and bibliography.is_mistakable(between(text, start, end), label, style)
+  )
 }

@@ -1,5 +1,7 @@
 // What a volume's list of people does to its bibliography and its citations.
-import ./drafts { entries, groups, proposed, revised_texts, ruled, volume_of, with_list }
+import ./drafts {
+  answered, entries, groups, proposed, queries, revised_texts, ruled, volume_of, with_list,
+}
 import ./reference { Reference }
 import ./review { Draft }
 import ./samples { book, people }
@@ -174,4 +176,22 @@ test "a name that clashes for one chapter is nobody's there" {
 
   expect entries(draft) == "Mahfouz, N. 1957. Births.\nMahfouz, Naguib. 1956. Palace Walk."
   expect draft.review().name_clashes.map(clash => (clash.chapter, clash.people)) == [(2, [1, 2])]
+}
+
+test "a given name doesn't stay where it would lead to another's entry" {
+  (text, expected) = each(
+    ("Najib Mahfuz (1957, 4)", "Mahfouz (1957, 4)"),
+    ("Najib Mahfuz (1956; 1957)", "Mahfouz (1956; 1957)"),
+  )
+
+  novels = [book("Mahfuz, Najib", "1957", "Sugar Street"), book("Mahfuz, Najib", "1956", "Walk")]
+  both = volume_of([(text, copy novels), ("", [book("Najib Mahfouz", "1957", "Births")])], sheet)
+  expect queries(both) == "" and queries(with_list(both, ["Mahfouz, N. = Mahfuz, Najib"])) == ""
+
+  draft = with_list(both, ["Mahfouz, Naguib = Mahfuz, Najib"])
+  expect draft.bibliography().entries.map(entry => entry.label)
+    == ["Mahfouz 1956", "Mahfouz 1957", "Najib Mahfouz 1957"]
+  [query] = draft.review().queries else panic("there's one query")
+  expect query.doubt == :more_names
+  expect revised_texts(answered(draft, [query.candidates[0]]))[0] == expected
 }
