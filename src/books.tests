@@ -1,13 +1,13 @@
 // Merges drawn books, with an editor who knows what each author meant, and reads what comes out
 // without the code that finds citations or makes labels.
 import ./bibliography { Entry }
-import ./drafts { answered, draft_of, give_answer, queries, revised_text }
+import ./drafts { answered, draft_of, give_answer, queries, revised_text, with_list }
 import ./editions { editions_of }
 import ./merge { merge }
 import ./review { Draft, ShownCitation }
 import ./rewrite { Revised }
 import ./rulings { Ruling }
-import ./samples { book, house }
+import ./samples { book, house, people }
 import ./volume { Chapter, Volume }
 import ./writer { Plan, Team, Truth, Written, Year, is_family }
 import ./words
@@ -44,7 +44,7 @@ pub fn expect_revised(sent: Sent, revised: Revised, entries: [Entry]) {
     (names, year) = split(entry.label)
     text.add(slot.before)
     if slot.names != "" {
-      if is_family(names.cut(' ').0) { text.add(slot.given) }
+      if begins_with_author(names, slot.names) { text.add(slot.given) }
       text.add("{names}{slot.gap}{year}")
     } else {
       text.add(if slot.is_further and names == last_names { year } else { entry.label })
@@ -54,6 +54,11 @@ pub fn expect_revised(sent: Sent, revised: Revised, entries: [Entry]) {
   }
 
   expect revised.text == text + sent.written.ending
+}
+
+// Whether a label begins with the family name that was `written` first, and so has no given name.
+fn begins_with_author(names: Str, written: Str) -> Bool {
+  house().key(names.cut(' ').0) == house().key(written.cut(' ').0)
 }
 
 // Someone who has only the printed bibliography has to find each label's own entry, and no other.
@@ -163,6 +168,85 @@ test "in a drawn book, each citation leads to the work that was meant, and all e
   plans: Plans,
 ) {
   expect_book(plans)
+}
+
+// The editor may give any name to anyone, rightly or not.
+table Printed | name: Str {
+  mahfouz     | "Mahfouz, Naguib"
+  taha        | "Husayn, Taha"
+  ahmad       | "Husayn, Ahmad"
+  tawfiq      | "Husayn, Tawfiq"
+  jabarti     | "al-Jabarti"
+}
+
+// `listed` has each spelling that a chapter may give it.
+table Alias | listed: Str                   | own: Printed? {
+  naguib    | "Mahfouz, Naguib"             | :mahfouz
+  n         | "Maḥfūẓ, N."                  | none
+  taha      | "Husayn, Taha; Hussein, Ṭāhā" | :taha
+  ahmad     | "Husayn, Ahmad"               | :ahmad
+  a         | "Hussein, A."                 | none
+  jabarti   | "al-Jabarti; al-Gabarti"      | :jabarti
+}
+
+type Place = Int where 0 <= it <= 2
+type Said = List<(Alias, Place?, Printed)> where it.size <= 6
+
+// Who has each name, for a chapter or for none.
+type Owners = Map<(Alias, Place?), Printed>
+
+fn owners_in(said: Said) -> Owners {
+  var owners = Map.of(said, ((alias, place, person)) => ((alias, place), person))
+  for alias in Alias.all { owners[(alias, none)] = alias.own else continue }
+
+  owners
+}
+
+fn lines_of(owners: Owners) -> List<Text> {
+  Printed.all.map(person => {
+    var names: List<Text> = [person.name]
+    for (alias, place), owner in owners {
+      chapter = if place is some(at) { " @{at + 1}" } else { "" }
+      if owner == person { names.push("{alias.listed.cut(';').0}{chapter}") }
+    }
+
+    "{person.name} = {names.join(";")}"
+  })
+}
+
+// The same volume with no list, if its authors had listed each name as she has it printed.
+fn retyped(take draft: Draft, owners: Owners) -> Draft {
+  for number, edit chapter in draft.chapters {
+    for edit listed in chapter.references {
+      listed.reference.authors = listed.reference.authors.map(author => {
+        alias = Alias.all.first_where(each => people(each.listed).has(author)) else panic("a name")
+        owner = owners.get((alias, Place.of(number - 1))) else owners.get((alias, none))
+        if owner is some(person) { people(person.name)[0] } else { author }
+      })
+    }
+  }
+
+  draft
+}
+
+test "whatever a list says, just those names change, and each citation leads to the work meant" (
+  plans: Plans,
+  said: Said,
+) {
+  (ruled, sent) = ruled_draft(plans.map(plan => plan.write()))
+  var unlisted = ruled
+  unlisted.chapters = Map.of_pairs(unlisted.chapters.map((at, chapter) => (at + 1, chapter)))
+  var draft = with_list(unlisted, lines_of(owners_in(said)))
+  while draft.review().queries.first() is some(query) {
+    give_answer(edit draft, query, sent[query.chapter - 1].answer(query))
+  }
+
+  merged = merge(draft)
+  expect merged.bibliography == retyped(unlisted, owners_in(said)).bibliography().entries
+  expect_labels_lead_to_entries(merged.bibliography)
+  for number, revised in merged.chapters {
+    expect_revised(sent[number - 1], revised, merged.bibliography)
+  }
 }
 
 test "a work that its author forgot to list isn't taken for another" (

@@ -5,7 +5,7 @@ import server/scenarios { Reply, TestClient, kill, start }
 import ./books { Sent, expect_labels_lead_to_entries, expect_revised }
 import ./review { Review, ShownCitation }
 import ./rewrite { Revised }
-import ./samples { sheet_json }
+import ./samples { roster_of, sheet_json }
 import ./scenes { add_volume, sign_up, with_server }
 import ./state { Committed }
 import ./writer { Plan, Team, Works }
@@ -19,6 +19,8 @@ table Sheet | body: Text {
   mistaken  | `{"equivalents": [{"spellings": ["Husayn", "Hussein", "Mahfouz", "Mahfuz"]}]}`
 }
 
+const people: [Str] = ["Mahfouz, Naguib = Mahfuz, N.", "Husayn, Ahmad = Hussein, A. @2"]
+
 type Step =
   | send(Number, Plan)
   | imitate(Number, Number)  // The second chapter cites what the first does, in other spellings.
@@ -28,6 +30,7 @@ type Step =
   | split_team(Team)
   | answer
   | restyle(Sheet)
+  | list_people(Bool)  // or else an empty list
   | review
   | commit  // the last review, however old it is
   | finish  // Rule on and answer all that's open, review, and commit.
@@ -68,6 +71,10 @@ fn Model.apply(edit self, step: Step) {
     :restyle(sheet) => {
       expect @press.put("/style", sheet.body).status() == 204
       @is_stale = true
+    }
+    :list_people(has_any) => {
+      list = roster_of(people.first_items(if has_any { people.size } else { 0 }))
+      _ = @took(@press.put("{@volume}/people", json.encode(list)))
     }
     :review => @read_review()
     :commit => @commit()

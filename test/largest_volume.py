@@ -1,7 +1,8 @@
 #!/usr/bin/env python3
 """Takes the largest volume that the quotas allow through the built server, from upload to commit.
 
-It has twenty chapters, 10,000 references and nearly 12 MB, and the press lists 2,000 names.
+It has twenty chapters, 10,000 references and nearly 12 MB, and the press lists 2,000 names. The
+volume's list of people has 2,000 people and 10,000 names.
 """
 import json
 import os
@@ -57,6 +58,11 @@ def chapter(cited):
     return {"title": "A chapter", "text": "\n".join(lines), "references": references}
 
 
+def person(name):
+    others = [{"family": name, "given": "Ali"}] + [{"family": name, "given": "A.", "chapter": n} for n in (1, 2, 3)]
+    return {"print": {"family": name, "given": "Ali Ahmad"}, "names": others}
+
+
 server = start()
 try:
     token = call("POST", "/join", {"name": "press", "password": "a long password"})["token"]
@@ -69,6 +75,11 @@ try:
 
     review = call("GET", f"{volume}/review")
     assert review["queries"] == [] and review["uncited"] == []
+    assert review["similar_names"] and review["name_clashes"] == []
+    people = [person(name) for name in names]
+    call("PUT", f"{volume}/people", {"people": people})
+    review = call("GET", f"{volume}/review")
+    assert review["queries"] == [] and review["similar_names"] == []
     same = [[each["id"] for each in proposal["references"]] for proposal in review["proposals"]]
     call("POST", f"{volume}/rulings", {"works": same})
     first = call("GET", f"{volume}/chapters/1/citations")["citations"]
@@ -81,6 +92,8 @@ try:
     server = start()
     entries = call("GET", f"{volume}/merge")["bibliography"]
     by_label = {entry["label"]: entry["text"] for entry in entries}
+    assert call("GET", f"{volume}/people") == {"people": people}
+    assert all(", Ali Ahmad. " in entry["text"] for entry in entries)
     assert len(entries) == len(by_label) == len({work["title"] for each in cited.values() for work in each})
     for number, chosen in cited.items():
         lines = call("GET", f"{volume}/merge/chapters/{number}")["text"].split("\n")
