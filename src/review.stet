@@ -13,6 +13,9 @@ import ./style { Style }
 import ./volume { Chapter }
 import ./words { between }
 
+// What a request may need for a draft. The quotas allow some 350,000 different names.
+pub const memory = 640 << 20
+
 // All that a volume's merge depends on. `revision` rises whenever any of it changes.
 pub data Draft {
   revision: Int,
@@ -84,6 +87,8 @@ pub fn Draft.review(self) -> Review {
   claim result.is_ready == @is_settled()
   claim result.revision == @revision and result.bibliography == @bibliography().entries
 
+  // This comes first, so that its memory is free again for the rest.
+  similar = similar_names.find(@listed(), @cover(), @style)
   bibliography = @bibliography()
   (located, shown) = (@located(), @citations(bibliography))
   cited = Set.of(shown.filter_map(citation => citation.reference))
@@ -103,7 +108,7 @@ pub fn Draft.review(self) -> Review {
     name_clashes,
     proposals,
     kept_apart: findings.kept_apart.map(ids => @compare(ids, located, printed)),
-    similar_names: similar_names.find(@listed(), @cover(), @style),
+    similar_names: similar,
     queries,
     uncited: located.keys().filter(id => not cited.has(id)),
     bibliography: bibliography.entries,

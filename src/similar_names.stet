@@ -20,23 +20,33 @@ pub fn find(references: [Listed], cover: Cover, style: Style) -> List<Group> {
   }
 
   names = uses.keys()
-  var sets = linked(names, style), connected = Map<Size, List<(Person, List<Int>)>>()
-  for at, use in uses.entry_list() {
-    connected.get_or_insert(sets.find(at), []).push((use.key, use.value))
+  var sets = linked(names, style), connected = Map<Size, List<Size>>()
+  for at in 0..names.size { connected.get_or_insert(sets.find(at), []).push(at) }
+
+  connected.filter_map((_, positions) => {
+    if positions.size == 1 { return none }
+    group_of(positions.map(at => names[at]), uses, cover, style)
+  })
+}
+
+// It's none if `names` are all one name by the style, or all of their uses are covered.
+fn group_of(names: [Person], uses: Map<Person, List<Int>>, cover: Cover, style: Style) -> Group? {
+  var shown = Map<(Text, Text), ListedName>(), is_covered = true
+  for name in names {
+    ids = uses.get(name) else panic("each name has a use")
+    if ids.any(id => cover.person(id, name) is none) { is_covered = false }
+
+    first = ListedName { family: name.family, given: name.given, references: [] }
+    shown.get_or_insert(name.identity(style), first).references.extend(ids)
   }
 
-  connected.filter_map((_, spellings) => {
-    is_covered = spellings.all(((name, ids)) => ids.all(id => cover.person(id, name) is not none))
-    if spellings.size == 1 or is_covered { return none }
-
-    shown = spellings.group_by(((name, _)) => name.identity(style)).map((_, same) => ListedName {
-      family: same[0].0.family,
-      given: same[0].0.given,
-      references: Set.of(same.flat_map(((_, ids)) => ids)).keys().sorted(),
-    })
-
-    if shown.size > 1 { some(Group { names: shown }) } else { none }
-  })
+  if shown.size == 1 or is_covered { return none }
+  Group {
+    names: shown.map((_, name) => ListedName {
+      ..name,
+      references: Set.of(name.references).keys().sorted(),
+    }),
+  }
 }
 
 // The name at this position, as it's listed or else as a whole name may be split.
@@ -46,15 +56,8 @@ data Reading { at: Size, split: read Split, is_listed: Bool }
 fn linked(names: [Person], style: Style) -> UnionFind {
   authors = persons.authors_among(names, style)
   var sets = UnionFind(), by_family = Map<Text, List<Reading>>()
-  var first_with = Map<(Text, Text), Size>()
   for at, author in authors {
-    name = names[at].filed(style)
-    given_sounds = sounds(name.given, style)
-    for family in sounds(name.family, style) {
-      for given in given_sounds {
-        _ = sets.union(at, first_with.get_or_insert((family, given), at))
-      }
-
+    for family in sounds(names[at].filed(style).family, style) {
       by_family.get_or_insert(family, [])
         .push(Reading { at, split: author.listed, is_listed: true })
     }
@@ -66,7 +69,15 @@ fn linked(names: [Person], style: Style) -> UnionFind {
   }
 
   for _, readings in by_family {
-    if readings.size > 1 { link_fitting(readings, edit sets) }
+    if readings.size == 1 { continue }
+
+    link_fitting(readings, edit sets)
+    var first_with = Map<Text, Size>()
+    for reading in readings.filter(each => each.is_listed) {
+      for given in sounds(names[reading.at].filed(style).given, style) {
+        _ = sets.union(reading.at, first_with.get_or_insert(given, reading.at))
+      }
+    }
   }
 
   sets

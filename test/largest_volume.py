@@ -103,6 +103,14 @@ try:
             assert before == prose and pages == f"{1000 + at // 4}–{at % 4}"
             assert by_label[label].startswith("el-") and chosen[at // 4]["title"] in by_label[label]
     call("DELETE", volume)
+
+    # Suggestions take the most memory in a volume that's nothing but different names.
+    volume = "/volumes/" + call("POST", "/volumes", {"title": "A crowded book"})["id"]
+    for number in range(1, 21):
+        teams = [[{"family": word()[:8], "given": word()[:4]} for _ in range(25)] for _ in range(500)]
+        references = [{"authors": team, "year": "1990", "title": word()} for team in teams]
+        call("PUT", f"{volume}/chapters/{number}", {"title": "A chapter", "text": "", "references": references})
+    assert len(call("GET", f"{volume}/review")["bibliography"]) == 10_000
 finally:
     server.kill()
     server.wait()

@@ -6,12 +6,13 @@ import server/private_rows { Private }
 import server/verbs { Verbs }
 import /src/access { Viewer }
 import /src/merge { Merge, Unfinished }
+import /src/review
 import /src/rewrite { Revised }
 import /src/state { Committed, State, database }
 import /src/volume { ChapterNumber }
 
 pub fn add_routes(edit router: http.Router<Text>) {
-  router.with(http.Options { cpu: 2s }, group => {
+  router.with(http.Options { cpu: 2s, memory: review.memory }, group => {
     group.write("POST /volumes/:id/merge", commit)
     group.read("GET /volumes/:id/merge", show)
     group.read("GET /volumes/:id/merge/chapters/:number", show_chapter)

@@ -12,7 +12,7 @@ import /src/state { database }
 import /src/volume { ChapterNumber }
 
 pub fn add_routes(edit router: http.Router<Text>) {
-  router.with(http.Options { max_body: 500_000, cpu: 2s }, group => {
+  router.with(http.Options { max_body: 500_000, cpu: 2s, memory: review.memory }, group => {
     group.read("GET /volumes/:id/chapters/:number/citations", list)
     group.write("POST /volumes/:id/chapters/:number/answers", answer)
   })

@@ -10,7 +10,7 @@ import /src/rulings { Refusal, Ruling }
 import /src/state { database }
 
 pub fn add_routes(edit router: http.Router<Text>) {
-  router.with(http.Options { max_body: 500_000, cpu: 2s }, group => {
+  router.with(http.Options { max_body: 500_000, cpu: 2s, memory: review.memory }, group => {
     group.read("GET /volumes/:id/review", show)
     group.write("POST /volumes/:id/rulings", rule_on_duplicates)
   })
