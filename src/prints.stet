@@ -7,6 +7,38 @@ import ./style { Style }
 import ./work { Spelled, Work }
 
 pub fn with_people(works: [Work], references: [Listed], cover: Cover, style: Style) -> List<Work> {
+  claim result.size == works.size
+  claim if spelled(works, references, cover, style) returns printed {
+    every at, work in result {
+      (work.id, work.reference, work.cited_as)
+          == (works[at].id, works[at].reference, works[at].cited_as)
+        and is_renamed(
+          work.authors,
+          works[at].authors,
+          work.reference.authors,
+          work.id,
+          cover,
+          printed,
+        )
+        and is_renamed(
+          work.editors,
+          works[at].editors,
+          work.reference.editors,
+          work.id,
+          cover,
+          printed,
+        )
+        and is_renamed(
+          work.translators,
+          works[at].translators,
+          work.reference.translators,
+          work.id,
+          cover,
+          printed,
+        )
+    }
+  }
+
   printed = spelled(works, references, cover, style)
   works.map(work => Work {
     ..work,
@@ -17,6 +49,25 @@ pub fn with_people(works: [Work], references: [Listed], cover: Cover, style: Sty
   })
 }
 
+// Each person is `printed` one way, and every other name is as it `was`.
+spec fn is_renamed(
+  names: [Spelled],
+  was: [Spelled],
+  listed: [Person],
+  id: Int,
+  cover: Cover,
+  printed: [Spelled],
+) -> Bool {
+  names.size == was.size and every at, name in names {
+    listed.get(at) is some(own)
+      and if cover.person(id, own) is some(person) {
+        printed.get(person) == name
+      } else {
+        name == was[at]
+      }
+  }
+}
+
 // `names` are how the `listed` ones of reference `id` would be printed with no list.
 fn renamed(
   names: [Spelled],
@@ -25,6 +76,8 @@ fn renamed(
   cover: Cover,
   printed: [Spelled],
 ) -> List<Spelled> {
+  claim is_renamed(result, names, listed, id, cover, printed)
+
   List.filled_by(names.size, at => {
     if cover.person(id, listed[at]) is some(person) { printed[person] } else { names[at] }
   })

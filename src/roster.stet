@@ -26,17 +26,56 @@ fn Alias.name(self) -> Person { Person { family: @family, given: @given else "" 
 // A name's identity, and the chapter that it's limited to.
 type Scope = ((Text, Text), Int?)
 
+fn Alias.scope(self, style: Style) -> Scope { (@name().identity(style), @chapter) }
+
+// The person at this position has the name for just that chapter, or without one.
+spec fn Roster.gives(self, person: Int, scope: Scope, style: Style) -> Bool {
+  0 <= person < @people.size
+    and any alias in @people[person].aliases() { alias.scope(style) == scope }
+}
+
 // A name as it's first given in the list, and the positions of the `people` who have it.
 pub data Holding { family: Text, given: Text, chapter: Int?, people: List<Int> }
 pub Holding is Json
 
+spec fn holds(holdings: Map<Scope, Holding>, scope: Scope, person: Int) -> Bool {
+  holdings.get(scope) is some(holding) and holding.people.has(person)
+}
+
 fn Roster.holdings(self, style: Style) -> Map<Scope, Holding> {
+  claim every scope: Scope {
+    every person: Int { holds(result, scope, person) == @gives(person, scope, style) }
+  }
+
+  claim every _, holding in result {
+    holding.people.size > 0
+      and every i in 1..holding.people.size { holding.people[i] != holding.people[0] }
+  }
+
   var holdings = Map<Scope, Holding>()
   for at, member in @people {
-    for alias in member.aliases() {
+    invariant every scope: Scope {
+      every person: Int {
+        holds(holdings, scope, person) == (person < at and @gives(person, scope, style))
+      }
+    }
+
+    aliases = member.aliases()
+    for done, alias in aliases {
+      invariant every scope: Scope {
+        every person: Int {
+          holds(holdings, scope, person)
+            == if person == at {
+              any earlier in aliases[..done] { earlier.scope(style) == scope }
+            } else {
+              person < at and @gives(person, scope, style)
+            }
+        }
+      }
+
       name = alias.name()
       first = Holding { family: name.family, given: name.given, chapter: alias.chapter, people: [] }
-      holdings.get_or_insert((name.identity(style), first.chapter), first).people.push_unique(at)
+      holdings.get_or_insert(alias.scope(style), first).people.push_unique(at)
     }
   }
 
@@ -45,6 +84,14 @@ fn Roster.holdings(self, style: Style) -> Map<Scope, Holding> {
 
 // Returns each name that several people have for one chapter, or without any.
 pub fn Roster.clashes(self, style: Style) -> List<Holding> {
+  claim result.is_empty() == every scope: Scope {
+    every a: Int {
+      every b: Int {
+        if @gives(a, scope, style) and @gives(b, scope, style) { a == b }
+      }
+    }
+  }
+
   @holdings(style).values().filter(holding => holding.people.size > 1)
 }
 
@@ -53,6 +100,48 @@ fn holder(holdings: Map<Scope, Holding>, identity: (Text, Text), chapter: Int) -
   scope: Scope = (identity, if holdings.has((identity, chapter)) { chapter } else { none })
   holding = try holdings.get(scope)
   if holding.people is [only] { only } else { none }
+}
+
+// He alone has the name for this chapter. Or else nobody does, and he alone has it without one.
+spec fn Roster.covers(
+  self,
+  person: Int,
+  identity: (Text, Text),
+  chapter: Int,
+  style: Style,
+) -> Bool {
+  @gives_only(person, (identity, chapter), style)
+    or (@gives_only(person, (identity, none), style)
+      and every other: Int { not @gives(other, (identity, chapter), style) })
+}
+
+spec fn Roster.gives_only(self, person: Int, scope: Scope, style: Style) -> Bool {
+  @gives(person, scope, style)
+    and every other: Int { other == person or not @gives(other, scope, style) }
+}
+
+pub proof fn holder_is_whom_she_named(
+  roster: Roster,
+  identity: (Text, Text),
+  chapter: Int,
+  person: Int,
+  style: Style,
+) {
+  claim if roster.holdings(style) returns holdings {
+    (holder(holdings, identity, chapter) == person)
+      == roster.covers(person, identity, chapter, style)
+  }
+
+  holdings = roster.holdings(style)
+  scope: Scope = (identity, if holdings.has((identity, chapter)) { chapter } else { none })
+  if holdings.get(scope) is some(holding) {
+    prove holds(holdings, scope, holding.people[0])
+    prove roster.gives(holding.people[0], scope, style)
+    if holding.people.size > 1 {
+      prove holds(holdings, scope, holding.people[1])
+      prove roster.gives(holding.people[1], scope, style)
+    }
+  }
 }
 
 // Who the names in a volume's references are. A person is a position in the list.
@@ -64,19 +153,79 @@ pub type Cover {
 pub fn Cover.new() -> Cover { Cover {} }
 
 pub fn Roster.cover(self, chapters: Map<Int, Chapter>, style: Style) -> Cover {
+  // A name is a person's only where she said so.
+  claim every use, person in result.people {
+    any number, chapter in chapters {
+      @covers(person, use.1.identity(style), number, style)
+        and any listed in chapter.references { listed.id == use.0 }
+    }
+  }
+
+  // None that has a holder is passed over.
+  claim if not @people.is_empty() and @holdings(style) returns holdings {
+    every number, chapter in chapters {
+      every listed in chapter.references {
+        is_looked_up(listed, result.people, holdings, number, style)
+      }
+    }
+  }
+
+  claim result.prints == @people.map(member => member.print.alias().name())
+
   if @people.is_empty() { return Cover() }
 
   holdings = @holdings(style)
   var people = Map<(Int, Person), Int>()
   for number, chapter in chapters {
-    for listed in chapter.references {
-      for name in listed.reference.names() {
-        people[(listed.id, name)] = holder(holdings, name.identity(style), number) else continue
+    invariant every done, was in chapters {
+      _rest.has(done)
+        or every listed in was.references { is_looked_up(listed, people, holdings, done, style) }
+    }
+
+    spec before = people
+    for at, listed in chapter.references {
+      invariant every use, _ in before { people.has(use) }
+      invariant every earlier in chapter.references[..at] {
+        is_looked_up(earlier, people, holdings, number, style)
       }
+
+      add_people(edit people, listed, holdings, number, style)
     }
   }
 
   Cover { prints: @people.map(member => member.print.alias().name()), people }
+}
+
+fn add_people(
+  edit people: Map<(Int, Person), Int>,
+  listed: Listed,
+  holdings: Map<Scope, Holding>,
+  chapter: Int,
+  style: Style,
+) {
+  claim every use, _ in old people { people.has(use) }
+  claim every use, person in people {
+    (old people).get(use) == person
+      or (use.0 == listed.id and holder(holdings, use.1.identity(style), chapter) == person)
+  }
+
+  claim is_looked_up(listed, people, holdings, chapter, style)
+
+  for name in listed.reference.names() {
+    people[(listed.id, name)] = holder(holdings, name.identity(style), chapter) else continue
+  }
+}
+
+spec fn is_looked_up(
+  listed: Listed,
+  people: Map<(Int, Person), Int>,
+  holdings: Map<Scope, Holding>,
+  chapter: Int,
+  style: Style,
+) -> Bool {
+  every name in listed.reference.names() {
+    holder(holdings, name.identity(style), chapter) is none or people.has((listed.id, name))
+  }
 }
 
 pub fn Cover.person(self, id: Int, name: Person) -> Int? { @people.get((id, name)) }
