@@ -31,8 +31,9 @@
   the rest fits his given name or initials, or he has none. Their references are compared as one
   author's are. Each name is still sorted, labelled and printed as it's listed, unless the list of
   people covers it.
-- If one chapter lists both forms, "Taha Husayn (1926)" is `ambiguous` where each has a work of that
-  year, and so is a further year. A letter that only one of them has settles it.
+- If one chapter lists both forms as first authors, "Taha Husayn (1926)" is `ambiguous` where each has a
+  work of that year, and so is a further year. "Husayn, T." and a bare "Husayn" count too. A letter that
+  only one of them has settles it.
 - A name that the list of people doesn't cover is printed just as it would be with no list.
 - A person's `print` takes a prefix from a word of a covered name that's the same by the style, or differs
   only as "Najib" and "Naguib" do. So "el-Tahtaoui" gives one to "Tahtawi", and "al-Said" none to
@@ -127,5 +128,6 @@
   about one after "and" if a page comes before that, even a page that she has dismissed.
 - A change to the style affects every open volume, and no committed one.
 - Text that's nothing but citations, or thousands of works or translators with one family name in one
-  year, can be within the quotas and still pass a request's memory or time limit. That request fails and
-  saves nothing.
+  year, can be within the quotas and still pass a request's memory or time limit. So can the review of
+  tens of thousands of different names with one family name and one first given name. That request fails
+  and saves nothing.

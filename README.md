@@ -53,7 +53,8 @@ Mahfouz (1957b: 40; 1957a) wrote after Suez (1956).
 | `GET`, `PUT /style` | The press's `equivalents` and `ignored_prefixes` |
 | `GET`, `POST /volumes`; `GET`, `DELETE /volumes/:id` | Its volumes |
 | `GET`, `PUT`, `DELETE /volumes/:id/chapters/:number` | A chapter's `title`, `author`, plain `text` and `references` |
-| `GET /volumes/:id/review` | The `revision`, whether it `is_ready`, `proposals`, editions that are `kept_apart`, `queries` about citations, `uncited` references, and the `bibliography` so far |
+| `GET`, `PUT /volumes/:id/people` | The volume's list of `people`, which says which names are one person |
+| `GET /volumes/:id/review` | The `revision`, whether it `is_ready`, `name_clashes`, `proposals`, editions that are `kept_apart`, `similar_names`, `queries` about citations, `uncited` references, and the `bibliography` so far |
 | `POST /volumes/:id/rulings` | Rules on duplicates |
 | `GET /volumes/:id/chapters/:number/citations` | Every citation that was found, and what it's taken to cite |
 | `POST /volumes/:id/chapters/:number/answers` | Answers queries |
@@ -75,12 +76,46 @@ has the chapter's own letter, and is like `1956`, `1956a`, `1956-57`, `1377/1958
 `forthcoming`. It may also have `edition`, `translators`, `editors`, `language`, `volume`,
 `container`, `pages`, `place`, `publisher` and `note`.
 
+**The list of people** starts empty, and is returned as it was sent:
+
+```json
+{"people": [{"print": {"family": "Mahfouz", "given": "Naguib"}, "names": [
+  {"family": "Mahfuz", "given": "N."}, {"family": "Mahfuz", "given": "Najib", "chapter": 3}]}]}
+```
+
+`given`, `chapter` and `names` are optional, and `print` is one of that person's names. A name covers each
+author, editor and translator whose family and given names are both the same by the style, so "N." doesn't
+cover "Naguib". One with a `chapter` covers only that chapter's references, and outranks the same name
+without one.
+
+A covered name is printed, sorted, labelled, lettered and compared as its person's `print`. That gets the
+house spelling, and any prefix that the person's references have on a spelling of it. So the list can raise
+a proposal, but it merges nothing. Citations are still found by the names in their chapter's own list, and
+stored chapters don't change.
+
+A list that gives two people one name, for one chapter or both without, is refused with `name_clash`. If a
+later style causes that, the name is nobody's, and a commit gets the same error until it's mended. Each of
+the review's `name_clashes` has the name's `family`, `given` and any `chapter`, and the positions of its
+`people` in the list, from 0.
+
+**Similar names** are groups of listed names that may be one person. Each group has `names`, each with
+`family`, `given` and the ids of its `references`. Two names are linked if either:
+- their family names are the same by the style, or differ only as "Najib" and "Naguib" do, and their given
+  names differ only so, or fit, as "N." fits "Naguib" and no given name fits any. Such spellings differ in
+  vowels (with w and y), in doubled letters, or in q for k or j for g;
+- one is listed whole, as "Taha Husayn", and ends in the other's family name, and the rest fits the other's
+  given name.
+
+Those links are the limit: any other spelling, such as "Mahfoudh" for "Mahfouz", or a pen name, isn't
+suggested, though you can still list it. A group is all the names that links connect. It goes once every
+use of its names is covered, by one person or several, and it never holds up a commit.
+
 **A ruling** sorts reference ids into works. `{"works": [[1, 4], [7]]}` says that 1 and 4 are one
 work, printed as 1, and that 7 is another. It settles each proposal whose references it all names,
 and may name others too. Merging different editions or translations takes `"across_editions": true`.
-If a work was merged without that, and its editions differ by the present style, it's an open proposal
-with all of its references. It stays merged, but the volume isn't ready until you rule on it again or
-the style makes them one edition again.
+If a work was merged without that, and its editions differ by the present style and list of people, it's an
+open proposal with all of its references. It stays merged, but the volume isn't ready until you rule on it
+again or they're one edition again.
 
 **A query** is a possible citation with a `doubt`: `not_listed`, `ambiguous`, `more_names`,
 `no_names`, `year_or_page` or `may_be_prose`. Answer it by its `version` and `at`, as in
@@ -91,7 +126,8 @@ one of its `candidates`. If none is right, correct the chapter or the style.
 year, and stays as written. Inside brackets, a sole author's family name, a comma, and a given name or
 initials that fit the listed one, as in "(Said, E. 1978)", are that author's names, and all of that
 gives way to the label's. The given name tells namesakes apart. If it could also be the family name of
-another author in the chapter's list, the query is `ambiguous`.
+another author in the chapter's list, the query is `ambiguous`. So is "Taha Husayn (1926)", if the list has
+a work of that year under both "Husayn, Taha" and the whole name "Taha Husayn".
 
 A year by itself gets its names when it's rewritten, before any original date, as in "(Mahfouz [1950]
 1957)". But if a candidate's first family name already stands earlier in the same brackets, since the
@@ -122,8 +158,8 @@ eds., Dr., Mr., Mrs., Ms. and Prof. That list is the limit: any other abbreviati
 sentence. Elsewhere, even after an opening bracket or quotation mark, the entry's spelling is used.
 
 **Quotas.** A chapter has up to 1 MB of text and 2,000 references. A volume has up to 200 chapters,
-10,000 references and 12 MB, and one that large takes about two seconds to review or commit. A press
-has up to 500 volumes and 250 MB of chapters.
+10,000 references and 12 MB, and one that large takes about two seconds to review or commit. Its list
+has up to 2,000 people and 10,000 names. A press has up to 500 volumes and 250 MB of chapters.
 
 ## What's proved, and what's tested
 
@@ -134,10 +170,16 @@ Proved of the bibliography:
   the route for rulings can merge them. That no two references get one id is only tested.
 - A ruling changes only the references that it names, and merges different editions only with
   `across_editions`. Merges never chain.
-- No book is committed with different editions or translations in one entry, by the style at the commit,
-  unless her ruling on them had `across_editions`. Telling editions apart is only tested.
+- No book is committed with different editions or translations in one entry, by the style and the list of
+  people at the commit, unless her ruling on them had `across_editions`. Telling editions apart, and
+  giving that step the printed names, are only tested.
 - An entry is printed from the reference that the editor kept, and its label is made from the same
   work's family names and year. Respelling, printing and sorting are only tested.
+- A name is covered exactly if one person alone has it for that chapter, or else nobody does and one alone
+  has it without a chapter. This trusts that no two references have one id. Which names are the same by
+  the style is only tested.
+- All the names that one person covers get one spelling in the entries, and every other name gets the
+  one that it has with no list. That the spelling is the `print`, with the right prefixes, is only tested.
 - No two entries have the same label. The step that adds letters gives them to just the labels that
   clash. Deciding which names clash or may be one person's, adding given names and the letters'
   order are only tested.
@@ -157,13 +199,14 @@ and so is that what's found as names or a year is never a page or prose:
   reference that was cited.
 
 Proved of a commit:
-- A merge succeeds exactly if the review says `is_ready`, which is when every proposal has a ruling, every
-  merge still holds and no query is open. Its bibliography is the review's. Finding the duplicates to
-  propose is only tested.
-- No route edits or reopens a volume, or changes the style, without raising the revision, and none
-  saves a merge at any revision but the current one. A commit saves the bibliography and chapters that
-  were merged at the revision which the editor approved. This trusts that a volume's id is never used
-  again. Reading a volume's chapters from the store, and serving the saved book, are only tested.
+- A merge succeeds exactly if the review says `is_ready`, which is when no two people share a name,
+  every proposal has a ruling, every merge still holds and no query is open. Its bibliography is the
+  review's. Finding the duplicates to propose is only tested.
+- No route edits or reopens a volume, or changes its list of people or the style, without raising the
+  revision, and none saves a merge at any revision but the current one. A commit saves the bibliography
+  and chapters that were merged at the revision which the editor approved. This trusts that a volume's id
+  is never used again. Reading a volume's chapters and list from the store, and serving the saved book,
+  are only tested.
 - No route changes another press's rows, or a volume that stays committed, and a row's contents are
   opened only for the press that owns it. This trusts sign-in and the store.
 
@@ -171,12 +214,13 @@ Checked at run time: the quotas.
 
 Only tested, besides those jobs: that no prefix is dropped or doubled, that no author is named twice in
 a citation, that authors who may be one person never share a year and letter, which references a merge's
-new proposal shows, that rulings and answers outlast reopening, and that a commit survives crashes and
-races. These tests check that a citation leads to the work that its author meant:
+new proposal shows, the groups of similar names, that a clashing list is refused, that rulings, answers
+and the list outlast reopening, and that a commit survives crashes and races. These tests check that a
+citation leads to the work that its author meant:
 - src/books.tests draws books with coauthors, namesakes, further years, pages that look like years,
-  queries and works that aren't listed.
+  queries and works that aren't listed, and lists of people that give any name to anyone.
 - src/editing.tests follows such a book on the server, through resending, ruling, answering, changing
-  the style, committing and reopening, and reads what comes out.
+  the style or the list, committing and reopening, and reads what comes out.
 - src/whose_work.tests and src/stale_letters.tests draw unusual ways to write names, years and letters.
   Each has to be read rightly or queried. src/unusual_forms.tests tries the forms that are always queried.
 - src/merge.tests draws longer and plainer books, and test/largest_volume.py has the largest.
@@ -189,8 +233,8 @@ them. The rest is pure:
 | Job | Modules |
 |-|-|
 | Names and dates | words, style, persons, dates |
-| What's stored | reference, volume, rulings, answers |
-| Duplicates | editions, duplicates |
-| The bibliography | work, labels, printing, bibliography |
+| What's stored | reference, volume, rulings, answers, roster |
+| Duplicates | editions, duplicates, similar_names |
+| The bibliography | work, prints, lent_prefixes, labels, printing, bibliography |
 | Citations | prose, mentions, citations, unusual, given_names, prefixes, sentences, changes, rewrite, splice |
 | A whole volume | review, merge |
