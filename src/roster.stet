@@ -92,7 +92,19 @@ pub fn Roster.clashes(self, style: Style) -> List<Holding> {
     }
   }
 
-  @holdings(style).values().filter(holding => holding.people.size > 1)
+  holdings = @holdings(style)
+
+  // The first two people who hold a name are the two that a clash needs.
+  prove every scope, holding in holdings {
+    if holding.people.size > 1 {
+      @gives(holding.people[0], scope, style) and @gives(holding.people[1], scope, style)
+    }
+  } by {
+    prove holds(holdings, scope, holding.people[0])
+    prove if holding.people.size > 1 { holds(holdings, scope, holding.people[1]) }
+  }
+
+  holdings.values().filter(holding => holding.people.size > 1)
 }
 
 // Whose a name is in this chapter. One that clashes there is nobody's.
