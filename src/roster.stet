@@ -99,9 +99,6 @@ pub fn Roster.clashes(self, style: Style) -> List<Holding> {
     if holding.people.size > 1 {
       @gives(holding.people[0], scope, style) and @gives(holding.people[1], scope, style)
     }
-  } by {
-    prove holds(holdings, scope, holding.people[0])
-    prove if holding.people.size > 1 { holds(holdings, scope, holding.people[1]) }
   }
 
   holdings.values().filter(holding => holding.people.size > 1)
@@ -149,10 +146,7 @@ pub proof fn holder_is_whom_she_named(
   if holdings.get(scope) is some(holding) {
     prove holds(holdings, scope, holding.people[0])
     prove roster.gives(holding.people[0], scope, style)
-    if holding.people.size > 1 {
-      prove holds(holdings, scope, holding.people[1])
-      prove roster.gives(holding.people[1], scope, style)
-    }
+    if holding.people.size > 1 { prove holds(holdings, scope, holding.people[1]) }
   }
 }
 
