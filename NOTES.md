@@ -1,6 +1,14 @@
 # Notes
 
 ## Open questions
+- **Should a page move with its year?** With `order_years`, "(Mahfouz 1959; 1947, 12)" could become
+  "(Mahfouz 1947, 12; 1959)". But separators stay where they are, and so do pages (rule 3), so for now it's
+  left as it is.
+- **Are two namesakes' years one run?** "(Husayn 1929; 1930)" may cite Taha and then Ahmad, whose entry
+  comes first. The years follow one printing of the names, but different authors keep their order, so for
+  now it's left as it is.
+- **Should "&" join a run, as "and" does?** It isn't among the separators that were asked for, so for now
+  "Mahfouz (1959 & 1947)" stays.
 - **Should a whole name also cite the inverted one's other years?** With "Husayn, Taha" (1926) and the
   whole name "Taha Husayn" (1929) in one list, "Taha Husayn (1926)" doesn't fit a work of each. It's
   `not_listed`, as before, so she corrects the chapter.
@@ -23,6 +31,9 @@
 7. Nobody sees or changes another press's work.
 8. The list of people changes a name only where she said so, and each person in it is printed one way
    throughout the bibliography. It never merges anything.
+9. With `order_years` off, no year changes places.
+10. Putting a run of years in order never adds or loses a citation, and never gives one work's pages or
+    original date to another.
 
 ## Other rules
 - References are proposed as duplicates if they have one first author's family name, one edition and
@@ -126,6 +137,11 @@
 - A number after a citation's colon, "p." or dash is a page. After a comma, "or" or "esp." the editor
   is asked, unless it's under 1800 and the author has no listed work of that year. She's also asked
   about one after "and" if a page comes before that, even a page that she has dismissed.
+- With `order_years`, the years that follow one printing of the same names, with only commas, semicolons or
+  "and" between them, go in the order of their entries. That needn't be the order of the years: "Mahfouz,
+  N." has all his entries before "Mahfouz, Naguib", and "Said et al." goes by the coauthors.
+- A run needn't come right after its names, so the last two years of "(Mahfouz 1959, 12; 1956; 1947)" and
+  of "(Mahfouz 1959; see also 1956; 1947)" are runs. An "ed." after the names stays with them.
 - A change to the style affects every open volume, and no committed one.
 - Text that's nothing but citations, or thousands of works or translators with one family name in one
   year, can be within the quotas and still pass a request's memory or time limit. So can the review of
