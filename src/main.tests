@@ -75,6 +75,9 @@ fn add_ruled_volume(owner: TestClient, name: Str) -> Text {
 // send that route one here.
 fn set_up_customer(name: Str) -> Customer {
   (owner, spare) = (sign_up(name), log_in(name))
+  sheet = `{"equivalents":[{"spellings":["Friend of NAME"]}],"order_years":true}`
+  expect owner.put("/style", sheet.replace("NAME", name)).status() == 204
+
   _ = add_ruled_volume(owner, name)
   volume = add_ruled_volume(owner, name)
   approval = json.object().put("revision", owner.get("{volume}/review").int_at("revision")).finish()

@@ -1,5 +1,5 @@
-// The press's house style: which spellings are the same name, and which prefixes it ignores for
-// sorting.
+// The press's house style: which spellings are the same name, which prefixes it ignores for
+// sorting, and whether an author's years are put in order.
 import json { Json }
 import unicode
 import ./words { Token, between }
@@ -21,7 +21,12 @@ fn is_prefix(text: Str) -> Bool {
 pub data Equivalents { print: Name? = none, spellings: List<Name> }
 
 // The style as the press writes it.
-pub data Sheet { equivalents: List<Equivalents> = [], ignored_prefixes: List<Prefix> = [] }
+pub data Sheet {
+  equivalents: List<Equivalents> = [],
+  ignored_prefixes: List<Prefix> = [],
+  order_years: Bool = false,
+}
+
 pub Sheet is Json
 
 // The same, ready for looking names up.
@@ -31,6 +36,7 @@ pub type Style {
   group_of: Map<Text, Size> = Map(),       // by a spelling's folded letters
   group_of_bare: Map<Text, Size> = Map(),  // the same without its prefixes, if it has any
   longest_spelling: Size = 0,
+  pub readonly orders_years: Bool = false,
 }
 
 data Group { print: Text?, standard: List<Word> }
@@ -39,7 +45,7 @@ data Group { print: Text?, standard: List<Word> }
 pub data Overlap { first: Size, second: Size }
 
 pub fn Style.new(sheet: Sheet) -> Style {
-  var style = Style {}
+  var style = Style { orders_years: sheet.order_years }
   for prefix in sheet.ignored_prefixes {
     style.prefixes.add(words.fold(prefix) + if prefix.ends_with("-") { "-" } else { "" })
   }

@@ -1,4 +1,4 @@
-// The routes for a press's name equivalents and ignored prefixes.
+// The routes for a press's house style.
 import error
 import server/http { Request, Response, SignedIn }
 import server/private_rows { Private }
