@@ -2,7 +2,7 @@
 import unicode
 import ./words { Token }
 
-fn word_set(list: Str) -> Set<Text> { Set.of(list.words().map(word => copy word)) }
+pub fn word_set(list: Str) -> Set<Text> { Set.of(list.words().map(word => copy word)) }
 
 const months =
   word_set("january february march april may june july august september october november december")
