@@ -17,7 +17,8 @@ pub Entry is Json
 
 pub type Bibliography {
   pub readonly entries: List<Entry>,
-  labels: Map<Int, Label>,
+  labels: List<Label>,          // of each entry
+  places: Map<Int, Size>,       // the position of each reference's entry
   dates: Map<Text, Set<Date>>,  // by the key of their labels' names
 }
   // No two entries have the same label.
@@ -25,14 +26,11 @@ pub type Bibliography {
     every j in 0..i { @entries[i].label != @entries[j].label }
   }
   // The label that a reference is cited by is that of its own entry.
-  claim every entry in @entries {
-    every id in entry.references {
-      @labels.get(id) is some(label) and label.text() == entry.label
-    }
+  claim @labels.size == @entries.size
+  claim every at, entry in @entries {
+    @labels[at].text() == entry.label and every id in entry.references { @places.get(id) == at }
   }
-  claim every id, _ in @labels {
-    any entry in @entries { entry.references.has(id) }
-  }
+  claim every id, at in @places { at < @entries.size and @entries[at].references.has(id) }
 
 pub fn Bibliography.new(
   references: [Listed],
@@ -52,7 +50,8 @@ pub fn Bibliography.new(
       style,
     ) {
       printed.cited_as == entry.references
-        and result.labels.get(printed.id) is some(label)
+        and result.places.get(printed.id) is some(place)
+        and result.labels.get(place) is some(label)
         and label.is_for(printed)
         and label.date.year == printed.reference.date().year
         and entry.text == printing.entry(printed, label.date)
@@ -79,7 +78,12 @@ pub fn Bibliography.new(
     references: works[at].cited_as,
   })
 
-  Bibliography { entries, labels: by_reference(works, given), dates: by_names(given, style) }
+  Bibliography {
+    entries,
+    labels: given,
+    places: by_reference(works),
+    dates: by_names(given, style),
+  }
 }
 
 fn by_names(given: [Label], style: Style) -> Map<Text, Set<Date>> {
@@ -91,25 +95,22 @@ fn by_names(given: [Label], style: Style) -> Map<Text, Set<Date>> {
   found
 }
 
-fn by_reference(works: [Work], given: [Label]) -> Map<Int, Label> {
+fn by_reference(works: [Work]) -> Map<Int, Size> {
   proved require every i in 0..works.size {
     every j in 0..i {
       every id in works[i].cited_as { not works[j].cited_as.has(id) }
     }
   }
 
-  require given.size == works.size
   claim every at, each in works {
-    every id in each.cited_as { result.get(id) == given[at] }
+    every id in each.cited_as { result.get(id) == at }
   }
 
-  claim every id, _ in result {
-    any each in works { each.cited_as.has(id) }
-  }
+  claim every id, at in result { at < works.size and works[at].cited_as.has(id) }
 
-  var found = Map<Int, Label>()
+  var found = Map<Int, Size>()
   for at, each in works {
-    for id in each.cited_as { found[id] = given[at] }
+    for id in each.cited_as { found[id] = at }
   }
 
   found
@@ -139,7 +140,14 @@ pub fn Bibliography.label_for(self, reference_id: Int) -> Label {
     any entry in @entries { entry.references.has(reference_id) and entry.label == text }
   }
 
-  @labels.get(reference_id) else panic("each of the volume's references has an entry")
+  @labels[@place_of(reference_id)]
+}
+
+// The position of its entry.
+pub fn Bibliography.place_of(self, reference_id: Int) -> Size {
+  claim result < @entries.size and @entries[result].references.has(reference_id)
+
+  @places.get(reference_id) else panic("each of the volume's references has an entry")
 }
 
 // Whether a `name` before this label's would make another entry's label, with any date that they
