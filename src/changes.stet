@@ -141,6 +141,23 @@ pub spec fn is_right(
     }
 }
 
+// The same change, with the year of reference `id`, whose `label` has the same names. `year` is
+// where the author's own stands.
+pub fn Change.redated(self, id: Int, label: Label, text: Str, year: Span) -> Change {
+  printed = Label { ..@printed, date: label.date }
+  brings_names = @year.text == @printed.text()
+  Change {
+    reference: id,
+    printed,
+    names: @names,
+    year: Replacement {
+      start: year.start,
+      end: end_of_year(text, year, label),
+      text: if brings_names { printed.text() } else { label.date.text() },
+    },
+  }
+}
+
 // Returns the label's names, with the spaces that they need at this offset.
 fn spaced(label: Label, text: Str, at: Size) -> Text {
   follows_word =

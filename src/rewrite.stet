@@ -6,6 +6,7 @@ import ./splice { Replacement }
 import ./style { Style }
 import ./volume { Chapter }
 import ./words { between }
+import ./year_order
 
 // `at` is the offset of its year in the author's text, and `label` is that of its entry.
 pub data Rewritten { at: Int, was: Text, reference: Int, label: Text }
@@ -16,8 +17,8 @@ pub Revised is Json
 pub fn revise(chapter: Chapter, bibliography: Bibliography, style: Style) -> Revised {
   claim succeeds == chapter.is_answered(bibliography, style)
 
-  // The text has the planned changes, and no others.
-  claim if succeeds {
+  // Unless years are put in order, the text has the planned changes, and no others.
+  claim if succeeds and not style.orders_years {
     changes.plan(
       chapter,
       chapter.citations(bibliography, style),
@@ -63,7 +64,14 @@ pub fn revise(chapter: Chapter, bibliography: Bibliography, style: Style) -> Rev
     })
   }
 
-  text = splice.splice(chapter.text, planned.flat_map(change => replacements(change)))
+  replaced = if style.orders_years {
+    slots = year_order.slots_in(chapter.text, found, planned)
+    year_order.in_order(slots, chapter.text, bibliography).flat_map(change => replacements(change))
+  } else {
+    planned.flat_map(change => replacements(change))
+  }
+
+  text = splice.splice(chapter.text, replaced)
   Revised { title: chapter.title, author: chapter.author, text, citations: rewritten }
 }
 

@@ -1,5 +1,5 @@
 import tasks
-import server/scenarios { TestClient, power_loss, start }
+import server/scenarios { TestClient, kill, power_loss, start }
 import /src/samples { book, manuscript, sheet_json }
 import /src/scenes { add_volume, sign_up, with_server }
 
@@ -176,5 +176,31 @@ test "whatever fails, a merge is saved whole or not at all, and a retry finishes
 
     expect retrying.post("{volume}/merge", approved).status() == 201
     expect_merged(ann, volume)
+  })
+}
+
+test "turning order_years on takes a new review, and turning it off leaves the book as it is" {
+  with_server(() => {
+    ann = sign_up("ann")
+    volume = add_volume(ann)
+    sheet = `{"equivalents":[{"print":"Mahfouz","spellings":["Mahfuz"]}],"order_years":false}`
+    works = [
+      book("Mahfuz, Naguib", "1957a", "Sugar Street"),
+      book("Mahfuz, Naguib", "1957b", "Palace of Desire"),
+    ]
+    _ = ann.put("/style", sheet)
+    _ = ann.put("{volume}/chapters/1", manuscript("It is so (Mahfuz 1957a, b).", works))
+    (approved, stored) = (approval(ann, volume), ann.get("{volume}/chapters/1"))
+
+    expect ann.put("/style", sheet.replace("false", "true")).status() == 204
+    expect ann.post("{volume}/merge", approved).status() == 409
+    expect commit_now(ann, volume).status() == 201
+    expect ann.get("{volume}/chapters/1").body == stored.body
+
+    expect ann.put("/style", sheet).status() == 204
+    kill()
+    start([])
+    expect ann.get("{volume}/merge/chapters/1").text_at("text")
+      == "It is so (Mahfouz 1957a, 1957b)."
   })
 }
