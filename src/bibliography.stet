@@ -18,6 +18,7 @@ pub Entry is Json
 pub type Bibliography {
   pub readonly entries: List<Entry>,
   labels: List<Label>,          // of each entry
+  given_names: List<Text>,      // of each entry's first author
   places: Map<Int, Size>,       // the position of each reference's entry
   dates: Map<Text, Set<Date>>,  // by the key of their labels' names
 }
@@ -81,6 +82,7 @@ pub fn Bibliography.new(
   Bibliography {
     entries,
     labels: given,
+    given_names: works.map(each => each.authors[0].given),
     places: by_reference(works),
     dates: by_names(given, style),
   }
@@ -148,6 +150,11 @@ pub fn Bibliography.place_of(self, reference_id: Int) -> Size {
   claim result < @entries.size and @entries[result].references.has(reference_id)
 
   @places.get(reference_id) else panic("each of the volume's references has an entry")
+}
+
+// The given name of its entry's first author, which the label may leave out.
+pub fn Bibliography.given_name_for(self, reference_id: Int) -> Str {
+  @given_names[@place_of(reference_id)]
 }
 
 // Whether a `name` before this label's would make another entry's label, with any date that they

@@ -66,7 +66,8 @@ pub fn revise(chapter: Chapter, bibliography: Bibliography, style: Style) -> Rev
 
   replaced = if style.orders_years {
     slots = year_order.slots_in(chapter.text, found, planned)
-    year_order.in_order(slots, chapter.text, bibliography).flat_map(change => replacements(change))
+    year_order.in_order(slots, chapter.text, bibliography, style)
+      .flat_map(change => replacements(change))
   } else {
     planned.flat_map(change => replacements(change))
   }

@@ -3,6 +3,8 @@ import ./bibliography { Bibliography }
 import ./changes { Change }
 import ./citations { Citation, Span }
 import ./locators
+import ./persons { Given }
+import ./style { Style }
 import ./words { between }
 
 // Where a cited year stands in the author's text, and its planned change. `after` is the text up to
@@ -39,11 +41,16 @@ fn start_of(citation: Citation, change: Change) -> Size {
 }
 
 // Returns the change to make in each of the `slots`.
-pub fn in_order(slots: [Slot], text: Str, bibliography: Bibliography) -> List<Change> {
+pub fn in_order(
+  slots: [Slot],
+  text: Str,
+  bibliography: Bibliography,
+  style: Style,
+) -> List<Change> {
   var cited = List<Int>()
   while cited.size < slots.size {
     rest = slots[cited.size..]
-    cited.append(arranged(rest[..run_size(rest, bibliography)], bibliography))
+    cited.append(arranged(rest[..run_size(rest, bibliography)], bibliography, style))
   }
 
   List.filled_by(slots.size, at => {
@@ -73,16 +80,30 @@ fn is_separator(text: Str) -> Bool {
 }
 
 // Returns the reference to cite in each of a run's slots.
-fn arranged(run: [Slot], bibliography: Bibliography) -> List<Int> {
+fn arranged(run: [Slot], bibliography: Bibliography, style: Style) -> List<Int> {
   cited = run.map(slot => slot.change.reference)
   var sorted = copy cited
   sorted.sort_by_int(id => bibliography.place_of(id))
+  if sorted == cited or has_namesakes(cited, bibliography, style) { return cited }
+
   for at, slot in run {
     is_moved = bibliography.place_of(sorted[at]) != bibliography.place_of(cited[at])
     if is_moved and slot.is_held() { return cited }
   }
 
   sorted
+}
+
+// Whether their first authors' given names show different people, as "Taha" and "Ahmad" do. Those
+// have one label in years that they don't share.
+fn has_namesakes(cited: [Int], bibliography: Bibliography, style: Style) -> Bool {
+  names = Set.of(cited.map(id => copy bibliography.given_name_for(id)))
+    .map(name => (Given(name, style), words.sound(words.fold(name))))
+  for at, (given, sound) in names {
+    if names[..at].any(other => other.1 != sound and not other.0.fits(given)) { return true }
+  }
+
+  false
 }
 
 // Whether something beside it belongs to its work, and would go to any other that took its place.

@@ -1,4 +1,4 @@
-import ./drafts { answered, draft_of, queries, revised_text }
+import ./drafts { answered, draft_of, queries, revised_text, with_list }
 import ./merge { merge }
 import ./reference { Reference }
 import ./review { Draft }
@@ -148,4 +148,17 @@ test "a number that the editor has dismissed is a page, and one that she hasn't 
   expect ordered(text, [none]) == text
   expect ordered(text, [2]) == "(Mahfouz 1947; 1956, 1959)"
   expect ordered("(Mahfouz 1959, 1956; 1947)", [none]) == "(Mahfouz 1959, 1956; 1947)"
+}
+
+test "namesakes keep their order, unless they may be one person" {
+  list = [book("Husayn, Taha", "1929", "The Days"), book("Husayn, Ahmad", "1926", "Speeches")]
+  draft = draft_of("(Husayn 1929; 1926)", list, sheet: ordering)
+  expect revised_text(draft) == "(Husayn 1929; 1926)"
+  expect revised_text(with_list(draft, ["Husayn, Taha = Husayn, Ahmad"])) == "(Husayn 1926; 1929)"
+  expect revised_text(answered(draft_of("Taha Husayn (1929; 1926)", list, sheet: ordering), [2]))
+    == "Taha Husayn (1929; 1926)"
+
+  other = book(each("Husayn", "Husayn, T.", "Husayn, Taaha"), "1926", "Poetry")
+  expect revised_text(draft_of("(Husayn 1929; 1926)", [list[0], other], sheet: ordering))
+    == "(Husayn 1926; 1929)"
 }
