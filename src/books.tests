@@ -7,9 +7,9 @@ import ./merge { merge }
 import ./review { Draft, ShownCitation }
 import ./rewrite { Revised }
 import ./rulings { Ruling }
-import ./samples { book, house, people }
+import ./samples { book, house, ordering_json, people, style_of }
 import ./volume { Chapter, Volume }
-import ./writer { Plan, Team, Truth, Written, Year, is_family }
+import ./writer { Plan, Slot, Team, Truth, Written, Year, is_family }
 import ./words
 
 // A chapter, and the ids that its references were given.
@@ -29,9 +29,12 @@ pub fn Sent.answer(self, query: ShownCitation) -> Int? {
 }
 
 // Each citation has to have the label of the entry for the work that was meant, and the rest of the
-// text has to be as it was.
-pub fn expect_revised(sent: Sent, revised: Revised, entries: [Entry]) {
+// text has to be as it was. If the style `orders_years`, those of a run change places.
+pub fn expect_revised(sent: Sent, revised: Revised, entries: [Entry], orders_years: Bool = false) {
   expect revised.citations.size == sent.written.slots.size
+
+  var labels = revised.citations.map(listed => listed.label)
+  if orders_years { labels = in_order(labels, sent.written.slots, entries) }
 
   var text = "", last_names = ""
   for at, slot in sent.written.slots {
@@ -41,19 +44,40 @@ pub fn expect_revised(sent: Sent, revised: Revised, entries: [Entry]) {
     listed = revised.citations[at]
     expect (listed.at, listed.reference, listed.label) == (slot.at, id, entry.label)
 
-    (names, year) = split(entry.label)
+    (names, year) = split(labels[at])
     text.add(slot.before)
     if slot.names != "" {
       if begins_with_author(names, slot.names) { text.add(slot.given) }
       text.add("{names}{slot.gap}{year}")
     } else {
-      text.add(if slot.is_further and names == last_names { year } else { entry.label })
+      text.add(if slot.is_further and names == last_names { year } else { labels[at] })
     }
 
     last_names = names
   }
 
   expect revised.text == text + sent.written.ending
+}
+
+// Takes the label that each slot cites, and returns the one that it's to print.
+fn in_order(labels: [Text], slots: [Slot], entries: [Entry]) -> List<Text> {
+  var runs = List<List<Size>>()
+  for at, slot in slots {
+    is_joined = slot.is_further
+      and slot.before is "; " | ", " | " and "
+      and split(labels[at]).0 == split(labels[at - 1]).0
+    if is_joined { runs[runs.size - 1].push(at) } else { runs.push([at]) }
+  }
+
+  runs.flat_map(run => {
+    cited = run.map(at => labels[at])
+    sorted = entries.flat_map(entry => cited.filter(label => label == entry.label))
+    if slots[run[run.size - 1]].has_pages and sorted.last() != cited.last() {
+      cited
+    } else {
+      sorted
+    }
+  })
 }
 
 // Whether a label begins with the family name that was `written` first, and so has no given name.
@@ -159,6 +183,13 @@ fn expect_book(plans: [Plan]) {
   expect_letters(merged.bibliography)
   for number, revised in merged.chapters {
     expect_revised(sent[number], revised, merged.bibliography)
+  }
+
+  draft.style = style_of(ordering_json)
+  expect draft.review() == review and merge(draft).bibliography == merged.bibliography
+  for number, revised in merge(draft).chapters {
+    expect revised.citations == merged.chapters.get(number)?.citations
+    expect_revised(sent[number], revised, merged.bibliography, orders_years: true)
   }
 }
 

@@ -5,7 +5,7 @@ import server/scenarios { Reply, TestClient, kill, start }
 import ./books { Sent, expect_labels_lead_to_entries, expect_revised }
 import ./review { Review, ShownCitation }
 import ./rewrite { Revised }
-import ./samples { roster_of, sheet_json }
+import ./samples { ordering_json, roster_of, sheet_json }
 import ./scenes { add_volume, sign_up, with_server }
 import ./state { Committed }
 import ./writer { Plan, Team, Works }
@@ -15,6 +15,7 @@ type Number = Int where 1 <= it <= 3
 // The last one takes two names for one by mistake, which changes the citations' candidates.
 table Sheet | body: Text {
   house     | sheet_json
+  ordering  | ordering_json
   sparse    | `{"equivalents": [{"print": "Hussein", "spellings": ["Husayn"]}]}`
   mistaken  | `{"equivalents": [{"spellings": ["Husayn", "Hussein", "Mahfouz", "Mahfuz"]}]}`
 }
@@ -49,6 +50,7 @@ type Model {
   merged_into: Map<Int, Int> = Map(),  // of those that are in the volume now
   reviewed: Review,
   is_stale: Bool = false,
+  orders_years: Bool = false,
   book: List<Text>? = none,  // what was served when it was committed
 }
 
@@ -70,6 +72,7 @@ fn Model.apply(edit self, step: Step) {
     :answer => if @review().queries.last() is some(query) { @answer(query) }
     :restyle(sheet) => {
       expect @press.put("/style", sheet.body).status() == 204
+      @orders_years = sheet is :ordering
       @is_stale = true
     }
     :list_people(has_any) => {
@@ -224,7 +227,8 @@ fn Model.read_book(self) {
   for number in 1..=3 {
     reply = @press.get("{@volume}/merge/chapters/{number}")
     if @chapters.get(number) is some(held) {
-      expect_revised(held.sent, json.decode<Revised>(reply.body), committed.bibliography)
+      revised = json.decode<Revised>(reply.body)
+      expect_revised(held.sent, revised, committed.bibliography, @orders_years)
     } else {
       expect reply.status() == 404
     }

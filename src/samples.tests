@@ -16,6 +16,9 @@ pub const sheet_json = `
    "ignored_prefixes": ["al-", "as-", "El"]}
   `
 
+pub const ordering_json =
+  sheet_json.replace(`"ignored_prefixes"`, `"order_years": true, "ignored_prefixes"`)
+
 pub fn style_of(sheet: Str) -> Style {
   Style(json.decode<Sheet>(sheet)) catch e { panic("a sample style is valid") }
 }

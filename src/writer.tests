@@ -106,6 +106,7 @@ pub data Slot {
   at: Int = 0,
   is_further: Bool,
   has_given: Bool,  // whether its series says which Husayn is meant
+  has_pages: Bool = false,
   work: Truth,
 }
 
@@ -164,7 +165,7 @@ fn Plan.add_sentence(self, sentence: Sentence, edit slots: List<Slot>, edit pros
         slot = Slot { ..slot, given, names, gap }
       }
 
-      slots.push(slot)
+      slots.push(Slot { ..slot, has_pages: cite.pages is not :whole })
       prose = cite.pages.text
     }
 

@@ -1,4 +1,4 @@
-import ./drafts { answered, draft_of, queries, revised_text, with_list }
+import ./drafts { answered, draft_of, give_answer, queries, revised_text, with_list }
 import ./merge { merge }
 import ./reference { Reference }
 import ./review { Draft }
@@ -161,4 +161,57 @@ test "namesakes keep their order, unless they may be one person" {
   other = book(each("Husayn", "Husayn, T.", "Husayn, Taaha"), "1926", "Poetry")
   expect revised_text(draft_of("(Husayn 1929; 1926)", [list[0], other], sheet: ordering))
     == "(Husayn 1926; 1929)"
+}
+
+table Lead  | text: Str {
+  semicolon | "; "
+  comma     | ", "
+  both      | " and "
+  tight     | ";"
+  space     | " "
+  also      | "; see also "
+  mahfouz   | "; Mahfuz "
+  given     | ", Naguib Mahfouz "
+  inverted  | "; Mahfouz, N. "
+  closed_up | "; Mahfouz"
+  narrative | "). Mahfouz ("
+  bare      | ") and ("
+  original  | " [1940] "
+}
+
+table Cited | text: Str {
+  first     | "1947"
+  second    | "1956"
+  third     | "1959"
+  undated   | "n.d."
+  short     | "nd"
+  arabic    | "١٩٤٧"
+  unlisted  | "1988"
+}
+
+data Piece { lead: Lead, year: Cited, has_page: Bool }
+type Pieces = List<Piece> where it.size <= 8
+
+// Its words, with each page closed up to what it follows.
+fn sorted_words(text: Str) -> List<Text> {
+  words.tokens(text.replace("n.d.", "nd").replace(": ", "p"))
+    .filter(token => token.kind is :word)
+    .map(token => copy token.text)
+    .sorted()
+}
+
+test "however years are strung together, none is added or lost, and each keeps its page" (
+  pieces: Pieces,
+) {
+  var text = "(Mahfouz 1959"
+  for at, piece in pieces {
+    text.add("{piece.lead.text}{piece.year.text}{if piece.has_page { ": {at}" } else { "" }}")
+  }
+
+  var draft = draft_of("{text})", usual_list(), sheet: ordering)
+  while draft.review().queries.first() is some(query) {
+    give_answer(edit draft, query, query.candidates.first())
+  }
+
+  expect sorted_words(revised_text(draft)) == sorted_words(revised_text(unordered(draft)))
 }
