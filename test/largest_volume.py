@@ -58,6 +58,14 @@ def chapter(cited):
     return {"title": "A chapter", "text": "\n".join(lines), "references": references}
 
 
+years = range(1950, 1960)
+
+
+def with_runs(families, order):
+    run, paged = "; ".join(map(str, order)), "; ".join(map(str, years[::-1])) + ", 12"
+    return "\n".join(f"{prose * 4}See ({family} {each})." for family in families * 5 for each in (run, paged))
+
+
 def person(name):
     others = [{"family": name, "given": "Ali"}] + [{"family": name, "given": "A.", "chapter": n} for n in (1, 2, 3)]
     return {"print": {"family": name, "given": "Ali Ahmad"}, "names": others}
@@ -102,6 +110,23 @@ try:
             before, label, pages = re.fullmatch(r"(.*)See \((.*), (.*)\)\.", line).groups()
             assert before == prose and pages == f"{1000 + at // 4}–{at % 4}"
             assert by_label[label].startswith("el-") and chosen[at // 4]["title"] in by_label[label]
+    call("DELETE", volume)
+
+    # Each line has a run of ten years, newest first, and every other one ends in a page.
+    call("PUT", "/style", {"order_years": True})
+    volume = "/volumes/" + call("POST", "/volumes", {"title": "A backward book"})["id"]
+    authors = {number: names[50 * number : 50 * number + 50] for number in range(1, 21)}
+    for number, families in authors.items():
+        references = [
+            {"authors": [{"family": family}], "year": str(year), "title": f"{word()} {word()}"}
+            for family in families
+            for year in years
+        ]
+        text = with_runs(families, years[::-1])
+        call("PUT", f"{volume}/chapters/{number}", {"title": "A chapter", "text": text, "references": references})
+    call("POST", f"{volume}/merge", {"revision": call("GET", f"{volume}/review")["revision"]})
+    for number, families in authors.items():
+        assert call("GET", f"{volume}/merge/chapters/{number}")["text"] == with_runs(families, years)
     call("DELETE", volume)
 
     # Suggestions take the most memory in a volume that's nothing but different names.
