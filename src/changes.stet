@@ -144,6 +144,8 @@ pub spec fn is_right(
 // The same change, with the year of reference `id`, whose `label` has the same names. `year` is
 // where the author's own stands.
 pub fn Change.redated(self, id: Int, label: Label, text: Str, year: Span) -> Change {
+  claim result.reference == id and result.is_redated(self, label, text, year)
+
   printed = Label { ..@printed, date: label.date }
   brings_names = @year.text == @printed.text()
   Change {
@@ -156,6 +158,20 @@ pub fn Change.redated(self, id: Int, label: Label, text: Str, year: Span) -> Cha
       text: if brings_names { printed.text() } else { label.date.text() },
     },
   }
+}
+
+// It prints the names that `planned` does, in the same place, and the date of `label`.
+pub spec fn Change.is_redated(self, planned: Change, label: Label, text: Str, year: Span) -> Bool {
+  @names == planned.names
+    and @printed == Label { ..planned.printed, date: label.date }
+    and @year.start == year.start
+    and ends_year(text, @year.end, year, label)
+    and @year.text
+      == if planned.year.text == planned.printed.text() {
+        @printed.text()
+      } else {
+        label.date.text()
+      }
 }
 
 // Returns the label's names, with the spaces that they need at this offset.

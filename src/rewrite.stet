@@ -32,6 +32,26 @@ pub fn revise(chapter: Chapter, bibliography: Bibliography, style: Style) -> Rev
       )
   }
 
+  // If they are, it has the same changes but for that.
+  claim if succeeds and style.orders_years {
+    changes.plan(
+      chapter,
+      chapter.citations(bibliography, style),
+      bibliography,
+      style,
+    ) returns planned
+      and splice.is_spliced(
+        result.text.bytes,
+        chapter.text.bytes,
+        year_order.in_order(
+          year_order.slots_in(chapter.text, chapter.citations(bibliography, style), planned),
+          chapter.text,
+          bibliography,
+          style,
+        ).flat_map(change => replacements(change)),
+      )
+  }
+
   // The list has each citation, with the label of its reference's entry.
   claim if succeeds {
     every citation in chapter.citations(bibliography, style) {

@@ -14,6 +14,14 @@ pub data Slot { change: Change, date: Span, is_continued: Bool, has_original: Bo
 // Returns a slot for each of `found` that the editor hasn't dismissed.
 pub fn slots_in(text: Str, found: [Citation], planned: [Change?]) -> List<Slot> {
   require planned.size == found.size
+  claim result.map(slot => slot.change) == planned.filter_map(change => change)
+  claim every slot in result {
+    any at, citation in found {
+      planned[at] == slot.change
+        and slot.date == citation.date
+        and slot.has_original == (citation.original is not none)
+    }
+  }
 
   var slots = List<Slot>(), until = text.size
   for at, citation in reverse found {
@@ -47,32 +55,81 @@ pub fn in_order(
   bibliography: Bibliography,
   style: Style,
 ) -> List<Change> {
-  var cited = List<Int>()
-  while cited.size < slots.size {
-    rest = slots[cited.size..]
-    cited.append(arranged(rest[..run_size(rest, bibliography)], bibliography, style))
+  // No citation is added or lost.
+  claim is_permutation(
+    result.map(change => change.reference),
+    slots.map(slot => slot.change.reference),
+  )
+  claim result.size == slots.size
+
+  // Only years change, and each is that of its own entry, whose names it follows.
+  claim every at, slot in slots {
+    result[at].is_redated(
+      slot.change,
+      bibliography.label_for(result[at].reference),
+      text,
+      slot.date,
+    ) and bibliography.label_for(result[at].reference).names() == slot.names(bibliography)
   }
 
+  // Pages and an original date stay with their work.
+  claim every at, slot in slots {
+    if slot.has_original or locators.may_follow(slot.after) {
+      bibliography.place_of(result[at].reference) == bibliography.place_of(slot.change.reference)
+    }
+  }
+
+  cited = references_in_order(slots, bibliography, style)
   List.filled_by(slots.size, at => {
     slots[at].change.redated(cited[at], bibliography.label_for(cited[at]), text, slots[at].date)
   })
 }
 
+fn references_in_order(slots: [Slot], bibliography: Bibliography, style: Style) -> List<Int> {
+  claim is_arranged(result, slots, bibliography)
+
+  var cited = List<Int>()
+  while cited.size < slots.size {
+    invariant cited.size <= slots.size and is_arranged(cited, slots[..cited.size], bibliography)
+
+    rest = slots[cited.size..]
+    cited.append(arranged(rest[..run_size(rest, bibliography)], bibliography, style))
+  }
+
+  cited
+}
+
+// `cited` has the slots' own references, each in a slot that may take it.
+spec fn is_arranged(cited: [Int], slots: [Slot], bibliography: Bibliography) -> Bool {
+  cited.size == slots.size
+    and is_permutation(cited, slots.map(slot => slot.change.reference))
+    and every at, slot in slots {
+      cited[at] == slot.change.reference
+        or (bibliography.label_for(cited[at]).names() == slot.names(bibliography)
+          and (bibliography.place_of(cited[at]) == bibliography.place_of(slot.change.reference)
+            or not slot.is_held()))
+    }
+}
+
 // The size of the run that `slots` begin with, which may be just one year.
 fn run_size(slots: [Slot], bibliography: Bibliography) -> Size {
+  claim result <= slots.size
+  claim every slot in slots[..result] { slot.names(bibliography) == slots[0].names(bibliography) }
+
+  names = slots[0].names(bibliography)
   for at in 1..slots.size {
-    if not slots[at].joins(slots[at - 1], bibliography) { return at }
+    if not slots[at].follows(slots[at - 1]) or slots[at].names(bibliography) != names { return at }
   }
 
   slots.size
 }
 
-fn Slot.joins(self, last: Slot, bibliography: Bibliography) -> Bool {
-  @is_continued
-    and not @has_original
-    and is_separator(last.after)
-    and bibliography.label_for(@change.reference).names()
-      == bibliography.label_for(last.change.reference).names()
+fn Slot.follows(self, last: Slot) -> Bool {
+  @is_continued and not @has_original and is_separator(last.after)
+}
+
+fn Slot.names(self, bibliography: Bibliography) -> Text {
+  bibliography.label_for(@change.reference).names()
 }
 
 fn is_separator(text: Str) -> Bool {
@@ -81,6 +138,10 @@ fn is_separator(text: Str) -> Bool {
 
 // Returns the reference to cite in each of a run's slots.
 fn arranged(run: [Slot], bibliography: Bibliography, style: Style) -> List<Int> {
+  proved require every slot in run { slot.names(bibliography) == run[0].names(bibliography) }
+
+  claim is_arranged(result, run, bibliography)
+
   cited = run.map(slot => slot.change.reference)
   var sorted = copy cited
   sorted.sort_by_int(id => bibliography.place_of(id))
@@ -89,6 +150,15 @@ fn arranged(run: [Slot], bibliography: Bibliography, style: Style) -> List<Int> 
   for at, slot in run {
     is_moved = bibliography.place_of(sorted[at]) != bibliography.place_of(cited[at])
     if is_moved and slot.is_held() { return cited }
+  }
+
+  prove every id in cited {
+    bibliography.label_for(id).names() == run[0].names(bibliography)
+  }
+
+  prove every id in sorted { cited.has(id) }
+  prove every id in sorted {
+    bibliography.label_for(id).names() == run[0].names(bibliography)
   }
 
   sorted
