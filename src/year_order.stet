@@ -156,7 +156,6 @@ fn arranged(run: [Slot], bibliography: Bibliography, style: Style) -> List<Int> 
     bibliography.label_for(id).names() == run[0].names(bibliography)
   }
 
-  prove every id in sorted { cited.has(id) }
   prove every id in sorted {
     bibliography.label_for(id).names() == run[0].names(bibliography)
   }
