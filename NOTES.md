@@ -137,9 +137,9 @@
 - A number after a citation's colon, "p." or dash is a page. After a comma, "or" or "esp." the editor
   is asked, unless it's under 1800 and the author has no listed work of that year. She's also asked
   about one after "and" if a page comes before that, even a page that she has dismissed.
-- With `order_years`, the years that follow one printing of the same names, with only commas, semicolons or
-  "and" between them, go in the order of their entries. That needn't be the order of the years: "Mahfouz,
-  N." has all his entries before "Mahfouz, Naguib", and "Said et al." goes by the coauthors.
+- With `order_years`, a run goes in the order of its entries, which needn't be that of the years: "Mahfouz,
+  N." has all his entries before "Mahfouz, Naguib", and "Said et al." goes by the coauthors. ", and" joins a
+  run too.
 - A run needn't come right after its names, so the last two years of "(Mahfouz 1959, 12; 1956; 1947)" and
   of "(Mahfouz 1959; see also 1956; 1947)" are runs. An "ed." after the names stays with them.
 - A change to the style affects every open volume, and no committed one.

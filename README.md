@@ -50,7 +50,7 @@ Mahfouz (1957b: 40; 1957a) wrote after Suez (1956).
 | Route | What it does |
 |-|-|
 | `POST /join`, `/login`, `/logout`, `DELETE /me` | Accounts. The first two take `name` and `password`, and return a `token` |
-| `GET`, `PUT /style` | The press's `equivalents` and `ignored_prefixes` |
+| `GET`, `PUT /style` | The press's `equivalents`, `ignored_prefixes` and `order_years` |
 | `GET`, `POST /volumes`; `GET`, `DELETE /volumes/:id` | Its volumes |
 | `GET`, `PUT`, `DELETE /volumes/:id/chapters/:number` | A chapter's `title`, `author`, plain `text` and `references` |
 | `GET`, `PUT /volumes/:id/people` | The volume's list of `people`, which says which names are one person |
@@ -157,6 +157,24 @@ the full stop of an initial, or of one of these, in capitals or not: cf., e.g., 
 eds., Dr., Mr., Mrs., Ms. and Prof. That list is the limit: any other abbreviation is taken to end a
 sentence. Elsewhere, even after an opening bracket or quotation mark, the entry's spelling is used.
 
+**Years in order.** The style's `order_years` is true or false, and false if it's left out. With it on, each
+run of years in a revised chapter goes in the order of their entries, so "(Mahfouz n.d.; 1959 and 1947)"
+becomes "(Mahfouz 1947; 1959 and n.d.)". A run is two or more cited years that follow one printing of the
+same names, with only a comma, a semicolon or "and" between them. Those separators stay where they are, and
+a repeated year stays repeated. The chapter's list of `citations` keeps the order of the text as sent.
+
+These runs can't be put in order, and come out as they do with it off:
+- one whose first year has an original date, as in "(Mahfouz [1950] 1959; 1947)", and would have to move;
+- one whose last year may have pages or a remark of its own, and would have to move. That's a number, a
+  roman numeral or a word such as "chapter" in the rest of its clause, as in "(Mahfouz 1959; 1947, 12)";
+  a page just after the clause, as in "Mahfouz (1959; 1947), 12"; or words that a comma, colon, dash or
+  bracket sets off from it, other than such asides as ", see also" and ", among others";
+- one that cites namesakes whose given names show that they're different people, as Taha and Ahmad
+  Husayn's do.
+
+Years with anything else between them, such as "&", "or" or a page, aren't a run. The prose around a run
+isn't read, so check a sentence that depends on its order, as one with "respectively" does.
+
 **Quotas.** A chapter has up to 1 MB of text and 2,000 references. A volume has up to 200 chapters,
 10,000 references and 12 MB, and one that large takes about two seconds to review or commit. Its list
 has up to 2,000 people and 10,000 names. A press has up to 500 volumes and 250 MB of chapters.
@@ -189,9 +207,15 @@ and so is that what's found as names or a year is never a page or prose:
 - A citation in doubt is taken to cite a reference only if the editor chose that one from its
   candidates. No answer outlasts a change to its chapter's text. A word that's found to be at stake
   gives way to the label only if it was so when she answered. Storing her answers is only tested.
-- Each citation gets the year and letter of its own reference's entry, and that entry's names. A year
-  goes without names only if it continues a citation that has the same ones. The names may be given a
-  prefix or a capital, and those two steps are only tested, as is which given name stays before them.
+- With `order_years` off, each citation gets the year and letter of its own reference's entry, and that
+  entry's names. A year goes without names only if it continues a citation that has the same ones. The
+  names may be given a prefix or a capital, and those two steps are only tested, as is which given name
+  stays before them.
+- With it on, the names are printed in the same way, and the same references are cited, each as many times.
+  Each year is its own entry's, and only takes the place of one whose label has the same names. A year
+  that's found to have an original date, pages or a remark keeps its place. Finding those, the runs and
+  their namesakes is only tested, and so is that a year stays in its own run, and that the run ends up in
+  order.
 - Only the spans that were found as names or a year are replaced, and all other text is copied exactly,
   except that a new "n.d." may share a full stop that follows it. Added names go before the year, or
   before the original date that was found. What the editor has dismissed is left alone.
@@ -223,6 +247,7 @@ citation leads to the work that its author meant:
   the style or the list, committing and reopening, and reads what comes out.
 - src/whose_work.tests and src/stale_letters.tests draw unusual ways to write names, years and letters.
   Each has to be read rightly or queried. src/unusual_forms.tests tries the forms that are always queried.
+- With `order_years` on, src/books.tests and src/editing.tests compare the years with a plain model's order.
 - src/merge.tests draws longer and plainer books, and test/largest_volume.py has the largest.
 
 ## The code
@@ -236,5 +261,5 @@ them. The rest is pure:
 | What's stored | reference, volume, rulings, answers, roster |
 | Duplicates | editions, duplicates, similar_names |
 | The bibliography | work, prints, lent_prefixes, labels, printing, bibliography |
-| Citations | prose, mentions, citations, unusual, given_names, prefixes, sentences, changes, rewrite, splice |
+| Citations | prose, mentions, citations, unusual, given_names, prefixes, sentences, changes, locators, year_order, rewrite, splice |
 | A whole volume | review, merge |
