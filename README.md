@@ -183,6 +183,10 @@ has up to 2,000 people and 10,000 names. A press has up to 500 volumes and 250 M
 
 A proof covers the requests that finish. One that panics or passes a limit fails, and saves nothing.
 
+**That a citation leads to the work that its author meant is only tested.** So is finding the citations,
+with their candidates and doubts, and telling their names and years from pages and prose. REVIEWS.md has
+cases where these go wrong with no query.
+
 Proved of the bibliography:
 - Each reference is in exactly one entry. Two share an entry exactly if they've been merged, and only
   the route for rulings can merge them. That no two references get one id is only tested.
@@ -202,45 +206,51 @@ Proved of the bibliography:
   clash. Deciding which names clash or may be one person's, adding given names and the letters'
   order are only tested.
 
-Proved of the citations that are found. Finding them, with their candidates and doubts, is only tested,
-and so is that what's found as names or a year is never a page or prose:
+Proved of the citations that are found:
 - A citation in doubt is taken to cite a reference only if the editor chose that one from its
-  candidates. No answer outlasts a change to its chapter's text. A word that's found to be at stake
-  gives way to the label only if it was so when she answered. Storing her answers is only tested.
+  candidates. No answer outlasts a change to its chapter's text. Storing her answers is only tested. That
+  she can dismiss a citation that had no doubt isn't proved.
+- If a word before the names is found to need her consent, as "Taha" does before the label "T. Husayn", it's
+  replaced only if she answered while that was so. Other words that are taken for a given name may be
+  replaced without asking.
 - With `order_years` off, each citation gets the year and letter of its own reference's entry, and that
   entry's names. A year goes without names only if it continues a citation that has the same ones. The
   names may be given a prefix or a capital, and those two steps are only tested, as is which given name
   stays before them.
-- With it on, the names are printed in the same way, and the same references are cited, each as many times.
-  Each year is its own entry's, and only takes the place of one whose label has the same names. A year
-  that's found to have an original date, pages or a remark keeps its place. Finding those, the runs and
-  their namesakes is only tested, and so is that a year stays in its own run, and that the run ends up in
-  order.
-- Only the spans that were found as names or a year are replaced, and all other text is copied exactly,
+- With it on, only years change places, and no citation is added or lost. Each year is still its own
+  entry's, and stands under the same names. Finding the runs and their namesakes is only tested, and so is
+  that a year stays in its own run, and that the run ends up in order.
+- A year that's found to have an original date, pages or a remark keeps its place. Finding those is only
+  tested.
+- Only what was found as names, given names or a year is replaced, and all other text is copied exactly,
   except that a new "n.d." may share a full stop that follows it. Added names go before the year, or
-  before the original date that was found. What the editor has dismissed is left alone.
+  before the original date that was found.
+- What's taken as dismissed isn't rewritten as a citation. It may still be replaced as part of the next
+  one's names, as the "A." of "(Mahfouz 1956b; A. Husayn 1926)" is if that label is "Ahmad Husayn 1926".
 - Each label in a revised chapter's list of citations is that of exactly one entry, which has the
   reference that was cited.
 
 Proved of a commit:
-- A merge succeeds exactly if the review says `is_ready`, which is when no two people share a name,
-  every proposal has a ruling, every merge still holds and no query is open. Its bibliography is the
-  review's. Finding the duplicates to propose is only tested.
+- The book can be made exactly if the review says `is_ready`, and its bibliography is the review's. It's
+  ready when no two people share a name, every proposal has a ruling, no merged work needs a new one, and
+  no query is open. Finding the duplicates to propose is only tested.
 - No route edits or reopens a volume, or changes its list of people or the style, without raising the
   revision, and none saves a merge at any revision but the current one. A commit saves the bibliography
   and chapters that were merged at the revision which the editor approved. This trusts that a volume's id
-  is never used again. Reading a volume's chapters and list from the store, and serving the saved book,
-  are only tested.
+  is never used again. Reading the chapters, rulings, list and style (with `order_years`) from the store,
+  and serving the saved book, are only tested.
 - No route changes another press's rows, or a volume that stays committed, and a row's contents are
   opened only for the press that owns it. This trusts sign-in and the store.
 
 Checked at run time: the quotas.
 
-Only tested, besides those jobs: that no prefix is dropped or doubled, that no author is named twice in
-a citation, that authors who may be one person never share a year and letter, which references a merge's
-new proposal shows, the groups of similar names, that a clashing list is refused, that rulings, answers
-and the list outlast reopening, and that a commit survives crashes and races. These tests check that a
-citation leads to the work that its author meant:
+Only tested, besides those jobs:
+- that no prefix is dropped or doubled, and no author is named twice in a citation (see REVIEWS.md);
+- that authors who may be one person never share a year and letter;
+- which references a merge's new proposal shows, the groups of similar names, and refusing a clashing list;
+- that rulings, answers and the list outlast reopening, and that a commit survives crashes and races.
+
+These tests check that a citation leads to the work that its author meant:
 - src/books.tests draws books with coauthors, namesakes, further years, pages that look like years,
   queries and works that aren't listed, and lists of people that give any name to anyone.
 - src/editing.tests follows such a book on the server, through resending, ruling, answering, changing
