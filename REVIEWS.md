@@ -93,3 +93,90 @@ These may be deliberate, but each could hurt. The first four need `order_years`,
 - **Should a subtitle count only after a colon?** "Palace Walk" is proposed with "Palace Walk: A Novel", but not with
   "Palace Walk. A Novel" or "Palace Walk (Bayn al-Qasrayn)". One book then gets several entries and letters.
 - **Should a given name's prefix be ignored for sorting?** "Salih, al-Tayyib" comes before "Salih, Badr".
+
+## 2027-01-08, at f02032e
+
+The code is as it was for the review above, whose bugs are still open. This one looked mostly at the style and the
+bibliography. Tried on the built server:
+- about 90 hand-written books, with unusual equivalents and prefixes, several transliterations and Arabic script,
+  headings and line ends, a reference list inside a chapter, and chapters resent after rulings and answers;
+- resending a chapter of 1 MB with 2,000 references, and a press with 22 volumes of 10,000 references each: a
+  commit, a restart, reopening, deleting, leaving and joining again. All were right, and each took under a second.
+
+### Bugs, worst first
+
+The numbers go on from those above. Unless another style is given, it ignores "al-" and "el-" and has no
+equivalents. Each result is the committed book, and the review was ready at once, with no query or proposal, unless
+one is mentioned. "Rule" means one in NOTES.md.
+
+**7. An initial and a family name are read as another author's name.**
+- Input: the chapter lists "Saʿd, Ahmad", "Saʿd, Mona" and "Asad, Talal", each for 1993, and has
+  `It is so (A. Saʿd 1993, 12; M. Saʿd 1993, 4; Asad 1993, 7).`
+- Right: the first is `Ahmad Saʿd 1993, 12`, the work that was cited (SPEC.md, rule 2).
+- Seen: `(Asad 1993, 12; Mona Saʿd 1993, 4; Asad 1993, 7)`. Page 12 is now Talal Asad's, and Ahmad's work is `uncited`.
+- Likewise "S. Alam" becomes "Salam", and "M. Akram" "Makram". If Salam is listed only for another year,
+  `(S. Alam 1993, 12)` is `not_listed` with no candidates, though it's listed.
+
+**8. An ignored prefix is dropped, or replaced by another, if an earlier entry's name has one too.**
+- Input: the style ignores "al-", "el-", "Ibn" and "Abu". Chapter 1 lists "Ibn Arabi" (1946). Chapter 2 lists
+  "Ibn al-Arabi" (1911), and has `(Ibn al-Arabi 1911, 12)`.
+- Right: "al-" is still printed, in the entry and the citation (SPEC.md, rule 5).
+- Seen: `Ibn Arabi. 1911.` and `(Ibn Arabi 1911, 12)`.
+- Likewise "Ibn al-Jawzi" becomes "al-Jawzi" after a chapter that has that form. With "de" and "la" ignored, "de La
+  Roque, Jean" becomes "La Roque, Jean".
+- With "Abu Dawud" (1950) in chapter 1 and "Ibn Dawud" (1932) in chapter 2, the second man's book is given to the
+  first: `Abu Dawud. 1932. Zahra.` and `(Abu Dawud 1932, 12)`.
+
+**9. A heading on the line before a citation is deleted.**
+- Input: the chapter lists "Husayn, Taha" (1926), and chapter 2 "Husayn, Ahmad" (1926). The text is
+  `Taha Husayn Reconsidered\nHusayn (1926, 12) says so.`, where `\n` is one line break.
+- Right: the heading and the break stay, or she's asked (rule 3).
+- Seen: the whole text is `Taha Husayn (1926, 12) says so.`
+- Likewise with `\r\n`, `\r\r` or U+2029 between them. The table row `Taha Husayn\tCairo\tHusayn 1926, 12` becomes
+  `Taha Husayn 1926, 12`. It needs no namesake if the list of people prints him as the whole name "Taha Husayn".
+
+**10. An equivalent for part of a name garbles the names that have it.** Each style is accepted. Each name should
+come out in a spelling that an author or the press gave, with no prefix doubled (rule 5), or else the style be refused.
+- `{"spellings": ["Abd", "Abdel", "Abdul"]}`, with "Abdel-Malek, Anouar" in chapter 1 and "Abd al-Malek, Anouar" in
+  chapter 2. Both entries and both citations have `Abdel-al-Malek`, even if the list of people prints "Abdel-Malek".
+- `{"print": "Abd al-", "spellings": ["Abdel"]}` prints "Abdel Nasser" as `Abd al- Nasser`, and "Abd al-Raziq" as
+  `Abd al--Raziq`. `{"print": "al-", "spellings": ["el-"]}` gives `al--Hakim` and `al--Jabarti`.
+- `{"print": "ibn", "spellings": ["bin", "b."]}` prints "al-Tabari, Muhammad b. Jarir" as `Muhammad ibn. Jarir`, and
+  "Lewis, B." as `Lewis, ibn.`
+
+**11. Plain duplicates aren't proposed, so one work gets two entries.** Each pair is in two chapters, with all else
+the same, and should be proposed.
+- The titles "al-Muqaddima" and "al-Muqaddimah", "al-Sukkariyya" and "al-Sukkarīyah", "Rihla" and "Riḥlah", or
+  "al-Liss wa-l-kilab" and "al-Liṣṣ wa-al-kilāb". These are the two usual transliterations, and NOTES.md says that
+  articles, vowels and a slip or two don't count. The last pair came out as Mahfouz 1961a and 1961b.
+- "ᶜAbduh" (U+1D9C) and "ʿAbduh", though README.md says that ayn never counts. The first is sorted under C, and they
+  aren't in `similar_names`. "ˤAbduh" (U+02E4) and "ʕAbduh" (U+0295) don't match "Abduh" either, and came last.
+- "Abdel Nasser" and "Abd al-Nasser", though the style has `{"spellings": ["Abd al-", "Abdel"]}`.
+- "Abou Zeid" and "Abu Zeid" are proposed if the style prints "Abu" for "Abou". Once it also prints "Abu Zayd" for "Abu
+  Zeid", they aren't, and come out as `Abu Zeid 1990b` and `Abu Zayd 1990a`. The first is a spelling that it replaces.
+
+**12. More given names are printed twice** (rule 3, and compare bug 5).
+- The chapter lists "حسين, طه" (1926), and chapter 2 a namesake of that year. In `قال طه حسين (1926، 12) ذلك` the
+  given name is doubled: `طه طه حسين`. It should stay as written.
+- The chapter lists "Salih, al-Tayyib" and "Salih, Ahmad" for 1966. `T. Salih 1966` is `ambiguous`, and choosing the
+  first gives `T. al-Tayyib Salih 1966`. The initial should give way.
+
+### For the owner to decide
+
+- **Should an initial be enough to make two names one person?** With "El-Said, E." in chapter 1 and "Said, E." in
+  chapter 2, `Edward Said (1978)` becomes `Edward El-Said (1978)`. Nothing is in `similar_names`.
+- **Should spellings that are only compared be respelled?** README.md offers those so that Edward Said keeps his. But
+  if an earlier chapter has "Saeed, E." and his has "Said, E.", he's `Edward Saeed (1978)`.
+- **Should she be asked again when a decision of hers lapses?** If she dismisses a citation that had no doubt, as
+  "3 March 2009" in bug 4, and then adds a sentence or mends that reference's title, it's rewritten with no query. If
+  she merges a pair that wasn't proposed, and then adds a place to the kept one, it's two entries with no proposal.
+- **Should a family name of two words be `ambiguous`, as a whole name is?** With "Husayn, Taha" and "Taha Husayn,
+  Suzanne" listed for 1979, `Taha Husayn (1979, 12)` is Suzanne's, with no query.
+- **Should a word that only sounds like the given name give way?** With "Rihani, Amin" and a namesake,
+  `In Yemen Rihani (1924, 12)` is `more_names`, and her choice gives `In Amin Rihani`. "In Cairo" has the same query,
+  and stays.
+- **Should a citation inside a quotation be rewritten?** `Allen writes, “as Mahfuz (1957a) shows”` becomes
+  `“as Mahfouz (1957b) shows”`, with no query.
+- **Should a book's volumes be sorted by number?** Volumes 2, 10 and 1 of one title and year stay in the order that
+  they were sent, as 1953a, 1953b and 1953c.
+- **Should "Al-e Ahmad" be sorted under E?** It is, when "al-" is ignored.
