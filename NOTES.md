@@ -1,19 +1,7 @@
 # Notes
 
 ## Open questions
-- **Should a page move with its year?** With `order_years`, "(Mahfouz 1959; 1947, 12)" could become
-  "(Mahfouz 1947, 12; 1959)". But separators stay where they are, and so do pages (rule 3), so for now it's
-  left as it is.
-- **Are two namesakes' years one run?** "(Husayn 1929; 1930)" may cite Taha and then Ahmad, whose entry
-  comes first. The years follow one printing of the names, but different authors keep their order, so for
-  now it's left as it is.
-- **Should "&" join a run, as "and" does?** It isn't among the separators that were asked for, so for now
-  "Mahfouz (1959 & 1947)" stays.
-- **Should a whole name also cite the inverted one's other years?** With "Husayn, Taha" (1926) and the
-  whole name "Taha Husayn" (1929) in one list, "Taha Husayn (1926)" doesn't fit a work of each. It's
-  `not_listed`, as before, so she corrects the chapter.
-- **Should lists of people count toward a press's 250 MB?** For now only chapters do, and the largest
-  list is about 4 MB.
+None.
 
 ## Rules that must always hold
 1. Every rewritten citation identifies exactly one entry in the bibliography. Two entries whose sole
@@ -44,7 +32,7 @@
   people covers it.
 - If one chapter lists both forms as first authors, "Taha Husayn (1926)" is `ambiguous` where each has a
   work of that year, and so is a further year. "Husayn, T." and a bare "Husayn" count too. A letter that
-  only one of them has settles it.
+  only one of them has settles it. If just the inverted one has that year, it's `not_listed`.
 - A name that the list of people doesn't cover is printed just as it would be with no list.
 - A person's `print` takes a prefix from a word of a covered name that's the same by the style, or differs
   only as "Najib" and "Naguib" do. So "el-Tahtaoui" gives one to "Tahtawi", and "al-Said" none to
@@ -142,6 +130,7 @@
   run too.
 - A run needn't come right after its names, so the last two years of "(Mahfouz 1959, 12; 1956; 1947)" and
   of "(Mahfouz 1959; see also 1956; 1947)" are runs. An "ed." after the names stays with them.
+- Lists of people don't count toward a press's 250 MB.
 - A change to the style affects every open volume, and no committed one.
 - Text that's nothing but citations, or thousands of works or translators with one family name in one
   year, can be within the quotas and still pass a request's memory or time limit. So can the review of
