@@ -76,6 +76,9 @@ None.
 - Authors who share a family name and a year are cited with their given names, as in "Taha Husayn
   1926". If they may be one person, as "Husayn, T." and "Taha Husayn" may, their works of that year
   share a run of letters. So do joint works, if that holds of each author whom their labels name.
+- An initial with its full stop is no part of a family name, unless the name is listed with it, so
+  "A. Saʿd" is never "Asad". "US Army" counts as having the initials of "U.S. Army". An initial with no
+  full stop is joined to the next word only if that word is no listed name, as in "O Brien" for "O'Brien".
 - Three or more authors are cited as "A et al.".
 - A citation's names and year become its entry's. Its punctuation stays, and so does a given name
   before it, unless the label has its own or begins with another author. The label's own also replaces

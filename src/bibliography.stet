@@ -91,7 +91,7 @@ pub fn Bibliography.new(
 fn by_names(given: [Label], style: Style) -> Map<Text, Set<Date>> {
   var found = Map<Text, Set<Date>>()
   for label in given {
-    found.get_or_insert(style.key(label.names()), Set()).add(label.date)
+    found.get_or_insert(labels.key_of_names(label.names(), style), Set()).add(label.date)
   }
 
   found
@@ -160,9 +160,9 @@ pub fn Bibliography.given_name_for(self, reference_id: Int) -> Str {
 // Whether a `name` before this label's would make another entry's label, with any date that they
 // have. A further year may follow, so it needn't be this label's own.
 pub fn Bibliography.is_mistakable(self, name: Str, label: Label, style: Style) -> Bool {
-  key = style.key(name + label.names())
+  key = labels.key_of_names(name + label.names(), style)
   others = @dates.get(key) else return false
-  own = style.key(label.names())
+  own = labels.key_of_names(label.names(), style)
   key != own and others.has_any(@dates.get(own) else panic("it's an entry's label"))
 }
 

@@ -2,6 +2,7 @@
 import graph { UnionFind }
 import unicode
 import ./dates { Date }
+import ./initials
 import ./persons { Author }
 import ./reference { Person }
 import ./style { Style }
@@ -183,7 +184,12 @@ proof fn text_tells_apart(a: Label, b: Label) {
 }
 
 // Labels with one key would look like one author's in one year.
-fn Label.key(self, style: Style) -> Text { "{style.key(@names())} {@date.year}" }
+fn Label.key(self, style: Style) -> Text { "{key_of_names(@names(), style)} {@date.year}" }
+
+// Names with one key would look like one author's, as "A. Saʿd" and "Asad" wouldn't.
+pub fn key_of_names(names: Str, style: Style) -> Text {
+  "{initials.letters(words.tokens(names))}.{style.key(names)}"
+}
 
 // Takes the given names of authors who share a family name and a year, and returns what to cite
 // each of them by. Those who may be one person, such as "N." and "Naguib", get the same.

@@ -1,5 +1,6 @@
 // Recognizes the names that come before a year, among those in one chapter's reference list.
 import ./dates { Date }
+import ./initials
 import ./prose { ends_in, is_space, without_last }
 import ./reference { Listed }
 import ./style { FiledName, Style, Word, words_in }
@@ -13,6 +14,7 @@ const near_tokens = 60  // about 25 words
 pub data Citable {
   id: Int,
   families: Text,
+  initials: Text = "",  // any that `families` has
   first_family: Text,
   given: Text,
   date: Date,
@@ -44,7 +46,7 @@ pub fn NameIndex.new(references: [Listed], style: Style) -> NameIndex {
     }
 
     for families in ways_to_cite(authors) {
-      index.by_key.get_or_insert(style.key(families), []).push(Citable { ..first, families })
+      index.by_key.get_or_insert(style.key(families), []).push(first.cited_as(families))
     }
 
     for author in authors {
@@ -59,11 +61,16 @@ pub fn NameIndex.new(references: [Listed], style: Style) -> NameIndex {
 
     index.first_years.add(first.date.first_year())
     index.titles[listed.id] = listed.reference.title
-    index.by_first_family.get_or_insert(style.key(first.families), []).push(first)
+    index.by_first_family.get_or_insert(style.key(first.families), [])
+      .push(first.cited_as(first.families))
     for word in words_in(words.tokens(first.families)) { index.family_words.add(word.letters) }
   }
 
   index
+}
+
+fn Citable.cited_as(self, families: Str) -> Citable {
+  Citable { ..self, families, initials: initials.letters(words.tokens(families)) }
 }
 
 fn ways_to_cite(authors: [FiledName]) -> List<Text> {
@@ -162,6 +169,7 @@ pub fn NameIndex.has_author_of(self, date: Date, before: [Token]) -> Bool {
 fn NameIndex.ending(self, tokens: [Token], by_key: Map<Text, List<Citable>>) -> Mention? {
   window = tokens[start_of_names(tokens, max_name_words)..]
   name = words_in(window)
+  var closed_up: Mention? = none
   for at, word in name {
     if at > 0 and name[at - 1].joint is :hyphen { continue }
 
@@ -173,10 +181,19 @@ fn NameIndex.ending(self, tokens: [Token], by_key: Map<Text, List<Citable>>) -> 
     }
 
     if has_break(written, listed) { continue }
-    return trimmed(written, citables)
+
+    own = initials.letters(written)
+    fitting = citables.filter(each => {
+      each.initials == own or initials.agree(written, words.tokens(each.families))
+    })
+
+    if not fitting.is_empty() { return trimmed(written, fitting) }
+
+    // "O Brien" may be "O'Brien", unless "Brien" is listed.
+    if not initials.has_stop(written) { closed_up = closed_up else trimmed(written, citables) }
   }
 
-  none
+  closed_up
 }
 
 // Whether a sentence or a clause may end among the `written` names, as in "Said. And Amin" and

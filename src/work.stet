@@ -1,8 +1,10 @@
 // A work as the bibliography gives it, with one spelling for each person.
+import ./initials
 import ./labels
 import ./reference { Listed, Person, Reference }
 import ./rulings { Rulings }
 import ./style { FiledName, Style }
+import ./words
 
 // A name in the press's spelling, which may be longer than a `Person`'s limits allow.
 pub data Spelled { family: Text, given: Text }
@@ -36,7 +38,7 @@ pub fn gather(references: [Listed], rulings: Rulings, style: Style) -> List<Work
   }
 
   merged = references.group_by(listed => rulings.kept_for(listed.id))
-  var spellings = Spellings {}
+  var spellings = Spellings(references, style)
   for id, members in merged { spellings.learn(kept(id, members), style) }
 
   for id, members in merged {
@@ -76,18 +78,41 @@ fn kept(id: Int, members: [Listed]) -> read Reference {
   members[at].reference
 }
 
-// People are the same if the keys of both their names are.
-type Spellings { people: Map<(Text, Text), FiledName> = Map() }
+// `marked` has the names that may rule out others with their keys, as "A. Saʿd" rules out "Asad".
+type Spellings { marked: Map<(Text, Text), Set<FiledName>>, people: Map<Who, FiledName> = Map() }
 
-fn identity(name: FiledName, style: Style) -> (Text, Text) {
-  (style.key(name.family), style.key(name.given))
+// People are the same if the keys of both their names are, and they rule out the same others. So it
+// doesn't matter which comes first.
+data Who { family: Text, given: Text, rules_out: List<FiledName> }
+
+fn Spellings.new(references: [Listed], style: Style) -> Spellings {
+  var marked = Map<(Text, Text), Set<FiledName>>()
+  for listed in references {
+    for person in listed.reference.names().filter(is_marked) {
+      marked.get_or_insert(person.identity(style), Set()).add(person.filed(style))
+    }
+  }
+
+  Spellings { marked }
+}
+
+fn is_marked(person: Person) -> Bool { initials.has_stop(words.tokens(person.family)) }
+
+fn rules_out(name: FiledName, other: FiledName) -> Bool {
+  not initials.agree(words.tokens(name.family), words.tokens(other.family))
+}
+
+fn Spellings.who(self, name: FiledName, style: Style) -> Who {
+  (family, given) = (style.key(name.family), style.key(name.given))
+  others = @marked.get((family, given))?.keys().filter(other => rules_out(name, other))
+  Who { family, given, rules_out: others else [] }
 }
 
 // A person is spelled as in the first entry to name them.
 fn Spellings.learn(edit self, kept: Reference, style: Style) {
   for person in kept.names() {
     name = person.filed(style)
-    _ = @people.get_or_insert(identity(name, style), name)
+    _ = @people.get_or_insert(@who(name, style), name)
   }
 }
 
@@ -99,10 +124,11 @@ fn Spellings.keep_prefixes(edit self, kept: Reference, merged: Reference, style:
     (kept.editors[..], merged.editors[..]),
     (kept.translators[..], merged.translators[..]),
   ] {
-    printed = people.map(person => identity(person.filed(style), style))
+    printed = people.map(person => @who(person.filed(style), style))
     names = others.map(person => person.filed(style))
-    listed = names.map(name => identity(name, style))
-    (printed_families, listed_families) = (printed.map(who => who.0), listed.map(who => who.0))
+    listed = names.map(name => @who(name, style))
+    (printed_families, listed_families) =
+      (printed.map(who => who.family), listed.map(who => who.family))
     for at, name in names {
       @add_prefixes(listed[at], name, style)
       if printed.has(listed[at]) { continue }
@@ -117,20 +143,20 @@ fn Spellings.keep_prefixes(edit self, kept: Reference, merged: Reference, style:
   }
 }
 
-fn Spellings.add_prefixes(edit self, who: (Text, Text), written: FiledName, style: Style) {
+fn Spellings.add_prefixes(edit self, who: Who, written: FiledName, style: Style) {
   edit known = @people.get(who) else return
   if known == written { return }
 
   known.family = style.with_prefix_of(written.family, known.family)
-  if style.key(written.given) == who.1 {
+  if style.key(written.given) == who.given {
     known.given = style.with_prefix_of(written.given, known.given)
   }
 }
 
 fn Spellings.of(self, people: [Person], style: Style) -> List<Spelled> {
   people.map(person => {
-    known = @people.get(identity(person.filed(style), style))
-      else panic("each kept person has been learned")
+    known =
+      @people.get(@who(person.filed(style), style)) else panic("each kept person has been learned")
     Spelled.of(known, style)
   })
 }
