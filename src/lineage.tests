@@ -31,3 +31,56 @@ test "she's asked if b. may be a listed family name's Ibn" {
   expect queries(draft) == "ambiguous [1, 2]"
   expect revised_text(answered(draft, [2])) == "Muhammad Ibn Abd al-Wahhab (1967, 12)"
 }
+
+// A name is `own`, a link, and `father`, whose last word is `family`. `other` is someone else's.
+table Name | own: Str      | father: Str                            | family: Str   | other: Str {
+  plain    | "Ahmad"       | "Muhammad "                            | "al-Ghazali"  | "Muhammad"
+  article  | "Ali"         | "al-Hasan "                            | "Kindi"       | "Hasan"
+  long     | "Abd al-Aziz" | "Abd al-Rahman # Abd al-Karim # Umar " | "al-Baghdadi" | "Umar"
+  nasab    | "Ahmad"       | ""                                     | "Hanbal"      | "Salih"
+  same     | "Muhammad"    | ""                                     | "Abd al-Haqq" | "Muhammad"
+}
+
+table Link | text: Str {
+  ibn      | "ibn"
+  bin      | "bin"
+  bint     | "bint"
+  short    | "b."
+  capital  | "Ibn"
+}
+
+// Where a list ends the given name.
+type Split = before_family | before_link | whole
+
+fn Name.listed(self, link: Link, split: Split) -> Text {
+  text: Text = match split {
+    :before_family => "{@family}, {@own} # {@father}"
+    :before_link => "# {@father}{@family}, {@own}"
+    :whole => "{@own} # {@father}{@family}"
+  }
+
+  text.replace("#", link.text)
+}
+
+// Its words, with "#" for each link.
+fn linked_words(text: Str) -> List<Text> {
+  text.words().map(word => if Link.all.any(link => link.text == word) { "#" } else { copy word })
+}
+
+test "however his link is listed and written, an author is cited or offered, and named once" {
+  (name, split) = (each(Name.all), each(Split.all))
+  (listed, written) = (each(Link.all), each(Link.all))
+  sheet = `{"ignored_prefixes": ["al-"` + each("", `, "Ibn"`) + "]}"
+  (own, other) = (name.listed(listed, split), "{name.family}, {name.other}")
+  list: List<Reference> = [book(own, "1970", "Cairo"), book(other, "1970", "Letters")]
+  text = "As {name.listed(written, :whole)} (1970, 12) says."
+  var draft = draft_of(text, list, sheet: sheet)
+  if draft.review().queries is [query] {
+    expect query.candidates == [1, 2]
+    draft = answered(draft, [1])
+  }
+
+  expect draft.review().uncited == [2]
+  (names, _) = revised_text(draft).cut('(')
+  expect linked_words(names) == linked_words(text.cut('(').0)
+}
