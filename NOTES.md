@@ -79,6 +79,9 @@ None.
 - An initial with its full stop is no part of a family name, unless the name is listed with it, so
   "A. Saʿd" is never "Asad". "US Army" counts as having the initials of "U.S. Army". An initial with no
   full stop is joined to the next word only if that word is no listed name, as in "O Brien" for "O'Brien".
+- "Ibn", "bin", "bint" and "b." are part of a name, and one fits another. The word after one is the
+  father's, so "Ahmad ibn Muhammad" doesn't fit a listed "Muhammad". She's always asked before a family
+  name is read with another of them than it's listed with, or as the end of a longer listed one.
 - Three or more authors are cited as "A et al.".
 - A citation's names and year become its entry's. Its punctuation stays, and so does a given name
   before it, unless the label has its own or begins with another author. The label's own also replaces

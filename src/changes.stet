@@ -214,7 +214,8 @@ spec fn spans_names(text: Str, names: Replacement, written: Written, doubled_fro
   (names.start == written.families.start
       or (written.given is some(given) and is_start_of(names.start, text, given.start))
       or (doubled_from is some(start) and is_start_of(names.start, text, start))
-      or any earlier in written.name_starts { is_start_of(names.start, text, earlier) })
+      or any earlier in written.name_starts { is_start_of(names.start, text, earlier) }
+      or any later in written.inner_starts { is_start_of(names.start, text, later) })
     and names.end == (written.given_after?.end else written.families.end)
 }
 

@@ -31,12 +31,14 @@ pub type Names = written(Written) | continued | missing
 
 // `given` is where the first author's given name starts, if it comes before the family names.
 // `given_after` is the "E." of "(Said, E. 1978)". `name_starts` has where other names before it
-// start, which may be a given name that the list doesn't have.
+// start, which may be a given name that the list doesn't have, and `inner_starts` where the given
+// name's later words do.
 pub data Written {
   families: Span,
   given: mentions.Given? = none,
   given_after: Span? = none,
   name_starts: List<Size> = [],
+  inner_starts: List<Size> = [],
 }
 
 pub fn Written.has_words_before(self) -> Bool { @given is not none or not @name_starts.is_empty() }
@@ -393,9 +395,10 @@ fn Reader.named_at(self, place: Place) -> (Citation, List<Citable>)? {
   }
 
   names = ending_in_word(lead)
-  if @index.mention_ending(names) is some(mention) {
-    return @named_either_way(place, names, mention)
-  }
+  plain = @index.mention_ending(names)
+  linked = @index.linked_mentions(names, plain)
+  if plain is some(mention) { return @named_either_way(place, names, mention, linked) }
+  if linked is [first, ..] { return @named_either_way(place, names, first, linked[1..]) }
 
   (try @unnamed(place, names), [])
 }
@@ -524,7 +527,8 @@ fn Reader.named(self, place: Place, names: [Token], mention: Mention) -> Citatio
   }
 
   before_names = before.filter(token => token.end <= (given?.start else mention.start))
-  has_more_names = not candidates.any(id => fitting.has(id))
+  has_more_names = mention.is_guess
+    or not candidates.any(id => fitting.has(id))
     or mentions.has_coauthor(before_names)
     or @index.may_end_joint_work(before, mention, place.date.year)
     or ((given is none or citables.size < in_year.size) and mentions.has_more_of_name(before_names))
@@ -536,12 +540,13 @@ fn Reader.named(self, place: Place, names: [Token], mention: Mention) -> Citatio
     none
   }
 
+  (starts, given_start) = (@index.name_starts(before), given?.start else mention.start)
   Citation {
     names: :written(Written {
       families: Span { start: mention.start, end: mention.end },
       given,
-      name_starts: @index.name_starts(before)
-        .filter(start => start < (given?.start else mention.start)),
+      name_starts: starts.filter(start => start < given_start),
+      inner_starts: starts.filter(start => start > given_start),
     }),
     date: place.span,
     candidates,
@@ -549,19 +554,22 @@ fn Reader.named(self, place: Place, names: [Token], mention: Mention) -> Citatio
   }
 }
 
-// A list may have "Husayn, Taha" beside the whole name "Taha Husayn". Returns the citation, and the
-// references that a further year may cite.
+// A list may have "Husayn, Taha" beside the whole name "Taha Husayn", or others that are `linked`.
+// Returns the citation, and the references that a further year may cite.
 fn Reader.named_either_way(
   self,
   place: Place,
   names: [Token],
   mention: Mention,
+  linked: [Mention],
 ) -> (Citation, List<Citable>)? {
   citation = try @named(place, names, mention)
-  inner = @index.mentions_within(names, mention)
+  inner = @index.mentions_within(names, mention) + linked
   if inner.is_empty() { return (citation, mention.citables) }
 
-  citables = (mention.citables + inner.flat_map(each => each.citables)).sorted_by(each => each.id)
+  var citables =
+    (mention.citables + inner.flat_map(each => each.citables)).sorted_by(each => each.id)
+  citables.dedup_by(each => each.id)
   others = inner
     .filter_map(each => @named(place, names, each))
     .filter(other => not other.candidates.is_empty())
@@ -576,7 +584,7 @@ fn Reader.named_either_way(
 
   either = Citation {
     ..citation,
-    candidates: readings.flat_map(each => each.candidates).sorted(),
+    candidates: Set.of(readings.flat_map(each => each.candidates)).keys().sorted(),
     doubt: :ambiguous,
     rivals: others.map(other => Rival { names: other.names, candidates: other.candidates }),
   }

@@ -2,6 +2,7 @@
 import ./citations { Citation, Doubled, Written }
 import ./bibliography { Bibliography }
 import ./labels { Label }
+import ./lineage
 import ./reference { Listed, Person }
 import ./style { Style, words_in }
 import ./words { between }
@@ -18,6 +19,7 @@ pub fn replaced_from(
   claim result == written.families.start
     or result == written.given?.start
     or written.name_starts.has(result)
+    or written.inner_starts.has(result)
 
   end = written.families.start
   if not written.has_words_before() { return end }
@@ -28,11 +30,16 @@ pub fn replaced_from(
     return start
   }
 
-  given = written.given else return end
-  if own.is_empty() and label.has_first_author(authors, style) { return end }
+  if written.given is some(given)
+      and not (own.is_empty() and label.has_first_author(authors, style)) {
+    is_repeated = words.fold(own).starts_with(words.fold(between(text, given.start, end)))
+    if is_repeated or not given.may_be_prose { return given.start }
+  }
 
-  is_repeated = words.fold(own).starts_with(words.fold(between(text, given.start, end)))
-  if is_repeated or not given.may_be_prose { given.start } else { end }
+  // A "b." gives way to the label's "Ibn".
+  last = written.inner_starts.last() else written.name_starts.last() else return end
+  has_link = lineage.starts_with_link(label.names())
+  if has_link and lineage.starts_with_link(between(text, last, end)) { last } else { end }
 }
 
 // Returns `start`, or the offset after a quotation mark that stands there. As before a family name,
@@ -79,7 +86,9 @@ fn own_given(label: Label, authors: [Person], style: Style) -> Text {
 
 // Whether a `name` that the chapter's list doesn't have is the label's `given` one, in any
 // spelling.
-fn repeats(name: Str, given: Str) -> Bool {
+fn repeats(as_written: Str, given: Str) -> Bool {
+  // A link is no initial, though it's written "b.".
+  name = lineage.spelled_like(lineage.spelled_like(as_written, "ibn"), given)
   (written, printed) = (words.fold(name), words.fold(given))
   not printed.is_empty()
     and (printed.starts_with(written)

@@ -84,3 +84,37 @@ test "however his link is listed and written, an author is cited or offered, and
   (names, _) = revised_text(draft).cut('(')
   expect linked_words(names) == linked_words(text.cut('(').0)
 }
+
+test "she's asked if a given name is only the father's, or a letter is another author's" {
+  list = [book("al-Ghazali, Muhammad", "1970a", "Ihya")]
+  text = each("Ahmad ibn Muhammad al-Ghazali (1970a)", "Ahmad b. al-Ghazali (1970a)")
+  expect queries(draft_of(text, list)) == "more_names [1]"
+  expect queries(draft_of(text, list + [book("al-Ghazali, Ahmad", "1970b", "Sawanih")]))
+    == "more_names [1]"
+}
+
+test "an author who's plainly meant raises no query, and his link is printed once" {
+  (listed, written, expected) = each(
+    ("Abd al-Wahhab, Muhammad", "Muhammad b. Abd al-Wahhab", "Muhammad b. Abd al-Wahhab"),
+    ("al-Tabari, Muhammad ibn Jarir", "al-Tabari, Muhammad b. Jarir", "al-Tabari"),
+    ("Ibn Baz, Ali; Amin", "Ali b. Baz and Amin", "Ali Ibn Baz and Amin"),
+    ("Ibn Baz", "Ibn Baz", "Ibn Baz"),
+  )
+
+  sheet = `{"ignored_prefixes": ["al-", "Ibn"]}`
+  expect revised_text(draft_of("({written} 1967)", [book(listed, "1967", "Cairo")], sheet: sheet))
+    == "({expected} 1967)"
+}
+
+test "a name that's listed with another link is offered, and keeps its article" {
+  draft = draft_of("Ali b. al-Athir (1965)", [book("Ibn Athir, Ali", "1965", "Kamil")])
+  expect queries(draft) == "more_names [1]"
+  expect revised_text(answered(draft, [1])) == "Ali Ibn al-Athir (1965)"
+}
+
+test "an item's b. isn't taken for the label's given name" {
+  other_list = [book("Said, Edward", "1978", "Orientalism")]
+  expect revised_text(
+    draft_of("b. Said (1978)", [book("Said, Bashir", "1978", "Cairo")], other_list)
+  ) == "b. Bashir Said (1978)"
+}

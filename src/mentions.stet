@@ -1,6 +1,7 @@
 // Recognizes the names that come before a year, among those in one chapter's reference list.
 import ./dates { Date }
 import ./initials
+import ./lineage
 import ./prose { ends_in, is_space, without_last }
 import ./reference { Listed }
 import ./style { FiledName, Style, Word, words_in }
@@ -24,6 +25,7 @@ pub data Citable {
 pub type NameIndex {
   style: Style,
   by_key: Map<Text, List<Citable>> = Map(),
+  by_linked_key: Map<Text, List<Citable>> = Map(),  // those with a link, in its one form
   by_first_family: Map<Text, List<Citable>> = Map(),
   family_words: Set<Text> = Set(),                 // of the first family names
   givens_by_family: Map<Text, Set<Text>> = Map(),  // of all the authors, as keys
@@ -46,7 +48,13 @@ pub fn NameIndex.new(references: [Listed], style: Style) -> NameIndex {
     }
 
     for families in ways_to_cite(authors) {
-      index.by_key.get_or_insert(style.key(families), []).push(first.cited_as(families))
+      (citable, tokens) = (first.cited_as(families), words.tokens(families))
+      if lineage.has_link(tokens) {
+        key = style.key_of_words(words_in(lineage.in_one_form(tokens)))
+        index.by_linked_key.get_or_insert(key, []).push(citable)
+      }
+
+      index.by_key.get_or_insert(style.key_of_words(words_in(tokens)), []).push(citable)
     }
 
     for author in authors {
@@ -83,7 +91,7 @@ fn ways_to_cite(authors: [FiledName]) -> List<Text> {
 }
 
 // Family names at `start..end` in a chapter's text, and the references that they could cite.
-pub data Mention { start: Size, end: Size, citables: List<Citable> }
+pub data Mention { start: Size, end: Size, citables: List<Citable>, is_guess: Bool = false }
 
 pub fn NameIndex.mention_ending(self, tokens: [Token]) -> Mention? {
   mention = try @ending(tokens, @by_key)
@@ -126,6 +134,60 @@ pub fn NameIndex.mentions_within(self, tokens: [Token], whole: Mention) -> List<
   }
 
   found
+}
+
+// Returns the other listed names that a link lets `tokens` end with, besides the `plain` mention.
+// "Ahmad b. Hanbal" may be "Ibn Hanbal", and "Ahmad ibn Hanbal" may be "Hanbal, Ahmad".
+pub fn NameIndex.linked_mentions(self, tokens: [Token], plain: Mention?) -> List<Mention> {
+  window = tokens[start_of_names(tokens, max_name_words)..]
+  if not lineage.has_link(window) { return [] }
+
+  names = lineage.in_one_form(window)
+  var others = @each_ending(names, @by_linked_key).filter(
+    each => lineage.has_link(names[names.partition_point(token => token.end <= each.start)..])
+  )
+  var known = Set<Int>(), is_named_in_full = false
+  if plain is some(mention) {
+    known.extend(mention.citables.map(citable => citable.id))
+    is_named_in_full =
+      mention.citables.any(citable => @given_before(names, mention, citable)?.is_sure == true)
+    written = names.filter(token => token.start >= mention.start)
+    if lineage.has_link(written) { others.append(@each_ending(written, @by_key)) }
+  }
+
+  var found = List<Mention>()
+  for other in others {
+    // A shorter name counts only if its own given name is written too.
+    citables = other.citables.filter(citable => {
+      not known.has(citable.id)
+        and (other.start <= (plain?.start else other.start)
+          or (@given_before(names, other, citable) is some(given)
+            and (given.is_sure or not is_named_in_full)))
+    })
+
+    known.extend(citables.map(citable => citable.id))
+    if not citables.is_empty() { found.push(Mention { ..other, citables, is_guess: true }) }
+  }
+
+  found
+}
+
+// The longest comes first.
+fn NameIndex.each_ending(self, tokens: [Token], by_key: Map<Text, List<Citable>>) -> List<Mention> {
+  var found = List<Mention>(), rest = tokens
+  while @ending(rest, by_key) is some(mention) {
+    rest = rest[rest.partition_point(token => token.start <= mention.start)..]
+    found.push(mention)
+  }
+
+  found
+}
+
+fn NameIndex.given_before(self, tokens: [Token], mention: Mention, citable: Citable) -> Given? {
+  @given_ending(
+    tokens[..tokens.partition_point(token => token.end <= mention.start)],
+    citable.given,
+  )
 }
 
 // An author may have a name such as "Fig" or "See".
@@ -261,19 +323,21 @@ pub data Given { start: Size, is_sure: Bool, may_be_prose: Bool = false }
 
 // `before` is the tokens before the family name.
 pub fn NameIndex.given_ending(self, before: [Token], given: Str) -> Given? {
-  tokens = without_last(before, is_space)
-  listed = words_in(words.tokens(given))
+  window = given_window(without_last(before, is_space))
+  listed = words_in(lineage.in_one_form(words.tokens(given)))
   if listed.is_empty()
       or not ends_in(
-        without_dot_of_initial(tokens),
+        without_dot_of_initial(window),
         token => token.kind is :word or token.is_quote(),
       ) {
     return none
   }
 
-  window = tokens[start_of_names(tokens, max_given_words)..]
+  name = words_in(window)
   var unsure: Given? = none
-  for word in words_in(window) {
+  for at, word in name {
+    if listed[0].letters != "ibn" and @ends_in_father(name[..=at]) { continue }
+
     found = @fit(window.filter(token => token.start >= word.start), listed) else continue
     if found.is_sure { return found }
     unsure = found
@@ -282,11 +346,31 @@ pub fn NameIndex.given_ending(self, before: [Token], given: Str) -> Given? {
   unsure
 }
 
+// The end of `tokens` that a given name may take up, with its links in one form.
+fn given_window(tokens: [Token]) -> List<Token> {
+  lineage.in_one_form(tokens[start_of_given(tokens, max_given_words)..])
+}
+
+// A name with a link may go on through several fathers.
+fn start_of_given(tokens: [Token], max_words: Int) -> Size {
+  start = start_of_names(tokens, max_words)
+  if lineage.has_link(tokens[start..]) { start_of_names(tokens, max_name_words) } else { start }
+}
+
+// Whether `name` ends in a link, or in the word that one leads to. Neither begins the author's own.
+fn NameIndex.ends_in_father(self, name: [Word]) -> Bool {
+  earlier = name[..name.size - 1].last_where(word => {
+    word.letters == "ibn" or not (word.joint is :hyphen or @style.is_prefix(word))
+  })
+
+  name.last()?.letters == "ibn" or earlier?.letters == "ibn"
+}
+
 // Returns where each run of names that `before` ends with starts, the longest first.
 pub fn NameIndex.name_starts(self, before: [Token]) -> List<Size> {
-  if not has_more_of_name(before) { return [] }
+  window = given_window(before)
+  if not ends_in_name(window) { return [] }
 
-  window = before[start_of_names(before, max_given_words)..]
   found = words_in(window)
   var starts = List<Size>()
   for at, word in found {
@@ -327,7 +411,7 @@ pub data Inverted {
 }
 
 pub fn NameIndex.inverted_ending(self, tokens: [Token]) -> Inverted? {
-  window = start_of_names(tokens, max_given_words + 1)
+  window = start_of_given(tokens, max_given_words + 1)
   comma = window + (try tokens[window..].find_last_where(token => token.text == ","))
   written = tokens[comma + 1..]
   given = without_dot_of_initial(written)
@@ -368,7 +452,8 @@ type Fit = plain | possible
 fn NameIndex.fit_after_family(self, given: Str, citable: Citable) -> Fit? {
   if @style.key(given) == @style.key(citable.given) { return :plain }
 
-  (tokens, listed) = (words.tokens(given), words_in(words.tokens(citable.given)))
+  tokens = lineage.in_one_form(words.tokens(given))
+  listed = words_in(lineage.in_one_form(words.tokens(citable.given)))
   if listed.is_empty() { return none }
   if (try @fit(tokens, listed)).is_sure { return :plain }
 
@@ -423,6 +508,10 @@ fn without_dot_of_initial(tokens: [Token]) -> [Token] {
 
 // Whether `before`, which a mention follows, ends with what may be more of its first name.
 pub fn has_more_of_name(before: [Token]) -> Bool {
+  ends_in_name(before) or ends_in_name(lineage.without_last_link(without_last(before, is_space)))
+}
+
+fn ends_in_name(before: [Token]) -> Bool {
   tokens = without_dot_of_initial(without_last(before, is_space))
   ends_in(tokens, token => prose.may_be_name(token) or prose.is_initial(token))
 }

@@ -1,5 +1,6 @@
 // Keeps the prefixes that a chapter's author wrote, where the entry has none.
 import ./labels { Label, listed_as }
+import ./lineage
 import ./reference { Person }
 import ./style { FiledName, Style, Word, words_in }
 import ./words { between }
@@ -9,7 +10,8 @@ import ./words { between }
 pub fn kept_in(take label: Label, written: FiledName, authors: [Person], style: Style) -> Label {
   claim is_kept_in(result, old label, style) and result.given == (old label).given
 
-  all_words = words_in(words.tokens(written.family))
+  families = lineage.spelled_like(written.family, authors[0].family)
+  all_words = words_in(words.tokens(families))
   last_prefix = all_words.find_last_where(word => style.is_prefix(word))
   is_kept = last_prefix is none
     or (last_prefix == 0
@@ -18,10 +20,11 @@ pub fn kept_in(take label: Label, written: FiledName, authors: [Person], style: 
 
   listed = authors.map(author => author.family_key(style))
   printed = label.families.map(family => style.key(family))
-  names = each_name(written.family, all_words, listed, style)
+  names = each_name(families, all_words, listed, style)
   for at in 0..printed.size {
     if listed_as(at, printed, listed) is some(position) and names.get(position) is some(name) {
-      label.families[at] = style.with_prefix_of(name, label.families[at])
+      own = if at == 0 { after_given(name, label.given) } else { copy name }
+      label.families[at] = style.with_prefix_of(own, label.families[at])
     } else if names.get(at) is some(name)
         and style.split_like(FiledName { ..written, family: name }, label.families[at])
           is some(split) {
@@ -30,6 +33,13 @@ pub fn kept_in(take label: Label, written: FiledName, authors: [Person], style: 
   }
 
   label
+}
+
+// Returns `family` without a prefix that the label's `given` name ends in, as "Ahmad ibn" does.
+fn after_given(family: Str, given: Str) -> Text {
+  last = words_in(lineage.in_one_form(words.tokens(given))).last() else return family
+  [first, next, ..] = words_in(lineage.in_one_form(words.tokens(family))) else return family
+  if first.letters == last.letters { between(family, next.start, family.size) } else { family }
 }
 
 // `printed` is `label`, but for the prefixes that its names have been given.
