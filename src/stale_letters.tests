@@ -2,7 +2,7 @@
 import ./drafts { answered, draft_of, queries, revised_text }
 import ./reference { Reference }
 import ./review { Draft }
-import ./samples { book }
+import ./samples { book, sheet_json }
 
 // The chapter's a and b are the book's c and b, and the book's a is another chapter's.
 fn lettered(text: Str) -> Draft {
@@ -24,6 +24,17 @@ test "a further letter is asked about if it may be a word" {
 
 test "a letter that stands apart from its year is replaced with it" {
   expect revised_text(lettered("(Mahfuz 1956{each(" a", "-a", "(a)")}: 4)")) == "(Mahfuz 1956c: 4)"
+}
+
+test "a further letter is asked about after pages of any form" {
+  pages = each("chapter 3", "II, 3", "§3", "vols. 1–2", "12 et seq.", "12—14")
+  list = [
+    book("Mahfuz, Naguib", "1957a", "Sugar Street"),
+    book("Mahfuz, Naguib", "1957b", "Palace of Desire"),
+  ]
+  draft = draft_of("(Mahfuz 1957a, {pages}; b, 14)", list, sheet: sheet_json)
+  expect queries(draft) == "may_be_prose [2]" and draft.review().queries[0].written == "b"
+  expect revised_text(answered(draft, [2])) == "(Mahfouz 1957b, {pages}; 1957a, 14)"
 }
 
 table Pages | text: Str {
