@@ -82,6 +82,70 @@ test "whatever stands around a further letter, it leads to its work in the book"
   expect revised_text(draft) == "{before}1956c{ending.text}"
 }
 
+// Pages may be made of anything, even a year or another citation.
+table Scrap | text: Str {
+  number    | "12"
+  word      | "canto"
+  capitals  | "II"
+  sign      | "§"
+  dash      | "—"
+  stop      | "."
+  comma     | ","
+  semicolon | ";"
+  quoted    | "“Cairo”"
+  inner     | "(top)"
+  square    | "[3]"
+  like_year | "1204"
+  arabic    | "١٢"
+  line      | "\n"
+  cited     | "in Said 1978"
+}
+
+type Scraps = List<Scrap> where it.size <= 5
+
+test "whatever comes between them in its brackets, a further letter leads to its work" (
+  scraps: Scraps,
+  is_narrative: Bool,
+  is_capital: Bool,
+  has_semicolon: Bool,
+) {
+  opening = if is_narrative { "Mahfuz (" } else { "(Mahfuz " }
+  pages = scraps.map(scrap => " {scrap.text}").join("")
+  before = "{opening}1956b,{pages}{if has_semicolon { ";" } else { "," }} "
+  list = [
+    book("Mahfuz", "1956a", "Stories"),
+    book("Mahfuz", "1956b", "Palace Walk"),
+    book("Said", "1978", "Orientalism"),
+  ]
+  var draft = draft_of("{before}{if is_capital { "A" } else { "a" }}, 14)", list)
+
+  // She says that 1204 is a page, and that each other query is what she's offered.
+  while draft.review().queries.first() is some(query) {
+    draft = answered(draft, [query.candidates.first()])
+  }
+
+  expect not draft.review().uncited.has(1) and revised_text(draft).ends_with(" 1956b, 14)")
+}
+
+test "a letter isn't asked about outside the citation's brackets, or as an author's initial" {
+  text = each(
+    "(Mahfuz 1956b, chapter 3), a novel",
+    "(Mahfuz 1956b, chapter 3) and (its sequel, a novel)",
+    "(Mahfuz 1956b, chapter 3\n\nIt is, a novel",
+    "See Mahfuz 1956b, chapter 3, a portrait.",
+    "(Mahfuz 1956b, chapter 3; c, 14)",
+    "(Mahfuz 1956b, chapter 3; A. Husayn 1926)",
+    "(Mahfuz 1956b; Husayn, A. 1926)",
+  )
+
+  list = [
+    book("Mahfuz", "1956a", "Stories"),
+    book("Mahfuz", "1956b", "Palace Walk"),
+    book("Husayn, Ahmad", "1926", "Faith"),
+  ]
+  expect queries(draft_of(text, list)) == ""
+}
+
 // Each work of the chapter's will need a letter, since another chapter has one of the same year.
 fn crowded(text: Str, list: [Reference]) -> Draft {
   draft_of(text, list, list.map(each => Reference { ..each, title: "Another" }))
