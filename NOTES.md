@@ -121,6 +121,9 @@ None.
 - A letter by itself, as in "1956a, b", is a further year. If the list has it, but pages come before it
   or words after it, she's asked (`may_be_prose`), so also in "1956b, a novel". A listed letter may be
   set apart from its year, as in "1956 a", "1956-a" and "1956(a)".
+- Inside a citation's brackets, she's asked about its listed letter after any comma or semicolon,
+  whatever comes between, even another citation. A capital that may be an initial, as in "; A. Husayn",
+  isn't asked about after such text.
 - A letter that's listed for the last year of its citation is that year's, so "1956a, b; 1957a, b" has
   no query. A further year in Arabic digits or "N.D." counts as coming after the name.
 - "Said1978a" fits each of his listed works of 1978, if none has that letter.

@@ -106,13 +106,16 @@ type Reader {
   by_date: Map<Date, List<Int>> = Map(),
   span_starts: Set<Text> = Set(),  // the first year of each listed span
   found: List<Citation> = [],
-  open_brackets: Int = 0,
-  after_date: Size = 0,   // the token after the last date, before which no names are looked for
+  brackets: List<Bracket> = [],  // those that are open
+  after_date: Size = 0,  // the token after the last date, before which no names are looked for
   after_named: Size = 0,  // the token after the last citation that had names
   after_cited: Size = 0,  // the token after the last citation that isn't dismissed
   series: Series? = none,
   clause: Clause = Clause { unread: 0 },
 }
+
+// `ended` has each series in it that's over, though a further letter may still follow.
+data Bracket { ended: List<Series> = [] }
 
 // What has been in brackets since they opened, or since the last semicolon or citation. `named` has
 // the references whose first family name stands there, before the token `unread`.
@@ -164,7 +167,7 @@ fn Reader.read(edit self, tokens: [Token], at: Size, is_dismissed: fn(Citation) 
     if is_dismissed(found.citation) {
       // It may be initials, as in "1956b; A. Husayn 1926", so it's left for the next names.
       @found.push(found.citation)
-      if found.citation.names is not :continued { @series = none }
+      if found.citation.names is not :continued { @end_series() }
     } else {
       @add(found, tokens, at, is_dismissed: false)
     }
@@ -173,7 +176,7 @@ fn Reader.read(edit self, tokens: [Token], at: Size, is_dismissed: fn(Citation) 
   }
 
   dated = @year_at(tokens[at..]) else @bare_letter(tokens, at) else {
-    @pass(tokens[at], at)
+    if not @read_late_letter(tokens, at, is_dismissed) { @pass(tokens[at], at) }
     return at + 1
   }
 
@@ -198,7 +201,7 @@ fn Reader.place(self, tokens: [Token], at: Size, dated: Dated) -> Place {
   (last, after) = (tokens[at + dated.size - 1], tokens[at + dated.size..])
 
   // Where "n.d." ends a sentence, its last full stop has to outlast it.
-  is_stop_shared = last.text == "." and @open_brackets == 0 and starts_sentence(after)
+  is_stop_shared = last.text == "." and @brackets.is_empty() and starts_sentence(after)
   Place {
     before: tokens[@after_date..at],
     since_named: tokens[@after_named..at],
@@ -242,6 +245,7 @@ fn Reader.add(edit self, found: Found, tokens: [Token], at: Size, is_dismissed: 
   has_arabic_digits =
     dates.is_arabic_number(tokens[at].text.last_bytes(tokens[at].end - citation.date.start))
   if citation.names is not :continued {
+    @end_series()
     head = Head { given: given_name(citation, before), is_dismissed }
     @series = Series {
       citables,
@@ -277,7 +281,7 @@ fn given_name(citation: Citation, before: [Token]) -> Text {
 
 // Whether adding names to this year could name an author twice, as in "(Said, Orientalism, 1978)".
 fn Reader.would_repeat_name(edit self, citation: Citation, before: [Token]) -> Bool {
-  if citation.names is :written(_) or citation.candidates.is_empty() or @open_brackets == 0 {
+  if citation.names is :written(_) or citation.candidates.is_empty() or @brackets.is_empty() {
     return false
   }
 
@@ -288,17 +292,25 @@ fn Reader.would_repeat_name(edit self, citation: Citation, before: [Token]) -> B
 
 fn Reader.pass(edit self, token: Token, at: Size) {
   ends_paragraph = token.kind is :space and not is_space(token)
-  if token.text == ";" or (prose.is_opening(token) and @open_brackets == 0) {
+  if token.text == ";" or (prose.is_opening(token) and @brackets.is_empty()) {
     @clause = Clause { unread: at + 1 }
   }
 
-  if prose.is_opening(token) { @open_brackets += 1 }
-  if prose.is_closing(token) and @open_brackets > 0 { @open_brackets -= 1 }
-  if ends_paragraph { @open_brackets = 0 }
-  series = @series else return
-  is_in_locator =
-    prose.is_in_locator(token) or (series.has_arabic_digits and dates.is_arabic_number(token.text))
-  if ends_paragraph or not is_in_locator or @index.is_family_word(token) { @series = none }
+  if @series is some(series) {
+    is_in_locator = prose.is_in_locator(token)
+      or (series.has_arabic_digits and dates.is_arabic_number(token.text))
+    if ends_paragraph or not is_in_locator or @index.is_family_word(token) { @end_series() }
+  }
+
+  if prose.is_opening(token) { @brackets.push(Bracket {}) }
+  if prose.is_closing(token) { _ = @brackets.pop() }
+  if ends_paragraph { @brackets.clear() }
+}
+
+fn Reader.end_series(edit self) {
+  series = @series.take() else return
+  may_have_letters = not series.date.letter.is_empty() or not series.earlier_years.is_empty()
+  if may_have_letters and edit @brackets.last() is some(bracket) { bracket.ended.push(series) }
 }
 
 // The number of tokens in the "[1956]" of "Mahfuz [1956] 1990" or "Mahfuz 1990 [1956]".
@@ -405,7 +417,7 @@ fn Reader.named_at(self, place: Place) -> (Citation, List<Citable>)? {
 
 // Whether a bracket was open before `gap`, which has just been read.
 fn Reader.is_open_before(self, gap: [Token]) -> Bool {
-  @open_brackets > gap.count(prose.is_opening) - gap.count(prose.is_closing)
+  @brackets.size > gap.count(prose.is_opening) - gap.count(prose.is_closing)
 }
 
 // What the tokens between a citation and a number make of that number.
@@ -499,7 +511,7 @@ fn Reader.doubt_of_head(self, series: Series, candidates: [Int]) -> Doubt? {
 
 fn Reader.doubt_of_prose(self, place: Place) -> Doubt? {
   if place.may_be_word
-      or (place.date.letter.is_empty() and @open_brackets == 0 and place.runs_on()) {
+      or (place.date.letter.is_empty() and @brackets.is_empty() and place.runs_on()) {
     :may_be_prose
   } else {
     none
@@ -521,7 +533,7 @@ fn Reader.named(self, place: Place, names: [Token], mention: Mention) -> Citatio
   }
 
   (candidates, doubt) = narrowed(citables, place.date)
-  is_after_month = ends_in(names, prose.is_month) and @open_brackets == 0
+  is_after_month = ends_in(names, prose.is_month) and @brackets.is_empty()
   if candidates.is_empty() and (is_after_month or @is_period(place, mention.citables)) {
     return none
   }
@@ -666,7 +678,7 @@ fn Reader.unnamed(self, place: Place, names: [Token]) -> Citation? {
     if place.is_decade() or (candidates.is_empty() and @is_period(place, [])) { return none }
 
     is_dated = not place.opens_bracket() and prose.leads_to_date(without_gap(place.before))
-    may_cite = is_after_name or @open_brackets > 0 or place.date.year == "n.d."
+    may_cite = is_after_name or not @brackets.is_empty() or place.date.year == "n.d."
     if is_dated or not may_cite {
       // A title may come between an author and his year, as in "Allen, The Arab Spring, 1990".
       may_follow_title = not is_dated or place.follows_comma()

@@ -97,7 +97,7 @@ table Scrap | text: Str {
   square    | "[3]"
   like_year | "1204"
   arabic    | "١٢"
-  line      | "\n"
+  line      | "12\n14"
   cited     | "in Said 1978"
 }
 
@@ -135,6 +135,7 @@ test "a letter isn't asked about outside the citation's brackets, or as an autho
     "See Mahfuz 1956b, chapter 3, a portrait.",
     "(Mahfuz 1956b, chapter 3; c, 14)",
     "(Mahfuz 1956b, chapter 3; A. Husayn 1926)",
+    "(Mahfuz 1956b, chapter 3; A. al-Husayn 1926)",
     "(Mahfuz 1956b; Husayn, A. 1926)",
   )
 

@@ -85,21 +85,70 @@ fn Reader.unusual_letter(self, tokens: [Token], at: Size) -> Found? {
   between = @since_last(tokens, at)
   if link_after(between) is none { return none }
 
-  letter = token.text.lower_ascii()
-  var candidates = List<Int>()
-  if not series.date.letter.is_empty() {
-    candidates = @ids_in(series, Date { ..series.date, letter })
+  // The last year's own small letter is a usual form.
+  if not is_capital(token) and not @ids_of_last_year(series, token.text).is_empty() { return none }
+  @further_letter(series, token, dates.is_in_range(between, tokens[at + 1..]))
+}
+
+// Reads the b in "(Mahfuz 1957a, chapter 3; b)", if `tokens[at]` is such a letter. Pages are
+// written in too many ways to list, so anything in the same brackets may come before its comma or
+// semicolon.
+fn Reader.read_late_letter(
+  edit self,
+  tokens: [Token],
+  at: Size,
+  is_dismissed: fn(Citation) -> Bool,
+) -> Bool {
+  if not is_letter(tokens[at]) or not @stands_alone(tokens, at) { return false }
+
+  is_range = dates.is_in_range([], tokens[at + 1..])
+  (series, letter) = @late_letter(tokens[at], is_range) else return false
+  found = @checked(letter, tokens[..at], is_dismissed)
+  if is_dismissed(found.citation) {
+    @found.push(found.citation)
+  } else {
+    @end_series()
+    @series = series
+    @add(found, tokens, at, is_dismissed: false)
   }
 
+  true
+}
+
+// Returns the last series in these brackets that has this letter.
+fn Reader.late_letter(self, token: Token, is_range: Bool) -> (Series, Found)? {
+  for series in reverse (try @brackets.last()).ended {
+    if @further_letter(series, token, is_range) is some(found) { return (series, found) }
+  }
+
+  none
+}
+
+// Whether a letter follows a comma or a semicolon, and isn't as in "; A. Husayn" or "Husayn, A.".
+fn Reader.stands_alone(self, tokens: [Token], at: Size) -> Bool {
+  [.., word, sign] = without_last(tokens[..at], is_space) else return false
+  if sign.text is not "," | ";" | "،" | "؛" { return false }
+  if not is_capital(tokens[at]) { return true }
+
+  is_initial = match next_texts(tokens[at + 1..])[..] {
+    [".", next, ..] => next is not ")" | "]"
+    [next, ..] => prose.has_capital(next)
+    [] => false
+  }
+
+  not is_initial and not (sign.text == "," and @index.is_family_word(word))
+}
+
+// Reads a letter that's listed for the last year of `series`, or else for an earlier one.
+fn Reader.further_letter(self, series: Series, token: Token, is_range: Bool) -> Found? {
+  letter = token.text.lower_ascii()
+  var candidates = @ids_of_last_year(series, letter)
   if candidates.is_empty() {
     for year in series.earlier_years { candidates.append(@ids_in(series, Date { year, letter })) }
-  } else if not is_capital(token) {
-    return none
   }
 
   if candidates.is_empty() { return none }
 
-  is_range = dates.is_in_range(between, tokens[at + 1..])
   citation = Citation {
     names: :continued,
     date: Span { start: token.start, end: token.end },
@@ -129,4 +178,8 @@ fn Reader.ids_of(self, date: Date) -> List<Int> { @by_date.get(date) else [] }
 fn Reader.ids_in(self, series: Series, date: Date) -> List<Int> {
   if series.citables.is_empty() { return @ids_of(date) }
   series.citables.filter(citable => citable.date == date).map(citable => citable.id)
+}
+
+fn Reader.ids_of_last_year(self, series: Series, letter: Str) -> List<Int> {
+  if series.date.letter.is_empty() { [] } else { @ids_in(series, Date { ..series.date, letter }) }
 }
