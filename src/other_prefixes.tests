@@ -1,6 +1,7 @@
 // A press may ignore "Ibn" and "Abu" for sorting too. They don't stand for the article, or for each
 // other.
-import ./drafts { entries, revised_texts, volume_of }
+import ./drafts { entries, queries, revised_texts, volume_of, with_list }
+import ./reference { Reference }
 import ./samples { book }
 
 const sheet = `{"ignored_prefixes": ["al-", "el-", "Ibn", "Abu"]}`
@@ -23,4 +24,82 @@ test "a person has each of his prefixes, and only the article's forms stand for 
   )
   expect entries(draft) == "{printed_second}. 1911. Zahra.\n{printed_first}. 1946. Fusus."
   expect revised_texts(draft)[1] == "({printed_second} 1911, 12)"
+}
+
+table Kin | text: Str {
+  nobody  | ""
+  son     | "Ibn "
+  father  | "Abu "
+}
+
+data Form { kin: Kin, has_article: Bool }
+type Forms = List<Form> where 1 <= it.size <= 4
+
+fn Form.text(self) -> Text { "{@kin.text}{if @has_article { "al-" } else { "" }}Dawud" }
+
+// Each of the `forms` has a chapter and a year of its own.
+fn printed(forms: Forms, style: Str = sheet, lines: [Str] = []) -> List<Text> {
+  years = List.filled_by(forms.size, at => "{1901 + at}")
+  texts = List.filled_by(forms.size, at => "({forms[at].text()} {years[at]})")
+  var chapters = List<(Str, List<Reference>)>()
+  for at, form in forms {
+    chapters.push((texts[at], [book(form.text(), years[at], "Zahra")]))
+  }
+
+  draft = with_list(volume_of(chapters, style), lines)
+  labels = List.filled_by(forms.size, at => draft.bibliography().label_for(at + 1))
+  expect revised_texts(draft) == labels.map(label => "({label.text()})")
+  labels.map(label => label.names())
+}
+
+test "in any order of chapters, a name has its own person's prefixes and no other's" (
+  forms: Forms,
+) {
+  // One with no "Ibn" or "Abu" is the person who has one, unless there are two.
+  has_both = forms.any(form => form.kin is :son) and forms.any(form => form.kin is :father)
+  expected = forms.map(form => {
+    same = forms.filter(other => not has_both or other.kin == form.kin)
+    kin = same.first_where(other => other.kin is not :nobody)?.kin else Kin.nobody
+    Form { kin, has_article: same.any(other => other.has_article) }.text()
+  })
+
+  expect printed(forms) == expected
+}
+
+test "no house spelling or list of people drops, replaces or doubles a prefix" (
+  form: Form,
+  print: Form,
+  is_house_spelling: Bool,
+  has_bare_spelling: Bool,
+) {
+  spellings = if has_bare_spelling { `["Dawud"]` } else { "[]" }
+  group = `{"print": "` + print.text() + `", "spellings": ` + spellings + "}"
+  name = if is_house_spelling {
+    printed([form], sheet.replace("]}", `], "equivalents": [` + group + "]}"))[0]
+  } else {
+    printed([form], lines: [print.text()])[0]
+  }
+
+  // It may gain a prefix of the print's, where it has none of that kind.
+  kins = [form.kin, if form.kin is :nobody { print.kin } else { form.kin }]
+  articles = [form.has_article, form.has_article or print.has_article]
+  expect kins.any(kin => articles.any(has_article => name == Form { kin, has_article }.text()))
+}
+
+test "a citation keeps each prefix that it's written with, or else she corrects the chapter" (
+  listed: Form,
+  written: Form,
+) {
+  draft = volume_of([("({written.text()} 1911)", [book(listed.text(), "1911", "Zahra")])], sheet)
+  if listed.kin != written.kin and listed.kin is not :nobody and written.kin is not :nobody {
+    expect queries(draft) == "not_listed []"
+    return
+  }
+
+  both = Form {
+    kin: if listed.kin is :nobody { written.kin } else { listed.kin },
+    has_article: listed.has_article or written.has_article,
+  }
+
+  expect revised_texts(draft) == ["({both.text()} 1911)"]
 }
