@@ -62,11 +62,18 @@ None.
 - Entries are sorted letter by letter: by authors, then year, then title without "The", "A", "An" or
   an ignored prefix. Letters follow that order. Uncited references are printed too.
 - A person is spelled one way throughout, with each prefix that any of their references has. A house
-  spelling that would drop a prefix isn't used, and one that has a prefix replaces the name's own.
-  "N." and "Naguib" are printed as they were given.
+  spelling that would drop a prefix isn't used, and one that has a prefix replaces the name's own form
+  of it. "N." and "Naguib" are printed as they were given.
+- Forms of the article, such as "al-", "El" and "as-", stand for one another, and so do equivalents.
+  Other prefixes in one place, as in "Abu Dawud" and "Ibn Dawud", are rivals. Each of those keeps his
+  name, and a plain "Dawud" is then neither's. They're still compared, sorted and lettered together,
+  and clash in a list of people unless they have chapters.
+- One rival is printed for another only if she merges their references, or lists both or a plain
+  "Dawud" as one person's names. A citation of "Ibn Dawud" doesn't fit a listed "Abu Dawud". It does fit
+  a plain "Dawud", and then has that entry's prefix if it's a rival.
 - An equivalent fits a name whichever prefixes either has. So "al-Gabarti" also covers "el-Gabarti" and
   "Gabarti", but the last is only compared, and not respelled.
-- Where an entry's name has no prefix, a citation keeps the one that its author wrote, as written. The
+- Where an entry's name lacks a prefix, a citation keeps the one that its author wrote, as written. The
   entry and its label don't change. The prefix stays with its own name, even if the entry has its
   authors in another order, or spells the name with other vowels. It isn't added to one that's closed
   up, as in "ElBaradei". One inside a name, as in "Ibn al-Athir" or "Tawfiq al-Hakim", is kept in the

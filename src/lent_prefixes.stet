@@ -6,6 +6,8 @@ import ./words { between }
 // A word of a name, whose `prefixes` begin at `start`. `key` is that of the word alone.
 data Piece { word: Word, key: Text, prefixes: Text, start: Size, is_family: Bool }
 
+fn Piece.text_in(self, name: Str) -> Str { between(name, @start, @word.end) }
+
 // Each prefix goes to the word that's a spelling of its own, if `print` has one.
 pub fn lent_to(take print: FiledName, written: FiledName, style: Style) -> FiledName {
   from = pieces(written, style)
@@ -25,16 +27,17 @@ pub fn lent_to(take print: FiledName, written: FiledName, style: Style) -> Filed
   for at, piece in reverse to {
     position = lenders[at] else continue
     lender = from[position]
-    if not piece.prefixes.is_empty()
-        or (at > 0
-          and lenders[at - 1] is none
-          and shows_prefix(to[at - 1], from[..=position], style)) {
+    if piece.prefixes.is_empty()
+        and at > 0
+        and lenders[at - 1] is none
+        and shows_prefix(to[at - 1], from[..=position], style) {
       continue
     }
 
     lending = if lender.is_family { written.family[..] } else { written.given[..] }
     edit name = if piece.is_family { print.family } else { print.given }
-    name.insert(piece.start, between(lending, lender.start, lender.word.start))
+    word = style.with_prefix_of(lender.text_in(lending), piece.text_in(name))
+    name = between(name, 0, piece.start) + word + between(name, piece.word.end, name.size)
   }
 
   print

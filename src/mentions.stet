@@ -48,13 +48,11 @@ pub fn NameIndex.new(references: [Listed], style: Style) -> NameIndex {
     }
 
     for families in ways_to_cite(authors) {
-      (citable, tokens) = (first.cited_as(families), words.tokens(families))
-      if lineage.has_link(tokens) {
-        key = style.key_of_words(words_in(lineage.in_one_form(tokens)))
-        index.by_linked_key.get_or_insert(key, []).push(citable)
+      index.by_key.get_or_insert(style.key(families), []).push(first.cited_as(families))
+      if lineage.has_link(words.tokens(families)) {
+        linked = lineage.spelled_like(families, "Ibn")
+        index.by_linked_key.get_or_insert(style.key(linked), []).push(first.cited_as(linked))
       }
-
-      index.by_key.get_or_insert(style.key_of_words(words_in(tokens)), []).push(citable)
     }
 
     for author in authors {
@@ -245,9 +243,18 @@ fn NameIndex.ending(self, tokens: [Token], by_key: Map<Text, List<Citable>>) -> 
     if has_break(written, listed) { continue }
 
     own = initials.letters(written)
-    fitting = citables.filter(each => {
+    var fitting = citables.filter(each => {
       each.initials == own or initials.agree(written, words.tokens(each.families))
     })
+
+    if not fitting.is_empty() and @style.has_more_than_articles(name[at..]) {
+      fitting.retain(each => {
+        not @style.have_rival_prefixes(name[at..], words_in(words.tokens(each.families)))
+      })
+
+      // "Ibn Dawud" is neither a listed "Abu Dawud" nor the "Dawud" in it.
+      if fitting.is_empty() { return none }
+    }
 
     if not fitting.is_empty() { return trimmed(written, fitting) }
 

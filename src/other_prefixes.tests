@@ -1,6 +1,6 @@
 // A press may ignore "Ibn" and "Abu" for sorting too. They don't stand for the article, or for each
 // other.
-import ./drafts { entries, queries, revised_texts, volume_of, with_list }
+import ./drafts { entries, queries, revised_texts, ruled, volume_of, with_list }
 import ./reference { Reference }
 import ./samples { book }
 
@@ -102,4 +102,37 @@ test "a citation keeps each prefix that it's written with, or else she corrects 
   }
 
   expect revised_texts(draft) == ["({both.text()} 1911)"]
+}
+
+test "equivalents stand for one another, and so do the article's forms" {
+  (group, first, second, expected) = each(
+    (`{"spellings": ["Ibn", "bin"]}`, "bin Baz", "Ibn al-Baz", "bin al-Baz"),
+    (`{"print": "Ibn", "spellings": ["bin"]}`, "bin Baz", "Ibn Baz", "Ibn Baz"),
+    (`{"spellings": ["Abu Dawud", "Ibn Dawud"]}`, "Abu Dawud", "Ibn Dawud", "Abu Dawud"),
+    (`{"print": "Abu Dawud", "spellings": ["Ibn Dawud"]}`, "Ibn Dawud", "Ibn Dawud", "Abu Dawud"),
+    (
+      `{"print": "Ibn Arabi", "spellings": ["Ibn al-Arabi"]}`,
+      "Ibn al-Arabi",
+      "Arabi",
+      "Ibn al-Arabi",
+    ),
+    (`{"spellings": ["Abul Fida", "Abu al-Fida"]}`, "Abul Fida", "Abu al-Fida", "Abul Fida"),
+    ("", "as-Sayyid", "Abu El Sayyid", "Abu as-Sayyid"),
+    ("", "La Roque", "de La Roque", "de La Roque"),
+  )
+
+  style =
+    `{"ignored_prefixes": ["al-", "as-", "El", "Ibn", "bin", "Abu", "de", "la"], "equivalents": [`
+  list: List<Reference> = [book(first, "1911", "Zahra"), book(second, "1946", "Fusus")]
+  expect entries(volume_of([("", list)], style + group + "]}"))
+    == "{expected}. 1911. Zahra.\n{expected}. 1946. Fusus."
+}
+
+test "a rival prefix gives way where she says that the two are one" {
+  list: List<Reference> = [book("Abu Dawud", "1911", "Zahra"), book("Ibn Dawud", "1911", "Zahra")]
+  draft = volume_of([("(Ibn Dawud 1911)", list)], sheet)
+  expect revised_texts(ruled(draft, [[1], [2]])) == ["(Ibn Dawud 1911b)"]
+  expect revised_texts(ruled(draft, [[1, 2]])) == ["(Abu Dawud 1911)"]
+  expect revised_texts(ruled(with_list(draft, ["Abu Dawud = Ibn Dawud"]), [[1], [2]]))
+    == ["(Abu Dawud 1911b)"]
 }

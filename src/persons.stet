@@ -1,7 +1,8 @@
 // Says which names may be one person's, as "Husayn, T." and "Taha Husayn" may.
 import graph { UnionFind }
+import ./initials
 import ./reference { Person }
-import ./style { Style, words_in }
+import ./style { FiledName, Style, words_in }
 import ./words { between }
 
 // A given name's key, and each of its words but the prefixes.
@@ -117,4 +118,25 @@ pub fn Author.may_be(self, other: Author) -> Bool {
   @listed.fits(other.listed)
     or @splits.any(split => split.fits(other.listed))
     or other.splits.any(split => split.fits(@listed))
+}
+
+// Whether two names with the same keys are two people's after all, as "Abu Dawud" and "Ibn Dawud"
+// are, or "A. Saʿd" and "Asad".
+pub fn rules_out(name: FiledName, other: FiledName, style: Style) -> Bool {
+  not initials.agree(words.tokens(name.family), words.tokens(other.family))
+    or have_rival_prefixes(name, other, style)
+}
+
+pub fn have_rival_prefixes(name: FiledName, other: FiledName, style: Style) -> Bool {
+  [(name.family[..], other.family[..]), (name.given[..], other.given[..])].any(((own, theirs)) => {
+    style.have_rival_prefixes(words_in(words.tokens(own)), words_in(words.tokens(theirs)))
+  })
+}
+
+// Most names have nothing by which they could.
+pub fn may_rule_out(name: FiledName, style: Style) -> Bool {
+  family = words.tokens(name.family)
+  initials.has_stop(family)
+    or style.has_more_than_articles(words_in(family))
+    or style.has_more_than_articles(words_in(words.tokens(name.given)))
 }

@@ -15,7 +15,8 @@ pub fn kept_in(take label: Label, written: FiledName, authors: [Person], style: 
   last_prefix = all_words.find_last_where(word => style.is_prefix(word))
   is_kept = last_prefix is none
     or (last_prefix == 0
-      and label.families.all(family => style.has_prefix(family) and not family.has(' ')))
+      and not style.has_more_than_articles(all_words)
+      and label.families.all(family => style.starts_with_article(family) and not family.has(' ')))
   if is_kept and not style.has_prefix(written.given) { return label }
 
   listed = authors.map(author => author.family_key(style))

@@ -1,5 +1,6 @@
 // A volume's list of people, in which the editor says which names are one person.
 import json { Json }
+import ./persons
 import ./reference { GivenName, Listed, Person, Reference }
 import ./style { Name, Style }
 import ./volume { Chapter, ChapterNumber }
@@ -27,6 +28,16 @@ fn Alias.name(self) -> Person { Person { family: @family, given: @given else "" 
 type Scope = ((Text, Text), Int?)
 
 fn Alias.scope(self, style: Style) -> Scope { (@name().identity(style), @chapter) }
+
+// Whether he has only rivals of this name here, as "Abu Dawud" is of "Ibn Dawud".
+fn Member.rules_out(self, name: Person, chapter: Int, style: Style) -> Bool {
+  filed = name.filed(style)
+  persons.may_rule_out(filed, style) and @aliases().all(alias => {
+    (alias.chapter else chapter) != chapter
+      or alias.name().identity(style) != name.identity(style)
+      or persons.have_rival_prefixes(alias.name().filed(style), filed, style)
+  })
+}
 
 // The person at this position has the name for just that chapter, or without one.
 spec fn Roster.gives(self, person: Int, scope: Scope, style: Style) -> Bool {
@@ -167,11 +178,11 @@ pub fn Roster.cover(self, chapters: Map<Int, Chapter>, style: Style) -> Cover {
     }
   }
 
-  // None that has a holder is passed over.
+  // None that has a holder is passed over, unless he has it only with a rival prefix.
   claim if not @people.is_empty() and @holdings(style) returns holdings {
     every number, chapter in chapters {
       every listed in chapter.references {
-        is_looked_up(listed, result.people, holdings, number, style)
+        @is_looked_up(listed, result.people, holdings, number, style)
       }
     }
   }
@@ -185,24 +196,25 @@ pub fn Roster.cover(self, chapters: Map<Int, Chapter>, style: Style) -> Cover {
   for number, chapter in chapters {
     invariant every done, was in chapters {
       _rest.has(done)
-        or every listed in was.references { is_looked_up(listed, people, holdings, done, style) }
+        or every listed in was.references { @is_looked_up(listed, people, holdings, done, style) }
     }
 
     spec before = people
     for at, listed in chapter.references {
       invariant every use, _ in before { people.has(use) }
       invariant every earlier in chapter.references[..at] {
-        is_looked_up(earlier, people, holdings, number, style)
+        @is_looked_up(earlier, people, holdings, number, style)
       }
 
-      add_people(edit people, listed, holdings, number, style)
+      @add_people(edit people, listed, holdings, number, style)
     }
   }
 
   Cover { prints: @people.map(member => member.print.alias().name()), people }
 }
 
-fn add_people(
+fn Roster.add_people(
+  self,
   edit people: Map<(Int, Person), Int>,
   listed: Listed,
   holdings: Map<Scope, Holding>,
@@ -215,14 +227,16 @@ fn add_people(
       or (use.0 == listed.id and holder(holdings, use.1.identity(style), chapter) == person)
   }
 
-  claim is_looked_up(listed, people, holdings, chapter, style)
+  claim @is_looked_up(listed, people, holdings, chapter, style)
 
   for name in listed.reference.names() {
-    people[(listed.id, name)] = holder(holdings, name.identity(style), chapter) else continue
+    person = holder(holdings, name.identity(style), chapter) else continue
+    if not @people[person].rules_out(name, chapter, style) { people[(listed.id, name)] = person }
   }
 }
 
-spec fn is_looked_up(
+spec fn Roster.is_looked_up(
+  self,
   listed: Listed,
   people: Map<(Int, Person), Int>,
   holdings: Map<Scope, Holding>,
@@ -230,7 +244,10 @@ spec fn is_looked_up(
   style: Style,
 ) -> Bool {
   every name in listed.reference.names() {
-    holder(holdings, name.identity(style), chapter) is none or people.has((listed.id, name))
+    if holder(holdings, name.identity(style), chapter) is some(person) {
+      people.has((listed.id, name))
+        or (@people.get(person) is some(member) and member.rules_out(name, chapter, style))
+    }
   }
 }
 

@@ -1,5 +1,7 @@
 // The press's house style: which spellings are the same name, which prefixes it ignores for
 // sorting, and whether an author's years are put in order.
+part prefix_kinds
+
 import json { Json }
 import unicode
 import ./words { Token, between }
@@ -60,7 +62,7 @@ pub fn Style.new(sheet: Sheet) -> Style {
       if first != at { fail Overlap { first, second: at } }
 
       name = words_of(spelling)
-      if style.prefix_places(name).has(true) {
+      if style.bare_letters(name) != letters_of(name) {
         _ = style.group_of_bare.get_or_insert(style.bare_letters(name), at)
       }
     }
@@ -119,11 +121,6 @@ pub fn Style.is_prefix(self, word: Word) -> Bool {
 
 fn Style.starts_with_prefix(self, name: [Word]) -> Bool { name.size > 1 and @is_prefix(name[0]) }
 
-// Says of each word whether it's a prefix.
-fn Style.prefix_places(self, name: [Word]) -> List<Bool> {
-  List.filled_by(name.size, at => @starts_with_prefix(name[at..]))
-}
-
 fn Style.bare_letters(self, name: [Word]) -> Text {
   var letters = ""
   for at, word in name {
@@ -141,42 +138,6 @@ pub fn Style.stem(self, name: [Word]) -> [Word] {
   while @starts_with_prefix(name[first..]) { first += 1 }
 
   name[first..]
-}
-
-// Whether a reader would see a prefix on `name`, which is a spelling of `stem`. It may lack its
-// hyphen, be another one as in ash-Shafii, or be closed up as in ElBaradei.
-fn Style.shows_prefix(self, name: [Word], stem: [Word]) -> Bool {
-  bare = letters_of(stem)
-  if name is [first, _, ..] {
-    if @is_prefix(Word { ..first, joint: :hyphen }) { return true }
-    if first.joint is :hyphen and words.are_alike(letters_of(name[1..]), bare) { return true }
-  }
-
-  letters = letters_of(name)
-  @prefixes.any(prefix => {
-    letters.strip_prefix(prefix.trim_suffix("-")) is some(rest) and words.are_alike(rest, bare)
-  })
-}
-
-// Returns `name` with any prefixes that it lacks, and that another spelling of it was `written`
-// with. Those inside it, as in "Ibn al-Athir", are kept for as long as the two agree word by word.
-pub fn Style.with_prefix_of(self, written: Str, name: Str) -> Text {
-  (written_words, name_words) = (words_of(written), words_of(name))
-  var from = written_words[..], to = name_words[..], printed = "", copied = 0
-  while not from.is_empty() and not to.is_empty() {
-    (stem, own_stem) = (@stem(from), @stem(to))
-    if stem.size < from.size and not @shows_prefix(to, stem) {
-      printed.add(between(name, copied, to[0].start))
-      printed.add(between(written, from[0].start, stem[0].start))
-      copied = to[0].start
-    }
-
-    if stem.size == 1 or @key_of_words(stem[..1]) != @key_of_words(own_stem[..1]) { break }
-    from = stem[1..]
-    to = own_stem[1..]
-  }
-
-  printed + between(name, copied, name.size)
 }
 
 // A person's name as it's compared, sorted and printed.
@@ -256,11 +217,12 @@ fn Style.form_at(self, name: [Word]) -> (Size, Size)? {
   longest
 }
 
-// A form that isn't listed is respelled only if it has prefixes just where the press's has them.
+// A form that isn't listed is respelled only if it has the press's kinds of prefix, in the same
+// places.
 fn Style.respelling_at(self, name: [Word]) -> (Size, Size)? {
   (count, group) = try @form_at(name)
   places = @prefix_places(name[..count])
-  if places.has(true) and places == @prefix_places(@groups[group].standard) {
+  if places.any(kind => kind is not none) and places == @prefix_places(@groups[group].standard) {
     (count, group)
   } else {
     @spelling_at(name)
@@ -291,7 +253,7 @@ pub fn Style.key_of_words(self, name: [Word]) -> Text {
 pub fn Style.sort_key(self, name: Str) -> Text { letters_of(@stem(words_of(name))) }
 
 // Returns `name` in the press's spelling. A spelling that would lose a prefix isn't used, and one
-// that has a prefix replaces the name's own.
+// that has a prefix replaces the name's own of that kind.
 pub fn Style.respell(self, name: Str) -> Text {
   all_words = words_of(name)
   var printed = "", copied = 0, at = 0
@@ -307,14 +269,13 @@ pub fn Style.respell(self, name: Str) -> Text {
         continue
       }
 
-      printed.add(between(name, copied, max(copied, all_words[at].start)))
-      if words_of(printed).last() is some(last)
-          and @is_prefix(last)
-          and @shows_prefix(@groups[group].standard, all_words[at..at + count]) {
-        printed.truncate(last.start)
+      longer = printed + between(name, copied, all_words[at + count - 1].end)
+      start = printed.size + max(copied, all_words[at].start) - copied
+      printed = @with_print(longer, start, print) else {
+        at += 1
+        continue
       }
 
-      printed.add(print)
       copied = all_words[at + count - 1].end
     }
 
@@ -322,6 +283,19 @@ pub fn Style.respell(self, name: Str) -> Text {
   }
 
   words.tidy(printed + between(name, copied, name.size))
+}
+
+// Returns `name` with `print` in place of all that follows `start`. The prefixes there and right
+// before it stay, unless `print` has them. It's none if `print` has a rival one.
+fn Style.with_print(self, name: Str, start: Size, print: Str) -> Text? {
+  (all_words, own) = (words_of(name), words_of(print))
+  earlier = all_words[..all_words.partition_point(word => word.end <= start)]
+  first = (earlier.find_last_where(word => not @is_prefix(word)) else -1) + 1
+  written = all_words[first..]
+  if @have_rival_prefixes(written, own) { return none }
+
+  kept = between(name, 0, if first < earlier.size { earlier[first].start } else { start })
+  kept + inserted(print, @lacking(name, written, own))
 }
 
 // Whether a prefix would be lost by printing `standard` for the first `count` words of `name`. One

@@ -1,10 +1,9 @@
 // A work as the bibliography gives it, with one spelling for each person.
-import ./initials
 import ./labels
+import ./persons
 import ./reference { Listed, Person, Reference }
 import ./rulings { Rulings }
 import ./style { FiledName, Style }
-import ./words
 
 // A name in the press's spelling, which may be longer than a `Person`'s limits allow.
 pub data Spelled { family: Text, given: Text }
@@ -78,7 +77,7 @@ fn kept(id: Int, members: [Listed]) -> read Reference {
   members[at].reference
 }
 
-// `marked` has the names that may rule out others with their keys, as "A. Saʿd" rules out "Asad".
+// `marked` has the names that may rule out others with their keys, by `persons.rules_out`.
 type Spellings { marked: Map<(Text, Text), Set<FiledName>>, people: Map<Who, FiledName> = Map() }
 
 // People are the same if the keys of both their names are, and they rule out the same others. So it
@@ -88,23 +87,21 @@ data Who { family: Text, given: Text, rules_out: List<FiledName> }
 fn Spellings.new(references: [Listed], style: Style) -> Spellings {
   var marked = Map<(Text, Text), Set<FiledName>>()
   for listed in references {
-    for person in listed.reference.names().filter(is_marked) {
-      marked.get_or_insert(person.identity(style), Set()).add(person.filed(style))
+    for person in listed.reference.names() {
+      name = person.filed(style)
+      if persons.may_rule_out(name, style) {
+        marked.get_or_insert(person.identity(style), Set()).add(name)
+      }
     }
   }
 
   Spellings { marked }
 }
 
-fn is_marked(person: Person) -> Bool { initials.has_stop(words.tokens(person.family)) }
-
-fn rules_out(name: FiledName, other: FiledName) -> Bool {
-  not initials.agree(words.tokens(name.family), words.tokens(other.family))
-}
-
 fn Spellings.who(self, name: FiledName, style: Style) -> Who {
   (family, given) = (style.key(name.family), style.key(name.given))
-  others = @marked.get((family, given))?.keys().filter(other => rules_out(name, other))
+  others =
+    @marked.get((family, given))?.keys().filter(other => persons.rules_out(name, other, style))
   Who { family, given, rules_out: others else [] }
 }
 
