@@ -133,6 +133,34 @@ test "a run stays if a year would lose its pages or its original date" {
   expect ordered("([1950] 1959; 1947)", [3, 1]) == "(Mahfouz [1950] 1959; 1947)"
 }
 
+test "a run stays before pages in any form, an ibid. or a remark with no comma" {
+  pages =
+    each(", especially pp. 12–14", ", sec. 3", ", chs. 2–3", ", vols. 2–3", ", at p. 12", "—p. 12")
+  expect ordered("Mahfouz (1959; 1947){pages}") == "Mahfouz (1959; 1947){pages}"
+
+  text = each(
+    "(Mahfouz 1959; 1947; especially 12–14)",
+    "(Mahfouz 1959; 1947; ibid., 12)",
+    "(Mahfouz 1959; 1947). “A quotation” (ibid., 12).",
+    "(Mahfouz 1959; 1947 cited in Said 1978)",
+    "(Mahfouz 1959; 1947 emphasis added)",
+  )
+  expect ordered(text) == text
+}
+
+test "a run is put in order if the pages or the ibid. are the next citation's" {
+  rest = each("; Said 1978, 12)", "). So too (Said 1978; ibid., 12).")
+  expect ordered("(Mahfouz 1959; 1947{rest}") == "(Mahfouz 1947; 1959{rest}"
+}
+
+test "a run stays after an original date that's no plain year" {
+  text = "Ibn Khaldun ({each("[c. 1377]", "[987]", "[1377?]", "[779/1377]")} 1967; 1951)"
+  list = [book("Ibn Khaldun", "1951", "Tarif"), book("Ibn Khaldun", "1967", "Muqaddimah")]
+  draft = draft_of(text, list, sheet: ordering)
+  expect queries(draft) == "" and draft.review().uncited.is_empty()
+  expect revised_text(draft) == text
+}
+
 test "a run is put in order if the year with pages or an original date keeps its place" {
   expect ordered("(Mahfouz 1956; 1947; 1959, 12)") == "(Mahfouz 1947; 1956; 1959, 12)"
   expect ordered("(Mahfouz 1959; 1947; 1959, 12)") == "(Mahfouz 1947; 1959; 1959, 12)"
