@@ -243,3 +243,46 @@ test "however years are strung together, none is added or lost, and each keeps i
 
   expect sorted_words(revised_text(draft)) == sorted_words(revised_text(unordered(draft)))
 }
+
+// What may stand between a run and its pages, in one sentence.
+table Filler | text: Str {
+  comma      | ","
+  semicolon  | ";"
+  dash       | "—"
+  closing    | ")"
+  opening    | " ("
+  word       | " notably"
+  name       | " on Cairo"
+  short      | " cols."
+  latin      | " e.g.,"
+  quoted     | " “alley”"
+}
+
+table Own | text: Str {
+  page    | " 12"
+  range   | " 12–14"
+  roman   | " xii"
+  arabic  | " ١٢"
+  ibid    | " ibid."
+  later   | "). It is so.\n\nIt ends (Ibid.)."
+}
+
+type Fillers = List<Filler> where it.size <= 5
+
+test "whatever leads to them in its sentence, pages or an ibid. still follow their own year" (
+  fillers: Fillers,
+  own: Own,
+) {
+  lead = fillers.map(filler => filler.text).join("")
+  expect ordered("(Mahfouz 1959; 1947{lead}{own.text} says so.").starts_with("(Mahfouz 1959; 1947")
+}
+
+test "whatever is in square brackets before it, a year keeps its place after them" {
+  original = each("[ca. 1377]", "[1370s]", "[1377 CE]", "[١٣٧٧?]", "[Bulaq 1867]", "[14th century]")
+  var draft = draft_of("He says so ({original} 1959; 1947).", usual_list(), sheet: ordering)
+  while draft.review().queries.first() is some(query) {
+    give_answer(edit draft, query, query.candidates.first())
+  }
+
+  expect revised_text(draft).replace("Mahfouz ", "") == "He says so ({original} 1959; 1947)."
+}
