@@ -112,7 +112,8 @@ None.
 - Two names aren't read as coauthors across a full stop or ", and", as in "by Said, and Amin (1978)".
 - A year by itself gets its names when it's rewritten, unless it follows a citation with those names.
   They go before a year in square brackets that stands right before it, as in "Mahfouz [1950] 1957",
-  unless that one is a citation too.
+  unless that one is a citation too. That original date may be early or uncertain, as in "[987]",
+  "[c. 1377]", "[1377?]", "[779/1377]" or "[779 AH]".
   A name stands in "the same brackets" as a year in inner ones too, as in "(Said, *Orientalism*
   [1978])", and what the editor has dismissed doesn't count as a citation between them.
 - The editor is asked about a further year if she has dismissed the citation whose names it follows

@@ -164,16 +164,21 @@ same names, with only a comma, a semicolon or "and" between them. Those separato
 a repeated year stays repeated. The chapter's list of `citations` keeps the order of the text as sent.
 
 These runs can't be put in order, and come out as they do with it off:
-- one whose first year has an original date, as in "(Mahfouz [1950] 1959; 1947)", and would have to move;
-- one whose last year may have pages or a remark of its own, and would have to move. That's a number, a
-  roman numeral or a word such as "chapter" in the rest of its clause, as in "(Mahfouz 1959; 1947, 12)";
-  a page just after the clause, as in "Mahfouz (1959; 1947), 12"; or words that a comma, colon, dash or
-  bracket sets off from it, other than such asides as ", see also" and ", among others";
+- one whose first year comes right after square brackets, which may hold its original date, as in "(Mahfouz
+  [1950] 1959; 1947)", and would have to move;
+- one whose last year would have to move, if anything between it and the next citation may be about that
+  work alone. That's any word in its own clause but such asides as "see also" and "among others", any
+  number in the rest of its sentence, a "p. 12" or "(12)" in the rest of its paragraph, or an "ibid." or
+  "op. cit." however far on;
 - one that cites namesakes whose given names show that they're different people, as Taha and Ahmad
   Husayn's do.
 
-Years with anything else between them, such as "&", "or" or a page, aren't a run. The prose around a run
-isn't read, so check a sentence that depends on its order, as one with "respectively" does.
+That rule errs toward leaving a run alone, so "Mahfouz (1959; 1947) sold 12 copies" stays too. Roman numerals,
+"passim", "chapter" and "preface" count as numbers, but a date such as "in 1952" and a note mark such as "[12]"
+don't. Its limit is that it reads no further: a run is put in order if its pages come before it, or in a later
+paragraph with no "ibid.", or if a remark with no number follows a semicolon or the closing bracket, as in
+"(Mahfouz 1959; 1947; my emphasis)". So check a sentence that depends on its order, as one with "respectively"
+does. Years with anything else between them, such as "&", "or" or a page, aren't a run.
 
 **Quotas.** A chapter has up to 1 MB of text and 2,000 references. A volume has up to 200 chapters,
 10,000 references and 12 MB, and one that large takes about two seconds to review or commit. Its list

@@ -153,13 +153,15 @@ data Found { citation: Citation, citables: List<Citable>, dated: Dated }
 
 // Reads what starts at `tokens[at]`, and returns the position after it.
 fn Reader.read(edit self, tokens: [Token], at: Size, is_dismissed: fn(Citation) -> Bool) -> Size {
-  if original_date_size(tokens[at..]) is some(size) {
-    if edit @series is some(series) and at <= series.end + 1 {
-      series.end = at + size
-      return at + size
-    }
+  if plain_original_size(tokens[at..]) is some(size)
+      and edit @series is some(series)
+      and at <= series.end + 1 {
+    series.end = at + size
+    return at + size
+  }
 
-    if @starts_year(tokens, at + size + 1) { return at + size }
+  if original_date_size(tokens[at..]) is some(size) and @starts_year(tokens, at + size + 1) {
+    return at + size
   }
 
   if (@unusual_year(tokens, at) else @unusual_letter(tokens, at)) is some(unusual) {
@@ -314,12 +316,21 @@ fn Reader.end_series(edit self) {
 }
 
 // The number of tokens in the "[1956]" of "Mahfuz [1956] 1990" or "Mahfuz 1990 [1956]".
-fn original_date_size(tokens: [Token]) -> Size? {
+fn plain_original_size(tokens: [Token]) -> Size? {
   if tokens.first()?.text != "[" { return none }
 
   (date, size) =
     try (dates.date_at(tokens[1..]) else dates.arabic_at(tokens[1..].first_items(date_tokens)))
   if date.letter.is_empty() and tokens.get(size + 1)?.text == "]" { size + 2 } else { none }
+}
+
+// The same, or in one that may only stand before its year, such as "[c. 1377]" or "[779/1377]".
+fn original_date_size(tokens: [Token]) -> Size? {
+  if tokens.first()?.text != "[" { return none }
+  if plain_original_size(tokens) is some(size) { return size }
+
+  end = try tokens.first_items(date_tokens).find_where(token => token.text == "]")
+  if dates.is_rough(tokens[1..end]) { end + 1 } else { none }
 }
 
 // Where such a date starts, if `before` ends with one.
@@ -442,10 +453,8 @@ fn link_after(since_last: [Token]) -> Link? {
 // Leaves out what comes between names and their year, as in "Said's (" or "Said, [1978] ".
 fn without_gap(before: [Token]) -> [Token] {
   var tokens = without_last(before, is_space)
-  for size in [3, 5] {
-    if original_date_size(tokens.last_items(size)) == size {
-      tokens = without_last(tokens[..tokens.size - size], is_space)
-    }
+  if original_ending(before) is some(start) {
+    tokens = without_last(tokens[..tokens.partition_point(token => token.start < start)], is_space)
   }
 
   tokens = without_last(without_last(tokens, prose.is_opening), is_space)

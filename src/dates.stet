@@ -141,6 +141,26 @@ fn western_digit(c: Char) -> Char? {
   }
 }
 
+// Whether `tokens` are an early or uncertain date, such as "987", "c. 1377", "1377?" or "779 AH".
+pub fn is_rough(tokens: [Token]) -> Bool {
+  numbers = in_usual_form(tokens).map(text => split_number(text))
+  for at, token in tokens {
+    is_part = if numbers[at] is some((_, ending)) {
+      ending is "" | "s"
+    } else {
+      token.text is " " | "\u{a0}" | "." | "?" | "/" or is_dash(token) or is_qualifier(token)
+    }
+
+    if not is_part { return false }
+  }
+
+  numbers.any(number => number is some((digits, _)) and digits.size >= 3)
+}
+
+fn is_qualifier(token: Token) -> Bool {
+  token.text.lower_ascii() is "c" | "ca" | "circa" | "ah" | "ad" | "ce" | "bc" | "bce"
+}
+
 // Whether a letter ends or starts a range such as "A–C". `before` goes back to the last date.
 pub fn is_in_range(before: [Token], after: [Token]) -> Bool {
   (before is [sign] and is_dash(sign))

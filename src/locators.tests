@@ -45,13 +45,28 @@ test "a page may come after a semicolon, a bracket or a full stop" {
   )
 }
 
+test "what can't be told from a page or a remark counts as one" {
+  expect may_follow(
+    each(
+      ". 12 people died.",
+      " for details)",
+      " says so.",
+      ") sold 12 copies.",
+      "), 12 years apart",
+      "). See p. 12.",
+      "). “A quotation” (12).",
+      "), chapter three",
+      "), vol. I says so.",
+    )
+  )
+}
+
 test "prose, a note mark or the way to the next citation is no page" {
   expect not may_follow(
     each(
       "",
       ")",
       "].",
-      ". 12 people died.",
       "?",
       "\n\n12. Houses",
       "; ",
@@ -61,18 +76,19 @@ test "prose, a note mark or the way to the next citation is no page" {
       "; but compare ",
       ", cf. ",
       ", among others)",
-      " for details)",
-      " says so.",
-      ") sold 12 copies.",
-      "), 12 years apart",
       "), no one would",
       "), civil war came",
       ") I think",
       ").12 Then",
-      "). See p. 12.",
       ")[12]",
       ".[12]",
       ")¹²",
+      "; my emphasis)",
+      ") says so.",
+      ") says so, in 1952.",
+      "). 12 people died.",
+      ") says so. It sold 12 copies (1956).",
+      ").\n\nSee p. 12.",
     )
   )
 }

@@ -1,4 +1,5 @@
 // Puts each run of years that follow one printing of their names in the bibliography's order.
+import unicode
 import ./bibliography { Bibliography }
 import ./changes { Change }
 import ./citations { Citation, Span }
@@ -19,7 +20,7 @@ pub fn slots_in(text: Str, found: [Citation], planned: [Change?]) -> List<Slot> 
     any at, citation in found {
       planned[at] == slot.change
         and slot.date == citation.date
-        and slot.has_original == (citation.original is not none)
+        and slot.has_original == (citation.original is not none or follows_bracket(text, citation))
     }
   }
 
@@ -30,7 +31,7 @@ pub fn slots_in(text: Str, found: [Citation], planned: [Change?]) -> List<Slot> 
       change,
       date: citation.date,
       is_continued: citation.names is :continued,
-      has_original: citation.original is not none,
+      has_original: citation.original is not none or follows_bracket(text, citation),
       after: between(text, citation.date.end, until),
     })
 
@@ -39,6 +40,11 @@ pub fn slots_in(text: Str, found: [Citation], planned: [Change?]) -> List<Slot> 
 
   slots.reverse()
   slots
+}
+
+// Square brackets before a year may hold an original date in any form, as in "[Bulaq 1867]".
+fn follows_bracket(text: Str, citation: Citation) -> Bool {
+  unicode.trim(between(text, 0, citation.date.start)).ends_with("]")
 }
 
 // Where all of it starts, with any given name or original date.
