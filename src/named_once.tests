@@ -89,6 +89,15 @@ test "a date that the editor dismisses doesn't hide the name before it" {
   expect revised_text(answered(draft, [none, none])) == "(Said on the war, 1967, 1978)"
 }
 
+test "a year isn't given names that stand right before its bracket" {
+  (text, listed, year) = each(
+    ("As Said, E. (1978) says.", "Said, Edward", "1978"),
+    ("As El Saadawi (1980) says.", "el-Saadawi, Nawal", "1980"),
+  )
+
+  expect queries(draft_of(text, [book(listed, year, "Essays")])) == "not_listed []"
+}
+
 // What an author may put between a family name and a year.
 table Filler  | text: Str {
   initial     | ", E."
