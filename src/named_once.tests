@@ -1,4 +1,4 @@
-import ./drafts { answered, draft_of, queries, revised_text }
+import ./drafts { answered, draft_of, queries, revised_text, with_list }
 import ./reference { Reference }
 import ./samples { book }
 import ./words
@@ -151,6 +151,64 @@ test "whatever the editor answers, a citation names its author once and keeps it
   text = revised_text(draft)
   expect words.fold(text).count(words.fold(subject.name)) == 1
   expect text.starts_with("It is so (see ") and text.ends_with("1978{end}")
+}
+
+// How a text may name Said, or the pen name that the list of people gives him.
+table Naming | text: Str {
+  family     | "Said"
+  initial    | "Said, E."
+  given      | "Saʿīd, Edward W."
+  editor     | "Said, E., ed."
+  bracketed  | "Said, E. (ed.)"
+  italic     | "*Said*"
+  loose      | "El Said"
+  others     | "Said et al."
+  stranger   | "Said, E. and Smith, J."
+  possessive | "Said’s"
+  pen_name   | "Adonis"
+}
+
+table Dating | text: Str {
+  plain      | " (1978a, 4)"
+  square     | " [1978a]"
+  see        | " (see 1978a)"
+  titled     | " (*Orientalism*, 1978a)"
+  nested     | " (*Orientalism* [1978a])"
+  original   | " ([1977] 1978a)"
+  further    | " (1967; 1978a)"
+  bare       | " 1978a"
+}
+
+test "however he's named right before a year, no answer names him again" {
+  (naming, dating) = (each(Naming.all), each(Dating.all))
+  authors = each("Said, Edward", "Said", "Amin; Said, E.", "Abu Said, Edward", "el-Said, E.")
+  var draft =
+    draft_of("As {naming.text}{dating.text} says.", [book(authors, "1978a", "Orientalism")])
+  if naming is :pen_name {
+    draft = with_list(draft, ["Adonis = {authors.split(';').list().last() else ""}"])
+  }
+
+  while draft.review().queries.first() is some(query) {
+    draft = answered(draft, [query.candidates.first()])
+  }
+
+  text = words.fold(revised_text(draft))
+  expect text.count("said") + text.count("adonis") == 1
+}
+
+test "a year keeps its candidates if prose or a title comes after his name" {
+  text = each(
+    "Said calls it a stage (1978).",
+    "as he said (1978)",
+    "Said’s Essays (1978)",
+    "Said, Empire (1978)",
+    "Said, Culture (1978)",
+    "It pleased Said.\n\n(1978)",
+    "Amin, S. (1978)",
+  )
+
+  list = [book("Said, Edward", "1978", "The Empire"), book("Amin, Samir", "1967", "War")]
+  expect queries(draft_of(text, list)) == "no_names [1]"
 }
 
 test "each form of a sole author's names becomes the label's, with no query" {
