@@ -116,6 +116,9 @@ None.
   "[c. 1377]", "[1377?]", "[779/1377]" or "[779 AH]".
   A name stands in "the same brackets" as a year in inner ones too, as in "(Said, *Orientalism*
   [1978])", and what the editor has dismissed doesn't count as a citation between them.
+- An author is named "right before" a year or its bracket if only initials, what may be his given name,
+  coauthors or "ed." follow his family name. That may be any of the work's authors, as the chapter lists
+  him or as the label prints him. "Said's *Orientalism* (1978)" still gets its names.
 - The editor is asked about a further year if she has dismissed the citation whose names it follows
   (`no_names`), or if its reference doesn't fit the given name before them, as when the 1930 of "Taha
   Husayn (1926; 1930)" is listed only for Ahmad (`more_names`).

@@ -132,7 +132,8 @@ a work of that year under both "Husayn, Taha" and the whole name "Taha Husayn".
 A year by itself gets its names when it's rewritten, before any original date, as in "(Mahfouz [1950]
 1957)". But if a candidate's first family name already stands earlier in the same brackets, since the
 last semicolon or citation, as in "(Said, *Orientalism*, 1978)", that would name the author twice. It's
-a `not_listed` query with no candidates, so correct the chapter.
+a `not_listed` query with no candidates, so correct the chapter. So is a year whose author is named right
+before it or its bracket, in a form that isn't read, as in "Said, E. (1978)" or "Said (*Orientalism*, 1978)".
 
 Where a namesake makes the label "T. Husayn", its initial isn't put after a capitalized word that begins
 with that letter, as in "Taha Husayn (1926)". That's a `more_names` query, and if you choose the work, the

@@ -13,6 +13,8 @@ import ./sentences
 import ./style { Style }
 import ./words { Token }
 
+const lead_tokens = 60  // about 20 names and initials
+
 pub type Doubt =
   | not_listed    // The chapter's list has no such author and year, or its form isn't known.
   | ambiguous     // The list has several, or has the year with another letter.
@@ -52,7 +54,8 @@ pub data Doubled { reference: Int, start: Size }
 pub data Rival { names: Names, candidates: List<Int> }
 
 // `candidates` has the ids of the chapter's references that it may cite. `original` is where the
-// "[1950]" of "[1950] 1957" starts.
+// "[1950]" of "[1950] 1957" starts. A year by itself has `leads`, which are the text right before
+// it and right before its brackets.
 pub data Citation {
   names: Names,
   date: Span,
@@ -61,11 +64,17 @@ pub data Citation {
   rivals: List<Rival> = [],
   original: Size? = none,
   doubled: List<Doubled> = [],
+  leads: List<Span> = [],
 } where doubt is not none or (candidates.size == 1 and doubled.is_empty())
 
 // Where its family names start, or else its year.
 pub fn Citation.start(self) -> Size {
   if @names is :written(names) { names.families.start } else { @date.start }
+}
+
+// The editor can then only correct the chapter, or say that it's no citation.
+pub fn Citation.without_candidates(take self) -> Citation {
+  Citation { ..self, candidates: [], doubt: :not_listed }
 }
 
 // Its names, if it cites this reference.
@@ -110,12 +119,14 @@ type Reader {
   after_date: Size = 0,  // the token after the last date, before which no names are looked for
   after_named: Size = 0,  // the token after the last citation that had names
   after_cited: Size = 0,  // the token after the last citation that isn't dismissed
+  after_label: Size = 0,  // the token after the last one of those that had names
   series: Series? = none,
   clause: Clause = Clause { unread: 0 },
 }
 
-// `ended` has each series in it that's over, though a further letter may still follow.
-data Bracket { ended: List<Series> = [] }
+// It opens at the token `at`. `ended` has each series in it that's over, though a further letter
+// may still follow.
+data Bracket { at: Size, ended: List<Series> = [] }
 
 // What has been in brackets since they opened, or since the last semicolon or citation. `named` has
 // the references whose first family name stands there, before the token `unread`.
@@ -218,18 +229,34 @@ fn Reader.since_last(self, tokens: [Token], at: Size) -> [Token] {
   tokens[(@series?.end else at)..at]
 }
 
-// Takes away a year's candidates if its names already stand before it.
+// Takes away a year's candidates if its names already stand in its brackets. Whether they end one
+// of its leads also depends on its labels.
 fn Reader.checked(
   edit self,
   take found: Found,
   before: [Token],
   is_dismissed: fn(Citation) -> Bool,
 ) -> Found {
-  if not is_dismissed(found.citation) and @would_repeat_name(found.citation, before) {
-    found.citation = Citation { ..found.citation, candidates: [], doubt: :not_listed }
+  if is_dismissed(found.citation) { return found }
+
+  if @would_repeat_name(found.citation, before) {
+    found.citation = found.citation.without_candidates()
+  } else if found.citation.names is not :written(_)
+      and (found.citables.is_empty() or @series?.head.is_dismissed == true) {
+    found.citation.leads = @leads(before)
   }
 
   found
+}
+
+// A year may be in inner brackets, as in "Said (Orientalism [1978])".
+fn Reader.leads(self, before: [Token]) -> List<Span> {
+  var ends = @brackets.last_items(2).map(bracket => bracket.at)
+  ends.push(before.size)
+  ends.filter(end => end > @after_label).filter_map(end => {
+    lead = without_editor(without_gap(before[@after_label..end].last_items(lead_tokens)))
+    some(Span { start: (try lead.first()).start, end: (try lead.last()).end })
+  })
 }
 
 // Keeps a citation whose date starts in `tokens[at]`.
@@ -241,6 +268,7 @@ fn Reader.add(edit self, found: Found, tokens: [Token], at: Size, is_dismissed: 
   if citation.names is :written(_) { @after_named = end }
   if not is_dismissed {
     @after_cited = end
+    if citation.names is :written(_) { @after_label = end }
     @clause = Clause { unread: end }
   }
 
@@ -304,7 +332,7 @@ fn Reader.pass(edit self, token: Token, at: Size) {
     if ends_paragraph or not is_in_locator or @index.is_family_word(token) { @end_series() }
   }
 
-  if prose.is_opening(token) { @brackets.push(Bracket {}) }
+  if prose.is_opening(token) { @brackets.push(Bracket { at }) }
   if prose.is_closing(token) { _ = @brackets.pop() }
   if ends_paragraph { @brackets.clear() }
 }

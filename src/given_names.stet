@@ -3,6 +3,7 @@ import ./citations { Citation, Doubled, Written }
 import ./bibliography { Bibliography }
 import ./labels { Label }
 import ./lineage
+import ./named_before { Authors }
 import ./reference { Listed, Person }
 import ./style { Style, words_in }
 import ./words { between }
@@ -98,13 +99,15 @@ fn repeats(as_written: Str, given: Str) -> Bool {
 
 // Whether the labels could change what `with_doubts` makes of this citation.
 pub fn has_words_before(citation: Citation) -> Bool {
-  citation.candidates.any(
-    id => citation.names_for(id) is :written(names) and names.has_words_before()
-  )
+  citation.candidates.any(id => {
+    :written(names) = citation.names_for(id) else return not citation.leads.is_empty()
+    names.has_words_before()
+  })
 }
 
 // Adds a doubt to each of `found` whose label might double a given name, or read as another's after
-// one. "Taha" can't be told from "Tellingly", so only the editor can let it give way to "T.".
+// one. "Taha" can't be told from "Tellingly", so only the editor can let it give way to "T.". A
+// year by itself loses its candidates if one's author is named right before it.
 pub fn with_doubts(
   take found: List<Citation>,
   text: Str,
@@ -115,8 +118,17 @@ pub fn with_doubts(
   claim (old found).any(citation => has_words_before(citation)) or result == old found
 
   authors_by_id = Map.of(references, listed => (listed.id, listed.reference.authors))
+  has_leads = found.any(citation => not citation.leads.is_empty())
+  all_authors = Authors(if has_leads { references } else { [] }, bibliography, style)
   for edit citation in found {
     if not has_words_before(citation) { continue }
+
+    if citation.leads.any(
+      lead => all_authors.end(between(text, lead.start, lead.end), citation.candidates, style)
+    ) {
+      citation = citation.without_candidates()
+      continue
+    }
 
     doubled = citation.candidates.filter_map(id => {
       :written(written) = citation.names_for(id) else return none

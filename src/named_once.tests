@@ -93,6 +93,9 @@ test "a year isn't given names that stand right before its bracket" {
   (text, listed, year) = each(
     ("As Said, E. (1978) says.", "Said, Edward", "1978"),
     ("As El Saadawi (1980) says.", "el-Saadawi, Nawal", "1980"),
+    ("As ElSaadawi (1980) says.", "el-Saadawi, Nawal", "1980"),
+    ("Said, E., ed. (1978)", "Said, Edward", "1978"),
+    ("Said (*Orientalism*, 1978)", "Said, Edward", "1978"),
   )
 
   expect queries(draft_of(text, [book(listed, year, "Essays")])) == "not_listed []"

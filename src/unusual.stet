@@ -166,7 +166,7 @@ fn Reader.further_letter(self, series: Series, token: Token, is_range: Bool) -> 
 // No one label can replace a range such as "1956A–C".
 fn queried(citation: Citation, candidates: [Int], is_range: Bool) -> Citation {
   if is_range {
-    Citation { ..citation, candidates: [], doubt: :not_listed }
+    citation.without_candidates()
   } else {
     Citation { ..citation, candidates, doubt: :may_be_prose }
   }
