@@ -235,3 +235,12 @@ test "a person is printed with each prefix that any reference gives, and no othe
       or entry.text.starts_with("Amin and {given} {family}.")
   }
 }
+
+const spaced_sheet = plain_sheet.replace(`"el-"`, `"el-", "El"`)
+
+test "a prefix that ends a given name isn't printed on the family name too" {
+  (first, second) =
+    (book("Saadawi, Nawal El", "1980", "Eve"), book("El Saadawi, Nawal", "1980", "Eve"))
+  expect entries(draft_of("", [first], [second], [[1, 2]], spaced_sheet))
+    == "El Saadawi, Nawal. 1980. Eve."
+}
