@@ -1,6 +1,7 @@
-import ./drafts { draft_of, entries, plain_sheet, revised_text }
+import ./drafts { draft_of, entries, plain_sheet, revised_text, with_list }
 import ./reference { Reference }
 import ./samples { book }
+import ./words
 
 fn ajaib(authors: Str) -> Reference { book(authors, "1880", "Ajaib") }
 
@@ -243,4 +244,45 @@ test "a prefix that ends a given name isn't printed on the family name too" {
     (book("Saadawi, Nawal El", "1980", "Eve"), book("El Saadawi, Nawal", "1980", "Eve"))
   expect entries(draft_of("", [first], [second], [[1, 2]], spaced_sheet))
     == "El Saadawi, Nawal. 1980. Eve."
+}
+
+table Nawal | name: Str {
+  bare      | "Saadawi, Nawal"
+  trailing  | "Saadawi, Nawal El"
+  comma     | "Saadawi, Nawal, el"
+  catalogue | "Saadawi, Nawal el-"
+  spaced    | "El Saadawi, Nawal"
+  hyphen    | "al-Saadawi, Nawal"
+  both      | "El Saadawi, Nawal El"
+  whole     | "Nawal El Saadawi"
+}
+
+type Joining = merged | listed | respelled
+
+fn count_articles(text: Str) -> Int {
+  words.tokens(text).count(token => token.text.lower_ascii() is "el" | "al")
+}
+
+test "however a name's forms come together, no entry or citation has its prefix twice" {
+  (kept, other, joining) = (each(Nawal.all), each(Nawal.all), each(Joining.all))
+  namesakes: List<Reference> = each([], [book("Saadawi, Amal", "1980", "Cairo")])
+  sheet = if joining is :respelled {
+    spaced_sheet.replace("Jabarti", "El Saadawi").replace("Gabarti", "Saadawi")
+  } else {
+    spaced_sheet
+  }
+
+  (own, second) = (book(kept.name, "1980", "Eve"), book(other.name, "1980", "Eve"))
+  text = "As Nawal {each("El ", "al-")}Saadawi (1980) says."
+  var draft = draft_of(text, [own], [second] + namesakes, [[1, 2]], sheet)
+  if joining is :listed { draft = with_list(draft, ["{kept.name} = {other.name}"]) }
+
+  expect entries(draft).lines().all(entry => count_articles(entry) <= 1)
+  expect count_articles(revised_text(draft)) == 1
+}
+
+test "a given name that only looks like a prefix stays" {
+  name = each("al-Masri, Al", "Saadawi, Nawal El", "al-Masri, John Ed")
+  expect entries(draft_of("", [book(name, "1980", "Eve")], sheet: spaced_sheet))
+    == "{name}. 1980. Eve."
 }
