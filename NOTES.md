@@ -71,6 +71,8 @@ None.
 - One rival is printed for another only if she merges their references, or lists both or a plain
   "Dawud" as one person's names. A citation of "Ibn Dawud" doesn't fit a listed "Abu Dawud". It does fit
   a plain "Dawud", and then has that entry's prefix if it's a rival.
+- A prefix that ends a given name with no hyphen, as in "Saadawi, Nawal El", stays there, unless the
+  family name is printed with it too. Then it's printed only on the family name.
 - An equivalent fits a name whichever prefixes either has. So "al-Gabarti" also covers "el-Gabarti" and
   "Gabarti", but the last is only compared, and not respelled.
 - Where an entry's name lacks a prefix, a citation keeps the one that its author wrote, as written. The

@@ -45,6 +45,23 @@ pub fn Style.has_more_than_articles(self, name: [Word]) -> Bool {
   @prefix_places(name).any(kind => kind is not none and kind != article)
 }
 
+// Returns `given` without the prefixes that it ends in and `family` begins with, as "Nawal El" and
+// "El Saadawi" do. The "Al" of "al-Masri, Al" is a name, unless the style ignores it before a
+// space.
+pub fn Style.given_before(self, family: Str, given: Str) -> Str {
+  kinds = @kinds_before(words_of(family))
+  if kinds.is_empty() { return given }
+
+  var end = given.size
+  for at, word in reverse words_of(given) {
+    joint: Joint = if at == 0 { :space } else { :hyphen }
+    if not @is_prefix(Word { ..word, joint }) or not kinds.has(@kind_of(word)) { break }
+    end = word.start
+  }
+
+  if end == given.size { given } else { before_prefix(given, end) }
+}
+
 // Whether each has a prefix in place of the other's, as "Abu Dawud" and "Ibn Dawud" do. Those are
 // two people, though their names have one key.
 pub fn Style.have_rival_prefixes(self, name: [Word], other: [Word]) -> Bool {

@@ -24,7 +24,7 @@ pub fn kept_in(take label: Label, written: FiledName, authors: [Person], style: 
   names = each_name(families, all_words, listed, style)
   for at in 0..printed.size {
     if listed_as(at, printed, listed) is some(position) and names.get(position) is some(name) {
-      own = if at == 0 { after_given(name, label.given) } else { copy name }
+      own = if at == 0 { after_given(name, label.given, style) } else { copy name }
       label.families[at] = style.with_prefix_of(own, label.families[at])
     } else if names.get(at) is some(name)
         and style.split_like(FiledName { ..written, family: name }, label.families[at])
@@ -36,11 +36,17 @@ pub fn kept_in(take label: Label, written: FiledName, authors: [Person], style: 
   label
 }
 
-// Returns `family` without a prefix that the label's `given` name ends in, as "Ahmad ibn" does.
-fn after_given(family: Str, given: Str) -> Text {
-  last = words_in(lineage.in_one_form(words.tokens(given))).last() else return family
-  [first, next, ..] = words_in(lineage.in_one_form(words.tokens(family))) else return family
-  if first.letters == last.letters { between(family, next.start, family.size) } else { family }
+// Returns `family` without a prefix that the label's `given` name ends in, as "Nawal El" does.
+fn after_given(family: Str, given: Str, style: Style) -> Text {
+  if given.is_empty() { return family }
+
+  [_, next, ..] = words_in(words.tokens(family)) else return family
+  own = lineage.spelled_like(given, family)
+  if style.given_before(family, own) == own {
+    family
+  } else {
+    between(family, next.start, family.size)
+  }
 }
 
 // `printed` is `label`, but for the prefixes that its names have been given.

@@ -154,8 +154,13 @@ pub fn Style.filed(self, family: Str, given: Str) -> FiledName {
   stem = unicode.trim(family)
   FiledName {
     family: @with_prefix_of(prefix + stem, stem),
-    given: unicode.trim_where(between(given, 0, last.start), c => c.is_space() or c == ','),
+    given: before_prefix(given, last.start),
   }
+}
+
+// What's left of a `given` name without the prefix that begins at `start`.
+fn before_prefix(given: Str, start: Size) -> Str {
+  unicode.trim_where(between(given, 0, start), c => c.is_space() or c == ',')
 }
 
 // Where `family` starts in a longer name that ends in it, as "Taha Husayn" ends in "Husayn".

@@ -9,7 +9,8 @@ import ./style { FiledName, Style }
 pub data Spelled { family: Text, given: Text }
 
 pub fn Spelled.of(name: FiledName, style: Style) -> Spelled {
-  Spelled { family: style.respell(name.family), given: style.respell(name.given) }
+  (family, given) = (style.respell(name.family), style.respell(name.given))
+  Spelled { given: copy style.given_before(family, given), family }
 }
 
 // `id` and `reference` are those of the one that the editor kept, and `cited_as` has the ids of all
