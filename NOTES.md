@@ -95,6 +95,9 @@ None.
 - A citation's names and year become its entry's. Its punctuation stays, and so does a given name
   before it, unless the label has its own or begins with another author. The label's own also replaces
   one that the chapter's list lacks, if the two differ only as "Najib" and "Naguib" do.
+- Where a merge or the list of people changes the family name, the given name stays if it fits the
+  entry's, or differs only as "Najib" and "Naguib" do. Any words of it that the new family name has give
+  way, as the "Abu" of "Zayd, Nasr Abu" does to "Abu Zayd".
 - The label's initial replaces the nearest word that begins with it, and the names after that, as in
   "Muhammad Husayn Haykal" for "M.". A prefix, "ʿAbd" or "Abu" before that word goes too, but the
   "Today" of "Today Taha Husayn" stays. She's asked first, with `more_names` in place of any other doubt.

@@ -65,8 +65,14 @@ pub fn plan(
     var names: Replacement? = none, start = citation.start()
     cited_names = citation.names_for(id)
     if cited_names is :written(written) {
-      start = citation.doubled_from(id)
-        else given_names.replaced_from(chapter.text, written, label, authors, style)
+      start = citation.doubled_from(id) else given_names.replaced_from(
+        chapter.text,
+        written,
+        label,
+        bibliography.given_name_for(id),
+        authors,
+        style,
+      )
       if start < written.families.start {
         start = given_names.past_quotation(chapter.text, start, label, authors)
       }

@@ -4,16 +4,19 @@ import ./bibliography { Bibliography }
 import ./labels { Label }
 import ./lineage
 import ./named_before { Authors }
+import ./persons
 import ./reference { Listed, Person }
-import ./style { Style, words_in }
+import ./style { Style, Word, words_in }
 import ./words { between }
 
 // Returns where the label goes without asking. A given name stays, unless the label has its own or
-// begins with another author. `authors` are those of the chapter's own reference.
+// begins with another author. `authors` are those of the chapter's own reference, and `printed` is
+// the given name of the entry's first.
 pub fn replaced_from(
   text: Str,
   written: Written,
   label: Label,
+  printed: Str,
   authors: [Person],
   style: Style,
 ) -> Size {
@@ -33,14 +36,55 @@ pub fn replaced_from(
 
   if written.given is some(given)
       and not (own.is_empty() and label.has_first_author(authors, style)) {
-    is_repeated = words.fold(own).starts_with(words.fold(between(text, given.start, end)))
-    if is_repeated or not given.may_be_prose { return given.start }
+    if is_entrys_own(text, written, label, printed, authors, style) {
+      for start in [given.start] + written.inner_starts {
+        if is_in_family(between(text, start, end), label, printed, authors) { return start }
+      }
+    } else if not given.may_be_prose
+        or words.fold(own).starts_with(words.fold(between(text, given.start, end))) {
+      return given.start
+    }
   }
 
   // A "b." gives way to the label's "Ibn".
   last = written.inner_starts.last() else written.name_starts.last() else return end
   has_link = lineage.starts_with_link(label.names())
   if has_link and lineage.starts_with_link(between(text, last, end)) { last } else { end }
+}
+
+// Whether the given name is that of the entry's first author, however the label spells his
+// family's.
+fn is_entrys_own(
+  text: Str,
+  written: Written,
+  label: Label,
+  printed: Str,
+  authors: [Person],
+  style: Style,
+) -> Bool {
+  given = written.given else return false
+  if given.may_be_prose or not label.given.is_empty() or words.fold(printed).is_empty() {
+    return false
+  }
+
+  families = label.families.map(family => style.key(family))
+  (labels.listed_as(0, families, authors.map(author => author.family_key(style))) else 0) == 0
+    and persons.are_like(between(text, given.start, written.families.start), printed, style)
+}
+
+// Whether the label's family name has taken in this `end` of a given name, as "Abu Zayd" has from
+// "Zayd, Nasr Abu", or "Abd al-Nasir" from "Nasser, Gamal Abdel".
+fn is_in_family(end: Str, label: Label, printed: Str, authors: [Person]) -> Bool {
+  family = label.families[0]
+  first =
+    words_in(words.tokens(end)).first_where(word => word.joint is not :hyphen) else return false
+  (has_word_like(family, first) and not has_word_like(printed, first))
+    or words.are_alike(words.fold(end + authors[0].family), words.fold(family))
+}
+
+fn has_word_like(name: Str, word: Word) -> Bool {
+  words_in(words.tokens(name))
+    .any(each => each.joint is not :hyphen and words.are_alike(each.letters, word.letters))
 }
 
 // Returns `start`, or the offset after a quotation mark that stands there. As before a family name,
@@ -133,9 +177,9 @@ pub fn with_doubts(
     doubled = citation.candidates.filter_map(id => {
       :written(written) = citation.names_for(id) else return none
       authors = authors_by_id.get(id) else panic("a chapter cites its own references")
-      label = bibliography.label_for(id)
-      start = try (doubled_from(text, written, label, authors, style)
-        else misleading_from(text, written, label, authors, bibliography, style))
+      (label, printed) = (bibliography.label_for(id), bibliography.given_name_for(id))
+      start = try (doubled_from(text, written, label, printed, authors, style)
+        else misleading_from(text, written, label, printed, authors, bibliography, style))
       some(Doubled { reference: id, start })
     })
 
@@ -152,11 +196,15 @@ fn doubled_from(
   text: Str,
   written: Written,
   label: Label,
+  printed: Str,
   authors: [Person],
   style: Style,
 ) -> Size? {
   end = written.families.start
-  if replaced_from(text, written, label, authors, style) != end { return none }
+  if replaced_from(text, written, label, printed, authors, style) != end
+      or is_entrys_own(text, written, label, printed, authors, style) {
+    return none
+  }
 
   own = own_given(label, authors, style)
   first = (try style.stem(words_in(words.tokens(own))).first()).letters
@@ -187,11 +235,12 @@ fn misleading_from(
   text: Str,
   written: Written,
   label: Label,
+  printed: Str,
   authors: [Person],
   bibliography: Bibliography,
   style: Style,
 ) -> Size? {
-  end = replaced_from(text, written, label, authors, style)
+  end = replaced_from(text, written, label, printed, authors, style)
   var starts = written.name_starts
   if written.given is some(given) { starts.push(given.start) }
 

@@ -18,18 +18,32 @@ pub fn Given.new(given: Str, style: Style) -> Given {
 
 // Whether they agree as far as both go, as "A. Y." and "Abdullah" do.
 pub fn Given.fits(self, other: Given) -> Bool {
-  if @key == other.key { return true }
+  @key == other.key or @agrees(other, (part, theirs) => part.fits(theirs))
+}
 
+// Whether two given names fit, or else differ only as "Najib" and "Naguib" do.
+pub fn are_like(given: Str, other: Str, style: Style) -> Bool {
+  (own, theirs) = (Given(given, style), Given(other, style))
+  own.key == theirs.key
+    or are_spellings(words.fold(given), words.fold(other))
+    or own.agrees(theirs, (a, b) => a.fits(b) or are_spellings(a.letters, b.letters))
+}
+
+// "A." and "E." sound alike too.
+fn are_spellings(a: Str, b: Str) -> Bool {
+  a.char_count() > 1 and b.char_count() > 1 and words.are_alike(a, b)
+}
+
+fn Given.agrees(self, other: Given, test: fn(Part, Part) -> Bool) -> Bool {
   for at, part in @parts {
-    theirs = other.parts.get(at) else break
-    if part.key != theirs.key
-        and not part.is_initial_of(theirs)
-        and not theirs.is_initial_of(part) {
-      return false
-    }
+    if not test(part, other.parts.get(at) else break) { return false }
   }
 
   true
+}
+
+fn Part.fits(self, other: Part) -> Bool {
+  @key == other.key or @is_initial_of(other) or other.is_initial_of(self)
 }
 
 fn Part.initial(self) -> Text { @letters.char_list().first_items(1).map(c => "{c}").join("") }
