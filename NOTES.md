@@ -70,7 +70,7 @@ None.
   and clash in a list of people unless they have chapters.
 - One rival is printed for another only if she merges their references, or lists both or a plain
   "Dawud" as one person's names. A citation of "Ibn Dawud" doesn't fit a listed "Abu Dawud". It does fit
-  a plain "Dawud", and then has that entry's prefix if it's a rival.
+  a plain "Dawud", but she's asked (`more_names`) if that entry is printed as "Abu Dawud".
 - A prefix that ends a given name with no hyphen, as in "Saadawi, Nawal El", stays there, unless the
   family name is printed with it too. Then it's printed only on the family name.
 - An equivalent fits a name whichever prefixes either has. So "al-Gabarti" also covers "el-Gabarti" and

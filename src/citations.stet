@@ -41,6 +41,7 @@ pub data Written {
   given_after: Span? = none,
   name_starts: List<Size> = [],
   inner_starts: List<Size> = [],
+  may_have_rival: Bool = false,  // They have a prefix such as "Ibn".
 }
 
 pub fn Written.has_words_before(self) -> Bool { @given is not none or not @name_starts.is_empty() }
@@ -596,6 +597,7 @@ fn Reader.named(self, place: Place, names: [Token], mention: Mention) -> Citatio
       given,
       name_starts: starts.filter(start => start < given_start),
       inner_starts: starts.filter(start => start > given_start),
+      may_have_rival: @index.may_have_rival(names, mention),
     }),
     date: place.span,
     candidates,

@@ -5,6 +5,7 @@ import ./labels { Label }
 import ./lineage
 import ./named_before { Authors }
 import ./persons
+import ./prefixes
 import ./reference { Listed, Person }
 import ./style { Style, Word, words_in }
 import ./words { between }
@@ -145,13 +146,14 @@ fn repeats(as_written: Str, given: Str) -> Bool {
 pub fn has_words_before(citation: Citation) -> Bool {
   citation.candidates.any(id => {
     :written(names) = citation.names_for(id) else return not citation.leads.is_empty()
-    names.has_words_before()
+    names.has_words_before() or names.may_have_rival
   })
 }
 
 // Adds a doubt to each of `found` whose label might double a given name, or read as another's after
 // one. "Taha" can't be told from "Tellingly", so only the editor can let it give way to "T.". A
-// year by itself loses its candidates if one's author is named right before it.
+// year by itself loses its candidates if one's author is named right before it. She's also asked if a
+// label would replace a prefix.
 pub fn with_doubts(
   take found: List<Citation>,
   text: Str,
@@ -183,7 +185,13 @@ pub fn with_doubts(
       some(Doubled { reference: id, start })
     })
 
-    if not doubled.is_empty() {
+    has_rival = citation.doubt is none and citation.candidates.any(id => {
+      :written(written) = citation.names_for(id) else return false
+      authors = authors_by_id.get(id) else panic("a chapter cites its own references")
+      prefixes.would_replace(between(text, written.families.start, written.families.end), bibliography.label_for(id), authors, style)
+    })
+
+    if has_rival or not doubled.is_empty() {
       citation = Citation { ..citation, doubt: :more_names, doubled }
     }
   }

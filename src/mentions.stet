@@ -188,6 +188,12 @@ fn NameIndex.given_before(self, tokens: [Token], mention: Mention, citable: Cita
   )
 }
 
+// Whether its names have a prefix such as "Ibn", which a label may have a rival of.
+pub fn NameIndex.may_have_rival(self, tokens: [Token], mention: Mention) -> Bool {
+  written = tokens[tokens.partition_point(token => token.end <= mention.start)..]
+  @style.has_more_than_articles(words_in(written))
+}
+
 // An author may have a name such as "Fig" or "See".
 pub fn NameIndex.is_family_word(self, token: Token) -> Bool {
   prose.has_capital(token.text) and @family_words.has(words.fold(token.text))

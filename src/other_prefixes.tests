@@ -136,3 +136,11 @@ test "a rival prefix gives way where she says that the two are one" {
   expect revised_texts(ruled(with_list(draft, ["Abu Dawud = Ibn Dawud"]), [[1], [2]]))
     == ["(Abu Dawud 1911b)"]
 }
+
+test "she's asked before another chapter's prefix replaces one that only the text has" {
+  chapters: List<(Str, List<Reference>)> = [
+    ("(Abu Dawud 1911)", [book("Dawud", "1911", "Sunan")]),
+    ("", [book("Ibn Dawud", "1932", "Zahra")]),
+  ]
+  expect queries(volume_of(chapters, sheet)) == "more_names [1]"
+}

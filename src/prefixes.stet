@@ -36,6 +36,14 @@ pub fn kept_in(take label: Label, written: FiledName, authors: [Person], style: 
   label
 }
 
+// Whether another chapter has given the label a rival of a `written` prefix, as "Ibn Dawud" is of
+// "Abu Dawud" if this one lists a plain "Dawud". Any other rival is there by the editor's choice.
+pub fn would_replace(written: Str, label: Label, authors: [Person], style: Style) -> Bool {
+  printed = words_in(words.tokens(label.families[0]))
+  style.have_rival_prefixes(words_in(words.tokens(written)), printed)
+    and not style.have_rival_prefixes(words_in(words.tokens(authors[0].family)), printed)
+}
+
 // Returns `family` without a prefix that the label's `given` name ends in, as "Nawal El" does.
 fn after_given(family: Str, given: Str, style: Style) -> Text {
   if given.is_empty() { return family }
