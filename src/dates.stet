@@ -158,7 +158,7 @@ pub fn is_rough(tokens: [Token]) -> Bool {
 }
 
 fn is_qualifier(token: Token) -> Bool {
-  token.text.lower_ascii() is "c" | "ca" | "circa" | "ah" | "ad" | "ce" | "bc" | "bce"
+  token.text.lower_ascii() is "c" | "ca" | "circa" | "orig" | "ah" | "ad" | "ce" | "bc" | "bce"
 }
 
 // Whether a letter ends or starts a range such as "A–C". `before` goes back to the last date.

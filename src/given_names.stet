@@ -152,8 +152,8 @@ pub fn has_words_before(citation: Citation) -> Bool {
 
 // Adds a doubt to each of `found` whose label might double a given name, or read as another's after
 // one. "Taha" can't be told from "Tellingly", so only the editor can let it give way to "T.". A
-// year by itself loses its candidates if one's author is named right before it. She's also asked if a
-// label would replace a prefix.
+// year by itself loses its candidates if one's author is named right before it. She's also asked if
+// a label would replace a prefix.
 pub fn with_doubts(
   take found: List<Citation>,
   text: Str,
@@ -188,7 +188,12 @@ pub fn with_doubts(
     has_rival = citation.doubt is none and citation.candidates.any(id => {
       :written(written) = citation.names_for(id) else return false
       authors = authors_by_id.get(id) else panic("a chapter cites its own references")
-      prefixes.would_replace(between(text, written.families.start, written.families.end), bibliography.label_for(id), authors, style)
+      prefixes.would_replace(
+        between(text, written.families.start, written.families.end),
+        bibliography.label_for(id),
+        authors,
+        style,
+      )
     })
 
     if has_rival or not doubled.is_empty() {

@@ -191,7 +191,7 @@ fn NameIndex.given_before(self, tokens: [Token], mention: Mention, citable: Cita
 // Whether its names have a prefix such as "Ibn", which a label may have a rival of.
 pub fn NameIndex.may_have_rival(self, tokens: [Token], mention: Mention) -> Bool {
   written = tokens[tokens.partition_point(token => token.end <= mention.start)..]
-  @style.has_more_than_articles(words_in(written))
+  not @style.ignores_only_articles and @style.has_more_than_articles(words_in(written))
 }
 
 // An author may have a name such as "Fig" or "See".
@@ -336,6 +336,8 @@ pub data Given { start: Size, is_sure: Bool, may_be_prose: Bool = false }
 
 // `before` is the tokens before the family name.
 pub fn NameIndex.given_ending(self, before: [Token], given: Str) -> Given? {
+  if given.is_empty() { return none }
+
   window = given_window(without_last(before, is_space))
   listed = words_in(lineage.in_one_form(words.tokens(given)))
   if listed.is_empty()

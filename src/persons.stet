@@ -149,6 +149,8 @@ pub fn have_rival_prefixes(name: FiledName, other: FiledName, style: Style) -> B
 
 // Most names have nothing by which they could.
 pub fn may_rule_out(name: FiledName, style: Style) -> Bool {
+  if style.ignores_only_articles and not name.family.has('.') { return false }
+
   family = words.tokens(name.family)
   initials.has_stop(family)
     or style.has_more_than_articles(words_in(family))

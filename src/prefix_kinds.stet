@@ -42,7 +42,8 @@ pub fn Style.starts_with_article(self, name: Str) -> Bool {
 
 // Whether it has a prefix such as "Ibn" or "de".
 pub fn Style.has_more_than_articles(self, name: [Word]) -> Bool {
-  @prefix_places(name).any(kind => kind is not none and kind != article)
+  not @ignores_only_articles
+    and @prefix_places(name).any(kind => kind is not none and kind != article)
 }
 
 // Returns `given` without the prefixes that it ends in and `family` begins with, as "Nawal El" and

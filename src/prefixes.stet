@@ -10,8 +10,7 @@ import ./words { between }
 pub fn kept_in(take label: Label, written: FiledName, authors: [Person], style: Style) -> Label {
   claim is_kept_in(result, old label, style) and result.given == (old label).given
 
-  families = lineage.spelled_like(written.family, authors[0].family)
-  all_words = words_in(words.tokens(families))
+  all_words = words_in(words.tokens(written.family))
   last_prefix = all_words.find_last_where(word => style.is_prefix(word))
   is_kept = last_prefix is none
     or (last_prefix == 0
@@ -21,7 +20,8 @@ pub fn kept_in(take label: Label, written: FiledName, authors: [Person], style: 
 
   listed = authors.map(author => author.family_key(style))
   printed = label.families.map(family => style.key(family))
-  names = each_name(families, all_words, listed, style)
+  families = lineage.spelled_like(written.family, authors[0].family)
+  names = each_name(families, words_in(words.tokens(families)), listed, style)
   for at in 0..printed.size {
     if listed_as(at, printed, listed) is some(position) and names.get(position) is some(name) {
       own = if at == 0 { after_given(name, label.given, style) } else { copy name }

@@ -38,6 +38,11 @@ pub fn has_capital(text: Str) -> Bool { text.char_list().any(unicode.is_upper) }
 
 // It may have an ayn or an accent, as in "ʿA".
 pub fn is_initial(token: Token) -> Bool {
+  // Most words begin with two plain letters, and those have to be cheap.
+  if token.text.size > 1 and token.text[0].is_letter() and token.text[1].is_letter() {
+    return false
+  }
+
   token.kind is :word and has_capital(token.text) and words.fold(token.text).char_count() == 1
 }
 

@@ -38,6 +38,7 @@ pub type Style {
   group_of: Map<Text, Size> = Map(),       // by a spelling's folded letters
   group_of_bare: Map<Text, Size> = Map(),  // the same without its prefixes, if it has any
   longest_spelling: Size = 0,
+  pub readonly ignores_only_articles: Bool = true,
   pub readonly orders_years: Bool = false,
 }
 
@@ -50,6 +51,7 @@ pub fn Style.new(sheet: Sheet) -> Style {
   var style = Style { orders_years: sheet.order_years }
   for prefix in sheet.ignored_prefixes {
     style.prefixes.add(words.fold(prefix) + if prefix.ends_with("-") { "-" } else { "" })
+    if not is_article(words.fold(prefix)) { style.ignores_only_articles = false }
   }
 
   for at, listed in sheet.equivalents {
