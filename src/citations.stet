@@ -101,6 +101,7 @@ pub fn find(
     date = listed.reference.date()
     reader.by_year.get_or_insert(date.year, []).push(listed.id)
     reader.by_date.get_or_insert(date, []).push(listed.id)
+    reader.letters.add(date.letter)
     if date.is_span() { reader.span_starts.add(date.first_year()) }
   }
 
@@ -114,6 +115,7 @@ type Reader {
   index: NameIndex,
   by_year: Map<Text, List<Int>> = Map(),
   by_date: Map<Date, List<Int>> = Map(),
+  letters: Set<Text> = Set(),      // of any listed date
   span_starts: Set<Text> = Set(),  // the first year of each listed span
   found: List<Citation> = [],
   brackets: List<Bracket> = [],  // those that are open

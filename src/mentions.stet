@@ -369,7 +369,17 @@ fn given_window(tokens: [Token]) -> List<Token> {
 // A name with a link may go on through several fathers.
 fn start_of_given(tokens: [Token], max_words: Int) -> Size {
   start = start_of_names(tokens, max_words)
-  if lineage.has_link(tokens[start..]) { start_of_names(tokens, max_name_words) } else { start }
+  if not lineage.has_link(tokens[start..]) { return start }
+
+  // It can't go back past a word of prose. A short one may be a prefix.
+  furthest = start_of_names(tokens, max_name_words)
+  for at in reverse furthest + 1..tokens.size {
+    last = tokens[at - 1]
+    is_prose = last.kind is :word and last.text.size > 4 and not prose.has_capital(last.text)
+    if is_prose and is_space(tokens[at]) { return at }
+  }
+
+  furthest
 }
 
 // Whether `name` ends in a link, or in the word that one leads to. Neither begins the author's own.

@@ -117,6 +117,8 @@ fn Reader.read_late_letter(
 
 // Returns the last series in these brackets that has this letter.
 fn Reader.late_letter(self, token: Token, is_range: Bool) -> (Series, Found)? {
+  if not @letters.has(token.text.lower_ascii()) { return none }
+
   for series in reverse (try @brackets.last()).ended {
     if @further_letter(series, token, is_range) is some(found) { return (series, found) }
   }
