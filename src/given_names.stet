@@ -143,7 +143,7 @@ fn repeats(as_written: Str, given: Str) -> Bool {
 }
 
 // Whether the labels could change what `with_doubts` makes of this citation.
-pub fn has_words_before(citation: Citation) -> Bool {
+pub fn depends_on_labels(citation: Citation) -> Bool {
   citation.candidates.any(id => {
     :written(names) = citation.names_for(id) else return not citation.leads.is_empty()
     names.has_words_before() or names.may_have_rival
@@ -161,13 +161,13 @@ pub fn with_doubts(
   bibliography: Bibliography,
   style: Style,
 ) -> List<Citation> {
-  claim (old found).any(citation => has_words_before(citation)) or result == old found
+  claim (old found).any(citation => depends_on_labels(citation)) or result == old found
 
   authors_by_id = Map.of(references, listed => (listed.id, listed.reference.authors))
   has_leads = found.any(citation => not citation.leads.is_empty())
   all_authors = Authors(if has_leads { references } else { [] }, bibliography, style)
   for edit citation in found {
-    if not has_words_before(citation) { continue }
+    if not depends_on_labels(citation) { continue }
 
     if citation.leads.any(
       lead => all_authors.end(between(text, lead.start, lead.end), citation.candidates, style)

@@ -146,7 +146,7 @@ pub fn Draft.citations_of(self, chapter: Chapter) -> List<Citation> {
   }
 
   found = chapter.found(@style)
-  if not found.any(citation => given_names.has_words_before(citation)) { return found }
+  if not found.any(citation => given_names.depends_on_labels(citation)) { return found }
   given_names.with_doubts(found, chapter.text, chapter.references, @bibliography(), @style)
 }
 
