@@ -69,7 +69,10 @@ equivalents with `print` is printed so wherever it's part of a name. Leave `prin
 compare them, as for Said and Saeed, where Edward Said has to keep his spelling. The prefix `al-`
 needs its hyphen, and `El` also matches before a space. An ignored prefix that ends a given name,
 with its hyphen, belongs to the family name: "Jabarti, Abd al-Rahman al-" is compared, sorted,
-labelled and printed as "al-Jabarti, Abd al-Rahman". The stored chapter shows what was sent.
+labelled and printed as "al-Jabarti, Abd al-Rahman". The stored chapter shows what was sent. A person is
+printed with each prefix that any of his references has, so "Ibn Arabi" and "al-Arabi" become "Ibn al-Arabi"
+if both are ignored. The article's forms stand for one another, as do equivalents, but no other prefix
+replaces another: "Abu Dawud" and "Ibn Dawud" each keep their name.
 
 **A reference** has `authors` (each with `family`, and perhaps `given`), `year` and `title`. The year
 has the chapter's own letter, and is like `1956`, `1956a`, `1956-57`, `1377/1958`, `n.d.` or
@@ -85,7 +88,7 @@ has the chapter's own letter, and is like `1956`, `1956a`, `1956-57`, `1377/1958
 
 `given`, `chapter` and `names` are optional, and `print` is one of that person's names. A name covers each
 author, editor and translator whose family and given names are both the same by the style, so "N." doesn't
-cover "Naguib". One with a `chapter` covers only that chapter's references, and outranks the same name
+cover "Naguib". Nor does "Abu Dawud" cover "Ibn Dawud". One with a `chapter` covers only that chapter's references, and outranks the same name
 without one.
 
 A covered name is printed, sorted, labelled, lettered and compared as its person's `print`. That gets the
@@ -128,6 +131,11 @@ initials that fit the listed one, as in "(Said, E. 1978)", are that author's nam
 gives way to the label's. The given name tells namesakes apart. If it could also be the family name of
 another author in the chapter's list, the query is `ambiguous`. So is "Taha Husayn (1926)", if the list has
 a work of that year under both "Husayn, Taha" and the whole name "Taha Husayn".
+
+An initial with its full stop is no part of a family name, unless the name is listed so. "Ibn", "bin", "bint"
+and "b." are read as part of a name, so "Ahmad ibn Muhammad al-Ghazali" isn't Muhammad's. If two listed authors
+could be meant, the one who's named in full is cited, or else you're asked. You're also asked about a listed
+letter after any comma or semicolon in its citation's brackets, as in "(Mahfuz 1957a, chapter 3; b, 14)".
 
 A year by itself gets its names when it's rewritten, before any original date, as in "(Mahfouz [1950]
 1957)". But if a candidate's first family name already stands earlier in the same brackets, since the
@@ -204,8 +212,9 @@ Proved of the bibliography:
 - An entry is printed from the reference that the editor kept, and its label is made from the same
   work's family names and year. Respelling, printing and sorting are only tested.
 - A name is covered exactly if one person alone has it for that chapter, or else nobody does and one alone
-  has it without a chapter. This trusts that no two references have one id. Which names are the same by
-  the style is only tested.
+  has it without a chapter. The exception is a name that he has only with a rival prefix, as "Abu" is of
+  "Ibn". This trusts that no two references have one id. Which names are the same by the style, and that
+  exception, are only tested.
 - All the names that one person covers get one spelling in the entries, and every other name gets the
   one that it has with no list. That the spelling is the `print`, with the right prefixes, is only tested.
 - No two entries have the same label. The step that adds letters gives them to just the labels that
@@ -263,6 +272,8 @@ These tests check that a citation leads to the work that its author meant:
   the style or the list, committing and reopening, and reads what comes out.
 - src/whose_work.tests and src/stale_letters.tests draw unusual ways to write names, years and letters.
   Each has to be read rightly or queried. src/unusual_forms.tests tries the forms that are always queried.
+- src/initials.tests and src/lineage.tests put an author beside another whom his initials or his father's
+  name could be taken for.
 - With `order_years` on, src/books.tests and src/editing.tests compare the years with a plain model's order.
 - src/merge.tests draws longer and plainer books, and test/largest_volume.py has the largest.
 
@@ -273,9 +284,9 @@ them. The rest is pure:
 
 | Job | Modules |
 |-|-|
-| Names and dates | words, style, persons, dates |
+| Names and dates | words, style, prefix_kinds, initials, lineage, persons, dates |
 | What's stored | reference, volume, rulings, answers, roster |
 | Duplicates | editions, duplicates, similar_names |
 | The bibliography | work, prints, lent_prefixes, labels, printing, bibliography |
-| Citations | prose, mentions, citations, unusual, given_names, prefixes, sentences, changes, locators, year_order, rewrite, splice |
+| Citations | prose, mentions, citations, unusual, given_names, named_before, prefixes, sentences, changes, locators, year_order, rewrite, splice |
 | A whole volume | review, merge |

@@ -1,5 +1,9 @@
 # Reviews
 
+Bugs 1, 2, 3, 7 and 8 below have since been fixed, and so has the "ibn Jarir" of bug 5. The others are still open.
+A run now stays before an "ibid." or a remark with no comma, and the other questions for the owner are settled as
+the program stands.
+
 ## 2027-01-08, at bb457dd
 
 Tried on the built server:
