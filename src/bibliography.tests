@@ -1,7 +1,8 @@
+import ./drafts { draft_of, entries, queries, revised_text }
 import ./editions { editions_of }
 import ./reference { Reference }
 import ./rulings { Ruling }
-import ./samples { book, house, numbered, people }
+import ./samples { book, house, mahfouz_json, numbered, people }
 
 fn printed(references: [Reference], works: [List<Int>] = []) -> Text {
   listed = numbered(references)
@@ -85,6 +86,48 @@ test "every detail is printed" {
     Mahfouz, Naguib. 1990. Palace Walk. Vol. 1. Edited by Roger Allen. Translated by William Hutchins and Olive Kenny. 2nd ed. In English. Cairo: AUC Press. With a preface.
     Nour, A., B. Zaki, and C. Amin. 2001. Whose Cairo? Alif 21: 7–30.
     `
+}
+
+test "an edition or a volume gets its word only if it lacks one, and pages need no volume" {
+  list = [
+    Reference { ..book("Said, Edward", "1978", "Orientalism"), edition: "2" },
+    Reference {
+      ..book("Said, Edward", "1979", "Beginnings"),
+      edition: "Second edition",
+      volume: "3",
+    },
+    Reference { ..book("Said, Edward", "1980", "Islam"), container: "Alif", pages: "7–30" },
+  ]
+
+  expect entries(draft_of("", list, sheet: mahfouz_json)) == `
+    Said, Edward. 1978. Orientalism. Edition 2.
+    Said, Edward. 1979. Beginnings. Vol. 3. Second edition.
+    Said, Edward. 1980. Islam. Alif: 7–30.
+    `
+}
+
+test "forthcoming works come between dated and undated ones, and are lettered by title" {
+  list = [
+    book("Said, Edward", "forthcoming-a", "Zahra"),
+    book("Said, Edward", "forthcoming-b", "Essays"),
+    book("Said, Edward", "n.d.", "Notes"),
+    book("Said, Edward", "1978", "Orientalism"),
+  ]
+
+  draft = draft_of("(Said forthcoming-a, 4; Said forthcoming-b)", list, sheet: mahfouz_json)
+  expect queries(draft) == ""
+  expect revised_text(draft) == "(Said forthcoming-b, 4; Said forthcoming-a)"
+  expect draft.bibliography().entries.map(entry => entry.label)
+    == ["Said 1978", "Said forthcoming-a", "Said forthcoming-b", "Said n.d."]
+}
+
+test "an entry names all of four authors, and each short form of them is cited as et al." {
+  list = [book("Said, Edward; Amin, Samir; Zaki, Mona; Nour, Ali", "1978", "Talks")]
+  draft =
+    draft_of("(Said, Amin, et al. 1978, 4; Said and others 1978, 5)", list, sheet: mahfouz_json)
+  expect queries(draft) == ""
+  expect revised_text(draft) == "(Said et al. 1978, 4; Said et al. 1978, 5)"
+  expect entries(draft) == "Said, Edward, Samir Amin, Mona Zaki, and Ali Nour. 1978. Talks."
 }
 
 test "a title's article is ignored inside quotation marks too" {

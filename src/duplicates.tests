@@ -1,5 +1,5 @@
-import ./drafts { draft_of }
-import ./samples { book, house, numbered, people, sheet_json }
+import ./drafts { draft_of, entries, ruled }
+import ./samples { book, house, mahfouz_json, numbered, people, sheet_json }
 
 fn proposed(references: [Reference]) -> Text { "{find(numbered(references), house()).proposals}" }
 
@@ -45,6 +45,18 @@ test "one edition is proposed however it's written" {
   second = Reference { ..walk, edition: "2nd ed.", translators: people("Hussein, T.") }
   same = Reference { ..walk, edition: "2", translators: people("Ḥusayn, Ṭāhā") }
   expect proposed([second, same]) == "[[1, 2]]"
+}
+
+test "an article is one edition, whether or not its journal's volume and editor are given" {
+  short = Reference { ..book("Said, Edward", "1978", "Islam"), container: "Alif" }
+  full = Reference { ..short, volume: "2", editors: people("Allen, Roger") }
+  draft = draft_of("", [full], [short], sheet: mahfouz_json)
+  review = draft.review()
+  [proposal] = review.proposals else panic("there's one proposal")
+  expect proposal.references.map(each => each.id) == [1, 2]
+  expect proposal.differences == [:volume, :editors] and review.kept_apart.is_empty()
+  expect entries(ruled(draft, [[1, 2]]))
+    == "Said, Edward. 1978. Islam. Alif 2. Edited by Roger Allen."
 }
 
 fn plain_distance(a: [u8], b: [u8]) -> Int {

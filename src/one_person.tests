@@ -4,11 +4,7 @@ import ./drafts {
 }
 import ./reference { Reference }
 import ./review { Draft }
-import ./samples { book, people }
-
-const sheet = `
-  {"ignored_prefixes": ["al-", "el-"], "equivalents": [{"print": "Mahfouz", "spellings": ["Mahfuz"]}]}
-  `
+import ./samples { book, mahfouz_json, people }
 
 fn three_runs() -> Draft {
   volume_of(
@@ -29,7 +25,7 @@ fn three_runs() -> Draft {
       ),
       ("Najib Mahfuz (1957, 40) agrees.", [book("Mahfuz, Najib", "1957", "Palace of Desire")]),
     ],
-    sheet,
+    mahfouz_json,
   )
 }
 
@@ -100,7 +96,7 @@ test "a print gets the house spelling, for a coauthor, an editor and a translato
     translators: names,
   }
 
-  draft = with_list(volume_of([("", [work])], sheet), ["Mahfuz, N. = Naguib Mahfuz"])
+  draft = with_list(volume_of([("", [work])], mahfouz_json), ["Mahfuz, N. = Naguib Mahfuz"])
   expect entries(draft)
     == "Said and N. Mahfouz. 1978. Talks. Edited by N. Mahfouz. Translated by N. Mahfouz."
 }
@@ -165,7 +161,7 @@ test "a name that clashes for one chapter is nobody's there" {
       ("", [book("Mahfuz, N.", "1956", "Palace Walk")]),
       ("", [book("Mahfuz, N.", "1957", "Births")]),
     ],
-    sheet,
+    mahfouz_json,
   )
 
   draft = with_list(both, [
@@ -185,7 +181,8 @@ test "a given name doesn't stay where it would lead to another's entry" {
   )
 
   novels = [book("Mahfuz, Najib", "1957", "Sugar Street"), book("Mahfuz, Najib", "1956", "Walk")]
-  both = volume_of([(text, copy novels), ("", [book("Najib Mahfouz", "1957", "Births")])], sheet)
+  both =
+    volume_of([(text, copy novels), ("", [book("Najib Mahfouz", "1957", "Births")])], mahfouz_json)
   expect queries(both) == "" and queries(with_list(both, ["Mahfouz, N. = Mahfuz, Najib"])) == ""
 
   draft = with_list(both, ["Mahfouz, Naguib = Mahfuz, Najib"])

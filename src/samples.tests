@@ -19,6 +19,10 @@ pub const sheet_json = `
 pub const ordering_json =
   sheet_json.replace(`"ignored_prefixes"`, `"order_years": true, "ignored_prefixes"`)
 
+pub const mahfouz_json = `
+  {"ignored_prefixes": ["al-", "el-"], "equivalents": [{"print": "Mahfouz", "spellings": ["Mahfuz"]}]}
+  `
+
 pub fn style_of(sheet: Str) -> Style {
   Style(json.decode<Sheet>(sheet)) catch e { panic("a sample style is valid") }
 }

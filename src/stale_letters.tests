@@ -2,7 +2,7 @@
 import ./drafts { answered, draft_of, queries, revised_text }
 import ./reference { Reference }
 import ./review { Draft }
-import ./samples { book, sheet_json }
+import ./samples { book, mahfouz_json, sheet_json }
 
 // The chapter's a and b are the book's c and b, and the book's a is another chapter's.
 fn lettered(text: Str) -> Draft {
@@ -35,6 +35,19 @@ test "a further letter is asked about after pages of any form" {
   draft = draft_of("(Mahfuz 1957a, {pages}; b, 14)", list, sheet: sheet_json)
   expect queries(draft) == "may_be_prose [2]" and draft.review().queries[0].written == "b"
   expect revised_text(answered(draft, [2])) == "(Mahfouz 1957b, {pages}; 1957a, 14)"
+}
+
+test "a further letter after another author's citation gets its own names back" {
+  list = [
+    book("Mahfuz, Naguib", "1957a", "Sugar Street"),
+    book("Mahfuz, Naguib", "1957b", "Palace of Desire"),
+    book("Said, Edward", "1978", "Orientalism"),
+  ]
+  draft = draft_of("(Mahfuz 1957a, chapter 3; Said 1978, 4; b, 14)", list, sheet: mahfouz_json)
+  expect queries(draft) == "may_be_prose [2]" and draft.review().queries[0].written == "b"
+  expect revised_text(answered(draft, [2]))
+    == "(Mahfouz 1957b, chapter 3; Said 1978, 4; Mahfouz 1957a, 14)"
+  expect revised_text(answered(draft, [none])) == "(Mahfouz 1957b, chapter 3; Said 1978, 4; b, 14)"
 }
 
 table Pages | text: Str {

@@ -1,4 +1,4 @@
-import ./drafts { answered, draft_of, give_answer, queries, revised_text, with_list }
+import ./drafts { answered, draft_of, entries, give_answer, queries, revised_text, with_list }
 import ./merge { merge }
 import ./reference { Reference }
 import ./review { Draft }
@@ -6,7 +6,7 @@ import ./samples { book, style_of }
 
 const ordering = `
   {"equivalents": [{"print": "Mahfouz", "spellings": ["Mahfuz"]}],
-   "ignored_prefixes": ["al-"],
+   "ignored_prefixes": ["al-", "el-"],
    "order_years": true}
   `
 
@@ -106,6 +106,13 @@ test "the order is that of the entries, and not of the years" {
   list = [book("Said; Zaki; Amin", "1978", "Cairo"), book("Said; Allen; Amin", "1993", "Beirut")]
   expect revised_text(draft_of("(Said et al. 1978; 1993)", list, sheet: ordering))
     == "(Said et al. 1993; 1978)"
+}
+
+test "a date in two calendars is ordered by its first year" {
+  list = [book("Ibn Khaldun", "1951", "Tarif"), book("Ibn Khaldun", "1377/1958", "Muqaddimah")]
+  draft = draft_of("Ibn Khaldun (1951; 1377/1958)", list, sheet: ordering)
+  expect entries(draft) == "Ibn Khaldun. 1377/1958. Muqaddimah.\nIbn Khaldun. 1951. Tarif."
+  expect revised_text(draft) == "Ibn Khaldun (1377/1958; 1951)"
 }
 
 test "a sentence keeps one full stop, wherever n.d. goes" {
