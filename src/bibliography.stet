@@ -7,7 +7,7 @@ import ./prints
 import ./reference { Listed }
 import ./roster { Cover }
 import ./rulings { Rulings }
-import ./style { Style, words_in }
+import ./style { Style, words_of }
 import ./words { between }
 import ./work { Work }
 
@@ -181,7 +181,7 @@ fn sort_key(listed: Work, style: Style) -> (List<(Text, Text)>, Text, Text) {
 }
 
 fn without_article(title: Str) -> Str {
-  [first, second, ..] = words_in(words.tokens(title)) else return title
+  [first, second, ..] = words_of(title) else return title
   is_article = first.joint is :space and first.letters is "the" | "a" | "an"
   if is_article { between(title, second.start, title.size) } else { title }
 }

@@ -11,7 +11,7 @@ import ./prose { ends_in, is_space, without_last }
 import ./reference { Listed }
 import ./sentences
 import ./style { Style }
-import ./words { Token }
+import ./words { Token, tokens_before, tokens_from }
 
 const lead_tokens = 60  // about 20 names and initials
 
@@ -300,16 +300,13 @@ fn Reader.add(edit self, found: Found, tokens: [Token], at: Size, is_dismissed: 
 // Whether a full stop before `after` would end a sentence.
 fn starts_sentence(after: [Token]) -> Bool {
   [space, next, ..] = after else return after.all(token => token.kind is :space)
-  space.kind is :space and (not is_space(space) or prose.has_capital(next.text))
+  prose.ends_paragraph(space) or (is_space(space) and prose.has_capital(next.text))
 }
 
 fn given_name(citation: Citation, before: [Token]) -> Text {
   :written(names) = citation.names else return ""
   given = names.given else return ""
-  before
-    .filter(token => given.start <= token.start < names.families.start)
-    .map(token => token.text)
-    .join("")
+  words.text_of(tokens_from(tokens_before(before, names.families.start), given.start))
 }
 
 // Whether adding names to this year could name an author twice, as in "(Said, Orientalism, 1978)".
@@ -324,7 +321,7 @@ fn Reader.would_repeat_name(edit self, citation: Citation, before: [Token]) -> B
 }
 
 fn Reader.pass(edit self, token: Token, at: Size) {
-  ends_paragraph = token.kind is :space and not is_space(token)
+  ends_paragraph = prose.ends_paragraph(token)
   if token.text == ";" or (prose.is_opening(token) and @brackets.is_empty()) {
     @clause = Clause { unread: at + 1 }
   }
@@ -485,7 +482,7 @@ fn link_after(since_last: [Token]) -> Link? {
 fn without_gap(before: [Token]) -> [Token] {
   var tokens = without_last(before, is_space)
   if original_ending(before) is some(start) {
-    tokens = without_last(tokens[..tokens.partition_point(token => token.start < start)], is_space)
+    tokens = without_last(tokens_before(tokens, start), is_space)
   }
 
   tokens = without_last(without_last(tokens, prose.is_opening), is_space)
@@ -559,7 +556,7 @@ fn Reader.doubt_of_prose(self, place: Place) -> Doubt? {
 }
 
 fn Reader.named(self, place: Place, names: [Token], mention: Mention) -> Citation? {
-  before = names.filter(token => token.end <= mention.start)
+  before = tokens_before(names, mention.start)
   in_year = mention.citables.filter(citable => citable.date.year == place.date.year)
   givens = in_year.map(citable => @index.given_ending(before, citable.given))
   given = givens.filter_map(each => each).min_by(each => (not each.is_sure, each.start))
@@ -578,7 +575,7 @@ fn Reader.named(self, place: Place, names: [Token], mention: Mention) -> Citatio
     return none
   }
 
-  before_names = before.filter(token => token.end <= (given?.start else mention.start))
+  before_names = tokens_before(before, given?.start else mention.start)
   has_more_names = mention.is_guess
     or not candidates.any(id => fitting.has(id))
     or mentions.has_coauthor(before_names)
@@ -656,7 +653,7 @@ fn Reader.named_inverted(
   (candidates, doubt) = narrowed(family.citables, place.date)
   if candidates.is_empty() and @is_period(place, family.citables) { return none }
 
-  before = names.filter(token => token.end <= family.start)
+  before = tokens_before(names, family.start)
   written = Written {
     families: Span { start: family.start, end: family.end },
     given: family.citables.filter_map(each => @index.given_ending(before, each.given)).first(),

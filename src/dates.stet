@@ -86,7 +86,7 @@ pub fn cited_at(tokens: [Token]) -> (Date, Size)? {
   if (try tokens.first()).text is not "n" | "N" | "nd" { return none }
 
   for size in reverse 1..=min(tokens.size, 5) {
-    written = tokens[..size].map(token => token.text).join("")
+    written = words.text_of(tokens[..size])
     if other_undated.has(written) { return undated("n.d.", tokens, size) }
   }
 

@@ -4,7 +4,7 @@ import json { Json }
 import ./editions { Edition, editions_of, numbering }
 import ./persons { Author }
 import ./reference { Listed, Person, Reference }
-import ./style { Style, words_in }
+import ./style { Style, words_of }
 import ./words
 
 pub data Findings {
@@ -71,7 +71,7 @@ fn alike(candidates: [Candidate]) -> List<List<Int>> {
 
 // Returns the consonants of a title, without its subtitle or articles.
 fn skeleton(title: Str, style: Style) -> Text {
-  main_words = words_in(words.tokens(title.cut(':').0))
+  main_words = words_of(title.cut(':').0)
   kept = main_words.filter(word => word.letters is not "the" | "a" | "an" | "and")
   words.consonants(style.key_of_words(kept))
 }

@@ -7,7 +7,7 @@ import ./named_before { Authors }
 import ./persons
 import ./prefixes
 import ./reference { Listed, Person }
-import ./style { Style, Word, words_in }
+import ./style { Style, Word, words_of }
 import ./words { between }
 
 // Returns where the label goes without asking. A given name stays, unless the label has its own or
@@ -77,14 +77,13 @@ fn is_entrys_own(
 // "Zayd, Nasr Abu", or "Abd al-Nasir" from "Nasser, Gamal Abdel".
 fn is_in_family(end: Str, label: Label, printed: Str, authors: [Person]) -> Bool {
   family = label.families[0]
-  first =
-    words_in(words.tokens(end)).first_where(word => word.joint is not :hyphen) else return false
+  first = words_of(end).first_where(word => word.joint is not :hyphen) else return false
   (has_word_like(family, first) and not has_word_like(printed, first))
     or words.are_alike(words.fold(end + authors[0].family), words.fold(family))
 }
 
 fn has_word_like(name: Str, word: Word) -> Bool {
-  words_in(words.tokens(name))
+  words_of(name)
     .any(each => each.joint is not :hyphen and words.are_alike(each.letters, word.letters))
 }
 
@@ -124,7 +123,7 @@ fn own_given(label: Label, authors: [Person], style: Style) -> Text {
 
   // It's another spelling or another name, so any word but its last may be a given name. So may its
   // only word, if the chapter's list has the two names the wrong way round.
-  name = words_in(words.tokens(first))
+  name = words_of(first)
   last = name.find_last_where(word => not style.is_prefix(word)) else return ""
   before = name[..last].last_where(word => not style.is_prefix(word)) else return first
   between(first, 0, before.end)
@@ -220,11 +219,11 @@ fn doubled_from(
   }
 
   own = own_given(label, authors, style)
-  first = (try style.stem(words_in(words.tokens(own))).first()).letters
+  first = (try style.stem(words_of(own)).first()).letters
   var starts = written.name_starts
   if written.given is some(given) {
     // The "Abu" of "Nasr Abu Zayd" may be the label's, though "Nasr Abu" fits the listed "N.".
-    inner = words_in(words.tokens(between(text, given.start, end)))
+    inner = words_of(between(text, given.start, end))
     starts.extend(inner.map(word => given.start + word.start))
   }
 
@@ -235,7 +234,7 @@ fn doubled_from(
 
   // The "al-" of "al-Tayyib" goes with it, and so does the "ʿAbd" of "ʿAbd Allah".
   while at > 0
-      and words_in(words.tokens(between(text, starts[at - 1], starts[at]))) is [word]
+      and words_of(between(text, starts[at - 1], starts[at])) is [word]
       and (word.joint is :hyphen or style.is_prefix(word) or word.letters is "abd" | "abu") {
     at -= 1
   }

@@ -1,6 +1,6 @@
 // Gives a person's `print` the prefixes of a name that it covers. That may be split elsewhere or
 // spelled otherwise, or be another name altogether, as a pen name is.
-import ./style { FiledName, Style, Word, words_in }
+import ./style { FiledName, Style, Word, words_of }
 import ./words { between }
 
 // A word of a name, whose `prefixes` begin at `start`. `key` is that of the word alone.
@@ -47,7 +47,7 @@ pub fn lent_to(take print: FiledName, written: FiledName, style: Style) -> Filed
 fn pieces(name: FiledName, style: Style) -> List<Piece> {
   var found = List<Piece>()
   for (text, is_family) in [(name.given[..], false), (name.family[..], true)] {
-    all_words = words_in(words.tokens(text))
+    all_words = words_of(text)
     var rest = all_words[..]
     while not rest.is_empty() {
       stem = style.stem(rest)

@@ -48,5 +48,5 @@ pub fn spelled_like(name: Str, other: Str) -> Text {
   tokens = words.tokens(other)
   (at, size) = find_link(tokens) else return name
   link = words.between(other, tokens[at].start, tokens[at + size - 1].end)
-  in_one_form(words.tokens(name), link).map(token => token.text).join("")
+  words.text_of(in_one_form(words.tokens(name), link))
 }

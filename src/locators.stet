@@ -2,7 +2,7 @@
 //
 // Pages are written in too many ways to list, so whatever may be one counts.
 import ./dates
-import ./prose { ends_in, without_last }
+import ./prose { ends_in, ends_paragraph, without_last }
 import ./words { Token }
 
 // These name a part of a work, besides those that may stand between a citation's years.
@@ -34,8 +34,6 @@ pub fn may_follow(after: Str) -> Bool {
 fn is_in(set: Set<Text>, token: Token) -> Bool {
   token.kind is :word and set.has(words.fold(token.text))
 }
-
-fn ends_paragraph(token: Token) -> Bool { token.kind is :space and not prose.is_space(token) }
 
 fn ends_clause(token: Token) -> Bool {
   token.text == ";" or is_stop(token) or prose.is_closing(token)

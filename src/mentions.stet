@@ -4,8 +4,8 @@ import ./initials
 import ./lineage
 import ./prose { ends_in, is_space, without_last }
 import ./reference { Listed }
-import ./style { FiledName, Style, Word, words_in }
-import ./words { Token }
+import ./style { FiledName, Style, Word, words_in, words_of }
+import ./words { Token, tokens_before, tokens_from }
 
 const max_name_words = 24
 const max_given_words = 6
@@ -69,7 +69,7 @@ pub fn NameIndex.new(references: [Listed], style: Style) -> NameIndex {
     index.titles[listed.id] = listed.reference.title
     index.by_first_family.get_or_insert(style.key(first.families), [])
       .push(first.cited_as(first.families))
-    for word in words_in(words.tokens(first.families)) { index.family_words.add(word.letters) }
+    for word in words_of(first.families) { index.family_words.add(word.letters) }
   }
 
   index
@@ -93,8 +93,7 @@ pub data Mention { start: Size, end: Size, citables: List<Citable>, is_guess: Bo
 
 pub fn NameIndex.mention_ending(self, tokens: [Token]) -> Mention? {
   mention = try @ending(tokens, @by_key)
-  before = tokens[..tokens.partition_point(token => token.end <= mention.start)]
-  if @ends_in_loose_prefix(before, mention) { none } else { mention }
+  if @ends_in_loose_prefix(tokens_before(tokens, mention.start), mention) { none } else { mention }
 }
 
 // The "al" of "al Jabarti" isn't the style's "al-", and would be left before the label's own.
@@ -111,22 +110,21 @@ fn NameIndex.ends_in_loose_prefix(self, before: [Token], mention: Mention) -> Bo
 // references that its first words fit. Only those of the whole name's years could be mistaken.
 pub fn NameIndex.mentions_within(self, tokens: [Token], whole: Mention) -> List<Mention> {
   first = whole.citables.first_where(citable => citable.given.is_blank()) else return []
-  written = tokens[tokens.partition_point(token => token.end <= whole.start)..]
-  name = words_in(written)
+  name = words_in(tokens_from(tokens, whole.start))
   var found = List<Mention>()
   for at in 1..name.size {
     if name[at - 1].joint is :hyphen or @style.is_prefix(name[at - 1]) { continue }
 
     listed = @by_key.get(@style.key_of_words(name[at..])) else continue
-    start = tokens.partition_point(token => token.end <= name[at].start)
+    before = tokens_before(tokens, name[at].start)
     citables = listed.filter(citable => {
       whole.citables.any(each => each.given.is_blank() and each.date.year == citable.date.year)
         and citable.is_sole == first.is_sole
         and @style.family_start(first.first_family, citable.first_family) is not none
-        and (citable.given.is_blank() or @given_ending(tokens[..start], citable.given) is not none)
+        and (citable.given.is_blank() or @given_ending(before, citable.given) is not none)
     })
 
-    if not citables.is_empty() and trimmed(tokens[start..], citables) is some(mention) {
+    if not citables.is_empty() and trimmed(tokens[before.size..], citables) is some(mention) {
       found.push(mention)
     }
   }
@@ -141,15 +139,14 @@ pub fn NameIndex.linked_mentions(self, tokens: [Token], plain: Mention?) -> List
   if not lineage.has_link(window) { return [] }
 
   names = lineage.in_one_form(window)
-  var others = @each_ending(names, @by_linked_key).filter(
-    each => lineage.has_link(names[names.partition_point(token => token.end <= each.start)..])
-  )
+  var others = @each_ending(names, @by_linked_key)
+    .filter(each => lineage.has_link(tokens_from(names, each.start)))
   var known = Set<Int>(), is_named_in_full = false
   if plain is some(mention) {
     known.extend(mention.citables.map(citable => citable.id))
     is_named_in_full =
       mention.citables.any(citable => @given_before(names, mention, citable)?.is_sure == true)
-    written = names.filter(token => token.start >= mention.start)
+    written = tokens_from(names, mention.start)
     if lineage.has_link(written) { others.append(@each_ending(written, @by_key)) }
   }
 
@@ -174,7 +171,7 @@ pub fn NameIndex.linked_mentions(self, tokens: [Token], plain: Mention?) -> List
 fn NameIndex.each_ending(self, tokens: [Token], by_key: Map<Text, List<Citable>>) -> List<Mention> {
   var found = List<Mention>(), rest = tokens
   while @ending(rest, by_key) is some(mention) {
-    rest = rest[rest.partition_point(token => token.start <= mention.start)..]
+    rest = tokens_from(rest, mention.start)[1..]
     found.push(mention)
   }
 
@@ -182,16 +179,13 @@ fn NameIndex.each_ending(self, tokens: [Token], by_key: Map<Text, List<Citable>>
 }
 
 fn NameIndex.given_before(self, tokens: [Token], mention: Mention, citable: Citable) -> Given? {
-  @given_ending(
-    tokens[..tokens.partition_point(token => token.end <= mention.start)],
-    citable.given,
-  )
+  @given_ending(tokens_before(tokens, mention.start), citable.given)
 }
 
 // Whether its names have a prefix such as "Ibn", which a label may have a rival of.
 pub fn NameIndex.may_have_rival(self, tokens: [Token], mention: Mention) -> Bool {
-  written = tokens[tokens.partition_point(token => token.end <= mention.start)..]
-  not @style.ignores_only_articles and @style.has_more_than_articles(words_in(written))
+  not @style.ignores_only_articles
+    and @style.has_more_than_articles(words_in(tokens_from(tokens, mention.start)))
 }
 
 // An author may have a name such as "Fig" or "See".
@@ -240,7 +234,7 @@ fn NameIndex.ending(self, tokens: [Token], by_key: Map<Text, List<Citable>>) -> 
     if at > 0 and name[at - 1].joint is :hyphen { continue }
 
     citables = by_key.get(@style.key_of_words(name[at..])) else continue
-    written = window.filter(token => token.start >= word.start)
+    written = tokens_from(window, word.start)
     listed = citables[0].families
     if prose.has_capital(listed) and not written.any(token => prose.has_capital(token.text)) {
       continue
@@ -255,7 +249,7 @@ fn NameIndex.ending(self, tokens: [Token], by_key: Map<Text, List<Citable>>) -> 
 
     if not fitting.is_empty() and @style.has_more_than_articles(name[at..]) {
       fitting.retain(each => {
-        not @style.have_rival_prefixes(name[at..], words_in(words.tokens(each.families)))
+        not @style.have_rival_prefixes(name[at..], words_of(each.families))
       })
 
       // "Ibn Dawud" is neither a listed "Abu Dawud" nor the "Dawud" in it.
@@ -353,7 +347,7 @@ pub fn NameIndex.given_ending(self, before: [Token], given: Str) -> Given? {
   for at, word in name {
     if listed[0].letters != "ibn" and @ends_in_father(name[..=at]) { continue }
 
-    found = @fit(window.filter(token => token.start >= word.start), listed) else continue
+    found = @fit(tokens_from(window, word.start), listed) else continue
     if found.is_sure { return found }
     unsure = found
   }
@@ -400,9 +394,7 @@ pub fn NameIndex.name_starts(self, before: [Token]) -> List<Size> {
   var starts = List<Size>()
   for at, word in found {
     stem_start = @style.stem(found[at..])[0].start
-    if is_run_of_names(window.filter(token => token.start >= stem_start)) {
-      starts.push(word.start)
-    }
+    if is_run_of_names(tokens_from(window, stem_start)) { starts.push(word.start) }
   }
 
   starts
@@ -413,7 +405,7 @@ fn NameIndex.fit(self, tokens: [Token], listed: [Word]) -> Given? {
   written = words_in(tokens)
   stem = @style.stem(written)
   (start, stem_start) = ((try written.first()).start, stem[0].start)
-  if not is_run_of_names(tokens.filter(token => token.start >= stem_start)) { return none }
+  if not is_run_of_names(tokens_from(tokens, stem_start)) { return none }
   if @abbreviates(written, listed) { return Given { start, is_sure: true } }
 
   first = @style.stem(listed)[..1]
@@ -446,7 +438,7 @@ pub fn NameIndex.inverted_ending(self, tokens: [Token]) -> Inverted? {
   }
 
   family = try @mention_ending(tokens[..comma])
-  name = @style.filed(family.citables[0].families, written.map(token => token.text).join(""))
+  name = @style.filed(family.citables[0].families, words.text_of(written))
   var citables = List<Citable>(), plain = List<Int>()
   for citable in family.citables.filter(each => each.is_sole) {
     if citable.given.is_blank() {
@@ -487,7 +479,7 @@ fn NameIndex.fit_after_family(self, given: Str, citable: Citable) -> Fit? {
   })
 
   title = @titles.get(citable.id) else panic("each reference has a title")
-  in_title = words_in(words.tokens(title)).map(word => word.letters)
+  in_title = words_of(title).map(word => word.letters)
   if added.is_empty() { return :plain }
   if added.all(word => in_title.has(word.letters)) { none } else { :possible }
 }

@@ -2,9 +2,9 @@
 // Giving that year its names would name him twice.
 import ./bibliography { Bibliography }
 import ./labels
-import ./prose { is_space }
+import ./prose
 import ./reference { Listed }
-import ./style { FiledName, Style, Word, words_in }
+import ./style { FiledName, Style, Word, words_in, words_of }
 import ./words { Token, between }
 
 // An equivalent may make one word of several, as "Abdurrahman" does.
@@ -28,7 +28,7 @@ pub fn Authors.new(references: [Listed], bibliography: Bibliography, style: Styl
     }
 
     for name in names {
-      family = words_in(words.tokens(name.family))
+      family = words_of(name.family)
       keys = [
         style.key_of_words(family),
         style.key_of_words(family.last_items(1)),
@@ -71,13 +71,13 @@ fn ends_names(token: Token) -> Bool {
   prose.is_opening(token)
     or prose.is_closing(token)
     or token.text is ";" | "?" | "!"
-    or (token.kind is :space and not is_space(token))
+    or prose.ends_paragraph(token)
 }
 
 // Whether the words `after` his family name may be his given name and coauthors, and no title.
 fn Author.may_have(self, lead: Str, after: [Word], style: Style) -> Bool {
-  initials = words_in(words.tokens(@name.given)).filter_map(word => labels.initial(word.letters))
-  title = words_in(words.tokens(@title)).map(word => word.letters)
+  initials = words_of(@name.given).filter_map(word => labels.initial(word.letters))
+  title = words_of(@title).map(word => word.letters)
   for at, word in after {
     if is_among_names(lead, word, style) { continue }
 

@@ -2,7 +2,7 @@
 import graph { UnionFind }
 import ./initials
 import ./reference { Person }
-import ./style { FiledName, Style, words_in }
+import ./style { FiledName, Style, words_in, words_of }
 import ./words { between }
 
 // A given name's key, and each of its words but the prefixes.
@@ -10,7 +10,7 @@ pub type Given { key: Text, parts: List<Part> }
 data Part { letters: Text, key: Text }
 
 pub fn Given.new(given: Str, style: Style) -> Given {
-  parts = words_in(words.tokens(given))
+  parts = words_of(given)
     .filter(word => word.joint is not :hyphen or not style.is_prefix(word))
     .map(word => Part { letters: word.letters, key: style.key_of_words([word]) })
   Given { key: style.key(given), parts }
@@ -113,7 +113,7 @@ pub fn authors_among(people: [Person], style: Style) -> List<Author> {
   for at, name in names {
     if not words.fold(name.given).is_empty() { continue }
 
-    parts = words_in(words.tokens(name.family))
+    parts = words_of(name.family)
     for start in 1..parts.size {
       family = style.key_of_words(parts[start..])
       _ = circles.union(at, first_with.get(family) else continue)
@@ -143,7 +143,7 @@ pub fn rules_out(name: FiledName, other: FiledName, style: Style) -> Bool {
 
 pub fn have_rival_prefixes(name: FiledName, other: FiledName, style: Style) -> Bool {
   [(name.family[..], other.family[..]), (name.given[..], other.given[..])].any(((own, theirs)) => {
-    style.have_rival_prefixes(words_in(words.tokens(own)), words_in(words.tokens(theirs)))
+    style.have_rival_prefixes(words_of(own), words_of(theirs))
   })
 }
 
@@ -154,5 +154,5 @@ pub fn may_rule_out(name: FiledName, style: Style) -> Bool {
   family = words.tokens(name.family)
   initials.has_stop(family)
     or style.has_more_than_articles(words_in(family))
-    or style.has_more_than_articles(words_in(words.tokens(name.given)))
+    or style.has_more_than_articles(words_of(name.given))
 }

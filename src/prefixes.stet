@@ -2,7 +2,7 @@
 import ./labels { Label, listed_as }
 import ./lineage
 import ./reference { Person }
-import ./style { FiledName, Style, Word, words_in }
+import ./style { FiledName, Style, Word, words_of }
 import ./words { between }
 
 // Returns `label` as a citation prints it, whose names were `written` so. `authors` are
@@ -10,7 +10,7 @@ import ./words { between }
 pub fn kept_in(take label: Label, written: FiledName, authors: [Person], style: Style) -> Label {
   claim is_kept_in(result, old label, style) and result.given == (old label).given
 
-  all_words = words_in(words.tokens(written.family))
+  all_words = words_of(written.family)
   last_prefix = all_words.find_last_where(word => style.is_prefix(word))
   is_kept = last_prefix is none
     or (last_prefix == 0
@@ -21,7 +21,7 @@ pub fn kept_in(take label: Label, written: FiledName, authors: [Person], style: 
   listed = authors.map(author => author.family_key(style))
   printed = label.families.map(family => style.key(family))
   families = lineage.spelled_like(written.family, authors[0].family)
-  names = each_name(families, words_in(words.tokens(families)), listed, style)
+  names = each_name(families, words_of(families), listed, style)
   for at in 0..printed.size {
     if listed_as(at, printed, listed) is some(position) and names.get(position) is some(name) {
       own = if at == 0 { after_given(name, label.given, style) } else { copy name }
@@ -39,16 +39,16 @@ pub fn kept_in(take label: Label, written: FiledName, authors: [Person], style: 
 // Whether another chapter has given the label a rival of a `written` prefix, as "Ibn Dawud" is of
 // "Abu Dawud" if this one lists a plain "Dawud". Any other rival is there by the editor's choice.
 pub fn would_replace(written: Str, label: Label, authors: [Person], style: Style) -> Bool {
-  printed = words_in(words.tokens(label.families[0]))
-  style.have_rival_prefixes(words_in(words.tokens(written)), printed)
-    and not style.have_rival_prefixes(words_in(words.tokens(authors[0].family)), printed)
+  printed = words_of(label.families[0])
+  style.have_rival_prefixes(words_of(written), printed)
+    and not style.have_rival_prefixes(words_of(authors[0].family), printed)
 }
 
 // Returns `family` without a prefix that the label's `given` name ends in, as "Nawal El" does.
 fn after_given(family: Str, given: Str, style: Style) -> Text {
   if given.is_empty() { return family }
 
-  [_, next, ..] = words_in(words.tokens(family)) else return family
+  [_, next, ..] = words_of(family) else return family
   own = lineage.spelled_like(given, family)
   if style.given_before(family, own) == own {
     family

@@ -26,7 +26,7 @@ pub fn is_month(token: Token) -> Bool { months.has(words.fold(token.text)) }
 // "Said, D." is an initial, unlike that of "A.D.".
 pub fn leads_to_date(tokens: [Token]) -> Bool {
   stem = without_last(tokens, token => token.text == ".")
-  if stem.last_items(3).map(token => token.text).join("") is "A.D" | "B.C" { return true }
+  if words.text_of(stem.last_items(3)) is "A.D" | "B.C" { return true }
   ends_in(stem, token => comes_before_dates(token) and not is_initial(token))
 }
 
@@ -89,8 +89,11 @@ pub fn ends_in(tokens: [Token], test: fn(Token) -> Bool) -> Bool {
   tokens.last() is some(last) and test(last)
 }
 
-// A space that doesn't end a paragraph.
-pub fn is_space(token: Token) -> Bool { token.kind is :space and token.text.count("\n") <= 1 }
+// A paragraph ends at a blank line.
+pub fn ends_paragraph(token: Token) -> Bool { token.kind is :space and token.text.count("\n") > 1 }
+
+// A space within a paragraph.
+pub fn is_space(token: Token) -> Bool { token.kind is :space and not ends_paragraph(token) }
 
 pub fn is_opening(token: Token) -> Bool { token.text is "(" | "[" }
 

@@ -14,7 +14,7 @@ pub fn starts_after(tokens: [Token]) -> Bool {
   while end > 0 {
     last = tokens[end - 1]
     if last.text == "." { return not ends_in_abbreviation(tokens[..end]) }
-    if last.text is "?" | "؟" | "!" or (last.kind is :space and not is_space(last)) { return true }
+    if last.text is "?" | "؟" | "!" or prose.ends_paragraph(last) { return true }
 
     if note_mark_size(tokens[..end]) is some(size) {
       end -= size
@@ -31,7 +31,7 @@ pub fn starts_after(tokens: [Token]) -> Bool {
 // `tokens` end with a full stop.
 fn ends_in_abbreviation(tokens: [Token]) -> Bool {
   ends_in(tokens[..tokens.size - 1], prose.is_initial) or [2, 4].any(size => {
-    abbreviations.has(tokens.last_items(size).map(token => token.text).join("").lower_ascii())
+    abbreviations.has(words.text_of(tokens.last_items(size)).lower_ascii())
   })
 }
 

@@ -91,7 +91,7 @@ pub type Joint = hyphen | space | other
 // A word of a name. Its offsets take in a quote at either end, which stands for ayn or hamza.
 pub data Word { letters: Text, joint: Joint, start: Size, end: Size }
 
-fn words_of(name: Str) -> List<Word> { words_in(words.tokens(name)) }
+pub fn words_of(name: Str) -> List<Word> { words_in(words.tokens(name)) }
 
 pub fn words_in(tokens: [Token]) -> List<Word> {
   var found = List<Word>()

@@ -26,6 +26,18 @@ pub fn Token.split(self, at: Size) -> (Token?, Token) {
   )
 }
 
+// Those of `tokens` that come before this offset in their text.
+pub fn tokens_before(tokens: [Token], offset: Size) -> [Token] {
+  tokens[..tokens.partition_point(token => token.end <= offset)]
+}
+
+// The rest of them.
+pub fn tokens_from(tokens: [Token], offset: Size) -> [Token] {
+  tokens[tokens_before(tokens, offset).size..]
+}
+
+pub fn text_of(tokens: [Token]) -> Text { tokens.map(token => token.text).join("") }
+
 // The same tokens at the same offsets, but to be read as `texts`.
 pub fn with_texts(tokens: [Token], texts: [Text]) -> List<Token> {
   List.filled_by(tokens.size, at => Token { ..tokens[at], text: texts[at] })

@@ -11,6 +11,12 @@ expect fold("ʿAbd al-Raḥmān") == "abdalrahman"
 expect fold("Sa'id") == fold("Saʿīd")
 expect fold("Łukasz Ørsted") == "lukaszorsted"
 
+test "the tokens before an offset and those from it make up the text" {
+  all = tokens("see al-Jabartī")
+  expect text_of(tokens_before(all, 4)) == "see " and text_of(tokens_from(all, 4)) == "al-Jabartī"
+  expect tokens_before(all, 0).is_empty() and tokens_from(all, 15).is_empty()
+}
+
 test "the tokens cover the text, in order" (text: Text) {
   var end = 0
   for token in tokens(text) {
