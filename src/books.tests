@@ -158,7 +158,7 @@ fn ruled_draft(written: [Written]) -> (Draft, List<Sent>) {
   }
 
   var draft = Draft { revision: 1, chapters, rulings: volume.rulings, style: house() }
-  listed = draft.references()
+  listed = draft.printed_references()
   works =
     listed.group_by(each => each.reference.publisher).map((_, same) => same.map(each => each.id))
   editions = editions_of(listed, draft.style)
@@ -342,16 +342,16 @@ test "a number after a page that the editor has dismissed may be a page too" {
   expect revised_text(answered(answered(draft, [none]), [none])) == "(Lane 1863, 1850 and 1860)"
 }
 
-table PageLink | text: Str {
-  comma        | ", "
-  both         | " and "
-  serial       | ", and "
-  ampersand    | " & "
-  either       | " or "
-  slash        | "/"
-  dash         | " – "
-  note         | " n. 3, "
-  especially   | ", esp. "
+table Separator | text: Str {
+  comma         | ", "
+  both          | " and "
+  serial        | ", and "
+  ampersand     | " & "
+  either        | " or "
+  slash         | "/"
+  dash          | " – "
+  note          | " n. 3, "
+  especially    | ", esp. "
 }
 
 table Page | text: Str {
@@ -363,13 +363,13 @@ table Page | text: Str {
   span     | "1860–62"
 }
 
-type Pages = List<(PageLink, Page)> where it.size <= 4
+type Pages = List<(Separator, Page)> where it.size <= 4
 
 test "any list of pages stays as it was, if the editor says that they're pages" (
   first: Page,
   further: Pages,
 ) {
-  pages = first.text + further.map(((link, page)) => "{link.text}{page.text}").join("")
+  pages = first.text + further.map(((separator, page)) => "{separator.text}{page.text}").join("")
   text = "(Lane 1863{each(", ", ": ", ", pp. ")}{pages})"
   list = [book("Lane", "1863", "Lexicon"), book("Lane", "1860", "Manners")]
   var draft = draft_of(text, list, [book("Lane", "1860", "Nights")])

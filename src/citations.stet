@@ -37,11 +37,11 @@ pub type Names = written(Written) | continued | missing
 // name's later words do.
 pub data Written {
   families: Span,
-  given: mentions.Given? = none,
+  given: mentions.GivenWords? = none,
   given_after: Span? = none,
   name_starts: List<Size> = [],
   inner_starts: List<Size> = [],
-  may_have_rival: Bool = false,  // They have a prefix such as "Ibn".
+  may_have_rival_prefix: Bool = false,  // They have a prefix such as "Ibn".
 }
 
 pub fn Written.has_words_before(self) -> Bool { @given is not none or not @name_starts.is_empty() }
@@ -52,7 +52,7 @@ pub data Doubled { reference: Int, start: Size }
 
 // "(Said, Amin 1978)" may cite Amin Said, or else Amin, and "Taha Husayn" may be a whole name, or
 // else Husayn's. This is such a second reading.
-pub data Rival { names: Names, candidates: List<Int> }
+pub data Alternative { names: Names, candidates: List<Int> }
 
 // `candidates` has the ids of the chapter's references that it may cite. `original` is where the
 // "[1950]" of "[1950] 1957" starts. A year by itself has `leads`, which are the text right before
@@ -62,7 +62,7 @@ pub data Citation {
   date: Span,
   candidates: List<Int>,
   doubt: Doubt?,
-  rivals: List<Rival> = [],
+  alternatives: List<Alternative> = [],
   original: Size? = none,
   doubled: List<Doubled> = [],
   leads: List<Span> = [],
@@ -80,7 +80,7 @@ pub fn Citation.without_candidates(take self) -> Citation {
 
 // Its names, if it cites this reference.
 pub fn Citation.names_for(self, id: Int) -> Names {
-  @rivals.first_where(rival => rival.candidates.has(id))?.names else @names
+  @alternatives.first_where(each => each.candidates.has(id))?.names else @names
 }
 
 // Where the words start that give way to this reference's label only if the editor chooses it.
@@ -400,7 +400,7 @@ fn Reader.bare_letter(self, tokens: [Token], at: Size) -> Dated? {
 
   date = Date { year: series.date.year, letter }
   (between, after) = (tokens[series.end..at], tokens[at + 1..])
-  if link_after(between) is none { return none }
+  if role_after(between) is none { return none }
 
   is_listed = @by_date.has(date)
   is_next = between.all(token => is_space(token) or token.text is "," | ";" or prose.is_and(token))
@@ -431,8 +431,8 @@ fn next_texts(after: [Token]) -> List<Str> {
 
 // Returns the citation, if this may be one, and the references with its names.
 fn Reader.citation_at(self, place: Place, since_last: [Token]) -> (Citation, List<Citable>)? {
-  if @series is some(series) and link_after(since_last) is some(link) {
-    return (try @continued(place, series, link), series.citables)
+  if @series is some(series) and role_after(since_last) is some(role) {
+    return (try @continued(place, series, role), series.citables)
   }
 
   @named_at(place)
@@ -460,9 +460,9 @@ fn Reader.is_open_before(self, gap: [Token]) -> Bool {
 }
 
 // What the tokens between a citation and a number make of that number.
-type Link = year | year_or_page | page
+type Role = year | year_or_page | page
 
-fn link_after(since_last: [Token]) -> Link? {
+fn role_after(since_last: [Token]) -> Role? {
   tokens = without_last(since_last, is_space)
   last = try tokens.last()
   has_pages = tokens.any(token => token.kind is :word and not prose.is_and(token))
@@ -511,7 +511,7 @@ fn ending_in_word(tokens: [Token]) -> [Token] {
   if ends_in(stem, token => token.kind is :word) { tokens } else { [] }
 }
 
-fn Reader.continued(self, place: Place, series: Series, link: Link) -> Citation? {
+fn Reader.continued(self, place: Place, series: Series, role: Role) -> Citation? {
   (candidates, doubt) = if series.citables.is_empty() {
     @of_year(place.date)
   } else {
@@ -519,9 +519,9 @@ fn Reader.continued(self, place: Place, series: Series, link: Link) -> Citation?
   }
 
   is_number = place.date.is_numeric() and place.date.letter.is_empty()
-  may_be_page = link is :page or (link is :year_or_page and is_number)
-  is_unlikely_year = candidates.is_empty() and (link is :page or place.date.year < "1800")
-  if may_be_page and (is_unlikely_year or (link is :page and is_number)) { return none }
+  may_be_page = role is :page or (role is :year_or_page and is_number)
+  is_unlikely_year = candidates.is_empty() and (role is :page or place.date.year < "1800")
+  if may_be_page and (is_unlikely_year or (role is :page and is_number)) { return none }
 
   Citation {
     names: :continued,
@@ -596,7 +596,7 @@ fn Reader.named(self, place: Place, names: [Token], mention: Mention) -> Citatio
       given,
       name_starts: starts.filter(start => start < given_start),
       inner_starts: starts.filter(start => start > given_start),
-      may_have_rival: @index.may_have_rival(names, mention),
+      may_have_rival_prefix: @index.may_have_rival_prefix(names, mention),
     }),
     date: place.span,
     candidates,
@@ -636,7 +636,10 @@ fn Reader.named_either_way(
     ..citation,
     candidates: Set.of(readings.flat_map(each => each.candidates)).keys().sorted(),
     doubt: :ambiguous,
-    rivals: others.map(other => Rival { names: other.names, candidates: other.candidates }),
+    alternatives: others.map(other => Alternative {
+      names: other.names,
+      candidates: other.candidates,
+    }),
   }
 
   (either, citables)
@@ -670,20 +673,20 @@ fn Reader.named_inverted(
     doubt: doubt else (if is_plain { none } else { :more_names }),
   }
 
-  rival = @rival(place, names, candidates)
-  if rival is none and not inverted.may_be_family { return (citation, family.citables) }
+  other = @alternative(place, names, candidates)
+  if other is none and not inverted.may_be_family { return (citation, family.citables) }
 
-  either = (candidates + (rival?.candidates else [])).sorted()
+  either = (candidates + (other?.candidates else [])).sorted()
   doubt_of_either: Doubt = if either.is_empty() { :not_listed } else { :ambiguous }
-  rivals: List<Rival> = if rival is some(only) { [only] } else { [] }
-  (Citation { ..citation, candidates: either, doubt: doubt_of_either, rivals }, [])
+  alternatives: List<Alternative> = if other is some(only) { [only] } else { [] }
+  (Citation { ..citation, candidates: either, doubt: doubt_of_either, alternatives }, [])
 }
 
 // Reads the end of `names` as family names, if that cites anything but the `known` references.
-fn Reader.rival(self, place: Place, names: [Token], known: [Int]) -> Rival? {
+fn Reader.alternative(self, place: Place, names: [Token], known: [Int]) -> Alternative? {
   citation = try @named(place, names, try @index.mention_ending(ending_in_word(names)))
   candidates = citation.candidates.filter(id => not known.has(id))
-  if candidates.is_empty() { none } else { Rival { names: citation.names, candidates } }
+  if candidates.is_empty() { none } else { Alternative { names: citation.names, candidates } }
 }
 
 // Returns the references of this year, or just the one that has this letter.

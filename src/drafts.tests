@@ -41,7 +41,7 @@ pub fn with_list(draft: Draft, lines: [Str]) -> Draft {
 }
 
 pub fn ruled(take draft: Draft, works: [List<Int>]) -> Draft {
-  editions = editions_of(draft.references(), draft.style)
+  editions = editions_of(draft.printed_references(), draft.style)
   draft.rulings.record(Ruling { works }, editions)
   draft
 }

@@ -3,7 +3,7 @@ import ./citations { Citation, Doubled, Written }
 import ./bibliography { Bibliography }
 import ./labels { Label }
 import ./lineage
-import ./named_before { Authors }
+import ./named_before { AuthorIndex }
 import ./persons
 import ./prefixes
 import ./reference { Listed, Person }
@@ -145,7 +145,7 @@ fn repeats(as_written: Str, given: Str) -> Bool {
 pub fn depends_on_labels(citation: Citation) -> Bool {
   citation.candidates.any(id => {
     :written(names) = citation.names_for(id) else return not citation.leads.is_empty()
-    names.has_words_before() or names.may_have_rival
+    names.has_words_before() or names.may_have_rival_prefix
   })
 }
 
@@ -164,7 +164,7 @@ pub fn with_doubts(
 
   authors_by_id = Map.of(references, listed => (listed.id, listed.reference.authors))
   has_leads = found.any(citation => not citation.leads.is_empty())
-  all_authors = Authors(if has_leads { references } else { [] }, bibliography, style)
+  all_authors = AuthorIndex(if has_leads { references } else { [] }, bibliography, style)
   for edit citation in found {
     if not depends_on_labels(citation) { continue }
 

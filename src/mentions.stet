@@ -178,12 +178,17 @@ fn NameIndex.each_ending(self, tokens: [Token], by_key: Map<Text, List<Citable>>
   found
 }
 
-fn NameIndex.given_before(self, tokens: [Token], mention: Mention, citable: Citable) -> Given? {
+fn NameIndex.given_before(
+  self,
+  tokens: [Token],
+  mention: Mention,
+  citable: Citable,
+) -> GivenWords? {
   @given_ending(tokens_before(tokens, mention.start), citable.given)
 }
 
 // Whether its names have a prefix such as "Ibn", which a label may have a rival of.
-pub fn NameIndex.may_have_rival(self, tokens: [Token], mention: Mention) -> Bool {
+pub fn NameIndex.may_have_rival_prefix(self, tokens: [Token], mention: Mention) -> Bool {
   not @style.ignores_only_articles
     and @style.has_more_than_articles(words_in(tokens_from(tokens, mention.start)))
 }
@@ -326,10 +331,10 @@ fn start_of_names(tokens: [Token], max_words: Int) -> Size {
 // Words from `start` on that fit an author's given name. They're sure to be it unless they say more
 // than the list does. They may even be prose if they spell out its initial: "Taha" fits "T.", and
 // so does "Tellingly".
-pub data Given { start: Size, is_sure: Bool, may_be_prose: Bool = false }
+pub data GivenWords { start: Size, is_sure: Bool, may_be_prose: Bool = false }
 
 // `before` is the tokens before the family name.
-pub fn NameIndex.given_ending(self, before: [Token], given: Str) -> Given? {
+pub fn NameIndex.given_ending(self, before: [Token], given: Str) -> GivenWords? {
   if given.is_empty() { return none }
 
   window = given_window(without_last(before, is_space))
@@ -343,7 +348,7 @@ pub fn NameIndex.given_ending(self, before: [Token], given: Str) -> Given? {
   }
 
   name = words_in(window)
-  var unsure: Given? = none
+  var unsure: GivenWords? = none
   for at, word in name {
     if listed[0].letters != "ibn" and @ends_in_father(name[..=at]) { continue }
 
@@ -401,16 +406,16 @@ pub fn NameIndex.name_starts(self, before: [Token]) -> List<Size> {
 }
 
 // Tries all of `tokens` as the `listed` given name.
-fn NameIndex.fit(self, tokens: [Token], listed: [Word]) -> Given? {
+fn NameIndex.fit(self, tokens: [Token], listed: [Word]) -> GivenWords? {
   written = words_in(tokens)
   stem = @style.stem(written)
   (start, stem_start) = ((try written.first()).start, stem[0].start)
   if not is_run_of_names(tokens_from(tokens, stem_start)) { return none }
-  if @abbreviates(written, listed) { return Given { start, is_sure: true } }
+  if @abbreviates(written, listed) { return GivenWords { start, is_sure: true } }
 
   first = @style.stem(listed)[..1]
   if not @abbreviates(first, stem) { return none }
-  Given {
+  GivenWords {
     start,
     is_sure: false,
     may_be_prose: first[0].letters.char_count() == 1 and stem[0].letters.char_count() > 1,

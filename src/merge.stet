@@ -47,8 +47,8 @@ pub fn merge(draft: Draft) -> Merge {
         every b in entry.references {
           draft.rulings.is_across_editions(a)
             or draft.rulings.is_across_editions(b)
-            or editions_of(draft.references(), draft.style).get(a)
-              == editions_of(draft.references(), draft.style).get(b)
+            or editions_of(draft.printed_references(), draft.style).get(a)
+              == editions_of(draft.printed_references(), draft.style).get(b)
         }
       }
     }
@@ -56,10 +56,10 @@ pub fn merge(draft: Draft) -> Merge {
 
   if not draft.roster.clashes(draft.style).is_empty() { fail Unfinished.name_clash }
 
-  references = draft.references()
+  references = draft.printed_references()
   findings = duplicates.find(references, draft.style)
   for ids in findings.proposals {
-    if not draft.rulings.cover(ids) { fail Unfinished.proposal(ids[0]) }
+    if not draft.rulings.has_ruled_on(ids) { fail Unfinished.proposal(ids[0]) }
   }
 
   if draft.rulings.lapsed(references.map(listed => listed.id), findings.editions).first()

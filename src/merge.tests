@@ -60,7 +60,7 @@ fn ruled_draft(cites: [Cite]) -> Draft {
   }
 
   var draft = Draft { revision: 1, chapters, rulings: volume.rulings, style: house() }
-  listed = draft.references()
+  listed = draft.printed_references()
   works =
     listed.group_by(each => each.reference.publisher).map((_, same) => same.map(each => each.id))
   draft.rulings.record(Ruling { works }, editions_of(listed, house()))
@@ -94,7 +94,7 @@ test "no proposal mixes editions, and each edition's references are proposed tog
   cites: Cites,
 ) {
   draft = ruled_draft(cites)
-  marks = Map.of(draft.references(), each => (each.id, each.reference.publisher))
+  marks = Map.of(draft.printed_references(), each => (each.id, each.reference.publisher))
   proposals = draft.review().proposals.map(each => each.references.map(located => located.id))
   for id, mark in marks {
     together = proposals.first_where(ids => ids.has(id)) else [id]

@@ -14,13 +14,17 @@ const max_family_words = 4
 const connectors = prose.word_set("and et al others ed eds trans jr ibn bin bint")
 
 // One of a reference's authors, as the chapter lists him or as its label prints him.
-data Author { id: Int, name: FiledName, title: Text }
+data IndexedAuthor { id: Int, name: FiledName, title: Text }
 
 // Each is found by his family name, its last word, or all its letters closed up.
-pub type Authors { by_key: Map<Text, List<Author>> = Map() }
+pub type AuthorIndex { by_key: Map<Text, List<IndexedAuthor>> = Map() }
 
-pub fn Authors.new(references: [Listed], bibliography: Bibliography, style: Style) -> Authors {
-  var authors = Authors {}
+pub fn AuthorIndex.new(
+  references: [Listed],
+  bibliography: Bibliography,
+  style: Style,
+) -> AuthorIndex {
+  var authors = AuthorIndex {}
   for listed in references {
     var names = Set.of(listed.reference.authors.map(author => author.filed(style)))
     for family in bibliography.label_for(listed.id).families {
@@ -36,7 +40,7 @@ pub fn Authors.new(references: [Listed], bibliography: Bibliography, style: Styl
       ]
       for key in Set.of(keys) {
         authors.by_key.get_or_insert(key, [])
-          .push(Author { id: listed.id, name, title: listed.reference.title })
+          .push(IndexedAuthor { id: listed.id, name, title: listed.reference.title })
       }
     }
   }
@@ -46,7 +50,7 @@ pub fn Authors.new(references: [Listed], bibliography: Bibliography, style: Styl
 
 // Whether `lead` ends with the family name of an author of one of the `candidates`, and then with
 // nothing but what may be more of their names.
-pub fn Authors.end(self, lead: Str, candidates: [Int], style: Style) -> Bool {
+pub fn AuthorIndex.end(self, lead: Str, candidates: [Int], style: Style) -> Bool {
   tokens = words.tokens(lead)
   name = words_in(tokens[(tokens.find_last_where(ends_names) else -1) + 1..])
   for last, word in reverse name {
@@ -75,7 +79,7 @@ fn ends_names(token: Token) -> Bool {
 }
 
 // Whether the words `after` his family name may be his given name and coauthors, and no title.
-fn Author.may_have(self, lead: Str, after: [Word], style: Style) -> Bool {
+fn IndexedAuthor.may_have(self, lead: Str, after: [Word], style: Style) -> Bool {
   initials = words_of(@name.given).filter_map(word => labels.initial(word.letters))
   title = words_of(@title).map(word => word.letters)
   for at, word in after {

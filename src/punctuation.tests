@@ -59,7 +59,7 @@ test "a sentence is punctuated as if its author had written the label" (
   var draft = draft_of(frame.around(name.text, year.text), list[..1], list[1..])
   if is_merged {
     ruling = Ruling { works: [[2, 1]], across_editions: true }
-    draft.rulings.record(ruling, editions_of(draft.references(), draft.style))
+    draft.rulings.record(ruling, editions_of(draft.printed_references(), draft.style))
   }
 
   if queries(draft) != "" { draft = answered(draft, [1]) }

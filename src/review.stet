@@ -25,8 +25,7 @@ pub data Draft {
   roster: Roster = Roster { people: [] },
 }
 
-// Its references as they were sent.
-pub fn Draft.listed(self) -> List<Listed> {
+pub fn Draft.sent_references(self) -> List<Listed> {
   claim every _, chapter in @chapters {
     every listed in chapter.references { result.has(listed) }
   }
@@ -43,25 +42,27 @@ pub fn Draft.listed(self) -> List<Listed> {
 
 fn Draft.cover(self) -> Cover { @roster.cover(@chapters, @style) }
 
-// Its references as they're compared, with the names that the list of people prints.
-pub fn Draft.references(self) -> List<Listed> {
+// These are the ones to compare, since they have the names that the list of people prints.
+pub fn Draft.printed_references(self) -> List<Listed> {
   cover = @cover()
-  @listed().map(listed => cover.printed(listed))
+  @sent_references().map(listed => cover.printed(listed))
 }
 
 pub fn Draft.bibliography(self) -> Bibliography {
-  claim result.is_from(@listed(), @rulings)
+  claim result.is_from(@sent_references(), @rulings)
 
-  Bibliography(@listed(), @rulings, @style, @cover())
+  Bibliography(@sent_references(), @rulings, @style, @cover())
 }
 
 // No name clashes, every proposal has a ruling, every merge still holds, and every query has an
 // answer.
 pub spec fn Draft.is_settled(self) -> Bool {
   @roster.clashes(@style).is_empty()
-    and every ids in duplicates.find(@references(), @style).proposals { @rulings.cover(ids) }
-    and every listed in @references() {
-      @rulings.holds_for(listed.id, editions_of(@references(), @style))
+    and every ids in duplicates.find(@printed_references(), @style).proposals {
+      @rulings.has_ruled_on(ids)
+    }
+    and every listed in @printed_references() {
+      @rulings.holds_for(listed.id, editions_of(@printed_references(), @style))
     }
     and every _, chapter in @chapters { chapter.is_answered(@bibliography(), @style) }
 }
@@ -88,11 +89,11 @@ pub fn Draft.review(self) -> Review {
   claim result.revision == @revision and result.bibliography == @bibliography().entries
 
   // This comes first, so that its memory is free again for the rest.
-  similar = similar_names.find(@listed(), @cover(), @style)
+  similar = similar_names.find(@sent_references(), @cover(), @style)
   bibliography = @bibliography()
   (located, shown) = (@located(), @citations(bibliography))
   cited = Set.of(shown.filter_map(citation => citation.reference))
-  references = @references()
+  references = @printed_references()
   printed = Map.of(references, listed => (listed.id, listed.reference))
   findings = duplicates.find(references, @style)
   lapsed = @rulings.lapsed(references.map(listed => listed.id), findings.editions)
@@ -156,14 +157,14 @@ fn Draft.compare(
   located: Map<Int, Located>,
   printed: Map<Int, Reference>,
 ) -> Comparison {
-  claim result.is_ruled == @rulings.cover(ids)
+  claim result.is_ruled == @rulings.has_ruled_on(ids)
 
   references: List<Located> =
     ids.map(id => located.get(id) else panic("a finding names the volume's references"))
   compared: List<Reference> =
     ids.map(id => printed.get(id) else panic("a finding names the volume's references"))
   Comparison {
-    is_ruled: @rulings.cover(ids),
+    is_ruled: @rulings.has_ruled_on(ids),
     differences: duplicates.differences(compared, @style),
     references,
   }

@@ -50,7 +50,7 @@ pub fn Rulings.lapsed(self, ids: [Int], editions: Map<Int, Edition>) -> List<Lis
 }
 
 // Whether the editor has ruled on all of these references together.
-pub fn Rulings.cover(self, ids: [Int]) -> Bool {
+pub fn Rulings.has_ruled_on(self, ids: [Int]) -> Bool {
   claim result == every id in ids {
     @verdicts.has(id)
       and every other in ids { @verdicts.get(other)?.ruling == @verdicts.get(id)?.ruling }

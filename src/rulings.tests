@@ -11,10 +11,10 @@ fn Rulings.kept(self) -> List<Int> { List.filled_by(5, i => @kept_for(i + 1)) }
 
 test "a work is printed as its first reference" {
   var rulings = Rulings()
-  expect not rulings.cover([1, 2])
+  expect not rulings.has_ruled_on([1, 2])
   rulings.rule([[2, 1], [3]])
   expect rulings.kept() == [2, 2, 3, 4, 5]
-  expect rulings.cover([1, 2, 3]) and not rulings.cover([1, 2, 4])
+  expect rulings.has_ruled_on([1, 2, 3]) and not rulings.has_ruled_on([1, 2, 4])
 }
 
 test "different editions are merged only if the ruling says so" {
@@ -32,7 +32,7 @@ test "a later ruling replaces an earlier one, and has to name a merged work whol
   expect rulings.rule([[4, 1]]) fails :left_out(2)
   expect rulings.rule([[4, 2]]) fails :left_out(1)
   rulings.rule([[4, 1], [2]])
-  expect rulings.kept() == [4, 2, 3, 4, 5] and not rulings.cover([2, 3])
+  expect rulings.kept() == [4, 2, 3, 4, 5] and not rulings.has_ruled_on([2, 3])
 }
 
 test "a ruling names references that exist, once each" {
@@ -45,5 +45,5 @@ test "references that were merged into one that's gone stand alone again" {
   var rulings = Rulings()
   rulings.rule([[1, 2], [3, 4]])
   rulings.forget(Set.of([1, 4]))
-  expect rulings.kept() == [1, 2, 3, 4, 5] and not rulings.cover([2, 3])
+  expect rulings.kept() == [1, 2, 3, 4, 5] and not rulings.has_ruled_on([2, 3])
 }

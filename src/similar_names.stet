@@ -20,7 +20,7 @@ pub fn find(references: [Listed], cover: Cover, style: Style) -> List<Group> {
   }
 
   names = uses.keys()
-  var sets = linked(names, style), connected = Map<Size, List<Size>>()
+  var sets = connected_sets(names, style), connected = Map<Size, List<Size>>()
   for at in 0..names.size { connected.get_or_insert(sets.find(at), []).push(at) }
 
   connected.filter_map((_, positions) => {
@@ -50,32 +50,31 @@ fn group_of(names: [Person], uses: Map<Person, List<Int>>, cover: Cover, style: 
 }
 
 // The name at this position, as it's listed or else as a whole name may be split.
-data Reading { at: Size, split: read Split, is_listed: Bool }
+data Form { at: Size, split: read Split, is_listed: Bool }
 
-// Joins the positions of the names that links connect.
-fn linked(names: [Person], style: Style) -> UnionFind {
+// Joins the positions of the names that are similar, directly or by way of others.
+fn connected_sets(names: [Person], style: Style) -> UnionFind {
   authors = persons.authors_among(names, style)
-  var sets = UnionFind(), by_family = Map<Text, List<Reading>>()
+  var sets = UnionFind(), by_family = Map<Text, List<Form>>()
   for at, author in authors {
     for family in sounds(names[at].filed(style).family, style) {
-      by_family.get_or_insert(family, [])
-        .push(Reading { at, split: author.listed, is_listed: true })
+      by_family.get_or_insert(family, []).push(Form { at, split: author.listed, is_listed: true })
     }
 
     for split in author.splits {
       by_family.get_or_insert(words.sound(split.family), [])
-        .push(Reading { at, split, is_listed: false })
+        .push(Form { at, split, is_listed: false })
     }
   }
 
-  for _, readings in by_family {
-    if readings.size == 1 { continue }
+  for _, forms in by_family {
+    if forms.size == 1 { continue }
 
-    link_fitting(readings, edit sets)
+    join_fitting(forms, edit sets)
     var first_with = Map<Text, Size>()
-    for reading in readings.filter(each => each.is_listed) {
-      for given in sounds(names[reading.at].filed(style).given, style) {
-        _ = sets.union(reading.at, first_with.get_or_insert(given, reading.at))
+    for form in forms.filter(each => each.is_listed) {
+      for given in sounds(names[form.at].filed(style).given, style) {
+        _ = sets.union(form.at, first_with.get_or_insert(given, form.at))
       }
     }
   }
@@ -88,24 +87,24 @@ fn sounds(name: Str, style: Style) -> Set<Text> {
   Set.of([style.key(name), style.sort_key(name), words.fold(name)].map(each => words.sound(each)))
 }
 
-// The family names of `readings` sound alike. There may be thousands, so not all are compared.
-fn link_fitting(readings: [Reading], edit sets: UnionFind) {
-  var by_clue = Map<Text, List<Reading>>()
-  for reading in readings {
-    for clue in reading.split.clues() { by_clue.get_or_insert(clue, []).push(reading) }
+// The family names of `forms` sound alike. There may be thousands, so not all are compared.
+fn join_fitting(forms: [Form], edit sets: UnionFind) {
+  var by_clue = Map<Text, List<Form>>()
+  for form in forms {
+    for clue in form.split.clues() { by_clue.get_or_insert(clue, []).push(form) }
   }
 
-  for reading in readings {
-    for clue in reading.split.sought_clues() {
-      others = by_clue.get(clue) else panic("a reading has the clues that it seeks")
+  for form in forms {
+    for clue in form.split.sought_clues() {
+      others = by_clue.get(clue) else panic("a form has the clues that it seeks")
       for other in others {
-        if reading.fits(other) { _ = sets.union(reading.at, other.at) }
+        if form.fits(other) { _ = sets.union(form.at, other.at) }
       }
     }
   }
 }
 
-fn Reading.fits(self, other: Reading) -> Bool {
+fn Form.fits(self, other: Form) -> Bool {
   if @is_listed and other.is_listed { return @split.has_given_that_fits(other.split) }
   (@is_listed or other.is_listed) and @split.fits(other.split)
 }

@@ -7,7 +7,7 @@ fn groups_among(names: [Str]) -> List<List<Int>> {
     .map(group => group.names.flat_map(name => name.references).sorted())
 }
 
-test "names are linked if they differ as transliterations do, or if one is the other's whole name" {
+test "names are similar if they differ as transliterations do, or if one is the other's whole name" {
   (first, second) = each(
     ("Hakim, Tawfiq", "Hakeem, Tewfik"),
     ("al-Hakim, T.", "Hakeem, Tawfiq"),
@@ -21,7 +21,7 @@ test "names are linked if they differ as transliterations do, or if one is the o
   expect groups_among([first, second]) == [[1, 2]] and groups_among([second, first]) == [[1, 2]]
 }
 
-test "no other names are linked" {
+test "no other names are similar" {
   (first, second) = each(
     ("Husayn, Taha", "Husayn, Tawfiq"),
     ("Husayn, Taha", "Hussein, Ṭāhā"),
@@ -104,7 +104,7 @@ fn differ_little(a: Str, b: Str) -> Bool {
   forms[0].any(first => forms[1].any(second => words.are_alike(first, second)))
 }
 
-fn are_linked(first: Drawn, second: Drawn) -> Bool {
+fn are_similar(first: Drawn, second: Drawn) -> Bool {
   [a, b] = people("{first.text()};{second.text()}") else panic("there are two names")
   authors = persons.authors_among([a, b], house())
   fit = persons.Given(a.given, house()).fits(persons.Given(b.given, house()))
@@ -116,7 +116,7 @@ test "the groups are those that comparing each pair of names gives" (names: Draw
   var sets = UnionFind()
   for at, name in names {
     for other_at, other in names {
-      if are_linked(name, other) { _ = sets.union(at, other_at) }
+      if are_similar(name, other) { _ = sets.union(at, other_at) }
     }
   }
 

@@ -57,17 +57,17 @@ table Pages | text: Str {
   prefixed  | ", pp. xii, 12"
 }
 
-table Link  | text: Str {
-  comma     | ", "
-  tight     | ","
-  semicolon | "; "
-  both      | " and "
-  serial    | ", and "
-  ampersand | " & "
-  either    | " or "
-  plus      | "+"
-  slash     | "/ "
-  also      | "; see also "
+table Separator | text: Str {
+  comma         | ", "
+  tight         | ","
+  semicolon     | "; "
+  both          | " and "
+  serial        | ", and "
+  ampersand     | " & "
+  either        | " or "
+  plus          | "+"
+  slash         | "/ "
+  also          | "; see also "
 }
 
 table Ending | text: Str {
@@ -85,11 +85,11 @@ table Ending | text: Str {
 
 test "whatever stands around a further letter, it leads to its work in the book" (
   pages: Pages,
-  link: Link,
+  separator: Separator,
   ending: Ending,
   is_in_brackets: Bool,
 ) {
-  before = "{if is_in_brackets { "(" } else { "See " }}Mahfuz 1956b{pages.text}{link.text}"
+  before = "{if is_in_brackets { "(" } else { "See " }}Mahfuz 1956b{pages.text}{separator.text}"
   var draft = lettered("{before}a{ending.text}")
   if queries(draft) != "" { draft = answered(draft, [1]) }
   expect revised_text(draft) == "{before}1956c{ending.text}"
@@ -219,11 +219,11 @@ table Year | listed: Str   | written: Str {
 }
 
 // Some are words for pages or seasons too.
-table Family | text: Str {
-  usual      | "Allen"
-  page_word  | "Fig"
-  link_word  | "See"
-  season     | "Winter"
+table Family  | text: Str {
+  usual       | "Allen"
+  page_word   | "Fig"
+  signal_word | "See"
+  season      | "Winter"
 }
 
 type Form = unbracketed | bracketed | narrative | after_another

@@ -83,7 +83,7 @@ fn Reader.unusual_letter(self, tokens: [Token], at: Size) -> Found? {
   if not is_letter(token) { return none }
 
   between = @since_last(tokens, at)
-  if link_after(between) is none { return none }
+  if role_after(between) is none { return none }
 
   // The last year's own small letter is a usual form.
   if not is_capital(token) and not @ids_of_last_year(series, token.text).is_empty() { return none }

@@ -70,18 +70,25 @@ pub table Pages   | text: Text {
 }
 
 // What comes before a further year. `letter` is as in "1956a, b", where that can be written.
-pub table Link | text: Text {
-  semicolon    | "; "
-  comma        | ", "
-  both         | " and "
-  also         | "; see also "
-  letter       | ", "
+pub table Separator | text: Text {
+  semicolon         | "; "
+  comma             | ", "
+  both              | " and "
+  also              | "; see also "
+  letter            | ", "
 }
 
 pub type Naming = family | with_given | with_initial | inverted | in_full | ampersand
 pub type Form = bracketed | narrative | possessive | unbracketed | without_names
 
-pub data Cite { year: Year, title: Title, is_second_edition: Bool, link: Link, pages: Pages }
+pub data Cite {
+  year: Year,
+  title: Title,
+  is_second_edition: Bool,
+  separator: Separator,
+  pages: Pages,
+}
+
 pub type Cites = List<Cite> where 1 <= it.size <= 3
 
 // One team's names, and the years that follow them.
@@ -152,9 +159,9 @@ fn Plan.add_sentence(self, sentence: Sentence, edit slots: List<Slot>, edit pros
       work = series.work(cite)
       var slot = Slot { before: prose, year: @date(work), is_further: at > 0, has_given, work }
       if at > 0 {
-        slot.before.add(cite.link.text)
+        slot.before.add(cite.separator.text)
         last = series.cites[at - 1]
-        if cite.link is :letter
+        if cite.separator is :letter
             and last.pages is :whole
             and last.year == cite.year
             and @letter(work) != "" {

@@ -29,7 +29,7 @@ fn rule_on_duplicates(
   database.write(request, caller, (state, tx) => {
     viewer = access.writer_for(tx)
     draft = viewer.draft(state, id)
-    editions = editions_of(draft.references(), draft.style)
+    editions = editions_of(draft.printed_references(), draft.style)
     var volume = viewer.volume_to_edit(state, id)
     volume.rulings.record(ruling, editions) catch refusal { fail explain(refusal) }
     volume.changes += 1
