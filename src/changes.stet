@@ -4,7 +4,7 @@ import ./bibliography { Bibliography }
 import ./citations { Citation, Span, Written }
 import ./given_names { is_start_of }
 import ./labels { Label }
-import ./prefixes
+import ./citation_prefixes
 import ./prose
 import ./sentences
 import ./splice { Replacement }
@@ -80,7 +80,7 @@ pub fn plan(
       name = written_name(chapter.text, written, start, style)
     }
 
-    var printed = prefixes.kept_in(label, name, authors, style)
+    var printed = citation_prefixes.kept_in(label, name, authors, style)
     if cited_names is :written(written) {
       names = new_names(chapter.text, written, start, name.given, edit printed, last_year, style)
     }
@@ -128,7 +128,7 @@ pub spec fn is_right(
   change.reference == id
     and change.year.start == citation.date.start
     and ends_year(chapter.text, change.year.end, citation.date, label)
-    and prefixes.is_kept_in(change.printed, label, style)
+    and citation_prefixes.is_kept_in(change.printed, label, style)
     and if citation.names_for(id) is :written(written) {
       change.names is some(names)
         and spans_names(chapter.text, names, written, citation.doubled_from(id))
@@ -247,7 +247,7 @@ fn new_names(
   claim result.start == start and result.end == (written.given_after?.end else written.families.end)
   claim prints_names(result.text, label)
   claim label == Label { ..old label, given: label.given }
-  claim prefixes.is_prefixed(label.given, old label.given, style)
+  claim citation_prefixes.is_prefixed(label.given, old label.given, style)
 
   if style.key(label.given).starts_with(style.key(replaced_given)) {
     label.given = style.with_prefix_of(replaced_given, label.given)

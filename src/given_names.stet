@@ -5,7 +5,7 @@ import ./labels { Label }
 import ./lineage
 import ./named_before { AuthorIndex }
 import ./persons
-import ./prefixes
+import ./citation_prefixes
 import ./reference { Listed, Person }
 import ./style { Style, Word, words_of }
 import ./words { between }
@@ -187,7 +187,7 @@ pub fn with_doubts(
     has_rival = citation.doubt is none and citation.candidates.any(id => {
       :written(written) = citation.names_for(id) else return false
       authors = authors_by_id.get(id) else panic("a chapter cites its own references")
-      prefixes.would_replace(
+      citation_prefixes.would_replace(
         between(text, written.families.start, written.families.end),
         bibliography.label_for(id),
         authors,

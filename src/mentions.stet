@@ -101,7 +101,7 @@ fn NameIndex.ends_in_loose_prefix(self, before: [Token], mention: Mention) -> Bo
   [.., last, gap] = before else return false
   [word] = words_in([last]) else return false
   (is_space(gap) or gap.text == "–")
-    and @style.is_prefix(Word { ..word, joint: :hyphen })
+    and @style.looks_like_prefix(word)
     and not prose.is_english_too(last)
     and not mention.citables.any(citable => words.fold(citable.given) == word.letters)
 }

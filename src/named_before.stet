@@ -97,7 +97,7 @@ fn IndexedAuthor.may_have(self, lead: Str, after: [Word], style: Style) -> Bool 
 // Whether it's like "E.", "al-" or "ed.".
 fn is_among_names(lead: Str, word: Word, style: Style) -> Bool {
   connectors.has(word.letters)
-    or style.is_prefix(Word { ..word, joint: :hyphen })
+    or style.looks_like_prefix(word)
     or (word.letters.char_count() == 1 and (has_capital(lead, [word]) or word.letters == "b"))
 }
 

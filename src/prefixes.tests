@@ -1,5 +1,6 @@
+// An ignored prefix is printed once and in full, in the entries and in the citations.
 import ./drafts { draft_of, entries, plain_sheet, revised_text, with_list }
-import ./reference { Reference }
+import ./reference { Person, Reference }
 import ./samples { book }
 import ./words
 

@@ -1,6 +1,6 @@
 // Prints each name that the list of people covers as its person's `print`.
 import ./labels
-import ./lent_prefixes
+import ./print_prefixes
 import ./reference { Listed, Person }
 import ./roster { Cover }
 import ./style { Style }
@@ -105,7 +105,7 @@ fn spelled(works: [Work], references: [Listed], cover: Cover, style: Style) -> L
 
   var names = cover.prints.map(print => print.filed(style))
   for (person, name) in known_as {
-    names[person] = lent_prefixes.lent_to(names[person], name.filed(style), style)
+    names[person] = print_prefixes.lent_to(names[person], name.filed(style), style)
   }
 
   names.map(name => Spelled.of(name, style))

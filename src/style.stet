@@ -1,6 +1,6 @@
 // The press's house style: which spellings are the same name, which prefixes it ignores for
 // sorting, and whether an author's years are put in order.
-part prefix_kinds
+part style_prefixes
 
 import json { Json }
 import unicode
@@ -113,16 +113,6 @@ pub fn words_in(tokens: [Token]) -> List<Word> {
   found
 }
 
-pub fn Style.is_prefix(self, word: Word) -> Bool {
-  match word.joint {
-    :hyphen => @prefixes.has(word.letters) or @prefixes.has("{word.letters}-")
-    :space => @prefixes.has(word.letters)
-    :other => false
-  }
-}
-
-fn Style.starts_with_prefix(self, name: [Word]) -> Bool { name.size > 1 and @is_prefix(name[0]) }
-
 fn Style.bare_letters(self, name: [Word]) -> Text {
   var letters = ""
   for at, word in name {
@@ -130,16 +120,6 @@ fn Style.bare_letters(self, name: [Word]) -> Text {
   }
 
   letters
-}
-
-pub fn Style.has_prefix(self, name: Str) -> Bool { @starts_with_prefix(words_of(name)) }
-
-// Returns `name` from its first word that isn't an ignored prefix.
-pub fn Style.stem(self, name: [Word]) -> [Word] {
-  var first = 0
-  while @starts_with_prefix(name[first..]) { first += 1 }
-
-  name[first..]
 }
 
 // A person's name as it's compared, sorted and printed.

@@ -96,7 +96,7 @@ fn Piece.is_like(self, other: Piece) -> Bool {
 // spelling, as in "ash-Shafii", "al Jabarti" and "Abdel Nasser".
 fn shows_prefix(before: Piece, written: [Piece], style: Style) -> Bool {
   before.word.joint is :hyphen
-    or style.is_prefix(Word { ..before.word, joint: :hyphen })
+    or style.looks_like_prefix(before.word)
     or (written is [.., first, last]
       and first.word.letters.char_count() > 1
       and words.are_alike(before.word.letters, first.word.letters + last.prefixes))

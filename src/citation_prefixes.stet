@@ -1,4 +1,4 @@
-// Keeps the prefixes that a chapter's author wrote, where the entry has none.
+// Keeps the prefixes that a chapter's author wrote in a citation, where its entry has none.
 import ./labels { Label, listed_as }
 import ./lineage
 import ./reference { Person }

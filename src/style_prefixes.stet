@@ -1,5 +1,33 @@
-// Says which prefixes stand for one another, and adds to a name those that it lacks.
+// The style's ignored prefixes: which words are one, which stand for one another, and how a name
+// gets those that it lacks.
 part of style
+
+pub fn Style.is_prefix(self, word: Word) -> Bool {
+  match word.joint {
+    :hyphen => @looks_like_prefix(word)
+    :space => @is_prefix_without_hyphen(word)
+    :other => false
+  }
+}
+
+// Whether it would be a prefix if a hyphen followed it, as the "al" of "al Jabarti" would.
+pub fn Style.looks_like_prefix(self, word: Word) -> Bool {
+  @is_prefix_without_hyphen(word) or @prefixes.has("{word.letters}-")
+}
+
+fn Style.is_prefix_without_hyphen(self, word: Word) -> Bool { @prefixes.has(word.letters) }
+
+fn Style.starts_with_prefix(self, name: [Word]) -> Bool { name.size > 1 and @is_prefix(name[0]) }
+
+pub fn Style.has_prefix(self, name: Str) -> Bool { @starts_with_prefix(words_of(name)) }
+
+// Returns `name` from its first word that isn't an ignored prefix.
+pub fn Style.stem(self, name: [Word]) -> [Word] {
+  var first = 0
+  while @starts_with_prefix(name[first..]) { first += 1 }
+
+  name[first..]
+}
 
 const article = "al"
 
@@ -55,8 +83,8 @@ pub fn Style.given_before(self, family: Str, given: Str) -> Str {
 
   var end = given.size
   for at, word in reverse words_of(given) {
-    joint: Joint = if at == 0 { :space } else { :hyphen }
-    if not @is_prefix(Word { ..word, joint }) or not kinds.has(@kind_of(word)) { break }
+    may_be_prefix = if at == 0 { @is_prefix_without_hyphen(word) } else { @looks_like_prefix(word) }
+    if not may_be_prefix or not kinds.has(@kind_of(word)) { break }
     end = word.start
   }
 
@@ -124,7 +152,7 @@ fn Style.lacking(self, written: Str, from: [Word], name: [Word]) -> List<Lacking
 
   // One of its own may lack its hyphen, or be a form that the style doesn't list.
   count = name[..name.size - 1].find_where(word => {
-    not @is_prefix(Word { ..word, joint: :hyphen }) and not kinds.has(@kind_of(word))
+    not @looks_like_prefix(word) and not kinds.has(@kind_of(word))
   }) else name.size - 1
 
   (own, rest) = (name[..count].map(word => @kind_of(word)), name[count..])
