@@ -1,5 +1,5 @@
 import ./samples { book, house }
-import ./work { Spelled }
+import ./style { FiledName }
 
 // Each work is of 1956, unless its names end in a question mark.
 fn labeled(authors: [Str]) -> Text {
@@ -7,7 +7,7 @@ fn labeled(authors: [Str]) -> Text {
     year = if names.ends_with("?") { "n.d." } else { "1956c" }
     reference = book(names.trim_suffix("?"), year, "Title")
     spelled =
-      reference.authors.map(author => Spelled { family: author.family, given: author.given })
+      reference.authors.map(author => FiledName { family: author.family, given: author.given })
     Work { authors: spelled, compared: reference.authors, reference }
   })
 

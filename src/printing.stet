@@ -1,7 +1,8 @@
 // Prints an entry as plain text, after Chicago's author-date style.
 import ./dates { Date }
+import ./style { FiledName }
 import ./words
-import ./work { Spelled, Work }
+import ./work { Work }
 
 pub fn entry(work: Work, date: Date) -> Text {
   reference = work.reference
@@ -27,7 +28,7 @@ pub fn entry(work: Work, date: Date) -> Text {
   parts.filter(part => not part.is_blank()).map(part => sentence(part)).join(" ")
 }
 
-fn name_list(people: [Spelled], inverts_first: Bool) -> Text {
+fn name_list(people: [FiledName], inverts_first: Bool) -> Text {
   var text = ""
   for at, person in people {
     is_last = at == people.size - 1
@@ -51,7 +52,7 @@ fn name_list(people: [Spelled], inverts_first: Bool) -> Text {
   text
 }
 
-fn credit(role: Str, people: [Spelled]) -> Text {
+fn credit(role: Str, people: [FiledName]) -> Text {
   if people.is_empty() { "" } else { "{role} {name_list(people, inverts_first: false)}" }
 }
 

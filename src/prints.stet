@@ -1,10 +1,10 @@
 // Prints each name that the list of people covers as its person's `print`.
-import ./labels
 import ./print_prefixes
 import ./reference { Listed, Person }
 import ./roster { Cover }
-import ./style { Style }
-import ./work { Spelled, Work }
+import ./stand_ins { Who }
+import ./style { FiledName, Style }
+import ./work { Work }
 
 pub fn with_people(works: [Work], references: [Listed], cover: Cover, style: Style) -> List<Work> {
   claim result.size == works.size
@@ -51,12 +51,12 @@ pub fn with_people(works: [Work], references: [Listed], cover: Cover, style: Sty
 
 // Each person is `printed` one way, and every other name is as it `was`.
 spec fn is_renamed(
-  names: [Spelled],
-  was: [Spelled],
+  names: [FiledName],
+  was: [FiledName],
   listed: [Person],
   id: Int,
   cover: Cover,
-  printed: [Spelled],
+  printed: [FiledName],
 ) -> Bool {
   names.size == was.size and every at, name in names {
     listed.get(at) is some(own)
@@ -70,12 +70,12 @@ spec fn is_renamed(
 
 // `names` are how the `listed` ones of reference `id` would be printed with no list.
 fn renamed(
-  names: [Spelled],
+  names: [FiledName],
   listed: [Person],
   id: Int,
   cover: Cover,
-  printed: [Spelled],
-) -> List<Spelled> {
+  printed: [FiledName],
+) -> List<FiledName> {
   claim is_renamed(result, names, listed, id, cover, printed)
 
   List.filled_by(names.size, at => {
@@ -84,7 +84,7 @@ fn renamed(
 }
 
 // Returns how each person is printed.
-fn spelled(works: [Work], references: [Listed], cover: Cover, style: Style) -> List<Spelled> {
+fn spelled(works: [Work], references: [Listed], cover: Cover, style: Style) -> List<FiledName> {
   if cover.prints.is_empty() { return [] }
 
   var known_as = Set<(Int, Person)>()
@@ -108,30 +108,18 @@ fn spelled(works: [Work], references: [Listed], cover: Cover, style: Style) -> L
     names[person] = print_prefixes.lent_to(names[person], name.filed(style), style)
   }
 
-  names.map(name => Spelled.of(name, style))
+  names.map(name => style.respell_person(name))
 }
 
 // Returns each name of a `merged` reference that one of the `kept` one's people is printed in place
 // of, though it's not his.
 fn replaced(kept: Listed, merged: Listed, cover: Cover, style: Style) -> List<(Int, Person)> {
-  var found = List<(Int, Person)>()
-  for (people, others) in [
-    (kept.reference.authors[..], merged.reference.authors[..]),
-    (kept.reference.editors[..], merged.reference.editors[..]),
-    (kept.reference.translators[..], merged.reference.translators[..]),
-  ] {
-    printed = cover.printed_names(kept.id, people).map(name => name.identity(style))
-    listed = cover.printed_names(merged.id, others).map(name => name.identity(style))
-    (printed_families, listed_families) = (printed.map(who => who.0), listed.map(who => who.0))
-    for at, name in others {
-      if printed.has(listed[at]) { continue }
+  credits = stand_ins.find(kept, merged, (id, name) => {
+    (family, given) = cover.printed_name(id, name).identity(style)
+    Who { family, given }
+  })
 
-      position = labels.listed_as(at, listed_families, printed_families) else at
-      if people.get(position) is some(own) and cover.person(kept.id, own) is some(person) {
-        found.push((person, name))
-      }
-    }
-  }
-
-  found
+  credits.filter_map(((credit, stand_in)) => {
+    some((try cover.person(kept.id, (try stand_in).credit.name), copy credit.name))
+  })
 }

@@ -253,8 +253,12 @@ spec fn Roster.is_looked_up(
 
 pub fn Cover.person(self, id: Int, name: Person) -> Int? { @people.get((id, name)) }
 
+pub fn Cover.printed_name(self, id: Int, name: Person) -> Person {
+  if @person(id, name) is some(person) { @prints[person] } else { name }
+}
+
 pub fn Cover.printed_names(self, id: Int, names: [Person]) -> List<Person> {
-  names.map(name => if @person(id, name) is some(person) { @prints[person] } else { name })
+  names.map(name => @printed_name(id, name))
 }
 
 // Returns the reference with each covered name's `print`.

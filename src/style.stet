@@ -122,7 +122,7 @@ fn Style.bare_letters(self, name: [Word]) -> Text {
   letters
 }
 
-// A person's name as it's compared, sorted and printed.
+// A person's name as it's compared, sorted and printed. It may be longer than a `Person`'s limits.
 pub data FiledName { family: Text, given: Text }
 
 // Catalogues list al-Jabarti as "Jabarti, Abd al-Rahman al-". That prefix is the family name's.
@@ -270,6 +270,12 @@ pub fn Style.respell(self, name: Str) -> Text {
   }
 
   words.tidy(printed + between(name, copied, name.size))
+}
+
+// Returns a person's name as it's printed: in the press's spelling, and with no prefix twice.
+pub fn Style.respell_person(self, name: FiledName) -> FiledName {
+  (family, given) = (@respell(name.family), @respell(name.given))
+  FiledName { given: copy @given_before(family, given), family }
 }
 
 // Returns `name` with `print` in place of all that follows `start`. The prefixes there and right

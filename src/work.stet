@@ -1,26 +1,18 @@
 // A work as the bibliography gives it, with one spelling for each person.
-import ./labels
 import ./persons
 import ./reference { Listed, Person, Reference }
 import ./rulings { Rulings }
+import ./stand_ins { Who }
 import ./style { FiledName, Style }
-
-// A name in the press's spelling, which may be longer than a `Person`'s limits allow.
-pub data Spelled { family: Text, given: Text }
-
-pub fn Spelled.of(name: FiledName, style: Style) -> Spelled {
-  (family, given) = (style.respell(name.family), style.respell(name.given))
-  Spelled { given: copy style.given_before(family, given), family }
-}
 
 // `id` and `reference` are those of the one that the editor kept, and `cited_as` has the ids of all
 // that are this work. `compared` has its authors as that reference or the list of people gives
 // them.
 pub data Work {
   id: Int = 0,
-  authors: List<Spelled>,
-  editors: List<Spelled> = [],
-  translators: List<Spelled> = [],
+  authors: List<FiledName>,
+  editors: List<FiledName> = [],
+  translators: List<FiledName> = [],
   compared: List<Person>,
   reference: Reference,
   cited_as: List<Int> = [],
@@ -39,16 +31,14 @@ pub fn gather(references: [Listed], rulings: Rulings, style: Style) -> List<Work
 
   merged = references.group_by(listed => rulings.kept_for(listed.id))
   var spellings = Spellings(references, style)
-  for id, members in merged { spellings.learn(kept(id, members), style) }
+  for id, members in merged { spellings.learn(kept(id, members).reference, style) }
 
   for id, members in merged {
-    for member in members {
-      spellings.keep_prefixes(kept(id, members), member.reference, style)
-    }
+    for member in members { spellings.keep_prefixes(kept(id, members), member, style) }
   }
 
   merged.map((id, members) => {
-    reference = kept(id, members)
+    reference = kept(id, members).reference
     Work {
       id,
       authors: spellings.of(reference.authors, style),
@@ -70,20 +60,17 @@ pub spec fn Work.is_from(self, references: [Listed], rulings: Rulings) -> Bool {
     }
 }
 
-fn kept(id: Int, members: [Listed]) -> read Reference {
-  claim any member in members { member.id == id and member.reference == result }
+fn kept(id: Int, members: [Listed]) -> read Listed {
+  claim any member in members { member.id == id and member.reference == result.reference }
 
   at = members.find_where(member => member.id == id)
     else panic("a ruling goes when its kept reference does")
-  members[at].reference
+  members[at]
 }
 
-// `marked` has the names that may rule out others with their keys, by `persons.rules_out`.
+// `marked` has the names that may rule out others with their keys, by `persons.rules_out`. They're
+// all found first, so that who a name is doesn't depend on the chapters' order.
 type Spellings { marked: Map<(Text, Text), Set<FiledName>>, people: Map<Who, FiledName> = Map() }
-
-// People are the same if the keys of both their names are, and they rule out the same others. So it
-// doesn't matter which comes first.
-data Who { family: Text, given: Text, rules_out: List<FiledName> }
 
 fn Spellings.new(references: [Listed], style: Style) -> Spellings {
   var marked = Map<(Text, Text), Set<FiledName>>()
@@ -114,29 +101,19 @@ fn Spellings.learn(edit self, kept: Reference, style: Style) {
   }
 }
 
-// A prefix is never lost. It goes to the person whom `merged` names, and to whoever is printed in
-// their place in the `kept` reference, which may have other given names or another order.
-fn Spellings.keep_prefixes(edit self, kept: Reference, merged: Reference, style: Style) {
-  for (people, others) in [
-    (kept.authors[..], merged.authors[..]),
-    (kept.editors[..], merged.editors[..]),
-    (kept.translators[..], merged.translators[..]),
-  ] {
-    printed = people.map(person => @who(person.filed(style), style))
-    names = others.map(person => person.filed(style))
-    listed = names.map(name => @who(name, style))
-    (printed_families, listed_families) =
-      (printed.map(who => who.family), listed.map(who => who.family))
-    for at, name in names {
-      @add_prefixes(listed[at], name, style)
-      if printed.has(listed[at]) { continue }
+// A prefix is never lost. It goes to the person whom `merged` names, and to whoever stands in for
+// him in the `kept` reference.
+fn Spellings.keep_prefixes(edit self, kept: Listed, merged: Listed, style: Style) {
+  credits = stand_ins.find(kept, merged, (_, person) => @who(person.filed(style), style))
+  for (credit, other) in credits {
+    name = credit.name.filed(style)
+    @add_prefixes(credit.who, name, style)
 
-      if labels.listed_as(at, listed_families, printed_families) is some(position) {
-        @add_prefixes(printed[position], name, style)
-      } else if people.get(at) is some(person)
-          and style.split_like(name, person.filed(style).family) is some(split) {
-        @add_prefixes(printed[at], split, style)
-      }
+    stand_in = other else continue
+    if stand_in.has_same_family {
+      @add_prefixes(stand_in.credit.who, name, style)
+    } else if style.split_like(name, stand_in.credit.name.filed(style).family) is some(split) {
+      @add_prefixes(stand_in.credit.who, split, style)
     }
   }
 }
@@ -151,10 +128,10 @@ fn Spellings.add_prefixes(edit self, who: Who, written: FiledName, style: Style)
   }
 }
 
-fn Spellings.of(self, people: [Person], style: Style) -> List<Spelled> {
+fn Spellings.of(self, people: [Person], style: Style) -> List<FiledName> {
   people.map(person => {
     known =
       @people.get(@who(person.filed(style), style)) else panic("each kept person has been learned")
-    Spelled.of(known, style)
+    style.respell_person(known)
   })
 }
