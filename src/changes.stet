@@ -2,7 +2,7 @@
 import unicode
 import ./bibliography { Bibliography }
 import ./citations { Citation, Span, Written }
-import ./given_names { is_start_of }
+import ./given_names { Renaming, is_start_of }
 import ./labels { Label }
 import ./citation_prefixes
 import ./prose
@@ -65,14 +65,9 @@ pub fn plan(
     var names: Replacement? = none, start = citation.start()
     cited_names = citation.names_for(id)
     if cited_names is :written(written) {
-      start = citation.doubled_from(id) else given_names.replaced_from(
-        chapter.text,
-        written,
-        label,
-        bibliography.given_name_for(id),
-        authors,
-        style,
-      )
+      entry_given = bibliography.given_name_for(id)
+      renaming = Renaming { text: chapter.text, written, label, entry_given, authors, style }
+      start = citation.doubled_from(id) else renaming.replaced_from()
       if start < written.families.start {
         start = given_names.past_quotation(chapter.text, start, label, authors)
       }

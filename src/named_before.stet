@@ -1,6 +1,7 @@
 // Tells whether the author of a year by itself is named right before it, as in "Said, E. (1978)".
 // Giving that year its names would name him twice.
 import ./bibliography { Bibliography }
+import ./citations { Citation }
 import ./labels
 import ./prose
 import ./reference { Listed }
@@ -48,9 +49,13 @@ pub fn AuthorIndex.new(
   authors
 }
 
+pub fn AuthorIndex.is_named_before(self, citation: Citation, text: Str, style: Style) -> Bool {
+  citation.leads.any(lead => @end(between(text, lead.start, lead.end), citation.candidates, style))
+}
+
 // Whether `lead` ends with the family name of an author of one of the `candidates`, and then with
 // nothing but what may be more of their names.
-pub fn AuthorIndex.end(self, lead: Str, candidates: [Int], style: Style) -> Bool {
+fn AuthorIndex.end(self, lead: Str, candidates: [Int], style: Style) -> Bool {
   tokens = words.tokens(lead)
   name = words_in(tokens[(tokens.find_last_where(ends_names) else -1) + 1..])
   for last, word in reverse name {

@@ -4,7 +4,7 @@ import ./bibliography { Bibliography, Entry }
 import ./citations { Citation, Doubt }
 import ./duplicates { Aspect }
 import ./editions { editions_of }
-import ./given_names
+import ./label_doubts
 import ./reference { Listed, Reference }
 import ./roster { Cover, Holding, Roster }
 import ./rulings { Rulings }
@@ -147,8 +147,8 @@ pub fn Draft.citations_of(self, chapter: Chapter) -> List<Citation> {
   }
 
   found = chapter.found(@style)
-  if not found.any(citation => given_names.depends_on_labels(citation)) { return found }
-  given_names.with_doubts(found, chapter.text, chapter.references, @bibliography(), @style)
+  if not found.any(citation => label_doubts.depends_on_labels(citation)) { return found }
+  label_doubts.with_doubts(found, chapter.text, chapter.references, @bibliography(), @style)
 }
 
 fn Draft.compare(

@@ -3,7 +3,7 @@ import json { Json }
 import ./answers { Answer, Reading }
 import ./bibliography { Bibliography }
 import ./citations { Citation }
-import ./given_names
+import ./label_doubts
 import ./reference { Detail, Listed, Reference, Title }
 import ./rulings { Rulings }
 import ./style { Style }
@@ -27,7 +27,7 @@ pub data Chapter {
 }
 
 pub fn Chapter.citations(self, bibliography: Bibliography, style: Style) -> List<Citation> {
-  given_names.with_doubts(@found(style), @text, @references, bibliography, style)
+  label_doubts.with_doubts(@found(style), @text, @references, bibliography, style)
 }
 
 // Its citations, without the doubts that depend on their labels.
