@@ -1,6 +1,9 @@
 // The year of a reference or a citation, with the letter that tells an author's works apart.
 import ./words { Token }
 
+// No date reaches further than this, with what shows where its letter ends.
+pub const max_tokens = 12
+
 // `year` is "1956", a span such as "1956–57" or "1377/1958", "n.d." or "forthcoming". Sorting those
 // as text puts the last two after any year.
 pub data Date { year: Text, letter: Text = "" }

@@ -1,12 +1,9 @@
 // Reads years and letters in the unusual forms that README.md lists. Each may well be something
 // else, so it counts only if it fits a listed work, and then it's a query.
-part of citations
+part of reader
 
 // No names reach further back than this.
 const name_tokens = 200
-
-// No date reaches further than this, with what shows where its letter ends.
-const date_tokens = 12
 
 // Reads a year such as "Said1978", "١٩٧٨", "N.D." or "1956 B".
 fn Reader.unusual_year(self, tokens: [Token], at: Size) -> Found? {
@@ -14,11 +11,11 @@ fn Reader.unusual_year(self, tokens: [Token], at: Size) -> Found? {
 
   // Most numbers are in Western digits, so those have to be cheap.
   if name is none and first.text.is_ascii() and first.text != "N" {
-    dated = try @with_capital(tokens[at..].first_items(date_tokens))
+    dated = try @with_capital(tokens[at..].first_items(dates.max_tokens))
     return @fitting(tokens, at, name, dated, @ids_of(dated.date), needs_names: false)
   }
 
-  written = [first] + tokens[at + 1..].first_items(date_tokens)
+  written = [first] + tokens[at + 1..].first_items(dates.max_tokens)
   texts = dates.in_usual_form(written)
   usual = words.with_texts(written, texts)
   needs_names = name is not none or texts[0] != first.text

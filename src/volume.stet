@@ -4,6 +4,7 @@ import ./answers { Answer, Reading }
 import ./bibliography { Bibliography }
 import ./citations { Citation }
 import ./label_doubts
+import ./reader
 import ./reference { Detail, Listed, Reference, Title }
 import ./rulings { Rulings }
 import ./style { Style }
@@ -32,7 +33,7 @@ pub fn Chapter.citations(self, bibliography: Bibliography, style: Style) -> List
 
 // Its citations, without the doubts that depend on their labels.
 pub fn Chapter.found(self, style: Style) -> List<Citation> {
-  citations.find(@text, @references, style, citation => @reading(citation) is :not_a_citation)
+  reader.find(@text, @references, style, citation => @reading(citation) is :not_a_citation)
 }
 
 pub fn Chapter.reading(self, citation: Citation) -> Reading {
