@@ -3,7 +3,7 @@ import ./bibliography { Bibliography }
 import ./citation_prefixes
 import ./citations { Citation, Doubled, Written }
 import ./given_names { Renaming }
-import ./named_before { AuthorIndex }
+import ./named_twice { AuthorIndex }
 import ./reference { Authors, Listed, Person }
 import ./style { Style }
 import ./words { between }
@@ -17,7 +17,7 @@ type Check =
 // A check is made only on the citations that it applies to, and that's known without the labels.
 fn Check.applies_to(self, citation: Citation) -> Bool {
   match self {
-    :named_twice => not citation.leads.is_empty() and not citation.candidates.is_empty()
+    :named_twice => not citation.leads.is_empty()
     :given_name => has_names(citation, names => names.has_words_before())
 
     // Inverted names aren't marked, so they're checked only if a given name comes first.
@@ -72,9 +72,7 @@ fn Checker.check(self, edit citation: Citation) {
     if not check.applies_to(citation) { continue }
 
     match check {
-      :named_twice => if @author_index.is_named_before(citation, @text, @style) {
-        citation = citation.without_candidates()
-      }
+      :named_twice => @author_index.check(edit citation, @text, @style)
       :given_name => {
         doubled = citation.candidates.filter_map(id => @doubled(citation, id))
         if not doubled.is_empty() {

@@ -8,14 +8,13 @@ import ./citations { Alternative, Citation, Doubt, Span, Written }
 import ./dates { Date }
 import ./gaps
 import ./mentions { Citable, Inverted, Mention, NameIndex }
+import ./named_twice { Lookout }
 import ./original_dates
 import ./prose { ends_in, is_space, without_last }
 import ./reference { Listed }
 import ./sentences
 import ./style { Style }
 import ./words { Token, tokens_before, tokens_from }
-
-const lead_tokens = 60  // about 20 names and initials
 
 // `is_dismissed` says whether the editor has answered that something is no citation.
 pub fn find(
@@ -51,18 +50,13 @@ type Reader {
   after_date: Size = 0,  // the token after the last date, before which no names are looked for
   after_named: Size = 0,  // the token after the last citation that had names
   after_cited: Size = 0,  // the token after the last citation that isn't dismissed
-  after_label: Size = 0,  // the token after the last one of those that had names
   series: Series? = none,
-  clause: Clause = Clause { unread: 0 },
+  lookout: Lookout = Lookout(),
 }
 
 // It opens at the token `at`. `ended` has each series in it that's over, though a further letter
 // may still follow.
 data Bracket { at: Size, ended: List<Series> = [] }
-
-// What has been in brackets since they opened, or since the last semicolon or citation. `named` has
-// the references whose first family name stands there, before the token `unread`.
-data Clause { unread: Size, named: Set<Int> = Set() }
 
 // A date that takes `size` tokens. One that's just a letter may be a word, as in "1956b, a novel".
 data Dated { date: Date, size: Size, may_be_word: Bool = false }
@@ -148,8 +142,7 @@ fn Reader.since_last(self, tokens: [Token], at: Size) -> [Token] {
   tokens[(@series?.end else at)..at]
 }
 
-// Takes away a year's candidates if its names already stand in its brackets. Whether they end one
-// of its leads also depends on its labels.
+// Takes away a year's candidates if giving it names would name an author twice.
 fn Reader.checked(
   edit self,
   take found: Found,
@@ -158,24 +151,10 @@ fn Reader.checked(
 ) -> Found {
   if is_dismissed(found.citation) { return found }
 
-  if @would_repeat_name(found.citation, before) {
-    found.citation = found.citation.without_candidates()
-  } else if found.citation.names is not :written(_)
-      and (found.citables.is_empty() or @series?.head.is_dismissed == true) {
-    found.citation.leads = @leads(before)
-  }
-
+  openings = @brackets.last_items(2).map(bracket => bracket.at)
+  follows_names = not found.citables.is_empty() and @series?.head.is_dismissed != true
+  @lookout.check(edit found.citation, before, openings, follows_names, @index)
   found
-}
-
-// A year may be in inner brackets, as in "Said (Orientalism [1978])".
-fn Reader.leads(self, before: [Token]) -> List<Span> {
-  var ends = @brackets.last_items(2).map(bracket => bracket.at)
-  ends.push(before.size)
-  ends.filter(end => end > @after_label).filter_map(end => {
-    lead = gaps.up_to_names(before[@after_label..end].last_items(lead_tokens))
-    some(Span { start: (try lead.first()).start, end: (try lead.last()).end })
-  })
 }
 
 // Keeps a citation whose date starts in `tokens[at]`.
@@ -191,8 +170,7 @@ fn Reader.add(edit self, found: Found, tokens: [Token], at: Size, is_dismissed: 
   if citation.names is :written(_) { @after_named = end }
   if not is_dismissed {
     @after_cited = end
-    if citation.names is :written(_) { @after_label = end }
-    @clause = Clause { unread: end }
+    @lookout.pass_citation(citation, end)
   }
 
   has_arabic_digits =
@@ -229,22 +207,9 @@ fn given_name(citation: Citation, before: [Token]) -> Text {
   words.text_of(tokens_from(tokens_before(before, names.families.start), given.start))
 }
 
-// Whether adding names to this year could name an author twice, as in "(Said, Orientalism, 1978)".
-fn Reader.would_repeat_name(edit self, citation: Citation, before: [Token]) -> Bool {
-  if citation.names is :written(_) or citation.candidates.is_empty() or @brackets.is_empty() {
-    return false
-  }
-
-  @clause.named.extend(@index.first_authors_in(before[@clause.unread..]).map(each => each.id))
-  @clause.unread = before.size
-  citation.candidates.any(id => @clause.named.has(id))
-}
-
 fn Reader.pass(edit self, token: Token, at: Size) {
   ends_paragraph = prose.ends_paragraph(token)
-  if token.text == ";" or (prose.is_opening(token) and @brackets.is_empty()) {
-    @clause = Clause { unread: at + 1 }
-  }
+  @lookout.pass_token(token, at, is_in_brackets: not @brackets.is_empty())
 
   if @series is some(series) {
     is_in_locator = prose.is_in_locator(token)
