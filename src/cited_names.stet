@@ -191,7 +191,7 @@ fn unlisted(place: Place) -> Citation {
 // Whether the first author of a work of about this date stands shortly before it.
 fn Reader.is_near_author(self, place: Place) -> Bool {
   if place.runs_on() and sentences.starts_after(place.before) { return false }
-  @index.has_author_of(place.date, place.since_named)
+  @index.has_author_of(place.date, place.further_before)
 }
 
 // Whether it's like "1950s", or a life's "(1911–2006)". A span that starts when a listed span does,

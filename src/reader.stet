@@ -24,6 +24,29 @@ pub fn find(
   is_dismissed: fn(Citation) -> Bool,
 ) -> List<Citation> {
   tokens = words.tokens(text)
+  var reader = Reader(references, style), at = 0
+  while at < tokens.size { at = reader.read(tokens, at, is_dismissed) }
+
+  reader.found
+}
+
+type Reader {
+  // What the chapter's list has.
+  index: NameIndex,
+  by_year: Map<Text, List<Int>> = Map(),
+  by_date: Map<Date, List<Int>> = Map(),
+  letters: Set<Text> = Set(),      // of any listed date
+  span_starts: Set<Text> = Set(),  // the first year of each listed span
+
+  // What has been read.
+  found: List<Citation> = [],
+  brackets: List<Bracket> = [],  // those that are open
+  reach: Reach = Reach {},
+  series: Series? = none,
+  lookout: Lookout = Lookout(),
+}
+
+fn Reader.new(references: [Listed], style: Style) -> Reader {
   var reader = Reader { index: NameIndex(references, style) }
   for listed in references {
     date = listed.reference.date()
@@ -33,25 +56,17 @@ pub fn find(
     if date.is_span() { reader.span_starts.add(date.first_year()) }
   }
 
-  var at = 0
-  while at < tokens.size { at = reader.read(tokens, at, is_dismissed) }
-
-  reader.found
+  reader
 }
 
-type Reader {
-  index: NameIndex,
-  by_year: Map<Text, List<Int>> = Map(),
-  by_date: Map<Date, List<Int>> = Map(),
-  letters: Set<Text> = Set(),      // of any listed date
-  span_starts: Set<Text> = Set(),  // the first year of each listed span
-  found: List<Citation> = [],
-  brackets: List<Bracket> = [],  // those that are open
-  after_date: Size = 0,  // the token after the last date, before which no names are looked for
-  after_named: Size = 0,  // the token after the last citation that had names
-  after_cited: Size = 0,  // the token after the last citation that isn't dismissed
-  series: Series? = none,
-  lookout: Lookout = Lookout(),
+// How far back from a year each search may go, as a position among the tokens.
+data Reach {
+  // For its names: to the last date, even one that's no citation.
+  names: Size = 0,
+  // For an author further off: to the last citation with names, since his title may have a date.
+  distant_author: Size = 0,
+  // For an original date: to the last citation that isn't dismissed, since "[1950]" may be one.
+  original_date: Size = 0,
 }
 
 // It opens at the token `at`. `ended` has each series in it that's over, though a further letter
@@ -61,11 +76,11 @@ data Bracket { at: Size, ended: List<Series> = [] }
 // A date that takes `size` tokens. One that's just a letter may be a word, as in "1956b, a novel".
 data Dated { date: Date, size: Size, may_be_word: Bool = false }
 
-// A date in the text, with the tokens on either side of it. `before` goes back to the last date,
-// and `since_named` to the last citation that had names, since a title may have a date in it.
+// A date in the text, with the tokens on either side of it. `before` goes back as far as its names
+// may, and `further_before` as far as a distant author may.
 data Place {
   before: [Token],
-  since_named: [Token],
+  further_before: [Token],
   date: Date,
   span: Span,
   after: [Token],
@@ -111,7 +126,7 @@ fn Reader.read(edit self, tokens: [Token], at: Size, is_dismissed: fn(Citation) 
     found = @checked(Found { citation, citables, dated }, tokens[..at], is_dismissed)
     @add(found, tokens, at, is_dismissed(found.citation))
   } else {
-    @after_date = at + dated.size
+    @reach.names = at + dated.size
   }
 
   at + dated.size
@@ -129,8 +144,8 @@ fn Reader.place(self, tokens: [Token], at: Size, dated: Dated) -> Place {
   // Where "n.d." ends a sentence, its last full stop has to outlast it.
   is_stop_shared = last.text == "." and @brackets.is_empty() and starts_sentence(after)
   Place {
-    before: tokens[@after_date..at],
-    since_named: tokens[@after_named..at],
+    before: tokens[@reach.names..at],
+    further_before: tokens[@reach.distant_author..at],
     date: dated.date,
     span: Span { start: tokens[at].start, end: if is_stop_shared { last.start } else { last.end } },
     after,
@@ -160,16 +175,16 @@ fn Reader.checked(
 // Keeps a citation whose date starts in `tokens[at]`.
 fn Reader.add(edit self, found: Found, tokens: [Token], at: Size, is_dismissed: Bool) {
   Found { citation, citables, dated } = found
-  (before, end) = (tokens[@after_date..at], at + dated.size)
-  @after_date = end
+  (before, end) = (tokens[@reach.names..at], at + dated.size)
+  @reach.names = end
   @found.push(Citation {
     ..citation,
-    original: original_dates.start_of_last(tokens[@after_cited..at]),
+    original: original_dates.start_of_last(tokens[@reach.original_date..at]),
   })
 
-  if citation.names is :written(_) { @after_named = end }
+  if citation.names is :written(_) { @reach.distant_author = end }
   if not is_dismissed {
-    @after_cited = end
+    @reach.original_date = end
     @lookout.pass_citation(citation, end)
   }
 

@@ -57,7 +57,7 @@ fn Reader.fitting(
 ) -> Found? {
   if listed.is_empty() { return none }
 
-  var before = copy tokens[@after_date..at].last_items(name_tokens)
+  var before = copy tokens[@reach.names..at].last_items(name_tokens)
   var place = @place(tokens, at, dated)
   if name is some(word) {
     before.push(word)
