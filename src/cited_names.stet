@@ -2,7 +2,7 @@
 part of reader
 
 // Reads a date that doesn't continue the last citation.
-fn Reader.named_at(self, place: Place) -> (Citation, List<Citable>)? {
+fn Reader.named_at(self, place: Place) -> Found? {
   lead = gaps.up_to_names(place.before)
   if @is_open_before(place.before[lead.size..]) and @index.inverted_ending(lead) is some(inverted) {
     return @named_inverted(place, lead, inverted)
@@ -14,7 +14,7 @@ fn Reader.named_at(self, place: Place) -> (Citation, List<Citable>)? {
   if plain is some(mention) { return @named_either_way(place, names, mention, linked) }
   if linked is [first, ..] { return @named_either_way(place, names, first, linked[1..]) }
 
-  (try @unnamed(place, names), [])
+  Found { citation: try @unnamed(place, names), citables: [] }
 }
 
 // Whether a bracket was open before `gap`, which has just been read.
@@ -78,17 +78,16 @@ fn Reader.named(self, place: Place, names: [Token], mention: Mention) -> Citatio
 }
 
 // A list may have "Husayn, Taha" beside the whole name "Taha Husayn", or others that are `linked`.
-// Returns the citation, and the references that a further year may cite.
 fn Reader.named_either_way(
   self,
   place: Place,
   names: [Token],
   mention: Mention,
   linked: [Mention],
-) -> (Citation, List<Citable>)? {
+) -> Found? {
   citation = try @named(place, names, mention)
   inner = @index.mentions_within(names, mention) + linked
-  if inner.is_empty() { return (citation, mention.citables) }
+  if inner.is_empty() { return Found { citation, citables: mention.citables } }
 
   var citables =
     (mention.citables + inner.flat_map(each => each.citables)).sorted_by(each => each.id)
@@ -96,13 +95,13 @@ fn Reader.named_either_way(
   others = inner
     .filter_map(each => @named(place, names, each))
     .filter(other => not other.candidates.is_empty())
-  if others.is_empty() { return (citation, citables) }
+  if others.is_empty() { return Found { citation, citables } }
 
   // A letter may tell them apart.
   (fitting, doubt) = narrowed(citables, place.date)
   readings = [citation] + others
   if doubt is none and readings.first_where(each => each.candidates == fitting) is some(only) {
-    return (only, citables)
+    return Found { citation: only, citables }
   }
 
   either = Citation {
@@ -115,16 +114,10 @@ fn Reader.named_either_way(
     }),
   }
 
-  (either, citables)
+  Found { citation: either, citables }
 }
 
-// Returns the citation, and the references that a further year may cite.
-fn Reader.named_inverted(
-  self,
-  place: Place,
-  names: [Token],
-  inverted: Inverted,
-) -> (Citation, List<Citable>)? {
+fn Reader.named_inverted(self, place: Place, names: [Token], inverted: Inverted) -> Found? {
   family = inverted.family
   (candidates, doubt) = narrowed(family.citables, place.date)
   if candidates.is_empty() and @is_period(place, family.citables) { return none }
@@ -147,12 +140,17 @@ fn Reader.named_inverted(
   }
 
   other = @alternative(place, names, candidates)
-  if other is none and not inverted.may_be_family { return (citation, family.citables) }
+  if other is none and not inverted.may_be_family {
+    return Found { citation, citables: family.citables }
+  }
 
   either = (candidates + (other?.candidates else [])).sorted()
   doubt_of_either: Doubt = if either.is_empty() { :not_listed } else { :ambiguous }
   alternatives: List<Alternative> = if other is some(only) { [only] } else { [] }
-  (Citation { ..citation, candidates: either, doubt: doubt_of_either, alternatives }, [])
+  Found {
+    citation: Citation { ..citation, candidates: either, doubt: doubt_of_either, alternatives },
+    citables: [],
+  }
 }
 
 // Reads the end of `names` as family names, if that cites anything but the `known` references.

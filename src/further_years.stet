@@ -14,6 +14,59 @@ data Series {
 // The citation that began a series. `given` is any given name that it has before its family names.
 data Head { given: Text, is_dismissed: Bool }
 
+// Begins a series with a citation whose date starts in `tokens[at]`, or else goes on with the last.
+fn Reader.add_to_series(
+  edit self,
+  found: Found,
+  dated: Dated,
+  tokens: [Token],
+  at: Size,
+  is_cited: Bool,
+) {
+  citation = found.citation
+  end = at + dated.size
+  has_arabic_digits =
+    dates.is_arabic_number(tokens[at].text.last_bytes(tokens[at].end - citation.date.start))
+  if citation.names is not :continued {
+    @end_series()
+    head = Head {
+      given: given_name(citation, tokens[@reach.names..at]),
+      is_dismissed: not is_cited,
+    }
+
+    @series = Series {
+      citables: found.citables,
+      date: dated.date,
+      end,
+      head,
+      earlier_years: Set(),
+      has_arabic_digits,
+    }
+  } else if is_cited and edit @series is some(series) {
+    // A further year that she has dismissed is one of the last citation's pages.
+    series.earlier_years.add(series.date.year)
+    series.date = dated.date
+    series.end = end
+    if has_arabic_digits { series.has_arabic_digits = true }
+  }
+}
+
+fn given_name(citation: Citation, before: [Token]) -> Text {
+  :written(names) = citation.names else return ""
+  given = names.given else return ""
+  words.text_of(tokens_from(tokens_before(before, names.families.start), given.start))
+}
+
+fn Reader.end_series(edit self) {
+  series = @series.take() else return
+  may_have_letters = not series.date.letter.is_empty() or not series.earlier_years.is_empty()
+  if may_have_letters and edit @brackets.last() is some(bracket) { bracket.ended.push(series) }
+}
+
+fn Reader.since_last(self, tokens: [Token], at: Size) -> [Token] {
+  tokens[(@series?.end else at)..at]
+}
+
 // What the tokens between a citation and a number make of that number.
 type Role = year | year_or_page | page
 
@@ -33,7 +86,7 @@ fn role_after(since_last: [Token]) -> Role? {
   }
 }
 
-fn Reader.continued(self, place: Place, series: Series, role: Role) -> Citation? {
+fn Reader.continued(self, place: Place, series: Series, role: Role) -> Found? {
   (candidates, doubt) = if series.citables.is_empty() {
     @of_year(place.date)
   } else {
@@ -45,7 +98,7 @@ fn Reader.continued(self, place: Place, series: Series, role: Role) -> Citation?
   is_unlikely_year = candidates.is_empty() and (role is :page or place.date.year < "1800")
   if may_be_page and (is_unlikely_year or (role is :page and is_number)) { return none }
 
-  Citation {
+  citation = Citation {
     names: :continued,
     date: place.span,
     candidates,
@@ -55,6 +108,8 @@ fn Reader.continued(self, place: Place, series: Series, role: Role) -> Citation?
       doubt else @doubt_of_head(series, candidates) else @doubt_of_prose(place)
     },
   }
+
+  Found { citation, citables: series.citables }
 }
 
 // A further year can't rest on names that the editor has dismissed, or on a namesake's.

@@ -2,7 +2,7 @@
 //
 // A citation that's missed would keep a letter that now means another work. So any year that might
 // be a citation is reported, with a doubt unless it's plain which reference it cites.
-part cited_names, further_years, unusual
+part cited_names, further_letters, further_years, unusual_years
 
 import ./citations { Alternative, Citation, Doubt, Span, Written }
 import ./dates { Date }
@@ -87,55 +87,54 @@ data Place {
   may_be_word: Bool,
 }
 
-// A possible citation, and the references with its names. A further letter goes with `dated.date`.
-data Found { citation: Citation, citables: List<Citable>, dated: Dated }
+// A possible citation, and the references that a further year may cite.
+data Found { citation: Citation, citables: List<Citable> }
 
-// Reads what starts at `tokens[at]`, and returns the position after it.
+// A date or a letter in the text. `found` is none if it's a page or an ordinary date.
+data Sighting {
+  dated: Dated,
+  found: Found?,
+  is_unusual: Bool = false,  // Its form may well be something else, so it's always a query.
+  resumes: Series? = none,   // It's a letter of this series, which had ended.
+}
+
+// Reads what starts at `tokens[at]`, and returns the position after it. Where two readings begin
+// alike, the one that would otherwise be hidden is tried first:
+// - the "[1950]" of "[1950] 1957" has a year in it;
+// - the unusual "1956 B" begins with a usual year, and "N.D." with a letter;
+// - a listed letter n is asked about even where it begins "n.d.".
 fn Reader.read(edit self, tokens: [Token], at: Size, is_dismissed: fn(Citation) -> Bool) -> Size {
-  if original_dates.plain_size_at(tokens[at..]) is some(size)
-      and edit @series is some(series)
-      and at <= series.end + 1 {
-    series.end = at + size
-    return at + size
-  }
+  if @pass_original_date(tokens, at) is some(end) { return end }
 
-  if original_dates.size_at(tokens[at..]) is some(size) and @starts_year(tokens, at + size + 1) {
-    return at + size
-  }
-
-  if (@unusual_year(tokens, at) else @unusual_letter(tokens, at)) is some(unusual) {
-    found = @checked(unusual, tokens[..at], is_dismissed)
-    if is_dismissed(found.citation) {
-      // It may be initials, as in "1956b; A. Husayn 1926", so it's left for the next names.
-      @found.push(found.citation)
-      if found.citation.names is not :continued { @end_series() }
-    } else {
-      @add(found, tokens, at, is_dismissed: false)
+  sighting = @unusual_year(tokens, at)
+    else @further_letter(tokens, at)
+    else @usual_year(tokens, at) else {
+      @pass(tokens[at], at)
+      return at + 1
     }
 
-    return at + found.dated.size
+  end = at + sighting.dated.size
+  @keep(sighting, tokens, at, is_dismissed)
+  end
+}
+
+// Passes one that's right after the last citation's year, or else right before another year.
+fn Reader.pass_original_date(edit self, tokens: [Token], at: Size) -> Size? {
+  end = at + (try original_dates.size_at(tokens[at..]))
+  if edit @series is some(series)
+      and at <= series.end + 1
+      and original_dates.plain_size_at(tokens[at..]) is not none {
+    series.end = end
+    return end
   }
 
-  dated = @year_at(tokens[at..]) else @bare_letter(tokens, at) else {
-    if not @read_late_letter(tokens, at, is_dismissed) { @pass(tokens[at], at) }
-    return at + 1
-  }
-
-  if @citation_at(@place(tokens, at, dated), @since_last(tokens, at))
-      is some((citation, citables)) {
-    found = @checked(Found { citation, citables, dated }, tokens[..at], is_dismissed)
-    @add(found, tokens, at, is_dismissed(found.citation))
-  } else {
-    @reach.names = at + dated.size
-  }
-
-  at + dated.size
+  if @starts_year(tokens, end + 1) { end } else { none }
 }
 
 fn Reader.starts_year(self, tokens: [Token], at: Size) -> Bool {
   first = tokens.get(at) else return false
   dates.date_at(tokens[at..]) is not none
-    or @unusual_year(tokens, at)?.citation.date.start == first.start
+    or @unusual_year(tokens, at)?.found?.citation.date.start == first.start
 }
 
 fn Reader.place(self, tokens: [Token], at: Size, dated: Dated) -> Place {
@@ -153,73 +152,64 @@ fn Reader.place(self, tokens: [Token], at: Size, dated: Dated) -> Place {
   }
 }
 
-fn Reader.since_last(self, tokens: [Token], at: Size) -> [Token] {
-  tokens[(@series?.end else at)..at]
+// Takes in a sighting that starts in `tokens[at]`.
+fn Reader.keep(
+  edit self,
+  take sighting: Sighting,
+  tokens: [Token],
+  at: Size,
+  is_dismissed: fn(Citation) -> Bool,
+) {
+  Sighting { dated, found: possible, is_unusual, resumes } = take sighting
+  var found = take possible else {
+    @reach.names = at + dated.size
+    return
+  }
+
+  // An answer goes with a citation's candidates, so it's looked up again once they're settled.
+  if not is_dismissed(found.citation) { @look_out(edit found, tokens[..at]) }
+  is_cited = not is_dismissed(found.citation)
+
+  // It may be initials, as in "1956b; A. Husayn 1926", so it's left for the next names.
+  if is_unusual and not is_cited {
+    if found.citation.names is not :continued { @end_series() }
+    @found.push(found.citation)
+    return
+  }
+
+  if resumes is not none {
+    @end_series()
+    @series = resumes
+  }
+
+  @add_to_series(found, dated, tokens, at, is_cited)
+  @add(found.citation, tokens[..at], at + dated.size, is_cited)
 }
 
 // Takes away a year's candidates if giving it names would name an author twice.
-fn Reader.checked(
-  edit self,
-  take found: Found,
-  before: [Token],
-  is_dismissed: fn(Citation) -> Bool,
-) -> Found {
-  if is_dismissed(found.citation) { return found }
-
+fn Reader.look_out(edit self, edit found: Found, before: [Token]) {
   openings = @brackets.last_items(2).map(bracket => bracket.at)
   follows_names = not found.citables.is_empty() and @series?.head.is_dismissed != true
   @lookout.check(edit found.citation, before, openings, follows_names, @index)
-  found
 }
 
-// Keeps a citation whose date starts in `tokens[at]`.
-fn Reader.add(edit self, found: Found, tokens: [Token], at: Size, is_dismissed: Bool) {
-  Found { citation, citables, dated } = found
-  (before, end) = (tokens[@reach.names..at], at + dated.size)
+// `before` is all the tokens before its date, and `end` is the one after that.
+fn Reader.add(edit self, take citation: Citation, before: [Token], end: Size, is_cited: Bool) {
+  citation.original = original_dates.start_of_last(before[@reach.original_date..])
   @reach.names = end
-  @found.push(Citation {
-    ..citation,
-    original: original_dates.start_of_last(tokens[@reach.original_date..at]),
-  })
-
   if citation.names is :written(_) { @reach.distant_author = end }
-  if not is_dismissed {
+  if is_cited {
     @reach.original_date = end
     @lookout.pass_citation(citation, end)
   }
 
-  has_arabic_digits =
-    dates.is_arabic_number(tokens[at].text.last_bytes(tokens[at].end - citation.date.start))
-  if citation.names is not :continued {
-    @end_series()
-    head = Head { given: given_name(citation, before), is_dismissed }
-    @series = Series {
-      citables,
-      date: dated.date,
-      end,
-      head,
-      earlier_years: Set(),
-      has_arabic_digits,
-    }
-  } else if not is_dismissed and edit @series is some(series) {
-    // A further year that she has dismissed is one of the last citation's pages.
-    series.earlier_years.add(series.date.year)
-    series.date = dated.date
-    series.end = end
-    if has_arabic_digits { series.has_arabic_digits = true }
-  }
+  @found.push(citation)
 }
 
 // Whether a full stop before `after` would end a sentence.
 fn starts_sentence(after: [Token]) -> Bool {
   [space, next, ..] = after else return after.all(token => token.kind is :space)
   prose.ends_paragraph(space) or (is_space(space) and prose.has_capital(next.text))
-}
-
-fn given_name(citation: Citation, before: [Token]) -> Text {
-  :written(names) = citation.names else return ""
-  given = names.given else return ""
-  words.text_of(tokens_from(tokens_before(before, names.families.start), given.start))
 }
 
 fn Reader.pass(edit self, token: Token, at: Size) {
@@ -237,10 +227,9 @@ fn Reader.pass(edit self, token: Token, at: Size) {
   if ends_paragraph { @brackets.clear() }
 }
 
-fn Reader.end_series(edit self) {
-  series = @series.take() else return
-  may_have_letters = not series.date.letter.is_empty() or not series.earlier_years.is_empty()
-  if may_have_letters and edit @brackets.last() is some(bracket) { bracket.ended.push(series) }
+fn Reader.usual_year(self, tokens: [Token], at: Size) -> Sighting? {
+  dated = try @year_at(tokens[at..])
+  Sighting { dated, found: @citation_at(@place(tokens, at, dated), @since_last(tokens, at)) }
 }
 
 // Reads a year, with a listed letter that's set apart from it, as in "1956 a" or "1956(a)".
@@ -266,48 +255,9 @@ fn letter_apart(after: [Token]) -> (Str, Size)? {
   }
 }
 
-// Reads the b in "1956a, b". Later letters than h may be page numbers, such as v, unless they're
-// listed. A listed one is read wherever a further year could stand.
-fn Reader.bare_letter(self, tokens: [Token], at: Size) -> Dated? {
-  series = try @series
-  letter = tokens[at].text
-  if series.date.letter.is_empty() or letter.size != 1 or not letter[0].is_letter() { return none }
-
-  date = Date { year: series.date.year, letter }
-  (between, after) = (tokens[series.end..at], tokens[at + 1..])
-  if role_after(between) is none { return none }
-
-  is_listed = @by_date.has(date)
-  is_next = between.all(token => is_space(token) or token.text is "," | ";" or prose.is_and(token))
-  if is_next and (is_listed or letter[0] is 'a'..='h') {
-    if next_texts(after) is ["-" | "–" | "/", ..] {
-      return Dated { date: Date { ..date, letter: "{letter}–" }, size: 1 }
-    }
-
-    if ends_letter(after) { return Dated { date, size: 1 } }
-  }
-
-  if is_listed { Dated { date, size: 1, may_be_word: true } } else { none }
-}
-
-// Whether what comes `after` a letter shows that it's no word.
-fn ends_letter(after: [Token]) -> Bool {
-  match next_texts(after)[..] {
-    [] | ["."] | [")" | "]" | "," | ";" | ":" | "and" | "&", ..] => true
-    // This ends a sentence, unlike "e.g." or "c. 1900".
-    [".", next] => prose.has_capital(next)
-    _ => false
-  }
-}
-
-fn next_texts(after: [Token]) -> List<Str> {
-  after.first_items(3).filter(token => not is_space(token)).map(token => token.text)
-}
-
-// Returns the citation, if this may be one, and the references with its names.
-fn Reader.citation_at(self, place: Place, since_last: [Token]) -> (Citation, List<Citable>)? {
+fn Reader.citation_at(self, place: Place, since_last: [Token]) -> Found? {
   if @series is some(series) and role_after(since_last) is some(role) {
-    return (try @continued(place, series, role), series.citables)
+    return @continued(place, series, role)
   }
 
   @named_at(place)
@@ -363,4 +313,15 @@ fn Place.follows_comma(self) -> Bool {
 // Whether a sentence goes on from it, as in "1956 was".
 fn Place.runs_on(self) -> Bool {
   @after is [space, word, ..] and is_space(space) and word.kind is :word
+}
+
+fn Reader.ids_of(self, date: Date) -> List<Int> { @by_date.get(date) else [] }
+
+// Makes a query of an unusual form. No one label can replace a range such as "1956A–C".
+fn queried(citation: Citation, candidates: [Int], is_range: Bool) -> Citation {
+  if is_range {
+    citation.without_candidates()
+  } else {
+    Citation { ..citation, candidates, doubt: :may_be_prose }
+  }
 }
