@@ -96,11 +96,14 @@ fn spelled(works: [Work], references: [Listed], cover: Cover, style: Style) -> L
 
   by_id = Map.of(references, listed => (listed.id, listed))
   for work in works {
-    kept = Listed { id: work.id, reference: work.reference }
-    for id in work.cited_as.filter(each => each != work.id) {
-      merged = by_id.get(id) else panic("a work is made of the volume's references")
-      known_as.extend(replaced(kept, merged, cover, style))
-    }
+    merged: List<Listed> = work.cited_as
+      .filter(id => id != work.id)
+      .map(id => by_id.get(id) else panic("a work is made of the volume's references"))
+    if merged.is_empty() { continue }
+
+    known_as.extend(
+      replaced(Listed { id: work.id, reference: work.reference }, merged, cover, style)
+    )
   }
 
   var names = cover.prints.map(print => print.filed(style))
@@ -113,7 +116,7 @@ fn spelled(works: [Work], references: [Listed], cover: Cover, style: Style) -> L
 
 // Returns each name of a `merged` reference that one of the `kept` one's people is printed in place
 // of, though it's not his.
-fn replaced(kept: Listed, merged: Listed, cover: Cover, style: Style) -> List<(Int, Person)> {
+fn replaced(kept: Listed, merged: [Listed], cover: Cover, style: Style) -> List<(Int, Person)> {
   credits = stand_ins.find(kept, merged, (id, name) => {
     (family, given) = cover.printed_name(id, name).identity(style)
     Who { family, given }

@@ -13,44 +13,52 @@ pub data Credit { name: read Person, who: Who }
 // The person of the kept reference with the same family name, or else the one in the same position.
 pub data StandIn { credit: Credit, has_same_family: Bool }
 
-// Returns each author, editor and translator of `merged`, with any other who stands in for him.
-// `identify` takes a reference's id, and a name that it lists.
+// Returns each author, editor and translator of the `merged` references, with any other who stands
+// in for him. `identify` takes a reference's id, and a name that it lists.
 pub fn find(
   kept: Listed,
-  merged: Listed,
+  merged: [Listed],
   identify: fn(Int, Person) -> Who,
 ) -> List<(Credit, StandIn?)> {
   var found = List<(Credit, StandIn?)>()
-  for (people, others) in [
-    (kept.reference.authors[..], merged.reference.authors[..]),
-    (kept.reference.editors[..], merged.reference.editors[..]),
-    (kept.reference.translators[..], merged.reference.translators[..]),
-  ] {
-    printed = people.map(name => identify(kept.id, name))
-    listed = if merged.id == kept.id {
-      copy printed
-    } else {
-      others.map(name => identify(merged.id, name))
-    }
-
-    (printed_families, listed_families) =
-      (printed.map(who => who.family), listed.map(who => who.family))
-    for at, name in others {
-      var stand_in: StandIn? = none
-      if not printed.has(listed[at]) {
-        same_family = labels.listed_as(at, listed_families, printed_families)
-        position = same_family else at
-        if position < people.size {
-          stand_in = StandIn {
-            credit: Credit { name: people[position], who: printed[position] },
-            has_same_family: same_family is not none,
-          }
-        }
+  kept_roles = roles(kept).map(people => people.map(name => identify(kept.id, name)))
+  for member in merged {
+    for role, names in roles(member) {
+      (people, printed) = (roles(kept)[role], kept_roles[role][..])
+      listed = if member.id == kept.id {
+        copy printed
+      } else {
+        names.map(name => identify(member.id, name))
       }
 
-      found.push((Credit { name, who: listed[at] }, stand_in))
+      for at, stand_in in among(people, printed, listed) {
+        found.push((Credit { name: names[at], who: listed[at] }, stand_in))
+      }
     }
   }
 
   found
+}
+
+fn roles(listed: Listed) -> [[Person]; 3] {
+  [listed.reference.authors[..], listed.reference.editors[..], listed.reference.translators[..]]
+}
+
+// Finds a stand-in for each of `listed` who isn't among the kept `people` himself. `printed` says
+// who those are.
+fn among(people: [Person], printed: [Who], listed: [Who]) -> List<StandIn?> {
+  from people
+
+  (printed_families, listed_families) =
+    (printed.map(who => who.family), listed.map(who => who.family))
+  List.filled_by(listed.size, at => {
+    if printed.has(listed[at]) { return none }
+
+    same_family = labels.listed_as(at, listed_families, printed_families)
+    position = same_family else at
+    some(StandIn {
+      credit: Credit { name: try people.get(position), who: printed[position] },
+      has_same_family: same_family is not none,
+    })
+  })
 }

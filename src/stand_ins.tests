@@ -3,7 +3,7 @@ import ./samples { book, numbered }
 // Gives the family name that stands in for each of `merged`, with a "?" if it's only in his place.
 fn standing_in(kept: Str, merged: Str) -> Text {
   listed = numbered([book(kept, "1933", "Talks"), book(merged, "1933", "Talks")])
-  find(listed[0], listed[1], (_, name) => Who { family: name.family, given: name.given })
+  find(listed[0], listed[1..], (_, name) => Who { family: name.family, given: name.given })
     .map(((_, other)) => {
       stand_in = other else return copy "-"
       stand_in.credit.name.family + if stand_in.has_same_family { "" } else { "?" }

@@ -33,9 +33,7 @@ pub fn gather(references: [Listed], rulings: Rulings, style: Style) -> List<Work
   var spellings = Spellings(references, style)
   for id, members in merged { spellings.learn(kept(id, members).reference, style) }
 
-  for id, members in merged {
-    for member in members { spellings.keep_prefixes(kept(id, members), member, style) }
-  }
+  for id, members in merged { spellings.keep_prefixes(kept(id, members), members, style) }
 
   merged.map((id, members) => {
     reference = kept(id, members).reference
@@ -101,9 +99,9 @@ fn Spellings.learn(edit self, kept: Reference, style: Style) {
   }
 }
 
-// A prefix is never lost. It goes to the person whom `merged` names, and to whoever stands in for
-// him in the `kept` reference.
-fn Spellings.keep_prefixes(edit self, kept: Listed, merged: Listed, style: Style) {
+// A prefix is never lost. It goes to the person whom a `merged` reference names, and to whoever
+// stands in for him in the `kept` one.
+fn Spellings.keep_prefixes(edit self, kept: Listed, merged: [Listed], style: Style) {
   credits = stand_ins.find(kept, merged, (_, person) => @who(person.filed(style), style))
   for (credit, other) in credits {
     name = credit.name.filed(style)
