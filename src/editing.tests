@@ -6,7 +6,7 @@ import ./books { Sent, expect_labels_lead_to_entries, expect_revised }
 import ./review { Review, ShownCitation }
 import ./rewrite { Revised }
 import ./samples { ordering_json, roster_of, sheet_json }
-import ./scenes { add_volume, sign_up, with_server }
+import ./scenes { add_volume, approval_of, review_of, sign_up, with_server }
 import ./state { Committed }
 import ./writer { Plan, Team, Works }
 
@@ -169,10 +169,6 @@ fn Model.answer(edit self, query: ShownCitation) {
   )
 }
 
-fn review_of(press: TestClient, volume: Str) -> Review {
-  json.decode<Review>(press.get("{volume}/review").body)
-}
-
 fn Model.review(self) -> Review { review_of(@press, @volume) }
 
 fn Model.read_review(edit self) {
@@ -202,7 +198,7 @@ fn Model.finish(edit self) {
 }
 
 fn Model.commit(edit self) {
-  reply = @press.post("{@volume}/merge", json.object().put("revision", @reviewed.revision).finish())
+  reply = @press.post("{@volume}/merge", approval_of(@reviewed.revision))
   if @book is not none {
     expect reply.text_at("error") == "committed"
   } else if @is_stale {

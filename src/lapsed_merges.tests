@@ -1,10 +1,9 @@
 // A merge that was of one edition when it was ruled may not stay so.
 import json
-import server/scenarios { Reply, TestClient, kill, start }
+import server/scenarios { TestClient, kill, start }
 import ./reference { Reference }
-import ./review { Review }
 import ./samples { book, manuscript, people }
-import ./scenes { add_volume, sign_up, with_server }
+import ./scenes { add_volume, review_and_commit, review_of, sign_up, with_server }
 
 with scenarios
 
@@ -26,15 +25,6 @@ fn restyled(press: TestClient, ruling: Str) -> Text {
   volume
 }
 
-fn review_of(press: TestClient, volume: Str) -> Review {
-  json.decode<Review>(press.get("{volume}/review").body)
-}
-
-fn commit(press: TestClient, volume: Str) -> Reply {
-  revision = review_of(press, volume).revision
-  press.post("{volume}/merge", json.object().put("revision", revision).finish())
-}
-
 type Remedy = restore_style | merge_across | split
 
 test "a merge is proposed again once the style tells its translators apart" {
@@ -47,11 +37,11 @@ test "a merge is proposed again once the style tells its translators apart" {
     [proposal] = review.proposals else panic("there's one proposal")
     expect not proposal.is_ruled and proposal.references.map(each => each.id) == [1, 2]
     expect "{proposal.differences}" == "[translators]"
-    expect commit(ann, volume).text_at("error") == "open_proposal"
+    expect review_and_commit(ann, volume).text_at("error") == "open_proposal"
 
     kill()
     start([])
-    expect commit(ann, volume).text_at("error") == "open_proposal"
+    expect review_and_commit(ann, volume).text_at("error") == "open_proposal"
 
     reply = match remedy {
       :restore_style => ann.put("/style", one_translator)
@@ -62,7 +52,7 @@ test "a merge is proposed again once the style tells its translators apart" {
     expect reply.status() == 204 and review_of(ann, volume).is_ready
     expect review_of(ann, volume).bibliography.map(entry => entry.label).join("; ")
       == if remedy is :split { "Mahfouz 1981a; Mahfouz 1981b" } else { "Mahfouz 1981" }
-    expect commit(ann, volume).status() == 201
+    expect review_and_commit(ann, volume).status() == 201
   })
 }
 
@@ -73,7 +63,7 @@ test "a merge across editions outlasts a change of style and a restart" {
     kill()
     start([])
     expect review_of(ann, volume).is_ready
-    expect commit(ann, volume).int_at("entry_count") == 1
+    expect review_and_commit(ann, volume).int_at("entry_count") == 1
   })
 }
 
@@ -197,6 +187,6 @@ test "whatever changes after a ruling, mixed translations are open unless she me
       expect review.bibliography.size == model.works.size
     }
 
-    expect (commit(press, volume).status() == 201) == review_of(press, volume).is_ready
+    expect (review_and_commit(press, volume).status() == 201) == review_of(press, volume).is_ready
   })
 }

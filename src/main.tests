@@ -6,7 +6,7 @@ import server/request_search
 import server/scenarios { Reply, TestClient, anonymous, day, kill, start, wait }
 import server/two_worlds
 import ./samples { book, manuscript, roster_of }
-import ./scenes { add_volume, log_in, sign_up, with_server }
+import ./scenes { add_volume, log_in, review_and_commit, sign_up, with_server }
 
 test "a volume survives a crash" with scenarios {
   with_server(() => {
@@ -80,8 +80,7 @@ fn set_up_customer(name: Str) -> Customer {
 
   _ = add_ruled_volume(owner, name)
   volume = add_ruled_volume(owner, name)
-  approval = json.object().put("revision", owner.get("{volume}/review").int_at("revision")).finish()
-  expect owner.post("{volume}/merge", approval).status() == 201
+  expect review_and_commit(owner, volume).status() == 201
   Customer { people: [owner], leavers: [(spare, spare.new_request("POST", "/logout", ""))] }
 }
 

@@ -1,7 +1,7 @@
 import tasks
 import server/scenarios { TestClient, kill, power_loss, start }
 import /src/samples { book, manuscript, sheet_json }
-import /src/scenes { add_volume, sign_up, with_server }
+import /src/scenes { add_volume, approval, review_and_commit, sign_up, with_server }
 
 with scenarios
 
@@ -22,14 +22,6 @@ fn ready_volume(press: TestClient) -> Text {
   volume
 }
 
-fn approval(press: TestClient, volume: Str) -> Text {
-  json.object().put("revision", press.get("{volume}/review").int_at("revision")).finish()
-}
-
-fn commit_now(press: TestClient, volume: Str) -> scenarios.Reply {
-  press.post("{volume}/merge", approval(press, volume))
-}
-
 fn expect_merged(press: TestClient, volume: Str) {
   merged = press.get("{volume}/merge")
   expect merged.int_at("bibliography.size") == 2
@@ -43,7 +35,7 @@ test "a committed merge outlasts a power failure and a change of style" {
     ann = sign_up("ann")
     volume = ready_volume(ann)
     expect ann.get("{volume}/merge").status() == 404
-    expect commit_now(ann, volume).status() == 201
+    expect review_and_commit(ann, volume).status() == 201
     expect ann.put("/style", "\{}").status() == 204
 
     power_loss()
@@ -56,16 +48,16 @@ test "a merge waits for every ruling and answer" {
   with_server(() => {
     ann = sign_up("ann")
     volume = with_chapters(ann)
-    expect commit_now(ann, volume).text_at("error") == "open_proposal"
+    expect review_and_commit(ann, volume).text_at("error") == "open_proposal"
 
     _ = ann.post("{volume}/rulings", `{"works":[[1],[2]]}`)
     _ = ann.put("{volume}/chapters/3", manuscript("(Smith 1990)", []))
     expect ann.get("{volume}/review").json_at("is_ready") == "false"
-    expect commit_now(ann, volume).text_at("error") == "open_query"
+    expect review_and_commit(ann, volume).text_at("error") == "open_query"
 
     _ = ann.delete("{volume}/chapters/3")
     expect ann.get("{volume}/review").json_at("is_ready") == "true"
-    expect commit_now(ann, volume).int_at("entry_count") == 3
+    expect review_and_commit(ann, volume).int_at("entry_count") == 3
   })
 }
 
@@ -102,12 +94,12 @@ test "a committed volume takes no changes until it's reopened, with its rulings"
       expect change(ann, volume, which).text_at("error") == "committed"
     }
 
-    expect commit_now(ann, volume).text_at("error") == "committed"
+    expect review_and_commit(ann, volume).text_at("error") == "committed"
 
     expect ann.delete("{volume}/merge").status() == 204
     expect ann.get("{volume}/merge/chapters/1").status() == 404
     expect ann.post("{volume}/merge", approved).text_at("error") == "stale_revision"
-    expect commit_now(ann, volume).status() == 201
+    expect review_and_commit(ann, volume).status() == 201
     expect_merged(ann, volume)
 
     expect ann.delete(volume).status() == 204
@@ -194,7 +186,7 @@ test "turning order_years on takes a new review, and turning it off leaves the b
 
     expect ann.put("/style", sheet.replace("false", "true")).status() == 204
     expect ann.post("{volume}/merge", approved).status() == 409
-    expect commit_now(ann, volume).status() == 201
+    expect review_and_commit(ann, volume).status() == 201
     expect ann.get("{volume}/chapters/1").body == stored.body
 
     expect ann.put("/style", sheet).status() == 204

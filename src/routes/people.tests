@@ -2,7 +2,7 @@ import json
 import server/scenarios { Reply, TestClient, kill, start }
 import /src/reference { Reference }
 import /src/samples { book, manuscript, people, roster_of, sheet_json }
-import /src/scenes { add_volume, sign_up, with_server }
+import /src/scenes { add_volume, approval, review_and_commit, sign_up, with_server }
 
 with scenarios
 
@@ -87,10 +87,6 @@ test "a list has at most 2,000 people and 10,000 names" {
   })
 }
 
-fn approval(press: TestClient, volume: Str) -> Text {
-  json.object().put("revision", press.get("{volume}/review").int_at("revision")).finish()
-}
-
 test "a list raises the revision, and outlasts resending, a restart, a commit and reopening" {
   with_server(() => {
     ann = sign_up("ann")
@@ -108,7 +104,7 @@ test "a list raises the revision, and outlasts resending, a restart, a commit an
       == "[1,2]"
     kill()
     start([])
-    expect ann.post("{volume}/merge", approval(ann, volume)).status() == 201
+    expect review_and_commit(ann, volume).status() == 201
     expect ann.get("{volume}/merge").text_at("bibliography.1.text")
       == "Mahfouz, Naguib. 1961. The Thief."
     expect ann.get("{volume}/chapters/1").json_at("references.1.reference.authors")
@@ -150,7 +146,7 @@ test "two translators are one edition for as long as the list makes them one per
     two = ann.get("{volume}/review")
     expect two.json_at("proposals.0.is_ruled") == "false"
     expect two.json_at("proposals.0.differences") == `["translators"]`
-    expect ann.post("{volume}/merge", approval(ann, volume)).text_at("error") == "open_proposal"
+    expect review_and_commit(ann, volume).text_at("error") == "open_proposal"
   })
 }
 
@@ -172,11 +168,11 @@ test "a name that a later style gives to two people is nobody's, and holds up th
     expect clashing.json_at("is_ready") == "false"
     expect clashing.text_at("bibliography.0.text") == "Said, E. 1978. Orientalism."
     expect clashing.text_at("bibliography.1.text") == "Said, E. 1990. Rivers."
-    refused = ann.post("{volume}/merge", approval(ann, volume))
+    refused = review_and_commit(ann, volume)
     expect refused.status() == 409 and refused.text_at("error") == "name_clash"
 
     _ = ann.put("/style", "\{}")
     expect ann.get("{volume}/review").json_at("bibliography") == apart.json_at("bibliography")
-    expect ann.post("{volume}/merge", approval(ann, volume)).status() == 201
+    expect review_and_commit(ann, volume).status() == 201
   })
 }

@@ -1,6 +1,6 @@
 import server/scenarios { TestClient }
 import /src/samples { book, manuscript }
-import /src/scenes { add_volume, sign_up, with_server }
+import /src/scenes { add_volume, review_and_commit, sign_up, with_server }
 
 with scenarios
 
@@ -89,8 +89,7 @@ test "an answer lapses when another chapter's namesake puts a word at stake" {
     expect ann.get("{volume}/chapters/1/citations").text_at("citations.0.doubt") == "more_names"
 
     _ = ann.post("{volume}/chapters/1/answers", answer)
-    revision = ann.get("{volume}/review").int_at("revision")
-    _ = ann.post("{volume}/merge", json.object().put("revision", revision).finish())
+    _ = review_and_commit(ann, volume)
     expect ann.get("{volume}/merge/chapters/1").text_at("text") == "T. Husayn's 1926 book"
   })
 }
