@@ -1,14 +1,14 @@
 // Merges drawn books, with an editor who knows what each author meant, and reads what comes out
 // without the code that finds citations or makes labels.
 import ./bibliography { Entry }
-import ./drafts { answered, draft_of, give_answer, queries, revised_text, with_list }
-import ./editions { editions_of }
+import ./drafts {
+  all_answered, answered, draft_of, queries, revised_text, ruled_by_marks, volume_of, with_list,
+}
 import ./merge { merge }
+import ./reference { Reference }
 import ./review { Draft, ShownCitation }
 import ./rewrite { Revised }
-import ./rulings { Ruling }
-import ./samples { book, house, ordering_json, people, style_of }
-import ./volume { Chapter, Volume }
+import ./samples { book, house, ordering_json, people, sheet_json, style_of }
 import ./writer { Plan, Slot, Team, Truth, Written, Year, is_family }
 import ./words
 
@@ -148,31 +148,26 @@ fn without_letter(label: Str) -> Text {
   }
 }
 
-// The editor has merged the references that are one work, and answered nothing.
-fn ruled_draft(written: [Written]) -> (Draft, List<Sent>) {
-  var volume = Volume { title: "A Book" }, chapters = Map<Int, Chapter>(), sent = List<Sent>()
-  for number, each in written {
-    chapter = volume.receive(each.manuscript, none)
-    sent.push(Sent { written: each, ids: chapter.references.map(listed => listed.id) })
-    chapters[number] = chapter
-  }
+// The editor has merged the references that are one work, and answered nothing. Chapter 1 is the
+// first that's sent.
+fn received(written: [Written]) -> (Draft, List<Sent>) {
+  chapters: List<(Str, List<Reference>)> =
+    written.map(each => (each.manuscript.text[..], copy each.manuscript.references))
+  draft = ruled_by_marks(volume_of(chapters, sheet_json))
+  sent = draft.chapters.map((number, chapter) => Sent {
+    written: written[number - 1],
+    ids: chapter.references.map(listed => listed.id),
+  })
 
-  var draft = Draft { revision: 1, chapters, rulings: volume.rulings, style: house() }
-  listed = draft.printed_references()
-  works =
-    listed.group_by(each => each.reference.publisher).map((_, same) => same.map(each => each.id))
-  editions = editions_of(listed, draft.style)
-  draft.rulings.record(Ruling { works }, editions)
   (draft, sent)
 }
 
 fn expect_book(plans: [Plan]) {
-  (ruled, sent) = ruled_draft(plans.map(plan => plan.write()))
-  var draft = ruled
-  while draft.review().queries.first() is some(query) {
-    expect merge(draft) fails :query_in_chapter(number) and number == query.chapter
-    give_answer(edit draft, query, sent[query.chapter].answer(query))
-  }
+  (ruled, sent) = received(plans.map(plan => plan.write()))
+  var draft = all_answered(ruled, (so_far, query) => {
+    expect merge(so_far) fails :query_in_chapter(number) and number == query.chapter
+    sent[query.chapter - 1].answer(query)
+  })
 
   (review, merged) = (draft.review(), merge(draft))
   expect review.is_ready and merged.bibliography == review.bibliography
@@ -182,14 +177,14 @@ fn expect_book(plans: [Plan]) {
   expect_sorted(merged.bibliography, sent.flat_map(each => each.written.works))
   expect_letters(merged.bibliography)
   for number, revised in merged.chapters {
-    expect_revised(sent[number], revised, merged.bibliography)
+    expect_revised(sent[number - 1], revised, merged.bibliography)
   }
 
   draft.style = style_of(ordering_json)
   expect draft.review() == review and merge(draft).bibliography == merged.bibliography
   for number, revised in merge(draft).chapters {
     expect revised.citations == merged.chapters.get(number)?.citations
-    expect_revised(sent[number], revised, merged.bibliography, orders_years: true)
+    expect_revised(sent[number - 1], revised, merged.bibliography, orders_years: true)
   }
 }
 
@@ -264,14 +259,9 @@ test "whatever a list says, just those names change, and each citation leads to 
   plans: Plans,
   said: Said,
 ) {
-  (ruled, sent) = ruled_draft(plans.map(plan => plan.write()))
-  var unlisted = ruled
-  unlisted.chapters = Map.of_pairs(unlisted.chapters.map((at, chapter) => (at + 1, chapter)))
-  var draft = with_list(unlisted, lines_of(owners_in(said)))
-  while draft.review().queries.first() is some(query) {
-    give_answer(edit draft, query, sent[query.chapter - 1].answer(query))
-  }
-
+  (unlisted, sent) = received(plans.map(plan => plan.write()))
+  listed = with_list(unlisted, lines_of(owners_in(said)))
+  draft = all_answered(listed, (_, query) => sent[query.chapter - 1].answer(query))
   merged = merge(draft)
   expect merged.bibliography == retyped(unlisted, owners_in(said)).bibliography().entries
   expect_labels_lead_to_entries(merged.bibliography)
@@ -286,18 +276,13 @@ test "a work that its author forgot to list isn't taken for another" (
   year: Year?,
 ) {
   written = plan.write().without(work => work.team == team and work.year == (year else work.year))
-  (ruled, sent) = ruled_draft([written])
+  (ruled, sent) = received([written])
 
   // The editor dismisses whatever she isn't offered the right reference for.
-  var draft = ruled
-  while draft.review().queries.first() is some(query) {
-    meant = sent[0].meant(query.at)
-    give_answer(
-      edit draft,
-      query,
-      if meant is some(id) and query.candidates.has(id) { id } else { none },
-    )
-  }
+  draft = all_answered(ruled, (_, query) => {
+    id = try sent[0].meant(query.at)
+    if query.candidates.has(id) { id } else { none }
+  })
 
   for _, revised in merge(draft).chapters {
     for citation in revised.citations {
@@ -372,8 +357,6 @@ test "any list of pages stays as it was, if the editor says that they're pages" 
   pages = first.text + further.map(((separator, page)) => "{separator.text}{page.text}").join("")
   text = "(Lane 1863{each(", ", ": ", ", pp. ")}{pages})"
   list = [book("Lane", "1863", "Lexicon"), book("Lane", "1860", "Manners")]
-  var draft = draft_of(text, list, [book("Lane", "1860", "Nights")])
-  while queries(draft) != "" { draft = answered(draft, [none]) }
-
+  draft = all_answered(draft_of(text, list, [book("Lane", "1860", "Nights")]), (_, _) => none)
   expect revised_text(draft) == text
 }

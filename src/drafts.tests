@@ -46,6 +46,13 @@ pub fn ruled(take draft: Draft, works: [List<Int>]) -> Draft {
   draft
 }
 
+// Merges the references that have one publisher, by which a drawn book marks each true work.
+pub fn ruled_by_marks(take draft: Draft) -> Draft {
+  by_mark = draft.sent_references().group_by(listed => listed.reference.publisher)
+  works = by_mark.map((_, same) => same.map(listed => listed.id))
+  ruled(draft, works)
+}
+
 pub fn proposed(draft: Draft) -> List<List<Int>> {
   draft.review().proposals.map(proposal => proposal.references.map(each => each.id))
 }
@@ -67,7 +74,23 @@ pub fn answered(take draft: Draft, choices: [Int?]) -> Draft {
   draft
 }
 
-pub fn give_answer(edit draft: Draft, query: ShownCitation, reference: Int?) {
+// Answers the first open query until there's none, since an answer may raise or settle another.
+// `choose` is given the draft as it then stands.
+pub fn all_answered(take draft: Draft, choose: fn(Draft, ShownCitation) -> Int?) -> Draft {
+  while draft.review().queries.first() is some(query) {
+    choice = choose(draft, query)
+    give_answer(edit draft, query, choice)
+  }
+
+  draft
+}
+
+// The editor takes each query's first candidate, and dismisses one that has none.
+pub fn with_first_choices(take draft: Draft) -> Draft {
+  all_answered(draft, (_, query) => query.candidates.first())
+}
+
+fn give_answer(edit draft: Draft, query: ShownCitation, reference: Int?) {
   found =
     draft.citations_of(draft.chapters.get(query.chapter) else panic("a query is in a chapter"))
   citation = found.first_where(each => each.date.start == query.at) else panic("a query is found")

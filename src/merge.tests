@@ -1,10 +1,9 @@
 // Builds books whose true citations are known, merges them, and reads the result as a reader would,
 // without the code that finds citations.
-import ./editions { editions_of }
+import ./drafts { ruled_by_marks, volume_of }
 import ./reference { Reference }
-import ./rulings { Ruling }
-import ./samples { book, house }
-import ./volume { Chapter, Manuscript, Volume }
+import ./samples { book, sheet_json }
+import ./volume { Manuscript }
 
 table Author | usual: Str        | variant: Str     | printed: Str {
   mahfouz    | "Mahfouz, Naguib" | "Maḥfūẓ, N."     | "Mahfouz"
@@ -53,29 +52,22 @@ fn written(cites: [Cite]) -> Manuscript {
 }
 
 // The editor rules rightly on every reference.
-fn ruled_draft(cites: [Cite]) -> Draft {
-  var volume = Volume { title: "A Book" }, chapters = Map<Int, Chapter>()
-  for number in 0..=2 {
-    chapters[number] = volume.receive(written(cites.filter(cite => cite.chapter == number)), none)
-  }
-
-  var draft = Draft { revision: 1, chapters, rulings: volume.rulings, style: house() }
-  listed = draft.printed_references()
-  works =
-    listed.group_by(each => each.reference.publisher).map((_, same) => same.map(each => each.id))
-  draft.rulings.record(Ruling { works }, editions_of(listed, house()))
-  draft
+fn draft_citing(cites: [Cite]) -> Draft {
+  manuscripts = List.filled_by(3, at => written(cites.filter(cite => cite.chapter == at)))
+  ruled_by_marks(
+    volume_of(manuscripts.map(each => (each.text[..], copy each.references)), sheet_json)
+  )
 }
 
 type Cites = List<Cite> where it.size <= 200
 
 test "each citation leads to just the work that was cited, at the same page" (cites: Cites) {
-  merged = merge(ruled_draft(cites))
+  merged = merge(draft_citing(cites))
   expect merged.bibliography.size == Set.of(cites.map(cite => cite.work.mark())).size
 
   for number, chapter in merged.chapters {
     lines = chapter.text.lines()
-    for at, cite in cites.filter(each => each.chapter == number) {
+    for at, cite in cites.filter(each => each.chapter + 1 == number) {
       found = merged.bibliography.filter(entry => {
         (names, year) = entry.label.cut_last(' ')
         lines[at] == cite.sentence(names, year else "")
@@ -93,7 +85,7 @@ test "each citation leads to just the work that was cited, at the same page" (ci
 test "no proposal mixes editions, and each edition's references are proposed together" (
   cites: Cites,
 ) {
-  draft = ruled_draft(cites)
+  draft = draft_citing(cites)
   marks = Map.of(draft.printed_references(), each => (each.id, each.reference.publisher))
   proposals = draft.review().proposals.map(each => each.references.map(located => located.id))
   for id, mark in marks {

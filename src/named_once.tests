@@ -1,4 +1,6 @@
-import ./drafts { answered, draft_of, queries, revised_text, with_list }
+import ./drafts {
+  all_answered, answered, draft_of, queries, revised_text, with_first_choices, with_list,
+}
 import ./reference { Reference }
 import ./samples { book }
 import ./words
@@ -138,18 +140,20 @@ test "whatever the editor answers, a citation names its author once and keeps it
   between = fillers.map(filler => filler.text).join("")
   (year, end) = if is_nested { ("[1978: 12–14]", ": 12–14]).") } else { ("1978, 4", ", 4).") }
   list = [book(subject.listed, "1978", "Orientalism"), book("Amin", "1967", "War")]
-  var draft = draft_of("It is so (see {subject.written}{between} {year}).", list)
+  asked = draft_of("It is so (see {subject.written}{between} {year}).", list)
 
   // She says that 1967 is no citation, and that 1978 is the book, if she's offered that.
-  while draft.review().queries.first() is some(query) {
-    is_book = query.written.ends_with("1978")
-    if is_book and query.candidates.is_empty() {
-      expect query.doubt == :not_listed
-      return
-    }
+  var needs_correcting = false
+  draft = all_answered(asked, (_, query) => {
+    if not query.written.ends_with("1978") { return none }
+    if not query.candidates.is_empty() { return 1 }
 
-    draft = answered(draft, [if is_book { 1 } else { none }])
-  }
+    expect query.doubt == :not_listed
+    needs_correcting = true
+    none
+  })
+
+  if needs_correcting { return }
 
   text = revised_text(draft)
   expect words.fold(text).count(words.fold(subject.name)) == 1
@@ -191,10 +195,7 @@ test "however he's named right before a year, no answer names him again" {
     draft = with_list(draft, ["Adonis = {authors.split(';').list().last() else ""}"])
   }
 
-  while draft.review().queries.first() is some(query) {
-    draft = answered(draft, [query.candidates.first()])
-  }
-
+  draft = with_first_choices(draft)
   text = words.fold(revised_text(draft))
   expect text.count("said") + text.count("adonis") == 1
 }

@@ -1,5 +1,5 @@
 // A year may have its first edition's before it, as in "[1950] 1957".
-import ./drafts { answered, draft_of, queries, revised_text }
+import ./drafts { answered, draft_of, queries, revised_text, with_first_choices }
 import ./samples { book }
 
 test "a year's names go before its original date" {
@@ -23,11 +23,7 @@ test "a year that gets its names comes out as if its author had written them" {
   original = each("", "[1950] ", "[1950]", "[1950]\n", "[1949–50] ", "[n.d.] ", "[١٩٥٠] ")
   list = [book("al-Hakim", "1957", "Prison"), book("Said", "1978", "Orientalism")]
   text = "{frame.before}{original}1957{frame.after}"
-  var draft = draft_of(text, list, [book("al-Hakim", "1957", "Essays")])
-  while draft.review().queries.first() is some(query) {
-    draft = answered(draft, [query.candidates.first()])
-  }
-
+  draft = with_first_choices(draft_of(text, list, [book("al-Hakim", "1957", "Essays")]))
   expect revised_text(draft) == "{frame.before}al-Hakim {original}1957b{frame.after}"
 }
 

@@ -1,5 +1,5 @@
 // A citation that's missed keeps its chapter's letter, which may mean another work in the book.
-import ./drafts { answered, draft_of, queries, revised_text }
+import ./drafts { answered, draft_of, queries, revised_text, with_first_choices }
 import ./reference { Reference }
 import ./review { Draft }
 import ./samples { book, mahfouz_json, sheet_json }
@@ -130,13 +130,9 @@ test "whatever comes between them in its brackets, a further letter leads to its
     book("Mahfuz", "1956b", "Palace Walk"),
     book("Said", "1978", "Orientalism"),
   ]
-  var draft = draft_of("{before}{if is_capital { "A" } else { "a" }}, 14)", list)
 
   // She says that 1204 is a page, and that each other query is what she's offered.
-  while draft.review().queries.first() is some(query) {
-    draft = answered(draft, [query.candidates.first()])
-  }
-
+  draft = with_first_choices(draft_of("{before}{if is_capital { "A" } else { "a" }}, 14)", list))
   expect not draft.review().uncited.has(1) and revised_text(draft).ends_with(" 1956b, 14)")
 }
 

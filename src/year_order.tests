@@ -1,4 +1,6 @@
-import ./drafts { answered, draft_of, entries, give_answer, queries, revised_text, with_list }
+import ./drafts {
+  answered, draft_of, entries, queries, revised_text, with_first_choices, with_list,
+}
 import ./merge { merge }
 import ./reference { Reference }
 import ./review { Draft }
@@ -243,11 +245,7 @@ test "however years are strung together, none is added or lost, and each keeps i
     text.add("{piece.lead.text}{piece.year.text}{if piece.has_page { ": {at}" } else { "" }}")
   }
 
-  var draft = draft_of("{text})", usual_list(), sheet: ordering)
-  while draft.review().queries.first() is some(query) {
-    give_answer(edit draft, query, query.candidates.first())
-  }
-
+  draft = with_first_choices(draft_of("{text})", usual_list(), sheet: ordering))
   expect sorted_words(revised_text(draft)) == sorted_words(revised_text(unordered(draft)))
 }
 
@@ -286,10 +284,8 @@ test "whatever leads to them in its sentence, pages or an ibid. still follow the
 
 test "whatever is in square brackets before it, a year keeps its place after them" {
   original = each("[ca. 1377]", "[1370s]", "[1377 CE]", "[١٣٧٧?]", "[Bulaq 1867]", "[14th century]")
-  var draft = draft_of("He says so ({original} 1959; 1947).", usual_list(), sheet: ordering)
-  while draft.review().queries.first() is some(query) {
-    give_answer(edit draft, query, query.candidates.first())
-  }
-
+  draft = with_first_choices(
+    draft_of("He says so ({original} 1959; 1947).", usual_list(), sheet: ordering)
+  )
   expect revised_text(draft).replace("Mahfouz ", "") == "He says so ({original} 1959; 1947)."
 }
