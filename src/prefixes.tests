@@ -1,5 +1,5 @@
 // An ignored prefix is printed once and in full, in the entries and in the citations.
-import ./drafts { draft_of, entries, plain_sheet, revised_text, with_list }
+import ./drafts { draft_of, entries, plain_sheet, queries, revised_text, with_list }
 import ./reference { Person, Reference }
 import ./samples { book }
 import ./words
@@ -286,4 +286,9 @@ test "a given name that only looks like a prefix stays" {
   name = each("al-Masri, Al", "Saadawi, Nawal El", "al-Masri, John Ed")
   expect entries(draft_of("", [book(name, "1980", "Eve")], sheet: spaced_sheet))
     == "{name}. 1980. Eve."
+}
+
+test "a prefix that lacks its hyphen isn't printed before the label's own" {
+  draft = draft_of("(al{each(" ", "–")}Jabarti 1880)", [book("al-Jabarti", "1880", "Ajaib")])
+  expect queries(draft) == "not_listed []"
 }

@@ -113,7 +113,7 @@ test "an unusual form isn't asked about if it fits only another author's work" {
   expect asked.map(query => query.candidates) == expected
 }
 
-test "the last year's own letter is read as before, and else each earlier year's is offered" {
+test "the last year's own letter needs no query, and any other is offered for each earlier year" {
   list = works_of("Mahfouz", ["1956a", "1956b", "1956c", "1957a", "1957b", "1958"])
   expect queries(draft_of("(Mahfouz 1956a, b; 1957a, b)", list)) == ""
   expect queries(draft_of("(Mahfouz 1956a; 1957a, c)", list)) == "may_be_prose [3]"
