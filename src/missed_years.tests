@@ -1,8 +1,8 @@
 // A citation that's missed keeps its chapter's letter, which may mean another work in the book.
 import ./drafts { draft_of, queries, revised_text }
 import ./reference { Reference }
-import ./samples { book }
 import ./review { Draft }
+import ./samples { book }
 
 // Each work of the chapter's will need a letter, since another chapter has one of the same year.
 fn crowded(text: Str, list: [Reference]) -> Draft {

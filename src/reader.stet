@@ -2,6 +2,8 @@
 //
 // A citation that's missed would keep a letter that now means another work. So any year that might
 // be a citation is reported, with a doubt unless it's plain which reference it cites.
+//
+// This file walks the text, and keeps what's found. Each of its parts reads one kind of thing.
 part cited_names, further_letters, further_years, unusual_years
 
 import ./citations { Alternative, Citation, Doubt, Span, Written }

@@ -1,5 +1,5 @@
-// Reads a year in one of the unusual forms that README.md lists. Each may well be something
-// else, so it counts only if it fits a listed work, and then it's a query.
+// Reads a year in one of the unusual forms that README.md lists. Each may well be something else,
+// so it counts only if it fits a listed work, and then it's a query.
 part of reader
 
 // No names reach further back than this.
